@@ -1,0 +1,16 @@
+// What's on the ground in each cell.
+import ./grid { Direction, Grid }
+
+// How fast fire spreads on flat ground in still air, in metres a minute. At 0, it doesn't burn.
+pub type Rate = Decimal(3) where it >= 0
+
+pub data Fuel { rate: Rate, cleared_rate: Rate } where cleared_rate <= rate
+
+pub type Degrees = Int where 0 <= it <= 90
+pub data Slope { degrees: Degrees = 0, uphill: Direction = :north }
+
+pub data Land { grid: Grid, fuels: List<Fuel>, slopes: List<Slope> }
+  where fuels.size == grid.width * grid.height and slopes.size == fuels.size
+
+// Each cell's rate before any clearing.
+pub fn Land.rates(self) -> List<Rate> { @fuels.map(fuel => fuel.rate) }

@@ -1,0 +1,95 @@
+// How long fire takes to cross from a cell to its neighbour.
+//
+// The land gives each crossing a time in still air, and the wind gives each direction a pace that
+// shortens it. Both are rounded to integers here, so that all that follows is exact.
+import ./grid { Cell, Direction, Grid }
+import ./land { Land, Rate, Slope }
+
+// A time since a fire started.
+pub type Tick = u16
+
+pub type Positive = u32 where it >= 1
+
+// A fire is followed through a number of spells, and its wind is steady during each.
+pub data Model {
+  cell_metres: Positive,
+  tick_seconds: Positive,
+  spell_ticks: Tick where it >= 1,
+  spells: u16 where it >= 1,
+  wind_doubles_kmh: Positive,  // Each wind of this speed adds the still rate to the fire's head.
+} where Int(spell_ticks) * Int(spells) <= Tick.max_value()
+
+// The first tick that's too late to count.
+pub fn Model.end(self) -> Tick { @spell_ticks * @spells }
+
+pub data Wind { from: Direction, kmh: Size }
+
+// Where a fire starts, and its wind in each spell.
+pub data Fire { start: Cell, winds: List<Wind> }
+
+// The share of the time in still air that a crossing takes, in 65,536ths.
+pub type Pace = u16 where it >= 1
+
+// The fire is an ellipse, whose head runs with the wind and whose back creeps at the still rate.
+pub fn Model.paces(self, wind: Wind) -> [Pace; 8] {
+  head = 1.0 / (1.0 + F64(wind.kmh) / F64(@wind_doubles_kmh))
+  var paces: [Pace; 8] = [1; 8]
+  for direction in Direction.all {
+    against = (1.0 + direction.alignment(wind.from)) / 2.0
+    share = against + (1.0 - against) * head
+    paces[Int(direction)] = u16((share * 65_536.0).to_int_clamped(1, 65_535))
+  }
+
+  paces
+}
+
+pub fn crossing_ticks(still_ticks: u32, pace: Pace) -> Int { ((Int(still_ticks) * pace) >> 16) + 1 }
+
+// The time of a crossing that leaves the map or has nothing to burn. It outlasts any fire, even at
+// the quickest pace.
+pub const closed = u32.max_value()
+
+claim every pace: Pace { crossing_ticks(closed, pace) > Tick.max_value() }
+
+// For each cell, the ticks that fire takes to reach each neighbour in still air.
+pub type Crossings { pub readonly grid: Grid, pub readonly still_ticks: List<[u32; 8]> }
+
+// `rates` has each cell's rate after any clearing.
+pub fn Crossings.new(model: Model, land: Land, rates: [Rate]) -> Crossings {
+  require rates.size == land.slopes.size
+
+  var still_ticks = List.filled(rates.size, [closed; 8])
+  for cell, edit ways in still_ticks {
+    for direction in Direction.all {
+      to = land.grid.neighbour(cell, direction) else continue
+      rate = crossing_rate(land.grid, rates, cell, to, direction)
+      ways[Int(direction)] = model.still_ticks(rate, land.slopes[to], direction)
+    }
+  }
+
+  Crossings { grid: land.grid, still_ticks }
+}
+
+// Fire crosses at the rate of the cell that it enters. A diagonal step also has to get past one of
+// the two cells beside it, or it would slip through the corners of a diagonal firebreak.
+fn crossing_rate(grid: Grid, rates: [Rate], from: Cell, to: Cell, direction: Direction) -> Rate {
+  if not direction.is_diagonal() { return rates[to] }
+  min(rates[to], max(rates[from + direction.columns], rates[from + direction.rows * grid.width]))
+}
+
+fn Model.still_ticks(self, rate: Rate, slope: Slope, direction: Direction) -> u32 {
+  if rate == 0 { return closed }
+  millimetres =
+    F64(@cell_metres) * 1000.0 * (if direction.is_diagonal() { 2.0.sqrt() } else { 1.0 })
+  millimetres_a_minute = F64(rate.units) * slope_factor(slope, direction)
+  ticks = 60.0 * millimetres / (millimetres_a_minute * F64(@tick_seconds))
+  u32(ticks.ceil().to_int_clamped(1, closed))
+}
+
+// Fire goes twice as fast for each 10 degrees uphill (McArthur). Downhill it slows, but never to
+// less than half (Sullivan and others, 2014).
+fn slope_factor(slope: Slope, direction: Direction) -> F64 {
+  climb = F64(slope.degrees) * direction.alignment(slope.uphill)
+  uphill = 2.0.pow(climb.abs() / 10.0)
+  if climb >= 0.0 { uphill } else { uphill / (2.0 * uphill - 1.0) }
+}
