@@ -1,0 +1,54 @@
+// Makes up land and fires for tests.
+import random { Rng }
+import ./grid { Direction, Grid }
+import ./land { Fuel, Land, Rate, Slope }
+import ./spread { Crossings, Fire, Model, Wind }
+
+pub data World { model: Model, land: Land, fires: List<Fire> }
+
+pub fn World.crossings(self) -> Crossings { Crossings(@model, @land, @land.rates()) }
+
+fn pick<T: Copy>(edit rng: Rng, items: [T]) -> T { items[rng.below(items.size)] }
+
+// These include bare rock, and fuel so slow that a crossing doesn't fit in 16 bits.
+const rates: List<Rate> = [0, 0.004, 0.05, 1, 3, 3, 8, 20, 900]
+
+fn any_fuel(edit rng: Rng) -> Fuel {
+  rate = pick(edit rng, rates)
+  Fuel { rate, cleared_rate: min(rate, pick(edit rng, rates[..4])) }
+}
+
+fn any_wind(edit rng: Rng) -> Wind {
+  Wind { from: pick(edit rng, Direction.all), kmh: pick(edit rng, [0, 5, 20, 60, 1_000_000]) }
+}
+
+// `spell_lengths` has the choices for a spell's ticks. There are up to five spells.
+pub fn any_world(seed: Int, max_side: Size, fires: Size, spell_lengths: [u16]) -> World {
+  var rng = random.new(seed)
+  grid = Grid { width: rng.between(1, max_side), height: rng.between(1, max_side) }
+  spell_ticks = pick(edit rng, spell_lengths)
+  model = Model {
+    cell_metres: 10,
+    tick_seconds: if spell_ticks < 100 { 60 } else { 1 },
+    spell_ticks,
+    spells: u16(rng.between(1, 5)),
+    wind_doubles_kmh: 5,
+  }
+
+  land = Land {
+    grid,
+    fuels: List.filled_by(grid.size(), _ => any_fuel(edit rng)),
+    slopes: List.filled_by(grid.size(), _ => {
+      Slope { degrees: pick(edit rng, [0, 0, 7, 25, 90]), uphill: pick(edit rng, Direction.all) }
+    }),
+  }
+
+  World {
+    model,
+    land,
+    fires: List.filled_by(fires, _ => Fire {
+      start: rng.below(grid.size()),
+      winds: List.filled_by(model.spells, _ => any_wind(edit rng)),
+    }),
+  }
+}
