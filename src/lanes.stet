@@ -53,6 +53,16 @@ pub fn Burn.arrivals(self, lane: Size) -> List<Tick?> {
   List.filled_by(@ticks.size, cell => @arrival(lane, cell))
 }
 
+// How many of the fires reached at least one of these cells.
+pub fn Burn.fires_reaching(self, cells: [Cell]) -> Size {
+  var count: Size = 0
+  for lane in 0..@fire_count {
+    if cells.any(cell => @arrival(lane, cell) is not none) { count += 1 }
+  }
+
+  count
+}
+
 pub fn Pack.burn(self, crossings: Crossings) -> Burn {
   size = crossings.grid.size()
   var ticks = List.filled(size, [unburnt; lane_count])

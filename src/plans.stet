@@ -19,7 +19,7 @@ pub fn may_clear(country: Country, patch: Patch) -> Bool {
 }
 
 pub type Plan {
-  pub readonly country: read Country,
+  pub readonly country: Frozen<Country>,
   pub readonly patches: List<PatchId>,
   pub readonly days: Size,
 }
@@ -38,7 +38,7 @@ spec fn days_for(country: Country, id: PatchId) -> Int {
   if id < country.patches.size { country.patches[id].days } else { 0 }
 }
 
-pub fn Plan.no_clearing(country: Country) -> Plan {
+pub fn Plan.no_clearing(country: Frozen<Country>) -> Plan {
   claim result.patches.is_empty()
 
   Plan { country, patches: [], days: 0 }

@@ -24,7 +24,7 @@ fn strip() -> Country {
 }
 
 test "a plan can use the last workday, and clears just its own patches" {
-  country = strip()
+  country = Frozen.of(strip())
   plan = Plan.no_clearing(country).adding(0).adding(1)
   expect plan.days == 5
   expect plan.rates() == [3, 0.5, 0.5, 0.5, 3, 3]
@@ -32,7 +32,7 @@ test "a plan can use the last workday, and clears just its own patches" {
 }
 
 test "a patch is refused for one cell that must be left alone, or if it's already in the plan" {
-  country = strip()
+  country = Frozen.of(strip())
   plan = Plan.no_clearing(country).adding(0)
   expect plan.adding(each(3, 4)) fails :protected
   expect plan.adding(0) fails :repeated

@@ -1,6 +1,7 @@
 // Makes up land and fires for tests.
 import random { Rng }
-import ./grid { Direction, Grid }
+import ./country { Country, Patch, Shelter }
+import ./grid { Cell, Direction, Grid }
 import ./land { Fuel, Land, Rate, Slope }
 import ./spread { Crossings, Fire, Model, Wind }
 
@@ -50,5 +51,25 @@ pub fn any_world(seed: Int, max_side: Size, fires: Size, spell_lengths: [u16]) -
       start: rng.below(grid.size()),
       winds: List.filled_by(model.spells, _ => any_wind(edit rng)),
     }),
+  }
+}
+
+fn any_cells(edit rng: Rng, grid: Grid, most: Size) -> List<Cell> {
+  List.filled_by(rng.between(1, most), _ => rng.below(grid.size()))
+}
+
+// Patches are placed with no regard for the shelters or the protected cells.
+pub fn any_country(seed: Int, land: Land, patches: Size) -> Country {
+  var rng = random.stream(seed, 1)
+  Country {
+    land,
+    shelters: List.filled_by(rng.between(1, 3), number => {
+      Shelter { name: "shelter-{number}", cells: Set.of(any_cells(edit rng, land.grid, 2)) }
+    }),
+    protected: Set.of(any_cells(edit rng, land.grid, 1)),
+    patches: List.filled_by(patches, number => {
+      Patch { name: "patch-{number}", days: rng.below(4), cells: any_cells(edit rng, land.grid, 5) }
+    }),
+    workdays: rng.below(8),
   }
 }

@@ -1,0 +1,54 @@
+// Tries plans against one set of fires, and counts the fires that reach each shelter.
+import parallel
+import ./country { Country, Shelter }
+import ./grid { Cell, Direction, Grid }
+import ./lanes { Pack }
+import ./plans { Plan }
+import ./spread { Crossings, Fire, Model }
+
+// The fires are private and never change, so every plan faces the same ones.
+pub type Trial {
+  pub readonly fire_count: Size,
+  model: Model,
+  packs: List<Pack>,
+  surroundings: List<List<Cell>>,  // These are in the order of the shelters.
+}
+
+pub fn Trial.new(country: Country, model: Model, fires: [Fire]) -> Trial {
+  Trial {
+    fire_count: fires.size,
+    model,
+    packs: lanes.packs(model, fires),
+    surroundings: country.shelters.map(shelter => surroundings(country.land.grid, shelter)),
+  }
+}
+
+// Fire reaches a shelter when it's in one of its cells or next to one. Otherwise a shelter that's
+// mapped as bare rock would always look safe.
+fn surroundings(grid: Grid, shelter: Shelter) -> List<Cell> {
+  var cells = copy shelter.cells
+  for cell in shelter.cells {
+    cells.extend(Direction.all.filter_map(direction => grid.neighbour(cell, direction)))
+  }
+
+  cells.keys()
+}
+
+// `reached` has the number of fires that reach each shelter.
+pub data Outcome { plan: Plan, reached: List<Size> }
+
+// The plan has to be for the country that the trial was made for.
+pub fn Trial.reached(self, plan: Plan) -> List<Size> {
+  crossings = Crossings(@model, plan.country.land, plan.rates())
+  by_pack = parallel.map(@packs, pack => {
+    burn = pack.burn(crossings)
+    @surroundings.map(cells => burn.fires_reaching(cells))
+  })
+
+  List.filled_by(@surroundings.size, shelter => by_pack.sum(counts => counts[shelter]))
+}
+
+pub fn Trial.outcomes(self, plans: [Plan]) -> List<Outcome> {
+  reached = parallel.map(plans, plan => @reached(plan))
+  List.filled_by(plans.size, at => Outcome { plan: plans[at], reached: reached[at] })
+}
