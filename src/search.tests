@@ -1,0 +1,79 @@
+import ./country { Patch, Shelter }
+import ./grid { Grid }
+import ./land { Fuel, Land, Slope }
+import ./spread { Fire, Model, Wind }
+import ./worlds { any_country, any_world }
+
+// Every set of patches that the rules allow, by its bits. It doesn't ask a Plan what's allowed.
+fn allowed_sets(country: Country) -> List<List<PatchId>> {
+  ids = List.filled_by(country.patches.size, id => PatchId(id))
+  List.filled_by(1 << ids.size, bits => ids.filter(id => ((bits >> id) & 1) == 1)).filter(set => {
+    cells = set.flat_map(id => copy country.patches[id].cells)
+    set.sum(id => country.patches[id].days) <= country.workdays
+      and not cells.any(cell => country.protected.has(cell))
+      and not country.shelters.any(shelter => cells.any(cell => shelter.cells.has(cell)))
+  })
+}
+
+fn plan_of(country: Frozen<Country>, ids: [PatchId]) -> Plan {
+  var plan = Plan.no_clearing(country)
+  for id in ids { plan = plan.adding(id) }
+  plan
+}
+
+test "a search lists only allowed plans, and a complete one finds the best" (seed: Int, tries: u8) {
+  world = any_world(seed, 7, 8, [4, 15, 300])
+  country = Frozen.of(any_country(seed, world.land, 5))
+  trial = Trial(country, world.model, world.fires)
+  found = search(country, trial, 1 + tries % 12)
+
+  allowed = allowed_sets(country)
+  expect found.is_complete == (found.tried == allowed.size - 1)
+  expect found.ranked.all(outcome => allowed.has(outcome.plan.patches.sorted()))
+  expect found.ranked.map(outcome => outcome.reached.sum()).is_sorted()
+  if found.is_complete {
+    best = found.ranked.first() else found.no_clearing
+    expect best.reached.sum()
+      == allowed.map(ids => trial.reached(plan_of(country, ids)).sum()).min()
+  }
+}
+
+// A strip of nine cells with a shelter at each end. Clearing stops a fire dead.
+fn strip(patches: List<Patch>, workdays: Size) -> Frozen<Country> {
+  Frozen.of(Country {
+    land: Land {
+      grid: Grid { width: 9, height: 1 },
+      fuels: List.filled(9, Fuel { rate: 60, cleared_rate: 0 }),
+      slopes: List.filled(9, Slope {}),
+    },
+    shelters: [0, 8].map(cell => Shelter { name: "end-{cell}", cells: Set.of([Size(cell)]) }),
+    protected: Set(),
+    patches,
+    workdays,
+  })
+}
+
+test "cheaper plans win ties, and plans with an idle patch aren't listed" {
+  model = Model { cell_metres: 1, tick_seconds: 1, spell_ticks: 99, spells: 1, wind_doubles_kmh: 5 }
+  country = strip(
+    [
+      Patch { name: "west-slow", days: 3, cells: [2] },
+      Patch { name: "west-quick", days: 1, cells: [3] },
+      Patch { name: "east", days: 2, cells: [6] },
+    ],
+    workdays: 5,
+  )
+
+  trial = Trial(country, model, [Fire { start: 4, winds: [Wind { from: :west, kmh: 0 }] }])
+  found = search(country, trial, 10)
+  expect (found.no_clearing.reached, found.tried, found.is_complete) == ([1, 1], 6, true)
+  expect found.ranked.map(outcome => outcome.plan.patches.sorted())
+    == [[1, 2], [0, 2], [1], [2], [0]]
+}
+
+test "of two plans with the same total, the one that leaves no shelter far behind is first" {
+  plan = Plan.no_clearing(strip([], 0))
+  var outcomes = [Outcome { plan, reached: [0, 10] }, Outcome { plan, reached: [5, 5] }]
+  rank(edit outcomes)
+  expect outcomes[0].reached == [5, 5]
+}
