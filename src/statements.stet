@@ -1,0 +1,126 @@
+// Splits a site file into statements, and reads the words in them.
+import ./grid { Cell, Direction, Grid }
+
+// A message never quotes the file, so that one can be passed on without giving a place away.
+pub data Mistake { line: Int?, message: Text }
+
+pub table Keyword  | word: Str          | usage: Str {
+  cell_metres      | "cell-metres"      | "METRES"
+  workdays         | "workdays"         | "DAYS"
+  fuel             | "fuel"             | "LETTER RATE CLEARED-RATE"
+  fuel_map         | "fuel-map"         | "on a line of its own"
+  slope_map        | "slope-map"        | "on a line of its own"
+  shelter          | "shelter"          | "NAME AREA..."
+  protect          | "protect"          | "AREA..."
+  patch            | "patch"            | "NAME DAYS AREA..."
+  wind             | "wind"             | "WIND WEIGHT"
+  starts           | "starts"           | "AREA..."
+  fires            | "fires"            | "COUNT"
+  seed             | "seed"             | "NUMBER"
+  fire             | "fire"             | "CELL WIND..."
+  spells           | "spells"           | "COUNT"
+  spell_minutes    | "spell-minutes"    | "MINUTES"
+  tick_seconds     | "tick-seconds"     | "SECONDS"
+  wind_doubles_kmh | "wind-doubles-kmh" | "KMH"
+}
+
+pub data Line { number: Int, words: List<Text> }
+
+// `line` has the words after the keyword. Only a map has rows.
+pub data Statement { keyword: Keyword, line: Line, rows: List<Line> = [] }
+
+pub type Statements { list: List<Statement> }
+
+// An unknown keyword is a mistake, since skipping a misspelled `protect` would unprotect a place.
+pub fn Statements.read(text: Str) -> Statements {
+  var list = List<Statement>(), is_in_map = false
+  for index, whole in text.trim_prefix("\u{feff}").lines() {
+    line = Line { number: index + 1, words: whole.cut('#').0.words().map(word => "{word}") }
+    first = line.words.first() else continue
+    if is_in_map {
+      if line.words == ["end"] { is_in_map = false } else { list[list.size - 1].rows.push(line) }
+      continue
+    }
+
+    keyword = Keyword.all.first_where(keyword => keyword.word == first)
+      else fail line.mistake("the first word isn't a keyword")
+    statement = Statement { keyword, line: Line { ..line, words: copy line.words[1..] } }
+    is_in_map = keyword is :fuel_map | :slope_map
+    if is_in_map and not statement.line.words.is_empty() { fail statement.misused() }
+    list.push(statement)
+  }
+
+  if is_in_map {
+    fail list[list.size - 1].line.mistake("the map has no `end` line")
+  }
+
+  Statements { list }
+}
+
+pub fn Statements.every(self, keyword: Keyword) -> List<Statement> {
+  @list.filter(statement => statement.keyword == keyword)
+}
+
+pub fn Statements.only(self, keyword: Keyword) -> Statement? {
+  found = @every(keyword)
+  if found.get(1) is some(second) { fail second.line.mistake("`{keyword.word}` is given twice") }
+  found.first()
+}
+
+// A statement that's just one number. It's required unless it has a default.
+pub fn Statements.number(self, keyword: Keyword, least: u32, default: u32? = none) -> u32 {
+  statement = @only(keyword) else return default else fail missing(keyword)
+  [word] = statement.line.words else fail statement.misused()
+  statement.line.whole_number(word, least)
+}
+
+pub fn missing(keyword: Keyword) -> Mistake {
+  Mistake { line: none, message: "there's no `{keyword.word}` line" }
+}
+
+pub fn Statement.misused(self) -> Mistake {
+  @line.mistake("expected {@keyword.word} {@keyword.usage}")
+}
+
+pub fn Line.mistake(self, message: Str) -> Mistake { Mistake { line: @number, message } }
+
+pub fn Line.whole_number(self, word: Str, least: u32) -> u32 {
+  if word.parse_digits(10) is some(digits) and u32.of(digits) is some(number) and number >= least {
+    return number
+  }
+
+  fail @mistake("expected a whole number from {least} to {Int(u32.max_value()).with_commas()}")
+}
+
+// Reads a number and a compass point, such as 20SE. A plain 0 needs no direction.
+pub fn bearing(word: Str) -> (u32, Direction)? {
+  if word == "0" { return (0, :north) }
+  digits = word.skip(0, digit_set)
+  direction = try Direction.all.first_where(direction => direction.label == word[digits..])
+  (try u32.of(try word[..digits].parse_digits(10)), direction)
+}
+
+const digit_set = ascii_set("0123456789")
+
+// Reads COLUMN,ROW. In the file, both count from 1.
+pub fn Line.cell(self, word: Str, grid: Grid) -> Cell {
+  (column, some(row)) = word.cut(',') else fail @mistake("expected a cell, as COLUMN,ROW")
+  grid.cell(Int(@whole_number(column, 1)) - 1, Int(@whole_number(row, 1)) - 1)
+    else fail @mistake("a cell is off the map")
+}
+
+// Reads areas, each of which is a cell, or a rectangle's opposite corners with a colon between.
+pub fn Line.cells(self, areas: [Text], grid: Grid) -> Set<Cell> {
+  if areas.is_empty() { fail @mistake("expected at least one area") }
+  var cells = Set<Cell>()
+  for area in areas {
+    (first, second) = area.cut(':')
+    (a, b) = (@cell(first, grid), @cell(second else first, grid))
+    (left, right) = (min(a % grid.width, b % grid.width), max(a % grid.width, b % grid.width))
+    for row in min(a, b) / grid.width..=max(a, b) / grid.width {
+      for column in left..=right { cells.add(row * grid.width + column) }
+    }
+  }
+
+  cells
+}
