@@ -1,8 +1,12 @@
 // What's on the ground in each cell.
 import ./grid { Direction, Grid }
 
+pub type Thousandths = Decimal(3)
+
 // How fast fire spreads on flat ground in still air, in metres a minute. At 0, it doesn't burn.
-pub type Rate = Decimal(3) where it >= 0
+pub type Rate = Thousandths where it >= 0
+
+pub fn parse_rate(word: Str) -> Rate? { Rate.of(try Thousandths.read(word)) }
 
 pub data Fuel { rate: Rate, cleared_rate: Rate } where cleared_rate <= rate
 

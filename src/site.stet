@@ -1,0 +1,208 @@
+// Reads a site file, which has all that the rangers supply. README.md describes it.
+import ./country { Country, Patch, Shelter }
+import ./grid { Cell, Grid }
+import ./land { Degrees, Fuel, Land, Rate, Slope, parse_rate }
+import ./spread { Fire, Model, Tick, Wind }
+import ./statements { Line, Mistake, Statements, bearing, missing }
+import ./weather { Season, UsualWind }
+
+pub data Site { country: Frozen<Country>, model: Model, fires: List<Fire> }
+
+pub fn Site.read(text: Str) -> Site {
+  file = Statements.read(text)
+  model = read_model(file)
+  land = read_land(file)
+  fires = written_fires(file, model, land) + drawn_fires(file, model, land)
+  if fires.is_empty() {
+    fail Mistake { line: none, message: "there are no fires: add a `wind` line or a `fire` line" }
+  }
+
+  var protected = Set<Cell>()
+  for statement in file.every(:protect) {
+    protected.add_all(statement.line.cells(statement.line.words, land.grid))
+  }
+
+  country = Country {
+    shelters: read_shelters(file, land.grid),
+    patches: read_patches(file, land.grid),
+    workdays: file.number(:workdays, 0),
+    protected,
+    land,
+  }
+
+  Site { country: Frozen.of(country), model, fires }
+}
+
+fn read_model(file: Statements) -> Model {
+  tick_seconds = file.number(:tick_seconds, 1, default: 1)
+  spells = Int(file.number(:spells, 1, default: 12))
+  spell_seconds = Int(file.number(:spell_minutes, 1, default: 30)) * 60
+  if spell_seconds % tick_seconds != 0 {
+    fail Mistake { line: none, message: "`tick-seconds` has to divide a spell exactly" }
+  }
+
+  spell_ticks = spell_seconds / tick_seconds
+  if spell_ticks > Int(Tick.max_value()) / spells {
+    fail Mistake {
+      line: none,
+      message: "a fire can last 65,535 ticks at most: raise `tick-seconds`",
+    }
+  }
+
+  Model {
+    cell_metres: file.number(:cell_metres, 1),
+    tick_seconds,
+    spell_ticks: Tick(spell_ticks),
+    spells: u16(spells),
+    wind_doubles_kmh: file.number(:wind_doubles_kmh, 1, default: 5),
+  }
+}
+
+fn read_land(file: Statements) -> Land {
+  by_letter = read_fuels(file)
+  map = file.only(:fuel_map) else fail missing(:fuel_map)
+  top = map.rows.first() else fail map.line.mistake("the map has no rows")
+  grid = Grid { width: top.words[0].char_count(), height: map.rows.size }
+
+  var fuels = List<Fuel>()
+  for row in map.rows {
+    if row.words.size != 1 or row.words[0].char_count() != grid.width {
+      fail row.mistake("expected a row of letters with no spaces, as long as the first row")
+    }
+
+    for letter in row.words[0].chars {
+      fuels.push(by_letter.get(letter) else fail row.mistake("a letter has no `fuel` line"))
+    }
+  }
+
+  Land { grid, fuels, slopes: read_slopes(file, grid) }
+}
+
+fn read_fuels(file: Statements) -> Map<Char, Fuel> {
+  var by_letter = Map<Char, Fuel>()
+  for statement in file.every(:fuel) {
+    line = statement.line
+    [letters, before, after] = line.words else fail statement.misused()
+    [letter] = letters.char_list() else fail statement.misused()
+    (rate, cleared_rate) = (read_rate(line, before), read_rate(line, after))
+    if cleared_rate > rate {
+      fail line.mistake("the cleared rate is above the uncleared one")
+    }
+
+    if by_letter.has(letter) { fail line.mistake("the letter already has a fuel") }
+    by_letter[letter] = Fuel { rate, cleared_rate }
+  }
+
+  by_letter
+}
+
+fn read_rate(line: Line, word: Str) -> Rate {
+  parse_rate(word) else fail line.mistake("expected a rate of 0 or more, with up to three decimals")
+}
+
+fn read_slopes(file: Statements, grid: Grid) -> List<Slope> {
+  map = file.only(:slope_map) else return List.filled(grid.size(), Slope {})
+  if map.rows.size != grid.height {
+    fail map.line.mistake("expected as many rows as the fuel map")
+  }
+
+  var slopes = List<Slope>()
+  for row in map.rows {
+    if row.words.size != grid.width { fail row.mistake("expected a slope for each column") }
+    for word in row.words {
+      slopes.push(
+        slope_of(word) else fail row.mistake("expected 0, or up to 90 degrees, as in 12NE")
+      )
+    }
+  }
+
+  slopes
+}
+
+fn slope_of(word: Str) -> Slope? {
+  (degrees, uphill) = try bearing(word)
+  Slope { degrees: try Degrees.of(degrees), uphill }
+}
+
+fn read_shelters(file: Statements, grid: Grid) -> List<Shelter> {
+  var shelters = List<Shelter>(), names = Set<Text>()
+  for statement in file.every(:shelter) {
+    line = statement.line
+    [name, _, ..] = line.words else fail statement.misused()
+    add_name(edit names, name, line)
+    shelters.push(Shelter { name, cells: line.cells(line.words[1..], grid) })
+  }
+
+  if shelters.is_empty() { fail missing(:shelter) }
+  shelters
+}
+
+fn read_patches(file: Statements, grid: Grid) -> List<Patch> {
+  var patches = List<Patch>(), names = Set<Text>()
+  for statement in file.every(:patch) {
+    line = statement.line
+    [name, days, _, ..] = line.words else fail statement.misused()
+    add_name(edit names, name, line)
+    cells = line.cells(line.words[2..], grid).keys()
+    patches.push(Patch { name, days: line.whole_number(days, 0), cells })
+  }
+
+  patches
+}
+
+// A plus sign joins the names in a plan. A comma is most likely an area whose name was left out.
+fn add_name(edit names: Set<Text>, name: Str, line: Line) {
+  if name.char_list().any(c => c is '+' | ',' or c.is_unsafe_to_print()) {
+    fail line.mistake("a name can't have a plus sign, a comma or a control character")
+  }
+
+  if not names.add(name) { fail line.mistake("the name is already taken") }
+}
+
+fn read_wind(line: Line, word: Str) -> Wind {
+  (kmh, from) = bearing(word) else fail line.mistake("expected a wind, as in 20SE")
+  Wind { from, kmh }
+}
+
+fn written_fires(file: Statements, model: Model, land: Land) -> List<Fire> {
+  file.every(:fire).map(statement => {
+    line = statement.line
+    [start, _, ..] = line.words else fail statement.misused()
+    var winds = line.words[1..].map(word => read_wind(line, word))
+    if winds.size > model.spells { fail line.mistake("there are more winds than spells") }
+    last = winds[winds.size - 1]
+    winds.grow_to(model.spells, last)
+    Fire { start: line.cell(start, land.grid), winds }
+  })
+}
+
+fn drawn_fires(file: Statements, model: Model, land: Land) -> List<Fire> {
+  winds = file.every(:wind).map(statement => {
+    line = statement.line
+    [wind, weight] = line.words else fail statement.misused()
+    UsualWind { wind: read_wind(line, wind), weight: line.whole_number(weight, 1) }
+  })
+
+  starts = read_starts(file, land)
+  seed = file.number(:seed, 0, default: 1)
+  count = file.number(:fires, 0, default: if winds.is_empty() { 0 } else { 512 })
+  if count == 0 { return [] }
+  if winds.is_empty() { fail missing(:wind) }
+  if starts.is_empty() {
+    fail Mistake { line: none, message: "there's no fuel where fires start" }
+  }
+
+  Season { winds, starts, seed }.fires(model, count)
+}
+
+// The cells with fuel in the `starts` areas, or anywhere if there are none.
+fn read_starts(file: Statements, land: Land) -> List<Cell> {
+  var named = Set<Cell>()
+  for statement in file.every(:starts) {
+    named.add_all(statement.line.cells(statement.line.words, land.grid))
+  }
+
+  List
+    .filled_by(land.fuels.size, cell => Cell(cell))
+    .filter(cell => land.fuels[cell].rate > 0 and (named.is_empty() or named.has(cell)))
+}

@@ -1,0 +1,94 @@
+const small = """
+  cell-metres 30
+  workdays 4
+  fuel g 2.5 0.05
+  fuel . 0 0
+  fuel-map
+  gg.
+  ggg
+  end
+  slope-map
+  0 12NE 0
+  0 0 90W
+  end
+  shelter Ŋalyod 3,1
+  protect 1,2
+  protect 2,2
+  patch west 2 1,1:1,2
+  spells 3
+  wind 20SE 3
+  fire 2,1 10E 30N
+  """
+
+test "a site file is read into the country, the model and the fires" {
+  site = Site.read(small)
+  (grass, rock) = (Fuel { rate: 2.5, cleared_rate: 0.05 }, Fuel { rate: 0, cleared_rate: 0 })
+  expect site.country.land.fuels == [grass, grass, rock, grass, grass, grass]
+  expect site.country.land.slopes.map(slope => slope.degrees) == [0, 12, 0, 0, 0, 90]
+  expect site.country.land.slopes[1].uphill == :north_east
+  expect site.country.shelters == [Shelter { name: "Ŋalyod", cells: Set.of([2]) }]
+  expect site.country.protected == Set.of([3, 4])
+  expect site.country.patches == [Patch { name: "west", days: 2, cells: [0, 3] }]
+  expect site.country.workdays == 4
+  expect site.model
+    == Model { cell_metres: 30, tick_seconds: 1, spell_ticks: 1800, spells: 3, wind_doubles_kmh: 5 }
+
+  north = Wind { from: :north, kmh: 30 }
+  expect site.fires[0] == Fire { start: 1, winds: [Wind { from: :east, kmh: 10 }, north, north] }
+  expect site.fires.size == 513
+  expect Set.of(site.fires.map(fire => fire.start)) == Set.of([0, 1, 3, 4, 5])
+}
+
+test "drawn fires start only on fuel in the areas that are named" {
+  expect Site.read("{small}\nstarts 3,1:3,2").fires[1..].all(fire => fire.start == 5)
+}
+
+test "the fires don't depend on the shelters, the patches or the workdays" {
+  other = small
+    .replace("Ŋalyod 3,1", "Emu 1,1")
+    .replace("workdays 4", "workdays 9\npatch east 1 3,2")
+    .replace("2.5 0.05", "2.5 0")
+  expect Site.read(other).fires == Site.read(small).fires
+}
+
+table Slip            | right: Str           | wrong: Str         | line: Int? {
+  ragged_map          | "ggg"                | "gggg"             | 7
+  unknown_fuel        | "ggg"                | "gxg"              | 7
+  unended_map         | "ggg\nend"           | "ggg\nprotect 1,1" | 8
+  clearing_speeds_up  | "2.5 0.05"           | "2.5 2.6"          | 3
+  negative_rate       | "2.5 0.05"           | "2.5 -1"           | 3
+  repeated_fuel       | "fuel . 0 0"         | "fuel g 0 0"       | 4
+  short_slope_map     | "0 0 90W\n"          | ""                 | 9
+  short_slope_row     | "0 0 90W"            | "0 0"              | 11
+  overhang            | "90W"                | "91W"              | 11
+  nameless_shelter    | "Ŋalyod 3,1"         | "2,1 3,1"          | 13
+  no_shelter          | "shelter Ŋalyod 3,1" | ""                 | none
+  empty_protect       | "protect 2,2"        | "protect"          | 15
+  protect_off_the_map | "protect 2,2"        | "protect 2,3"      | 15
+  repeated_name       | "spells 3"           | "patch west 1 1,1" | 17
+  too_many_winds      | "30N"                | "30N 0 0"          | 19
+  too_long            | "spells 3"           | "spells 37"        | none
+  uneven_ticks        | "spells 3"           | "tick-seconds 7"   | none
+  no_wind             | "wind 20SE 3"        | "fires 5"          | none
+  no_fires            | "fire 2,1 10E 30N"   | "fires 0"          | none
+  starts_on_rock      | "spells 3"           | "starts 3,1"       | none
+}
+
+test "each slip is refused, with its line" {
+  slip = each(Slip.all)
+  line = {
+    _ = Site.read(small.replace(slip.right, slip.wrong))
+    panic("the file was accepted")
+  } catch mistake {
+    mistake.line
+  }
+
+  expect line == slip.line
+}
+
+test "a damaged file is read or refused, and never panics" (position: u16, byte: u8?) {
+  var bytes = copy "{small}\nfires 2".bytes
+  at = Int(position) % bytes.size
+  if byte is some(new) { bytes[at] = new } else { bytes.truncate(at) }
+  _ = Site.read(bytes.utf8_lossy()) catch _ { return }
+}
