@@ -4,6 +4,10 @@ import ./grid { Cell, Direction, Grid }
 // A message never quotes the file, so that one can be passed on without giving a place away.
 pub data Mistake { line: Int?, message: Text }
 
+pub fn Mistake.describe(self) -> Text {
+  if @line is some(number) { "line {number}: {@message}" } else { @message }
+}
+
 pub table Keyword  | word: Str          | usage: Str {
   cell_metres      | "cell-metres"      | "METRES"
   workdays         | "workdays"         | "DAYS"

@@ -1,0 +1,85 @@
+// What a comparison found, and the report of it that's meant for sharing.
+//
+// Findings hold only counts and positions in lists. Keep cells, names and arrival times out of
+// them, and the country out of this module: then the shared report has no location to give away.
+import unicode
+
+pub data Row { patches: List<Size>, days: Size, reached: List<Size> }
+
+// Which plans were tried: all that the rules allow, some of those, or ones that the rangers chose.
+pub type Coverage = all(Size) | part(Size) | chosen
+
+pub data Findings {
+  fire_count: Size where it >= 1,
+  workdays: Size,
+  no_clearing: List<Size>,  // The number of fires that reach each shelter.
+  ranked: List<Row>,
+  coverage: Coverage,
+}
+
+// Even a name can say where a place is, so shelters and patches go by their order in the file.
+pub fn shelter_label(index: Size) -> Text { "shelter-{index + 1}" }
+pub fn patch_label(index: Size) -> Text { "patch-{index + 1}" }
+
+pub fn Findings.shared_report(self) -> Text {
+  "For sharing: this report has no names or locations.\n\n" + @describe(shelter_label, patch_label)
+}
+
+pub fn Findings.describe(
+  self,
+  shelter_name: fn(Size) -> Text,
+  patch_name: fn(Size) -> Text,
+) -> Text {
+  var rows = List<List<Text>>()
+  shelters = List.filled_by(@no_clearing.size, index => shelter_name(index))
+  rows.push(cells("Rank", "Days", shelters, "Total", "Clear"))
+  rows.push(@counts("-", 0, @no_clearing, "(nothing)"))
+  for index, row in @ranked {
+    patches = row.patches.map(id => patch_name(id)).join("+")
+    rows.push(@counts("{index + 1}", row.days, row.reached, patches))
+  }
+
+  fires = @fire_count.with_noun("fire", "fires")
+  workdays = @workdays.with_noun("workday", "workdays")
+  """
+    How many of the same {fires} reach each shelter, with up to {workdays} of clearing:
+
+    {unicode.format_table(rows, List.filled(shelters.size + 3, :right))}
+    {@coverage_note()}These are a simple model's fires. Weigh them with what you know of the country.
+
+    """
+}
+
+fn Findings.counts(self, rank: Str, days: Size, reached: [Size], patches: Str) -> List<Text> {
+  shares = reached.map(count => "{count} {percent(count, @fire_count).pad_start(6)}")
+  cells(rank, "{days}", shares, "{reached.sum()}", patches)
+}
+
+fn cells(rank: Str, days: Str, shelters: [Text], total: Str, patches: Str) -> List<Text> {
+  var row: List<Text> = [rank, days]
+  row.extend(shelters)
+  row.push(total)
+  row.push(patches)
+  row
+}
+
+// Only "never" is shown as 0%, and only "always" as 100%.
+fn percent(count: Size, total: Size) -> Text {
+  rounded = (200 * count + total) / (2 * total)
+  if rounded == 0 and count > 0 { return "(<1%)" }
+  if rounded == 100 and count < total { return "(>99%)" }
+  "({rounded}%)"
+}
+
+fn Findings.coverage_note(self) -> Text {
+  verdict = if @ranked.is_empty() { "None keeps a single fire from a shelter.\n" } else { "" }
+  match @coverage {
+    :all(0) => "No patch is both allowed and within the workdays.\n"
+    :all(tried) => "Every allowed plan was tried ({tried} in all).\n{verdict}"
+    :part(tried) => "Only some allowed plans were tried ({tried}). Raise --tries to look for a better one.\n{verdict}"
+    :chosen => ""
+  }
+}
+
+expect [0, 1, 2, 399, 400].map(count => percent(count, 400))
+  == ["(0%)", "(<1%)", "(1%)", "(>99%)", "(100%)"]

@@ -1,0 +1,65 @@
+// Turns outcomes into a report, either for sharing or for the rangers alone.
+import ./country { Country }
+import ./findings { Coverage, Findings, Row, patch_label, shelter_label }
+import ./plans { may_clear }
+import ./trial { Outcome }
+
+pub type Readers = rangers | anyone
+
+pub const private_heading = "PRIVATE: for the rangers only."
+
+pub fn findings_of(
+  fire_count: Size,
+  no_clearing: Outcome,
+  ranked: [Outcome],
+  coverage: Coverage,
+) -> Findings {
+  Findings {
+    fire_count,
+    workdays: no_clearing.plan.country.workdays,
+    no_clearing: no_clearing.reached,
+    ranked: ranked.map(outcome => {
+      Row {
+        patches: outcome.plan.patches.sorted(),
+        days: outcome.plan.days,
+        reached: outcome.reached,
+      }
+    }),
+    coverage,
+  }
+}
+
+pub fn report(findings: Findings, country: Country, readers: Readers) -> Text {
+  // A report for sharing is made from the findings alone, whatever the country is.
+  claim if readers == :anyone { result == findings.shared_report() }
+
+  match readers {
+    :anyone => findings.shared_report()
+    :rangers => private_report(findings, country)
+  }
+}
+
+fn private_report(findings: Findings, country: Country) -> Text {
+  var text = "{private_heading} Use --share for a report to pass on.\n\n"
+  text.add(findings.describe(index => country.shelters[index].name, id => country.patches[id].name))
+  for patch in country.patches {
+    if not may_clear(country, patch) {
+      text.add("{patch.name} is in no plan, as it touches a shelter or a protected cell.\n")
+    } else if patch.days > country.workdays {
+      text.add("{patch.name} is in no plan, as it needs more workdays than are available.\n")
+    }
+  }
+
+  text.add("\nIn a report for sharing:\n")
+  for index, shelter in country.shelters {
+    text.add("  {shelter_label(index)} is {shelter.name}\n")
+  }
+
+  for id, patch in country.patches {
+    if findings.ranked.any(row => row.patches.has(id)) {
+      text.add("  {patch_label(id)} is {patch.name}\n")
+    }
+  }
+
+  text
+}
