@@ -1,9 +1,13 @@
 // What each command does, from a site to the text that it prints.
 import ./findings { Coverage }
+import ./plans { Plan }
 import ./reports { Readers, findings_of, report }
 import ./search
 import ./site { Site }
 import ./trial { Trial }
+
+// The command line asks for something that the site doesn't have or doesn't allow.
+pub data Refused { message: Text }
 
 pub fn rank(site: Site, top: Size, tries: Size, readers: Readers) -> Text {
   trial = Trial(site.country, site.model, site.fires)
@@ -12,4 +16,25 @@ pub fn rank(site: Site, top: Size, tries: Size, readers: Readers) -> Text {
   findings =
     findings_of(trial.fire_count, found.no_clearing, found.ranked.first_items(top), coverage)
   report(findings, site.country, readers)
+}
+
+pub fn compare(site: Site, written_plans: [Text], readers: Readers) -> Text {
+  plans = written_plans.map(written => named_plan(site, written))
+  trial = Trial(site.country, site.model, site.fires)
+  no_clearing = trial.outcomes([Plan.no_clearing(site.country)])[0]
+  var outcomes = trial.outcomes(plans)
+  search.rank(edit outcomes)
+  report(findings_of(trial.fire_count, no_clearing, outcomes, :chosen), site.country, readers)
+}
+
+// Reads the names of patches, with plus signs between them.
+fn named_plan(site: Site, written: Str) -> Plan {
+  var plan = Plan.no_clearing(site.country)
+  for name in written.split('+') {
+    id = site.country.patches.find_where(patch => patch.name == name)
+      else fail Refused { message: "no patch is named '{name}'" }
+    plan = plan.adding(id) catch reason { fail Refused { message: "{name} {reason.message}" } }
+  }
+
+  plan
 }

@@ -11,11 +11,19 @@ import ./statements { Mistake }
 // Spreads grass fires over a site, and ranks the fuel clearing that best protects its shelters.
 type Command =
   | rank(site: cli.File, Rank)  // find the best work plans
+  // rank your own plans, each written as PATCH+PATCH
+  | compare(site: cli.File, plans: Plans, Compare)
 
 data Rank {
   top: Positive = 10,      // how many plans to list
   tries: Positive = 1000,  // about how many plans of each size to try
   share: Bool,             // leave out all names, for a report that can be passed on
+}
+
+type Plans = List<Text> where it.size > 0
+
+data Compare {
+  share: Bool,  // leave out all names, for a report that can be passed on
 }
 
 Command is cli.Cli
@@ -30,6 +38,8 @@ fn run(command: Command) -> Text {
   match command {
     :rank(file, options) =>
       commands.rank(read_site(file), options.top, options.tries, readers(options.share))
+    :compare(file, plans, options) =>
+      commands.compare(read_site(file), plans, readers(options.share))
   }
 }
 
@@ -42,6 +52,7 @@ fn main() -> u8 {
   output = run(command) catch e {
     return match e {
       Mistake(mistake) => complain(1, mistake.describe())
+      commands.Refused(refused) => complain(1, refused.message)
       io.Error(error) => complain(2, "{error}")
     }
   }

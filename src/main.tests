@@ -123,3 +123,30 @@ test "each failure has its exit code" with scenarios {
     expect run_command("rank site --top 0").exit_code == 2
   })
 }
+
+test "compare ranks the rangers' own plans" with scenarios {
+  with_site(strip, () => {
+    rows = """
+         -     0   2  (67%)   1  (33%)      3  (nothing)
+         1     3   0   (0%)   0   (0%)      0  patch-1+patch-2
+         2     1   2  (67%)   0   (0%)      2  patch-2
+      """
+    expect run_command("compare site east east+west --share").stdout.contains(rows)
+    expect run_command("compare site east").stdout.contains("(0%)      2  east\n")
+  })
+}
+
+table BadPlan | written: Str         | message: Str {
+  protected   | "west+by-the-spring" | "by-the-spring touches a shelter or a protected cell"
+  too_long    | "everything"         | "everything takes the plan over the workdays that are available"
+  repeated    | "east+east"          | "east is in the plan twice"
+  unknown     | "north"              | "no patch is named 'north'"
+}
+
+test "the rangers' own plans have to keep the rules too" with scenarios {
+  plan = each(BadPlan.all)
+  with_site(strip, () => {
+    expect run_command("compare site west {plan.written}")
+      == CommandResult { exit_code: 1, stderr: "firebreaks: {plan.message}\n" }
+  })
+}
