@@ -1,9 +1,12 @@
 // What each command does, from a site to the text that it prints.
 import ./findings { Coverage }
+import ./lanes { Pack }
+import ./picture
 import ./plans { Plan }
 import ./reports { Readers, findings_of, report }
 import ./search
 import ./site { Site }
+import ./spread { Crossings }
 import ./trial { Trial }
 
 // The command line asks for something that the site doesn't have or doesn't allow.
@@ -25,6 +28,19 @@ pub fn compare(site: Site, written_plans: [Text], readers: Readers) -> Text {
   var outcomes = trial.outcomes(plans)
   search.rank(edit outcomes)
   report(findings_of(trial.fire_count, no_clearing, outcomes, :chosen), site.country, readers)
+}
+
+// Fires count from 1, in the order of the `fire` lines and then as they were drawn.
+pub fn map(site: Site, fire_number: Int, written_plan: Text?) -> Text {
+  fire = site.fires.get(fire_number - 1)
+    else fail Refused { message: "the last fire is number {site.fires.size}" }
+  plan = optional_plan(site, written_plan)
+  burn = Pack(site.model, [fire]).burn(Crossings(site.model, site.country.land, plan.rates()))
+  picture.draw(plan, site.model, fire, burn.arrivals(0))
+}
+
+fn optional_plan(site: Site, written: Text?) -> Plan {
+  if written is some(names) { named_plan(site, names) } else { Plan.no_clearing(site.country) }
 }
 
 // Reads the names of patches, with plus signs between them.

@@ -10,8 +10,9 @@ import ./statements { Mistake }
 
 // Spreads grass fires over a site, and ranks the fuel clearing that best protects its shelters.
 type Command =
-  | rank(site: cli.File, Rank)  // find the best work plans
+  | rank(site: cli.File, Rank)                     // find the best work plans
   // rank your own plans, each written as PATCH+PATCH
+  | map(site: cli.File, fire: Positive, Clearing)  // draw one fire, by its number (private)
   | compare(site: cli.File, plans: Plans, Compare)
 
 data Rank {
@@ -24,6 +25,10 @@ type Plans = List<Text> where it.size > 0
 
 data Compare {
   share: Bool,  // leave out all names, for a report that can be passed on
+}
+
+data Clearing {
+  plan: Text?,  // clear these patches first, written as PATCH+PATCH
 }
 
 Command is cli.Cli
@@ -40,6 +45,7 @@ fn run(command: Command) -> Text {
       commands.rank(read_site(file), options.top, options.tries, readers(options.share))
     :compare(file, plans, options) =>
       commands.compare(read_site(file), plans, readers(options.share))
+    :map(file, fire, options) => commands.map(read_site(file), fire, options.plan)
   }
 }
 

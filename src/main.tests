@@ -150,3 +150,25 @@ test "the rangers' own plans have to keep the rules too" with scenarios {
       == CommandResult { exit_code: 1, stderr: "firebreaks: {plan.message}\n" }
   })
 }
+
+test "map draws one fire, and can't be asked for a copy to share" with scenarios {
+  with_site(strip, () => {
+    expect run_command("map site 1 --plan west") == CommandResult {
+      stdout: """
+        PRIVATE: for the rangers only. This map shows where the shelters are.
+
+        S.#*369p..S
+
+        * start   0-9 burnt, in that tenth of the 30 minutes   . unburnt   ^ no fuel
+        S shelter   p protected, unburnt   # cleared, unburnt   + cleared, burnt
+        Winds: 0N
+
+        """,
+    }
+
+    expect run_command("map site 3").stdout.contains("\nS.963*0112S\n")
+    expect run_command("map site 4")
+      == CommandResult { exit_code: 1, stderr: "firebreaks: the last fire is number 3\n" }
+    expect run_command("map site 1 --share").exit_code == 2
+  })
+}

@@ -75,7 +75,11 @@ pub fn Plan.adding(self, id: PatchId) -> Plan {
   }
 
   if @refusal(id) is some(reason) { fail reason }
-  Plan { country: @country, patches: @patches + [id], days: @days + @country.patches[id].days }
+  Plan {
+    country: @country,
+    patches: (copy @patches) + [id],
+    days: @days + @country.patches[id].days,
+  }
 }
 
 // Each cell's rate of spread once the plan's work is done.
