@@ -1,7 +1,9 @@
 // What each command does, from a site to the text that it prints.
+import parallel
 import ./findings { Coverage }
-import ./lanes { Pack }
+import ./lanes { Pack, lane_count }
 import ./picture
+import ./plain
 import ./plans { Plan }
 import ./reports { Readers, findings_of, report }
 import ./search
@@ -37,6 +39,32 @@ pub fn map(site: Site, fire_number: Int, written_plan: Text?) -> Text {
   plan = optional_plan(site, written_plan)
   burn = Pack(site.model, [fire]).burn(Crossings(site.model, site.country.land, plan.rates()))
   picture.draw(plan, site.model, fire, burn.arrivals(0))
+}
+
+pub data Disagreement { fire_number: Int }
+
+// Runs every fire through both versions. Tests can't run this machine's own vector code, but this
+// can.
+pub fn check(site: Site, written_plan: Text?) -> Text {
+  crossings = Crossings(site.model, site.country.land, optional_plan(site, written_plan).rates())
+  burnt = parallel.filled_by(site.fires.size.ceil_div(lane_count), pack => {
+    fires = site.fires[pack * lane_count..].first_items(lane_count)
+    burn = Pack(site.model, fires).burn(crossings)
+    var count = 0
+    for lane, fire in fires {
+      arrivals = plain.arrivals(site.model, crossings, fire)
+      if burn.arrivals(lane) != arrivals {
+        fail Disagreement { fire_number: pack * lane_count + lane + 1 }
+      }
+
+      count += arrivals.count(tick => tick is not none)
+    }
+
+    count
+  })
+
+  fires = site.fires.size.with_noun("fire", "fires")
+  "The fast and plain versions agree on all {burnt.sum().with_commas()} arrival ticks of {fires}.\n"
 }
 
 fn optional_plan(site: Site, written: Text?) -> Plan {

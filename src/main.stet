@@ -10,10 +10,10 @@ import ./statements { Mistake }
 
 // Spreads grass fires over a site, and ranks the fuel clearing that best protects its shelters.
 type Command =
-  | rank(site: cli.File, Rank)                     // find the best work plans
-  // rank your own plans, each written as PATCH+PATCH
-  | map(site: cli.File, fire: Positive, Clearing)  // draw one fire, by its number (private)
-  | compare(site: cli.File, plans: Plans, Compare)
+  | rank(site: cli.File, Rank)                      // find the best work plans
+  | compare(site: cli.File, plans: Plans, Compare)  // rank your own plans, as PATCH+PATCH
+  | map(site: cli.File, fire: Positive, Clearing)   // draw one fire, by its number (private)
+  | check(site: cli.File, Clearing)                 // test the fast version against the plain
 
 data Rank {
   top: Positive = 10,      // how many plans to list
@@ -46,6 +46,7 @@ fn run(command: Command) -> Text {
     :compare(file, plans, options) =>
       commands.compare(read_site(file), plans, readers(options.share))
     :map(file, fire, options) => commands.map(read_site(file), fire, options.plan)
+    :check(file, options) => commands.check(read_site(file), options.plan)
   }
 }
 
@@ -59,6 +60,8 @@ fn main() -> u8 {
     return match e {
       Mistake(mistake) => complain(1, mistake.describe())
       commands.Refused(refused) => complain(1, refused.message)
+      commands.Disagreement(found) =>
+        complain(4, "bug: the versions differ on fire {found.fire_number}")
       io.Error(error) => complain(2, "{error}")
     }
   }

@@ -172,3 +172,11 @@ test "map draws one fire, and can't be asked for a copy to share" with scenarios
     expect run_command("map site 1 --share").exit_code == 2
   })
 }
+
+// With the west patch cleared, the three fires burn 4, 5 and 8 cells.
+test "check counts the ticks that it compared" with scenarios {
+  with_site(strip, () => {
+    expect run_command("check site --plan west").stdout
+      == "The fast and plain versions agree on all 17 arrival ticks of 3 fires.\n"
+  })
+}

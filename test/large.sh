@@ -1,0 +1,38 @@
+#!/bin/sh
+# Runs the built program's vector code on 65,536 cells and 500 fires, against the plain version.
+set -eu
+
+# Rolling hills, with bands of three fuels and scattered rock.
+awk 'BEGIN {
+  side = 256
+  split("N NE E SE S SW W NW", points, " ")
+  print "cell-metres 30\nworkdays 4\nfires 500\nwind 20SE 5\nwind 30E 3\nwind 10NW 1"
+  print "fuel a 3 0.02\nfuel b 4 0.05\nfuel c 6 0.1\nfuel . 0 0\nfuel-map"
+  for (y = 0; y < side; y++) {
+    for (x = 0; x < side; x++) {
+      is_rock = (x * x * 7 + y * y * 13 + x * y) % 31 == 5
+      printf "%s", is_rock ? "." : substr("abc", (int(x / 20) + int(y / 30)) % 3 + 1, 1)
+    }
+    print ""
+  }
+  print "end\nslope-map"
+  for (y = 0; y < side; y++) {
+    for (x = 0; x < side; x++) {
+      printf "%d%s ", 6 + 6 * sin(x / 17) * cos(y / 23), points[int((x + 2 * y) / 19) % 8 + 1]
+    }
+    print ""
+  }
+  print "end"
+  for (n = 1; n <= 3; n++) {
+    at = 64 * n
+    printf "shelter s%d %d,%d\n", n, at, at
+    printf "patch north%d 1 %d,%d:%d,%d\n", n, at - 4, at - 4, at + 4, at - 3
+    printf "patch south%d 1 %d,%d:%d,%d\n", n, at - 4, at + 3, at + 4, at + 4
+    printf "patch west%d 1 %d,%d:%d,%d\n", n, at - 4, at - 4, at - 3, at + 4
+    printf "patch east%d 1 %d,%d:%d,%d\n", n, at + 3, at - 4, at + 4, at + 4
+  }
+}' > site
+
+"$PROGRAM" check site | grep 'agree on all'
+"$PROGRAM" check site --plan north2+south2+west2+east2 | grep 'agree on all'
+"$PROGRAM" rank site --tries 1 --share | grep '^   1     4 '
