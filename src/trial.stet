@@ -2,7 +2,7 @@
 import parallel
 import ./country { Country, Shelter }
 import ./grid { Cell, Direction, Grid }
-import ./lanes { Pack }
+import ./lanes { Pack, lane_count }
 import ./plans { Plan }
 import ./spread { Crossings, Fire, Model }
 
@@ -18,9 +18,24 @@ pub fn Trial.new(country: Country, model: Model, fires: [Fire]) -> Trial {
   Trial {
     fire_count: fires.size,
     model,
-    packs: lanes.packs(model, fires),
+    packs: lanes.packs(model, by_nearness(country.land.grid, fires)),
     surroundings: country.shelters.map(shelter => surroundings(country.land.grid, shelter)),
   }
+}
+
+// Fires that start close together tend to be in the same cells in the same spell, so that one visit
+// serves more lanes. This halves the fires across the map's longer side, down to single packs.
+fn by_nearness(grid: Grid, fires: [Fire]) -> List<Fire> {
+  if fires.size <= lane_count { return copy fires }
+  is_wide = extent(fires, cell => cell % grid.width) > extent(fires, cell => cell / grid.width)
+  sorted = fires.sorted_by(fire => if is_wide { fire.start % grid.width } else { fire.start })
+  half = (fires.size / 2).round_up(lane_count)
+  by_nearness(grid, sorted[..half]) + by_nearness(grid, sorted[half..])
+}
+
+fn extent(fires: [Fire], coordinate: fn(Cell) -> Int) -> Int {
+  values = fires.map(fire => coordinate(fire.start)).sorted()
+  values[values.size - 1] - values[0]
 }
 
 // Fire reaches a shelter when it's in one of its cells or next to one. Otherwise a shelter that's
