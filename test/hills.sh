@@ -1,12 +1,12 @@
 #!/bin/sh
-# Runs the built program's vector code on 65,536 cells and 500 fires, against the plain version.
+# Runs the built program on a square of hills, and compares its ticks with the plain version's.
+# The arguments are the map's side in cells, and the number of fires. slow/large.sh raises both.
 set -eu
 
 # Rolling hills, with bands of three fuels and scattered rock.
-awk 'BEGIN {
-  side = 256
+awk -v side="${1:-48}" -v fires="${2:-100}" 'BEGIN {
   split("N NE E SE S SW W NW", points, " ")
-  print "cell-metres 30\nworkdays 4\nfires 500\nwind 20SE 5\nwind 30E 3\nwind 10NW 1"
+  print "cell-metres 30\nworkdays 4\nfires " fires "\nwind 20SE 5\nwind 30E 3\nwind 10NW 1"
   print "fuel a 3 0.02\nfuel b 4 0.05\nfuel c 6 0.1\nfuel . 0 0\nfuel-map"
   for (y = 0; y < side; y++) {
     for (x = 0; x < side; x++) {
@@ -24,7 +24,7 @@ awk 'BEGIN {
   }
   print "end"
   for (n = 1; n <= 3; n++) {
-    at = 64 * n
+    at = side / 4 * n
     printf "shelter s%d %d,%d\n", n, at, at
     printf "patch north%d 1 %d,%d:%d,%d\n", n, at - 4, at - 4, at + 4, at - 3
     printf "patch south%d 1 %d,%d:%d,%d\n", n, at - 4, at + 3, at + 4, at + 4
@@ -35,4 +35,4 @@ awk 'BEGIN {
 
 "$PROGRAM" check site | grep 'agree on all'
 "$PROGRAM" check site --plan north2+south2+west2+east2 | grep 'agree on all'
-"$PROGRAM" rank site --tries 1 --share | grep '^   1     4 '
+"$PROGRAM" rank site --tries 1 --share | grep 'Only some allowed plans were tried (42)'
