@@ -180,3 +180,10 @@ test "check counts the ticks that it compared" with scenarios {
       == "The fast and plain versions agree on all 17 arrival ticks of 3 fires.\n"
   })
 }
+
+test "a shelter that's mapped deep in rock isn't just shown as safe" with scenarios {
+  with_site(strip.replace("ggggggggggg", "^^ggggggggg") + "\nfuel ^ 0 0", () => {
+    report = run_command("rank site").stdout
+    expect report.contains("No fire reaches Emu at all.") and not report.contains("reaches Turtle")
+  })
+}
