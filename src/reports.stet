@@ -39,6 +39,28 @@ pub fn report(findings: Findings, country: Country, readers: Readers) -> Text {
   }
 }
 
+spec fn has_same_counts(a: Outcome, b: Outcome) -> Bool {
+  a.reached == b.reached and a.plan.patches == b.plan.patches and a.plan.days == b.plan.days
+}
+
+// Two countries whose plans come to the same counts get the same report for sharing, wherever their
+// shelters are and whatever they're called.
+pub proof fn only_counts_are_shared(
+  fire_count: Size,
+  coverage: Coverage,
+  ours: Outcome,
+  our_ranked: [Outcome],
+  theirs: Outcome,
+  their_ranked: [Outcome],
+) {
+  require fire_count >= 1, ours.plan.country.workdays == theirs.plan.country.workdays
+  require has_same_counts(ours, theirs), our_ranked.size == their_ranked.size
+  require every at in 0..our_ranked.size { has_same_counts(our_ranked[at], their_ranked[at]) }
+
+  claim report(findings_of(fire_count, ours, our_ranked, coverage), ours.plan.country, :anyone)
+    == report(findings_of(fire_count, theirs, their_ranked, coverage), theirs.plan.country, :anyone)
+}
+
 fn private_report(findings: Findings, country: Country) -> Text {
   var text = "{private_heading} Use --share for a report to pass on.\n\n"
   text.add(findings.describe(index => country.shelters[index].name, id => country.patches[id].name))
