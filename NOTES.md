@@ -19,3 +19,33 @@
 4. The fast version says that fire arrives on exactly the tick that the plain version does.
 5. A report meant for sharing never says where a shelter is.
 6. Clearing fuel never makes a fire arrive sooner.
+
+## Other rules
+Spread
+- Fire moves to a cell's eight neighbours, at the rate and slope of the cell that it enters. A
+  diagonal step is no faster than the quicker of the two cells beside it.
+- It goes twice as fast for each 10 degrees uphill. Downhill it slows, but never to less than half.
+- Wind stretches a fire into an ellipse. Its back still creeps at the rate for still air.
+- A crossing takes a whole number of ticks, and at least one. It's tried when a cell catches fire
+  and again at the start of each later spell, and the soonest try counts.
+- Fires don't go out, throw embers or come back from beyond the map. A cleared rate above 0 is the
+  way to say that a break only slows them.
+- A fire starts even if its cell has been cleared. One of the rangers' own starts even on bare rock.
+- Fire reaches a shelter when it's in one of its cells or next to one, before the last spell ends.
+  The private report points out a shelter that no fire reaches, in case the map is wrong.
+
+Weather
+- A drawn history holds one usual wind, with one chance in four of a new draw at each later spell.
+  In each spell the speed varies by up to 30%, and one time in three it's a compass point off.
+- Fires are numbered from 1, with the rangers' own first. Drawing more leaves the earlier ones alone.
+- With no `wind` line, none are drawn.
+
+Plans and reports
+- The best plan has the lowest total, so every shelter counts the same. Ties go to the plan whose
+  most exposed shelter fares best, then to fewer days, and then to earlier patches.
+- `rank` doesn't list a plan if it tried the same one without a patch, and got the same counts.
+- Patches may overlap, and each still costs all its days.
+- A report for sharing numbers shelters and patches by their order in the file, and doesn't say which
+  patches were ruled out. Someone who also has the maps and sees the work done may infer more.
+- A message about the site file gives a line's number, and never quotes it.
+- A name is one word, with no plus sign, comma or control character.
