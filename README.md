@@ -68,7 +68,7 @@ The numbers in `fires`, `seed` and the last three rows are the defaults. NOTES.m
 ## What's proved, and what's tested
 **Proved**
 - No plan can be made that clears a protected cell or a shelter, or whose patches need more workdays
-  than are available. Those cells keep their fuel in the rates that a plan is tried with.
+  than are available. Those cells keep their fuel in a plan's map of spread rates.
 - A patch is refused only for one of those reasons, or because it's already in the plan.
 - The report for sharing depends only on the counts of fires, days and plans, and on the patches'
   numbers. Sites that agree on those get the same text, whatever their names and locations.
