@@ -72,19 +72,34 @@ pub fn Crossings.new(model: Model, land: Land, rates: [Rate]) -> Crossings {
 
 // Fire crosses at the rate of the cell that it enters. A diagonal step also has to get past one of
 // the two cells beside it, or it would slip through the corners of a diagonal firebreak.
-fn crossing_rate(grid: Grid, rates: [Rate], from: Cell, to: Cell, direction: Direction) -> Rate {
+pub fn crossing_rate(
+  grid: Grid,
+  rates: [Rate],
+  from: Cell,
+  to: Cell,
+  direction: Direction,
+) -> Rate {
   if not direction.is_diagonal() { return rates[to] }
   min(rates[to], max(rates[from + direction.columns], rates[from + direction.rows * grid.width]))
 }
 
-fn Model.still_ticks(self, rate: Rate, slope: Slope, direction: Direction) -> u32 {
+pub fn Model.still_ticks(self, rate: Rate, slope: Slope, direction: Direction) -> u32 {
   if rate == 0 { return closed }
   millimetres =
     F64(@cell_metres) * 1000.0 * (if direction.is_diagonal() { 2.0.sqrt() } else { 1.0 })
-  millimetres_a_minute = F64(rate.units) * slope_factor(slope, direction)
+  eighths = (Int(direction) - Int(slope.uphill)).floor_mod(8)
+  millimetres_a_minute = F64(rate.units) * slope_factors[slope.degrees][eighths]
   ticks = 60.0 * millimetres / (millimetres_a_minute * F64(@tick_seconds))
   u32(ticks.ceil().to_int_clamped(1, closed))
 }
+
+// For each steepness, by the eighths of a turn from uphill to the fire's direction.
+const slope_factors = List.filled_by(91, degrees => {
+  List.filled_by(
+    8,
+    eighths => slope_factor(Slope { degrees, uphill: :north }, Direction.all[eighths]),
+  )
+})
 
 // Fire goes twice as fast for each 10 degrees uphill (McArthur). Downhill it slows, but never to
 // less than half (Sullivan and others, 2014).

@@ -43,3 +43,8 @@ type StillTicks = u16 where it >= 1
 test "still air leaves a crossing's time alone" (ticks: StillTicks, from: Direction) {
   for pace in model.paces(Wind { from, kmh: 0 }) { expect crossing_ticks(ticks, pace) == ticks }
 }
+
+test "the table of slope factors serves every way uphill" (slope: Slope, eighths: u8) {
+  expect slope_factors[slope.degrees][eighths % 8]
+    == slope_factor(slope, slope.uphill.turned(eighths))
+}

@@ -4,10 +4,15 @@ import ./country { Country, Patch, Shelter }
 import ./grid { Cell, Direction, Grid }
 import ./land { Fuel, Land, Rate, Slope }
 import ./spread { Crossings, Fire, Model, Wind }
+import ./terrain { Terrain }
 
 pub data World { model: Model, land: Land, fires: List<Fire> }
 
 pub fn World.crossings(self) -> Crossings { Crossings(@model, @land, @land.rates()) }
+
+pub fn World.terrain(self) -> Terrain {
+  Terrain(@model, @land, @land.rates(), @fires.map(fire => fire.start))
+}
 
 fn pick<T: Copy>(edit rng: Rng, items: [T]) -> T { items[rng.below(items.size)] }
 

@@ -1,0 +1,116 @@
+// The map as the lanes see it: rows of segments, each of which is four cells side by side.
+//
+// The lanes take no branch for rock or for the edge of the map. The map has a border, and both that
+// and rock are *sinks*, which fire may enter but never leaves. A sink's ticks mean nothing.
+import parallel
+import ./grid { Cell, Direction, Grid }
+import ./land { Land, Rate }
+import ./spread { Model, crossing_rate }
+
+pub const segment_size = 4
+
+// A position in the map with its border. Segments are numbered in the same order.
+pub type Place = Size
+
+pub data Layout { grid: Grid, row_segments: Size }
+
+// Each row ends with at least one place of border, which also serves as the next row's.
+pub fn Layout.new(grid: Grid) -> Layout {
+  Layout { grid, row_segments: grid.width / segment_size + 1 }
+}
+
+// The segments before the map's first row, and again after its last.
+pub fn Layout.margin(self) -> Size { @row_segments + 1 }
+
+pub fn Layout.segments(self) -> Size { @grid.height * @row_segments + 2 * @margin() }
+
+pub fn Layout.row_start(self, row: Size) -> Place {
+  (@margin() + row * @row_segments) * segment_size
+}
+
+pub fn Layout.place(self, cell: Cell) -> Place {
+  @row_start(cell / @grid.width) + cell % @grid.width
+}
+
+// What a step adds to a place.
+pub fn Layout.step(self, direction: Direction) -> Int {
+  direction.rows * @row_segments * segment_size + direction.columns
+}
+
+// Half of the bits of each still time, for each way out of each cell of a segment.
+pub type Halves = [[u16; 8]; segment_size]
+
+// Every crossing takes at least a tick. Leaving a sink takes longer than any fire lasts.
+const sink_ticks = u16.max_value()
+
+pub data Ground {
+  least_ticks: [u16; segment_size] = [sink_ticks; segment_size],
+  is_slow: Bool = false,  // Whether a still time has a high half.
+}
+
+pub type Terrain {
+  pub readonly layout: Layout,
+  pub readonly ground: List<Ground>,
+  pub readonly low: List<Halves>,
+  high: List<Halves>,  // This is usually never touched, and so takes no memory.
+}
+
+// `rates` has each cell's rate after any clearing. Fires may only start at `starts`, or on fuel.
+pub fn Terrain.new(model: Model, land: Land, rates: [Rate], starts: [Cell]) -> Terrain {
+  require rates.size == land.slopes.size
+
+  layout = Layout(land.grid)
+  size = layout.segments()
+  burns = burning_places(layout, rates, starts)
+  var ground = List.filled(size, Ground {})
+  var low = List<Halves>.filled(size, [[0; 8]; segment_size])
+  var high = List<Halves>.filled(size, [[0; 8]; segment_size])
+  edit ground_rows = ground[layout.margin()..]
+  edit low_rows = low[layout.margin()..]
+  edit high_rows = high[layout.margin()..]
+  count = layout.row_segments
+  parallel.each_index(land.grid.height, row => {
+    for column in 0..land.grid.width {
+      (cell, place) = (row * land.grid.width + column, layout.row_start(row) + column)
+      if not burns[place] { continue }
+      (segment, at) = (column / segment_size, column % segment_size)
+      ground_rows.chunk(row, count)[segment].least_ticks[at] = 1
+      for way, direction in Direction.all {
+        if not burns[place + layout.step(direction)] { continue }
+        to = cell + direction.rows * land.grid.width + direction.columns
+        rate = crossing_rate(land.grid, rates, cell, to, direction)
+        ticks = model.still_ticks(rate, land.slopes[to], direction)
+        low_rows.chunk(row, count)[segment][at][way] = u16(ticks & 0xffff)
+        if ticks > 0xffff {
+          high_rows.chunk(row, count)[segment][at][way] = u16(ticks >> 16)
+          ground_rows.chunk(row, count)[segment].is_slow = true
+        }
+      }
+    }
+  })
+
+  Terrain { layout, ground, low, high }
+}
+
+// Whether each place can hold a fire. Bare rock can if a fire starts there.
+fn burning_places(layout: Layout, rates: [Rate], starts: [Cell]) -> List<Bool> {
+  var burns = List.filled(layout.segments() * segment_size, false)
+  for row, row_rates in rates.chunks(layout.grid.width) {
+    first = layout.row_start(row)
+    for column, rate in row_rates { burns[first + column] = rate > 0 }
+  }
+
+  for cell in starts { burns[layout.place(cell)] = true }
+  burns
+}
+
+pub fn Terrain.is_sink(self, place: Place) -> Bool {
+  @ground[place / segment_size].least_ticks[place % segment_size] == sink_ticks
+}
+
+// The time of a crossing in still air. Neither of its ends may be a sink.
+pub inline fn Terrain.still_ticks(self, from: Place, direction: Direction) -> u32 {
+  (segment, at, way) = (from / segment_size, from % segment_size, Int(direction))
+  low = u32(@low[segment][at][way])
+  if @ground[segment].is_slow { (u32(@high[segment][at][way]) << 16) | low } else { low }
+}
