@@ -1,7 +1,8 @@
 // What each command does, from a site to the text that it prints.
 import parallel
+import ./field { lane_count }
 import ./findings { Coverage }
-import ./lanes { Pack, lane_count }
+import ./lanes { Pack }
 import ./picture
 import ./plain
 import ./plans { Plan }
@@ -9,6 +10,7 @@ import ./reports { Readers, findings_of, report }
 import ./search
 import ./site { Site }
 import ./spread { Crossings }
+import ./terrain { Terrain }
 import ./trial { Trial }
 
 // The command line asks for something that the site doesn't have or doesn't allow.
@@ -37,7 +39,8 @@ pub fn map(site: Site, fire_number: Int, written_plan: Text?) -> Text {
   fire = site.fires.get(fire_number - 1)
     else fail Refused { message: "the last fire is number {site.fires.size}" }
   plan = optional_plan(site, written_plan)
-  burn = Pack(site.model, [fire]).burn(Crossings(site.model, site.country.land, plan.rates()))
+  terrain = Terrain(site.model, site.country.land, plan.rates(), [fire.start])
+  burn = Pack(site.model, [fire]).burn(terrain)
   picture.draw(plan, site.model, fire, burn.arrivals(0))
 }
 
@@ -46,10 +49,12 @@ pub data Disagreement { fire_number: Int }
 // Runs every fire through both versions. Tests can't run this machine's own vector code, but this
 // can.
 pub fn check(site: Site, written_plan: Text?) -> Text {
-  crossings = Crossings(site.model, site.country.land, optional_plan(site, written_plan).rates())
+  rates = optional_plan(site, written_plan).rates()
+  crossings = Crossings(site.model, site.country.land, rates)
+  terrain = Terrain(site.model, site.country.land, rates, site.fires.map(fire => fire.start))
   burnt = parallel.filled_by(site.fires.size.ceil_div(lane_count), pack => {
     fires = site.fires[pack * lane_count..].first_items(lane_count)
-    burn = Pack(site.model, fires).burn(crossings)
+    burn = Pack(site.model, fires).burn(terrain)
     var count = 0
     for lane, fire in fires {
       arrivals = plain.arrivals(site.model, crossings, fire)

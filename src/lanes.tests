@@ -1,13 +1,14 @@
+import ./grid { Grid }
 import ./land { Fuel, Land, Slope }
 import ./plain
 import ./spread { Wind }
 import ./worlds { World, any_world }
 
 fn expect_plain_ticks(world: World) {
-  crossings = world.crossings()
+  (crossings, terrain) = (world.crossings(), world.terrain())
   var fast = List<List<Tick?>>()
   for pack in packs(world.model, world.fires) {
-    burn = pack.burn(crossings)
+    burn = pack.burn(terrain)
     for lane in 0..burn.fire_count { fast.push(burn.arrivals(lane)) }
   }
 
@@ -48,12 +49,8 @@ test "the last tick that counts is 65,534" {
   }
 
   world = world_of(["gg"], model, [Fire { start: 0, winds: [Wind { from: :west, kmh: 0 }] }])
-  burn = Pack(model, world.fires).burn(world.crossings())
+  terrain = world.terrain()
+  burn = Pack(model, world.fires).burn(terrain)
   expect burn.arrival(0, 1) == (if metres == 65_534 { 65_534 } else { none })
   expect_plain_ticks(world)
-}
-
-test "a lane's crossing time is the plain one" (still_ticks: u32, pace: spread.Pace) {
-  extra = extra_ticks(still_ticks, [pace; lane_count])
-  expect Int(extra[0]) == min(spread.crossing_ticks(still_ticks, pace) - 1, Int(unburnt))
 }

@@ -1,7 +1,7 @@
 // The map as the lanes see it: rows of segments, each of which is four cells side by side.
 //
 // The lanes take no branch for rock or for the edge of the map. The map has a border, and both that
-// and rock are *sinks*, which fire may enter but never leaves. A sink's ticks mean nothing.
+// and rock are *sinks*, which fire never leaves. A sink's ticks mean nothing.
 import parallel
 import ./grid { Cell, Direction, Grid }
 import ./land { Land, Rate }
@@ -41,7 +41,7 @@ pub fn Layout.step(self, direction: Direction) -> Int {
 pub type Halves = [[u16; 8]; segment_size]
 
 // Every crossing takes at least a tick. Leaving a sink takes longer than any fire lasts.
-const sink_ticks = u16.max_value()
+pub const sink_ticks = u16.max_value()
 
 pub data Ground {
   least_ticks: [u16; segment_size] = [sink_ticks; segment_size],

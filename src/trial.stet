@@ -1,15 +1,18 @@
 // Tries plans against one set of fires, and counts the fires that reach each shelter.
 import parallel
 import ./country { Country, Shelter }
+import ./field { lane_count }
 import ./grid { Cell, Direction, Grid }
-import ./lanes { Pack, lane_count }
+import ./lanes { Pack }
 import ./plans { Plan }
-import ./spread { Crossings, Fire, Model }
+import ./spread { Fire, Model }
+import ./terrain { Terrain }
 
 // The fires are private and never change, so every plan faces the same ones.
 pub type Trial {
   pub readonly fire_count: Size,
   model: Model,
+  starts: List<Cell>,
   packs: List<Pack>,
   surroundings: List<List<Cell>>,  // These are in the order of the shelters.
 }
@@ -18,6 +21,7 @@ pub fn Trial.new(country: Country, model: Model, fires: [Fire]) -> Trial {
   Trial {
     fire_count: fires.size,
     model,
+    starts: fires.map(fire => fire.start),
     packs: lanes.packs(model, by_nearness(country.land.grid, fires)),
     surroundings: country.shelters.map(shelter => surroundings(country.land.grid, shelter)),
   }
@@ -54,9 +58,9 @@ pub data Outcome { plan: Plan, reached: List<Size> }
 
 // The plan has to be for the country that the trial was made for.
 pub fn Trial.reached(self, plan: Plan) -> List<Size> {
-  crossings = Crossings(@model, plan.country.land, plan.rates())
+  terrain = Terrain(@model, plan.country.land, plan.rates(), @starts)
   by_pack = parallel.map(@packs, pack => {
-    burn = pack.burn(crossings)
+    burn = pack.burn(terrain)
     @surroundings.map(cells => burn.fires_reaching(cells))
   })
 

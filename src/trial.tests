@@ -1,4 +1,5 @@
 import ./plain
+import ./spread { Crossings }
 import ./worlds { World, any_country, any_world }
 
 fn is_beside(grid: Grid, a: Cell, b: Cell) -> Bool {

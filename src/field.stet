@@ -1,0 +1,274 @@
+// Ticks for 32 fires in each cell, one in each SIMD lane, and the sweeps that spread them.
+//
+// Dijkstra's algorithm doesn't suit lanes, since each fire would want the cells in its own order.
+// So this takes one spell at a time, during which every lane's wind is steady, and sweeps the grid
+// until no arrival gets any sooner. Any order of visits ends at the same ticks, because catching
+// fire later never gets a fire across sooner.
+import hint
+import masks
+import ./grid { Direction }
+import ./spread { Tick }
+import ./terrain { Ground, Layout, Place, Terrain, segment_size, sink_ticks }
+
+pub const lane_count = 32
+
+// One number for each fire.
+pub type Lanes = [u16; lane_count]
+
+// Sums stop at this tick, which is never before the end of the last spell.
+pub const unburnt = Tick.max_value()
+
+type Segment = [Lanes; segment_size]
+
+const blank: Segment = [[unburnt; lane_count]; segment_size]
+
+pub data Spell { start: Tick, end: Tick, paces: [Lanes; 8] }  // There's a pace for each direction.
+
+// A segment only gets its ticks once a fire is near. Until then, it shares the first, unburnt slot.
+pub type Field {
+  layout: Layout,
+  slots: List<u32>,
+  ticks: List<Segment>,
+  has_room: List<Bool>,  // Whether a segment and its eight neighbours have slots of their own.
+  due: List<u8>,         // 1 for each segment that this spell has to visit.
+  due_next: List<u8>,
+}
+
+// A sweep looks at this many segments at once.
+const run_size = 64
+
+pub fn Field.new(layout: Layout) -> Field {
+  size = layout.segments().round_up(run_size)
+  var ticks = List<Segment>()
+  ticks.reserve(size + 1)
+  ticks.push(blank)
+  Field {
+    layout,
+    slots: List.filled(size, u32(0)),
+    ticks,
+    has_room: List.filled(size, false),
+    due: List.filled(size, u8(0)),
+    due_next: List.filled(size, u8(0)),
+  }
+}
+
+pub inline fn Field.tick(self, place: Place, lane: Size) -> Tick {
+  @ticks[@slots[place / segment_size]][place % segment_size][lane]
+}
+
+pub fn Field.light(edit self, terrain: Terrain, place: Place, lane: Size) {
+  segment = place / segment_size
+  @make_room(terrain, segment)
+  @ticks[@slots[segment]][place % segment_size][lane] = 0
+  @due[segment] = 1
+}
+
+inline fn Field.make_room(edit self, terrain: Terrain, segment: Size) {
+  for row in -1..=1 {
+    middle = segment + row * @layout.row_segments
+    for near in middle - 1..=middle + 1 {
+      if @slots[near] != 0 { continue }
+      @slots[near] = u32(@ticks.size)
+      @ticks.push(before_fire(terrain.ground[near]))
+    }
+  }
+
+  @has_room[segment] = true
+}
+
+// A sink starts at tick 0, so no fire gets there sooner, and none waits to reach it.
+inline fn before_fire(ground: Ground) -> Segment {
+  var ticks = copy blank
+  for at in 0..segment_size {
+    least = [ground.least_ticks[at]; lane_count]
+    ticks[at] = each_lane(k => if least[k] == sink_ticks { 0 } else { unburnt })
+  }
+
+  ticks
+}
+
+// Visits the segments that are due until none are. The first sweep goes with the wind, and so does
+// most of the work.
+pub simd fn Field.spread(edit self, terrain: Terrain, spell: Spell) {
+  var southward = spell.favours(:south), eastward = spell.favours(:east), is_settled = false
+  runs = @due.size / run_size
+  while not is_settled {
+    is_settled = true
+    for count in 0..runs {
+      first = (if southward { count } else { runs - 1 - count }) * run_size
+      var waiting = nonzero_bits(@due[first..first + run_size])
+      while waiting != 0 {
+        at = if eastward { waiting.trailing_zeros() } else { 63 - waiting.leading_zeros() }
+        waiting ^= u64(1) << at
+        is_settled = false
+        @visit(first + at, terrain, spell)
+      }
+    }
+
+    (southward, eastward) = (not southward, not eastward)
+  }
+
+  swap(edit @due, edit @due_next)
+}
+
+inline fn nonzero_bits(flags: [u8]) -> u64 {
+  require flags.size == run_size
+
+  masks.bitmask_x64(k => flags[k] != 0)
+}
+
+fn Spell.favours(self, direction: Direction) -> Bool {
+  @paces[Int(direction)].sum(pace => Int(pace))
+    < @paces[Int(direction.turned(4))].sum(pace => Int(pace))
+}
+
+inline fn Field.visit(edit self, segment: Size, terrain: Terrain, spell: Spell) {
+  if not @has_room[segment] { @make_room(terrain, segment) }
+
+  ground = terrain.ground[segment]
+  if ground.is_slow {
+    hint.cold_path()
+    extras = slow_extras(terrain, segment, spell)
+    @cross(segment, spell, ground.least_ticks, (at, way) => extras[at][Int(way)])
+  } else {
+    low = terrain.low[segment]
+    @cross(
+      segment,
+      spell,
+      ground.least_ticks,
+      (at, way) => extra_ticks(low[at][Int(way)], spell.paces[Int(way)]),
+    )
+  }
+}
+
+simd fn slow_extras(terrain: Terrain, segment: Size, spell: Spell) -> [[Lanes; 8]; segment_size] {
+  hint.no_inline()
+  var extras = [[[u16(0); lane_count]; 8]; segment_size]
+  for at in 0..segment_size {
+    for way, direction in Direction.all {
+      still_ticks = terrain.still_ticks(segment * segment_size + at, direction)
+      extras[at][way] = long_extra_ticks([still_ticks; lane_count], spell.paces[way])
+    }
+  }
+
+  extras
+}
+
+// Spreads every lane's fire along a segment, and into the 14 cells around it. `extra` gives the
+// ticks that each way out of each of its cells takes, beyond `least_ticks`.
+inline fn Field.cross(
+  edit self,
+  segment: Size,
+  spell: Spell,
+  least_ticks: [u16; segment_size],
+  extra: fn(Int, Direction) -> Lanes,
+) {
+  own = @slots[segment]
+  var first = [unburnt; lane_count]
+  var leaves = [first; segment_size], west = [first; segment_size], east = [first; segment_size]
+  for at in 0..segment_size {
+    leaves[at] = later(@ticks[own][at], [spell.start; lane_count])
+    west[at] = plus([least_ticks[at]; lane_count], extra(at, :west))
+    east[at] = plus([least_ticks[at]; lane_count], extra(at, :east))
+  }
+
+  // Each step along the segment waits for the last, so the two ways run side by side, and ticks
+  // after the spell are only weeded out below.
+  var from_west = copy leaves
+  for at in 1..segment_size {
+    from_west[at] = sooner(from_west[at], plus(from_west[at - 1], east[at - 1]))
+    back = segment_size - at
+    leaves[back - 1] = sooner(leaves[back - 1], plus(leaves[back], west[back]))
+  }
+
+  var along = [first; segment_size + 2]
+  for at in 0..segment_size {
+    caught = sooner(leaves[at], from_west[at])
+    first = sooner(first, plus(caught, [least_ticks[at]; lane_count]))
+    leaves[at] = only_before(caught, [spell.end; lane_count])
+    along[at] = sooner(along[at], plus(leaves[at], west[at]))
+    along[at + 2] = plus(leaves[at], east[at])
+    leaves[at] = plus(leaves[at], [least_ticks[at]; lane_count])
+  }
+
+  north = fan(leaves, :north_west, :north, :north_east, extra)
+  var last = @arrive(segment, along)
+  south = fan(leaves, :south_west, :south, :south_east, extra)
+  last = later(last, @arrive(segment - @layout.row_segments, north))
+  last = later(last, @arrive(segment + @layout.row_segments, south))
+
+  @due[segment] = 0  // Its own new ticks have already been passed on.
+
+  // A segment is finished once each fire that has reached it has also reached all around it.
+  unfinished = masks.bitmask_x32(k => (first[k] != unburnt) & (last[k] >= spell.end))
+  @due_next[segment] = u8(Int(unfinished != 0))
+}
+
+// Ticks for a segment's cells, and one more cell at each end.
+type Arrivals = [Lanes; segment_size + 2]
+
+// When fire that leaves a segment gets to the row above it, or the row below.
+inline fn fan(
+  leaves: Segment,
+  left: Direction,
+  straight: Direction,
+  right: Direction,
+  extra: fn(Int, Direction) -> Lanes,
+) -> Arrivals {
+  var arrivals = [[unburnt; lane_count]; segment_size + 2]
+  for at in 0..segment_size {
+    arrivals[at] = sooner(arrivals[at], plus(leaves[at], extra(at, left)))
+    arrivals[at + 1] = sooner(arrivals[at + 1], plus(leaves[at], extra(at, straight)))
+    arrivals[at + 2] = plus(leaves[at], extra(at, right))
+  }
+
+  arrivals
+}
+
+// Keeps the arrivals that are the soonest yet. Returns each lane's latest tick in those cells.
+inline fn Field.arrive(edit self, segment: Size, arrivals: Arrivals) -> Lanes {
+  var last = [u16(0); lane_count], changes = [[u16(0); lane_count]; 3]
+  slots = [@slots[segment - 1], @slots[segment], @slots[segment + 1]]
+  for at in 0..segment_size + 2 {
+    (side, cell) = ((at + segment_size - 1) / segment_size, (at + segment_size - 1) % segment_size)
+    before = @ticks[slots[side]][cell]
+    after = sooner(before, arrivals[at])
+    for k in 0..lane_count { changes[side][k] |= before[k] ^ after[k] }
+    @ticks[slots[side]][cell] = after
+    last = later(last, after)
+  }
+
+  for side in 0..3 {
+    @due[segment + side - 1] |= u8(Int(masks.bitmask_x32(k => changes[side][k] != 0) != 0))
+  }
+
+  last
+}
+
+inline fn each_lane(tick: fn(masks.Lane32) -> u16) -> Lanes {
+  var lanes = [u16(0); lane_count]
+  for k in 0..lane_count { lanes[k] = tick(k) }
+  lanes
+}
+
+inline fn sooner(a: Lanes, b: Lanes) -> Lanes { each_lane(k => min(a[k], b[k])) }
+inline fn later(a: Lanes, b: Lanes) -> Lanes { each_lane(k => max(a[k], b[k])) }
+inline fn plus(a: Lanes, b: Lanes) -> Lanes { each_lane(k => a[k].saturating_add(b[k])) }
+
+inline fn only_before(ticks: Lanes, limits: Lanes) -> Lanes {
+  each_lane(k => if ticks[k] < limits[k] { ticks[k] } else { unburnt })
+}
+
+// Each lane's `crossing_ticks`, less one. With both sides in lanes, it's a single instruction.
+inline fn extra_ticks(still_ticks: u16, paces: Lanes) -> Lanes {
+  still = [still_ticks; lane_count]
+  each_lane(k => u16((u32(still[k]) * u32(paces[k])) >> 16))
+}
+
+// The same for longer crossings, stopping at `unburnt`.
+inline fn long_extra_ticks(still_ticks: [u32; lane_count], paces: Lanes) -> Lanes {
+  each_lane(k => {
+    (high, low) = (still_ticks[k] >> 16, still_ticks[k] & 0xffff)
+    u16(min(high * u32(paces[k]) + ((low * u32(paces[k])) >> 16), u32(unburnt)))
+  })
+}
