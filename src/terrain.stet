@@ -24,6 +24,8 @@ pub fn Layout.margin(self) -> Size { @row_segments + 1 }
 
 pub fn Layout.segments(self) -> Size { @grid.height * @row_segments + 2 * @margin() }
 
+pub fn Layout.places(self) -> Size { @segments() * segment_size }
+
 pub fn Layout.row_start(self, row: Size) -> Place {
   (@margin() + row * @row_segments) * segment_size
 }
@@ -94,7 +96,7 @@ pub fn Terrain.new(model: Model, land: Land, rates: [Rate], starts: [Cell]) -> T
 
 // Whether each place can hold a fire. Bare rock can if a fire starts there.
 fn burning_places(layout: Layout, rates: [Rate], starts: [Cell]) -> List<Bool> {
-  var burns = List.filled(layout.segments() * segment_size, false)
+  var burns = List.filled(layout.places(), false)
   for row, row_rates in rates.chunks(layout.grid.width) {
     first = layout.row_start(row)
     for column, rate in row_rates { burns[first + column] = rate > 0 }

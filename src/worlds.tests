@@ -1,14 +1,24 @@
 // Makes up land and fires for tests.
 import random { Rng }
+import ./breaks { Breaks }
 import ./country { Country, Patch, Shelter }
 import ./grid { Cell, Direction, Grid }
 import ./land { Fuel, Land, Rate, Slope }
+import ./plans { Plan }
 import ./spread { Crossings, Fire, Model, Wind }
 import ./terrain { Terrain }
 
 pub data World { model: Model, land: Land, fires: List<Fire> }
 
 pub fn World.crossings(self) -> Crossings { Crossings(@model, @land, @land.rates()) }
+
+pub fn World.crossings_after(self, plan: Plan) -> Crossings {
+  Crossings(@model, @land, plan.rates())
+}
+
+pub fn World.breaks(self, country: Country) -> Breaks {
+  Breaks(country, @model, @fires.map(fire => fire.start))
+}
 
 pub fn World.terrain(self) -> Terrain {
   Terrain(@model, @land, @land.rates(), @fires.map(fire => fire.start))
@@ -77,4 +87,16 @@ pub fn any_country(seed: Int, land: Land, patches: Size) -> Country {
     }),
     workdays: rng.below(8),
   }
+}
+
+// Has about half of the patches that the rules allow.
+pub fn any_plan(seed: Int, country: Frozen<Country>, number: Size = 0) -> Plan {
+  var rng = random.stream(seed, 2 + number), plan = Plan.no_clearing(country)
+  for id in 0..country.patches.size {
+    if rng.below(2) == 0 {
+      plan = plan.adding(id) catch _ { continue }
+    }
+  }
+
+  plan
 }
