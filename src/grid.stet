@@ -22,6 +22,15 @@ pub fn Direction.turned(self, eighths: Int) -> Direction {
   Direction.all[(Int(self) + eighths).floor_mod(8)]
 }
 
+// The first direction that passes a test, trying this one and then those ever further from it.
+pub inline fn Direction.nearest_where(self, passes: fn(Direction) -> Bool) -> Direction? {
+  for eighths in [0, 1, -1, 2, -2, 3, -3, 4] {
+    if passes(@turned(eighths)) { return @turned(eighths) }
+  }
+
+  none
+}
+
 const root_half = 0.5.sqrt()
 const cosines = [1.0, root_half, 0.0, -root_half, -1.0, -root_half, 0.0, root_half]
 

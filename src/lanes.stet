@@ -1,11 +1,11 @@
 // The fast version, which spreads 32 fires across the same grid at once, one in each SIMD lane.
 import ./field { Field, Spell, lane_count }
-import ./grid { Cell }
-import ./spread { Fire, Model, Tick }
+import ./grid { Cell, Direction }
+import ./spread { Fire, Model, Tick, crossing_ticks }
 import ./terrain { Terrain }
 
 // Fires that are laid out for the lanes. A spare lane has no start, and so never burns.
-pub type Pack { starts: List<Cell>, spells: List<Spell>, end: Tick }
+pub type Pack { pub readonly model: Model, pub readonly spells: List<Spell>, starts: List<Cell> }
 
 pub fn Pack.new(model: Model, fires: [Fire]) -> Pack {
   require fires.size <= lane_count, fires.all(fire => fire.winds.size == model.spells)
@@ -20,7 +20,25 @@ pub fn Pack.new(model: Model, fires: [Fire]) -> Pack {
     Spell { start, end: start + model.spell_ticks, paces }
   })
 
-  Pack { starts: fires.map(fire => fire.start), spells, end: model.end() }
+  Pack { model, spells, starts: fires.map(fire => fire.start) }
+}
+
+// When one lane's fire gets over one crossing, or none if that's too late.
+pub inline fn Pack.crossing(
+  self,
+  lane: Size,
+  caught: Tick,
+  way: Direction,
+  still_ticks: u32,
+) -> Tick? {
+  var earliest = Int.max_value()
+  for spell in @spells[caught / @model.spell_ticks..] {
+    ticks = crossing_ticks(still_ticks, spell.paces[Int(way)][lane])
+    earliest = min(earliest, Int(max(caught, spell.start)) + ticks)
+    if earliest < spell.end { return Tick(earliest) }
+  }
+
+  none
 }
 
 pub fn packs(model: Model, fires: [Fire]) -> List<Pack> {
@@ -28,7 +46,12 @@ pub fn packs(model: Model, fires: [Fire]) -> List<Pack> {
 }
 
 // When each of a pack's fires reached each cell.
-pub type Burn { pub readonly fire_count: Size, terrain: read Terrain, field: Field, end: Tick }
+pub type Burn {
+  pub readonly fire_count: Size,
+  pub readonly terrain: read Terrain,
+  pub readonly field: Field,
+  end: Tick,
+}
 
 pub fn Burn.arrival(self, lane: Size, cell: Cell) -> Tick? {
   place = @terrain.layout.place(cell)
@@ -55,5 +78,5 @@ pub fn Pack.burn(self, terrain: Terrain) -> Burn {
   var field = Field(terrain.layout)
   for lane, start in @starts { field.light(terrain, terrain.layout.place(start), lane) }
   for spell in @spells { field.spread(terrain, spell) }
-  Burn { fire_count: @starts.size, terrain, field, end: @end }
+  Burn { fire_count: @starts.size, terrain, field, end: @model.end() }
 }
