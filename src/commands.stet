@@ -1,6 +1,5 @@
 // What each command does, from a site to the text that it prints.
 import parallel
-import ./field { lane_count }
 import ./findings { Coverage }
 import ./lanes { Pack }
 import ./picture
@@ -12,6 +11,7 @@ import ./site { Site }
 import ./spread { Crossings }
 import ./terrain { Terrain }
 import ./trial { Trial }
+import ./vectors { lane_count }
 
 // The command line asks for something that the site doesn't have or doesn't allow.
 pub data Refused { message: Text }

@@ -4,19 +4,11 @@
 // So this takes one spell at a time, during which every lane's wind is steady, and sweeps the grid
 // until no arrival gets any sooner. Any order of visits ends at the same ticks, because catching
 // fire later never gets a fire across sooner.
-import hint
 import masks
 import ./grid { Direction }
 import ./spread { Tick }
 import ./terrain { Ground, Layout, Place, Terrain, segment_size, sink_ticks }
-
-pub const lane_count = 32
-
-// One number for each fire.
-pub type Lanes = [u16; lane_count]
-
-// Sums stop at this tick, which is never before the end of the last spell.
-pub const unburnt = Tick.max_value()
+import ./vectors { Lanes, each_lane, lane_count, later, only_before, plus, sooner, unburnt }
 
 type Segment = [Lanes; segment_size]
 
@@ -88,8 +80,8 @@ inline fn before_fire(ground: Ground) -> Segment {
 }
 
 // Visits the segments that are due until none are. The first sweep goes with the wind, and so does
-// most of the work.
-pub simd fn Field.spread(edit self, terrain: Terrain, spell: Spell) {
+// most of the work. `visit` has to call `cross`.
+pub inline fn Field.settle(edit self, terrain: Terrain, spell: Spell, visit: fn(edit Field, Size)) {
   var southward = spell.favours(:south), eastward = spell.favours(:east), is_settled = false
   runs = @due.size / run_size
   while not is_settled {
@@ -101,7 +93,8 @@ pub simd fn Field.spread(edit self, terrain: Terrain, spell: Spell) {
         at = if eastward { waiting.trailing_zeros() } else { 63 - waiting.leading_zeros() }
         waiting ^= u64(1) << at
         is_settled = false
-        @visit(first + at, terrain, spell)
+        if not @has_room[first + at] { @make_room(terrain, first + at) }
+        visit(edit self, first + at)
       }
     }
 
@@ -122,41 +115,12 @@ fn Spell.favours(self, direction: Direction) -> Bool {
     < @paces[Int(direction.turned(4))].sum(pace => Int(pace))
 }
 
-inline fn Field.visit(edit self, segment: Size, terrain: Terrain, spell: Spell) {
-  if not @has_room[segment] { @make_room(terrain, segment) }
+// The ticks that each way out of each of a segment's cells takes, beyond its `least_ticks`.
+pub type Extras = [[Lanes; 8]; segment_size]
 
-  ground = terrain.ground[segment]
-  if ground.is_slow {
-    hint.cold_path()
-    extras = slow_extras(terrain, segment, spell)
-    @cross(segment, spell, ground.least_ticks, (at, way) => extras[at][Int(way)])
-  } else {
-    low = terrain.low[segment]
-    @cross(
-      segment,
-      spell,
-      ground.least_ticks,
-      (at, way) => extra_ticks(low[at][Int(way)], spell.paces[Int(way)]),
-    )
-  }
-}
-
-simd fn slow_extras(terrain: Terrain, segment: Size, spell: Spell) -> [[Lanes; 8]; segment_size] {
-  hint.no_inline()
-  var extras = [[[u16(0); lane_count]; 8]; segment_size]
-  for at in 0..segment_size {
-    for way, direction in Direction.all {
-      still_ticks = terrain.still_ticks(segment * segment_size + at, direction)
-      extras[at][way] = long_extra_ticks([still_ticks; lane_count], spell.paces[way])
-    }
-  }
-
-  extras
-}
-
-// Spreads every lane's fire along a segment, and into the 14 cells around it. `extra` gives the
-// ticks that each way out of each of its cells takes, beyond `least_ticks`.
-inline fn Field.cross(
+// Spreads every lane's fire along a segment, and into the 14 cells around it. `extra` gives each
+// of its Extras.
+pub inline fn Field.cross(
   edit self,
   segment: Size,
   spell: Spell,
@@ -243,32 +207,4 @@ inline fn Field.arrive(edit self, segment: Size, arrivals: Arrivals) -> Lanes {
   }
 
   last
-}
-
-inline fn each_lane(tick: fn(masks.Lane32) -> u16) -> Lanes {
-  var lanes = [u16(0); lane_count]
-  for k in 0..lane_count { lanes[k] = tick(k) }
-  lanes
-}
-
-inline fn sooner(a: Lanes, b: Lanes) -> Lanes { each_lane(k => min(a[k], b[k])) }
-inline fn later(a: Lanes, b: Lanes) -> Lanes { each_lane(k => max(a[k], b[k])) }
-inline fn plus(a: Lanes, b: Lanes) -> Lanes { each_lane(k => a[k].saturating_add(b[k])) }
-
-inline fn only_before(ticks: Lanes, limits: Lanes) -> Lanes {
-  each_lane(k => if ticks[k] < limits[k] { ticks[k] } else { unburnt })
-}
-
-// Each lane's `crossing_ticks`, less one. With both sides in lanes, it's a single instruction.
-inline fn extra_ticks(still_ticks: u16, paces: Lanes) -> Lanes {
-  still = [still_ticks; lane_count]
-  each_lane(k => u16((u32(still[k]) * u32(paces[k])) >> 16))
-}
-
-// The same for longer crossings, stopping at `unburnt`.
-inline fn long_extra_ticks(still_ticks: [u32; lane_count], paces: Lanes) -> Lanes {
-  each_lane(k => {
-    (high, low) = (still_ticks[k] >> 16, still_ticks[k] & 0xffff)
-    u16(min(high * u32(paces[k]) + ((low * u32(paces[k])) >> 16), u32(unburnt)))
-  })
 }

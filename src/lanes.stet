@@ -1,8 +1,10 @@
 // The fast version, which spreads 32 fires across the same grid at once, one in each SIMD lane.
-import ./field { Field, Spell, lane_count }
+import hint
+import ./field { Extras, Field, Spell }
 import ./grid { Cell, Direction }
 import ./spread { Fire, Model, Tick, crossing_ticks }
-import ./terrain { Terrain }
+import ./terrain { Terrain, segment_size }
+import ./vectors { extra_ticks, lane_count, long_extra_ticks }
 
 // Fires that are laid out for the lanes. A spare lane has no start, and so never burns.
 pub type Pack { pub readonly model: Model, pub readonly spells: List<Spell>, starts: List<Cell> }
@@ -77,6 +79,35 @@ pub fn Burn.fires_reaching(self, cells: [Cell]) -> Size {
 pub fn Pack.burn(self, terrain: Terrain) -> Burn {
   var field = Field(terrain.layout)
   for lane, start in @starts { field.light(terrain, terrain.layout.place(start), lane) }
-  for spell in @spells { field.spread(terrain, spell) }
+  for spell in @spells { spread_on(edit field, terrain, spell) }
   Burn { fire_count: @starts.size, terrain, field, end: @model.end() }
+}
+
+simd fn spread_on(edit ticks: Field, terrain: Terrain, spell: Spell) {
+  ticks.settle(terrain, spell, (edit field, segment) => {
+    ground = terrain.ground[segment]
+    if ground.is_slow {
+      hint.cold_path()
+      extras = slow_extras(terrain, segment, spell)
+      field.cross(segment, spell, ground.least_ticks, (at, way) => extras[at][Int(way)])
+    } else {
+      low = terrain.low[segment]
+      field.cross(segment, spell, ground.least_ticks, (at, way) => {
+        extra_ticks(low[at][Int(way)], spell.paces[Int(way)])
+      })
+    }
+  })
+}
+
+simd fn slow_extras(terrain: Terrain, segment: Size, spell: Spell) -> Extras {
+  hint.no_inline()  // Otherwise it takes registers from the usual path.
+  var extras: Extras = [[[0; lane_count]; 8]; segment_size]
+  for at in 0..segment_size {
+    for way, direction in Direction.all {
+      still_ticks = terrain.still_ticks(segment * segment_size + at, direction)
+      extras[at][way] = long_extra_ticks([still_ticks; lane_count], spell.paces[way])
+    }
+  }
+
+  extras
 }

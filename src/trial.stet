@@ -1,12 +1,12 @@
 // Tries plans against one set of fires, and counts the fires that reach each shelter.
 import parallel
 import ./country { Country, Shelter }
-import ./field { lane_count }
 import ./grid { Cell, Direction, Grid }
 import ./lanes { Pack }
 import ./plans { Plan }
 import ./spread { Fire, Model }
 import ./terrain { Terrain }
+import ./vectors { lane_count }
 
 // The fires are private and never change, so every plan faces the same ones.
 pub type Trial {
