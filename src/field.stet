@@ -16,6 +16,17 @@ const blank: Segment = [[unburnt; lane_count]; segment_size]
 
 pub data Spell { start: Tick, end: Tick, paces: [Lanes; 8] }  // There's a pace for each direction.
 
+// The same spell with time counted back from `end`, and each direction turned round.
+pub fn Spell.reversed(self, end: Tick) -> Spell {
+  var paces = copy @paces
+  for way, direction in Direction.all { paces[way] = @paces[Int(direction.turned(4))] }
+  Spell { start: end - @end, end: end - @start, paces }
+}
+
+// A crossing has the pace of the spell in which the fire sets out. Going forward, that means that
+// it has to begin within the spell, and going backward, that it has to end within it.
+pub type Time = forward | backward
+
 // A segment only gets its ticks once a fire is near. Until then, it shares the first, unburnt slot.
 pub type Field {
   layout: Layout,
@@ -42,6 +53,30 @@ pub fn Field.new(layout: Layout) -> Field {
     due: List.filled(size, u8(0)),
     due_next: List.filled(size, u8(0)),
   }
+}
+
+pub fn Field.clear(edit self) {
+  @ticks.truncate(1)
+  @slots.fill(0)
+  @has_room.fill(false)
+  @due.fill(0)
+}
+
+// Each lane's soonest tick in each block.
+pub simd fn Field.soonest_by_block(self, terrain: Terrain) -> List<Lanes> {
+  var soonest = List.filled(@layout.blocks(), [unburnt; lane_count])
+  for segment, slot in @slots {
+    if slot == 0 { continue }
+    ground = terrain.ground[segment]
+    var lanes = soonest[ground.block]
+    for at in 0..segment_size {
+      if ground.least_ticks[at] != sink_ticks { lanes = sooner(lanes, @ticks[slot][at]) }
+    }
+
+    soonest[ground.block] = lanes
+  }
+
+  soonest
 }
 
 pub inline fn Field.tick(self, place: Place, lane: Size) -> Tick {
@@ -110,6 +145,8 @@ inline fn nonzero_bits(flags: [u8]) -> u64 {
   masks.bitmask_x64(k => flags[k] != 0)
 }
 
+inline fn Spell.wait(self, ticks: Lanes) -> Lanes { later(ticks, [@start; lane_count]) }
+
 fn Spell.favours(self, direction: Direction) -> Bool {
   @paces[Int(direction)].sum(pace => Int(pace))
     < @paces[Int(direction.turned(4))].sum(pace => Int(pace))
@@ -119,11 +156,13 @@ fn Spell.favours(self, direction: Direction) -> Bool {
 pub type Extras = [[Lanes; 8]; segment_size]
 
 // Spreads every lane's fire along a segment, and into the 14 cells around it. `extra` gives each
-// of its Extras.
+// of its Extras. Only ticks that are under `limits` spread.
 pub inline fn Field.cross(
   edit self,
   segment: Size,
   spell: Spell,
+  time: Time,
+  limits: Lanes,
   least_ticks: [u16; segment_size],
   extra: fn(Int, Direction) -> Lanes,
 ) {
@@ -131,7 +170,7 @@ pub inline fn Field.cross(
   var first = [unburnt; lane_count]
   var leaves = [first; segment_size], west = [first; segment_size], east = [first; segment_size]
   for at in 0..segment_size {
-    leaves[at] = later(@ticks[own][at], [spell.start; lane_count])
+    leaves[at] = if time is :forward { spell.wait(@ticks[own][at]) } else { @ticks[own][at] }
     west[at] = plus([least_ticks[at]; lane_count], extra(at, :west))
     east[at] = plus([least_ticks[at]; lane_count], extra(at, :east))
   }
@@ -140,26 +179,32 @@ pub inline fn Field.cross(
   // after the spell are only weeded out below.
   var from_west = copy leaves
   for at in 1..segment_size {
-    from_west[at] = sooner(from_west[at], plus(from_west[at - 1], east[at - 1]))
     back = segment_size - at
-    leaves[back - 1] = sooner(leaves[back - 1], plus(leaves[back], west[back]))
+    var eastward = plus(from_west[at - 1], east[at - 1]), westward = plus(leaves[back], west[back])
+    if time is :backward {
+      (eastward, westward) = (spell.wait(eastward), spell.wait(westward))
+    }
+
+    from_west[at] = sooner(from_west[at], eastward)
+    leaves[back - 1] = sooner(leaves[back - 1], westward)
   }
 
   var along = [first; segment_size + 2]
   for at in 0..segment_size {
     caught = sooner(leaves[at], from_west[at])
-    first = sooner(first, plus(caught, [least_ticks[at]; lane_count]))
-    leaves[at] = only_before(caught, [spell.end; lane_count])
+    leaves[at] = only_before(caught, limits)
+    may_spread_later = if time is :forward { caught } else { leaves[at] }
+    first = sooner(first, plus(may_spread_later, [least_ticks[at]; lane_count]))
     along[at] = sooner(along[at], plus(leaves[at], west[at]))
     along[at + 2] = plus(leaves[at], east[at])
     leaves[at] = plus(leaves[at], [least_ticks[at]; lane_count])
   }
 
   north = fan(leaves, :north_west, :north, :north_east, extra)
-  var last = @arrive(segment, along)
+  var last = @arrive(segment, spell, time, along)
   south = fan(leaves, :south_west, :south, :south_east, extra)
-  last = later(last, @arrive(segment - @layout.row_segments, north))
-  last = later(last, @arrive(segment + @layout.row_segments, south))
+  last = later(last, @arrive(segment - @layout.row_segments, spell, time, north))
+  last = later(last, @arrive(segment + @layout.row_segments, spell, time, south))
 
   @due[segment] = 0  // Its own new ticks have already been passed on.
 
@@ -190,13 +235,24 @@ inline fn fan(
 }
 
 // Keeps the arrivals that are the soonest yet. Returns each lane's latest tick in those cells.
-inline fn Field.arrive(edit self, segment: Size, arrivals: Arrivals) -> Lanes {
+inline fn Field.arrive(
+  edit self,
+  segment: Size,
+  spell: Spell,
+  time: Time,
+  arrivals: Arrivals,
+) -> Lanes {
   var last = [u16(0); lane_count], changes = [[u16(0); lane_count]; 3]
   slots = [@slots[segment - 1], @slots[segment], @slots[segment + 1]]
   for at in 0..segment_size + 2 {
     (side, cell) = ((at + segment_size - 1) / segment_size, (at + segment_size - 1) % segment_size)
     before = @ticks[slots[side]][cell]
-    after = sooner(before, arrivals[at])
+    var arrival = arrivals[at]
+    if time is :backward {
+      arrival = only_before(spell.wait(arrival), [spell.end; lane_count])
+    }
+
+    after = sooner(before, arrival)
     for k in 0..lane_count { changes[side][k] |= before[k] ^ after[k] }
     @ticks[slots[side]][cell] = after
     last = later(last, after)

@@ -4,7 +4,7 @@ import ./field { Extras, Field, Spell }
 import ./grid { Cell, Direction }
 import ./spread { Fire, Model, Tick, crossing_ticks }
 import ./terrain { Terrain, segment_size }
-import ./vectors { extra_ticks, lane_count, long_extra_ticks }
+import ./vectors { Lanes, extra_ticks, lane_count, long_extra_ticks }
 
 // Fires that are laid out for the lanes. A spare lane has no start, and so never burns.
 pub type Pack { pub readonly model: Model, pub readonly spells: List<Spell>, starts: List<Cell> }
@@ -65,6 +65,17 @@ pub fn Burn.arrivals(self, lane: Size) -> List<Tick?> {
   List.filled_by(@terrain.layout.grid.size(), cell => @arrival(lane, cell))
 }
 
+// For each block, how many ticks each fire has left when it first gets there. It's 0 if it never
+// does, and clearing can only make it less.
+pub fn Burn.ticks_left(self) -> List<Lanes> {
+  var blocks = @field.soonest_by_block(@terrain)
+  for edit lanes in blocks {
+    for edit tick in lanes { tick = @end - min(tick, @end) }
+  }
+
+  blocks
+}
+
 // How many of the fires reached at least one of these cells.
 pub fn Burn.fires_reaching(self, cells: [Cell]) -> Size {
   var count: Size = 0
@@ -84,15 +95,23 @@ pub fn Pack.burn(self, terrain: Terrain) -> Burn {
 }
 
 simd fn spread_on(edit ticks: Field, terrain: Terrain, spell: Spell) {
+  limits = [spell.end; lane_count]
   ticks.settle(terrain, spell, (edit field, segment) => {
     ground = terrain.ground[segment]
     if ground.is_slow {
       hint.cold_path()
       extras = slow_extras(terrain, segment, spell)
-      field.cross(segment, spell, ground.least_ticks, (at, way) => extras[at][Int(way)])
+      field.cross(
+        segment,
+        spell,
+        :forward,
+        limits,
+        ground.least_ticks,
+        (at, way) => extras[at][Int(way)],
+      )
     } else {
       low = terrain.low[segment]
-      field.cross(segment, spell, ground.least_ticks, (at, way) => {
+      field.cross(segment, spell, :forward, limits, ground.least_ticks, (at, way) => {
         extra_ticks(low[at][Int(way)], spell.paces[Int(way)])
       })
     }

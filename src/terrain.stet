@@ -34,6 +34,15 @@ pub fn Layout.place(self, cell: Cell) -> Place {
   @row_start(cell / @grid.width) + cell % @grid.width
 }
 
+// Blocks are squares of this many cells a side.
+const block_side = 2 * segment_size
+
+fn Layout.block(self, column: Size, row: Size) -> Size {
+  row / block_side * @grid.width.ceil_div(block_side) + column / block_side
+}
+
+pub fn Layout.blocks(self) -> Size { @block(@grid.width - 1, @grid.height - 1) + 1 }
+
 // What a step adds to a place.
 pub fn Layout.step(self, direction: Direction) -> Int {
   direction.rows * @row_segments * segment_size + direction.columns
@@ -47,14 +56,16 @@ pub const sink_ticks = u16.max_value()
 
 pub data Ground {
   least_ticks: [u16; segment_size] = [sink_ticks; segment_size],
-  is_slow: Bool = false,  // Whether a still time has a high half.
+  block: u32 = 0,
+  is_slow: Bool = false,           // Whether the still time of any way out has a high half.
+  is_slow_to_enter: Bool = false,  // The same for the ways in.
 }
 
 pub type Terrain {
   pub readonly layout: Layout,
   pub readonly ground: List<Ground>,
   pub readonly low: List<Halves>,
-  high: List<Halves>,  // This is usually never touched, and so takes no memory.
+  high: List<Halves>,  // Most of this is never touched, and so takes no memory.
 }
 
 // `rates` has each cell's rate after any clearing. Fires may only start at `starts`, or on fuel.
@@ -77,6 +88,7 @@ pub fn Terrain.new(model: Model, land: Land, rates: [Rate], starts: [Cell]) -> T
       if not burns[place] { continue }
       (segment, at) = (column / segment_size, column % segment_size)
       ground_rows.chunk(row, count)[segment].least_ticks[at] = 1
+      ground_rows.chunk(row, count)[segment].block = u32(layout.block(column, row))
       for way, direction in Direction.all {
         if not burns[place + layout.step(direction)] { continue }
         to = cell + direction.rows * land.grid.width + direction.columns
@@ -91,7 +103,20 @@ pub fn Terrain.new(model: Model, land: Land, rates: [Rate], starts: [Cell]) -> T
     }
   })
 
+  mark_slow_entries(layout, high, edit ground)
   Terrain { layout, ground, low, high }
+}
+
+fn mark_slow_entries(layout: Layout, high: [Halves], edit ground: [Ground]) {
+  for segment in 0..ground.size {
+    if not ground[segment].is_slow { continue }
+    for at, halves in high[segment] {
+      for way, direction in Direction.all {
+        to = segment * segment_size + at + layout.step(direction)
+        ground[to / segment_size].is_slow_to_enter |= halves[way] != 0
+      }
+    }
+  }
 }
 
 // Whether each place can hold a fire. Bare rock can if a fire starts there.
@@ -109,6 +134,8 @@ fn burning_places(layout: Layout, rates: [Rate], starts: [Cell]) -> List<Bool> {
 pub fn Terrain.is_sink(self, place: Place) -> Bool {
   @ground[place / segment_size].least_ticks[place % segment_size] == sink_ticks
 }
+
+pub fn Terrain.block(self, place: Place) -> Size { @ground[place / segment_size].block }
 
 // The time of a crossing in still air. Neither of its ends may be a sink.
 pub inline fn Terrain.still_ticks(self, from: Place, direction: Direction) -> u32 {

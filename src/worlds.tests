@@ -89,6 +89,21 @@ pub fn any_country(seed: Int, land: Land, patches: Size) -> Country {
   }
 }
 
+// Here the patches are straight walls, which turn fires aside, and there are days for all of them.
+pub fn walled_country(seed: Int, land: Land, patches: Size) -> Country {
+  var rng = random.stream(seed, 0), country = any_country(seed, land, patches)
+  country.workdays = 3 * patches
+  for edit patch in country.patches {
+    direction = pick(edit rng, Direction.all)
+    patch.cells.truncate(1)
+    while land.grid.neighbour(patch.cells[patch.cells.size - 1], direction) is some(next) {
+      patch.cells.push(next)
+    }
+  }
+
+  country
+}
+
 // Has about half of the patches that the rules allow.
 pub fn any_plan(seed: Int, country: Frozen<Country>, number: Size = 0) -> Plan {
   var rng = random.stream(seed, 2 + number), plan = Plan.no_clearing(country)
