@@ -17,8 +17,8 @@ import ./vectors { lane_count }
 pub data Refused { message: Text }
 
 pub fn rank(site: Site, top: Size, tries: Size, readers: Readers) -> Text {
-  trial = Trial(site.country, site.model, site.fires)
-  found = search.search(site.country, trial, tries)
+  var trial = Trial(site.country, site.model, site.fires)
+  found = search.search(site.country, edit trial, tries)
   coverage: Coverage = if found.is_complete { :all(found.tried) } else { :part(found.tried) }
   findings =
     findings_of(trial.fire_count, found.no_clearing, found.ranked.first_items(top), coverage)
@@ -27,7 +27,7 @@ pub fn rank(site: Site, top: Size, tries: Size, readers: Readers) -> Text {
 
 pub fn compare(site: Site, written_plans: [Text], readers: Readers) -> Text {
   plans = written_plans.map(written => named_plan(site, written))
-  trial = Trial(site.country, site.model, site.fires)
+  var trial = Trial(site.country, site.model, site.fires)
   no_clearing = trial.outcomes([Plan.no_clearing(site.country)])[0]
   var outcomes = trial.outcomes(plans)
   search.rank(edit outcomes)

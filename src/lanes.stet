@@ -43,10 +43,6 @@ pub inline fn Pack.crossing(
   none
 }
 
-pub fn packs(model: Model, fires: [Fire]) -> List<Pack> {
-  fires.chunks(lane_count).map(chunk => Pack(model, chunk))
-}
-
 // When each of a pack's fires reached each cell.
 pub type Burn {
   pub readonly fire_count: Size,
@@ -74,16 +70,6 @@ pub fn Burn.ticks_left(self) -> List<Lanes> {
   }
 
   blocks
-}
-
-// How many of the fires reached at least one of these cells.
-pub fn Burn.fires_reaching(self, cells: [Cell]) -> Size {
-  var count: Size = 0
-  for lane in 0..@fire_count {
-    if cells.any(cell => @arrival(lane, cell) is not none) { count += 1 }
-  }
-
-  count
 }
 
 // The terrain has to have been made for these fires' starts.

@@ -7,8 +7,8 @@ import ./worlds { World, any_world }
 fn expect_plain_ticks(world: World) {
   (crossings, terrain) = (world.crossings(), world.terrain())
   var fast = List<List<Tick?>>()
-  for pack in packs(world.model, world.fires) {
-    burn = pack.burn(terrain)
+  for fires in world.fires.chunks(lane_count) {
+    burn = Pack(world.model, fires).burn(terrain)
     for lane in 0..burn.fire_count { fast.push(burn.arrivals(lane)) }
   }
 

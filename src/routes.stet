@@ -47,9 +47,7 @@ pub fn Route.patches(self, breaks: Breaks) -> List<PatchId> {
 pub data Waypoint { place: Place, tick: Tick }
 
 // How far a fire gets along a route, beginning with its start.
-pub data Progress { route: read Route, waypoints: List<Waypoint> }
-
-pub fn Progress.is_complete(self) -> Bool { @waypoints.size > @route.steps.size }
+pub data Progress { route: Route, waypoints: List<Waypoint>, is_complete: Bool }
 
 pub fn Route.follow(self, breaks: Breaks, cleared: [PatchId], pack: Pack, lane: Size) -> Progress {
   var here = Waypoint { place: @start, tick: 0 }, waypoints = List<Waypoint>()
@@ -62,5 +60,5 @@ pub fn Route.follow(self, breaks: Breaks, cleared: [PatchId], pack: Pack, lane: 
     waypoints.push(here)
   }
 
-  Progress { route: self, waypoints }
+  Progress { route: self, is_complete: waypoints.size > @steps.size, waypoints }
 }

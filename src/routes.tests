@@ -23,7 +23,7 @@ test "a route arrives on the plain tick, and never beats it after clearing" (see
     expect last.place == place and last.tick == before
 
     slowed = route.follow(breaks, plan.patches, pack, lane)
-    if slowed.is_complete() {
+    if slowed.is_complete {
       expect after is some(tick) and tick <= slowed.waypoints[route.steps.size].tick
     } else {
       expect route.patches(breaks).any(id => plan.patches.has(id))

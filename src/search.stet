@@ -25,7 +25,7 @@ pub data Search {
 
 // Tries plans of one patch, then of two, and so on. Where there are more than about `tries` of one
 // size, it tries those that add a patch to the best of the size before.
-pub fn search(country: Frozen<Country>, trial: Trial, tries: Size) -> Search {
+pub fn search(country: Frozen<Country>, edit trial: Trial, tries: Size) -> Search {
   var round = trial.outcomes([Plan.no_clearing(country)])
   var found = Search { no_clearing: round[0], ranked: [], tried: 0, is_complete: true }
   while not round.is_empty() {

@@ -24,8 +24,8 @@ fn plan_of(country: Frozen<Country>, ids: [PatchId]) -> Plan {
 test "a search lists only allowed plans, and a complete one finds the best" (seed: Int, tries: u8) {
   world = any_world(seed, 7, 8, [4, 15, 300])
   country = Frozen.of(any_country(seed, world.land, 5))
-  trial = Trial(country, world.model, world.fires)
-  found = search(country, trial, 1 + tries % 12)
+  var trial = Trial(country, world.model, world.fires)
+  found = search(country, edit trial, 1 + tries % 12)
 
   allowed = allowed_sets(country)
   expect found.is_complete == (found.tried == allowed.size - 1)
@@ -34,7 +34,9 @@ test "a search lists only allowed plans, and a complete one finds the best" (see
   if found.is_complete {
     best = found.ranked.first() else found.no_clearing
     expect best.reached.sum()
-      == allowed.map(ids => trial.reached(plan_of(country, ids)).sum()).min()
+      == trial.outcomes(allowed.map(ids => plan_of(country, ids)))
+        .map(outcome => outcome.reached.sum())
+        .min()
   }
 }
 
@@ -64,8 +66,8 @@ test "cheaper plans win ties, and plans with an idle patch aren't listed" {
     workdays: 5,
   )
 
-  trial = Trial(country, model, [Fire { start: 4, winds: [Wind { from: :west, kmh: 0 }] }])
-  found = search(country, trial, 10)
+  var trial = Trial(country, model, [Fire { start: 4, winds: [Wind { from: :west, kmh: 0 }] }])
+  found = search(country, edit trial, 10)
   expect (found.no_clearing.reached, found.tried, found.is_complete) == ([1, 1], 6, true)
   expect found.ranked.map(outcome => outcome.plan.patches.sorted())
     == [[1, 2], [0, 2], [1], [2], [0]]

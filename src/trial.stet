@@ -1,30 +1,91 @@
 // Tries plans against one set of fires, and counts the fires that reach each shelter.
+//
+// Every fire is spread once, with nothing cleared. Clearing never makes a fire arrive sooner, so
+// after that a plan is only tried against the fires that reached a shelter.
 import parallel
+import ./breaks { Breaks }
 import ./country { Country, Shelter }
 import ./grid { Cell, Direction, Grid }
 import ./lanes { Pack }
 import ./plans { Plan }
+import ./routes { Route }
+import ./sieges { Siege }
 import ./spread { Fire, Model }
-import ./terrain { Terrain }
+import ./terrain { Place, Terrain }
+import ./threats { Slate, Threat, slate_size }
 import ./vectors { lane_count }
 
-// The fires are private and never change, so every plan faces the same ones.
+// The fires are private and never change, so every plan faces the same ones. Trying a plan only
+// adds to what's known about them.
 pub type Trial {
   pub readonly fire_count: Size,
-  model: Model,
-  starts: List<Cell>,
-  packs: List<Pack>,
-  surroundings: List<List<Cell>>,  // These are in the order of the shelters.
+  shelter_count: Size,
+  breaks: Breaks,
+  ticks_left: List<List<u16>>,  // For each fire. It's empty if the fire reaches no shelter.
+  sieges: List<Siege>,
 }
 
-pub fn Trial.new(country: Country, model: Model, fires: [Fire]) -> Trial {
-  Trial {
-    fire_count: fires.size,
-    model,
-    starts: fires.map(fire => fire.start),
-    packs: lanes.packs(model, by_nearness(country.land.grid, fires)),
-    surroundings: country.shelters.map(shelter => surroundings(country.land.grid, shelter)),
+pub fn Trial.new(country: Country, model: Model, given_fires: [Fire]) -> Trial {
+  grid = country.land.grid
+  fires = by_nearness(grid, given_fires)
+  breaks = Breaks(country, model, fires.map(fire => fire.start))
+  goals = country.shelters.map(shelter => surroundings(breaks.terrain, shelter))
+  surveys = parallel.filled_by(fires.size.ceil_div(lane_count), pack => {
+    survey(fires, pack * lane_count, model, breaks, goals)
+  })
+
+  var ticks_left = List<List<u16>>(), by_shelter = List.filled(goals.size, List<Threat>())
+  for found in take surveys {
+    ticks_left.append(take found.ticks_left)
+    for (shelter, threat) in take found.threats { by_shelter[shelter].push(threat) }
   }
+
+  var sieges = List<Siege>()
+  for shelter, edit threats in by_shelter {
+    // Fires that come from the same side share more of the ground that their leads cover.
+    threats.sort_by(threat => bearing(breaks.terrain, goals[shelter][0], threat.routes[0].start))
+    for some_threats in threats.chunks(lane_count) {
+      pack = Pack(model, some_threats.map(threat => fires[threat.fire]))
+      sieges.push(Siege { shelter, goal: goals[shelter], pack, threats: copy some_threats })
+    }
+  }
+
+  Trial { fire_count: fires.size, shelter_count: goals.size, breaks, ticks_left, sieges }
+}
+
+// What a pack's fires do if nothing is cleared. Each threat comes with its shelter.
+data Survey { ticks_left: List<List<u16>> = [], threats: List<(Size, Threat)> = [] }
+
+fn survey(
+  fires: [Fire],
+  first: Size,
+  model: Model,
+  breaks: Breaks,
+  goals: [List<Place>],
+) -> Survey {
+  pack = Pack(model, fires[first..].first_items(lane_count))
+  burn = pack.burn(breaks.terrain)
+  blocks = burn.ticks_left()
+  var found = Survey {}
+  for lane in 0..burn.fire_count {
+    known = found.threats.size
+    for shelter, goal in goals {
+      route = Route.taken(burn, pack, lane, goal) else continue
+      found.threats.push((shelter, Threat(first + lane, route, breaks)))
+    }
+
+    found.ticks_left.push(
+      if found.threats.size > known { blocks.map(lanes => lanes[lane]) } else { [] }
+    )
+  }
+
+  found
+}
+
+fn bearing(terrain: Terrain, from: Place, to: Place) -> F64 {
+  row = terrain.layout.step(:south)
+  (origin, target) = (from - terrain.layout.row_start(0), to - terrain.layout.row_start(0))
+  F64(target / row - origin / row).atan2(F64(target % row - origin % row))
 }
 
 // Fires that start close together tend to be in the same cells in the same spell, so that one visit
@@ -44,30 +105,40 @@ fn extent(fires: [Fire], coordinate: fn(Cell) -> Int) -> Int {
 
 // Fire reaches a shelter when it's in one of its cells or next to one. Otherwise a shelter that's
 // mapped as bare rock would always look safe.
-fn surroundings(grid: Grid, shelter: Shelter) -> List<Cell> {
+fn surroundings(terrain: Terrain, shelter: Shelter) -> List<Place> {
+  grid = terrain.layout.grid
   var cells = copy shelter.cells
   for cell in shelter.cells {
     cells.extend(Direction.all.filter_map(direction => grid.neighbour(cell, direction)))
   }
 
-  cells.keys()
+  cells.map(cell => terrain.layout.place(cell)).filter(place => not terrain.is_sink(place))
 }
 
 // `reached` has the number of fires that reach each shelter.
 pub data Outcome { plan: Plan, reached: List<Size> }
 
-// The plan has to be for the country that the trial was made for.
-pub fn Trial.reached(self, plan: Plan) -> List<Size> {
-  terrain = Terrain(@model, plan.country.land, plan.rates(), @starts)
-  by_pack = parallel.map(@packs, pack => {
-    burn = pack.burn(terrain)
-    @surroundings.map(cells => burn.fires_reaching(cells))
-  })
+// The plans have to be for the country that the trial was made for.
+pub fn Trial.outcomes(edit self, take plans: List<Plan>) -> List<Outcome> {
+  shelters = @shelter_count
+  var reached = List<Size>.filled(plans.size * shelters, 0)
+  edit sieges = @sieges[..]
+  for first in 0..plans.size by slate_size {
+    slate = Slate(plans[first..].first_items(slate_size), @breaks.zones.size)
+    var counts = List.filled(sieges.size, List<u8>())
+    parallel.each_index(sieges.size, at => {
+      counts[at] = sieges[at].reached(slate, @breaks, @ticks_left)
+    })
 
-  List.filled_by(@surroundings.size, shelter => by_pack.sum(counts => counts[shelter]))
-}
+    for at, siege in sieges {
+      for plan, count in counts[at] { reached[(first + plan) * shelters + siege.shelter] += count }
+    }
+  }
 
-pub fn Trial.outcomes(self, plans: [Plan]) -> List<Outcome> {
-  reached = parallel.map(plans, plan => @reached(plan))
-  List.filled_by(plans.size, at => Outcome { plan: plans[at], reached: reached[at] })
+  var outcomes = List<Outcome>()
+  for at, plan in take plans {
+    outcomes.push(Outcome { plan, reached: copy reached.chunk(at, shelters) })
+  }
+
+  outcomes
 }

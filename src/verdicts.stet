@@ -19,9 +19,9 @@ pub type Verdict =
 
 // Up to 32 fires, and the shelter that they're making for.
 pub data Approach {
-  pack: Pack,
-  goal: List<Place>,
-  ticks_left: List<Lanes>,  // As Burn.ticks_left gives them.
+  pack: read Pack,
+  goal: [Place],
+  ticks_left: [Lanes],  // As Burn.ticks_left gives them.
 }
 
 // There's a question or none for each lane, and then a verdict for each question. `leads` is only

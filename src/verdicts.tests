@@ -9,7 +9,8 @@ test "each lane's verdict is the plain one for its own fire and plan" (seed: Int
   cell = Int(at) % world.land.grid.size()
   goal = [breaks.terrain.layout.place(cell)].filter(place => not breaks.terrain.is_sink(place))
   pack = Pack(world.model, world.fires)
-  approach = Approach { ticks_left: pack.burn(breaks.terrain).ticks_left(), pack, goal }
+  ticks_left = pack.burn(breaks.terrain).ticks_left()
+  approach = Approach { pack, goal, ticks_left }
 
   // Nothing is known of a fire's route but its start.
   plans = List.filled_by(world.fires.size, lane => any_plan(seed, country, lane))
@@ -29,7 +30,7 @@ test "each lane's verdict is the plain one for its own fire and plan" (seed: Int
       :reaches(route) => {
         expect plain.arrivals(world.model, world.crossings_after(plan), fire)[cell] is not none
         progress = route.follow(breaks, plan.patches, pack, lane)
-        expect progress.is_complete() and progress.waypoints.last()?.place == goal[0]
+        expect progress.is_complete and progress.waypoints.last()?.place == goal[0]
       }
       :stopped_by(patches) => {
         var enough = Plan.no_clearing(country)
