@@ -18,10 +18,9 @@ pub data Refused { message: Text }
 
 pub fn rank(site: Site, top: Size, tries: Size, readers: Readers) -> Text {
   var trial = Trial(site.country, site.model, site.fires)
-  found = search.search(site.country, edit trial, tries)
+  found = search.search(site.country, edit trial, tries, top)
   coverage: Coverage = if found.is_complete { :all(found.tried) } else { :part(found.tried) }
-  findings =
-    findings_of(trial.fire_count, found.no_clearing, found.ranked.first_items(top), coverage)
+  findings = findings_of(trial.fire_count, found.no_clearing, found.ranked, coverage)
   report(findings, site.country, readers)
 }
 

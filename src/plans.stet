@@ -22,7 +22,14 @@ pub type Plan {
   pub readonly country: Frozen<Country>,
   pub readonly patches: List<PatchId>,
   pub readonly days: Size,
+  is_clearable: Frozen<List<Bool>>,  // For each patch. A search would ask this thousands of times.
 }
+  claim @is_clearable.size == @country.patches.size
+  claim every id in 0..@country.patches.size {
+    @is_clearable[id]
+      == every cell in @country.patches[id].cells { not is_left_alone(@country, cell) }
+  }
+
   claim every id in @patches { id < @country.patches.size }
 
   // No plan touches a protected cell or a shelter.
@@ -41,7 +48,9 @@ spec fn days_for(country: Country, id: PatchId) -> Int {
 pub fn Plan.no_clearing(country: Frozen<Country>) -> Plan {
   claim result.patches.is_empty()
 
-  Plan { country, patches: [], days: 0 }
+  var is_clearable = List<Bool>()
+  for patch in country.patches { is_clearable.push(may_clear(country, patch)) }
+  Plan { country, patches: [], days: 0, is_clearable: Frozen.of(is_clearable) }
 }
 
 pub table Refusal | message: Str {
@@ -55,14 +64,14 @@ pub fn Plan.refusal(self, id: PatchId) -> Refusal? {
   require id < @country.patches.size
 
   // Nothing that the rules allow is refused.
-  claim (result is none)
+  tested claim (result is none)
     == (not @patches.has(id)
       and @days + @country.patches[id].days <= @country.workdays
       and every cell in @country.patches[id].cells { not is_left_alone(@country, cell) })
 
   patch = @country.patches[id]
   if @patches.has(id) { return :repeated }
-  if not may_clear(@country, patch) { return :protected }
+  if not @is_clearable[id] { return :protected }
   if patch.days > @country.workdays - @days { return :too_many_days }
   none
 }
@@ -79,6 +88,7 @@ pub fn Plan.adding(self, id: PatchId) -> Plan {
     country: @country,
     patches: (copy @patches) + [id],
     days: @days + @country.patches[id].days,
+    is_clearable: @is_clearable,
   }
 }
 

@@ -3,17 +3,26 @@ import ./country { Country }
 import ./plans { PatchId, Plan }
 import ./trial { Outcome, Trial }
 
+pub fn rank(edit outcomes: List<Outcome>) {
+  outcomes = best_first(outcomes).map(at => outcomes[at])
+}
+
 // Best is the fewest arrivals at shelters in all. Ties go to the plan whose most exposed shelter
-// fares best, and then to the one that takes fewer days.
-pub fn rank(edit outcomes: [Outcome]) {
-  outcomes.sort_by(
-    outcome => (
-      outcome.reached.sum(),
-      outcome.reached.max() else 0,
-      outcome.plan.days,
-      outcome.plan.patches.sorted(),
-    )
+// fares best, then to the one that takes fewer days, and then to earlier patches.
+fn best_first(outcomes: [Outcome]) -> List<Size> {
+  scores = outcomes.map(
+    outcome => (outcome.reached.sum(), outcome.reached.max() else 0, outcome.plan.days)
   )
+  var order = List.filled_by(outcomes.size, at => Size(at))
+
+  // This is quick, and leaves little for the full sort to do.
+  order.sort_by_int(at => scores[at].0)
+  order.sort_with((a, b) => {
+    if scores[a] != scores[b] { return scores[a] < scores[b] }
+    outcomes[a].plan.patches.sorted() < outcomes[b].plan.patches.sorted()
+  })
+
+  order
 }
 
 pub data Search {
@@ -24,44 +33,66 @@ pub data Search {
 }
 
 // Tries plans of one patch, then of two, and so on. Where there are more than about `tries` of one
-// size, it tries those that add a patch to the best of the size before.
-pub fn search(country: Frozen<Country>, edit trial: Trial, tries: Size) -> Search {
+// size, it tries those that add a patch to the best of the size before. It keeps the `top` best.
+pub fn search(country: Frozen<Country>, edit trial: Trial, tries: Size, top: Size) -> Search {
   var round = trial.outcomes([Plan.no_clearing(country)])
   var found = Search { no_clearing: round[0], ranked: [], tried: 0, is_complete: true }
+  var order: List<Size> = [0], positions: Positions = Map.of_pairs([([], 0)])
   while not round.is_empty() {
-    (larger, is_complete) = larger_plans(round, tries)
+    Larger { plans, positions: larger_positions, is_complete } = larger_plans(round, order, tries)
     found.is_complete &= is_complete
-    found.tried += larger.size
+    found.tried += plans.size
 
-    smaller = Map.of(round, outcome => (outcome.plan.patches.sorted(), outcome.reached))
-    round = trial.outcomes(larger)
-    rank(edit round)
-    found.ranked.append(round.filter(outcome => not has_idle_patch(outcome, smaller)))
+    larger = trial.outcomes(plans)
+    order = best_first(larger)
+    listed = found.ranked.size
+    for at in order {
+      if found.ranked.size - listed == top { break }
+      if not has_idle_patch(larger[at], round, positions) { found.ranked.push(larger[at]) }
+    }
+
+    (round, positions) = (larger, larger_positions)
   }
 
   rank(edit found.ranked)
+  found.ranked.truncate(top)
   found
 }
 
+// Where each plan is in its round, by its patches in order.
+type Positions = Map<List<PatchId>, Size>
+
+data Larger { plans: List<Plan> = [], positions: Positions = Map(), is_complete: Bool = false }
+
 // Adds each possible patch to each plan in turn, until there are `tries` new plans. Also says
 // whether that's all of them.
-fn larger_plans(ranked: [Outcome], tries: Size) -> (List<Plan>, Bool) {
-  var larger = List<Plan>(), seen = Set<List<PatchId>>()
-  for outcome in ranked {
-    has_room = larger.size < tries
-    for id in 0..outcome.plan.country.patches.size {
-      plan = outcome.plan.adding(id) catch _ { continue }
-      if not seen.add(plan.patches.sorted()) { continue }
-      if not has_room { return (larger, false) }
-      larger.push(plan)
+fn larger_plans(round: [Outcome], order: [Size], tries: Size) -> Larger {
+  var larger = Larger {}, key = List<PatchId>()
+  for at in order {
+    plan = round[at].plan
+    has_room = larger.plans.size < tries
+    patches = plan.patches.sorted()
+    for id in 0..plan.country.patches.size {
+      if plan.refusal(id) is not none { continue }
+      key.clear()
+      key.extend(patches)
+      key.insert(patches.count(other => other < id), id)
+      if larger.positions.has(key) { continue }
+      if not has_room { return larger }
+      larger.positions[key] = larger.plans.size
+      larger.plans.push(plan.adding(id) catch _ { panic("the patch wasn't refused") })
     }
   }
 
-  (larger, true)
+  larger.is_complete = true
+  larger
 }
 
-// `smaller` has the counts for the plans that were tried with one patch fewer.
-fn has_idle_patch(outcome: Outcome, smaller: Map<List<PatchId>, List<Size>>) -> Bool {
+// `smaller` has the plans that were tried with one patch fewer.
+fn has_idle_patch(outcome: Outcome, smaller: [Outcome], positions: Positions) -> Bool {
   patches = outcome.plan.patches.sorted()
-  patches.any(id => smaller.get(patches.filter(other => other != id)) == outcome.reached)
+  patches.any(id => {
+    positions.get(patches.filter(other => other != id)) is some(at)
+      and smaller[at].reached == outcome.reached
+  })
 }

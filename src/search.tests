@@ -25,12 +25,15 @@ test "a search lists only allowed plans, and a complete one finds the best" (see
   world = any_world(seed, 7, 8, [4, 15, 300])
   country = Frozen.of(any_country(seed, world.land, 5))
   var trial = Trial(country, world.model, world.fires)
-  found = search(country, edit trial, 1 + tries % 12)
+  found = search(country, edit trial, 1 + tries % 12, top: 32)
 
   allowed = allowed_sets(country)
   expect found.is_complete == (found.tried == allowed.size - 1)
   expect found.ranked.all(outcome => allowed.has(outcome.plan.patches.sorted()))
   expect found.ranked.map(outcome => outcome.reached.sum()).is_sorted()
+  expect search(country, edit trial, 1 + tries % 12, top: 2).ranked
+      .map(outcome => outcome.plan.patches)
+    == found.ranked.first_items(2).map(outcome => outcome.plan.patches)
   if found.is_complete {
     best = found.ranked.first() else found.no_clearing
     expect best.reached.sum()
@@ -67,7 +70,7 @@ test "cheaper plans win ties, and plans with an idle patch aren't listed" {
   )
 
   var trial = Trial(country, model, [Fire { start: 4, winds: [Wind { from: :west, kmh: 0 }] }])
-  found = search(country, edit trial, 10)
+  found = search(country, edit trial, 10, top: 10)
   expect (found.no_clearing.reached, found.tried, found.is_complete) == ([1, 1], 6, true)
   expect found.ranked.map(outcome => outcome.plan.patches.sorted())
     == [[1, 2], [0, 2], [1], [2], [0]]
@@ -75,7 +78,10 @@ test "cheaper plans win ties, and plans with an idle patch aren't listed" {
 
 test "of two plans with the same total, the one that leaves no shelter far behind is first" {
   plan = Plan.no_clearing(strip([], 0))
-  var outcomes = [Outcome { plan, reached: [0, 10] }, Outcome { plan, reached: [5, 5] }]
+  var outcomes: List<Outcome> = [
+    Outcome { plan, reached: [0, 10] },
+    Outcome { plan, reached: [5, 5] },
+  ]
   rank(edit outcomes)
   expect outcomes[0].reached == [5, 5]
 }
