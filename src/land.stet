@@ -10,7 +10,7 @@ pub fn parse_rate(word: Str) -> Rate? { Rate.of(try Thousandths.read(word)) }
 
 pub data Fuel { rate: Rate, cleared_rate: Rate } where cleared_rate <= rate
 
-pub type Degrees = Int where 0 <= it <= 90
+pub type Degrees = u8 where it <= 90
 pub data Slope { degrees: Degrees = 0, uphill: Direction = :north }
 
 pub data Land { grid: Grid, fuels: List<Fuel>, slopes: List<Slope> }

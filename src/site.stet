@@ -1,9 +1,10 @@
 // Reads a site file, which has all that the rangers supply. README.md describes it.
+import parallel
 import ./country { Country, Patch, Shelter }
 import ./grid { Cell, Grid }
 import ./land { Degrees, Fuel, Land, Rate, Slope, parse_rate }
 import ./spread { Fire, Model, Tick, Wind }
-import ./statements { Line, Mistake, Statements, bearing, missing }
+import ./statements { Line, Mistake, Row, Statements, bearing, missing }
 import ./weather { Season, UsualWind }
 
 pub data Site { country: Frozen<Country>, model: Model, fires: List<Fire> }
@@ -62,16 +63,24 @@ fn read_land(file: Statements) -> Land {
   by_letter = read_fuels(file)
   map = file.only(:fuel_map) else fail missing(:fuel_map)
   top = map.rows.first() else fail map.line.mistake("the map has no rows")
-  grid = Grid { width: top.words[0].char_count(), height: map.rows.size }
+  grid = Grid { width: top.text.char_count(), height: map.rows.size }
 
+  by_byte = List.filled_by(128, byte => by_letter.get(Char(u8(byte))).map(fuel => copy fuel))
   var fuels = List<Fuel>()
+  fuels.reserve(map.rows.sum(row => row.text.size))
   for row in map.rows {
-    if row.words.size != 1 or row.words[0].char_count() != grid.width {
+    if row.text.words().count() != 1 or row.text.char_count() != grid.width {
       fail row.mistake("expected a row of letters with no spaces, as long as the first row")
     }
 
-    for letter in row.words[0].chars {
-      fuels.push(by_letter.get(letter) else fail row.mistake("a letter has no `fuel` line"))
+    for letter in row.text.chars {
+      fuel: Fuel? = if Int(letter) < by_byte.size {
+        by_byte[Int(letter)]
+      } else {
+        by_letter.get(letter)
+      }
+
+      fuels.push(fuel else fail row.mistake("a letter has no `fuel` line"))
     }
   }
 
@@ -106,17 +115,15 @@ fn read_slopes(file: Statements, grid: Grid) -> List<Slope> {
     fail map.line.mistake("expected as many rows as the fuel map")
   }
 
-  var slopes = List<Slope>()
-  for row in map.rows {
-    if row.words.size != grid.width { fail row.mistake("expected a slope for each column") }
-    for word in row.words {
-      slopes.push(
-        slope_of(word) else fail row.mistake("expected 0, or up to 90 degrees, as in 12NE")
-      )
-    }
-  }
+  parallel.map(map.rows, row => slopes_in(row, grid)).join([])
+}
 
-  slopes
+fn slopes_in(row: Row, grid: Grid) -> List<Slope> {
+  words = row.text.words().list()
+  if words.size != grid.width { fail row.mistake("expected a slope for each column") }
+  words.map(
+    word => slope_of(word) else fail row.mistake("expected 0, or up to 90 degrees, as in 12NE")
+  )
 }
 
 fn slope_of(word: Str) -> Slope? {
@@ -202,7 +209,11 @@ fn read_starts(file: Statements, land: Land) -> List<Cell> {
     named.add_all(statement.line.cells(statement.line.words, land.grid))
   }
 
-  List
-    .filled_by(land.fuels.size, cell => Cell(cell))
-    .filter(cell => land.fuels[cell].rate > 0 and (named.is_empty() or named.has(cell)))
+  var starts = List<Cell>()
+  starts.reserve(land.fuels.size)
+  for cell, fuel in land.fuels {
+    if fuel.rate > 0 and (named.is_empty() or named.has(cell)) { starts.push(cell) }
+  }
+
+  starts
 }

@@ -97,7 +97,7 @@ pub fn Model.still_ticks(self, rate: Rate, slope: Slope, direction: Direction) -
 const slope_factors = List.filled_by(91, degrees => {
   List.filled_by(
     8,
-    eighths => slope_factor(Slope { degrees, uphill: :north }, Direction.all[eighths]),
+    eighths => slope_factor(Slope { degrees: u8(degrees), uphill: :north }, Direction.all[eighths]),
   )
 })
 

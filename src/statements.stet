@@ -30,8 +30,13 @@ pub table Keyword  | word: Str          | usage: Str {
 
 pub data Line { number: Int, words: List<Text> }
 
+// A line of a map. It isn't split into words, since maps are nearly all of a file.
+pub data Row { number: Int, text: Str }
+
+pub fn Row.mistake(self, message: Str) -> Mistake { Mistake { line: @number, message } }
+
 // `line` has the words after the keyword. Only a map has rows.
-pub data Statement { keyword: Keyword, line: Line, rows: List<Line> = [] }
+pub data Statement { keyword: Keyword, line: Line, rows: List<Row> = [] }
 
 pub type Statements { list: List<Statement> }
 
@@ -39,14 +44,15 @@ pub type Statements { list: List<Statement> }
 pub fn Statements.read(text: Str) -> Statements {
   var list = List<Statement>(), is_in_map = false
   for index, whole in text.trim_prefix("\u{feff}").lines() {
-    line = Line { number: index + 1, words: whole.cut('#').0.words().map(word => "{word}") }
-    first = line.words.first() else continue
+    row = Row { number: index + 1, text: whole.cut('#').0.trim() }
+    if row.text.is_empty() { continue }
     if is_in_map {
-      if line.words == ["end"] { is_in_map = false } else { list[list.size - 1].rows.push(line) }
+      if row.text == "end" { is_in_map = false } else { list[list.size - 1].rows.push(row) }
       continue
     }
 
-    keyword = Keyword.all.first_where(keyword => keyword.word == first)
+    line = Line { number: row.number, words: row.text.words().map(word => "{word}") }
+    keyword = Keyword.all.first_where(keyword => keyword.word == line.words[0])
       else fail line.mistake("the first word isn't a keyword")
     statement = Statement { keyword, line: Line { ..line, words: copy line.words[1..] } }
     is_in_map = keyword is :fuel_map | :slope_map

@@ -55,7 +55,10 @@ pub fn any_world(seed: Int, max_side: Size, fires: Size, spell_lengths: [u16]) -
     grid,
     fuels: List.filled_by(grid.size(), _ => any_fuel(edit rng)),
     slopes: List.filled_by(grid.size(), _ => {
-      Slope { degrees: pick(edit rng, [0, 0, 7, 25, 90]), uphill: pick(edit rng, Direction.all) }
+      Slope {
+        degrees: u8(pick(edit rng, [0, 0, 7, 25, 90])),
+        uphill: pick(edit rng, Direction.all),
+      }
     }),
   }
 
