@@ -68,9 +68,10 @@ pub simd fn Field.soonest_by_block(self, terrain: Terrain) -> List<Lanes> {
   for segment, slot in @slots {
     if slot == 0 { continue }
     ground = terrain.ground[segment]
+    (ticks, burnable) = (@ticks[slot], before_fire(ground))
     var lanes = soonest[ground.block]
     for at in 0..segment_size {
-      if ground.least_ticks[at] != sink_ticks { lanes = sooner(lanes, @ticks[slot][at]) }
+      lanes = sooner(lanes, each_lane(k => ticks[at][k] | ~burnable[at][k]))
     }
 
     soonest[ground.block] = lanes
@@ -201,16 +202,13 @@ pub inline fn Field.cross(
   }
 
   north = fan(leaves, :north_west, :north, :north_east, extra)
-  var last = @arrive(segment, spell, time, along)
+  var last = @arrive(segment, spell, time, along, is_visited: true)
   south = fan(leaves, :south_west, :south, :south_east, extra)
   last = later(last, @arrive(segment - @layout.row_segments, spell, time, north))
   last = later(last, @arrive(segment + @layout.row_segments, spell, time, south))
 
-  @due[segment] = 0  // Its own new ticks have already been passed on.
-
   // A segment is finished once each fire that has reached it has also reached all around it.
-  unfinished = masks.bitmask_x32(k => (first[k] != unburnt) & (last[k] >= spell.end))
-  @due_next[segment] = u8(Int(unfinished != 0))
+  @due_next[segment] = flag_if_any(k => (first[k] != unburnt) & (last[k] >= spell.end))
 }
 
 // Ticks for a segment's cells, and one more cell at each end.
@@ -225,7 +223,10 @@ inline fn fan(
   extra: fn(Int, Direction) -> Lanes,
 ) -> Arrivals {
   var arrivals = [[unburnt; lane_count]; segment_size + 2]
-  for at in 0..segment_size {
+  arrivals[0] = plus(leaves[0], extra(0, left))
+  arrivals[1] = plus(leaves[0], extra(0, straight))
+  arrivals[2] = plus(leaves[0], extra(0, right))
+  for at in 1..segment_size {
     arrivals[at] = sooner(arrivals[at], plus(leaves[at], extra(at, left)))
     arrivals[at + 1] = sooner(arrivals[at + 1], plus(leaves[at], extra(at, straight)))
     arrivals[at + 2] = plus(leaves[at], extra(at, right))
@@ -241,26 +242,34 @@ inline fn Field.arrive(
   spell: Spell,
   time: Time,
   arrivals: Arrivals,
+  is_visited: Bool = false,  // If so, its own new ticks have already been passed on.
 ) -> Lanes {
-  var last = [u16(0); lane_count], changes = [[u16(0); lane_count]; 3]
-  slots = [@slots[segment - 1], @slots[segment], @slots[segment + 1]]
-  for at in 0..segment_size + 2 {
+  (slots, west, east) = (@slots[segment - 1..segment + 2], 0, segment_size + 1)
+  var before = copy arrivals, after = copy arrivals
+  for at in west..=east {
     (side, cell) = ((at + segment_size - 1) / segment_size, (at + segment_size - 1) % segment_size)
-    before = @ticks[slots[side]][cell]
-    var arrival = arrivals[at]
     if time is :backward {
-      arrival = only_before(spell.wait(arrival), [spell.end; lane_count])
+      after[at] = only_before(spell.wait(after[at]), [spell.end; lane_count])
     }
 
-    after = sooner(before, arrival)
-    for k in 0..lane_count { changes[side][k] |= before[k] ^ after[k] }
-    @ticks[slots[side]][cell] = after
-    last = later(last, after)
+    before[at] = @ticks[slots[side]][cell]
+    after[at] = sooner(before[at], after[at])
+    @ticks[slots[side]][cell] = after[at]
   }
 
-  for side in 0..3 {
-    @due[segment + side - 1] |= u8(Int(masks.bitmask_x32(k => changes[side][k] != 0) != 0))
+  var last = later(after[west], after[east]), changes = [u16(0); lane_count]
+  for at in 1..=segment_size {
+    for k in 0..lane_count { changes[k] |= before[at][k] ^ after[at][k] }
+    last = later(last, after[at])
   }
 
+  edit due = @due[segment - 1..segment + 2]
+  due[0] |= flag_if_any(k => before[west][k] != after[west][k])
+  due[1] = if is_visited { 0 } else { due[1] | flag_if_any(k => changes[k] != 0) }
+  due[2] |= flag_if_any(k => before[east][k] != after[east][k])
   last
+}
+
+inline fn flag_if_any(holds: fn(masks.Lane32) -> Bool) -> u8 {
+  u8(Int(masks.bitmask_x32(holds) != 0))
 }

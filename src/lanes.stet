@@ -4,7 +4,7 @@ import ./field { Extras, Field, Spell }
 import ./grid { Cell, Direction }
 import ./spread { Fire, Model, Tick, crossing_ticks }
 import ./terrain { Terrain, segment_size }
-import ./vectors { Lanes, extra_ticks, lane_count, long_extra_ticks }
+import ./vectors { Lanes, any_extra_ticks, extra_ticks, lane_count }
 
 // Fires that are laid out for the lanes. A spare lane has no start, and so never burns.
 pub type Pack { pub readonly model: Model, pub readonly spells: List<Spell>, starts: List<Cell> }
@@ -110,7 +110,7 @@ simd fn slow_extras(terrain: Terrain, segment: Size, spell: Spell) -> Extras {
   for at in 0..segment_size {
     for way, direction in Direction.all {
       still_ticks = terrain.still_ticks(segment * segment_size + at, direction)
-      extras[at][way] = long_extra_ticks([still_ticks; lane_count], spell.paces[way])
+      extras[at][way] = any_extra_ticks(still_ticks, spell.paces[way])
     }
   }
 

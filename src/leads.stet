@@ -10,7 +10,7 @@ import ./field { Extras, Field, Spell }
 import ./grid { Direction }
 import ./plans { PatchId }
 import ./terrain { segment_size }
-import ./vectors { Lanes, extra_ticks, lane_count, long_extra_ticks, sooner }
+import ./vectors { Lanes, any_extra_ticks, extra_ticks, lane_count, long_extra_ticks, sooner }
 
 type WideLanes = [u32; lane_count]
 
@@ -97,7 +97,7 @@ simd fn Clearing.extras(self, segment: Size, spell: Spell) -> Extras {
       for way, direction in Direction.all {
         from = place + terrain.layout.step(direction)
         still_ticks = terrain.still_ticks(from, direction.turned(4))
-        extras[at][way] = long_extra_ticks([still_ticks; lane_count], spell.paces[way])
+        extras[at][way] = any_extra_ticks(still_ticks, spell.paces[way])
       }
     }
   }

@@ -12,13 +12,25 @@ import ./verdicts { Approach, Question }
 // Each threat's fire is in the pack's lane of the same number.
 pub data Siege { shelter: Size, goal: List<Place>, pack: Pack, threats: List<Threat> }
 
-// `ticks_left` has each fire's, as Burn.ticks_left gives them.
-pub fn Siege.reached(edit self, slate: Slate, breaks: Breaks, ticks_left: [List<u16>]) -> List<u8> {
+// One fire's lane of Burn.ticks_left, without the blocks that it never reaches.
+pub type Footprint = List<(u32, u16)>
+
+pub fn footprint(ticks_left: [Lanes], lane: Size) -> Footprint {
+  var reached = List.filled(ticks_left.size, (u32(0), u16(0))), count = 0
+  for block, lanes in ticks_left {
+    reached[count] = (u32(block), lanes[lane])
+    count += Int(lanes[lane] > 0)
+  }
+
+  copy reached[..count]
+}
+
+pub fn Siege.reached(edit self, slate: Slate, breaks: Breaks, footprints: [Footprint]) -> List<u8> {
   var questions = @questions(slate, breaks)
   if questions.all(question => question is none) { return count_reaching(@threats, slate) }
 
   var leads = Field(breaks.terrain.layout)
-  in_lanes = @in_lanes(ticks_left, breaks.terrain.layout.blocks())
+  in_lanes = @in_lanes(footprints, breaks.terrain.layout.blocks())
   while questions.any(question => question is not none) {
     approach = Approach { pack: @pack, goal: @goal, ticks_left: in_lanes }
     verdicts = approach.verdicts(breaks, questions, edit leads)
@@ -36,10 +48,10 @@ pub fn Siege.reached(edit self, slate: Slate, breaks: Breaks, ticks_left: [List<
   count_reaching(@threats, slate)
 }
 
-fn Siege.in_lanes(self, ticks_left: [List<u16>], blocks: Size) -> List<Lanes> {
+fn Siege.in_lanes(self, footprints: [Footprint], blocks: Size) -> List<Lanes> {
   var lanes = List.filled(blocks, [u16(0); lane_count])
   for lane, threat in @threats {
-    for block, ticks in ticks_left[threat.fire] { lanes[block][lane] = ticks }
+    for (block, ticks) in footprints[threat.fire] { lanes[block][lane] = ticks }
   }
 
   lanes

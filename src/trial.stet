@@ -9,7 +9,7 @@ import ./grid { Cell, Direction, Grid }
 import ./lanes { Pack }
 import ./plans { Plan }
 import ./routes { Route }
-import ./sieges { Siege }
+import ./sieges { Footprint, Siege, footprint }
 import ./spread { Fire, Model }
 import ./terrain { Place, Terrain }
 import ./threats { Slate, Threat, slate_size }
@@ -21,40 +21,38 @@ pub type Trial {
   pub readonly fire_count: Size,
   shelter_count: Size,
   breaks: Breaks,
-  ticks_left: List<List<u16>>,  // For each fire. It's empty if the fire reaches no shelter.
+  footprints: List<Footprint>,  // For each fire. It's empty if the fire reaches no shelter.
   sieges: List<Siege>,
 }
 
 pub fn Trial.new(country: Country, model: Model, given_fires: [Fire]) -> Trial {
-  grid = country.land.grid
-  fires = by_nearness(grid, given_fires)
+  var fires = copy given_fires
+  sort_by_nearness(country.land.grid, edit fires)
   breaks = Breaks(country, model, fires.map(fire => fire.start))
   goals = country.shelters.map(shelter => surroundings(breaks.terrain, shelter))
   surveys = parallel.filled_by(fires.size.ceil_div(lane_count), pack => {
     survey(fires, pack * lane_count, model, breaks, goals)
   })
 
-  var ticks_left = List<List<u16>>(), by_shelter = List.filled(goals.size, List<Threat>())
+  var footprints = List<Footprint>(), by_shelter = List.filled(goals.size, List<Threat>())
   for found in take surveys {
-    ticks_left.append(take found.ticks_left)
+    footprints.append(take found.footprints)
     for (shelter, threat) in take found.threats { by_shelter[shelter].push(threat) }
   }
 
   var sieges = List<Siege>()
-  for shelter, edit threats in by_shelter {
-    // Fires that come from the same side share more of the ground that their leads cover.
-    threats.sort_by(threat => bearing(breaks.terrain, goals[shelter][0], threat.routes[0].start))
+  for shelter, threats in by_shelter {
     for some_threats in threats.chunks(lane_count) {
       pack = Pack(model, some_threats.map(threat => fires[threat.fire]))
       sieges.push(Siege { shelter, goal: goals[shelter], pack, threats: copy some_threats })
     }
   }
 
-  Trial { fire_count: fires.size, shelter_count: goals.size, breaks, ticks_left, sieges }
+  Trial { fire_count: fires.size, shelter_count: goals.size, breaks, footprints, sieges }
 }
 
 // What a pack's fires do if nothing is cleared. Each threat comes with its shelter.
-data Survey { ticks_left: List<List<u16>> = [], threats: List<(Size, Threat)> = [] }
+data Survey { footprints: List<Footprint> = [], threats: List<(Size, Threat)> = [] }
 
 fn survey(
   fires: [Fire],
@@ -74,28 +72,21 @@ fn survey(
       found.threats.push((shelter, Threat(first + lane, route, breaks)))
     }
 
-    found.ticks_left.push(
-      if found.threats.size > known { blocks.map(lanes => lanes[lane]) } else { [] }
-    )
+    found.footprints.push(if found.threats.size > known { footprint(blocks, lane) } else { [] })
   }
 
   found
 }
 
-fn bearing(terrain: Terrain, from: Place, to: Place) -> F64 {
-  row = terrain.layout.step(:south)
-  (origin, target) = (from - terrain.layout.row_start(0), to - terrain.layout.row_start(0))
-  F64(target / row - origin / row).atan2(F64(target % row - origin % row))
-}
-
 // Fires that start close together tend to be in the same cells in the same spell, so that one visit
 // serves more lanes. This halves the fires across the map's longer side, down to single packs.
-fn by_nearness(grid: Grid, fires: [Fire]) -> List<Fire> {
-  if fires.size <= lane_count { return copy fires }
+fn sort_by_nearness(grid: Grid, edit fires: [Fire]) {
+  if fires.size <= lane_count { return }
   is_wide = extent(fires, cell => cell % grid.width) > extent(fires, cell => cell / grid.width)
-  sorted = fires.sorted_by(fire => if is_wide { fire.start % grid.width } else { fire.start })
+  fires.sort_by_int(fire => if is_wide { fire.start % grid.width } else { fire.start })
   half = (fires.size / 2).round_up(lane_count)
-  by_nearness(grid, sorted[..half]) + by_nearness(grid, sorted[half..])
+  sort_by_nearness(grid, edit fires[..half])
+  sort_by_nearness(grid, edit fires[half..])
 }
 
 fn extent(fires: [Fire], coordinate: fn(Cell) -> Int) -> Int {
@@ -127,7 +118,7 @@ pub fn Trial.outcomes(edit self, take plans: List<Plan>) -> List<Outcome> {
     slate = Slate(plans[first..].first_items(slate_size), @breaks.zones.size)
     var counts = List.filled(sieges.size, List<u8>())
     parallel.each_index(sieges.size, at => {
-      counts[at] = sieges[at].reached(slate, @breaks, @ticks_left)
+      counts[at] = sieges[at].reached(slate, @breaks, @footprints)
     })
 
     for at, siege in sieges {

@@ -24,16 +24,27 @@ pub inline fn only_before(ticks: Lanes, limits: Lanes) -> Lanes {
   each_lane(k => if ticks[k] < limits[k] { ticks[k] } else { unburnt })
 }
 
-// Each lane's `crossing_ticks`, less one. With both sides in lanes, it's a single instruction.
-pub inline fn extra_ticks(still_ticks: u16, paces: Lanes) -> Lanes {
-  still = [still_ticks; lane_count]
-  each_lane(k => u16((u32(still[k]) * u32(paces[k])) >> 16))
+// With both sides in lanes, this is a single instruction.
+inline fn high_product(a: Lanes, b: Lanes) -> Lanes {
+  each_lane(k => u16((u32(a[k]) * u32(b[k])) >> 16))
 }
 
-// The same for longer crossings, stopping at `unburnt`.
+// Each lane's `crossing_ticks`, less one.
+pub inline fn extra_ticks(still_ticks: u16, paces: Lanes) -> Lanes {
+  high_product([still_ticks; lane_count], paces)
+}
+
+// The same for a crossing of any length, stopping at `unburnt`.
+pub inline fn any_extra_ticks(still_ticks: u32, paces: Lanes) -> Lanes {
+  short = u16.of(still_ticks) else return long_extra_ticks([still_ticks; lane_count], paces)
+  extra_ticks(short, paces)
+}
+
+// Here each lane has its own still time.
 pub inline fn long_extra_ticks(still_ticks: [u32; lane_count], paces: Lanes) -> Lanes {
-  each_lane(k => {
-    (high, low) = (still_ticks[k] >> 16, still_ticks[k] & 0xffff)
-    u16(min(high * u32(paces[k]) + ((low * u32(paces[k])) >> 16), u32(unburnt)))
-  })
+  high = each_lane(k => u16(still_ticks[k] >> 16))
+  low = each_lane(k => u16(still_ticks[k] & 0xffff))
+  overflow = high_product(high, paces)
+  whole = each_lane(k => if overflow[k] == 0 { high[k] *% paces[k] } else { unburnt })
+  plus(whole, high_product(low, paces))
 }
