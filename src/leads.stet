@@ -54,12 +54,13 @@ pub simd fn spread_back(
   ticks_left: [Lanes],
 ) {
   terrain = clearing.breaks.terrain
+  var extras: Extras = [[[0; lane_count]; 8]; segment_size]
   leads.settle(terrain, spell, (edit field, segment) => {
     ground = terrain.ground[segment]
     local_limits = sooner(limits, ticks_left[ground.block])
     if ground.is_slow_to_enter | clearing.is_changed[segment] {
       hint.cold_path()
-      extras = clearing.extras(segment, spell)
+      clearing.fill_extras(segment, spell, edit extras)
       field.cross(segment, spell, :backward, local_limits, ground.least_ticks, (at, way) => {
         extras[at][Int(way)]
       })
@@ -75,10 +76,9 @@ pub simd fn spread_back(
 }
 
 // A lead goes out of a cell by the way that fire would come in.
-simd fn Clearing.extras(self, segment: Size, spell: Spell) -> Extras {
+simd fn Clearing.fill_extras(self, segment: Size, spell: Spell, edit extras: Extras) {
   hint.no_inline()  // Otherwise it takes registers from the usual path.
   terrain = @breaks.terrain
-  var extras: Extras = [[[0; lane_count]; 8]; segment_size]
   for at in 0..segment_size {
     place = segment * segment_size + at
     if @breaks.entry(place) is some(entry) {
@@ -101,8 +101,6 @@ simd fn Clearing.extras(self, segment: Size, spell: Spell) -> Extras {
       }
     }
   }
-
-  extras
 }
 
 inline fn Clearing.still_ticks(self, via: Via) -> WideLanes {

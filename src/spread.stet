@@ -2,6 +2,7 @@
 //
 // The land gives each crossing a time in still air, and the wind gives each direction a pace that
 // shortens it. Both are rounded to integers here, so that all that follows is exact.
+import arrays
 import ./grid { Cell, Direction, Grid }
 import ./land { Land, Rate, Slope }
 
@@ -84,21 +85,27 @@ pub fn crossing_rate(
 }
 
 pub fn Model.still_ticks(self, rate: Rate, slope: Slope, direction: Direction) -> u32 {
-  if rate == 0 { return closed }
+  @ticks_at(speed(rate, slope, direction), direction)
+}
+
+// In millimetres a minute.
+pub inline fn speed(rate: Rate, slope: Slope, direction: Direction) -> F64 {
+  eighths = (Int(direction) - Int(slope.uphill)).floor_mod(8)
+  F64(rate.units) * slope_factors[slope.degrees][eighths]
+}
+
+// At a speed of 0 the time is infinite, and so comes to `closed`.
+pub inline fn Model.ticks_at(self, millimetres_a_minute: F64, direction: Direction) -> u32 {
   millimetres =
     F64(@cell_metres) * 1000.0 * (if direction.is_diagonal() { 2.0.sqrt() } else { 1.0 })
-  eighths = (Int(direction) - Int(slope.uphill)).floor_mod(8)
-  millimetres_a_minute = F64(rate.units) * slope_factors[slope.degrees][eighths]
   ticks = 60.0 * millimetres / (millimetres_a_minute * F64(@tick_seconds))
   u32(ticks.ceil().to_int_clamped(1, closed))
 }
 
 // For each steepness, by the eighths of a turn from uphill to the fire's direction.
 const slope_factors = List.filled_by(91, degrees => {
-  List.filled_by(
-    8,
-    eighths => slope_factor(Slope { degrees: u8(degrees), uphill: :north }, Direction.all[eighths]),
-  )
+  slope = Slope { degrees: u8(degrees), uphill: :north }
+  arrays.map([0, 1, 2, 3, 4, 5, 6, 7], eighths => slope_factor(slope, Direction.all[eighths]))
 })
 
 // Fire goes twice as fast for each 10 degrees uphill (McArthur). Downhill it slows, but never to

@@ -2,10 +2,11 @@
 //
 // The lanes take no branch for rock or for the edge of the map. The map has a border, and both that
 // and rock are *sinks*, which fire never leaves. A sink's ticks mean nothing.
+import arrays
 import parallel
 import ./grid { Cell, Direction, Grid }
 import ./land { Land, Rate }
-import ./spread { Model, crossing_rate }
+import ./spread { Model, crossing_rate, speed }
 
 pub const segment_size = 4
 
@@ -74,7 +75,7 @@ pub fn Terrain.new(model: Model, land: Land, rates: [Rate], starts: [Cell]) -> T
 
   layout = Layout(land.grid)
   size = layout.segments()
-  burns = burning_places(layout, rates, starts)
+  sources = Sources { model, land, rates, layout, burns: burning_places(layout, rates, starts) }
   var ground = List.filled(size, Ground {})
   var low = List<Halves>.filled(size, [[0; 8]; segment_size])
   var high = List<Halves>.filled(size, [[0; 8]; segment_size])
@@ -83,28 +84,55 @@ pub fn Terrain.new(model: Model, land: Land, rates: [Rate], starts: [Cell]) -> T
   edit high_rows = high[layout.margin()..]
   count = layout.row_segments
   parallel.each_index(land.grid.height, row => {
-    for column in 0..land.grid.width {
-      (cell, place) = (row * land.grid.width + column, layout.row_start(row) + column)
-      if not burns[place] { continue }
-      (segment, at) = (column / segment_size, column % segment_size)
-      ground_rows.chunk(row, count)[segment].least_ticks[at] = 1
-      ground_rows.chunk(row, count)[segment].block = u32(layout.block(column, row))
-      for way, direction in Direction.all {
-        if not burns[place + layout.step(direction)] { continue }
-        to = cell + direction.rows * land.grid.width + direction.columns
-        rate = crossing_rate(land.grid, rates, cell, to, direction)
-        ticks = model.still_ticks(rate, land.slopes[to], direction)
-        low_rows.chunk(row, count)[segment][at][way] = u16(ticks & 0xffff)
-        if ticks > 0xffff {
-          high_rows.chunk(row, count)[segment][at][way] = u16(ticks >> 16)
-          ground_rows.chunk(row, count)[segment].is_slow = true
-        }
-      }
-    }
+    sources.lay_row(
+      row,
+      edit ground_rows.chunk(row, count),
+      edit low_rows.chunk(row, count),
+      edit high_rows.chunk(row, count),
+    )
   })
 
   mark_slow_entries(layout, high, edit ground)
   Terrain { layout, ground, low, high }
+}
+
+data Sources { model: Model, land: read Land, rates: [Rate], layout: Layout, burns: List<Bool> }
+
+simd fn Sources.lay_row(
+  self,
+  row: Size,
+  edit ground: [Ground],
+  edit low: [Halves],
+  edit high: [Halves],
+) {
+  grid = @land.grid
+  for column in 0..grid.width {
+    (cell, place) = (row * grid.width + column, @layout.row_start(row) + column)
+    if not @burns[place] { continue }
+    var speeds = [0.0; 8], masks = [u32(0); 8]
+    for way in 0..8 {
+      direction = Direction.all[way]
+      if not @burns[place + @layout.step(direction)] { continue }
+      to = cell + direction.rows * grid.width + direction.columns
+      speeds[way] =
+        speed(crossing_rate(grid, @rates, cell, to, direction), @land.slopes[to], direction)
+      masks[way] = u32.max_value()
+    }
+
+    var ticks = [u32(0); 8]
+    for way in 0..8 {
+      ticks[way] = @model.ticks_at(speeds[way], Direction.all[way]) & masks[way]
+    }
+
+    (segment, at) = (column / segment_size, column % segment_size)
+    ground[segment].least_ticks[at] = 1
+    ground[segment].block = u32(@layout.block(column, row))
+    low[segment][at] = arrays.map(ticks, whole => u16(whole & 0xffff))
+    if ticks.any(whole => whole > 0xffff) {
+      high[segment][at] = arrays.map(ticks, whole => u16(whole >> 16))
+      ground[segment].is_slow = true
+    }
+  }
 }
 
 fn mark_slow_entries(layout: Layout, high: [Halves], edit ground: [Ground]) {

@@ -41,10 +41,11 @@ pub fn Trial.new(country: Country, model: Model, given_fires: [Fire]) -> Trial {
   }
 
   var sieges = List<Siege>()
-  for shelter, threats in by_shelter {
-    for some_threats in threats.chunks(lane_count) {
-      pack = Pack(model, some_threats.map(threat => fires[threat.fire]))
-      sieges.push(Siege { shelter, goal: goals[shelter], pack, threats: copy some_threats })
+  for shelter, edit waiting in by_shelter {
+    while not waiting.is_empty() {
+      threats = waiting.split_off(max(waiting.size - lane_count, 0))
+      pack = Pack(model, threats.map(threat => fires[threat.fire]))
+      sieges.push(Siege { shelter, goal: goals[shelter], pack, threats })
     }
   }
 
