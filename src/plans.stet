@@ -64,7 +64,7 @@ pub fn Plan.refusal(self, id: PatchId) -> Refusal? {
   require id < @country.patches.size
 
   // Nothing that the rules allow is refused.
-  tested claim (result is none)
+  claim (result is none)
     == (not @patches.has(id)
       and @days + @country.patches[id].days <= @country.workdays
       and every cell in @country.patches[id].cells { not is_left_alone(@country, cell) })
