@@ -35,6 +35,8 @@ pub type Field {
   has_room: List<Bool>,  // Whether a segment and its eight neighbours have slots of their own.
   due: List<u8>,         // 1 for each segment that this spell has to visit.
   due_next: List<u8>,
+  first_run: Size,  // No segment outside these runs has a slot, so none is due.
+  last_run: Size = 0,
 }
 
 // A sweep looks at this many segments at once.
@@ -52,6 +54,7 @@ pub fn Field.new(layout: Layout) -> Field {
     has_room: List.filled(size, false),
     due: List.filled(size, u8(0)),
     due_next: List.filled(size, u8(0)),
+    first_run: size / run_size,
   }
 }
 
@@ -60,6 +63,7 @@ pub fn Field.clear(edit self) {
   @slots.fill(0)
   @has_room.fill(false)
   @due.fill(0)
+  (@first_run, @last_run) = (@due.size / run_size, 0)
 }
 
 // Each lane's soonest tick in each block.
@@ -102,6 +106,8 @@ inline fn Field.make_room(edit self, terrain: Terrain, segment: Size) {
   }
 
   @has_room[segment] = true
+  @first_run = min(@first_run, (segment - @layout.margin()) / run_size)
+  @last_run = max(@last_run, (segment + @layout.margin()) / run_size)
 }
 
 // A sink starts at tick 0, so no fire gets there sooner, and none waits to reach it.
@@ -119,11 +125,12 @@ inline fn before_fire(ground: Ground) -> Segment {
 // most of the work. `visit` has to call `cross`.
 pub inline fn Field.settle(edit self, terrain: Terrain, spell: Spell, visit: fn(edit Field, Size)) {
   var southward = spell.favours(:south), eastward = spell.favours(:east), is_settled = false
-  runs = @due.size / run_size
   while not is_settled {
     is_settled = true
-    for count in 0..runs {
-      first = (if southward { count } else { runs - 1 - count }) * run_size
+    var run: Int = if southward { @first_run } else { @last_run }
+    while @first_run <= run <= @last_run {
+      first = run * run_size
+      run += if southward { 1 } else { -1 }
       var waiting = nonzero_bits(@due[first..first + run_size])
       while waiting != 0 {
         at = if eastward { waiting.trailing_zeros() } else { 63 - waiting.leading_zeros() }

@@ -1,5 +1,4 @@
 // The fast version, which spreads 32 fires across the same grid at once, one in each SIMD lane.
-import hint
 import ./field { Extras, Field, Spell }
 import ./grid { Cell, Direction }
 import ./spread { Fire, Model, Tick, crossing_ticks }
@@ -85,7 +84,6 @@ simd fn spread_on(edit ticks: Field, terrain: Terrain, spell: Spell) {
   ticks.settle(terrain, spell, (edit field, segment) => {
     ground = terrain.ground[segment]
     if ground.is_slow {
-      hint.cold_path()
       extras = slow_extras(terrain, segment, spell)
       field.cross(
         segment,
@@ -105,7 +103,6 @@ simd fn spread_on(edit ticks: Field, terrain: Terrain, spell: Spell) {
 }
 
 simd fn slow_extras(terrain: Terrain, segment: Size, spell: Spell) -> Extras {
-  hint.no_inline()  // Otherwise it takes registers from the usual path.
   var extras: Extras = [[[0; lane_count]; 8]; segment_size]
   for at in 0..segment_size {
     for way, direction in Direction.all {

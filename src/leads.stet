@@ -4,7 +4,6 @@
 // Leads spread just as ticks do, with the spells in reverse. They only spread through cells that
 // the fire could get to in time with no clearing, so they stay close to a shelter that's well
 // protected.
-import hint
 import ./breaks { Breaks, Via }
 import ./field { Extras, Field, Spell }
 import ./grid { Direction }
@@ -59,7 +58,6 @@ pub simd fn spread_back(
     ground = terrain.ground[segment]
     local_limits = sooner(limits, ticks_left[ground.block])
     if ground.is_slow_to_enter | clearing.is_changed[segment] {
-      hint.cold_path()
       clearing.fill_extras(segment, spell, edit extras)
       field.cross(segment, spell, :backward, local_limits, ground.least_ticks, (at, way) => {
         extras[at][Int(way)]
@@ -77,7 +75,6 @@ pub simd fn spread_back(
 
 // A lead goes out of a cell by the way that fire would come in.
 simd fn Clearing.fill_extras(self, segment: Size, spell: Spell, edit extras: Extras) {
-  hint.no_inline()  // Otherwise it takes registers from the usual path.
   terrain = @breaks.terrain
   for at in 0..segment_size {
     place = segment * segment_size + at

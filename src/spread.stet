@@ -2,7 +2,6 @@
 //
 // The land gives each crossing a time in still air, and the wind gives each direction a pace that
 // shortens it. Both are rounded to integers here, so that all that follows is exact.
-import arrays
 import ./grid { Cell, Direction, Grid }
 import ./land { Land, Rate, Slope }
 
@@ -105,7 +104,9 @@ pub inline fn Model.ticks_at(self, millimetres_a_minute: F64, direction: Directi
 // For each steepness, by the eighths of a turn from uphill to the fire's direction.
 const slope_factors = List.filled_by(91, degrees => {
   slope = Slope { degrees: u8(degrees), uphill: :north }
-  arrays.map([0, 1, 2, 3, 4, 5, 6, 7], eighths => slope_factor(slope, Direction.all[eighths]))
+  var factors = [1.0; 8]
+  for eighths, direction in Direction.all { factors[eighths] = slope_factor(slope, direction) }
+  factors
 })
 
 // Fire goes twice as fast for each 10 degrees uphill (McArthur). Downhill it slows, but never to

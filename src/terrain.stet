@@ -2,7 +2,6 @@
 //
 // The lanes take no branch for rock or for the edge of the map. The map has a border, and both that
 // and rock are *sinks*, which fire never leaves. A sink's ticks mean nothing.
-import arrays
 import parallel
 import ./grid { Cell, Direction, Grid }
 import ./land { Land, Rate }
@@ -127,9 +126,9 @@ simd fn Sources.lay_row(
     (segment, at) = (column / segment_size, column % segment_size)
     ground[segment].least_ticks[at] = 1
     ground[segment].block = u32(@layout.block(column, row))
-    low[segment][at] = arrays.map(ticks, whole => u16(whole & 0xffff))
+    for way in 0..8 { low[segment][at][way] = u16(ticks[way] & 0xffff) }
     if ticks.any(whole => whole > 0xffff) {
-      high[segment][at] = arrays.map(ticks, whole => u16(whole >> 16))
+      for way in 0..8 { high[segment][at][way] = u16(ticks[way] >> 16) }
       ground[segment].is_slow = true
     }
   }
