@@ -1,6 +1,6 @@
 // What each command does, from a site to the text that it prints.
 import parallel
-import ./findings { Coverage }
+import ./findings { Coverage, shelter_label }
 import ./lanes { Pack }
 import ./picture
 import ./plain
@@ -10,7 +10,7 @@ import ./search
 import ./site { Site }
 import ./spread { Crossings }
 import ./terrain { Terrain }
-import ./trial { Trial }
+import ./trial { Trial, surroundings }
 import ./vectors { lane_count }
 
 // The command line asks for something that the site doesn't have or doesn't allow.
@@ -43,32 +43,48 @@ pub fn map(site: Site, fire_number: Int, written_plan: Text?) -> Text {
   picture.draw(plan, site.model, fire, burn.arrivals(0))
 }
 
-pub data Disagreement { fire_number: Int }
+pub data Disagreement { about: Text }
 
-// Runs every fire through both versions. Tests can't run this machine's own vector code, but this
-// can.
+// How many cells some fires burnt in the plain version, and how many of them reached each shelter.
+data Tally { ticks: Int, reached: List<Int> }
+
+// Runs every fire through both versions, and then compares a trial's counts with the plain ones.
+// Tests can't run this machine's own vector code, but this can.
 pub fn check(site: Site, written_plan: Text?) -> Text {
-  rates = optional_plan(site, written_plan).rates()
+  plan = optional_plan(site, written_plan)
+  rates = plan.rates()
+  shelters = site.country.shelters.map(shelter => surroundings(site.country.land.grid, shelter))
   crossings = Crossings(site.model, site.country.land, rates)
   terrain = Terrain(site.model, site.country.land, rates, site.fires.map(fire => fire.start))
-  burnt = parallel.filled_by(site.fires.size.ceil_div(lane_count), pack => {
+  tallies = parallel.filled_by(site.fires.size.ceil_div(lane_count), pack => {
     fires = site.fires[pack * lane_count..].first_items(lane_count)
     burn = Pack(site.model, fires).burn(terrain)
-    var count = 0
+    var tally = Tally { ticks: 0, reached: List.filled(shelters.size, 0) }
     for lane, fire in fires {
       arrivals = plain.arrivals(site.model, crossings, fire)
       if burn.arrivals(lane) != arrivals {
-        fail Disagreement { fire_number: pack * lane_count + lane + 1 }
+        fail Disagreement { about: "fire {pack * lane_count + lane + 1}" }
       }
 
-      count += arrivals.count(tick => tick is not none)
+      tally.ticks += arrivals.count(tick => tick is not none)
+      for at, cells in shelters {
+        if cells.any(cell => arrivals[cell] is not none) { tally.reached[at] += 1 }
+      }
     }
 
-    count
+    tally
   })
 
+  var trial = Trial(site.country, site.model, site.fires)
+  for at, count in trial.outcomes([plan])[0].reached {
+    if count != tallies.sum(tally => tally.reached[at]) {
+      fail Disagreement { about: "how many fires reach {shelter_label(at)}" }
+    }
+  }
+
+  ticks = tallies.sum(tally => tally.ticks).with_commas()
   fires = site.fires.size.with_noun("fire", "fires")
-  "The fast and plain versions agree on all {burnt.sum().with_commas()} arrival ticks of {fires}.\n"
+  "The fast and plain versions agree on all {ticks} arrival ticks of {fires}.\n"
 }
 
 fn optional_plan(site: Site, written: Text?) -> Plan {

@@ -60,8 +60,7 @@ fn main() -> u8 {
     return match e {
       Mistake(mistake) => complain(1, mistake.describe())
       commands.Refused(refused) => complain(1, refused.message)
-      commands.Disagreement(found) =>
-        complain(4, "bug: the versions differ on fire {found.fire_number}")
+      commands.Disagreement(found) => complain(4, "bug: the versions differ on {found.about}")
       io.Error(error) => complain(2, "{error}")
     }
   }

@@ -29,7 +29,7 @@ pub fn Trial.new(country: Country, model: Model, given_fires: [Fire]) -> Trial {
   var fires = copy given_fires
   sort_by_nearness(country.land.grid, edit fires)
   breaks = Breaks(country, model, fires.map(fire => fire.start))
-  goals = country.shelters.map(shelter => surroundings(breaks.terrain, shelter))
+  goals = country.shelters.map(shelter => goal_of(breaks.terrain, shelter))
   surveys = parallel.filled_by(fires.size.ceil_div(lane_count), pack => {
     survey(fires, pack * lane_count, model, breaks, goals)
   })
@@ -97,14 +97,18 @@ fn extent(fires: [Fire], coordinate: fn(Cell) -> Int) -> Int {
 
 // Fire reaches a shelter when it's in one of its cells or next to one. Otherwise a shelter that's
 // mapped as bare rock would always look safe.
-fn surroundings(terrain: Terrain, shelter: Shelter) -> List<Place> {
-  grid = terrain.layout.grid
+pub fn surroundings(grid: Grid, shelter: Shelter) -> List<Cell> {
   var cells = copy shelter.cells
   for cell in shelter.cells {
     cells.extend(Direction.all.filter_map(direction => grid.neighbour(cell, direction)))
   }
 
-  cells.map(cell => terrain.layout.place(cell)).filter(place => not terrain.is_sink(place))
+  cells.keys()
+}
+
+fn goal_of(terrain: Terrain, shelter: Shelter) -> List<Place> {
+  places = surroundings(terrain.layout.grid, shelter).map(cell => terrain.layout.place(cell))
+  places.filter(place => not terrain.is_sink(place))
 }
 
 // `reached` has the number of fires that reach each shelter.

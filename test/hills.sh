@@ -1,5 +1,5 @@
 #!/bin/sh
-# Runs the built program on a square of hills, and compares its ticks with the plain version's.
+# Runs the built program on a square of hills, and compares its answers with the plain version's.
 # The arguments are the map's side in cells, and the number of fires. slow/large.sh raises both.
 set -eu
 
@@ -35,4 +35,5 @@ awk -v side="${1:-48}" -v fires="${2:-100}" 'BEGIN {
 
 "$PROGRAM" check site | grep 'agree on all'
 "$PROGRAM" check site --plan north2+south2+west2+east2 | grep 'agree on all'
+"$PROGRAM" check site --plan south1+east1+south2+east2 | grep 'agree on all'
 "$PROGRAM" rank site --tries 1 --share | grep 'Only some allowed plans were tried (42)'
