@@ -26,10 +26,20 @@ pub fn Slate.new(plans: [Plan], patch_count: Size) -> Slate {
   Slate { plans, by_patch }
 }
 
+// Many short lists in one, each of them its size and then its patches.
+type PatchLists { numbers: List<u32> = [] }
+
+fn PatchLists.add(edit self, patches: [PatchId]) {
+  @numbers.push(u32(patches.size))
+  for id in patches { @numbers.push(u32(id)) }
+}
+
 // The plans that have all of the patches in any one list, or with `has` false, none of them.
-inline fn Slate.matching(self, lists: [List<PatchId>], has: Bool) -> PlanBits {
-  var found = [u64(0); slate_words]
-  for patches in lists {
+inline fn Slate.matching(self, lists: PatchLists, has: Bool) -> PlanBits {
+  var found = [u64(0); slate_words], at = 0
+  while at < lists.numbers.size {
+    patches = lists.numbers[at + 1..][..lists.numbers[at]]
+    at += 1 + patches.size
     var bits = [u64.max_value(); slate_words]
     for id in patches {
       having = @by_patch[id]
@@ -48,8 +58,9 @@ inline fn Slate.matching(self, lists: [List<PatchId>], has: Bool) -> PlanBits {
 pub type Threat {
   pub readonly fire: Size,
   pub readonly routes: List<Route> = [],
-  openings: List<List<PatchId>> = [],  // It reaches the shelter if a plan has none of one of these.
-  barriers: List<List<PatchId>> = [],  // It doesn't if a plan has all of one of these.
+  // It reaches the shelter if a plan has none of one of these.
+  openings: PatchLists = PatchLists {},
+  barriers: PatchLists = PatchLists {},  // It doesn't if a plan has all of one of these.
 }
 
 // `route` has to be open when nothing is cleared.
@@ -59,19 +70,21 @@ pub fn Threat.new(fire: Size, take route: Route, breaks: Breaks) -> Threat {
   threat
 }
 
+// A site with many patches can turn up routes without end. One that's dropped can be found again.
+const routes_kept = 4
+
 pub fn Threat.add_route(edit self, take route: Route, cleared: [PatchId], breaks: Breaks) {
+  if @routes.size == routes_kept { _ = @routes.remove(0) }
   @routes.push(route)
   @add_opening(@routes.size - 1, cleared, breaks)
 }
 
 // Notes that a known route is still open when these patches are cleared.
 pub fn Threat.add_opening(edit self, route: Size, cleared: [PatchId], breaks: Breaks) {
-  var patches = @routes[route].patches(breaks)
-  patches.retain(id => not cleared.has(id))
-  @openings.push(patches)
+  @openings.add(@routes[route].patches(breaks).filter(id => not cleared.has(id)))
 }
 
-pub fn Threat.add_barrier(edit self, take patches: List<PatchId>) { @barriers.push(patches) }
+pub fn Threat.add_barrier(edit self, patches: [PatchId]) { @barriers.add(patches) }
 
 // The position of the first plan that nothing known yet settles.
 pub simd fn Threat.first_unsettled(self, slate: Slate) -> Size? {
