@@ -11,6 +11,9 @@
 - **Can a name give a location away?** It's assumed that it can, so a report for sharing has none.
 - **How does fire spread?** SPEC.md gives no formula. The one here is simple, and hasn't been
   checked against real fires.
+- **Does every plan have to spread every fire through the lanes again?** It's assumed not. Each fire
+  is spread once, and the lanes run again, backward from a shelter, only where earlier runs don't
+  settle a plan. Each lane always has a different fire, and the counts are those of full runs.
 
 ## Rules that must always hold
 1. No plan clears a cell that we said must be left alone, or a shelter itself.

@@ -30,7 +30,7 @@ reports, the maps and the site file to yourselves.**
     tmp/firebreaks compare examples/escarpment.site plains-track overhang-front+creek-front
     # Draw fire number 2, after some clearing.
     tmp/firebreaks map examples/escarpment.site 2 --plan plains-track
-    # Compare every arrival tick with the plain version's, on this computer.
+    # Compare every arrival tick and each shelter's count with the plain version's, on this computer.
     tmp/firebreaks check examples/escarpment.site
 
 `rank` tries every allowed plan, unless there are more than about 1,000 with the same number of
@@ -68,7 +68,7 @@ The numbers in `fires`, `seed` and the last three rows are the defaults. NOTES.m
 ## What's proved, and what's tested
 **Proved**
 - No plan can be made that clears a protected cell or a shelter, or whose patches need more workdays
-  than are available. Those cells keep their fuel in a plan's map of spread rates.
+  than are available. Those cells keep their fuel in the map of spread rates that `map` and `check` use.
 - A patch is refused only for one of those reasons, or because it's already in the plan.
 - The report for sharing depends only on the counts of fires, days and plans, and on the patches'
   numbers. Sites that agree on those get the same text, whatever their names and locations.
@@ -79,13 +79,30 @@ The numbers in `fires`, `seed` and the last three rows are the defaults. NOTES.m
 - The fast version's arrival ticks match the plain version's exactly, and the plain version's match
   a fire that's followed tick by tick. Tests run the fast version a lane at a time. `check` runs the
   real vector code, as `slow/large.sh` does for 500 fires on 256 by 256 cells.
+- The counts in `rank` and `compare` are those of the plain version, run on that map for each plan.
+  They come from the plan's patches, by the shortcuts below.
 - Every plan faces the same fires, and clearing never makes a fire arrive sooner.
 - The ranking, and that a complete search finds the best plan.
 
 Indexes and sums that the compiler can't prove safe are checked as the program runs.
 
 ## Speed
-[src/lanes.stet](src/lanes.stet) carries 32 fires at once in 16-bit lanes, and plans share the cores.
-For 500 fires on 256 by 256 cells, a plan takes about 0.4 s of one core with AVX-512, 0.55 s with
-AVX2, and 3 s in [the plain version](src/plain.stet). On four cores, ranking 793 plans there took
-83 s, and the example takes a quarter of a second.
+Clearing never speeds a fire up, so most plans can be settled without spreading the fires again.
+1. Every fire is spread once with nothing cleared, 32 at a time in 16-bit lanes
+   ([src/lanes.stet](src/lanes.stet)). That gives its route to each shelter that it reaches.
+2. Under a plan, the fire still reaches the shelter if a known route is still quick enough. It
+   doesn't if the plan has patches that are known to stop it ([src/threats.stet](src/threats.stet)).
+3. Otherwise the lanes run backward from the shelter, each with its own fire and plan. They find a
+   new route, or the patches that stop the fire ([src/verdicts.stet](src/verdicts.stet)).
+
+These times are for four cores with AVX-512. The season's site has 512 fires on 256 by 256 cells,
+six shelters and 27 patches, and `awk -f slow/season.awk` prints it.
+
+| `rank` on | Plans | Time | Memory |
+|-|-|-|-|
+| the example | 76 | 5 ms | 5 MB |
+| the season's site, with `--tries 100` | 356 | 26 ms | 27 MB |
+| the season's site | 6,381 | 32 ms, or 53 ms with AVX2 | 27 MB |
+
+Memory grows with the fires that reach shelters, and with the patches in their way. 30,000 fires on
+96 by 96 cells took 115 MB, and 40 shelters among 150 overlapping patches took 130 MB.
