@@ -78,7 +78,7 @@ The numbers in `fires`, `seed` and the last three rows are the defaults. NOTES.m
   and that `--share` chooses the report for sharing.
 - The fast version's arrival ticks match the plain version's exactly, and the plain version's match
   a fire that's followed tick by tick. Tests run the fast version a lane at a time. `check` runs the
-  real vector code, as `slow/large.sh` does for 500 fires on 256 by 256 cells.
+  real vector code, and `test/vectors.sh` does that with and without AVX-512.
 - The counts in `rank` and `compare` are those of the plain version, run on that map for each plan.
   They come from the plan's patches, by the shortcuts below.
 - Every plan faces the same fires, and clearing never makes a fire arrive sooner.
@@ -96,7 +96,7 @@ Clearing never speeds a fire up, so most plans can be settled without spreading 
    new route, or the patches that stop the fire ([src/verdicts.stet](src/verdicts.stet)).
 
 These times are for four cores with AVX-512. The season's site has 512 fires on 256 by 256 cells,
-six shelters and 27 patches, and `awk -f slow/season.awk` prints it.
+six shelters and 27 patches, and `awk -f test/season.awk` prints it.
 
 | `rank` on | Plans | Time | Memory |
 |-|-|-|-|

@@ -1,6 +1,6 @@
 #!/bin/sh
 # Runs the built program on a square of hills, and compares its answers with the plain version's.
-# The arguments are the map's side in cells, and the number of fires. slow/large.sh raises both.
+# The arguments are the map's side in cells, and the number of fires. vectors.sh raises both.
 set -eu
 
 # Rolling hills, with bands of three fuels and scattered rock.

@@ -1,5 +1,5 @@
 # Prints a season's site, which is the load that `rank` is timed on:
-#     awk -f slow/season.awk > tmp/season.site
+#     awk -f test/season.awk > tmp/season.site
 # Set `side` or `fires` with -v for another size.
 
 function noise() {
