@@ -6,8 +6,23 @@ import ./land { Rate }
 // A position in the country's list of patches.
 pub type PatchId = Size
 
-spec fn is_left_alone(country: Country, cell: Cell) -> Bool {
+pub spec fn is_left_alone(country: Country, cell: Cell) -> Bool {
   country.protected.has(cell) or any shelter in country.shelters { shelter.cells.has(cell) }
+}
+
+// Whether one of these patches has this cell.
+pub spec fn clears(country: Country, patches: [PatchId], cell: Int) -> Bool {
+  any id in patches {
+    id < country.patches.size and country.patches[id].cells.has(cell)
+  }
+}
+
+// A cell's rate of spread once these patches are cleared.
+pub spec fn rate_after(country: Country, patches: [PatchId], cell: Int) -> Rate {
+  require 0 <= cell < country.land.fuels.size
+
+  fuel = country.land.fuels[cell]
+  if clears(country, patches, cell) { fuel.cleared_rate } else { fuel.rate }
 }
 
 pub fn may_clear(country: Country, patch: Patch) -> Bool {
@@ -46,7 +61,7 @@ spec fn days_for(country: Country, id: PatchId) -> Int {
 }
 
 pub fn Plan.no_clearing(country: Frozen<Country>) -> Plan {
-  claim result.patches.is_empty()
+  claim result.patches.is_empty() and identical(result.country, country)
 
   var is_clearable = List<Bool>()
   for patch in country.patches { is_clearable.push(may_clear(country, patch)) }
@@ -96,14 +111,33 @@ pub fn Plan.adding(self, id: PatchId) -> Plan {
 pub fn Plan.rates(self) -> List<Rate> {
   claim result.size == @country.land.fuels.size
 
+  // All of the plan's patches are cleared, and nothing else is.
+  claim every cell in 0..result.size { result[cell] == rate_after(@country, @patches, cell) }
+
   // The ground that must be left alone keeps its fuel.
   claim every cell in 0..result.size {
     if is_left_alone(@country, cell) { result[cell] == @country.land.fuels[cell].rate }
   }
 
   var rates = @country.land.rates()
-  for id in @patches {
-    for cell in @country.patches[id].cells { rates[cell] = @country.land.fuels[cell].cleared_rate }
+  for done, id in @patches {
+    invariant every cell in 0..rates.size {
+      rates[cell] == rate_after(@country, @patches[..done], cell)
+    }
+
+    cells = @country.patches[id].cells
+    for at, cell in cells {
+      invariant every other in 0..rates.size {
+        rates[other]
+          == if cells[..at].has(other) {
+            @country.land.fuels[other].cleared_rate
+          } else {
+            rate_after(@country, @patches[..done], other)
+          }
+      }
+
+      rates[cell] = @country.land.fuels[cell].cleared_rate
+    }
   }
 
   rates
