@@ -33,6 +33,31 @@ data Clearing {
 
 Command is cli.Cli
 
+spec fn is_for_sharing(command: Command) -> Bool {
+  match command {
+    :rank(_, options) => options.share
+    :compare(_, _, options) => options.share
+    :map(_, _, _) | :check(_, _) => false
+  }
+}
+
+// Under --share, all that's printed is the report for sharing, made from findings alone.
+claim before print(output) {
+  last cli.read<Command>(_, _, _, _, _) returned command
+    and if is_for_sharing(command) {
+      any reports.findings_of returned findings { output == findings.shared_report() }
+    }
+}
+
+claim never uses Stdout except [cli.read, cli.report, print]
+claim never uses Log except [cli.report, complain]
+
+fn print(output: Str) {
+  claim if succeeds { io.printed() == output }
+
+  io.with_stdout(add => add(output))
+}
+
 fn readers(is_shared: Bool) -> Readers {
   if is_shared { :anyone } else { :rangers }
 }
@@ -65,6 +90,6 @@ fn main() -> u8 {
     }
   }
 
-  io.with_stdout(add => add(output)) catch e { return complain(3, "the output is incomplete: {e}") }
+  print(output) catch e { return complain(3, "the output is incomplete: {e}") }
   0
 }
