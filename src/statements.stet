@@ -112,25 +112,84 @@ pub fn bearing(word: Str) -> (u32, Direction)? {
 
 const digit_set = ascii_set("0123456789")
 
-// Reads COLUMN,ROW. In the file, both count from 1.
+// The column and the row in COLUMN,ROW. In the file, both count from 1.
+spec fn written_cell(word: [u8]) -> (Int, Int)? {
+  (column, row) = word.cut(',')
+  (try column.parse_digits(10), try (try row).parse_digits(10))
+}
+
+spec fn is_between(number: Int, one_end: Int, other_end: Int) -> Bool {
+  one_end <= number <= other_end or other_end <= number <= one_end
+}
+
+// Whether an area has a cell. It's one cell, or a rectangle's opposite corners with a colon
+// between.
+pub spec fn area_has(area: [u8], grid: Grid, cell: Int) -> Bool {
+  (first, second) = area.cut(':')
+  written_cell(first) is some(a)
+    and written_cell(second else first) is some(b)
+    and is_between(cell % grid.width + 1, a.0, b.0)
+    and is_between(cell / grid.width + 1, a.1, b.1)
+}
+
 pub fn Line.cell(self, word: Str, grid: Grid) -> Cell {
+  claim if succeeds {
+    written_cell(word) == (result % grid.width + 1, result / grid.width + 1)
+  }
+
   (column, some(row)) = word.cut(',') else fail @mistake("expected a cell, as COLUMN,ROW")
   grid.cell(Int(@whole_number(column, 1)) - 1, Int(@whole_number(row, 1)) - 1)
     else fail @mistake("a cell is off the map")
 }
 
-// Reads areas, each of which is a cell, or a rectangle's opposite corners with a colon between.
 pub fn Line.cells(self, areas: [Text], grid: Grid) -> Set<Cell> {
-  if areas.is_empty() { fail @mistake("expected at least one area") }
-  var cells = Set<Cell>()
-  for area in areas {
-    (first, second) = area.cut(':')
-    (a, b) = (@cell(first, grid), @cell(second else first, grid))
-    (left, right) = (min(a % grid.width, b % grid.width), max(a % grid.width, b % grid.width))
-    for row in min(a, b) / grid.width..=max(a, b) / grid.width {
-      for column in left..=right { cells.add(row * grid.width + column) }
+  // Every cell of every area is read, and no other.
+  claim if succeeds {
+    every cell: Cell {
+      result.has(cell) == any area in areas { area_has(area, grid, cell) }
     }
   }
 
+  if areas.is_empty() { fail @mistake("expected at least one area") }
+  var cells = Set<Cell>()
+  for done, area in areas {
+    invariant every cell: Cell {
+      cells.has(cell) == any earlier in areas[..done] { area_has(earlier, grid, cell) }
+    }
+
+    (first, second) = area.cut(':')
+    add_rectangle(edit cells, grid, @cell(first, grid), @cell(second else first, grid))
+  }
+
   cells
+}
+
+// `a` and `b` are opposite corners.
+fn add_rectangle(edit cells: Set<Cell>, grid: Grid, a: Cell, b: Cell) {
+  claim every cell: Cell {
+    cells.has(cell)
+      == ((old cells).has(cell)
+        or (is_between(cell % grid.width, a % grid.width, b % grid.width)
+          and is_between(cell / grid.width, a / grid.width, b / grid.width)))
+  }
+
+  (left, right) = (min(a % grid.width, b % grid.width), max(a % grid.width, b % grid.width))
+  (top, bottom) = (min(a / grid.width, b / grid.width), max(a / grid.width, b / grid.width))
+  for row in top..bottom + 1 {
+    invariant every cell: Cell {
+      cells.has(cell)
+        == ((old cells).has(cell)
+          or (left <= cell % grid.width <= right and top <= cell / grid.width < row))
+    }
+
+    spec above = cells
+    for column in left..right + 1 {
+      invariant every cell: Cell {
+        cells.has(cell)
+          == (above.has(cell) or (left <= cell % grid.width < column and cell / grid.width == row))
+      }
+
+      cells.add(row * grid.width + column)
+    }
+  }
 }
