@@ -3,13 +3,46 @@ import parallel
 import ./country { Country, Patch, Shelter }
 import ./grid { Cell, Grid }
 import ./land { Degrees, Fuel, Land, Rate, Slope, parse_rate }
+import ./plans { is_left_alone }
 import ./spread { Fire, Model, Tick, Wind }
-import ./statements { Line, Mistake, Row, Statements, bearing, missing }
+import ./statements {
+  Keyword, Line, Mistake, Row, Statements, area_has, bearing, content_of, lines_of, missing,
+}
 import ./weather { Season, UsualWind }
 
 pub data Site { country: Frozen<Country>, model: Model, fires: List<Fire> }
 
+spec fn is_in_areas(areas: [[u8]], grid: Grid, cell: Cell) -> Bool {
+  any area in areas { area_has(area, grid, cell) }
+}
+
+// Whether a line with these words says that a cell is protected, or is in a shelter.
+spec fn says_to_leave(words: [[u8]], grid: Grid, cell: Cell) -> Bool {
+  words.size >= 2
+    and ((words[0] == "protect" and is_in_areas(words[1..], grid, cell))
+      or (words[0] == "shelter" and is_in_areas(words[2..], grid, cell)))
+}
+
+// Such a line is never taken for a row of a map, as it might be if an `end` were out of place.
+spec fn has_no_place(rows: [Row]) -> Bool {
+  every row in rows {
+    row.text.word_list().size < 2
+      or (row.text.word_list()[0] != "protect" and row.text.word_list()[0] != "shelter")
+  }
+}
+
 pub fn Site.read(text: Str) -> Site {
+  // Every cell of every `protect` and `shelter` line is one that plans leave alone.
+  claim if succeeds {
+    every line in lines_of(text) {
+      every cell: Cell {
+        if says_to_leave(content_of(line).word_list(), result.country.land.grid, cell) {
+          is_left_alone(result.country, cell)
+        }
+      }
+    }
+  }
+
   file = Statements.read(text)
   model = read_model(file)
   land = read_land(file)
@@ -18,11 +51,7 @@ pub fn Site.read(text: Str) -> Site {
     fail Mistake { line: none, message: "there are no fires: add a `wind` line or a `fire` line" }
   }
 
-  var protected = Set<Cell>()
-  for statement in file.every(:protect) {
-    protected.add_all(statement.line.cells(statement.line.words, land.grid))
-  }
-
+  protected = cells_named(file, :protect, land.grid)
   country = Country {
     shelters: read_shelters(file, land.grid),
     patches: read_patches(file, land.grid),
@@ -32,6 +61,31 @@ pub fn Site.read(text: Str) -> Site {
   }
 
   Site { country: Frozen.of(country), model, fires }
+}
+
+// The cells in the areas of all the statements that have this keyword.
+fn cells_named(file: Statements, keyword: Keyword, grid: Grid) -> Set<Cell> {
+  claim if succeeds {
+    every cell: Cell {
+      result.has(cell) == any statement in file.list {
+        statement.keyword == keyword and is_in_areas(statement.line.words, grid, cell)
+      }
+    }
+  }
+
+  var cells = Set<Cell>()
+  for done, statement in file.list {
+    invariant every cell: Cell {
+      cells.has(cell) == any earlier in file.list[..done] {
+        earlier.keyword == keyword and is_in_areas(earlier.line.words, grid, cell)
+      }
+    }
+
+    if statement.keyword != keyword { continue }
+    cells.add_all(statement.line.cells(statement.line.words, grid))
+  }
+
+  cells
 }
 
 fn read_model(file: Statements) -> Model {
@@ -60,6 +114,12 @@ fn read_model(file: Statements) -> Model {
 }
 
 fn read_land(file: Statements) -> Land {
+  claim if succeeds {
+    every statement in file.list {
+      if statement.keyword is :fuel_map | :slope_map { has_no_place(statement.rows) }
+    }
+  }
+
   by_letter = read_fuels(file)
   map = file.only(:fuel_map) else fail missing(:fuel_map)
   top = map.rows.first() else fail map.line.mistake("the map has no rows")
@@ -110,6 +170,12 @@ fn read_rate(line: Line, word: Str) -> Rate {
 }
 
 fn read_slopes(file: Statements, grid: Grid) -> List<Slope> {
+  claim if succeeds {
+    every statement in file.list {
+      if statement.keyword is :slope_map { has_no_place(statement.rows) }
+    }
+  }
+
   map = file.only(:slope_map) else return List.filled(grid.size(), Slope {})
   if map.rows.size != grid.height {
     fail map.line.mistake("expected as many rows as the fuel map")
@@ -119,6 +185,8 @@ fn read_slopes(file: Statements, grid: Grid) -> List<Slope> {
 }
 
 fn slopes_in(row: Row, grid: Grid) -> List<Slope> {
+  claim if succeeds { has_no_place([row]) }
+
   words = row.text.words().list()
   if words.size != grid.width { fail row.mistake("expected a slope for each column") }
   words.map(
@@ -132,6 +200,18 @@ fn slope_of(word: Str) -> Slope? {
 }
 
 fn read_shelters(file: Statements, grid: Grid) -> List<Shelter> {
+  claim if succeeds {
+    every statement in file.list {
+      if statement.keyword is :shelter {
+        statement.line.words.size >= 2 and any shelter in result {
+          every cell: Cell {
+            shelter.cells.has(cell) == is_in_areas(statement.line.words[1..], grid, cell)
+          }
+        }
+      }
+    }
+  }
+
   var shelters = List<Shelter>(), names = Set<Text>()
   for statement in file.every(:shelter) {
     line = statement.line
@@ -204,11 +284,7 @@ fn drawn_fires(file: Statements, model: Model, land: Land) -> List<Fire> {
 
 // The cells with fuel in the `starts` areas, or anywhere if there are none.
 fn read_starts(file: Statements, land: Land) -> List<Cell> {
-  var named = Set<Cell>()
-  for statement in file.every(:starts) {
-    named.add_all(statement.line.cells(statement.line.words, land.grid))
-  }
-
+  named = cells_named(file, :starts, land.grid)
   var starts = List<Cell>()
   starts.reserve(land.fuels.size)
   for cell, fuel in land.fuels {

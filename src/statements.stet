@@ -38,12 +38,40 @@ pub fn Row.mistake(self, message: Str) -> Mistake { Mistake { line: @number, mes
 // `line` has the words after the keyword. Only a map has rows.
 pub data Statement { keyword: Keyword, line: Line, rows: List<Row> = [] }
 
-pub type Statements { list: List<Statement> }
+pub type Statements { pub readonly list: List<Statement> }
+
+// A line without its comment.
+pub spec fn content_of(line: [u8]) -> [u8] { line.cut('#').0.trim() }
+
+// Whether a line is a statement's first, or a row of its map.
+pub spec fn Statement.has_line(self, content: [u8]) -> Bool {
+  words = content.word_list()
+  (words.size > 0 and @keyword.word == words[0] and @line.words == words[1..])
+    or (@keyword is :fuel_map | :slope_map and any row in @rows { row.text == content })
+}
+
+// Whether a line was kept, or else has nothing in it to keep.
+pub spec fn is_kept(list: [Statement], content: [u8]) -> Bool {
+  content == "" or content == "end" or any statement in list { statement.has_line(content) }
+}
+
+pub fn lines_of(text: Str) -> List<Str> { text.trim_prefix("\u{feff}").lines() }
 
 // An unknown keyword is a mistake, since skipping a misspelled `protect` would unprotect a place.
 pub fn Statements.read(text: Str) -> Statements {
+  // No line is skipped.
+  claim if succeeds {
+    every line in lines_of(text) { is_kept(result.list, content_of(line)) }
+  }
+
   var list = List<Statement>(), is_in_map = false
-  for index, whole in text.trim_prefix("\u{feff}").lines() {
+  lines = lines_of(text)
+  for index, whole in lines {
+    invariant every line in lines[..index] { is_kept(list, content_of(line)) }
+    invariant if is_in_map {
+      list.size > 0 and list[list.size - 1].keyword is :fuel_map | :slope_map
+    }
+
     row = Row { number: index + 1, text: whole.cut('#').0.trim() }
     if row.text.is_empty() { continue }
     if is_in_map {
@@ -72,6 +100,12 @@ pub fn Statements.every(self, keyword: Keyword) -> List<Statement> {
 }
 
 pub fn Statements.only(self, keyword: Keyword) -> Statement? {
+  claim if succeeds {
+    every statement in @list {
+      if statement.keyword == keyword { result == statement }
+    }
+  }
+
   found = @every(keyword)
   if found.get(1) is some(second) { fail second.line.mistake("`{keyword.word}` is given twice") }
   found.first()
