@@ -49,7 +49,23 @@ pub fn Grid.cell(self, column: Int, row: Int) -> Cell? {
   if 0 <= column < @width and 0 <= row < @height { row * @width + column } else { none }
 }
 
+// The cell that's one step away, if both are on the map.
+pub spec fn Grid.beside(self, cell: Int, direction: Direction) -> Int? {
+  opaque
+
+  claim if result is some(to) { 0 <= cell < @width * @height and 0 <= to < @width * @height }
+
+  (column, row) = (cell % @width + direction.columns, cell / @width + direction.rows)
+  if 0 <= cell < @width * @height and 0 <= column < @width and 0 <= row < @height {
+    row * @width + column
+  } else {
+    none
+  }
+}
+
 pub fn Grid.neighbour(self, cell: Cell, direction: Direction) -> Cell? {
+  claim if cell < @width * @height { result == @beside(cell, direction) }
+
   @cell(cell % @width + direction.columns, cell / @width + direction.rows)
 }
 

@@ -4,6 +4,7 @@
 // shortens it. Both are rounded to integers here, so that all that follows is exact.
 import ./grid { Cell, Direction, Grid }
 import ./land { Land, Rate, Slope }
+import ./scenes { Scene, paced }
 
 // A time since a fire started.
 pub type Tick = u16
@@ -32,6 +33,8 @@ pub type Pace = u16 where it >= 1
 
 // The fire is an ellipse, whose head runs with the wind and whose back creeps at the still rate.
 pub fn Model.paces(self, wind: Wind) -> [Pace; 8] {
+  claim never panics
+
   head = 1.0 / (1.0 + F64(wind.kmh) / F64(@wind_doubles_kmh))
   var paces: [Pace; 8] = [1; 8]
   for direction in Direction.all {
@@ -43,7 +46,11 @@ pub fn Model.paces(self, wind: Wind) -> [Pace; 8] {
   paces
 }
 
-pub fn crossing_ticks(still_ticks: u32, pace: Pace) -> Int { ((Int(still_ticks) * pace) >> 16) + 1 }
+pub fn crossing_ticks(still_ticks: u32, pace: Pace) -> Int {
+  claim result == paced(still_ticks, pace)
+
+  ((Int(still_ticks) * pace) >> 16) + 1
+}
 
 // The time of a crossing that leaves the map or has nothing to burn. It outlasts any fire, even at
 // the quickest pace.
@@ -52,22 +59,38 @@ pub const closed = u32.max_value()
 claim every pace: Pace { crossing_ticks(closed, pace) > Tick.max_value() }
 
 // For each cell, the ticks that fire takes to reach each neighbour in still air.
-pub type Crossings { pub readonly grid: Grid, pub readonly still_ticks: List<[u32; 8]> }
+pub type Crossings {
+  pub readonly grid: Grid,
+  pub readonly still_ticks: List<[u32; 8]>,
+  pub readonly scene: ProofOnly<Scene>,
+}
+  claim @grid == @scene.land.grid and @still_ticks.size == @scene.land.fuels.size
+  claim every cell in 0..@still_ticks.size {
+    every way: Direction {
+      @still_ticks[cell][Int(way)] == @scene.still_ticks(cell, way)
+    }
+  }
 
 // `rates` has each cell's rate after any clearing.
 pub fn Crossings.new(model: Model, land: Land, rates: [Rate]) -> Crossings {
   require rates.size == land.slopes.size
+  claim result.scene == Scene { model, land, rates }
 
+  spec scene = Scene { model, land, rates }
   var still_ticks = List.filled(rates.size, [closed; 8])
   for cell, edit ways in still_ticks {
-    for direction in Direction.all {
+    for way, direction in Direction.all {
+      invariant every other: Direction {
+        ways[Int(other)] == if Int(other) < way { scene.still_ticks(cell, other) } else { closed }
+      }
+
       to = land.grid.neighbour(cell, direction) else continue
       rate = crossing_rate(land.grid, rates, cell, to, direction)
-      ways[Int(direction)] = model.still_ticks(rate, land.slopes[to], direction)
+      ways[way] = model.still_ticks(rate, land.slopes[to], direction)
     }
   }
 
-  Crossings { grid: land.grid, still_ticks }
+  Crossings { grid: land.grid, still_ticks, scene: proof_only(scene) }
 }
 
 // Fire crosses at the rate of the cell that it enters. A diagonal step also has to get past one of
@@ -84,7 +107,50 @@ pub fn crossing_rate(
 }
 
 pub fn Model.still_ticks(self, rate: Rate, slope: Slope, direction: Direction) -> u32 {
+  claim never panics
+  claim if rate == 0 { result == closed }
+
+  proof if rate == 0 {
+    no_speed_takes_forever(self, speed(rate, slope, direction), direction)
+  }
+
   @ticks_at(speed(rate, slope, direction), direction)
+}
+
+// Rounding never makes a crossing quicker at a lower rate.
+pub proof fn lower_rate_takes_longer(
+  model: Model,
+  low: Rate,
+  high: Rate,
+  slope: Slope,
+  direction: Direction,
+) {
+  require low <= high
+  claim model.still_ticks(low, slope, direction) >= model.still_ticks(high, slope, direction)
+
+  (slow, fast) = (speed(low, slope, direction), speed(high, slope, direction))
+  if low > 0 {
+    prove 0.25 <= slow <= fast <= 1e22
+    lower_speed_takes_longer(model, slow, fast, direction)
+  }
+}
+
+proof fn lower_speed_takes_longer(model: Model, slow: F64, fast: F64, direction: Direction) {
+  require 0.25 <= slow <= fast <= 1e22
+  claim model.ticks_at(slow, direction) >= model.ticks_at(fast, direction)
+
+  (length, seconds) = (60.0 * model.millimetres(direction), F64(model.tick_seconds))
+  prove 0.2 <= slow * seconds <= fast * seconds <= 1e33
+  prove 0.0 <= length / (fast * seconds) <= length / (slow * seconds)
+  prove 0.0 <= (length / (fast * seconds)).ceil() <= (length / (slow * seconds)).ceil()
+}
+
+proof fn no_speed_takes_forever(model: Model, speed_now: F64, direction: Direction) {
+  require speed_now.bits() == 0
+  claim model.ticks_at(speed_now, direction) == closed
+
+  (length, seconds) = (60.0 * model.millimetres(direction), F64(model.tick_seconds))
+  prove length / (speed_now * seconds) >= 1e30
 }
 
 // In millimetres a minute.
@@ -95,16 +161,23 @@ pub inline fn speed(rate: Rate, slope: Slope, direction: Direction) -> F64 {
 
 // At a speed of 0 the time is infinite, and so comes to `closed`.
 pub inline fn Model.ticks_at(self, millimetres_a_minute: F64, direction: Direction) -> u32 {
-  millimetres =
-    F64(@cell_metres) * 1000.0 * (if direction.is_diagonal() { 2.0.sqrt() } else { 1.0 })
-  ticks = 60.0 * millimetres / (millimetres_a_minute * F64(@tick_seconds))
+  ticks = 60.0 * @millimetres(direction) / (millimetres_a_minute * F64(@tick_seconds))
   u32(ticks.ceil().to_int_clamped(1, closed))
 }
+
+// The length of a step.
+inline fn Model.millimetres(self, direction: Direction) -> F64 {
+  claim 1000.0 <= result <= 1e13
+
+  F64(@cell_metres) * 1000.0 * (if direction.is_diagonal() { 2.0.sqrt() } else { 1.0 })
+}
+
+type Factor = F64 where 0.5 <= it <= 512.0
 
 // For each steepness, by the eighths of a turn from uphill to the fire's direction.
 const slope_factors = List.filled_by(91, degrees => {
   slope = Slope { degrees: u8(degrees), uphill: :north }
-  var factors = [1.0; 8]
+  var factors: [Factor; 8] = [1.0; 8]
   for eighths, direction in Direction.all { factors[eighths] = slope_factor(slope, direction) }
   factors
 })
