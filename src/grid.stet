@@ -22,6 +22,12 @@ pub fn Direction.turned(self, eighths: Int) -> Direction {
   Direction.all[(Int(self) + eighths).floor_mod(8)]
 }
 
+pub spec fn Direction.opposite(self) -> Direction {
+  claim result.columns == -@columns and result.rows == -@rows
+
+  Direction.all[(Int(self) + 4) % 8]
+}
+
 // The first direction that passes a test, trying this one and then those ever further from it.
 pub inline fn Direction.nearest_where(self, passes: fn(Direction) -> Bool) -> Direction? {
   for eighths in [0, 1, -1, 2, -2, 3, -3, 4] {
@@ -60,6 +66,25 @@ pub spec fn Grid.beside(self, cell: Int, direction: Direction) -> Int? {
     row * @width + column
   } else {
     none
+  }
+}
+
+// The cell that a step into this one comes from.
+pub spec fn Grid.behind(self, cell: Int, direction: Direction) -> Int? {
+  @beside(cell, direction.opposite())
+}
+
+pub proof fn steps_can_be_retraced(grid: Grid, from: Int, direction: Direction) {
+  claim if grid.beside(from, direction) is some(to) {
+    grid.behind(to, direction) == from
+      and to == from + direction.columns + direction.rows * grid.width
+  }
+
+  unfold grid.beside(from, direction)
+  if grid.beside(from, direction) is some(to) {
+    prove to % grid.width == from % grid.width + direction.columns
+    prove to / grid.width == from / grid.width + direction.rows
+    unfold grid.beside(to, direction.opposite())
   }
 }
 
