@@ -109,7 +109,9 @@ pub spec fn Scene.arrival(self, fire: Fire, cell: Int) -> Int {
   range_list(0, end_of(@model)).find_where(tick => @is_alight(fire, cell, tick)) else end_of(@model)
 }
 
-pub spec fn in_time(model: Model, tick: Int) -> Int? { if tick < end_of(model) { tick } else { none } }
+pub spec fn in_time(model: Model, tick: Int) -> Int? {
+  if tick < end_of(model) { tick } else { none }
+}
 
 // Each cell's tick, or none if the fire doesn't get there before the last spell ends.
 pub spec fn Scene.arrivals(self, fire: Fire) -> [Int?] {
