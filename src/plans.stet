@@ -2,6 +2,8 @@
 import ./country { Country, Patch }
 import ./grid { Cell }
 import ./land { Rate }
+import ./scenes { Scene }
+import ./spread { Fire, Model }
 
 // A position in the country's list of patches.
 pub type PatchId = Size
@@ -23,6 +25,30 @@ pub spec fn rate_after(country: Country, patches: [PatchId], cell: Int) -> Rate 
 
   fuel = country.land.fuels[cell]
   if clears(country, patches, cell) { fuel.cleared_rate } else { fuel.rate }
+}
+
+pub spec fn scene_after(country: Country, model: Model, patches: [PatchId]) -> Scene {
+  rates = range_list(0, country.land.fuels.size).map(cell => rate_after(country, patches, cell))
+  Scene { model, land: country.land, rates }
+}
+
+// Clearing more patches never makes a fire arrive sooner, anywhere.
+pub proof fn clearing_is_never_sooner(
+  country: Country,
+  model: Model,
+  fewer: [PatchId],
+  more: [PatchId],
+  fire: Fire,
+  cell: Int,
+) {
+  spec before = scene_after(country, model, fewer)
+  spec after = scene_after(country, model, more)
+
+  require every id in fewer { more.has(id) }
+
+  claim after.arrival(fire, cell) >= before.arrival(fire, cell)
+
+  scenes.less_fuel_is_never_sooner(after, before, fire, cell)
 }
 
 pub fn may_clear(country: Country, patch: Patch) -> Bool {
