@@ -121,30 +121,50 @@ inline fn before_fire(ground: Ground) -> Segment {
   ticks
 }
 
-// Visits the segments that are due until none are. The first sweep goes with the wind, and so does
-// most of the work. `visit` has to call `cross`.
-pub inline fn Field.settle(edit self, terrain: Terrain, spell: Spell, visit: fn(edit Field, Size)) {
-  var southward = spell.favours(:south), eastward = spell.favours(:east), is_settled = false
-  while not is_settled {
-    is_settled = true
-    var run: Int = if southward { @first_run } else { @last_run }
-    while @first_run <= run <= @last_run {
-      first = run * run_size
-      run += if southward { 1 } else { -1 }
-      var waiting = nonzero_bits(@due[first..first + run_size])
-      while waiting != 0 {
-        at = if eastward { waiting.trailing_zeros() } else { 63 - waiting.leading_zeros() }
-        waiting ^= u64(1) << at
-        is_settled = false
-        if not @has_room[first + at] { @make_room(terrain, first + at) }
-        visit(edit self, first + at)
-      }
-    }
+// How far the sweeps of one spell have got.
+pub type Sweep {
+  southward: Bool,
+  eastward: Bool,
+  run: Int,                 // The next one to look at.
+  first: Size = 0,          // The first segment of the run before that.
+  waiting: u64 = 0,         // A bit for each of its segments that's still to be visited.
+  is_settled: Bool = true,  // Whether this sweep has found nothing so far.
+}
 
-    (southward, eastward) = (not southward, not eastward)
+// The first sweep goes with the wind, and so does most of the work.
+pub inline fn Field.first_sweep(self, spell: Spell) -> Sweep {
+  @sweep(spell.favours(:south), spell.favours(:east))
+}
+
+inline fn Field.sweep(self, southward: Bool, eastward: Bool) -> Sweep {
+  Sweep { southward, eastward, run: if southward { @first_run } else { @last_run } }
+}
+
+// The next segment to `cross`. Once none is due, this ends the spell.
+pub inline fn Field.next_due(edit self, terrain: Terrain, edit sweep: Sweep) -> Size? {
+  while sweep.waiting == 0 {
+    if @first_run <= sweep.run <= @last_run {
+      sweep.first = sweep.run * run_size
+      sweep.run += if sweep.southward { 1 } else { -1 }
+      sweep.waiting = nonzero_bits(@due[sweep.first..sweep.first + run_size])
+    } else if sweep.is_settled {
+      swap(edit @due, edit @due_next)
+      return none
+    } else {
+      sweep = @sweep(not sweep.southward, not sweep.eastward)
+    }
   }
 
-  swap(edit @due, edit @due_next)
+  at = if sweep.eastward {
+    sweep.waiting.trailing_zeros()
+  } else {
+    63 - sweep.waiting.leading_zeros()
+  }
+
+  sweep.waiting ^= u64(1) << at
+  sweep.is_settled = false
+  if not @has_room[sweep.first + at] { @make_room(terrain, sweep.first + at) }
+  sweep.first + at
 }
 
 inline fn nonzero_bits(flags: [u8]) -> u64 {
@@ -174,11 +194,36 @@ pub inline fn Field.cross(
   least_ticks: [u16; segment_size],
   extra: fn(Int, Direction) -> Lanes,
 ) {
-  own = @slots[segment]
+  (leaves, along, first) =
+    run_along(@ticks[@slots[segment]], spell, time, limits, least_ticks, extra)
+  north = fan(leaves, :north_west, :north, :north_east, extra)
+  var last = @arrive(segment, spell, time, along, is_visited: true)
+  south = fan(leaves, :south_west, :south, :south_east, extra)
+  last = later(last, @arrive(segment - @layout.row_segments, spell, time, north))
+  last = later(last, @arrive(segment + @layout.row_segments, spell, time, south))
+
+  // A segment is finished once each fire that has reached it has also reached all around it.
+  @due_next[segment] = flag_if_any(k => (first[k] != unburnt) & (last[k] >= spell.end))
+}
+
+// Ticks for a segment's cells, and one more cell at each end.
+type Arrivals = [Lanes; segment_size + 2]
+
+// Spreads fire east and west. Returns when it leaves each cell, with the cell's `least_ticks`
+// added, when it arrives in the segment's own row, and the soonest that it could leave in a later
+// spell.
+inline fn run_along(
+  ticks: Segment,
+  spell: Spell,
+  time: Time,
+  limits: Lanes,
+  least_ticks: [u16; segment_size],
+  extra: fn(Int, Direction) -> Lanes,
+) -> (Segment, Arrivals, Lanes) {
   var first = [unburnt; lane_count]
   var leaves = [first; segment_size], west = [first; segment_size], east = [first; segment_size]
   for at in 0..segment_size {
-    leaves[at] = if time is :forward { spell.wait(@ticks[own][at]) } else { @ticks[own][at] }
+    leaves[at] = if time is :forward { spell.wait(ticks[at]) } else { ticks[at] }
     west[at] = plus([least_ticks[at]; lane_count], extra(at, :west))
     east[at] = plus([least_ticks[at]; lane_count], extra(at, :east))
   }
@@ -208,18 +253,8 @@ pub inline fn Field.cross(
     leaves[at] = plus(leaves[at], [least_ticks[at]; lane_count])
   }
 
-  north = fan(leaves, :north_west, :north, :north_east, extra)
-  var last = @arrive(segment, spell, time, along, is_visited: true)
-  south = fan(leaves, :south_west, :south, :south_east, extra)
-  last = later(last, @arrive(segment - @layout.row_segments, spell, time, north))
-  last = later(last, @arrive(segment + @layout.row_segments, spell, time, south))
-
-  // A segment is finished once each fire that has reached it has also reached all around it.
-  @due_next[segment] = flag_if_any(k => (first[k] != unburnt) & (last[k] >= spell.end))
+  (leaves, along, first)
 }
-
-// Ticks for a segment's cells, and one more cell at each end.
-type Arrivals = [Lanes; segment_size + 2]
 
 // When fire that leaves a segment gets to the row above it, or the row below.
 inline fn fan(

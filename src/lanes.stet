@@ -79,9 +79,10 @@ pub fn Pack.burn(self, terrain: Terrain) -> Burn {
   Burn { fire_count: @starts.size, terrain, field, end: @model.end() }
 }
 
-simd fn spread_on(edit ticks: Field, terrain: Terrain, spell: Spell) {
+simd fn spread_on(edit field: Field, terrain: Terrain, spell: Spell) {
   limits = [spell.end; lane_count]
-  ticks.settle(terrain, spell, (edit field, segment) => {
+  var sweep = field.first_sweep(spell)
+  while field.next_due(terrain, edit sweep) is some(segment) {
     ground = terrain.ground[segment]
     if ground.is_slow {
       extras = slow_extras(terrain, segment, spell)
@@ -99,7 +100,7 @@ simd fn spread_on(edit ticks: Field, terrain: Terrain, spell: Spell) {
         extra_ticks(low[at][Int(way)], spell.paces[Int(way)])
       })
     }
-  })
+  }
 }
 
 simd fn slow_extras(terrain: Terrain, segment: Size, spell: Spell) -> Extras {

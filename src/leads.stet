@@ -54,23 +54,24 @@ pub simd fn spread_back(
 ) {
   terrain = clearing.breaks.terrain
   var extras: Extras = [[[0; lane_count]; 8]; segment_size]
-  leads.settle(terrain, spell, (edit field, segment) => {
+  var sweep = leads.first_sweep(spell)
+  while leads.next_due(terrain, edit sweep) is some(segment) {
     ground = terrain.ground[segment]
     local_limits = sooner(limits, ticks_left[ground.block])
     if ground.is_slow_to_enter | clearing.is_changed[segment] {
       clearing.fill_extras(segment, spell, edit extras)
-      field.cross(segment, spell, :backward, local_limits, ground.least_ticks, (at, way) => {
+      leads.cross(segment, spell, :backward, local_limits, ground.least_ticks, (at, way) => {
         extras[at][Int(way)]
       })
     } else {
-      field.cross(segment, spell, :backward, local_limits, ground.least_ticks, (at, way) => {
+      leads.cross(segment, spell, :backward, local_limits, ground.least_ticks, (at, way) => {
         column = at + way.columns
         from = segment + way.rows * terrain.layout.row_segments + column.floor_div(segment_size)
         low = terrain.low[from][column.floor_mod(segment_size)][Int(way.turned(4))]
         extra_ticks(low, spell.paces[Int(way)])
       })
     }
-  })
+  }
 }
 
 // A lead goes out of a cell by the way that fire would come in.
