@@ -7,7 +7,9 @@
 import masks
 import ./grid { Direction }
 import ./spread { Tick }
-import ./terrain { Ground, Layout, Place, Terrain, segment_size, sink_ticks }
+import ./terrain {
+  Ground, Layout, Place, Terrain, ground_says_what_burns, segment_size, sink_ticks,
+}
 import ./vectors { Lanes, each_lane, lane_count, later, only_before, plus, sooner, unburnt }
 
 type Segment = [Lanes; segment_size]
@@ -29,7 +31,7 @@ pub type Time = forward | backward
 
 // A segment only gets its ticks once a fire is near. Until then, it shares the first, unburnt slot.
 pub type Field {
-  layout: Layout,
+  pub readonly layout: Layout,
   slots: List<u32>,
   ticks: List<Segment>,
   has_room: List<Bool>,  // Whether a segment and its eight neighbours have slots of their own.
@@ -38,11 +40,75 @@ pub type Field {
   first_run: Size,  // No segment outside these runs has a slot, so none is due.
   last_run: Size = 0,
 }
+  claim @due.size == @slots.size and @due_next.size == @slots.size and @has_room.size == @slots.size
+  claim @ticks.size >= 1 and @ticks[0] == blank
+  claim every slot in @slots { slot < @ticks.size }
+  claim every a in 0..@slots.size {
+    every b in 0..@slots.size { a == b or @slots[a] == 0 or @slots[a] != @slots[b] }
+  }
+  claim every segment in 0..@slots.size {
+    @slots[segment] == 0 or @first_run <= segment / run_size <= @last_run
+  }
+  claim every segment in 0..@slots.size {
+    if @has_room[segment] { has_slots_around(@slots, segment, @layout.row_segments) }
+  }
+
+spec fn has_slots(slots: [u32], middle: Int) -> Bool {
+  1 <= middle < slots.size - 1
+    and slots[middle - 1] != 0
+    and slots[middle] != 0
+    and slots[middle + 1] != 0
+}
+
+spec fn has_slots_around(slots: [u32], segment: Int, row_segments: Int) -> Bool {
+  has_slots(slots, segment - row_segments)
+    and has_slots(slots, segment)
+    and has_slots(slots, segment + row_segments)
+}
+
+spec fn tick_in(slots: [u32], ticks: [Segment], place: Int, lane: Int) -> Int {
+  if 0 <= place < slots.size * segment_size
+      and 0 <= lane < lane_count
+      and slots[place / segment_size] < ticks.size {
+    ticks[slots[place / segment_size]][place % segment_size][lane]
+  } else {
+    unburnt
+  }
+}
+
+pub spec fn Field.at(self, place: Int, lane: Int) -> Int {
+  opaque
+
+  claim 0 <= result <= unburnt
+
+  tick_in(@slots, @ticks, place, lane)
+}
+
+pub spec fn Field.is_due(self, segment: Int) -> Bool {
+  0 <= segment < @due.size and @due[segment] != 0
+}
+
+// A sink's ticks mean nothing, so they may differ.
+pub spec fn Field.has_ticks_of(self, other: Field, terrain: Terrain) -> Bool {
+  every place: Place {
+    every lane in 0..lane_count {
+      if terrain.burns(place) { @at(place, lane) == other.at(place, lane) }
+    }
+  }
+}
+
+pub spec fn Field.is_blank(self) -> Bool {
+  every place: Place {
+    every lane in 0..lane_count { @at(place, lane) == unburnt }
+  }
+}
 
 // A sweep looks at this many segments at once.
 const run_size = 64
 
 pub fn Field.new(layout: Layout) -> Field {
+  claim result.layout == layout and result.is_blank()
+
   size = layout.segments().round_up(run_size)
   var ticks = List<Segment>()
   ticks.reserve(size + 1)
@@ -59,6 +125,8 @@ pub fn Field.new(layout: Layout) -> Field {
 }
 
 pub fn Field.clear(edit self) {
+  claim @layout == old @layout and @is_blank()
+
   @ticks.truncate(1)
   @slots.fill(0)
   @has_room.fill(false)
@@ -66,15 +134,51 @@ pub fn Field.clear(edit self) {
   (@first_run, @last_run) = (@due.size / run_size, 0)
 }
 
+pub spec fn soonest_near(blocks: [Lanes], terrain: Terrain, place: Int, lane: Int) -> Int {
+  require 0 <= lane < lane_count
+
+  if blocks.get(terrain.block_of(place)) is some(lanes) { lanes[lane] } else { unburnt }
+}
+
 // Each lane's soonest tick in each block.
 pub simd fn Field.soonest_by_block(self, terrain: Terrain) -> List<Lanes> {
+  claim every place: Place {
+    every lane in 0..lane_count {
+      if terrain.burns(place) {
+        soonest_near(result, terrain, place, lane) <= @at(place, lane)
+      }
+    }
+  }
+
   var soonest = List.filled(@layout.blocks(), [unburnt; lane_count])
   for segment, slot in @slots {
+    invariant every place in 0..segment * segment_size {
+      every lane in 0..lane_count {
+        if terrain.burns(place) {
+          soonest_near(soonest, terrain, place, lane) <= @at(place, lane)
+        }
+      }
+    }
+
+    prove every at in 0..segment_size {
+      if terrain.burns(segment * segment_size + at) {
+        segment < terrain.ground.size and terrain.ground[segment].least_ticks[at] == 1
+      }
+    } by {
+      ground_says_what_burns(terrain, segment * segment_size + at)
+    }
+
     if slot == 0 { continue }
     ground = terrain.ground[segment]
     (ticks, burnable) = (@ticks[slot], before_fire(ground))
     var lanes = soonest[ground.block]
     for at in 0..segment_size {
+      invariant every k in 0..lane_count {
+        lanes[k] <= soonest[ground.block][k] and every done in 0..at {
+          ground.least_ticks[done] == sink_ticks or lanes[k] <= ticks[done][k]
+        }
+      }
+
       lanes = sooner(lanes, each_lane(k => ticks[at][k] | ~burnable[at][k]))
     }
 
@@ -85,10 +189,25 @@ pub simd fn Field.soonest_by_block(self, terrain: Terrain) -> List<Lanes> {
 }
 
 pub inline fn Field.tick(self, place: Place, lane: Size) -> Tick {
+  claim result == @at(place, lane)
+
   @ticks[@slots[place / segment_size]][place % segment_size][lane]
 }
 
 pub fn Field.light(edit self, terrain: Terrain, place: Place, lane: Size) {
+  claim @layout == old @layout and @is_due(place / segment_size)
+  claim every segment: Size {
+    if (old self).is_due(segment) { @is_due(segment) }
+  }
+
+  claim every other: Place {
+    every k in 0..lane_count {
+      if terrain.burns(other) {
+        @at(other, k) == if other == place and k == lane { 0 } else { (old self).at(other, k) }
+      }
+    }
+  }
+
   segment = place / segment_size
   @make_room(terrain, segment)
   @ticks[@slots[segment]][place % segment_size][lane] = 0
@@ -96,22 +215,59 @@ pub fn Field.light(edit self, terrain: Terrain, place: Place, lane: Size) {
 }
 
 inline fn Field.make_room(edit self, terrain: Terrain, segment: Size) {
-  for row in -1..=1 {
-    middle = segment + row * @layout.row_segments
-    for near in middle - 1..=middle + 1 {
-      if @slots[near] != 0 { continue }
-      @slots[near] = u32(@ticks.size)
-      @ticks.push(before_fire(terrain.ground[near]))
-    }
-  }
+  claim segment < @has_room.size and @has_room[segment] and @has_ticks_of(old self, terrain)
+  claim @layout == old @layout and @due == old @due and @due_next == old @due_next
 
-  @has_room[segment] = true
   @first_run = min(@first_run, (segment - @layout.margin()) / run_size)
   @last_run = max(@last_run, (segment + @layout.margin()) / run_size)
+  @give_slots(terrain, segment - @layout.row_segments)
+  @give_slots(terrain, segment)
+  @give_slots(terrain, segment + @layout.row_segments)
+  @has_room[segment] = true
+}
+
+// Gives slots to three segments in a row.
+inline fn Field.give_slots(edit self, terrain: Terrain, middle: Int) {
+  proved require middle < 1
+    or (@first_run <= (middle - 1) / run_size and (middle + 1) / run_size <= @last_run)
+  claim has_slots(@slots, middle) and @has_only_new_slots(old self, terrain)
+
+  for near in middle - 1..middle + 2 {
+    invariant @has_only_new_slots(old self, terrain)
+    invariant every done in middle - 1..near { 0 <= done < @slots.size and @slots[done] != 0 }
+
+    if @slots[near] != 0 { continue }
+    prove every at in 0..segment_size {
+      if terrain.burns(near * segment_size + at) {
+        near < terrain.ground.size and terrain.ground[near].least_ticks[at] == 1
+      }
+    } by {
+      ground_says_what_burns(terrain, near * segment_size + at)
+    }
+
+    @slots[near] = u32(@ticks.size)
+    @ticks.push(before_fire(terrain.ground[near]))
+  }
+}
+
+spec fn Field.has_only_new_slots(self, before: Field, terrain: Terrain) -> Bool {
+  @layout == before.layout
+    and @due == before.due
+    and @due_next == before.due_next
+    and @first_run == before.first_run
+    and @last_run == before.last_run
+    and @has_ticks_of(before, terrain)
+    and every segment in 0..@slots.size { before.slots[segment] == 0 or @slots[segment] != 0 }
 }
 
 // A sink starts at tick 0, so no fire gets there sooner, and none waits to reach it.
 inline fn before_fire(ground: Ground) -> Segment {
+  claim every at in 0..segment_size {
+    every k in 0..lane_count {
+      result[at][k] == if ground.least_ticks[at] == sink_ticks { 0 } else { unburnt }
+    }
+  }
+
   var ticks = copy blank
   for at in 0..segment_size {
     least = [ground.least_ticks[at]; lane_count]
@@ -131,8 +287,48 @@ pub type Sweep {
   is_settled: Bool = true,  // Whether this sweep has found nothing so far.
 }
 
+// Until a sweep finds something, no segment that it has passed is due.
+pub spec fn Field.is_swept(self, sweep: Sweep) -> Bool {
+  sweep.has_found()
+    or sweep.waiting != 0
+    or ((if sweep.southward { sweep.run >= @first_run } else { sweep.run <= @last_run })
+      and every segment in 0..@due.size {
+        run = segment / run_size
+        if @first_run <= run <= @last_run
+            and (if sweep.southward { run < sweep.run } else { run > sweep.run }) {
+          @due[segment] == 0
+        }
+      })
+}
+
+pub spec fn Sweep.has_found(self) -> Bool { not @is_settled }
+
+pub spec fn Field.can_cross(self, segment: Int) -> Bool {
+  0 <= segment < @has_room.size and @has_room[segment]
+}
+
+pub spec fn Field.is_due_next(self, segment: Int) -> Bool {
+  0 <= segment < @due_next.size and @due_next[segment] != 0
+}
+
+pub spec fn Field.has_flags_of(self, other: Field) -> Bool {
+  @due == other.due and @due_next == other.due_next
+}
+
+pub spec fn Field.has_next_flags_of(self, other: Field) -> Bool { @due == other.due_next }
+
+pub spec fn Field.has_no_fire_due(self) -> Bool {
+  every place: Place {
+    every lane in 0..lane_count {
+      if @is_due(place / segment_size) { @at(place, lane) == unburnt }
+    }
+  }
+}
+
 // The first sweep goes with the wind, and so does most of the work.
 pub inline fn Field.first_sweep(self, spell: Spell) -> Sweep {
+  claim @is_swept(result)
+
   @sweep(spell.favours(:south), spell.favours(:east))
 }
 
@@ -142,12 +338,23 @@ inline fn Field.sweep(self, southward: Bool, eastward: Bool) -> Sweep {
 
 // The next segment to `cross`. Once none is due, this ends the spell.
 pub inline fn Field.next_due(edit self, terrain: Terrain, edit sweep: Sweep) -> Size? {
+  proved require @is_swept(sweep)
+  claim @layout == old @layout and @has_ticks_of(old self, terrain)
+  claim if result is some(segment) {
+    @can_cross(segment) and @has_flags_of(old self) and sweep.has_found()
+  } else {
+    @has_next_flags_of(old self) and (old self).has_no_fire_due()
+  }
+
   while sweep.waiting == 0 {
+    invariant @is_swept(sweep) and identical(self, old self)
+
     if @first_run <= sweep.run <= @last_run {
       sweep.first = sweep.run * run_size
       sweep.run += if sweep.southward { 1 } else { -1 }
       sweep.waiting = nonzero_bits(@due[sweep.first..sweep.first + run_size])
     } else if sweep.is_settled {
+      prove @has_no_fire_due()
       swap(edit @due, edit @due_next)
       return none
     } else {
@@ -169,6 +376,9 @@ pub inline fn Field.next_due(edit self, terrain: Terrain, edit sweep: Sweep) -> 
 
 inline fn nonzero_bits(flags: [u8]) -> u64 {
   require flags.size == run_size
+  claim if result == 0 {
+    every flag in flags { flag == 0 }
+  }
 
   masks.bitmask_x64(k => flags[k] != 0)
 }
@@ -194,6 +404,9 @@ pub inline fn Field.cross(
   least_ticks: [u16; segment_size],
   extra: fn(Int, Direction) -> Lanes,
 ) {
+  proved require @can_cross(segment)
+  claim @layout == old @layout
+
   (leaves, along, first) =
     run_along(@ticks[@slots[segment]], spell, time, limits, least_ticks, extra)
   north = fan(leaves, :north_west, :north, :north_east, extra)
@@ -264,6 +477,22 @@ inline fn fan(
   right: Direction,
   extra: fn(Int, Direction) -> Lanes,
 ) -> Arrivals {
+  claim every at in 0..segment_size + 2 {
+    every k in 0..lane_count {
+      result[at][k] == min(
+        if at < segment_size { min(leaves[at][k] + extra(at, left)[k], unburnt) } else { unburnt },
+        min(
+          if 1 <= at <= segment_size {
+            leaves[at - 1][k] + extra(at - 1, straight)[k]
+          } else {
+            unburnt
+          },
+          if 2 <= at { leaves[at - 2][k] + extra(at - 2, right)[k] } else { unburnt },
+        ),
+      )
+    }
+  }
+
   var arrivals = [[unburnt; lane_count]; segment_size + 2]
   arrivals[0] = plus(leaves[0], extra(0, left))
   arrivals[1] = plus(leaves[0], extra(0, straight))
@@ -277,6 +506,47 @@ inline fn fan(
   arrivals
 }
 
+// The tick that's kept for a crossing that would end at this one.
+pub spec fn Spell.landing(self, time: Time, tick: Int) -> Int {
+  if time is :forward {
+    tick
+  } else if max(tick, @start) < @end {
+    max(tick, @start)
+  } else {
+    unburnt
+  }
+}
+
+// What `arrive` does to the ticks, and which segments it makes due.
+spec fn Field.has_taken(
+  self,
+  before: Field,
+  segment: Int,
+  spell: Spell,
+  time: Time,
+  arrivals: Arrivals,
+  is_visited: Bool,
+  last: Lanes,
+) -> Bool {
+  (every other: Size {
+    if before.is_due(other) { @is_due(other) or (is_visited and other == segment) }
+  })
+    and every place: Place {
+      every k in 0..lane_count {
+        (at, tick, was) = (place + 1 - segment * segment_size, @at(place, k), before.at(place, k))
+        if 0 <= at < segment_size + 2 {
+          tick == min(was, spell.landing(time, arrivals[at][k]))
+            and tick <= last[k]
+            and (tick == was
+              or @is_due(place / segment_size)
+              or (is_visited and place / segment_size == segment))
+        } else {
+          tick == was
+        }
+      }
+    }
+}
+
 // Keeps the arrivals that are the soonest yet. Returns each lane's latest tick in those cells.
 inline fn Field.arrive(
   edit self,
@@ -286,9 +556,34 @@ inline fn Field.arrive(
   arrivals: Arrivals,
   is_visited: Bool = false,  // If so, its own new ticks have already been passed on.
 ) -> Lanes {
+  proved require has_slots(@slots, segment)
+  claim @has_taken(old self, segment, spell, time, arrivals, is_visited, result)
+  claim @slots == old @slots and @layout == old @layout and @due_next == old @due_next
+
   (slots, west, east) = (@slots[segment - 1..segment + 2], 0, segment_size + 1)
   var before = copy arrivals, after = copy arrivals
-  for at in west..=east {
+  for at in west..east + 1 {
+    invariant @ticks.size == (old @ticks).size and @ticks[0] == blank
+    invariant every done in 0..segment_size + 2 {
+      every k in 0..lane_count {
+        if done < at {
+          was = (old self).at(segment * segment_size + done - 1, k)
+          before[done][k] == was
+            and after[done][k] == min(was, spell.landing(time, arrivals[done][k]))
+        } else {
+          after[done][k] == arrivals[done][k]
+        }
+      }
+    }
+
+    invariant every place: Place {
+      every k in 0..lane_count {
+        done = place + 1 - segment * segment_size
+        tick_in(@slots, @ticks, place, k)
+          == if 0 <= done < at { after[done][k] } else { (old self).at(place, k) }
+      }
+    }
+
     (side, cell) = ((at + segment_size - 1) / segment_size, (at + segment_size - 1) % segment_size)
     if time is :backward {
       after[at] = only_before(spell.wait(after[at]), [spell.end; lane_count])
@@ -300,8 +595,14 @@ inline fn Field.arrive(
   }
 
   var last = later(after[west], after[east]), changes = [u16(0); lane_count]
-  for at in 1..=segment_size {
-    for k in 0..lane_count { changes[k] |= before[at][k] ^ after[at][k] }
+  for at in 1..east {
+    invariant every k in 0..lane_count {
+      last[k] >= after[west][k] and last[k] >= after[east][k] and every done in 1..at {
+        last[k] >= after[done][k] and (changes[k] != 0 or before[done][k] == after[done][k])
+      }
+    }
+
+    changes = with_differences(changes, before[at], after[at])
     last = later(last, after[at])
   }
 
@@ -312,6 +613,16 @@ inline fn Field.arrive(
   last
 }
 
+inline fn with_differences(changes: Lanes, a: Lanes, b: Lanes) -> Lanes {
+  claim every k in 0..lane_count { (result[k] == 0) == (changes[k] == 0 and a[k] == b[k]) }
+
+  each_lane(k => changes[k] | (a[k] ^ b[k]))
+}
+
 inline fn flag_if_any(holds: fn(masks.Lane32) -> Bool) -> u8 {
+  claim if result == 0 {
+    every k in 0..lane_count { not holds(k) }
+  }
+
   u8(Int(masks.bitmask_x32(holds) != 0))
 }

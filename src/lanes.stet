@@ -83,6 +83,8 @@ simd fn spread_on(edit field: Field, terrain: Terrain, spell: Spell) {
   limits = [spell.end; lane_count]
   var sweep = field.first_sweep(spell)
   while field.next_due(terrain, edit sweep) is some(segment) {
+    invariant field.is_swept(sweep)
+
     ground = terrain.ground[segment]
     if ground.is_slow {
       extras = slow_extras(terrain, segment, spell)

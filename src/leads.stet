@@ -56,6 +56,8 @@ pub simd fn spread_back(
   var extras: Extras = [[[0; lane_count]; 8]; segment_size]
   var sweep = leads.first_sweep(spell)
   while leads.next_due(terrain, edit sweep) is some(segment) {
+    invariant leads.is_swept(sweep)
+
     ground = terrain.ground[segment]
     local_limits = sooner(limits, ticks_left[ground.block])
     if ground.is_slow_to_enter | clearing.is_changed[segment] {

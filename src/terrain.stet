@@ -363,6 +363,10 @@ pub fn Terrain.is_sink(self, place: Place) -> Bool {
   @ground[place / segment_size].least_ticks[place % segment_size] == sink_ticks
 }
 
+pub spec fn Terrain.block_of(self, place: Int) -> Int {
+  if @ground.get(place / segment_size) is some(ground) { ground.block } else { 0 }
+}
+
 pub fn Terrain.block(self, place: Place) -> Size { @ground[place / segment_size].block }
 
 // The time of a crossing in still air. Neither of its ends may be a sink.
