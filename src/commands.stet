@@ -88,11 +88,15 @@ pub fn check(site: Site, written_plan: Text?) -> Text {
 }
 
 fn optional_plan(site: Site, written: Text?) -> Plan {
+  claim if succeeds { identical(result.country, site.country) }
+
   if written is some(names) { named_plan(site, names) } else { Plan.no_clearing(site.country) }
 }
 
 // Reads the names of patches, with plus signs between them.
 fn named_plan(site: Site, written: Str) -> Plan {
+  claim if succeeds { identical(result.country, site.country) }
+
   var plan = Plan.no_clearing(site.country)
   for name in written.split('+') {
     id = site.country.patches.find_where(patch => patch.name == name)

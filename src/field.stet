@@ -4,13 +4,18 @@
 // So this takes one spell at a time, during which every lane's wind is steady, and sweeps the grid
 // until no arrival gets any sooner. Any order of visits ends at the same ticks, because catching
 // fire later never gets a fire across sooner.
+part proofs/field, proofs/passes
+
 import masks
 import ./grid { Direction }
+import ./scenes { Scene }
 import ./spread { Tick }
 import ./terrain {
   Ground, Layout, Place, Terrain, ground_says_what_burns, segment_size, sink_ticks,
 }
-import ./vectors { Lanes, each_lane, lane_count, later, only_before, plus, sooner, unburnt }
+import ./vectors {
+  Lanes, each_lane, extra_for, lane_count, later, only_before, plus, sooner, unburnt,
+}
 
 type Segment = [Lanes; segment_size]
 
@@ -53,29 +58,6 @@ pub type Field {
     if @has_room[segment] { has_slots_around(@slots, segment, @layout.row_segments) }
   }
 
-spec fn has_slots(slots: [u32], middle: Int) -> Bool {
-  1 <= middle < slots.size - 1
-    and slots[middle - 1] != 0
-    and slots[middle] != 0
-    and slots[middle + 1] != 0
-}
-
-spec fn has_slots_around(slots: [u32], segment: Int, row_segments: Int) -> Bool {
-  has_slots(slots, segment - row_segments)
-    and has_slots(slots, segment)
-    and has_slots(slots, segment + row_segments)
-}
-
-spec fn tick_in(slots: [u32], ticks: [Segment], place: Int, lane: Int) -> Int {
-  if 0 <= place < slots.size * segment_size
-      and 0 <= lane < lane_count
-      and slots[place / segment_size] < ticks.size {
-    ticks[slots[place / segment_size]][place % segment_size][lane]
-  } else {
-    unburnt
-  }
-}
-
 pub spec fn Field.at(self, place: Int, lane: Int) -> Int {
   opaque
 
@@ -86,15 +68,6 @@ pub spec fn Field.at(self, place: Int, lane: Int) -> Int {
 
 pub spec fn Field.is_due(self, segment: Int) -> Bool {
   0 <= segment < @due.size and @due[segment] != 0
-}
-
-// A sink's ticks mean nothing, so they may differ.
-pub spec fn Field.has_ticks_of(self, other: Field, terrain: Terrain) -> Bool {
-  every place: Place {
-    every lane in 0..lane_count {
-      if terrain.burns(place) { @at(place, lane) == other.at(place, lane) }
-    }
-  }
 }
 
 pub spec fn Field.is_blank(self) -> Bool {
@@ -134,7 +107,7 @@ pub fn Field.clear(edit self) {
   (@first_run, @last_run) = (@due.size / run_size, 0)
 }
 
-pub spec fn soonest_near(blocks: [Lanes], terrain: Terrain, place: Int, lane: Int) -> Int {
+pub spec fn in_block(blocks: [Lanes], terrain: Terrain, place: Int, lane: Int) -> Int {
   require 0 <= lane < lane_count
 
   if blocks.get(terrain.block_of(place)) is some(lanes) { lanes[lane] } else { unburnt }
@@ -144,9 +117,7 @@ pub spec fn soonest_near(blocks: [Lanes], terrain: Terrain, place: Int, lane: In
 pub simd fn Field.soonest_by_block(self, terrain: Terrain) -> List<Lanes> {
   claim every place: Place {
     every lane in 0..lane_count {
-      if terrain.burns(place) {
-        soonest_near(result, terrain, place, lane) <= @at(place, lane)
-      }
+      if terrain.burns(place) { in_block(result, terrain, place, lane) <= @at(place, lane) }
     }
   }
 
@@ -154,9 +125,7 @@ pub simd fn Field.soonest_by_block(self, terrain: Terrain) -> List<Lanes> {
   for segment, slot in @slots {
     invariant every place in 0..segment * segment_size {
       every lane in 0..lane_count {
-        if terrain.burns(place) {
-          soonest_near(soonest, terrain, place, lane) <= @at(place, lane)
-        }
+        if terrain.burns(place) { in_block(soonest, terrain, place, lane) <= @at(place, lane) }
       }
     }
 
@@ -250,16 +219,6 @@ inline fn Field.give_slots(edit self, terrain: Terrain, middle: Int) {
   }
 }
 
-spec fn Field.has_only_new_slots(self, before: Field, terrain: Terrain) -> Bool {
-  @layout == before.layout
-    and @due == before.due
-    and @due_next == before.due_next
-    and @first_run == before.first_run
-    and @last_run == before.last_run
-    and @has_ticks_of(before, terrain)
-    and every segment in 0..@slots.size { before.slots[segment] == 0 or @slots[segment] != 0 }
-}
-
 // A sink starts at tick 0, so no fire gets there sooner, and none waits to reach it.
 inline fn before_fire(ground: Ground) -> Segment {
   claim every at in 0..segment_size {
@@ -287,48 +246,12 @@ pub type Sweep {
   is_settled: Bool = true,  // Whether this sweep has found nothing so far.
 }
 
-// Until a sweep finds something, no segment that it has passed is due.
-pub spec fn Field.is_swept(self, sweep: Sweep) -> Bool {
-  sweep.has_found()
-    or sweep.waiting != 0
-    or ((if sweep.southward { sweep.run >= @first_run } else { sweep.run <= @last_run })
-      and every segment in 0..@due.size {
-        run = segment / run_size
-        if @first_run <= run <= @last_run
-            and (if sweep.southward { run < sweep.run } else { run > sweep.run }) {
-          @due[segment] == 0
-        }
-      })
-}
-
-pub spec fn Sweep.has_found(self) -> Bool { not @is_settled }
-
-pub spec fn Field.can_cross(self, segment: Int) -> Bool {
-  0 <= segment < @has_room.size and @has_room[segment]
-}
-
-pub spec fn Field.is_due_next(self, segment: Int) -> Bool {
-  0 <= segment < @due_next.size and @due_next[segment] != 0
-}
-
-pub spec fn Field.has_flags_of(self, other: Field) -> Bool {
-  @due == other.due and @due_next == other.due_next
-}
-
-pub spec fn Field.has_next_flags_of(self, other: Field) -> Bool { @due == other.due_next }
-
-pub spec fn Field.has_no_fire_due(self) -> Bool {
-  every place: Place {
-    every lane in 0..lane_count {
-      if @is_due(place / segment_size) { @at(place, lane) == unburnt }
-    }
-  }
-}
-
 // The first sweep goes with the wind, and so does most of the work.
-pub inline fn Field.first_sweep(self, spell: Spell) -> Sweep {
-  claim @is_swept(result)
+pub inline fn Field.first_sweep(self, spell: Spell, pass: ProofOnly<Pass>) -> Sweep {
+  proved require pass.can_begin() and identical(pass.before, self)
+  claim @is_swept(result) and pass.is_under_way(self)
 
+  proof pass_begins(pass)
   @sweep(spell.favours(:south), spell.favours(:east))
 }
 
@@ -337,13 +260,17 @@ inline fn Field.sweep(self, southward: Bool, eastward: Bool) -> Sweep {
 }
 
 // The next segment to `cross`. Once none is due, this ends the spell.
-pub inline fn Field.next_due(edit self, terrain: Terrain, edit sweep: Sweep) -> Size? {
-  proved require @is_swept(sweep)
-  claim @layout == old @layout and @has_ticks_of(old self, terrain)
+pub inline fn Field.next_due(
+  edit self,
+  terrain: Terrain,
+  edit sweep: Sweep,
+  pass: ProofOnly<Pass>,
+) -> Size? {
+  proved require @is_swept(sweep) and pass.is_under_way(self) and identical(pass.terrain, terrain)
   claim if result is some(segment) {
-    @can_cross(segment) and @has_flags_of(old self) and sweep.has_found()
+    @can_cross(segment) and sweep.has_found() and pass.is_under_way(self)
   } else {
-    @has_next_flags_of(old self) and (old self).has_no_fire_due()
+    pass.is_over(self)
   }
 
   while sweep.waiting == 0 {
@@ -356,6 +283,7 @@ pub inline fn Field.next_due(edit self, terrain: Terrain, edit sweep: Sweep) -> 
     } else if sweep.is_settled {
       prove @has_no_fire_due()
       swap(edit @due, edit @due_next)
+      proof pass_ends(pass, old self, self)
       return none
     } else {
       sweep = @sweep(not sweep.southward, not sweep.eastward)
@@ -371,6 +299,7 @@ pub inline fn Field.next_due(edit self, terrain: Terrain, edit sweep: Sweep) -> 
   sweep.waiting ^= u64(1) << at
   sweep.is_settled = false
   if not @has_room[sweep.first + at] { @make_room(terrain, sweep.first + at) }
+  proof room_changes_nothing(pass, old self, self)
   sweep.first + at
 }
 
@@ -402,21 +331,58 @@ pub inline fn Field.cross(
   time: Time,
   limits: Lanes,
   least_ticks: [u16; segment_size],
+  pass: ProofOnly<Pass>,
   extra: fn(Int, Direction) -> Lanes,
 ) {
-  proved require @can_cross(segment)
-  claim @layout == old @layout
+  proved require @can_cross(segment) and pass.is_under_way(self)
+  proved require pass.spell == spell and pass.time == time
+  proved require pass.terrain.ground.get(segment) is some(ground)
+    and least_ticks == ground.least_ticks
+  proved require every lane in 0..lane_count {
+    limits[lane] == pass.limit(segment * segment_size, lane)
+  }
 
-  (leaves, along, first) =
-    run_along(@ticks[@slots[segment]], spell, time, limits, least_ticks, extra)
+  claim if pass.has_extras(segment, extra) { pass.is_under_way(self) }
+
+  prove every at in 0..segment_size {
+    least_ticks[at] == if pass.terrain.burns(segment * segment_size + at) { 1 } else { sink_ticks }
+  } by {
+    ground_says_what_burns(pass.terrain, segment * segment_size + at)
+  }
+
+  own = @ticks[@slots[segment]]
+  prove every at in 0..segment_size {
+    every lane in 0..lane_count { own[at][lane] == @at(segment * segment_size + at, lane) }
+  }
+
+  (leaves, along, first) = run_along(own, spell, time, limits, least_ticks, extra)
   north = fan(leaves, :north_west, :north, :north_east, extra)
-  var last = @arrive(segment, spell, time, along, is_visited: true)
+  last_along = @arrive(segment, spell, time, along, is_visited: true)
+  spec visit = Visit { pass, segment, along: self }
+  prove visit.sets_out(leaves) and visit.may_stop(first)
+
   south = fan(leaves, :south_west, :south, :south_east, extra)
-  last = later(last, @arrive(segment - @layout.row_segments, spell, time, north))
-  last = later(last, @arrive(segment + @layout.row_segments, spell, time, south))
+
+  last_north = @arrive(segment - @layout.row_segments, spell, time, north)
+  spec with_north = self
+  last_south = @arrive(segment + @layout.row_segments, spell, time, south)
+  spec with_south = self
+  last = later(later(last_along, last_north), last_south)
 
   // A segment is finished once each fire that has reached it has also reached all around it.
   @due_next[segment] = flag_if_any(k => (first[k] != unburnt) & (last[k] >= spell.end))
+  proof if pass.has_extras(segment, extra) {
+    fans_are_offers(visit, leaves, extra, north, along, south)
+    offers_are_taken(visit, 0, old self, visit.along, along, last_along)
+    offers_are_taken(visit, -1, visit.along, with_north, north, last_north)
+    offers_are_taken(visit, 1, with_north, with_south, south, last_south)
+    rows_make_a_visit(visit, old self, with_north, with_south, self, first, [
+      last_north,
+      last_along,
+      last_south,
+    ])
+    visit_keeps_the_pass_going(visit, old self, self)
+  }
 }
 
 // Ticks for a segment's cells, and one more cell at each end.
@@ -433,40 +399,159 @@ inline fn run_along(
   least_ticks: [u16; segment_size],
   extra: fn(Int, Direction) -> Lanes,
 ) -> (Segment, Arrivals, Lanes) {
-  var first = [unburnt; lane_count]
-  var leaves = [first; segment_size], west = [first; segment_size], east = [first; segment_size]
+  proved require every least in least_ticks { least >= 1 }
+  proved require spell.start < spell.end and every limit in limits { limit <= spell.end }
+  claim is_fan(result.1, result.0, :west, :west, :east, extra)
+  claim every at in 0..segment_size {
+    every k in 0..lane_count {
+      caught = min(ticks[at][k], spell.landing(time, result.1[at + 1][k]))
+      result.0[at][k] == min(spell.leaving(time, caught, limits[k]) + least_ticks[at], unburnt)
+        and (result.2[k] != unburnt
+          or spell.leaving_later(time, caught, limits[k]) + least_ticks[at] >= unburnt)
+    }
+  }
+
+  var waiting = copy blank, west = copy blank, east = copy blank
   for at in 0..segment_size {
-    leaves[at] = if time is :forward { spell.wait(ticks[at]) } else { ticks[at] }
+    invariant every done in 0..at {
+      every k in 0..lane_count {
+        waiting[done][k]
+            == (if time is :forward { max(ticks[done][k], spell.start) } else { ticks[done][k] })
+          and west[done][k] == min(least_ticks[done] + extra(done, :west)[k], unburnt)
+          and east[done][k] == min(least_ticks[done] + extra(done, :east)[k], unburnt)
+      }
+    }
+
+    waiting[at] = if time is :forward { spell.wait(ticks[at]) } else { ticks[at] }
     west[at] = plus([least_ticks[at]; lane_count], extra(at, :west))
     east[at] = plus([least_ticks[at]; lane_count], extra(at, :east))
   }
 
-  // Each step along the segment waits for the last, so the two ways run side by side, and ticks
-  // after the spell are only weeded out below.
-  var from_west = copy leaves
+  // Ticks after the spell are only weeded out below.
+  caught = soonest_along(waiting, west, east, spell, time)
+  var first = [unburnt; lane_count], leaves = copy blank, along = [first; segment_size + 2]
+  for at in 0..segment_size {
+    invariant every done in 0..at {
+      every k in 0..lane_count {
+        spreads = if caught[done][k] < limits[k] { caught[done][k] } else { unburnt }
+        leaves[done][k] == min(spreads + least_ticks[done], unburnt)
+          and (first[k] != unburnt
+            or (if time is :forward { caught[done][k] } else { spreads }) + least_ticks[done]
+              >= unburnt)
+      }
+    }
+
+    invariant every to in 0..segment_size + 2 {
+      every k in 0..lane_count {
+        along[to][k] == min(
+          if to < at { fanned(leaves, extra, to, :west, k) } else { unburnt },
+          if to < at + 2 { fanned(leaves, extra, to, :east, k) } else { unburnt },
+        )
+      }
+    }
+
+    spreads = only_before(caught[at], limits)
+    may_spread_later = if time is :forward { caught[at] } else { spreads }
+    first = sooner(first, plus(may_spread_later, [least_ticks[at]; lane_count]))
+    along[at] = sooner(along[at], plus(spreads, west[at]))
+    along[at + 2] = plus(spreads, east[at])
+    leaves[at] = plus(spreads, [least_ticks[at]; lane_count])
+  }
+
+  prove every at in 0..segment_size {
+    every k in 0..lane_count {
+      kept = min(ticks[at][k], spell.landing(time, along[at + 1][k]))
+      spell.leaving(time, kept, limits[k])
+          == (if caught[at][k] < limits[k] { caught[at][k] } else { unburnt })
+        and (time is :backward or caught[at][k] <= max(kept, spell.start))
+    }
+  } by {
+    weeding_later_changes_nothing(
+      spell,
+      time,
+      limits[k],
+      ticks[at][k],
+      if at > 0 { caught[at - 1][k] } else { unburnt },
+      if at > 0 { east[at - 1][k] } else { 1 },
+      if at < segment_size - 1 { caught[at + 1][k] } else { unburnt },
+      if at < segment_size - 1 { west[at + 1][k] } else { 1 },
+      caught[at][k],
+      along[at + 1][k],
+    )
+  }
+
+  (leaves, along, first)
+}
+
+// The soonest that fire is in each of a segment's cells, by steps east and west.
+inline fn soonest_along(
+  ticks: Segment,
+  west: Segment,
+  east: Segment,
+  spell: Spell,
+  time: Time,
+) -> Segment {
+  claim every k in 0..lane_count {
+    if every at in 0..segment_size { ticks[at][k] >= spell.start } {
+      every at in 0..segment_size { result[at][k] >= spell.start }
+    }
+  }
+
+  claim every at in 0..segment_size {
+    every k in 0..lane_count {
+      result[at][k] == min(
+        ticks[at][k],
+        min(
+          spell.passed(time, result, east, at - 1, k),
+          spell.passed(time, result, west, at + 1, k),
+        ),
+      )
+    }
+  }
+
+  // Each step along the segment waits for the last, so the two ways run side by side.
+  var from_west = copy ticks, from_east = copy ticks
   for at in 1..segment_size {
+    invariant every to in 0..segment_size {
+      every k in 0..lane_count {
+        from_west[to][k] == min(
+          ticks[to][k],
+          if to < at { spell.passed(time, from_west, east, to - 1, k) } else { unburnt },
+        )
+          and from_east[to][k] == min(
+            ticks[to][k],
+            if to >= segment_size - at {
+              spell.passed(time, from_east, west, to + 1, k)
+            } else {
+              unburnt
+            },
+          )
+      }
+    }
+
     back = segment_size - at
-    var eastward = plus(from_west[at - 1], east[at - 1]), westward = plus(leaves[back], west[back])
+    var eastward = plus(from_west[at - 1], east[at - 1])
+    var westward = plus(from_east[back], west[back])
     if time is :backward {
       (eastward, westward) = (spell.wait(eastward), spell.wait(westward))
     }
 
     from_west[at] = sooner(from_west[at], eastward)
-    leaves[back - 1] = sooner(leaves[back - 1], westward)
+    from_east[back - 1] = sooner(from_east[back - 1], westward)
   }
 
-  var along = [first; segment_size + 2]
+  var soonest = copy blank
   for at in 0..segment_size {
-    caught = sooner(leaves[at], from_west[at])
-    leaves[at] = only_before(caught, limits)
-    may_spread_later = if time is :forward { caught } else { leaves[at] }
-    first = sooner(first, plus(may_spread_later, [least_ticks[at]; lane_count]))
-    along[at] = sooner(along[at], plus(leaves[at], west[at]))
-    along[at + 2] = plus(leaves[at], east[at])
-    leaves[at] = plus(leaves[at], [least_ticks[at]; lane_count])
+    invariant every done in 0..at {
+      every k in 0..lane_count {
+        soonest[done][k] == min(from_west[done][k], from_east[done][k])
+      }
+    }
+
+    soonest[at] = sooner(from_west[at], from_east[at])
   }
 
-  (leaves, along, first)
+  soonest
 }
 
 // When fire that leaves a segment gets to the row above it, or the row below.
@@ -477,21 +562,8 @@ inline fn fan(
   right: Direction,
   extra: fn(Int, Direction) -> Lanes,
 ) -> Arrivals {
-  claim every at in 0..segment_size + 2 {
-    every k in 0..lane_count {
-      result[at][k] == min(
-        if at < segment_size { min(leaves[at][k] + extra(at, left)[k], unburnt) } else { unburnt },
-        min(
-          if 1 <= at <= segment_size {
-            leaves[at - 1][k] + extra(at - 1, straight)[k]
-          } else {
-            unburnt
-          },
-          if 2 <= at { leaves[at - 2][k] + extra(at - 2, right)[k] } else { unburnt },
-        ),
-      )
-    }
-  }
+  proved require left.columns == -1 and straight.columns == 0 and right.columns == 1
+  claim is_fan(result, leaves, left, straight, right, extra)
 
   var arrivals = [[unburnt; lane_count]; segment_size + 2]
   arrivals[0] = plus(leaves[0], extra(0, left))
@@ -504,47 +576,6 @@ inline fn fan(
   }
 
   arrivals
-}
-
-// The tick that's kept for a crossing that would end at this one.
-pub spec fn Spell.landing(self, time: Time, tick: Int) -> Int {
-  if time is :forward {
-    tick
-  } else if max(tick, @start) < @end {
-    max(tick, @start)
-  } else {
-    unburnt
-  }
-}
-
-// What `arrive` does to the ticks, and which segments it makes due.
-spec fn Field.has_taken(
-  self,
-  before: Field,
-  segment: Int,
-  spell: Spell,
-  time: Time,
-  arrivals: Arrivals,
-  is_visited: Bool,
-  last: Lanes,
-) -> Bool {
-  (every other: Size {
-    if before.is_due(other) { @is_due(other) or (is_visited and other == segment) }
-  })
-    and every place: Place {
-      every k in 0..lane_count {
-        (at, tick, was) = (place + 1 - segment * segment_size, @at(place, k), before.at(place, k))
-        if 0 <= at < segment_size + 2 {
-          tick == min(was, spell.landing(time, arrivals[at][k]))
-            and tick <= last[k]
-            and (tick == was
-              or @is_due(place / segment_size)
-              or (is_visited and place / segment_size == segment))
-        } else {
-          tick == was
-        }
-      }
-    }
 }
 
 // Keeps the arrivals that are the soonest yet. Returns each lane's latest tick in those cells.

@@ -5,7 +5,7 @@
 // the fire could get to in time with no clearing, so they stay close to a shelter that's well
 // protected.
 import ./breaks { Breaks, Via }
-import ./field { Extras, Field, Spell }
+import ./field { Extras, Field, Pass, Spell }
 import ./grid { Direction }
 import ./plans { PatchId }
 import ./terrain { segment_size }
@@ -53,25 +53,40 @@ pub simd fn spread_back(
   ticks_left: [Lanes],
 ) {
   terrain = clearing.breaks.terrain
+  spec pass = Pass { before: leads, terrain, spell, time: :backward, limits, caps: ticks_left }
   var extras: Extras = [[[0; lane_count]; 8]; segment_size]
-  var sweep = leads.first_sweep(spell)
-  while leads.next_due(terrain, edit sweep) is some(segment) {
+  var sweep = leads.first_sweep(spell, proof_only(pass))
+  while leads.next_due(terrain, edit sweep, proof_only(pass)) is some(segment) {
     invariant leads.is_swept(sweep)
 
     ground = terrain.ground[segment]
     local_limits = sooner(limits, ticks_left[ground.block])
     if ground.is_slow_to_enter | clearing.is_changed[segment] {
       clearing.fill_extras(segment, spell, edit extras)
-      leads.cross(segment, spell, :backward, local_limits, ground.least_ticks, (at, way) => {
-        extras[at][Int(way)]
-      })
+      leads.cross(
+        segment,
+        spell,
+        :backward,
+        local_limits,
+        ground.least_ticks,
+        proof_only(pass),
+        (at, way) => { extras[at][Int(way)] },
+      )
     } else {
-      leads.cross(segment, spell, :backward, local_limits, ground.least_ticks, (at, way) => {
-        column = at + way.columns
-        from = segment + way.rows * terrain.layout.row_segments + column.floor_div(segment_size)
-        low = terrain.low[from][column.floor_mod(segment_size)][Int(way.turned(4))]
-        extra_ticks(low, spell.paces[Int(way)])
-      })
+      leads.cross(
+        segment,
+        spell,
+        :backward,
+        local_limits,
+        ground.least_ticks,
+        proof_only(pass),
+        (at, way) => {
+          column = at + way.columns
+          from = segment + way.rows * terrain.layout.row_segments + column.floor_div(segment_size)
+          low = terrain.low[from][column.floor_mod(segment_size)][Int(way.turned(4))]
+          extra_ticks(low, spell.paces[Int(way)])
+        },
+      )
     }
   }
 }

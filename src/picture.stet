@@ -1,11 +1,13 @@
 // Draws one fire as a map of characters. It shows where the shelters are, so it's never for
 // sharing.
-import ./plans { Plan }
+import ./plans { Plan, scene_after }
 import ./reports { private_heading }
 import ./spread { Fire, Model, Tick }
 
 // `arrivals` has the fire's tick for each cell.
 pub fn draw(plan: Plan, model: Model, fire: Fire, arrivals: [Tick?]) -> Text {
+  proved require arrivals == scene_after(plan.country, model, plan.patches).arrivals(fire)
+
   country = plan.country
   var marks = List.filled_by(arrivals.size, cell => {
     if arrivals[cell] is some(tick) {

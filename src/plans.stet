@@ -27,9 +27,12 @@ pub spec fn rate_after(country: Country, patches: [PatchId], cell: Int) -> Rate 
   if clears(country, patches, cell) { fuel.cleared_rate } else { fuel.rate }
 }
 
+pub spec fn rates_after(country: Country, patches: [PatchId]) -> [Rate] {
+  range_list(0, country.land.fuels.size).map(cell => rate_after(country, patches, cell))
+}
+
 pub spec fn scene_after(country: Country, model: Model, patches: [PatchId]) -> Scene {
-  rates = range_list(0, country.land.fuels.size).map(cell => rate_after(country, patches, cell))
-  Scene { model, land: country.land, rates }
+  Scene { model, land: country.land, rates: rates_after(country, patches) }
 }
 
 // Clearing more patches never makes a fire arrive sooner, anywhere.
@@ -138,7 +141,7 @@ pub fn Plan.rates(self) -> List<Rate> {
   claim result.size == @country.land.fuels.size
 
   // All of the plan's patches are cleared, and nothing else is.
-  claim every cell in 0..result.size { result[cell] == rate_after(@country, @patches, cell) }
+  claim result == rates_after(@country, @patches)
 
   // The ground that must be left alone keeps its fuel.
   claim every cell in 0..result.size {

@@ -5,6 +5,7 @@
 part proofs/terrain
 
 import parallel
+import ./blazes { Blaze }
 import ./grid { Cell, Direction, Grid, steps_can_be_retraced }
 import ./land { Land, Rate }
 import ./scenes { Scene, Step, end_of }
@@ -129,7 +130,9 @@ pub spec fn Source.burns(self, place: Int) -> Bool {
   @layout.cell_at(place) is some(cell) and (@scene.rate(cell) > 0 or @starts.has(cell))
 }
 
-pub spec fn Terrain.burns(self, place: Int) -> Bool { @source.burns(place) }
+pub spec fn Terrain.burns(self, place: Int) -> Bool {
+  0 <= place < @ground.size * segment_size and @source.burns(place)
+}
 
 // A crossing's still time in some scene on the same land.
 pub spec fn Layout.still_ticks(self, scene: Scene, from: Int, way: Direction) -> Int {
@@ -138,6 +141,10 @@ pub spec fn Layout.still_ticks(self, scene: Scene, from: Int, way: Direction) ->
   claim 0 <= result <= closed
 
   if @cell_at(from) is some(cell) { scene.still_ticks(cell, way) } else { closed }
+}
+
+pub spec fn Terrain.blaze(self, fire: Fire) -> Blaze {
+  Blaze { terrain: self, scene: @source.scene, fire }
 }
 
 pub spec fn Terrain.is_crossing(self, from: Int, way: Direction) -> Bool {

@@ -162,6 +162,17 @@ pub proof fn comes_from_a_neighbour(scene: Scene, fire: Fire, cell: Int) {
   crossing_takes_time(scene.step(fire, from, way), scene.arrival(fire, from))
 }
 
+pub proof fn rock_never_burns(scene: Scene, fire: Fire, cell: Int) {
+  require cell != fire.start, scene.arrival(fire, cell) < end_of(scene.model)
+  claim scene.rate(cell) > 0
+
+  (from, way) = scene.source(fire, cell)
+  comes_from_a_neighbour(scene, fire, cell)
+  if scene.rate(cell) == 0 {
+    closed_is_never_crossed(scene.step(fire, from, way), scene.arrival(fire, from))
+  }
+}
+
 pub proof fn still_time_falls(model: Model, low: Rate, high: Rate, slope: Slope, way: Direction) {
   require low <= high
   claim still_time(model, low, slope, way) >= still_time(model, high, slope, way)

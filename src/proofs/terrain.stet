@@ -195,7 +195,7 @@ spec fn marks_slow_entries(layout: Layout, ground: [Ground], high: [Halves]) -> 
 }
 
 pub proof fn ground_says_what_burns(terrain: Terrain, place: Int) {
-  claim if terrain.burns(place) { 0 <= place < terrain.ground.size * segment_size }
+  claim terrain.burns(place) == terrain.source.burns(place)
   claim if 0 <= place < terrain.ground.size * segment_size {
     terrain.ground[place / segment_size].least_ticks[place % segment_size]
       == if terrain.burns(place) { 1 } else { sink_ticks }
