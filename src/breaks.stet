@@ -1,11 +1,17 @@
 // What clearing does to the crossings in and beside the patches, for any plan at all. With this,
 // no plan needs a map of its own.
+part proofs/breaks
+
 import parallel
 import ./country { Country }
-import ./grid { Cell, Direction }
-import ./plans { PatchId, may_clear }
+import ./grid { Cell, Direction, Grid, steps_can_be_retraced }
+import ./land { Land, Rate, Slope }
+import ./plans { PatchId, Plan, clears, is_allowed, is_left_alone, may_clear, scene_after }
+import ./scenes { Scene, still_time }
 import ./spread { Model }
-import ./terrain { Place, Terrain }
+import ./terrain {
+  Layout, Place, Terrain, burning_neighbours_are_cells, cells_have_places, steps_match,
+}
 
 // Stands for the patches that a cell is in. Cells in no patch have cover 0.
 pub type Cover = u32
@@ -25,43 +31,175 @@ pub type Breaks {
   pub readonly zones: List<List<Place>>,
   entries: List<Entry>,
   entry_numbers: List<u32>,  // For each place. They count from 1, and are 0 outside the zones.
+  pub readonly country: ProofOnly<Country>,
+  cover_of: ProofOnly<List<Cover>>,
+  made: ProofOnly<Zones>,
+}
+  claim @terrain.source.scene.land == @country.land
+  claim @terrain.source.scene.rates == @country.land.fuels.map(fuel => fuel.rate)
+  claim @zones == @made.lists
+    and @entry_numbers == @made.entry_numbers
+    and @zones.size == @country.patches.size
+  claim is_made_from(@country, @terrain, @covers, @cover_of, @made, @entries)
+
+pub spec fn Breaks.model(self) -> Model { @terrain.source.scene.model }
+
+// The land that these breaks stand for, once some patches are cleared.
+pub spec fn Breaks.scene(self, cleared: [PatchId]) -> Scene {
+  opaque
+
+  claim result.model == @model()
+
+  scene_after(@country, @model(), cleared.filter(id => is_allowed(@country, id)))
+}
+
+pub spec fn Breaks.time(self, cleared: [PatchId], from: Int, way: Direction) -> Int {
+  @terrain.layout.still_ticks(@scene(cleared), from, way)
+}
+
+pub spec fn Breaks.is_in_zone(self, id: Int, place: Int) -> Bool {
+  0 <= id < @zones.size and any own in @zones[id] { own == place }
+}
+
+// Protected cells and shelters keep their fuel, even for a list of patches that's not a Plan's.
+pub proof fn breaks_leave_places_alone(breaks: Breaks, cleared: [PatchId], cell: Cell) {
+  require cell < breaks.country.land.fuels.size, is_left_alone(breaks.country, cell)
+  claim breaks.scene(cleared).rate(cell) == breaks.country.land.fuels[cell].rate
+
+  scene_has_the_rates(breaks, cleared)
+}
+
+// For a Plan, it's the land that `Plan.rates` gives.
+pub proof fn breaks_match_the_plan(breaks: Breaks, plan: Plan) {
+  require identical(plan.country, breaks.country)
+  claim breaks.scene(plan.patches) == scene_after(plan.country, breaks.model(), plan.patches)
+
+  prove plan.patches.filter(id => is_allowed(breaks.country, id)) == plan.patches
 }
 
 // Patches that no plan may have are left out.
 pub fn Breaks.new(country: Country, model: Model, starts: [Cell]) -> Breaks {
+  claim identical(result.country, country)
+    and result.model() == model
+    and result.terrain.source.starts == starts
+
   terrain = Terrain(model, country.land, country.land.rates(), starts)
-  (grid, layout) = (country.land.grid, terrain.layout)
-  var covers: List<List<PatchId>> = [[]], cover_of = List.filled(grid.size(), Cover(0))
-  var zones = List.filled(country.patches.size, List<Place>())
-  var entry_numbers = List.filled(layout.places(), u32(0))
-  var entered = List<Cell>(), last_patches = List<PatchId?>()
+  var covers: List<List<PatchId>> = [[]], cover_of = List.filled(country.land.grid.size(), Cover(0))
+  var zones = Zones {
+    layout: terrain.layout,
+    lists: List.filled(country.patches.size, List<Place>()),
+    entry_numbers: List.filled(terrain.layout.places(), u32(0)),
+  }
+
   for id, patch in country.patches {
+    invariant has_covers(country, covers, cover_of, id)
+    invariant zones.layout == terrain.layout and zones.lists.size == country.patches.size
+    invariant zones.has_patches(terrain, country, id)
+
+    prove every cell in 0..cover_of.size {
+      is_in(country, id, cell) == (is_allowed(country, id) and patch.cells.has(cell))
+    }
+
     if not may_clear(country, patch) { continue }
     add_cover(id, patch.cells, edit covers, edit cover_of)
-    for own in patch.cells {
-      own_place = layout.place(own)
-      for (columns, rows) in [(0, 0), (0, -1), (1, 0), (0, 1), (-1, 0)] {
-        place = own_place + rows * layout.step(:south) + columns
-        if terrain.is_sink(place) { continue }
-        if entry_numbers[place] == 0 {
-          entered.push(own + rows * grid.width + columns)
-          last_patches.push(none)
-          entry_numbers[place] = u32(entered.size)
-        }
+    zones.add_patch(terrain, id, patch.cells)
+  }
 
-        if replace(edit last_patches[entry_numbers[place] - 1], id) != id { zones[id].push(place) }
-      }
+  entries = parallel.map(zones.entered, cell => entry_to(cell, country.land, model, cover_of))
+  spec made = zones
+  Breaks {
+    terrain,
+    covers,
+    zones: take zones.lists,
+    entries,
+    entry_numbers: take zones.entry_numbers,
+    country: proof_only(country),
+    cover_of: proof_only(cover_of),
+    made: proof_only(made),
+  }
+}
+
+// The zones while they're being worked out.
+type Zones {
+  layout: Layout,
+  lists: List<List<Place>>,
+  entry_numbers: List<u32>,
+  entered: List<Cell> = [],           // The cell for each entry.
+  last_patches: List<PatchId?> = [],  // The latest patch whose zone has it.
+}
+  claim @last_patches.size == @entered.size
+  claim every place, number in @entry_numbers {
+    number == 0 or (number <= @entered.size and @layout.cell_at(place) == @entered[number - 1])
+  }
+  claim every at, last in @last_patches {
+    if last is some(id) {
+      id < @lists.size and any place in @lists[id] { place == @layout.place_of(@entered[at]) }
     }
   }
 
-  entries = parallel.map(entered, cell => entry_to(cell, country, model, cover_of))
-  Breaks { terrain, covers, zones, entries, entry_numbers }
+fn Zones.add_patch(edit self, terrain: Terrain, id: PatchId, cells: [Cell]) {
+  proved require @layout == terrain.layout
+    and every cell in cells { cell < terrain.source.scene.rates.size }
+  claim @keeps(old self) and every cell in cells { @has_around(terrain, id, cell) }
+
+  for done, cell in cells {
+    invariant @keeps(old self)
+      and every earlier in cells[..done] { @has_around(terrain, id, earlier) }
+
+    spec before = self
+    place = @layout.place(cell)
+    proof cells_have_places(@layout, cell)
+    @add(terrain, id, place, cell)
+    for side in 0..4 {
+      invariant @keeps(before) and @has(terrain, id, place)
+      invariant every way: Direction {
+        way.is_diagonal() or Int(way) >= 2 * side or @has(terrain, id, place + @layout.offset(way))
+      }
+
+      way = Direction.all[2 * side]
+      proof {
+        burning_neighbours_are_cells(terrain.source, place, way)
+        steps_match(@layout, place, way)
+      }
+
+      @add(
+        terrain,
+        id,
+        place + @layout.step(way),
+        cell + way.rows * @layout.grid.width + way.columns,
+      )
+    }
+  }
+}
+
+inline fn Zones.add(edit self, terrain: Terrain, id: PatchId, place: Place, cell: Int) {
+  proved require if terrain.burns(place) { @layout.cell_at(place) == cell }
+  claim @keeps(old self) and @has(terrain, id, place)
+
+  if terrain.is_sink(place) { return }
+  if @entry_numbers[place] == 0 {
+    @entered.push(cell)
+    @last_patches.push(none)
+    @entry_numbers[place] = u32(@entered.size)
+  }
+
+  if replace(edit @last_patches[@entry_numbers[place] - 1], id) != id { @lists[id].push(place) }
 }
 
 // Gives a patch's cells new covers, which have this patch as well as their earlier ones.
 fn add_cover(id: PatchId, cells: [Cell], edit covers: List<List<PatchId>>, edit cover_of: [Cover]) {
+  proved require every cover in cover_of { cover < covers.size }
+  claim every cell in cells { cell < cover_of.size }
+  claim has_added(old covers, old cover_of, covers, cover_of, id, cells)
+
   var widened = Map<Cover, Cover>()
-  for cell in cells {
+  for done, cell in cells {
+    invariant every earlier in cells[..done] { earlier < cover_of.size }
+    invariant has_added(old covers, old cover_of, covers, cover_of, id, cells[..done])
+    invariant every narrow, wide in widened {
+      narrow < covers.size and wide < covers.size and covers[wide] == covers[narrow] + [id]
+    }
+
     before = cover_of[cell]
     cover_of[cell] = widened.get_or_insert_by(before, () => {
       covers.push((copy covers[before]) + [id])
@@ -70,29 +208,50 @@ fn add_cover(id: PatchId, cells: [Cell], edit covers: List<List<PatchId>>, edit 
   }
 }
 
-fn entry_to(cell: Cell, country: Country, model: Model, cover_of: [Cover]) -> Entry {
-  land = country.land
+fn entry_to(cell: Cell, land: Land, model: Model, cover_of: [Cover]) -> Entry {
+  claim is_entry_to(result, land, model, cover_of, cell)
+
   var entry = Entry { own: [Via {}; 8], sides: [[Via {}; 2]; 4] }
   for way, direction in Direction.all {
-    from = land.grid.neighbour(cell, direction.turned(4)) else continue
-    cells = [cell, from + direction.columns, from + direction.rows * land.grid.width]
-    for at in 0..(if direction.is_diagonal() { 3 } else { 1 }) {
-      fuel = land.fuels[cells[at]]
-      via = Via {
-        cover: cover_of[cells[at]],
-        kept: model.still_ticks(fuel.rate, land.slopes[cell], direction),
-        cleared: model.still_ticks(fuel.cleared_rate, land.slopes[cell], direction),
-      }
+    invariant every done: Direction {
+      Int(done) >= way or has_way_in(entry, land, model, cover_of, cell, done)
+    }
 
-      if at == 0 { entry.own[way] = via } else { entry.sides[way / 2][at - 1] = via }
+    from = land.grid.neighbour(cell, direction.turned(4)) else continue
+    entry.own[way] = via_of(cell, cell, direction, land, model, cover_of)
+    if direction.is_diagonal() {
+      entry.sides[way / 2] = [
+        via_of(from + direction.columns, cell, direction, land, model, cover_of),
+        via_of(from + direction.rows * land.grid.width, cell, direction, land, model, cover_of),
+      ]
     }
   }
 
   entry
 }
 
+inline fn via_of(
+  cell: Cell,
+  to: Cell,
+  way: Direction,
+  land: Land,
+  model: Model,
+  cover_of: [Cover],
+) -> Via {
+  claim is_via(result, land, model, cover_of, cell, to, way)
+
+  fuel = land.fuels[cell]
+  Via {
+    cover: cover_of[cell],
+    kept: model.still_ticks(fuel.rate, land.slopes[to], way),
+    cleared: model.still_ticks(fuel.cleared_rate, land.slopes[to], way),
+  }
+}
+
 // None if no clearing changes any crossing into this place.
 pub inline fn Breaks.entry(self, place: Place) -> read Entry? {
+  claim result == @entry_at(place)
+
   number = @entry_numbers[place]
   if number == 0 { none } else { @entries[number - 1] }
 }
@@ -104,6 +263,12 @@ pub inline fn Breaks.still_ticks(
   direction: Direction,
   cleared: [PatchId],
 ) -> u32 {
+  claim if @terrain.is_crossing(from, direction) { result == @time(cleared, from, direction) }
+
+  proof if @terrain.is_crossing(from, direction) {
+    entry_has_the_time(self, cleared, from, direction)
+  }
+
   entry =
     @entry(from + @terrain.layout.step(direction)) else return @terrain.still_ticks(from, direction)
   entry.still_ticks(direction, via => {
@@ -126,15 +291,26 @@ pub inline fn Breaks.add_patches_at(
   direction: Direction,
   edit patches: List<PatchId>,
 ) {
+  claim every id: PatchId {
+    if (old patches).has(id) or @has_a_say(id, to, direction) { patches.has(id) }
+  }
+
   entry = @entry(to) else return
   if entry.still_ticks(direction, via => via.kept)
       == entry.still_ticks(direction, via => if via.cover == 0 { via.kept } else { via.cleared }) {
     return
   }
 
-  for id in @covers[entry.own[Int(direction)].cover] { patches.push_unique(id) }
+  @add_patches_of(entry.own[Int(direction)], edit patches)
   if not direction.is_diagonal() { return }
-  for side in entry.sides[Int(direction) / 2] {
-    for id in @covers[side.cover] { patches.push_unique(id) }
+  @add_patches_of(entry.sides[Int(direction) / 2][0], edit patches)
+  @add_patches_of(entry.sides[Int(direction) / 2][1], edit patches)
+}
+
+inline fn Breaks.add_patches_of(self, via: Via, edit patches: List<PatchId>) {
+  claim every id: PatchId {
+    if (old patches).has(id) or @is_in_cover(id, via) { patches.has(id) }
   }
+
+  for id in @covers[via.cover] { patches.push_unique(id) }
 }

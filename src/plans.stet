@@ -12,6 +12,11 @@ pub spec fn is_left_alone(country: Country, cell: Cell) -> Bool {
   country.protected.has(cell) or any shelter in country.shelters { shelter.cells.has(cell) }
 }
 
+pub spec fn is_allowed(country: Country, id: Int) -> Bool {
+  0 <= id < country.patches.size
+    and every cell in country.patches[id].cells { not is_left_alone(country, cell) }
+}
+
 // Whether one of these patches has this cell.
 pub spec fn clears(country: Country, patches: [PatchId], cell: Int) -> Bool {
   any id in patches {

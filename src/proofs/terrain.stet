@@ -60,7 +60,7 @@ proof fn cells_are_between_the_margins(layout: Layout, place: Int) {
   unfold layout.cell_at(place)
 }
 
-proof fn burning_neighbours_are_cells(source: Source, place: Int, way: Direction) {
+pub proof fn burning_neighbours_are_cells(source: Source, place: Int, way: Direction) {
   spec grid = source.layout.grid
 
   require source.is_valid()
