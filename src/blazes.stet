@@ -2,7 +2,7 @@
 import ./grid { Direction }
 import ./scenes { Scene, Step, end_of }
 import ./spread { Fire, closed }
-import ./terrain { Terrain, cells_have_places, ground_says_what_burns, steps_match }
+import ./terrain { Place, Terrain, cells_have_places, ground_says_what_burns, steps_match }
 
 // One fire on a terrain, where the scene may have more clearing than the terrain has.
 pub spec data Blaze { terrain: Terrain, scene: Scene, fire: Fire }
@@ -21,6 +21,10 @@ pub spec fn Blaze.arrival(self, place: Int) -> Int {
   claim 0 <= result <= @end()
 
   if @terrain.layout.cell_at(place) is some(cell) { @scene.arrival(@fire, cell) } else { @end() }
+}
+
+pub spec fn Blaze.reaches(self, goal: [Place]) -> Bool {
+  any place in goal { @arrival(place) < @end() }
 }
 
 pub spec fn Blaze.step(self, from: Int, way: Direction) -> Step {

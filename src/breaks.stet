@@ -3,12 +3,13 @@
 part proofs/breaks
 
 import parallel
+import ./blazes { Blaze }
 import ./country { Country }
 import ./grid { Cell, Direction, Grid, steps_can_be_retraced }
 import ./land { Land, Rate, Slope }
 import ./plans { PatchId, Plan, clears, is_allowed, is_left_alone, may_clear, scene_after }
 import ./scenes { Scene, still_time }
-import ./spread { Model }
+import ./spread { Fire, Model }
 import ./terrain {
   Layout, Place, Terrain, burning_neighbours_are_cells, cells_have_places, steps_match,
 }
@@ -51,6 +52,10 @@ pub spec fn Breaks.scene(self, cleared: [PatchId]) -> Scene {
   claim result.model == @model()
 
   scene_after(@country, @model(), cleared.filter(id => is_allowed(@country, id)))
+}
+
+pub spec fn Breaks.blaze(self, fire: Fire, cleared: [PatchId]) -> Blaze {
+  Blaze { terrain: @terrain, scene: @scene(cleared), fire }
 }
 
 pub spec fn Breaks.time(self, cleared: [PatchId], from: Int, way: Direction) -> Int {

@@ -175,6 +175,13 @@ pub proof fn scene_has_the_rates(breaks: Breaks, cleared: [PatchId]) {
   }
 }
 
+pub proof fn terrain_has_no_clearing(breaks: Breaks) {
+  claim breaks.scene([]) == breaks.terrain.source.scene
+
+  scene_has_the_rates(breaks, [])
+  prove breaks.scene([]).rates == breaks.terrain.source.scene.rates
+}
+
 proof fn via_has_its_time(
   breaks: Breaks,
   cleared: [PatchId],
