@@ -25,6 +25,9 @@ pub data Spell { start: Tick, end: Tick, paces: [Lanes; 8] }  // There's a pace 
 
 // The same spell with time counted back from `end`, and each direction turned round.
 pub fn Spell.reversed(self, end: Tick) -> Spell {
+  claim result.start == end - @end and result.end == end - @start
+  claim every way: Direction { result.paces[Int(way)] == @paces[Int(way.opposite())] }
+
   var paces = copy @paces
   for way, direction in Direction.all { paces[way] = @paces[Int(direction.turned(4))] }
   Spell { start: end - @end, end: end - @start, paces }
