@@ -61,7 +61,7 @@ pub proof fn closed_is_never_crossed(step: Step, caught: Int) {
   unfold paced(closed, pace_in(step.model, step.fire, step.best_spell(caught), step.way))
 }
 
-proof fn longer_stays_longer(short: Int, long: Int, pace: Int) {
+pub proof fn longer_stays_longer(short: Int, long: Int, pace: Int) {
   require short <= long, pace >= 0
   claim paced(short, pace) <= paced(long, pace)
 }
