@@ -12,7 +12,7 @@ import ./routes { Route }
 import ./sieges { Footprint, Siege, footprint }
 import ./spread { Fire, Model }
 import ./terrain { Place, Terrain }
-import ./threats { Slate, Threat, slate_size }
+import ./threats { Slate, Target, Threat, slate_size }
 import ./vectors { lane_count }
 
 // The fires are private and never change, so every plan faces the same ones. Trying a plan only
@@ -70,7 +70,17 @@ fn survey(
     known = found.threats.size
     for shelter, goal in goals {
       route = Route.taken(burn, pack, lane, goal) else continue
-      found.threats.push((shelter, Threat(first + lane, route, breaks)))
+      found.threats.push(
+        (
+          shelter,
+          Threat(
+            first + lane,
+            route,
+            breaks,
+            proof_only(Target { breaks, fire: fires[first + lane], goal }),
+          ),
+        )
+      )
     }
 
     found.footprints.push(if found.threats.size > known { footprint(blocks, lane) } else { [] })
