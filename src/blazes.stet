@@ -23,6 +23,8 @@ pub spec fn Blaze.arrival(self, place: Int) -> Int {
   if @terrain.layout.cell_at(place) is some(cell) { @scene.arrival(@fire, cell) } else { @end() }
 }
 
+pub spec fn Blaze.ticks_left(self, place: Int) -> Int { @end() - @arrival(place) }
+
 pub spec fn Blaze.reaches(self, goal: [Place]) -> Bool {
   any place in goal { @arrival(place) < @end() }
 }

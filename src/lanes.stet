@@ -163,9 +163,9 @@ pub fn Burn.arrivals(self, lane: Size) -> List<Tick?> {
 // Whether a lane of the blocks has at least the ticks that a fire has left at each place.
 pub spec fn covers(blocks: [Lanes], terrain: Terrain, fire: Fire, lane: Int) -> Bool {
   0 <= lane < lane_count and every place: Place {
-    if terrain.burns(place) {
-      in_block(blocks, terrain, place, lane)
-        >= terrain.blaze(fire).end() - terrain.blaze(fire).arrival(place)
+    left = terrain.blaze(fire).ticks_left(place)
+    if terrain.burns(place) and left > 0 {
+      blocks.get(terrain.block_of(place)) is some(lanes) and lanes[lane] >= left
     }
   }
 }

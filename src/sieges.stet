@@ -2,22 +2,146 @@
 // already known, and most of the rest by following a known route. Only then are the lanes run.
 import ./breaks { Breaks }
 import ./field { Field }
-import ./lanes { Pack }
+import ./lanes { Pack, covers }
+import ./plans { PatchId }
 import ./routes { Progress }
-import ./threats { Slate, Threat, count_reaching }
-import ./terrain { Place }
+import ./spread { Fire, Model }
+import ./terrain { Place, Terrain }
+import ./threats { Slate, Target, Threat, count_reaching, reaching }
 import ./vectors { Lanes, lane_count }
 import ./verdicts { Approach, Question }
 
 // Each threat's fire is in the pack's lane of the same number.
-pub data Siege { shelter: Size, goal: List<Place>, pack: Pack, threats: List<Threat> }
+pub type Siege {
+  pub readonly shelter: Size,
+  goal: List<Place>,
+  pack: Pack,
+  threats: List<Threat>,
+  pub readonly breaks: ProofOnly<Breaks>,
+  pub readonly footprints: ProofOnly<List<Footprint>>,
+}
+  claim @pack.suits(@breaks.terrain) and @pack.fires == @threats.map(threat => threat.target.fire)
+  claim every place in @goal { @breaks.terrain.burns(place) }
+  claim every threat in @threats {
+    is_aimed(threat, @breaks, @goal) and is_traced(threat, @footprints, 0)
+  }
+
+  // What's learnt from one plan never changes the fires that the next one faces.
+  claim every method {
+    @shelter == old @shelter
+      and @goal == old @goal
+      and @pack == old @pack
+      and identical(@breaks, old @breaks)
+      and @footprints == old @footprints
+  }
+
+pub spec fn is_aimed(threat: Threat, breaks: Breaks, goal: [Place]) -> Bool {
+  identical(threat.target.breaks, breaks) and threat.target.goal == goal
+}
+
+// The footprints are those of the fires from number `first` on.
+pub spec fn is_traced(threat: Threat, footprints: [Footprint], first: Int) -> Bool {
+  footprints.get(threat.fire - first) is some(footprint)
+    and is_footprint(footprint, threat.target.breaks.terrain, threat.target.fire)
+}
+
+pub spec fn fires_reaching(
+  breaks: Breaks,
+  fires: [Fire],
+  goal: [Place],
+  cleared: [PatchId],
+) -> Int {
+  fires.count(fire => Target { breaks, fire, goal }.is_reached(cleared))
+}
+
+pub spec fn Siege.count(self, cleared: [PatchId]) -> Int {
+  fires_reaching(@breaks, @pack.fires, @goal, cleared)
+}
+
+// `fires` has all of a trial's.
+pub fn Siege.new(
+  shelter: Size,
+  goal: [Place],
+  take threats: List<Threat>,
+  fires: [Fire],
+  model: Model,
+  breaks: ProofOnly<Breaks>,
+  footprints: ProofOnly<List<Footprint>>,
+) -> Siege {
+  proved require model == breaks.model() and every place in goal { breaks.terrain.burns(place) }
+  proved require every threat in threats {
+    is_aimed(threat, breaks, goal)
+      and is_traced(threat, footprints, 0)
+      and fires.get(threat.fire) == threat.target.fire
+  }
+
+  claim result.shelter == shelter
+    and identical(result.breaks, breaks)
+    and result.footprints == footprints
+  claim every cleared: List<PatchId> { result.count(cleared) == reaching(old threats, cleared) }
+
+  pack = Pack(model, threats.map(threat => fires[threat.fire]))
+  prove every cleared: List<PatchId> {
+    fires_reaching(breaks, pack.fires, goal, cleared) == reaching(threats, cleared)
+  } by {
+    threats_stand_for_their_fires(threats, breaks, goal, pack.fires, cleared)
+  }
+
+  Siege { shelter, goal, pack, threats, breaks, footprints }
+}
+
+proof fn threats_stand_for_their_fires(
+  threats: [Threat],
+  breaks: Breaks,
+  goal: [Place],
+  fires: [Fire],
+  cleared: [PatchId],
+) {
+  require fires == threats.map(threat => threat.target.fire),
+    every threat in threats { is_aimed(threat, breaks, goal) }
+  claim fires_reaching(breaks, fires, goal, cleared) == reaching(threats, cleared)
+
+  if not threats.is_empty() {
+    last = threats.size - 1
+    threats_stand_for_their_fires(threats[..last], breaks, goal, fires[..last], cleared)
+  }
+}
 
 // One fire's lane of Burn.ticks_left, without the blocks that it never reaches.
 pub type Footprint = List<(u32, u16)>
 
-pub fn footprint(ticks_left: [Lanes], lane: Size) -> Footprint {
+pub spec fn is_footprint(footprint: Footprint, terrain: Terrain, fire: Fire) -> Bool {
+  opaque
+
+  every place: Place {
+    (block, left) = (terrain.block_of(place), terrain.blaze(fire).ticks_left(place))
+    if terrain.burns(place) and left > 0 {
+      (any entry in footprint { entry.0 == block })
+        and every entry in footprint { entry.0 != block or entry.1 >= left }
+    }
+  }
+}
+
+pub fn footprint(
+  ticks_left: [Lanes],
+  lane: Size,
+  terrain: ProofOnly<Terrain>,
+  fire: ProofOnly<Fire>,
+) -> Footprint {
+  proved require covers(ticks_left, terrain, fire, lane)
+  claim is_footprint(result, terrain, fire)
+
   var reached = List.filled(ticks_left.size, (u32(0), u16(0))), count = 0
   for block, lanes in ticks_left {
+    invariant 0 <= count <= block
+    invariant every entry in reached[..count] {
+      entry.0 < block and entry.1 == ticks_left[entry.0][lane]
+    }
+
+    invariant every done in 0..block {
+      ticks_left[done][lane] == 0 or any entry in reached[..count] { entry.0 == done }
+    }
+
     reached[count] = (u32(block), lanes[lane])
     count += Int(lanes[lane] > 0)
   }
@@ -26,15 +150,37 @@ pub fn footprint(ticks_left: [Lanes], lane: Size) -> Footprint {
 }
 
 pub fn Siege.reached(edit self, slate: Slate, breaks: Breaks, footprints: [Footprint]) -> List<u8> {
-  var questions = @questions(slate, breaks)
-  if questions.all(question => question is none) { return count_reaching(@threats, slate) }
+  proved require identical(breaks, @breaks) and footprints == @footprints
+  claim result.size == slate.plans.size
+  claim every at, plan in slate.plans { result[at] == @count(plan.patches) }
+
+  @settle(slate, breaks, footprints)
+  prove every plan in slate.plans { @count(plan.patches) == reaching(@threats, plan.patches) } by {
+    threats_stand_for_their_fires(@threats, breaks, @goal, @pack.fires, plan.patches)
+  }
+
+  count_reaching(@threats, slate)
+}
+
+// Learns enough about each threat to settle every plan on the slate.
+fn Siege.settle(edit self, slate: Slate, breaks: Breaks, footprints: [Footprint]) {
+  proved require identical(breaks, @breaks) and footprints == @footprints
+  claim every threat in @threats { threat.settles(slate) }
+
+  var questions = next_questions(edit @threats, slate, breaks, @pack)
+  if questions.all(question => question is none) { return }
 
   var leads = Field(breaks.terrain.layout)
-  in_lanes = @in_lanes(footprints, breaks.terrain.layout.blocks())
+  in_lanes = in_lanes_of(@threats, footprints, breaks.terrain)
   while questions.any(question => question is not none) {
+    invariant have_same_targets(@threats, old @threats) and leads.layout == breaks.terrain.layout
+    invariant are_next(questions, @threats, slate)
+
     approach = Approach { pack: @pack, goal: @goal, ticks_left: in_lanes }
     verdicts = approach.verdicts(breaks, questions, edit leads)
     for lane, verdict in take verdicts {
+      invariant have_same_targets(@threats, old @threats)
+
       question = questions[lane] else continue
       match take verdict else panic("each question has a verdict") {
         :reaches(route) => @threats[lane].add_route(route, question.cleared, breaks)
@@ -42,27 +188,84 @@ pub fn Siege.reached(edit self, slate: Slate, breaks: Breaks, footprints: [Footp
       }
     }
 
-    questions = @questions(slate, breaks)
+    questions = next_questions(edit @threats, slate, breaks, @pack)
   }
-
-  count_reaching(@threats, slate)
 }
 
-fn Siege.in_lanes(self, footprints: [Footprint], blocks: Size) -> List<Lanes> {
-  var lanes = List.filled(blocks, [u16(0); lane_count])
-  for lane, threat in @threats {
-    for (block, ticks) in footprints[threat.fire] { lanes[block][lane] = ticks }
+spec fn have_same_targets(these: [Threat], those: [Threat]) -> Bool {
+  these.size == those.size and every at, threat in these {
+    threat.fire == those[at].fire and identical(threat.target, those[at].target)
+  }
+}
+
+spec fn is_next(asked: Question?, threat: Threat, slate: Slate) -> Bool {
+  if asked is some(question) {
+    question.is_about(threat.target.breaks, threat.target.fire)
+  } else {
+    threat.settles(slate)
+  }
+}
+
+spec fn are_next(questions: [Question?], threats: [Threat], slate: Slate) -> Bool {
+  questions.size == threats.size
+    and every lane, threat in threats { is_next(questions[lane], threat, slate) }
+}
+
+fn in_lanes_of(threats: [Threat], footprints: [Footprint], terrain: Terrain) -> List<Lanes> {
+  proved require threats.size <= lane_count and every threat in threats {
+    is_traced(threat, footprints, 0) and identical(threat.target.breaks.terrain, terrain)
+  }
+
+  claim every lane, threat in threats { covers(result, terrain, threat.target.fire, lane) }
+
+  var lanes = List.filled(terrain.layout.blocks(), [u16(0); lane_count])
+  for lane, threat in threats {
+    invariant every done in 0..lane { covers(lanes, terrain, threats[done].target.fire, done) }
+
+    entries = footprints[threat.fire]
+    spec before = lanes
+    for at, (block, ticks) in entries {
+      invariant lanes.size == before.size
+      invariant every other in 0..lanes.size {
+        every k in 0..lane { lanes[other][k] == before[other][k] }
+      }
+
+      invariant every entry in entries[..at] {
+        entry.0 < lanes.size
+          and any own in entries { own.0 == entry.0 and own.1 == lanes[entry.0][lane] }
+      }
+
+      lanes[block][lane] = ticks
+    }
+
+    proof unfold is_footprint(entries, terrain, threat.target.fire)
   }
 
   lanes
 }
 
-fn Siege.questions(edit self, slate: Slate, breaks: Breaks) -> List<Question?> {
+spec fn is_in_lane(threat: Threat, breaks: Breaks, pack: Pack, lane: Int) -> Bool {
+  identical(threat.target.breaks, breaks)
+    and pack.suits(breaks.terrain)
+    and pack.fires.get(lane) == threat.target.fire
+}
+
+fn next_questions(
+  edit threats: List<Threat>,
+  slate: Slate,
+  breaks: Breaks,
+  pack: Pack,
+) -> List<Question?> {
   from slate
+  proved require every lane, threat in threats { is_in_lane(threat, breaks, pack, lane) }
+  claim have_same_targets(threats, old threats) and are_next(result, threats, slate)
 
   var questions = List<Question?>()
-  for lane, edit threat in @threats {
-    questions.push(next_question(edit threat, slate, breaks, @pack, lane))
+  for lane in 0..threats.size {
+    invariant have_same_targets(threats, old threats) and questions.size == lane
+    invariant every done in 0..lane { is_next(questions[done], threats[done], slate) }
+
+    questions.push(next_question(edit threats[lane], slate, breaks, pack, lane))
   }
 
   questions
@@ -77,11 +280,20 @@ fn next_question(
   lane: Size,
 ) -> Question? {
   from slate
+  proved require is_in_lane(threat, breaks, pack, lane)
+  claim have_same_targets([threat], [old threat]) and is_next(result, threat, slate)
 
   while threat.first_unsettled(slate) is some(at) {
+    invariant threat.fire == (old threat).fire and identical(threat.target, (old threat).target)
+
     cleared = slate.plans[at].patches
     var attempts = List<Progress>()
-    for route in threat.routes {
+    for done, route in threat.routes {
+      invariant attempts.size == done
+      invariant every attempt in attempts {
+        attempt.is_made_by(breaks.blaze(threat.target.fire, cleared))
+      }
+
       attempt = route.follow(breaks, cleared, pack, lane)
       if attempt.is_complete { break }
       attempts.push(attempt)

@@ -44,8 +44,17 @@ pub fn Trial.new(country: Country, model: Model, given_fires: [Fire]) -> Trial {
   for shelter, edit waiting in by_shelter {
     while not waiting.is_empty() {
       threats = waiting.split_off(max(waiting.size - lane_count, 0))
-      pack = Pack(model, threats.map(threat => fires[threat.fire]))
-      sieges.push(Siege { shelter, goal: goals[shelter], pack, threats })
+      sieges.push(
+        Siege(
+          shelter,
+          goals[shelter],
+          threats,
+          fires,
+          model,
+          proof_only(breaks),
+          proof_only(footprints),
+        )
+      )
     }
   }
 
@@ -83,7 +92,13 @@ fn survey(
       )
     }
 
-    found.footprints.push(if found.threats.size > known { footprint(blocks, lane) } else { [] })
+    found.footprints.push(
+      if found.threats.size > known {
+        footprint(blocks, lane, proof_only(breaks.terrain), proof_only(fires[first + lane]))
+      } else {
+        []
+      }
+    )
   }
 
   found
