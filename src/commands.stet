@@ -10,13 +10,23 @@ import ./search
 import ./site { Site }
 import ./spread { Crossings }
 import ./terrain { Terrain }
-import ./trial { Trial, surroundings }
+import ./trial { Outcome, Trial, surroundings }
 import ./vectors { lane_count }
 
 // The command line asks for something that the site doesn't have or doesn't allow.
 pub data Refused { message: Text }
 
+// Whether each row of a report has the counts of all the site's fires, under that row's plan.
+spec fn are_true_of(site: Site, fire_count: Size, no_clearing: Outcome, ranked: [Outcome]) -> Bool {
+  fire_count == site.fires.size
+    and no_clearing.plan.patches.is_empty()
+    and no_clearing.is_of(site.country, site.model, site.fires)
+    and search.are_of(ranked, site.country, site.model, site.fires)
+}
+
 pub fn rank(site: Site, top: Size, tries: Size, readers: Readers) -> Text {
+  claim before findings_of(count, nothing, ranked, _) { are_true_of(site, count, nothing, ranked) }
+
   var trial = Trial(site.country, site.model, site.fires)
   found = search.search(site.country, edit trial, tries, top)
   coverage: Coverage = if found.is_complete { :all(found.tried) } else { :part(found.tried) }
@@ -25,6 +35,8 @@ pub fn rank(site: Site, top: Size, tries: Size, readers: Readers) -> Text {
 }
 
 pub fn compare(site: Site, written_plans: [Text], readers: Readers) -> Text {
+  claim before findings_of(count, nothing, ranked, _) { are_true_of(site, count, nothing, ranked) }
+
   plans = written_plans.map(written => named_plan(site, written))
   var trial = Trial(site.country, site.model, site.fires)
   no_clearing = trial.outcomes([Plan.no_clearing(site.country)])[0]

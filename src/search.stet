@@ -1,9 +1,18 @@
 // Looks for the best plans, and ranks them.
 import ./country { Country }
 import ./plans { PatchId, Plan }
+import ./spread { Fire, Model }
 import ./trial { Outcome, Trial }
 
+pub spec fn are_of(outcomes: [Outcome], country: Country, model: Model, fires: [Fire]) -> Bool {
+  every outcome in outcomes { outcome.is_of(country, model, fires) }
+}
+
 pub fn rank(edit outcomes: List<Outcome>) {
+  claim every outcome in outcomes {
+    any given in old outcomes { identical(outcome, given) }
+  }
+
   outcomes = best_first(outcomes).map(at => outcomes[at])
 }
 
@@ -35,10 +44,21 @@ pub data Search {
 // Tries plans of one patch, then of two, and so on. Where there are more than about `tries` of one
 // size, it tries those that add a patch to the best of the size before. It keeps the `top` best.
 pub fn search(country: Frozen<Country>, edit trial: Trial, tries: Size, top: Size) -> Search {
+  proved require identical(trial.country, country)
+  spec model = (old trial).model
+  spec fires = (old trial).fires
+  claim trial.model == model and trial.fires == fires
+  claim result.no_clearing.plan.patches.is_empty()
+    and result.no_clearing.is_of(country, model, fires)
+  claim are_of(result.ranked, country, model, fires)
+
   var round = trial.outcomes([Plan.no_clearing(country)])
   var found = Search { no_clearing: round[0], ranked: [], tried: 0, is_complete: true }
   var order: List<Size> = [0], positions: Positions = Map.of_pairs([([], 0)])
   while not round.is_empty() {
+    invariant identical(trial.country, country) and trial.model == model and trial.fires == fires
+    invariant are_of(round, country, model, fires) and are_of(found.ranked, country, model, fires)
+
     Larger { plans, positions: larger_positions, is_complete } = larger_plans(round, order, tries)
     found.is_complete &= is_complete
     found.tried += plans.size
@@ -67,6 +87,10 @@ data Larger { plans: List<Plan> = [], positions: Positions = Map(), is_complete:
 // Adds each possible patch to each plan in turn, until there are `tries` new plans. Also says
 // whether that's all of them.
 fn larger_plans(round: [Outcome], order: [Size], tries: Size) -> Larger {
+  claim every plan in result.plans {
+    any outcome in round { identical(plan.country, outcome.plan.country) }
+  }
+
   var larger = Larger {}, key = List<PatchId>()
   for at in order {
     plan = round[at].plan
