@@ -50,7 +50,6 @@ pub proof fn blaze_starts(blaze: Blaze) {
   claim blaze.terrain.burns(blaze.start()) and blaze.arrival(blaze.start()) == 0
 
   cells_have_places(blaze.terrain.layout, blaze.fire.start)
-  ground_says_what_burns(blaze.terrain, blaze.start())
   scenes.starts_at_once(blaze.scene, blaze.fire)
 }
 
@@ -62,8 +61,6 @@ pub proof fn blaze_spreads(blaze: Blaze, from: Int, way: Direction) {
   claim blaze.arrival(from + layout.offset(way))
     <= blaze.step(from, way).across(blaze.arrival(from))
 
-  unfold blaze.terrain.source.burns(from)
-  unfold blaze.terrain.source.burns(from + layout.offset(way))
   steps_match(layout, from, way)
   scenes.spreads_to_neighbours(blaze.scene, blaze.fire, layout.cell_at(from) else 0, way)
 }
@@ -73,9 +70,6 @@ pub proof fn blaze_needs_fuel(blaze: Blaze, place: Int) {
   require blaze.is_valid(), blaze.arrival(place) < blaze.end()
   claim blaze.terrain.burns(place)
 
-  ground_says_what_burns(blaze.terrain, place)
-  unfold blaze.arrival(place)
-  unfold blaze.terrain.source.burns(place)
   if blaze.terrain.layout.cell_at(place) is some(cell) and cell != blaze.fire.start {
     scenes.rock_never_burns(blaze.scene, blaze.fire, cell)
   }
@@ -91,18 +85,13 @@ pub proof fn blaze_has_a_source(blaze: Blaze, place: Int) {
   claim blaze.step(from, way).across(blaze.arrival(from)) == blaze.arrival(place)
 
   layout = blaze.terrain.layout
-  unfold blaze.arrival(place)
-  unfold blaze.way_in(place)
   if layout.cell_at(place) is some(cell) {
     near = blaze.scene.source(blaze.fire, cell).0
     scenes.comes_from_a_neighbour(blaze.scene, blaze.fire, cell)
     cells_have_places(layout, near)
     steps_match(layout, layout.place_of(near), way)
     prove layout.cell_at(from) == near
-    unfold blaze.arrival(from)
-    unfold layout.still_ticks(blaze.scene, from, way)
     blaze_needs_fuel(blaze, from)
-    blaze_needs_fuel(blaze, place)
   }
 }
 

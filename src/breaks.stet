@@ -162,10 +162,7 @@ fn Zones.add_patch(edit self, terrain: Terrain, id: PatchId, cells: [Cell]) {
       }
 
       way = Direction.all[2 * side]
-      proof {
-        burning_neighbours_are_cells(terrain.source, place, way)
-        steps_match(@layout, place, way)
-      }
+      proof { steps_match(@layout, place, way) }
 
       @add(
         terrain,
@@ -199,7 +196,6 @@ fn add_cover(id: PatchId, cells: [Cell], edit covers: List<List<PatchId>>, edit 
 
   var widened = Map<Cover, Cover>()
   for done, cell in cells {
-    invariant every earlier in cells[..done] { earlier < cover_of.size }
     invariant has_added(old covers, old cover_of, covers, cover_of, id, cells[..done])
     invariant every narrow, wide in widened {
       narrow < covers.size and wide < covers.size and covers[wide] == covers[narrow] + [id]

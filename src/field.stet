@@ -254,7 +254,6 @@ pub inline fn Field.first_sweep(self, spell: Spell, pass: ProofOnly<Pass>) -> Sw
   proved require pass.can_begin() and identical(pass.before, self)
   claim @is_swept(result) and pass.is_under_way(self)
 
-  proof pass_begins(pass)
   @sweep(spell.favours(:south), spell.favours(:east))
 }
 
@@ -284,7 +283,6 @@ pub inline fn Field.next_due(
       sweep.run += if sweep.southward { 1 } else { -1 }
       sweep.waiting = nonzero_bits(@due[sweep.first..sweep.first + run_size])
     } else if sweep.is_settled {
-      prove @has_no_fire_due()
       swap(edit @due, edit @due_next)
       proof pass_ends(pass, old self, self)
       return none
@@ -597,7 +595,6 @@ inline fn Field.arrive(
   (slots, west, east) = (@slots[segment - 1..segment + 2], 0, segment_size + 1)
   var before = copy arrivals, after = copy arrivals
   for at in west..east + 1 {
-    invariant @ticks.size == (old @ticks).size and @ticks[0] == blank
     invariant every done in 0..segment_size + 2 {
       every k in 0..lane_count {
         if done < at {

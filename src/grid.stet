@@ -79,13 +79,6 @@ pub proof fn steps_can_be_retraced(grid: Grid, from: Int, direction: Direction) 
     grid.behind(to, direction) == from
       and to == from + direction.columns + direction.rows * grid.width
   }
-
-  unfold grid.beside(from, direction)
-  if grid.beside(from, direction) is some(to) {
-    prove to % grid.width == from % grid.width + direction.columns
-    prove to / grid.width == from / grid.width + direction.rows
-    unfold grid.beside(to, direction.opposite())
-  }
 }
 
 pub fn Grid.neighbour(self, cell: Cell, direction: Direction) -> Cell? {

@@ -76,12 +76,7 @@ fn spell_of(model: Model, fires: [Fire], number: Size) -> Spell {
     invariant has_paces(model, fires[..lane], number, paces)
 
     own = model.paces(fire.winds[number])
-    for way, pace in own {
-      invariant has_paces(model, fires[..lane], number, paces)
-      invariant every done in 0..way { lane < lane_count and paces[done][lane] == own[done] }
-
-      paces[way][lane] = pace
-    }
+    for way, pace in own { paces[way][lane] = pace }
   }
 
   start = Tick(number) * model.spell_ticks
@@ -145,7 +140,6 @@ pub fn Burn.arrival(self, lane: Size, cell: Cell) -> Tick? {
   spec blaze = @terrain.blaze(@fires[lane])
   proof {
     cells_have_places(@terrain.layout, cell)
-    prove blaze.arrival(place) == scene.arrival(blaze.fire, cell)
     if blaze.arrival(place) < @end { blaze_needs_fuel(blaze, place) }
   }
 
@@ -207,7 +201,6 @@ pub fn Pack.burn(self, terrain: Terrain) -> Burn {
   }
 
   for done, spell in @spells {
-    invariant field.layout == terrain.layout
     invariant done == @spells.size or forward_pass(field, terrain, @spells[done]).can_begin()
     invariant every lane, fire in @fires { has_burnt_for(terrain.blaze(fire), field, lane, done) }
 
@@ -242,8 +235,6 @@ simd fn spread_on(edit field: Field, terrain: Terrain, spell: Spell) {
   limits = [spell.end; lane_count]
   var sweep = field.first_sweep(spell, proof_only(pass))
   while field.next_due(terrain, edit sweep, proof_only(pass)) is some(segment) {
-    invariant field.is_swept(sweep) and pass.is_under_way(field)
-
     ground = terrain.ground[segment]
     least_ticks = ground.least_ticks
     if ground.is_slow {
@@ -275,10 +266,6 @@ simd fn slow_extras(
   var extras: Extras = [[[0; lane_count]; 8]; segment_size]
   for at in 0..segment_size {
     for way, direction in Direction.all {
-      invariant every done in 0..at {
-        pass.has_extras_from(segment * segment_size + done, extras[done], 8)
-      }
-
       invariant pass.has_extras_from(segment * segment_size + at, extras[at], way)
 
       still_ticks = terrain.still_ticks(segment * segment_size + at, direction)

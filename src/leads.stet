@@ -35,8 +35,6 @@ pub fn Clearing.new(breaks: Breaks, cleared: [[PatchId]]) -> Clearing {
   lanes_by_patch = lanes_clearing(cleared, breaks.zones.size)
   var is_changed = List.filled(breaks.terrain.layout.segments(), false)
   for id, zone in breaks.zones {
-    invariant marks_zones(is_changed, breaks, cleared, id)
-
     if lanes_by_patch[id] == 0 { continue }
     for done, place in zone {
       invariant marks_zones(is_changed, breaks, cleared, id)
@@ -49,7 +47,6 @@ pub fn Clearing.new(breaks: Breaks, cleared: [[PatchId]]) -> Clearing {
   var masks = List.filled(breaks.covers.size, [u32(0); lane_count])
   for cover, patches in breaks.covers {
     invariant every done in 0..cover { is_mask(masks[done], breaks, cleared, done) }
-    invariant every rest in cover..masks.size { masks[rest] == [u32(0); lane_count] }
 
     var lanes = u32(0)
     for done, id in patches {
@@ -123,8 +120,6 @@ pub simd fn spread_back(
   var extras: Extras = [[[0; lane_count]; 8]; segment_size]
   var sweep = leads.first_sweep(spell, proof_only(pass))
   while leads.next_due(terrain, edit sweep, proof_only(pass)) is some(segment) {
-    invariant leads.is_swept(sweep) and pass.is_under_way(leads)
-
     ground = terrain.ground[segment]
     (local_limits, least_ticks) = (sooner(limits, ticks_left[ground.block]), ground.least_ticks)
     if ground.is_slow_to_enter | clearing.is_changed[segment] {
@@ -193,10 +188,6 @@ simd fn Clearing.fill_extras(
 
   terrain = @breaks.terrain
   for at in 0..segment_size {
-    invariant every done in 0..at {
-      pass.has_extras_from(segment * segment_size + done, extras[done], 8)
-    }
-
     place = segment * segment_size + at
     edit ways = extras[at]
     if @breaks.entry(place) is some(entry) {

@@ -22,7 +22,6 @@ pub fn arrivals(model: Model, crossings: Crossings, fire: Fire) -> List<Tick?> {
   fronts.push(Front { tick: 0, cell: fire.start }, is_sooner)
   proof scenes.starts_at_once(scene, fire)
   while fronts.pop(is_sooner) is some(front) {
-    invariant is_under_way(scene, fire, arrived)
     invariant every cell in 0..arrived.size {
       is_queued(fronts.items(), arrived, cell) or has_spread(scene, fire, arrived, cell, 8)
     }
@@ -41,7 +40,6 @@ pub fn arrivals(model: Model, crossings: Crossings, fire: Fire) -> List<Tick?> {
       proof {
         scenes.spreads_to_neighbours(scene, fire, front.cell, direction)
         scenes.later_is_never_sooner(step, scene.arrival(fire, front.cell), step, front.tick)
-        scenes.crossing_takes_time(step, front.tick)
       }
 
       to = crossings.grid.neighbour(front.cell, direction) else continue
@@ -102,7 +100,6 @@ proof fn is_finished(scene: Scene, fire: Fire, arrived: [Tick?], cell: Int) {
     (from, way) = scene.source(fire, cell)
     scenes.comes_from_a_neighbour(scene, fire, cell)
     is_finished(scene, fire, arrived, from)
-    prove has_spread(scene, fire, arrived, from, 8)
   }
 }
 

@@ -155,10 +155,6 @@ pub fn Plan.rates(self) -> List<Rate> {
 
   var rates = @country.land.rates()
   for done, id in @patches {
-    invariant every cell in 0..rates.size {
-      rates[cell] == rate_after(@country, @patches[..done], cell)
-    }
-
     cells = @country.patches[id].cells
     for at, cell in cells {
       invariant every other in 0..rates.size {

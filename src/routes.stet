@@ -70,12 +70,6 @@ pub fn Route.patches(self, breaks: Breaks) -> List<PatchId> {
   var patches = List<PatchId>(), place = @start
   for done, direction in @steps {
     invariant place == place_after(breaks.terrain.layout, @start, @steps[..done])
-    invariant every at in 0..done {
-      every id: PatchId {
-        to = place_after(breaks.terrain.layout, @start, @steps[..at + 1])
-        if breaks.has_a_say(id, to, @steps[at]) { patches.has(id) }
-      }
-    }
 
     place += breaks.terrain.layout.step(direction)
     breaks.add_patches_at(place, direction, edit patches)

@@ -56,7 +56,6 @@ pub fn search(country: Frozen<Country>, edit trial: Trial, tries: Size, top: Siz
   var found = Search { no_clearing: round[0], ranked: [], tried: 0, is_complete: true }
   var order: List<Size> = [0], positions: Positions = Map.of_pairs([([], 0)])
   while not round.is_empty() {
-    invariant identical(trial.country, country) and trial.model == model and trial.fires == fires
     invariant are_of(round, country, model, fires) and are_of(found.ranked, country, model, fires)
 
     Larger { plans, positions: larger_positions, is_complete } = larger_plans(round, order, tries)

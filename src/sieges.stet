@@ -133,7 +133,6 @@ pub fn footprint(
 
   var reached = List.filled(ticks_left.size, (u32(0), u16(0))), count = 0
   for block, lanes in ticks_left {
-    invariant 0 <= count <= block
     invariant every entry in reached[..count] {
       entry.0 < block and entry.1 == ticks_left[entry.0][lane]
     }
@@ -179,8 +178,6 @@ fn Siege.settle(edit self, slate: Slate, breaks: Breaks, footprints: [Footprint]
     approach = Approach { pack: @pack, goal: @goal, ticks_left: in_lanes }
     verdicts = approach.verdicts(breaks, questions, edit leads)
     for lane, verdict in take verdicts {
-      invariant have_same_targets(@threats, old @threats)
-
       question = questions[lane] else continue
       match take verdict else panic("each question has a verdict") {
         :reaches(route) => @threats[lane].add_route(route, question.cleared, breaks)
@@ -225,7 +222,6 @@ fn in_lanes_of(threats: [Threat], footprints: [Footprint], terrain: Terrain) -> 
     entries = footprints[threat.fire]
     spec before = lanes
     for at, (block, ticks) in entries {
-      invariant lanes.size == before.size
       invariant every other in 0..lanes.size {
         every k in 0..lane { lanes[other][k] == before[other][k] }
       }
@@ -262,9 +258,6 @@ fn next_questions(
 
   var questions = List<Question?>()
   for lane in 0..threats.size {
-    invariant have_same_targets(threats, old threats) and questions.size == lane
-    invariant every done in 0..lane { is_next(questions[done], threats[done], slate) }
-
     questions.push(next_question(edit threats[lane], slate, breaks, pack, lane))
   }
 
@@ -284,16 +277,9 @@ fn next_question(
   claim have_same_targets([threat], [old threat]) and is_next(result, threat, slate)
 
   while threat.first_unsettled(slate) is some(at) {
-    invariant threat.fire == (old threat).fire and identical(threat.target, (old threat).target)
-
     cleared = slate.plans[at].patches
     var attempts = List<Progress>()
-    for done, route in threat.routes {
-      invariant attempts.size == done
-      invariant every attempt in attempts {
-        attempt.is_made_by(breaks.blaze(threat.target.fire, cleared))
-      }
-
+    for route in threat.routes {
       attempt = route.follow(breaks, cleared, pack, lane)
       if attempt.is_complete { break }
       attempts.push(attempt)

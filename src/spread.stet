@@ -141,6 +141,8 @@ proof fn lower_speed_takes_longer(model: Model, slow: F64, fast: F64, direction:
 
   (length, seconds) = (60.0 * model.millimetres(direction), F64(model.tick_seconds))
   prove 0.2 <= slow * seconds <= fast * seconds <= 1e33
+
+  // Each rounding keeps the two in order, so no error bound is needed.
   prove 0.0 <= length / (fast * seconds) <= length / (slow * seconds)
   prove 0.0 <= (length / (fast * seconds)).ceil() <= (length / (slow * seconds)).ceil()
 }

@@ -186,11 +186,7 @@ pub fn Line.cells(self, areas: [Text], grid: Grid) -> Set<Cell> {
 
   if areas.is_empty() { fail @mistake("expected at least one area") }
   var cells = Set<Cell>()
-  for done, area in areas {
-    invariant every cell: Cell {
-      cells.has(cell) == any earlier in areas[..done] { area_has(earlier, grid, cell) }
-    }
-
+  for area in areas {
     (first, second) = area.cut(':')
     add_rectangle(edit cells, grid, @cell(first, grid), @cell(second else first, grid))
   }

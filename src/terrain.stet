@@ -226,8 +226,6 @@ simd fn Sources.lay_row(
   grid = @land.grid
   prove every column in grid.width..ground.size * segment_size {
     not @source.burns(first * segment_size + column)
-  } by {
-    rows_are_in_order(@layout, row, column)
   }
 
   for column in 0..grid.width {
@@ -244,8 +242,6 @@ simd fn Sources.lay_row(
     }
 
     (cell, place) = (row * grid.width + column, @layout.row_start(row) + column)
-    proof rows_are_in_order(@layout, row, column)
-    prove place == first * segment_size + column
     if not @burns[place] { continue }
     ticks = @ways_out(cell, place)
     (segment, at) = (column / segment_size, column % segment_size)
@@ -301,16 +297,9 @@ fn mark_slow_entries(layout: Layout, high: [Halves], edit ground: [Ground]) {
   claim only_marks_differ(old ground, ground) and marks_slow_entries(layout, ground, high)
 
   for segment in 0..ground.size {
-    invariant only_marks_differ(old ground, ground)
-    invariant is_marked_up_to(layout, ground, high, segment * segment_size)
-
     if not ground[segment].is_slow { continue }
     for at, halves in high[segment] {
-      invariant only_marks_differ(old ground, ground)
-      invariant is_marked_up_to(layout, ground, high, segment * segment_size + at)
-
       for way, direction in Direction.all {
-        invariant only_marks_differ(old ground, ground)
         invariant is_marked_up_to(layout, ground, high, segment * segment_size + at)
         invariant every done: Direction {
           if Int(done) < way {
@@ -342,8 +331,6 @@ fn burning_places(
 
     first = layout.row_start(row)
     for column, rate in rates.chunk(row, width) {
-      invariant has_fuel_up_to(source, burns, row * width + column)
-
       proof rows_are_in_order(layout, row, column)
       burns[first + column] = rate > 0
     }
@@ -366,7 +353,6 @@ fn burning_places(
 pub fn Terrain.is_sink(self, place: Place) -> Bool {
   claim result == not @burns(place)
 
-  proof ground_says_what_burns(self, place)
   @ground[place / segment_size].least_ticks[place % segment_size] == sink_ticks
 }
 

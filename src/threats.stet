@@ -90,7 +90,6 @@ inline fn Slate.matching(self, lists: PatchLists, has: Bool) -> PlanBits {
 
     patches = lists.numbers[next + 1..][..lists.numbers[next]]
     next += 1 + patches.size
-    prove patches == lists.lists[done]
     bits = @matching_all(patches, has)
     found = each_word(k => found[k] | bits[k])
     spec done += 1

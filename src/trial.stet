@@ -78,7 +78,6 @@ pub fn Trial.new(country: Country, model: Model, given_fires: [Fire]) -> Trial {
   sort_by_nearness(country.land.grid, edit fires)
   breaks = Breaks(country, model, fires.map(fire => fire.start))
   goals = country.shelters.map(shelter => goal_of(breaks.terrain, shelter))
-  prove every fire in fires { breaks.terrain.source.starts.has(fire.start) }
   Survey { footprints, threats } = survey_all(fires, model, breaks, goals)
   sieges = sieges_of(threats, goals, fires, model, proof_only(breaks), proof_only(footprints))
   prove every number, shelter in country.shelters {
@@ -137,7 +136,6 @@ fn sieges_of(
     var waiting = all
     spec before = sieges
     while not waiting.is_empty() {
-      invariant are_laid(sieges, breaks, footprints)
       invariant waiting.size <= (old by_shelter)[shelter].size
         and identical(waiting, (old by_shelter)[shelter][..waiting.size])
       invariant every other in 0..goals.size {
@@ -202,21 +200,7 @@ fn Survey.append(edit self, take later: Survey) {
 
   Survey { footprints, threats } = take later
   @footprints.append(footprints)
-  for shelter, more in take threats {
-    invariant @threats.size == (old @threats).size
-    invariant every other, list in @threats {
-      identical(
-        list,
-        if other < shelter {
-          (old @threats)[other] + (old later).threats[other]
-        } else {
-          (old @threats)[other]
-        },
-      )
-    }
-
-    @threats[shelter].append(more)
-  }
+  for shelter, more in take threats { @threats[shelter].append(more) }
 }
 
 // Spreads one pack of fires, from number `first` on.
@@ -358,8 +342,6 @@ pub fn Trial.outcomes(edit self, take plans: List<Plan>) -> List<Outcome> {
       Outcome { plan: plans[at], reached: counts }.is_of(@country, @model, @fires)
     }
 
-    invariant @fires == old @fires and @model == old @model and identical(@country, old @country)
-
     reached.append(@try_slate(Slate(plans[first..].first_items(slate_size), @breaks.zones.size)))
   }
 
@@ -367,7 +349,6 @@ pub fn Trial.outcomes(edit self, take plans: List<Plan>) -> List<Outcome> {
   spec counted = reached
   for at, plan in take plans {
     invariant outcomes.size == at and reached.size == counted.size
-    invariant every rest in at..reached.size { reached[rest] == counted[rest] }
     invariant every done, outcome in outcomes {
       identical(outcome, Outcome { plan: (old plans)[done], reached: counted[done] })
     }
@@ -439,7 +420,6 @@ fn besiege(
 
   var counts = List.filled(sieges.size, List<u8>())
   parallel.each_index(sieges.size, at => {
-    invariant are_laid(sieges, breaks, footprints) and count_alike(sieges, old sieges)
     invariant every done in 0..at { has_counts(counts[done], sieges[done], slate) }
 
     counts[at] = sieges[at].reached(slate, breaks, footprints)

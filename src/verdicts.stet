@@ -139,8 +139,6 @@ fn Approach.light(self, breaks: Breaks, questions: [Question?], edit leads: Fiel
 
   leads.clear()
   for lane, question in questions {
-    invariant leads.layout == old leads.layout and @is_lit_up_to(breaks, questions, leads, lane, 0)
-
     if question is none { continue }
     for done, place in @goal {
       invariant leads.layout == old leads.layout
@@ -168,10 +166,6 @@ inline fn limits_for(questions: [Question?], verdicts: [Verdict?], end: Tick) ->
 
   var limits = [u16(0); lane_count]
   for lane, question in questions {
-    invariant every k in 0..lane_count {
-      limits[k] == if k < lane and is_waiting(questions, verdicts, k) { end } else { 0 }
-    }
-
     if question is not none and verdicts[lane] is none { limits[lane] = end }
   }
 
@@ -199,14 +193,6 @@ fn Approach.add_routes(
   }
 
   for lane, asked in questions {
-    invariant @is_answered(breaks, questions, verdicts)
-    invariant every other in 0..questions.size {
-      if is_waiting(questions, verdicts, other) {
-        is_waiting(questions, old verdicts, other)
-          and (other >= lane or @has_no_lead(breaks, leads, other))
-      }
-    }
-
     if asked is some(question)
         and verdicts[lane] is none
         and @way_through(breaks, question, leads, lane) is some(route) {

@@ -179,7 +179,6 @@ pub proof fn terrain_has_no_clearing(breaks: Breaks) {
   claim breaks.scene([]) == breaks.terrain.source.scene
 
   scene_has_the_rates(breaks, [])
-  prove breaks.scene([]).rates == breaks.terrain.source.scene.rates
 }
 
 proof fn via_has_its_time(
@@ -231,14 +230,6 @@ proof fn sides_are_next_to_the_end(grid: Grid, near: Int, way: Direction) {
     grid.beside(near + way.columns, if way.rows > 0 { :south } else { :north }) == far
       and grid.beside(near + way.rows * grid.width, if way.columns > 0 { :east } else { :west })
         == far
-  }
-
-  unfold grid.beside(near, way)
-  if grid.beside(near, way) is not none {
-    (column, row) = (near % grid.width, near / grid.width)
-    (one, other) = (near + way.columns, near + way.rows * grid.width)
-    prove one % grid.width == column + way.columns and one / grid.width == row
-    prove other % grid.width == column and other / grid.width == row + way.rows
   }
 }
 
@@ -306,15 +297,6 @@ proof fn entry_has_its_vias(breaks: Breaks, from: Int, way: Direction) {
   unfold is_made_from(
     breaks.country, breaks.terrain, breaks.covers, breaks.cover_of, breaks.made, breaks.entries,
   )
-  if breaks.entry_at(to) is some(entry) {
-    unfold is_entry_to(
-      entry,
-      breaks.country.land,
-      breaks.model(),
-      breaks.cover_of,
-      layout.cell_at(to) else 0,
-    )
-  }
 }
 
 proof fn still_time_swaps_min_and_max(

@@ -22,7 +22,6 @@ proof fn quick_extras_are_right(pass: Pass, segment: Size) {
     }
   } by {
     low_halves_are_enough(terrain, segment * segment_size + at, way)
-    unfold pass.extra(segment * segment_size + at, way, lane)
   }
 }
 
@@ -102,8 +101,6 @@ proof fn offer_is_a_try(
     } else {
       unburnt
     }
-
-  unfold pass.extra(from, way, lane)
 }
 
 proof fn no_tick_is_too_soon(
@@ -124,7 +121,6 @@ proof fn no_tick_is_too_soon(
 
   blaze = pass.terrain.blaze(pack.fires[lane])
   unfold pass.is_done_at(field, place, lane)
-  unfold has_burnt_for(blaze, pass.before, lane, spell)
   prove every way: Direction {
     from = place - pass.terrain.layout.offset(way)
     if pass.terrain.burns(from)
@@ -150,8 +146,6 @@ proof fn spell_is_burnt(pack: Pack, pass: Pass, field: Field, spell: Int, lane: 
 
   blaze = pass.terrain.blaze(pack.fires[lane])
   blaze_starts(blaze)
-  unfold has_burnt_for(blaze, pass.before, lane, spell)
-  unfold has_burnt_for(blaze, field, lane, spell + 1)
   unfold pass.is_done_at(field, blaze.start(), lane)
   prove every place: Place {
     if pass.terrain.burns(place) { field.at(place, lane) >= blaze.arrival(place) }
@@ -174,7 +168,6 @@ proof fn spell_is_burnt(pack: Pack, pass: Pass, field: Field, spell: Int, lane: 
       offer_is_a_try(pack, pass, field, spell, place, way, lane)
     } else {
       scenes.spells_are_in_order(pack.model, earlier + 1, spell)
-      prove has_tried(blaze, pass.before, lane, place, way, earlier)
     }
   }
 }
@@ -190,8 +183,6 @@ proof fn next_spell_can_begin(pass: Pass, field: Field, next: Spell) {
           or forward_pass(field, pass.terrain, next).is_spent(field, place, lane, next.start)
       }
     }
-  } by {
-    unfold pass.is_done_at(field, place, lane)
   }
 }
 
@@ -202,7 +193,6 @@ proof fn every_tick_is_right(blaze: Blaze, field: Field, lane: Int, place: Int) 
   claim min(field.at(place, lane), blaze.end()) == blaze.arrival(place)
   decreases blaze.arrival(place)
 
-  unfold has_burnt_for(blaze, field, lane, blaze.scene.model.spells)
   if place != blaze.start() and blaze.arrival(place) < blaze.end() {
     way = blaze.way_in(place)
     from = place - blaze.terrain.layout.offset(way)

@@ -47,8 +47,6 @@ pub proof fn extra_is_the_way_in(
     clearing.breaks.time(patches_in(clearing.cleared, lane), from, way.opposite()),
     pass.spell.paces[Int(way)][lane],
   )
-
-  unfold pass.extra(place, way, lane)
 }
 
 proof fn quick_extra_is_right(
@@ -73,7 +71,6 @@ proof fn quick_extra_is_right(
   )
 
   (breaks, cleared) = (clearing.breaks, patches_in(clearing.cleared, lane))
-  prove from + terrain.layout.offset(way.opposite()) == place
   extra_is_the_way_in(clearing, pass, place, way, lane)
   only_some_patches_count(breaks, cleared, [], from, way.opposite())
   only_some_patches_count(breaks, [], cleared, from, way.opposite())
@@ -98,7 +95,6 @@ proof fn entry_gives_the_extra(clearing: Clearing, pass: Pass, place: Int, way: 
     }
   }
 
-  prove from + breaks.terrain.layout.offset(way.opposite()) == place
   if breaks.terrain.is_crossing(place, way) {
     prove every lane in 0..lane_count {
       cleared = patches_in(clearing.cleared, lane)
@@ -110,7 +106,6 @@ proof fn entry_gives_the_extra(clearing: Clearing, pass: Pass, place: Int, way: 
             breaks.terrain.layout.still_ticks(breaks.terrain.source.scene, from, way.opposite())
         }
     } by {
-      extra_is_the_way_in(clearing, pass, place, way, lane)
       entry_has_the_time(breaks, patches_in(clearing.cleared, lane), from, way.opposite())
     }
   }

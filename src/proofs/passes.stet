@@ -134,19 +134,6 @@ pub spec fn Pass.is_over(self, field: Field) -> Bool {
   }
 }
 
-proof fn pass_begins(pass: Pass) {
-  require pass.can_begin()
-  claim pass.is_under_way(pass.before)
-
-  prove every place: Place {
-    every lane in 0..lane_count {
-      if pass.terrain.burns(place) { pass.is_in_hand(pass.before, place, lane) }
-    }
-  } by {
-    unfold pass.is_in_hand(pass.before, place, lane)
-  }
-}
-
 // What's true of a place's ticks stays true if no tick changes.
 proof fn same_ticks_agree(pass: Pass, a: Field, b: Field, place: Int, lane: Int) {
   require b.has_ticks_of(a, pass.terrain), pass.terrain.burns(place), 0 <= lane < lane_count
@@ -170,8 +157,6 @@ proof fn room_changes_nothing(pass: Pass, a: Field, b: Field) {
     }
   } by {
     same_ticks_agree(pass, a, b, place, lane)
-    unfold pass.is_in_hand(a, place, lane)
-    unfold pass.is_in_hand(b, place, lane)
   }
 }
 
@@ -186,8 +171,6 @@ proof fn pass_ends(pass: Pass, a: Field, b: Field) {
     }
   } by {
     same_ticks_agree(pass, a, b, place, lane)
-    unfold pass.is_in_hand(a, place, lane)
-    unfold pass.is_done_at(b, place, lane)
   }
 }
 
@@ -358,7 +341,6 @@ proof fn fan_is_an_offer(
   claim pass.spell.landing(pass.time, fanned(leaves, extra, at, way, lane))
     == visit.offer(to, way, lane)
 
-  unfold visit.offer(to, way, lane)
   prove to - pass.terrain.layout.offset(way)
     == visit.segment * segment_size + (at - 1 - way.columns)
 }
@@ -423,19 +405,6 @@ proof fn offers_are_taken(
   require after.has_taken(before, visit.row(rows), pass.spell, pass.time, arrivals, rows == 0, last)
 
   claim visit.has_offered(rows, before, after, last)
-
-  prove every to: Place {
-    every lane in 0..lane_count {
-      every way: Direction {
-        if way.rows == rows
-            and not (0 <= to + 1 - visit.row(rows) * segment_size < segment_size + 2) {
-          visit.offer(to, way, lane) == unburnt
-        }
-      }
-    }
-  } by {
-    unfold visit.offer(to, way, lane)
-  }
 }
 
 // All that a visit does to one place.
@@ -498,27 +467,12 @@ proof fn rows_make_a_visit(
     }
   } by {
     if place / segment_size == visit.segment {
-      prove place == visit.segment * segment_size + place % segment_size
       prove every way: Direction {
         to = place + pass.terrain.layout.offset(way)
         if pass.terrain.burns(to) { after.at(to, lane) <= last[way.rows + 1][lane] }
-      } by {
-        cases way.rows == 0, way.rows == 1
       }
     }
   }
-}
-
-proof fn sooner_ticks_offer_sooner(
-  pass: Pass,
-  sooner: Field,
-  later: Field,
-  from: Int,
-  way: Direction,
-  lane: Int,
-) {
-  require 0 <= lane < lane_count, sooner.at(from, lane) <= later.at(from, lane)
-  claim pass.offer(sooner, from, way, lane) <= pass.offer(later, from, way, lane)
 }
 
 proof fn visit_explains_its_ticks(
@@ -542,20 +496,10 @@ proof fn visit_explains_its_ticks(
       pass.offer(after, from, way, lane) <= pass.offer(before, from, way, lane)
         and pass.offer(after, from, way, lane) <= pass.offer(visit.along, from, way, lane)
     }
-  } by {
-    from = place - pass.terrain.layout.offset(way)
-    prove visit.is_made_at(before, after, from, lane)
-    sooner_ticks_offer_sooner(pass, after, before, from, way, lane)
-    sooner_ticks_offer_sooner(pass, after, visit.along, from, way, lane)
   }
 
   if after.at(place, lane) < before.at(place, lane) {
     prove any way: Direction { visit.offer(place, way, lane) == after.at(place, lane) }
-    way = Direction.all.first_where(way => visit.offer(place, way, lane) == after.at(place, lane))
-      else :north
-    unfold visit.offer(place, way, lane)
-    prove pass.offer(after, place - pass.terrain.layout.offset(way), way, lane)
-      <= after.at(place, lane)
   }
 }
 
@@ -573,10 +517,7 @@ proof fn visit_keeps_a_place_in_hand(
 
   claim pass.is_in_hand(after, place, lane)
 
-  unfold pass.is_in_hand(before, place, lane)
-  unfold pass.is_in_hand(after, place, lane)
   visit_explains_its_ticks(visit, before, after, place, lane)
-  prove visit.is_made_at(before, after, place, lane)
   prove every way: Direction {
     to = place + pass.terrain.layout.offset(way)
     if pass.terrain.burns(to) {
@@ -587,8 +528,6 @@ proof fn visit_keeps_a_place_in_hand(
   } by {
     to = place + pass.terrain.layout.offset(way)
     prove visit.is_made_at(before, after, to, lane)
-    prove after.at(to, lane) <= visit.offer(to, way, lane) by { cases way }
-    unfold visit.offer(to, way, lane)
   }
 }
 

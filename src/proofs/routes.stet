@@ -56,7 +56,6 @@ proof fn a_step_can_go_first(
 
   if not steps.is_empty() {
     a_step_can_go_first(blaze, start, caught, first, steps[..steps.size - 1])
-    prove ([first] + steps)[..steps.size] == [first] + steps[..steps.size - 1]
   }
 }
 
@@ -99,9 +98,7 @@ proof fn other_patches_change_no_tick(
     earlier = steps[..steps.size - 1]
     from = place_after(breaks.terrain.layout, start, earlier)
     (quick, slow) = (breaks.blaze(fire, these), breaks.blaze(fire, those))
-    prove every at in 0..earlier.size { earlier[..at + 1] == steps[..at + 1] }
     other_patches_change_no_tick(breaks, fire, these, those, patches, start, earlier)
-    prove steps[..earlier.size + 1] == steps and steps[earlier.size] == last
     only_some_patches_count(breaks, these, those, from, last)
     scenes.later_is_never_sooner(
       quick.step(from, last),

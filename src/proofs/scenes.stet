@@ -22,8 +22,6 @@ proof fn soonest_is_a_try(step: Step, spells: Int, caught: Int) {
 pub proof fn no_try_is_sooner(step: Step, caught: Int, spell: Int) {
   require 0 <= spell < step.model.spells, caught < start_of(step.model, spell + 1)
   claim step.across(caught) <= step.tried_in(spell, caught)
-
-  soonest_is_a_try(step, step.model.spells, caught)
 }
 
 // The spell in which a fire sets out, to get across soonest.
@@ -43,22 +41,16 @@ pub proof fn one_try_is_soonest(step: Step, caught: Int) {
       and step.across(caught) == step.tried_in(spell, caught))
 
   soonest_is_a_try(step, step.model.spells, caught)
-  unfold step.best_spell(caught)
 }
 
 pub proof fn crossing_takes_time(step: Step, caught: Int) {
   require step.still_ticks >= 0
   claim step.across(caught) > caught or step.across(caught) == end_of(step.model)
-
-  one_try_is_soonest(step, caught)
 }
 
 pub proof fn closed_is_never_crossed(step: Step, caught: Int) {
   require step.still_ticks == closed, caught >= 0
   claim step.across(caught) == end_of(step.model)
-
-  one_try_is_soonest(step, caught)
-  unfold paced(closed, pace_in(step.model, step.fire, step.best_spell(caught), step.way))
 }
 
 pub proof fn longer_stays_longer(short: Int, long: Int, pace: Int) {
@@ -74,30 +66,16 @@ pub proof fn later_is_never_sooner(quick: Step, early: Int, slow: Step, late: In
 
   spell = slow.best_spell(late)
   one_try_is_soonest(slow, late)
-  if slow.across(late) < end_of(slow.model) {
-    no_try_is_sooner(quick, early, spell)
-    longer_stays_longer(
-      quick.still_ticks,
-      slow.still_ticks,
-      pace_in(slow.model, slow.fire, spell, slow.way),
-    )
-  }
+  if slow.across(late) < end_of(slow.model) { no_try_is_sooner(quick, early, spell) }
 }
 
 proof fn arrival_is_first(scene: Scene, fire: Fire, cell: Int) {
   spec arrival = scene.arrival(fire, cell)
   claim arrival == end_of(scene.model) or scene.is_alight(fire, cell, arrival)
   claim every tick in 0..arrival { not scene.is_alight(fire, cell, tick) }
-
-  unfold scene.arrival(fire, cell)
 }
 
-pub proof fn starts_at_once(scene: Scene, fire: Fire) {
-  claim scene.arrival(fire, fire.start) == 0
-
-  arrival_is_first(scene, fire, fire.start)
-  prove scene.is_alight(fire, fire.start, 0)
-}
+pub proof fn starts_at_once(scene: Scene, fire: Fire) { claim scene.arrival(fire, fire.start) == 0 }
 
 pub proof fn spreads_to_neighbours(scene: Scene, fire: Fire, from: Int, way: Direction) {
   spec across = scene.step(fire, from, way).across(scene.arrival(fire, from))
@@ -105,10 +83,9 @@ pub proof fn spreads_to_neighbours(scene: Scene, fire: Fire, from: Int, way: Dir
 
   if scene.land.grid.beside(from, way) is some(to) and across < end_of(scene.model) {
     crossing_takes_time(scene.step(fire, from, way), scene.arrival(fire, from))
-    arrival_is_first(scene, fire, from)
     arrival_is_first(scene, fire, to)
     steps_can_be_retraced(scene.land.grid, from, way)
-    prove scene.is_alight(fire, to, across) by { unfold scene.is_alight(fire, to, across) }
+    prove scene.is_alight(fire, to, across)
   }
 }
 
@@ -148,14 +125,10 @@ pub proof fn comes_from_a_neighbour(scene: Scene, fire: Fire, cell: Int) {
   } by {
     near = scene.land.grid.behind(cell, other) else 0
     step = scene.step(fire, near, other)
-    arrival_is_first(scene, fire, near)
     later_is_never_sooner(step, scene.arrival(fire, near), step, caught)
   }
 
-  prove any other: Direction { scene.comes_by(fire, cell, other) }
-  prove scene.comes_by(fire, cell, way) and scene.land.grid.behind(cell, way) == from by {
-    unfold scene.source(fire, cell)
-  }
+  prove scene.comes_by(fire, cell, way) and scene.land.grid.behind(cell, way) == from
 
   steps_can_be_retraced(scene.land.grid, cell, way.opposite())
   spreads_to_neighbours(scene, fire, from, way)

@@ -12,23 +12,11 @@ proof fn rows_are_in_order(layout: Layout, row: Int, column: Int) {
     } else {
       none
     }
-
-  (past, length) =
-    (place - (layout.row_segments + 1) * segment_size, layout.row_segments * segment_size)
-  prove past == row * length + column
-  unfold layout.cell_at(place)
-  if row >= 0 and column >= 0 { prove past / length == row and past % length == column }
-  if row >= 1 and column < 0 {
-    prove past / length == row - 1 and past % length == length - 1
-  }
 }
 
 pub proof fn cells_have_places(layout: Layout, cell: Int) {
   require 0 <= cell < layout.grid.width * layout.grid.height
   claim layout.cell_at(layout.place_of(cell)) == cell
-
-  rows_are_in_order(layout, cell / layout.grid.width, cell % layout.grid.width)
-  unfold layout.place_of(cell)
 }
 
 // A step between places is the same step between cells, and one off the map ends in the border.
@@ -39,25 +27,9 @@ pub proof fn steps_match(layout: Layout, place: Int, way: Direction) {
 
   if layout.cell_at(place) is some(cell) {
     (row, column) = (cell / layout.grid.width + way.rows, cell % layout.grid.width + way.columns)
-    unfold layout.place_of(cell)
     prove place + layout.offset(way)
-        == ((row + 1) * layout.row_segments + 1) * segment_size + column by {
-      cases way
-    }
-
-    rows_are_in_order(layout, row, column)
-    unfold layout.grid.beside(cell, way)
+      == ((row + 1) * layout.row_segments + 1) * segment_size + column
   }
-}
-
-proof fn cells_are_between_the_margins(layout: Layout, place: Int) {
-  claim if layout.cell_at(place) is not none {
-    layout.row_segments + 1
-      <= place / segment_size
-      < (layout.grid.height + 1) * layout.row_segments + 1
-  }
-
-  unfold layout.cell_at(place)
 }
 
 pub proof fn burning_neighbours_are_cells(source: Source, place: Int, way: Direction) {
@@ -71,7 +43,6 @@ pub proof fn burning_neighbours_are_cells(source: Source, place: Int, way: Direc
   }
 
   steps_match(source.layout, place, way)
-  if source.layout.cell_at(place) is some(cell) { steps_can_be_retraced(grid, cell, way) }
 }
 
 spec fn has_fuel_up_to(source: Source, burns: [Bool], end: Int) -> Bool {
@@ -133,10 +104,6 @@ proof fn margins_are_laid(source: Source, segment: Int, ground: Ground, low: Hal
   require segment <= layout.row_segments or segment > (layout.grid.height + 1) * layout.row_segments
 
   claim source.is_laid(segment, ground, low, high)
-
-  prove every at in 0..segment_size { not source.burns(segment * segment_size + at) } by {
-    cells_are_between_the_margins(layout, segment * segment_size + at)
-  }
 }
 
 spec fn only_marks_differ(before: [Ground], after: [Ground]) -> Bool {
@@ -154,12 +121,6 @@ proof fn marks_change_nothing(
 ) {
   require only_marks_differ(before, after), source.is_laid_out(before, low, high)
   claim source.is_laid_out(after, low, high)
-
-  unfold source.is_laid_out(before, low, high)
-  prove every at in 0..after.size { source.is_laid(at, after[at], low[at], high[at]) } by {
-    unfold source.is_laid(at, before[at], low[at], high[at])
-    unfold source.is_laid(at, after[at], low[at], high[at])
-  }
 }
 
 spec fn is_marked(
@@ -200,13 +161,6 @@ pub proof fn ground_says_what_burns(terrain: Terrain, place: Int) {
     terrain.ground[place / segment_size].least_ticks[place % segment_size]
       == if terrain.burns(place) { 1 } else { sink_ticks }
   }
-
-  cells_are_between_the_margins(terrain.layout, place)
-  if 0 <= place < terrain.ground.size * segment_size {
-    at = place / segment_size
-    unfold terrain.source.is_laid_out(terrain.ground, terrain.low, terrain.high)
-    unfold terrain.source.is_laid(at, terrain.ground[at], terrain.low[at], terrain.high[at])
-  }
 }
 
 proof fn halves_have_the_times(terrain: Terrain, from: Int, way: Direction) {
@@ -221,9 +175,7 @@ proof fn halves_have_the_times(terrain: Terrain, from: Int, way: Direction) {
 
   ground_says_what_burns(terrain, from)
   if terrain.is_crossing(from, way) {
-    at = from / segment_size
     unfold terrain.source.is_laid_out(terrain.ground, terrain.low, terrain.high)
-    unfold terrain.source.is_laid(at, terrain.ground[at], terrain.low[at], terrain.high[at])
   }
 }
 
@@ -240,9 +192,4 @@ pub proof fn low_halves_are_enough(terrain: Terrain, from: Int, way: Direction) 
   }
 
   halves_have_the_times(terrain, from, way)
-  ground_says_what_burns(terrain, to)
-  if terrain.is_crossing(from, way) {
-    unfold marks_slow_entries(terrain.layout, terrain.ground, terrain.high)
-    prove is_marked(terrain.layout, terrain.ground, terrain.high, from, way)
-  }
 }

@@ -21,15 +21,6 @@ proof fn openings_decide(threat: Threat, slate: Slate, at: Int) {
   (target, cleared) = (threat.target, slate.plans[at].patches)
   prove every patches in threat.openings.lists {
     if every id in patches { not cleared.has(id) } { target.is_reached(cleared) }
-  } by {
-    unfold target.has_opening(patches)
-  }
-
-  prove every patches in threat.barriers.lists {
-    if every id in patches { cleared.has(id) } { not target.is_reached(cleared) }
-  } by {
-    unfold is_barrier(patches, target.breaks, target.fire, target.goal)
-    unfold target.is_reached(cleared)
   }
 }
 

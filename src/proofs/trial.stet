@@ -25,12 +25,6 @@ proof fn goal_stands_for_its_shelter(target: Target, shelter: Shelter, cleared: 
 
   (scene, blaze) = (target.breaks.scene(cleared), target.breaks.blaze(target.fire, cleared))
   scene_has_the_rates(target.breaks, cleared)
-  unfold target.is_reached(cleared)
-  unfold reaches(scene, target.fire, shelter)
-  prove every place in target.goal {
-    terrain.layout.cell_at(place) is some(cell)
-      and blaze.arrival(place) == scene.arrival(target.fire, cell)
-  }
 
   prove every cell in 0..scene.rates.size {
     if is_near(scene.land.grid, shelter, cell)
@@ -39,7 +33,6 @@ proof fn goal_stands_for_its_shelter(target: Target, shelter: Shelter, cleared: 
     }
   } by {
     cells_have_places(terrain.layout, cell)
-    unfold blaze.arrival(terrain.layout.place_of(cell))
     blaze_needs_fuel(blaze, terrain.layout.place_of(cell))
   }
 }

@@ -174,7 +174,6 @@ proof fn crossing_is_tried(
       prove leads.at(from, run.lane) <= pass.offer(leads, to, way.opposite(), run.lane)
     } else {
       scenes.spells_are_in_order(pack.model, spell + 1, later)
-      unfold run.has_gone_back_to(pass.before, spell + 1)
       prove run.has_tried(pass.before, from, way, later)
     }
   }
@@ -215,8 +214,7 @@ proof fn run_goes_back(
   }
 
   prove run.starts_at_the_goal(leads)
-  prove run.has_gone_back_to(leads, spell) by { unfold run.has_gone_back_to(leads, spell) }
-  prove run.is_ready(leads, pass.spell.end) by { unfold run.is_ready(leads, pass.spell.end) }
+  prove run.is_ready(leads, pass.spell.end)
 }
 
 spec fn is_waiting(questions: [Question?], verdicts: [Verdict?], lane: Int) -> Bool {
@@ -366,7 +364,6 @@ proof fn fire_is_too_late(run: Run, leads: Field, others: [PatchId], place: Int)
       step.still_ticks,
       pace_in(step.model, run.fire, spell, way),
     )
-    unfold run.has_gone_back_to(leads, 0)
     prove run.has_tried(leads, from, way, spell)
   }
 }
