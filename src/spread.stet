@@ -80,17 +80,24 @@ pub fn Crossings.new(model: Model, land: Land, rates: [Rate]) -> Crossings {
   var still_ticks = List.filled(rates.size, [closed; 8])
   for cell, edit ways in still_ticks {
     for way, direction in Direction.all {
-      invariant every other: Direction {
-        ways[Int(other)] == if Int(other) < way { scene.still_ticks(cell, other) } else { closed }
+      invariant every done: Direction {
+        Int(done) >= way or ways[Int(done)] == scene.still_ticks(cell, done)
       }
 
-      to = land.grid.neighbour(cell, direction) else continue
-      rate = crossing_rate(land.grid, rates, cell, to, direction)
-      ways[way] = model.still_ticks(rate, land.slopes[to], direction)
+      ways[way] = time_out_of(model, land, rates, cell, direction)
     }
   }
 
   Crossings { grid: land.grid, still_ticks, scene: proof_only(scene) }
+}
+
+fn time_out_of(model: Model, land: Land, rates: [Rate], cell: Cell, direction: Direction) -> u32 {
+  proved require cell < land.fuels.size and rates.size == land.fuels.size
+  claim result == Scene { model, land, rates }.still_ticks(cell, direction)
+
+  to = land.grid.neighbour(cell, direction) else return closed
+  rate = crossing_rate(land.grid, rates, cell, to, direction)
+  model.still_ticks(rate, land.slopes[to], direction)
 }
 
 // Fire crosses at the rate of the cell that it enters. A diagonal step also has to get past one of

@@ -127,7 +127,8 @@ pub spec fn Source.is_valid(self) -> Bool {
 pub spec fn Source.burns(self, place: Int) -> Bool {
   opaque
 
-  @layout.cell_at(place) is some(cell) and (@scene.rate(cell) > 0 or @starts.has(cell))
+  @layout.cell_at(place) is some(cell)
+    and (@scene.rate(cell) > 0 or any start in @starts { start == cell })
 }
 
 pub spec fn Terrain.burns(self, place: Int) -> Bool {
