@@ -6,7 +6,8 @@ import ./land { Degrees, Fuel, Land, Rate, Slope, parse_rate }
 import ./plans { is_left_alone }
 import ./spread { Fire, Model, Tick, Wind }
 import ./statements {
-  Keyword, Line, Mistake, Row, Statements, area_has, bearing, content_of, lines_of, missing,
+  Keyword, Line, Mistake, Row, Statement, Statements, area_has, bearing, content_of, lines_of,
+  missing,
 }
 import ./weather { Season, UsualWind }
 
@@ -23,11 +24,39 @@ spec fn says_to_leave(words: [[u8]], grid: Grid, cell: Cell) -> Bool {
       or (words[0] == "shelter" and is_in_areas(words[2..], grid, cell)))
 }
 
-// Such a line is never taken for a row of a map, as it might be if an `end` were out of place.
-spec fn has_no_place(rows: [Row]) -> Bool {
+// Whether a patch is the one that these words after `patch` give.
+spec fn is_written_as(patch: Patch, words: [[u8]], grid: Grid) -> Bool {
+  opaque
+
+  words.size >= 3
+    and patch.name == words[0]
+    and words[1].parse_digits(10) == patch.days
+    and every cell: Cell { patch.cells.has(cell) == is_in_areas(words[2..], grid, cell) }
+}
+
+// Whether a country has the patch or the workdays that a line with these words gives.
+spec fn has_the_work(country: Country, words: [[u8]]) -> Bool {
+  words.size < 2
+    or ((words[0] != "workdays" or words[1].parse_digits(10) == country.workdays)
+      and (words[0] != "patch"
+        or any patch in country.patches { is_written_as(patch, words[1..], country.land.grid) }))
+}
+
+spec fn has_distinct_names(patches: [Patch]) -> Bool {
+  every b in 0..patches.size {
+    every a in 0..b { patches[a].name != patches[b].name }
+  }
+}
+
+// None of those lines is taken for a row of a map, as it might be if an `end` were out of place.
+spec fn has_no_limit(rows: [Row]) -> Bool {
   every row in rows {
-    row.text.word_list().size < 2
-      or (row.text.word_list()[0] != "protect" and row.text.word_list()[0] != "shelter")
+    words = row.text.word_list()
+    words.size < 2
+      or (words[0] != "protect"
+        and words[0] != "shelter"
+        and words[0] != "patch"
+        and words[0] != "workdays")
   }
 }
 
@@ -40,6 +69,13 @@ pub fn Site.read(text: Str) -> Site {
           is_left_alone(result.country, cell)
         }
       }
+    }
+  }
+
+  // The workdays are as they're written, and so are the days and the cells of each named patch.
+  claim if succeeds {
+    has_distinct_names(result.country.patches) and every line in lines_of(text) {
+      has_the_work(result.country, content_of(line).word_list())
     }
   }
 
@@ -116,7 +152,7 @@ fn read_model(file: Statements) -> Model {
 fn read_land(file: Statements) -> Land {
   claim if succeeds {
     every statement in file.list {
-      if statement.keyword is :fuel_map | :slope_map { has_no_place(statement.rows) }
+      if statement.keyword is :fuel_map | :slope_map { has_no_limit(statement.rows) }
     }
   }
 
@@ -172,7 +208,7 @@ fn read_rate(line: Line, word: Str) -> Rate {
 fn read_slopes(file: Statements, grid: Grid) -> List<Slope> {
   claim if succeeds {
     every statement in file.list {
-      if statement.keyword is :slope_map { has_no_place(statement.rows) }
+      if statement.keyword is :slope_map { has_no_limit(statement.rows) }
     }
   }
 
@@ -185,7 +221,7 @@ fn read_slopes(file: Statements, grid: Grid) -> List<Slope> {
 }
 
 fn slopes_in(row: Row, grid: Grid) -> List<Slope> {
-  claim if succeeds { has_no_place([row]) }
+  claim if succeeds { has_no_limit([row]) }
 
   words = row.text.words().list()
   if words.size != grid.width { fail row.mistake("expected a slope for each column") }
@@ -224,14 +260,31 @@ fn read_shelters(file: Statements, grid: Grid) -> List<Shelter> {
   shelters
 }
 
+spec fn has_patches_of(patches: [Patch], statements: [Statement], grid: Grid) -> Bool {
+  every statement in statements {
+    statement.keyword is not :patch
+      or any patch in patches { is_written_as(patch, statement.line.words, grid) }
+  }
+}
+
 fn read_patches(file: Statements, grid: Grid) -> List<Patch> {
+  claim if succeeds {
+    has_distinct_names(result) and has_patches_of(result, file.list, grid)
+  }
+
   var patches = List<Patch>(), names = Set<Text>()
-  for statement in file.every(:patch) {
+  for done, statement in file.list {
+    invariant has_distinct_names(patches) and every patch in patches { names.has(patch.name) }
+    invariant has_patches_of(patches, file.list[..done], grid)
+
+    if statement.keyword is not :patch { continue }
     line = statement.line
     [name, days, _, ..] = line.words else fail statement.misused()
     add_name(edit names, name, line)
     cells = line.cells(line.words[2..], grid).keys()
-    patches.push(Patch { name, days: line.whole_number(days, 0), cells })
+    patch = Patch { name, days: line.whole_number(days, 0), cells }
+    prove is_written_as(patch, line.words, grid)
+    patches.push(patch)
   }
 
   patches

@@ -113,6 +113,14 @@ pub fn Statements.only(self, keyword: Keyword) -> Statement? {
 
 // A statement that's just one number. It's required unless it has a default.
 pub fn Statements.number(self, keyword: Keyword, least: u32, default: u32? = none) -> u32 {
+  claim if succeeds {
+    every statement in @list {
+      if statement.keyword == keyword {
+        statement.line.words.size == 1 and statement.line.words[0].parse_digits(10) == result
+      }
+    }
+  }
+
   statement = @only(keyword) else return default else fail missing(keyword)
   [word] = statement.line.words else fail statement.misused()
   statement.line.whole_number(word, least)
