@@ -26,6 +26,9 @@ spec fn are_true_of(site: Site, fire_count: Size, no_clearing: Outcome, ranked: 
 
 pub fn rank(site: Site, top: Size, tries: Size, readers: Readers) -> Text {
   claim before findings_of(count, nothing, ranked, _) { are_true_of(site, count, nothing, ranked) }
+  claim if succeeds {
+    any findings_of returned findings { result == report(findings, site.country, readers) }
+  }
 
   var trial = Trial(site.country, site.model, site.fires)
   found = search.search(site.country, edit trial, tries, top)
@@ -36,6 +39,9 @@ pub fn rank(site: Site, top: Size, tries: Size, readers: Readers) -> Text {
 
 pub fn compare(site: Site, written_plans: [Text], readers: Readers) -> Text {
   claim before findings_of(count, nothing, ranked, _) { are_true_of(site, count, nothing, ranked) }
+  claim if succeeds {
+    any findings_of returned findings { result == report(findings, site.country, readers) }
+  }
 
   plans = written_plans.map(written => named_plan(site, written))
   var trial = Trial(site.country, site.model, site.fires)

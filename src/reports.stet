@@ -14,6 +14,15 @@ pub fn findings_of(
   ranked: [Outcome],
   coverage: Coverage,
 ) -> Findings {
+  // Each row has its own plan's patches, days and counts.
+  claim result.fire_count == fire_count and result.no_clearing == no_clearing.reached
+  claim result.ranked.size == ranked.size
+  claim every at, row in result.ranked {
+    is_permutation(row.patches, ranked[at].plan.patches)
+      and row.days == ranked[at].plan.days
+      and row.reached == ranked[at].reached
+  }
+
   Findings {
     fire_count,
     workdays: no_clearing.plan.country.workdays,
