@@ -22,15 +22,30 @@
 4. The fast version says that fire arrives on exactly the tick that the plain version does.
 5. A report meant for sharing never says where a shelter is.
 6. Clearing fuel never makes a fire arrive sooner.
+7. A plan clears all of its own patches and nothing else, and its counts are those of every fire,
+   each spread alone over the land that it leaves.
 
 ## Other rules
 Spread
 - Fire moves to a cell's eight neighbours, at the rate and slope of the cell that it enters. A
-  diagonal step is no faster than the quicker of the two cells beside it.
-- It goes twice as fast for each 10 degrees uphill. Downhill it slows, but never to less than half.
-- Wind stretches a fire into an ellipse. Its back still creeps at the rate for still air.
-- A crossing takes a whole number of ticks, and at least one. It's tried when a cell catches fire
-  and again at the start of each later spell, and the soonest try counts.
+  diagonal step's rate is no higher than the higher of the two cells beside it.
+- In the formulas below, the cosine between two compass points is 1, √½, 0, -√½ or -1. They're worked
+  in 64-bit floats, in the order that's written.
+- Fire goes twice as fast for each 10 degrees uphill. Downhill it slows, but never to less than half.
+  With `climb = degrees × cos(step, uphill)` and `u = 2^(|climb| / 10)`, the slope's `factor` is `u`,
+  or `u / (2 × u - 1)` if `climb` is below 0.
+- In still air a step takes `still = 60 × length / (rate × factor × tick-seconds)` ticks, rounded
+  **up**, and kept from 1 to 4,294,967,295. The rate is in millimetres a minute. The length is
+  `cell-metres × 1000`, times √2 on a diagonal. At a rate of 0 there's no crossing.
+- Wind stretches a fire into an ellipse, whose back still creeps at the rate for still air. With
+  `head = 1 / (1 + kmh / wind-doubles-kmh)` and `against = (1 + cos(step, wind's source)) / 2`, a
+  step's `pace` is `(against + (1 - against) × head) × 65,536`, rounded **down**, and kept from 1 to
+  65,535.
+- A crossing takes `still × pace / 65,536` ticks, rounded **down, plus one**. So 30 metres north-east
+  at 3 metres a minute, into a `10E` slope with a `20W` wind, has a factor of 1.6325, a still time of
+  520 and a pace of 20,785, and takes 165 ticks of a second.
+- A fire starts at tick 0. A crossing is tried when a cell catches fire and again at the start of
+  each later spell. A try keeps that spell's pace to its end, and the soonest try counts.
 - Fires don't go out, throw embers or come back from beyond the map. A cleared rate above 0 is the
   way to say that a break only slows them.
 - A fire starts even if its cell has been cleared. One of the rangers' own starts even on bare rock.
