@@ -363,7 +363,6 @@ pub inline fn Field.cross(
   prove visit.sets_out(leaves) and visit.may_stop(first)
 
   south = fan(leaves, :south_west, :south, :south_east, extra)
-
   last_north = @arrive(segment - @layout.row_segments, spell, time, north)
   spec with_north = self
   last_south = @arrive(segment + @layout.row_segments, spell, time, south)

@@ -1,5 +1,7 @@
 // Counts how many of 32 fires reach one shelter under each plan. Most plans are settled by what's
 // already known, and most of the rest by following a known route. Only then are the lanes run.
+part proofs/sieges
+
 import ./breaks { Breaks }
 import ./field { Field }
 import ./lanes { Pack, covers }
@@ -90,23 +92,6 @@ pub fn Siege.new(
   Siege { shelter, goal, pack, threats, breaks, footprints }
 }
 
-proof fn threats_stand_for_their_fires(
-  threats: [Threat],
-  breaks: Breaks,
-  goal: [Place],
-  fires: [Fire],
-  cleared: [PatchId],
-) {
-  require fires == threats.map(threat => threat.target.fire),
-    every threat in threats { is_aimed(threat, breaks, goal) }
-  claim fires_reaching(breaks, fires, goal, cleared) == reaching(threats, cleared)
-
-  if not threats.is_empty() {
-    last = threats.size - 1
-    threats_stand_for_their_fires(threats[..last], breaks, goal, fires[..last], cleared)
-  }
-}
-
 // One fire's lane of Burn.ticks_left, without the blocks that it never reaches.
 pub type Footprint = List<(u32, u16)>
 
@@ -189,25 +174,6 @@ fn Siege.settle(edit self, slate: Slate, breaks: Breaks, footprints: [Footprint]
   }
 }
 
-spec fn have_same_targets(these: [Threat], those: [Threat]) -> Bool {
-  these.size == those.size and every at, threat in these {
-    threat.fire == those[at].fire and identical(threat.target, those[at].target)
-  }
-}
-
-spec fn is_next(asked: Question?, threat: Threat, slate: Slate) -> Bool {
-  if asked is some(question) {
-    question.is_about(threat.target.breaks, threat.target.fire)
-  } else {
-    threat.settles(slate)
-  }
-}
-
-spec fn are_next(questions: [Question?], threats: [Threat], slate: Slate) -> Bool {
-  questions.size == threats.size
-    and every lane, threat in threats { is_next(questions[lane], threat, slate) }
-}
-
 fn in_lanes_of(threats: [Threat], footprints: [Footprint], terrain: Terrain) -> List<Lanes> {
   proved require threats.size <= lane_count and every threat in threats {
     is_traced(threat, footprints, 0) and identical(threat.target.breaks.terrain, terrain)
@@ -238,12 +204,6 @@ fn in_lanes_of(threats: [Threat], footprints: [Footprint], terrain: Terrain) -> 
   }
 
   lanes
-}
-
-spec fn is_in_lane(threat: Threat, breaks: Breaks, pack: Pack, lane: Int) -> Bool {
-  identical(threat.target.breaks, breaks)
-    and pack.suits(breaks.terrain)
-    and pack.fires.get(lane) == threat.target.fire
 }
 
 fn next_questions(

@@ -165,14 +165,6 @@ fn Survey.empty(shelters: Size) -> Survey {
   Survey { threats: List.filled_by(shelters, _ => List<Threat>()) }
 }
 
-spec fn can_survey(fires: [Fire], model: Model, breaks: Breaks, goals: [List<Place>]) -> Bool {
-  model == breaks.model()
-    and (every fire in fires { breaks.terrain.source.starts.has(fire.start) })
-    and every goal in goals {
-      every place in goal { breaks.terrain.burns(place) }
-    }
-}
-
 fn survey_all(fires: [Fire], model: Model, breaks: Breaks, goals: [List<Place>]) -> Survey {
   proved require can_survey(fires, model, breaks, goals)
   claim result.is_of(breaks, fires, 0, goals) and result.footprints.size == fires.size

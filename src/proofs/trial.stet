@@ -190,3 +190,11 @@ spec fn has_totals(
     }
   }
 }
+
+spec fn can_survey(fires: [Fire], model: Model, breaks: Breaks, goals: [List<Place>]) -> Bool {
+  model == breaks.model()
+    and (every fire in fires { breaks.terrain.source.starts.has(fire.start) })
+    and every goal in goals {
+      every place in goal { breaks.terrain.burns(place) }
+    }
+}
