@@ -100,6 +100,10 @@ test "moving and renaming the shelters changes nothing in a report for sharing" 
     shared = run_command("rank site --share")
     expect shared.stdout.contains("patch-1")
     expect run_command("rank moved --share") == shared
+
+    compared = run_command("compare site near-Emu --share")
+    expect compared.stdout.contains("patch-1")
+    expect run_command("compare moved near-creek-mouth --share") == compared
   })
 }
 

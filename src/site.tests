@@ -86,6 +86,18 @@ test "each slip is refused, with its line" {
   expect line == slip.line
 }
 
+test "a refusal says nothing of a shelter's name or place" {
+  slip = each(Slip.all)
+  message = {
+    _ = Site.read(small.replace(slip.right, slip.wrong))
+    panic("the file was accepted")
+  } catch mistake {
+    mistake.describe()
+  }
+
+  expect not message.contains("alyod") and not message.contains("3,1")
+}
+
 test "a damaged file is read or refused, and never panics" (position: u16, byte: u8?) {
   var bytes = copy "{small}\nfires 2".bytes
   at = Int(position) % bytes.size
