@@ -66,25 +66,42 @@ Directions are the eight compass points.
 The numbers in `fires`, `seed` and the last three rows are the defaults. NOTES.md has the rules of spread.
 
 ## What's proved, and what's tested
-**Proved**
+**Proved,** for every run that gives an answer
 - No plan can be made that clears a protected cell or a shelter, or whose patches need more workdays
-  than are available. Those cells keep their fuel in the map of spread rates that `map` and `check` use.
-- A patch is refused only for one of those reasons, or because it's already in the plan.
-- The report for sharing depends only on the counts of fires, days and plans, and on the patches'
-  numbers. Sites that agree on those get the same text, whatever their names and locations.
+  than are available. A patch is refused only for one of those reasons, or because it's already in
+  the plan.
+- That starts from the site file's text. Every cell of every `protect` and `shelter` line is left
+  alone, and the workdays and each patch's days and cells are as they're written.
+- A plan clears all of its own patches and nothing else. So protected cells and shelters keep their
+  fuel in `rank`, `compare` and `map`.
+- The fast version's arrival ticks are exactly the plain version's. Both are those of the rules in
+  [src/scenes.stet](src/scenes.stet), and they're the ticks that `map` draws from.
+- Clearing more patches never makes a fire arrive sooner, anywhere, even after rounding.
+- Every plan faces the same fires. Each count in `rank` and `compare` is the number of the site's
+  fires that reach that shelter by those rules, under that row's plan. That covers all the shortcuts
+  below, whichever plans were tried first.
+- With `--share`, the only report that's printed is the one for sharing. It depends only on the counts
+  of fires, days and plans, and on the patches' numbers. Sites that agree on those get the same text,
+  whatever their names and locations.
 
-**Only tested**
-- Reading the site file, including which cells an area covers, printing each plan as it was made,
-  and that `--share` chooses the report for sharing.
-- The fast version's arrival ticks match the plain version's exactly, and the plain version's match
-  a fire that's followed tick by tick. Tests run the fast version a lane at a time. `check` runs the
-  real vector code, and `test/vectors.sh` does that with and without AVX-512.
-- The counts in `rank` and `compare` are those of the plain version, run on that map for each plan.
-  They come from the plan's patches, by the shortcuts below.
-- Every plan faces the same fires, and clearing never makes a fire arrive sooner.
-- The ranking, and that a complete search finds the best plan.
+**Where the proofs stop, and what's only tested**
+- The rules take one crossing's still time and a wind's pace from the program's own formulas. It's
+  proved that a lower rate never takes less time, and that a rate of 0 is never crossed. That they're
+  the formulas in NOTES.md is tested, against a separate version that's written from that page.
+- The proofs are about the source. That the vector instructions give the same answers is tested by
+  `test/vectors.sh`, which runs `check` on optimized builds with and without AVX-512. A processor
+  that has no AVX-512 only tests the other kind.
+- That a run ends, and doesn't panic. Indexes and sums that the compiler can't prove safe are checked
+  as the program runs.
+- Reading the maps, the fuels, the winds and the other settings, and drawing the fires.
+- Reading the command line, including the word `--share` and the names in a plan.
+- Laying out a report's table and `map`'s picture.
+- That a message about the site file has no name or place. A message about a plan does repeat the
+  name that you typed, even with `--share`.
+- The order of the ranking, which plans it leaves out, and that a complete search finds the best.
 
-Indexes and sums that the compiler can't prove safe are checked as the program runs.
+Claims are beside the code that they're about, and the longer arguments are in
+[src/proofs/](src/proofs). `stet doc FILE --code` prints a file without them.
 
 ## Speed
 Clearing never speeds a fire up, so most plans can be settled without spreading the fires again.
