@@ -90,7 +90,6 @@ pub proof fn blaze_has_a_source(blaze: Blaze, place: Int) {
     scenes.comes_from_a_neighbour(blaze.scene, blaze.fire, cell)
     cells_have_places(layout, near)
     steps_match(layout, layout.place_of(near), way)
-    prove layout.cell_at(from) == near
     blaze_needs_fuel(blaze, from)
   }
 }

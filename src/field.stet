@@ -136,8 +136,6 @@ pub simd fn Field.soonest_by_block(self, terrain: Terrain) -> List<Lanes> {
       if terrain.burns(segment * segment_size + at) {
         segment < terrain.ground.size and terrain.ground[segment].least_ticks[at] == 1
       }
-    } by {
-      ground_says_what_burns(terrain, segment * segment_size + at)
     }
 
     if slot == 0 { continue }

@@ -170,10 +170,6 @@ pub fn Terrain.new(model: Model, land: Land, rates: [Rate], starts: [Cell]) -> T
   edit high_rows = high[layout.margin()..]
   count = layout.row_segments
   parallel.each_index(land.grid.height, row => {
-    invariant every at in 0..row * count {
-      source.is_laid(count + 1 + at, ground_rows[at], low_rows[at], high_rows[at])
-    }
-
     invariant every at in row * count..ground_rows.size { is_bare(ground_rows[at], high_rows[at]) }
 
     sources.lay_row(
@@ -190,9 +186,7 @@ pub fn Terrain.new(model: Model, land: Land, rates: [Rate], starts: [Cell]) -> T
     }
   }
 
-  spec unmarked = ground
   mark_slow_entries(layout, high, edit ground)
-  proof marks_change_nothing(source, unmarked, ground, low, high)
   Terrain { layout, ground, low, high, source: proof_only(source) }
 }
 
@@ -337,13 +331,7 @@ fn burning_places(
     }
   }
 
-  for done, cell in starts {
-    invariant every place in 0..burns.size {
-      burns[place]
-        == (layout.cell_at(place) is some(own)
-          and (source.scene.rate(own) > 0 or starts[..done].has(own)))
-    }
-
+  for cell in starts {
     proof cells_have_places(layout, cell)
     burns[layout.place(cell)] = true
   }

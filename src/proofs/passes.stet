@@ -340,9 +340,6 @@ proof fn fan_is_an_offer(
 
   claim pass.spell.landing(pass.time, fanned(leaves, extra, at, way, lane))
     == visit.offer(to, way, lane)
-
-  prove to - pass.terrain.layout.offset(way)
-    == visit.segment * segment_size + (at - 1 - way.columns)
 }
 
 proof fn fans_are_offers(

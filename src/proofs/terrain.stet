@@ -112,17 +112,6 @@ spec fn only_marks_differ(before: [Ground], after: [Ground]) -> Bool {
   }
 }
 
-proof fn marks_change_nothing(
-  source: Source,
-  before: [Ground],
-  after: [Ground],
-  low: [Halves],
-  high: [Halves],
-) {
-  require only_marks_differ(before, after), source.is_laid_out(before, low, high)
-  claim source.is_laid_out(after, low, high)
-}
-
 spec fn is_marked(
   layout: Layout,
   ground: [Ground],
@@ -173,7 +162,6 @@ proof fn halves_have_the_times(terrain: Terrain, from: Int, way: Direction) {
         == terrain.layout.still_ticks(terrain.source.scene, from, way)
   }
 
-  ground_says_what_burns(terrain, from)
   if terrain.is_crossing(from, way) {
     unfold terrain.source.is_laid_out(terrain.ground, terrain.low, terrain.high)
   }

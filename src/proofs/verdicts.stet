@@ -193,7 +193,6 @@ proof fn run_goes_back(
   claim run.is_at(leads, spell) and run.starts_at_the_goal(leads)
 
   terrain = run.breaks.terrain
-  unfold run.has_gone_back_to(pass.before, spell + 1)
   prove every place: Place {
     (lead, was) = (leads.at(place, run.lane), pass.before.at(place, run.lane))
     if terrain.burns(place) {
