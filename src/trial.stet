@@ -370,22 +370,11 @@ fn Trial.try_slate(edit self, slate: Slate) -> List<List<Size>> {
     }
   }
 
-  var reached = List.filled(slate.plans.size, List<Size>.filled(@shelter_count, 0))
+  var totals = List.filled(@shelter_count, List<Size>.filled(slate.plans.size, 0))
   for done, siege in @sieges {
-    invariant has_totals(reached, @shelter_count, @sieges[..done], slate.plans, 0, @sieges[..done])
+    invariant totals.size == @shelter_count and has_totals(totals, @sieges[..done], slate.plans)
 
-    for plan, count in counts[done] {
-      invariant has_totals(
-        reached,
-        @shelter_count,
-        @sieges[..done + 1],
-        slate.plans,
-        plan,
-        @sieges[..done],
-      )
-
-      reached[plan][siege.shelter] += count
-    }
+    add_counts(edit totals[siege.shelter], counts[done])
   }
 
   prove every plan in slate.plans {
@@ -394,7 +383,14 @@ fn Trial.try_slate(edit self, slate: Slate) -> List<List<Size>> {
     breaks_match_the_plan(@breaks, plan)
   }
 
-  reached
+  List.filled_by(slate.plans.size, plan => totals.map(by_plan => by_plan[plan]))
+}
+
+fn add_counts(edit totals: [Size], counts: [u8]) {
+  require counts.size == totals.size
+  claim every at, total in totals { total == (old totals)[at] + counts[at] }
+
+  for at, count in counts { totals[at] += count }
 }
 
 // Each siege's count for each plan.

@@ -170,24 +170,11 @@ spec fn has_counts(counts: [u8], siege: Siege, slate: Slate) -> Bool {
     and every at, plan in slate.plans { counts[at] == siege.count(plan.patches) }
 }
 
-// The first few plans have the totals of `more` sieges, and the rest have those of `fewer`.
-spec fn has_totals(
-  reached: [List<Size>],
-  shelters: Int,
-  more: [Siege],
-  plans: [Plan],
-  first: Int,
-  fewer: [Siege],
-) -> Bool {
-  reached.size == plans.size and every at, totals in reached {
-    totals.size == shelters and every shelter, total in totals {
-      total
-        == if at < first {
-          siege_total(more, shelter, plans[at].patches)
-        } else {
-          siege_total(fewer, shelter, plans[at].patches)
-        }
-    }
+// For each shelter, the totals of these sieges under each plan.
+spec fn has_totals(totals: [List<Size>], sieges: [Siege], plans: [Plan]) -> Bool {
+  every shelter, by_plan in totals {
+    by_plan.size == plans.size
+      and every at, plan in plans { by_plan[at] == siege_total(sieges, shelter, plan.patches) }
   }
 }
 
