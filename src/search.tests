@@ -1,6 +1,7 @@
 import ./country { Patch, Shelter }
 import ./grid { Grid }
 import ./land { Fuel, Land, Slope }
+import ./site { Site }
 import ./spread { Fire, Model, Wind }
 import ./worlds { any_country, any_world }
 
@@ -84,4 +85,32 @@ test "of two plans with the same total, the one that leaves no shelter far behin
   ]
   rank(edit outcomes)
   expect outcomes[0].reached == [5, 5]
+}
+
+// A patch that keeps some fires from a shelter of its own, whatever else is cleared.
+data Job { days: Size, fires: Size }
+
+// Each job has a strip of grass to itself, with rock between the strips.
+fn site_for(jobs: [Job], workdays: Size) -> Site {
+  var text = "cell-metres 1\nspells 1\nworkdays {workdays}\nfuel g 60 0\nfuel . 0 0\n"
+  text.add("fuel-map\n" + "ggg\n...\n".repeat(jobs.size) + "end\n")
+  for at, job in jobs {
+    row = 2 * at + 1
+    text.add("shelter s{at} 1,{row}\npatch p{at} {job.days} 2,{row}\n")
+    text.add("fire 3,{row} 0\n".repeat(job.fires))
+  }
+
+  Site.read(text)
+}
+
+// How many fires the first plan in the ranking stops.
+fn most_stopped(site: Site, tries: Size) -> Int {
+  var trial = Trial(site.country, site.model, site.fires)
+  found = search(site.country, edit trial, tries, top: 1)
+  found.no_clearing.reached.sum() - found.ranked[0].reached.sum()
+}
+
+test "long jobs don't crowd out short ones that do more in the same days" {
+  jobs = List.filled(6, Job { days: 4, fires: 3 }) + List.filled(8, Job { days: 1, fires: 2 })
+  expect most_stopped(site_for(jobs, workdays: 8), tries: 42) == 16
 }
