@@ -1,3 +1,4 @@
+import random
 import ./country { Patch, Shelter }
 import ./grid { Grid }
 import ./land { Fuel, Land, Slope }
@@ -113,4 +114,30 @@ fn most_stopped(site: Site, tries: Size) -> Int {
 test "long jobs don't crowd out short ones that do more in the same days" {
   jobs = List.filled(6, Job { days: 4, fires: 3 }) + List.filled(8, Job { days: 1, fires: 2 })
   expect most_stopped(site_for(jobs, workdays: 8), tries: 42) == 16
+}
+
+// With two lengths of job, the best plan has some number of the best long ones, and as many of the
+// best short ones as still fit.
+test "a search that can't try every plan still spends the days best, where jobs are independent" (
+  seed: Int,
+) {
+  var rng = random.new(seed)
+  (short_days, workdays) = (rng.between(1, 2), rng.between(8, 11))
+  long_days = short_days + rng.between(2, 4)
+  short = List.filled_by(8, _ => Job { days: short_days, fires: rng.between(1, 3) })
+  long = List.filled_by(6, _ => Job { days: long_days, fires: rng.between(1, 6) })
+  var jobs = short + long
+  rng.shuffle(edit jobs)
+
+  totals = List.filled_by(workdays / long_days + 1, count => {
+    stopped_by_best(long, count)
+      + stopped_by_best(short, (workdays - count * long_days) / short_days)
+  })
+
+  // That's enough tries to build on one plan for each number of long jobs.
+  expect most_stopped(site_for(jobs, workdays), tries: totals.size * jobs.size) == totals.max()
+}
+
+fn stopped_by_best(jobs: [Job], count: Size) -> Int {
+  jobs.map(job => job.fires).sorted().last_items(count).sum()
 }
