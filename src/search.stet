@@ -84,14 +84,14 @@ type Positions = Map<List<PatchId>, Size>
 data Larger { plans: List<Plan> = [], positions: Positions = Map(), is_complete: Bool = false }
 
 // Adds each possible patch to each plan in turn, until there are `tries` new plans. Also says
-// whether that's all of them.
+// whether that's all of them. `order` has the round's plans, best first.
 fn larger_plans(round: [Outcome], order: [Size], tries: Size) -> Larger {
   claim every plan in result.plans {
     any outcome in round { identical(plan.country, outcome.plan.country) }
   }
 
   var larger = Larger {}, key = List<PatchId>()
-  for at in order {
+  for at in in_turns_by_days(round, order) {
     plan = round[at].plan
     has_room = larger.plans.size < tries
     patches = plan.patches.sorted()
@@ -109,6 +109,19 @@ fn larger_plans(round: [Outcome], order: [Size], tries: Size) -> Larger {
 
   larger.is_complete = true
   larger
+}
+
+// The best plan for each number of days, then the second best for each, and so on. A plan that has
+// used more days usually does better, but has fewer left, so it mustn't crowd out the others.
+fn in_turns_by_days(round: [Outcome], order: [Size]) -> List<Size> {
+  var seen = Map<Size, Int>(), turns = List.filled(round.size, 0)
+  for at in order {
+    edit count = seen.get_or_insert(round[at].plan.days, 0)
+    turns[at] = count
+    count += 1
+  }
+
+  order.sorted_by(at => turns[at])
 }
 
 // `smaller` has the plans that were tried with one patch fewer.
