@@ -191,3 +191,10 @@ test "a shelter that's mapped deep in rock isn't just shown as safe" with scenar
     expect report.contains("No fire reaches Emu at all.") and not report.contains("reaches Turtle")
   })
 }
+
+test "with --share, a refused plan doesn't say where its patch is" with scenarios {
+  with_site("{strip}\npatch Emu-at-the-creek-mouth 1 1,1", () => {
+    refused = run_command("compare site Emu-at-the-creek-mouth --share")
+    expect refused.exit_code == 1 and not refused.stderr.contains("creek")
+  })
+}
