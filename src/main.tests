@@ -198,3 +198,32 @@ test "with --share, a refused plan doesn't say where its patch is" with scenario
     expect refused.exit_code == 1 and not refused.stderr.contains("creek")
   })
 }
+
+// These are the patches that `moved` has, and one that it hasn't.
+type PatchName = near | on | unknown
+type WrittenPlan = List<PatchName> where 1 <= it.size <= 3
+
+type SiteFile = sound | damaged | missing
+
+// Runs a command with --share. The file's name and all the names in it have `name` in them.
+fn run_shared(file: SiteFile, plans: [WrittenPlan], columns: Size, name: Str) -> CommandResult {
+  text = moved(columns, 0, name)
+  match file {
+    :sound => write_file("./{name}.site", text)
+    :damaged => write_file("./{name}.site", "{text}shelter {name} {columns + 9},1\n")
+    :missing => {}
+  }
+
+  written = plans.map(plan => plan.map(patch => "{patch}-{name}").join("+")).join(" ")
+  run_command("{if plans.is_empty() { "rank" } else { "compare" }} {name}.site {written} --share")
+}
+
+test "with --share, no message depends on a name or a place either" (
+  file: SiteFile,
+  plans: List<WrittenPlan>,
+  columns: u8,
+) with scenarios {
+  scenarios.run(main, autostart: false, () => {
+    expect run_shared(file, plans, 0, "Emu") == run_shared(file, plans, columns % 20, "creek-mouth")
+  })
+}
