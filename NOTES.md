@@ -66,4 +66,5 @@ Plans and reports
 - A report for sharing numbers shelters and patches by their order in the file, and doesn't say which
   patches were ruled out. Someone who also has the maps and sees the work done may infer more.
 - A message about the site file gives a line's number, and never quotes it.
+- With `--share`, a refused plan or a file that can't be read isn't named, and no reason is given.
 - A name is one word, with no plus sign, comma or control character.

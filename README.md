@@ -98,8 +98,8 @@ The numbers in `fires`, `seed` and the last three rows are the defaults. NOTES.m
 - Reading the maps, the fuels, the winds and the other settings, and drawing the fires.
 - Reading the command line, including the word `--share` and the names in a plan.
 - Laying out a report's table and `map`'s picture.
-- That a message about the site file has no name or place. A message about a plan does repeat the
-  name that you typed, even with `--share`.
+- That a message about the site file has no name or place, and that with `--share`, nor has one about
+  a plan or a file that can't be read. An unknown command or option is repeated as you typed it.
 - The order of the ranking, which plans it leaves out, and that a complete search finds the best.
 
 Claims are beside the code that they're about, and the longer arguments are in

@@ -58,8 +58,11 @@ fn print(output: Str) {
   io.with_stdout(add => add(output))
 }
 
-fn readers(is_shared: Bool) -> Readers {
-  if is_shared { :anyone } else { :rangers }
+fn readers(command: Command) -> Readers {
+  match command {
+    :rank(_, Rank { share: true, .. }) | :compare(_, _, Compare { share: true }) => :anyone
+    else => :rangers
+  }
 }
 
 fn read_site(file: cli.File) -> Site { Site.read(io.read_text(file.path())) }
@@ -67,9 +70,8 @@ fn read_site(file: cli.File) -> Site { Site.read(io.read_text(file.path())) }
 fn run(command: Command) -> Text {
   match command {
     :rank(file, options) =>
-      commands.rank(read_site(file), options.top, options.tries, readers(options.share))
-    :compare(file, plans, options) =>
-      commands.compare(read_site(file), plans, readers(options.share))
+      commands.rank(read_site(file), options.top, options.tries, readers(command))
+    :compare(file, plans, _) => commands.compare(read_site(file), plans, readers(command))
     :map(file, fire, options) => commands.map(read_site(file), fire, options.plan)
     :check(file, options) => commands.check(read_site(file), options.plan)
   }
@@ -82,10 +84,16 @@ fn complain(exit_code: u8, message: Str) -> u8 {
 fn main() -> u8 {
   command = cli.read<Command>("firebreaks") catch e { return cli.report(e) }
   output = run(command) catch e {
+    // The name of a patch or a file can say where a place is.
+    is_shared = readers(command) == :anyone
     return match e {
       Mistake(mistake) => complain(1, mistake.describe())
+      commands.Refused(_) if is_shared =>
+        complain(1, "a plan is refused: run without --share to see why")
       commands.Refused(refused) => complain(1, refused.message)
       commands.Disagreement(found) => complain(4, "bug: the versions differ on {found.about}")
+      io.Error(_) if is_shared =>
+        complain(2, "the site file can't be read: run without --share to see why")
       io.Error(error) => complain(2, "{error}")
     }
   }

@@ -124,6 +124,7 @@ test "each failure has its exit code" with scenarios {
       == CommandResult { exit_code: 1, stderr: "firebreaks: line 8: a cell is off the map\n" }
     expect run_command("rank x")
       == CommandResult { exit_code: 2, stderr: "firebreaks: \"x\": no such file or folder\n" }
+    expect run_command("rank x --share").exit_code == 2
     expect run_command("rank site --top 0").exit_code == 2
   })
 }
@@ -194,8 +195,10 @@ test "a shelter that's mapped deep in rock isn't just shown as safe" with scenar
 
 test "with --share, a refused plan doesn't say where its patch is" with scenarios {
   with_site("{strip}\npatch Emu-at-the-creek-mouth 1 1,1", () => {
-    refused = run_command("compare site Emu-at-the-creek-mouth --share")
-    expect refused.exit_code == 1 and not refused.stderr.contains("creek")
+    expect run_command("compare site Emu-at-the-creek-mouth --share") == CommandResult {
+      exit_code: 1,
+      stderr: "firebreaks: a plan is refused: run without --share to see why\n",
+    }
   })
 }
 
