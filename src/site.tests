@@ -104,3 +104,11 @@ test "a damaged file is read or refused, and never panics" (position: u16, byte:
   if byte is some(new) { bytes[at] = new } else { bytes.truncate(at) }
   _ = Site.read(bytes.utf8_lossy()) catch _ { return }
 }
+
+// A line separator is what Shift-Return gives in some editors, which show it as a new line.
+test "a comment doesn't swallow a `protect` that's shown on the next line" {
+  expect Site.read(small.replace("protect 1,2", "# the spring\u{2028}protect 1,2")) fails Mistake {
+    line: 14,
+    ..,
+  }
+}
