@@ -112,3 +112,27 @@ test "a comment doesn't swallow a `protect` that's shown on the next line" {
     ..,
   }
 }
+
+// All that Unicode counts as the end of a line.
+table LineEnd         | text: Str  | is_usual: Bool {
+  line_feed           | "\n"       | true
+  windows             | "\r\n"     | true
+  carriage_return     | "\r"       | false
+  vertical_tab        | "\u{b}"    | false
+  form_feed           | "\u{c}"    | false
+  next_line           | "\u{85}"   | false
+  line_separator      | "\u{2028}" | false
+  paragraph_separator | "\u{2029}" | false
+}
+
+test "however a line ends, the file is read as an editor shows it, or else refused" {
+  var lines = small.lines().map(line => "{line}\n")
+  (at, end) = (each(0..lines.size), each(LineEnd.all))
+  lines[at] = lines[at].trim_end() + each("", " # a note") + end.text
+  site = Site.read(lines.join("")) catch _ {
+    expect not end.is_usual
+    return
+  }
+
+  expect site == Site.read(small)
+}
