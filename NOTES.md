@@ -65,6 +65,8 @@ Plans and reports
 - Patches may overlap, and each still costs all its days.
 - A report for sharing numbers shelters and patches by their order in the file, and doesn't say which
   patches were ruled out. Someone who also has the maps and sees the work done may infer more.
+- A line of the site file ends with LF or CR LF. Any other line break inside one is refused, even in
+  a comment.
 - A message about the site file gives a line's number, and never quotes it.
 - With `--share`, a refused plan or a file that can't be read isn't named, and no reason is given.
 - A name is one word, with no plus sign, comma or control character.

@@ -57,6 +57,15 @@ pub spec fn is_kept(list: [Statement], content: [u8]) -> Bool {
 
 pub fn lines_of(text: Str) -> List<Str> { text.trim_prefix("\u{feff}").lines() }
 
+// Editors differ on whether these end a line, and so on where a comment ends.
+fn has_line_break(line: Str) -> Bool {
+  for c in line.chars {
+    if c is '\r' | '\u{b}' | '\u{c}' | '\u{85}' | '\u{2028}' | '\u{2029}' { return true }
+  }
+
+  false
+}
+
 // An unknown keyword is a mistake, since skipping a misspelled `protect` would unprotect a place.
 pub fn Statements.read(text: Str) -> Statements {
   // No line is skipped.
@@ -73,6 +82,10 @@ pub fn Statements.read(text: Str) -> Statements {
     }
 
     row = Row { number: index + 1, text: whole.cut('#').0.trim() }
+    if has_line_break(whole.trim()) {
+      fail row.mistake("there's an unusual line break: take it out, and press Enter instead")
+    }
+
     if row.text.is_empty() { continue }
     if is_in_map {
       if row.text == "end" { is_in_map = false } else { list[list.size - 1].rows.push(row) }
