@@ -72,8 +72,8 @@ The numbers in `fires`, `seed` and the last three rows are the defaults. NOTES.m
 - No plan can be made that clears a protected cell or a shelter, or whose patches need more workdays
   than are available. A patch is refused only for one of those reasons, or because it's already in
   the plan.
-- That starts from the site file's text. Every cell of every `protect` and `shelter` line is left
-  alone, and the workdays and each patch's days and cells are as they're written.
+- That starts from the site file's text. Just the cells of the `protect` and `shelter` lines are
+  left alone, and the workdays and each patch's days and cells are as they're written.
 - A plan clears all of its own patches and nothing else. So protected cells and shelters keep their
   fuel in `rank`, `compare` and `map`.
 - The fast version's arrival ticks are exactly the plain version's. Both are those of the rules in

@@ -72,6 +72,17 @@ pub fn Site.read(text: Str) -> Site {
     }
   }
 
+  // No other cell is, so no patch is ruled out for a reason that the rangers didn't give.
+  claim if succeeds {
+    every cell: Cell {
+      if is_left_alone(result.country, cell) {
+        any line in lines_of(text) {
+          says_to_leave(content_of(line).word_list(), result.country.land.grid, cell)
+        }
+      }
+    }
+  }
+
   // The workdays are as they're written, and so are the days and the cells of each named patch.
   claim if succeeds {
     has_distinct_names(result.country.patches) and every line in lines_of(text) {
@@ -235,16 +246,25 @@ fn slope_of(word: Str) -> Slope? {
   Slope { degrees: try Degrees.of(degrees), uphill }
 }
 
+// Whether a statement is a `shelter` line that has just this shelter's cells.
+spec fn gives_shelter(statement: Statement, shelter: Shelter, grid: Grid) -> Bool {
+  statement.keyword is :shelter and statement.line.words.size >= 2 and every cell: Cell {
+    shelter.cells.has(cell) == is_in_areas(statement.line.words[1..], grid, cell)
+  }
+}
+
 fn read_shelters(file: Statements, grid: Grid) -> List<Shelter> {
   claim if succeeds {
     every statement in file.list {
       if statement.keyword is :shelter {
-        statement.line.words.size >= 2 and any shelter in result {
-          every cell: Cell {
-            shelter.cells.has(cell) == is_in_areas(statement.line.words[1..], grid, cell)
-          }
-        }
+        any shelter in result { gives_shelter(statement, shelter, grid) }
       }
+    }
+  }
+
+  claim if succeeds {
+    every shelter in result {
+      any statement in file.list { gives_shelter(statement, shelter, grid) }
     }
   }
 

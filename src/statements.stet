@@ -43,10 +43,14 @@ pub type Statements { pub readonly list: List<Statement> }
 // A line without its comment.
 pub spec fn content_of(line: [u8]) -> [u8] { line.cut('#').0.trim() }
 
+pub spec fn Statement.begins_with(self, content: [u8]) -> Bool {
+  words = content.word_list()
+  words.size > 0 and @keyword.word == words[0] and @line.words == words[1..]
+}
+
 // Whether a line is a statement's first, or a row of its map.
 pub spec fn Statement.has_line(self, content: [u8]) -> Bool {
-  words = content.word_list()
-  (words.size > 0 and @keyword.word == words[0] and @line.words == words[1..])
+  @begins_with(content)
     or (@keyword is :fuel_map | :slope_map and any row in @rows { row.text == content })
 }
 
@@ -73,10 +77,21 @@ pub fn Statements.read(text: Str) -> Statements {
     every line in lines_of(text) { is_kept(result.list, content_of(line)) }
   }
 
+  // No statement is made up.
+  claim if succeeds {
+    every statement in result.list {
+      any line in lines_of(text) { statement.begins_with(content_of(line)) }
+    }
+  }
+
   var list = List<Statement>(), is_in_map = false
   lines = lines_of(text)
   for index, whole in lines {
     invariant every line in lines[..index] { is_kept(list, content_of(line)) }
+    invariant every statement in list {
+      any line in lines { statement.begins_with(content_of(line)) }
+    }
+
     invariant if is_in_map {
       list.size > 0 and list[list.size - 1].keyword is :fuel_map | :slope_map
     }
@@ -88,7 +103,7 @@ pub fn Statements.read(text: Str) -> Statements {
 
     if row.text.is_empty() { continue }
     if is_in_map {
-      if row.text == "end" { is_in_map = false } else { list[list.size - 1].rows.push(row) }
+      if row.text == "end" { is_in_map = false } else { add_row(edit list, row) }
       continue
     }
 
@@ -106,6 +121,23 @@ pub fn Statements.read(text: Str) -> Statements {
   }
 
   Statements { list }
+}
+
+// Adds a row to the map that's last in the list.
+fn add_row(edit list: List<Statement>, row: Row) {
+  from row
+
+  proved require list.size > 0 and list[list.size - 1].keyword is :fuel_map | :slope_map
+  claim list.size == (old list).size and is_kept(list, row.text)
+  claim every at, statement in list {
+    statement.keyword == (old list)[at].keyword and statement.line == (old list)[at].line
+  }
+
+  claim every content: List<u8> {
+    if is_kept(old list, content) { is_kept(list, content) }
+  }
+
+  list[list.size - 1].rows.push(row)
 }
 
 pub fn Statements.every(self, keyword: Keyword) -> List<Statement> {
