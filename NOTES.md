@@ -11,6 +11,13 @@
 - **Can a name give a location away?** It's assumed that it can, so a report for sharing has none.
 - **How does fire spread?** SPEC.md gives no formula. The one here is simple, and hasn't been
   checked against real fires.
+- **How long should a fire be followed?** Six hours, unless the site file says otherwise, and a report
+  doesn't say how long. It matters: on the example, the best plan cuts the total from 893 to 124. Over
+  twelve hours another plan is best, and only cuts it from 1,332 to 851.
+- **Does `rank` have to find the very best plan?** It's assumed that a quick search will do, if it
+  says that it was partial. With many small patches, it can be a third worse than a wider one.
+- **Should a report for sharing warn of a shelter that no fire reaches?** It just shows 0%, even if
+  that's because the shelter was mapped too deep in rock.
 - **Does every plan have to spread every fire through the lanes again?** It's assumed not. Each fire
   is spread once, and the lanes run again, backward from a shelter, only where earlier runs don't
   settle a plan. Each lane always has a different fire, and the counts are those of full runs.
@@ -54,7 +61,8 @@ Spread
 
 Weather
 - A drawn history holds one usual wind, with one chance in four of a new draw at each later spell.
-  In each spell the speed varies by up to 30%, and one time in three it's a compass point off.
+  In each spell the speed varies by up to 30% and is then rounded to whole km/h, and one time in
+  three it's a compass point off.
 - Fires are numbered from 1, with the rangers' own first. Drawing more leaves the earlier ones alone.
 - With no `wind` line, none are drawn.
 
@@ -62,6 +70,7 @@ Plans and reports
 - The best plan has the lowest total, so every shelter counts the same. Ties go to the plan whose
   most exposed shelter fares best, then to fewer days, and then to earlier patches.
 - `rank` doesn't list a plan if it tried the same one without a patch, and got the same counts.
+- If `--plan` is given twice, only the last one counts.
 - Patches may overlap, and each still costs all its days.
 - A report for sharing numbers shelters and patches by their order in the file, and doesn't say which
   patches were ruled out. Someone who also has the maps and sees the work done may infer more.

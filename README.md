@@ -3,7 +3,8 @@
 A command for rangers who have a few days to clear fuel around rock shelters. It spreads a grass
 fire under hundreds of wind histories, and ranks work plans by how often fire reaches each shelter.
 The model is simple and hasn't been checked against real fires, so use it to compare plans, and
-weigh its answers with what you know of the country.
+weigh its answers with what you know of the country. Fires are followed for six hours unless you
+raise `spells`, so a break that only delays a fire past then counts as stopping it.
 
     stet build -o tmp/firebreaks
     tmp/firebreaks rank examples/escarpment.site --top 3 --share
@@ -95,12 +96,14 @@ The numbers in `fires`, `seed` and the last three rows are the defaults. NOTES.m
   that has no AVX-512 only tests the other kind.
 - That a run ends, and doesn't panic. Indexes and sums that the compiler can't prove safe are checked
   as the program runs.
-- Reading the maps, the fuels, the winds and the other settings, and drawing the fires.
+- Splitting the site file into lines. Reading the maps, the fuels, the winds and the other settings,
+  and drawing the fires.
 - Reading the command line, including the word `--share` and the names in a plan.
-- Laying out a report's table and `map`'s picture.
+- Laying out `map`'s picture and a report's table, with its totals, percentages and names.
 - That a message about the site file has no name or place, and that with `--share`, nor has one about
   a plan or a file that can't be read. An unknown command or option is repeated as you typed it.
-- The order of the ranking, which plans it leaves out, and that a complete search finds the best.
+- The order of the ranking, which plans it leaves out, what it says of how many were tried, and that
+  a complete search finds the best.
 
 Claims are beside the code that they're about, and the longer arguments are in
 [src/proofs/](src/proofs). `stet doc FILE --code` prints a file without them.
