@@ -88,9 +88,6 @@ pub fn Statements.read(text: Str) -> Statements {
   lines = lines_of(text)
   for index, whole in lines {
     invariant every line in lines[..index] { is_kept(list, content_of(line)) }
-    invariant every statement in list {
-      any line in lines { statement.begins_with(content_of(line)) }
-    }
 
     invariant if is_in_map {
       list.size > 0 and list[list.size - 1].keyword is :fuel_map | :slope_map

@@ -1,6 +1,7 @@
 // Why the terrain has the crossings of its scene.
 part of terrain
 
+// Which cell each place in a row stands for. Those in the border stand for none.
 proof fn rows_are_in_order(layout: Layout, row: Int, column: Int) {
   spec place = ((row + 1) * layout.row_segments + 1) * segment_size + column
 
