@@ -1,38 +1,37 @@
 # Notes
 
 ## Open questions about the spec
-- **Where does the weather come from?** SPEC.md doesn't list it among what the rangers supply. They
-  give the season's usual winds, and histories are drawn from those by a seed. They can also write
-  out fires that they remember.
-- **What if a possible patch overlaps a protected cell?** The whole patch is left out of every plan.
-  It isn't trimmed, since only the rangers can say what's left of it and how long that would take.
-- **Does "touches" include clearing next to a protected cell?** Here it doesn't. To keep a margin,
-  make the protected area larger.
-- **Can a name give a location away?** It's assumed that it can, so a report for sharing has none.
-- **How does fire spread?** SPEC.md gives no formula. The one here is simple, and hasn't been
-  checked against real fires.
-- **How long should a fire be followed?** Six hours, unless the site file says otherwise, and a report
-  doesn't say how long. It matters: on the example, the best plan cuts the total from 893 to 124. Over
-  twelve hours another plan is best, and only cuts it from 1,332 to 851.
-- **Does `rank` have to find the very best plan?** It's assumed that a quick search will do, if it
-  says that it was partial. With many small patches, it can be a third worse than a wider one.
-- **Should a report for sharing warn of a shelter that no fire reaches?** It just shows 0%, even if
-  that's because the shelter was mapped too deep in rock.
-- **Does every plan have to spread every fire through the lanes again?** It's assumed not. Each fire
-  is spread once, and the lanes run again, backward from a shelter, only where earlier runs don't
-  settle a plan. Each lane always has a different fire, and the counts are those of full runs.
+None. The owner's answers are under "Decided by the owner", below.
 
 ## Rules that must always hold
 1. No plan clears a cell that we said must be left alone, or a shelter itself.
 2. No plan needs more workdays than we have.
 3. Every plan faces the same fires.
 4. The fast version says that fire arrives on exactly the tick that the plain version does.
-5. A report meant for sharing never says where a shelter is.
+5. A report meant for sharing never says where a shelter is. It depends only on the counts of fires,
+   days and plans, on the patches' numbers, and on how long the fires were followed.
 6. Clearing fuel never makes a fire arrive sooner.
 7. A plan clears all of its own patches and nothing else, and its counts are those of every fire,
    each spread alone over the land that it leaves.
+8. The time that a report gives is the time for which its fires were followed.
 
 ## Other rules
+Decided by the owner
+- The rangers give the season's usual winds, and histories are drawn from those by a seed. They can
+  also write out fires that they remember.
+- A patch that overlaps a protected cell is left out of every plan. It isn't trimmed, since only the
+  rangers can say what's left of it and how long that would take.
+- Clearing next to a protected cell doesn't touch it. To keep a margin, make the protected area larger.
+- A name can give a location away, so a report for sharing has none. But an unknown command or option
+  is repeated as it was typed, even with `--share`.
+- Fire spreads by the simple formulas below, which haven't been checked against real fires.
+- A fire is followed for six hours, unless the site file says otherwise.
+- A partial search may miss the best plan, so long as the report says that it was partial. `--tries`
+  is 10,000 by default.
+- A plan needn't spread every fire through the lanes again. Each fire is spread once, and the lanes
+  run again, backward from a shelter, only where earlier runs don't settle a plan. Each lane always
+  has a different fire, and the counts are those of full runs.
+
 Spread
 - Fire moves to a cell's eight neighbours, at the rate and slope of the cell that it enters. A
   diagonal step's rate is no higher than the higher of the two cells beside it.
@@ -57,7 +56,6 @@ Spread
   way to say that a break only slows them.
 - A fire starts even if its cell has been cleared. One of the rangers' own starts even on bare rock.
 - Fire reaches a shelter when it's in one of its cells or next to one, before the last spell ends.
-  The private report points out a shelter that no fire reaches, in case the map is wrong.
 
 Weather
 - A drawn history holds one usual wind, with one chance in four of a new draw at each later spell.
@@ -70,7 +68,14 @@ Plans and reports
 - The best plan has the lowest total, so every shelter counts the same. Ties go to the plan whose
   most exposed shelter fares best, then to fewer days, and then to earlier patches.
 - `rank` doesn't list a plan if it tried the same one without a patch, and got the same counts.
-- If `--plan` is given twice, only the last one counts.
+- Every report's heading says how long its fires were followed, which is `spells` times
+  `spell-minutes`. That's in hours and then minutes, without a part that's 0, as in `45 minutes`,
+  `1 hour` or `25 hours 1 minute`. Hours never become days, and take commas, as in `1,000 hours`.
+- Every report says that later arrivals aren't counted, directly above its line about the simple model.
+- A report warns once of each shelter that no fire reaches with nothing cleared, in the file's order,
+  in case the map is wrong. A private report names it. One for sharing gives its number, at the end.
+- In `map` and `check`, a second `--plan` is a wrong option, even if it's the same plan. The message
+  says to join patches with `+`. If another option is given twice, the last one counts.
 - Patches may overlap, and each still costs all its days.
 - A report for sharing numbers shelters and patches by their order in the file, and doesn't say which
   patches were ruled out. Someone who also has the maps and sees the work done may infer more.
