@@ -12,7 +12,7 @@ raise `spells`, so a break that only delays a fire past then counts as stopping 
 ```text
 For sharing: this report has no names or locations.
 
-How many of the same 512 fires reach each shelter, with up to 9 workdays of clearing:
+How many of the same 512 fires reach each shelter within 6 hours, with up to 9 workdays of clearing:
 
 Rank  Days   shelter-1   shelter-2   shelter-3  Total  Clear
    -     0  358  (70%)  304  (59%)  231  (45%)    893  (nothing)

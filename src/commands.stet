@@ -25,7 +25,10 @@ spec fn are_true_of(site: Site, fire_count: Size, no_clearing: Outcome, ranked: 
 }
 
 pub fn rank(site: Site, top: Size, tries: Size, readers: Readers) -> Text {
-  claim before findings_of(count, nothing, ranked, _) { are_true_of(site, count, nothing, ranked) }
+  claim before findings_of(count, _, nothing, ranked, _) {
+    are_true_of(site, count, nothing, ranked)
+  }
+
   claim if succeeds {
     any findings_of returned findings { result == report(findings, site.country, readers) }
   }
@@ -33,12 +36,16 @@ pub fn rank(site: Site, top: Size, tries: Size, readers: Readers) -> Text {
   var trial = Trial(site.country, site.model, site.fires)
   found = search.search(site.country, edit trial, tries, top)
   coverage: Coverage = if found.is_complete { :all(found.tried) } else { :part(found.tried) }
-  findings = findings_of(trial.fire_count, found.no_clearing, found.ranked, coverage)
+  findings =
+    findings_of(trial.fire_count, site.model.minutes(), found.no_clearing, found.ranked, coverage)
   report(findings, site.country, readers)
 }
 
 pub fn compare(site: Site, written_plans: [Text], readers: Readers) -> Text {
-  claim before findings_of(count, nothing, ranked, _) { are_true_of(site, count, nothing, ranked) }
+  claim before findings_of(count, _, nothing, ranked, _) {
+    are_true_of(site, count, nothing, ranked)
+  }
+
   claim if succeeds {
     any findings_of returned findings { result == report(findings, site.country, readers) }
   }
@@ -48,7 +55,8 @@ pub fn compare(site: Site, written_plans: [Text], readers: Readers) -> Text {
   no_clearing = trial.outcomes([Plan.no_clearing(site.country)])[0]
   var outcomes = trial.outcomes(plans)
   search.rank(edit outcomes)
-  report(findings_of(trial.fire_count, no_clearing, outcomes, :chosen), site.country, readers)
+  findings = findings_of(trial.fire_count, site.model.minutes(), no_clearing, outcomes, :chosen)
+  report(findings, site.country, readers)
 }
 
 // Fires count from 1, in the order of the `fire` lines and then as they were drawn.

@@ -1,7 +1,8 @@
 // What a comparison found, and the report of it that's meant for sharing.
 //
-// Findings hold only counts and positions in lists. Keep cells, names and arrival times out of
-// them, and the country out of this module: then the shared report has no location to give away.
+// Findings hold only counts, positions in lists and how long the fires were followed. Keep cells,
+// names and arrival times out of them, and the country out of this module: then the shared report
+// has no location to give away.
 import unicode
 
 pub data Row { patches: List<Size>, days: Size, reached: List<Size> }
@@ -11,6 +12,7 @@ pub type Coverage = all(Size) | part(Size) | chosen
 
 pub data Findings {
   fire_count: Size where it >= 1,
+  minutes: Size,  // How long the fires were followed.
   workdays: Size,
   no_clearing: List<Size>,  // The number of fires that reach each shelter.
   ranked: List<Row>,
@@ -40,14 +42,22 @@ pub fn Findings.describe(
   }
 
   fires = @fire_count.with_noun("fire", "fires")
+  time = hours_and_minutes(@minutes)
   workdays = @workdays.with_noun("workday", "workdays")
   """
-    How many of the same {fires} reach each shelter, with up to {workdays} of clearing:
+    How many of the same {fires} reach each shelter within {time}, with up to {workdays} of clearing:
 
     {unicode.format_table(rows, List.filled(shelters.size + 3, :right))}
     {@coverage_note()}These are a simple model's fires. Weigh them with what you know of the country.
 
     """
+}
+
+fn hours_and_minutes(total_minutes: Size) -> Text {
+  (hours, minutes) = (total_minutes / 60, total_minutes % 60)
+  if hours == 0 { return minutes.with_noun("minute", "minutes") }
+  if minutes == 0 { return hours.with_noun("hour", "hours") }
+  "{hours.with_noun("hour", "hours")} {minutes.with_noun("minute", "minutes")}"
 }
 
 fn Findings.counts(self, rank: Str, days: Size, reached: [Size], patches: Str) -> List<Text> {
@@ -83,3 +93,6 @@ fn Findings.coverage_note(self) -> Text {
 
 expect [0, 1, 2, 399, 400].map(count => percent(count, 400))
   == ["(0%)", "(<1%)", "(1%)", "(>99%)", "(100%)"]
+
+expect [1, 45, 60, 90, 1501, 60_000].map(minutes => hours_and_minutes(minutes))
+  == ["1 minute", "45 minutes", "1 hour", "1 hour 30 minutes", "25 hours 1 minute", "1,000 hours"]

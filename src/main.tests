@@ -36,7 +36,7 @@ test "rank lists the plans for the rangers" with scenarios {
       stdout: """
         PRIVATE: for the rangers only. Use --share for a report to pass on.
 
-        How many of the same 3 fires reach each shelter, with up to 3 workdays of clearing:
+        How many of the same 3 fires reach each shelter within 30 minutes, with up to 3 workdays of clearing:
 
         Rank  Days       Emu    Turtle  Total  Clear
            -     0  2  (67%)  1  (33%)      3  (nothing)
@@ -66,7 +66,7 @@ test "a report for sharing has only numbers" with scenarios {
       stdout: """
         For sharing: this report has no names or locations.
 
-        How many of the same 3 fires reach each shelter, with up to 3 workdays of clearing:
+        How many of the same 3 fires reach each shelter within 30 minutes, with up to 3 workdays of clearing:
 
         Rank  Days  shelter-1  shelter-2  Total  Clear
            -     0   2  (67%)   1  (33%)      3  (nothing)
@@ -228,5 +228,79 @@ test "with --share, no message depends on a name or a place either" (
 ) with scenarios {
   scenarios.run(main, autostart: false, () => {
     expect run_shared(file, plans, 0, "Emu") == run_shared(file, plans, columns % 20, "creek-mouth")
+  })
+}
+
+// Clearing the track holds one fire up for eight hours. The other starts beyond it.
+const overhang = """
+  cell-metres 30
+  workdays 2
+  fuel g 3 0.06
+  fuel ^ 0 0
+  fuel-map
+  gggggggg^^^
+  gggggggg^^^
+  gggggggg^^^
+  end
+  shelter overhang 7,2
+  patch track 2 3,1:3,3
+  patch front 1 5,1:5,2
+  fire 1,2 0
+  fire 4,2 0
+  """
+
+fn each_report() -> Str {
+  each("rank site", "rank site --share", "compare site track", "compare site track --share")
+}
+
+test "every report says how long its fires were followed" with scenarios {
+  command = each_report()
+  (settings, time) = each(
+    ("", "6 hours"),
+    ("spells 1\nspell-minutes 1", "1 minute"),
+    ("spells 3\ntick-seconds 8", "1 hour 30 minutes"),
+    ("spells 19\nspell-minutes 79\ntick-seconds 60", "25 hours 1 minute"),
+    ("spells 1\nspell-minutes 4294967295\ntick-seconds 4294967295", "71,582,788 hours 15 minutes"),
+  )
+
+  with_site("{overhang}\n{settings}", () => {
+    expect run_command(command).stdout.lines()[2]
+      == "How many of the same 2 fires reach each shelter within {time}, with up to 2 workdays of clearing:"
+  })
+}
+
+// The fire has one cell to cross, which takes an hour and a half, less a few seconds.
+test "a fire is counted just if it arrives within the time that the report gives" with scenarios {
+  (spells, spell_minutes, time, count) = each(
+    (1, 89, "1 hour 29 minutes", "0 (0%)"),
+    (89, 1, "1 hour 29 minutes", "0 (0%)"),
+    (1, 90, "1 hour 30 minutes", "1 (100%)"),
+    (6, 15, "1 hour 30 minutes", "1 (100%)"),
+  )
+
+  site = """
+    cell-metres 899
+    workdays 0
+    spells {spells}
+    spell-minutes {spell_minutes}
+    tick-seconds {each(1, 2, 3)}
+    fuel g 10 0
+    fuel-map
+    ggg
+    end
+    shelter Emu 3,1
+    fire 1,1 0
+    """
+  with_site(site, () => {
+    report = run_command("rank site --share").stdout.words().list().join(" ")
+    expect report.contains("within {time},") and report.contains("Clear - 0 {count}")
+  })
+}
+
+test "a report for sharing doesn't tell how its time was split into spells or ticks"
+    with scenarios {
+  with_site(overhang, () => {
+    write_file("other", "{overhang}\nspells 5\nspell-minutes 72\ntick-seconds 16")
+    expect run_command("rank other --share") == run_command("rank site --share")
   })
 }

@@ -33,13 +33,12 @@ pub fn draw(plan: Plan, model: Model, fire: Fire, arrivals: [Tick?]) -> Text {
 
   marks[fire.start] = '*'
 
-  minutes = Int(model.end()) * model.tick_seconds / 60
   """
     {private_heading} This map shows where the shelters are.
 
     {marks.chunks(country.land.grid.width).map(row => row.utf8_lossy()).join("\n")}
 
-    * start   0-9 burnt, in that tenth of the {minutes} minutes   . unburnt   ^ no fuel
+    * start   0-9 burnt, in that tenth of the {model.minutes()} minutes   . unburnt   ^ no fuel
     S shelter   p protected, unburnt   # cleared, unburnt   + cleared, burnt
     Winds: {fire.winds.map(wind => "{wind.kmh}{wind.from.label}").join(" ")}
 

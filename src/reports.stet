@@ -10,12 +10,14 @@ pub const private_heading = "PRIVATE: for the rangers only."
 
 pub fn findings_of(
   fire_count: Size,
+  minutes: Size,
   no_clearing: Outcome,
   ranked: [Outcome],
   coverage: Coverage,
 ) -> Findings {
   // Each row has its own plan's patches, days and counts.
   claim result.fire_count == fire_count and result.no_clearing == no_clearing.reached
+  claim result.minutes == minutes
   claim result.ranked.size == ranked.size
   claim every at, row in result.ranked {
     is_permutation(row.patches, ranked[at].plan.patches)
@@ -25,6 +27,7 @@ pub fn findings_of(
 
   Findings {
     fire_count,
+    minutes,
     workdays: no_clearing.plan.country.workdays,
     no_clearing: no_clearing.reached,
     ranked: ranked.map(outcome => {
@@ -52,10 +55,11 @@ spec fn has_same_counts(a: Outcome, b: Outcome) -> Bool {
   a.reached == b.reached and a.plan.patches == b.plan.patches and a.plan.days == b.plan.days
 }
 
-// Two countries whose plans come to the same counts get the same report for sharing, wherever their
-// shelters are and whatever they're called.
+// Two countries whose plans come to the same counts in the same time get the same report for
+// sharing, wherever their shelters are and whatever they're called.
 pub proof fn only_counts_are_shared(
   fire_count: Size,
+  minutes: Size,
   coverage: Coverage,
   ours: Outcome,
   our_ranked: [Outcome],
@@ -66,8 +70,10 @@ pub proof fn only_counts_are_shared(
   require has_same_counts(ours, theirs), our_ranked.size == their_ranked.size
   require every at in 0..our_ranked.size { has_same_counts(our_ranked[at], their_ranked[at]) }
 
-  claim report(findings_of(fire_count, ours, our_ranked, coverage), ours.plan.country, :anyone)
-    == report(findings_of(fire_count, theirs, their_ranked, coverage), theirs.plan.country, :anyone)
+  spec our_findings = findings_of(fire_count, minutes, ours, our_ranked, coverage)
+  spec their_findings = findings_of(fire_count, minutes, theirs, their_ranked, coverage)
+  claim report(our_findings, ours.plan.country, :anyone)
+    == report(their_findings, theirs.plan.country, :anyone)
 }
 
 fn private_report(findings: Findings, country: Country) -> Text {

@@ -23,6 +23,9 @@ pub data Model {
 // The first tick that's too late to count.
 pub fn Model.end(self) -> Tick { @spell_ticks * @spells }
 
+// How long a fire is followed. A site's spells are whole minutes, so nothing is rounded off.
+pub fn Model.minutes(self) -> Size { Int(@end()) * @tick_seconds / 60 }
+
 pub data Wind { from: Direction, kmh: Size }
 
 // Where a fire starts, and its wind in each spell.
