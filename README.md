@@ -21,6 +21,7 @@ Rank  Days   shelter-1   shelter-2   shelter-3  Total  Clear
    3     9   72  (14%)   54  (11%)   43   (8%)    169  patch-2+patch-4+patch-5
 
 Every allowed plan was tried (76 in all).
+Later arrivals aren't counted, so a break may only have delayed a fire.
 These are a simple model's fires. Weigh them with what you know of the country.
 ```
 

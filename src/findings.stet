@@ -48,7 +48,8 @@ pub fn Findings.describe(
     How many of the same {fires} reach each shelter within {time}, with up to {workdays} of clearing:
 
     {unicode.format_table(rows, List.filled(shelters.size + 3, :right))}
-    {@coverage_note()}These are a simple model's fires. Weigh them with what you know of the country.
+    {@coverage_note()}Later arrivals aren't counted, so a break may only have delayed a fire.
+    These are a simple model's fires. Weigh them with what you know of the country.
 
     """
 }

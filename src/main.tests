@@ -45,6 +45,7 @@ test "rank lists the plans for the rangers" with scenarios {
            3     1  2  (67%)  0   (0%)      2  east
 
         Every allowed plan was tried (3 in all).
+        Later arrivals aren't counted, so a break may only have delayed a fire.
         These are a simple model's fires. Weigh them with what you know of the country.
         by-the-spring is in no plan, as it touches a shelter or a protected cell.
         everything is in no plan, as it needs more workdays than are available.
@@ -73,6 +74,7 @@ test "a report for sharing has only numbers" with scenarios {
            1     3   0   (0%)   0   (0%)      0  patch-1+patch-2
 
         Every allowed plan was tried (3 in all).
+        Later arrivals aren't counted, so a break may only have delayed a fire.
         These are a simple model's fires. Weigh them with what you know of the country.
 
         """,
@@ -302,5 +304,60 @@ test "a report for sharing doesn't tell how its time was split into spells or ti
   with_site(overhang, () => {
     write_file("other", "{overhang}\nspells 5\nspell-minutes 72\ntick-seconds 16")
     expect run_command("rank other --share") == run_command("rank site --share")
+  })
+}
+
+test "every report says that later arrivals aren't counted" with scenarios {
+  command = each_report()
+  with_site(overhang, () => {
+    expect run_command(command).stdout.contains(
+      "\nLater arrivals aren't counted, so a break may only have delayed a fire.\nThese are a simple"
+    )
+  })
+}
+
+test "a break that holds a fire up for eight hours helps within six" with scenarios {
+  with_site(overhang, () => {
+    expect run_command("rank site") == CommandResult {
+      stdout: """
+        PRIVATE: for the rangers only. Use --share for a report to pass on.
+
+        How many of the same 2 fires reach each shelter within 6 hours, with up to 2 workdays of clearing:
+
+        Rank  Days  overhang  Total  Clear
+           -     0  2 (100%)      2  (nothing)
+           1     2  1  (50%)      1  track
+
+        Every allowed plan was tried (2 in all).
+        Later arrivals aren't counted, so a break may only have delayed a fire.
+        These are a simple model's fires. Weigh them with what you know of the country.
+
+        In a report for sharing:
+          shelter-1 is overhang
+          patch-1 is track
+
+        """,
+    }
+  })
+}
+
+test "the same break doesn't help within twelve hours" with scenarios {
+  with_site("{overhang}\nspells 24", () => {
+    expect run_command("rank site --share") == CommandResult {
+      stdout: """
+        For sharing: this report has no names or locations.
+
+        How many of the same 2 fires reach each shelter within 12 hours, with up to 2 workdays of clearing:
+
+        Rank  Days  shelter-1  Total  Clear
+           -     0   2 (100%)      2  (nothing)
+
+        Every allowed plan was tried (2 in all).
+        None keeps a single fire from a shelter.
+        Later arrivals aren't counted, so a break may only have delayed a fire.
+        These are a simple model's fires. Weigh them with what you know of the country.
+
+        """,
+    }
   })
 }
