@@ -25,6 +25,7 @@ Later arrivals aren't counted, so a break may only have delayed a fire.
 These are a simple model's fires. Weigh them with what you know of the country.
 ```
 
+A report warns of any shelter that no fire reaches with nothing cleared, in case the map is wrong.
 Without `--share`, a report uses your own names, and says which number is which. **Keep those
 reports, the maps and the site file to yourselves.**
 

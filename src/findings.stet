@@ -50,8 +50,20 @@ pub fn Findings.describe(
     {unicode.format_table(rows, List.filled(shelters.size + 3, :right))}
     {@coverage_note()}Later arrivals aren't counted, so a break may only have delayed a fire.
     These are a simple model's fires. Weigh them with what you know of the country.
-
+    {@warnings(shelters)}
     """
+}
+
+// A count of 0 reads as safe, though the shelter may only have been mapped too deep in rock.
+fn Findings.warnings(self, shelters: [Text]) -> Text {
+  var text = ""
+  for index, name in shelters {
+    if @no_clearing[index] == 0 {
+      text.add("No fire reaches {name} at all. Check that the map has fuel next to it.\n")
+    }
+  }
+
+  text
 }
 
 fn hours_and_minutes(total_minutes: Size) -> Text {

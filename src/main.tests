@@ -361,3 +361,99 @@ test "the same break doesn't help within twelve hours" with scenarios {
     }
   })
 }
+
+const with_cave = overhang + "\nshelter deep-cave 11,2"
+
+test "compare's shared report ends by warning of a shelter that no fire reaches" with scenarios {
+  with_site("{with_cave}\nspells 3", () => {
+    expect run_command("compare site front track --share") == CommandResult {
+      stdout: """
+        For sharing: this report has no names or locations.
+
+        How many of the same 2 fires reach each shelter within 1 hour 30 minutes, with up to 2 workdays of clearing:
+
+        Rank  Days  shelter-1  shelter-2  Total  Clear
+           -     0   2 (100%)   0   (0%)      2  (nothing)
+           1     2   1  (50%)   0   (0%)      1  patch-1
+           2     1   2 (100%)   0   (0%)      2  patch-2
+
+        Later arrivals aren't counted, so a break may only have delayed a fire.
+        These are a simple model's fires. Weigh them with what you know of the country.
+        No fire reaches shelter-2 at all. Check that the map has fuel next to it.
+
+        """,
+    }
+  })
+}
+
+test "rank's shared report warns too, but not of patches that were ruled out" with scenarios {
+  ruled_out = each("", "patch on-the-cave 1 11,2\npatch too-long 3 2,1")
+  with_site("{with_cave}\nspells 19\nspell-minutes 79\ntick-seconds 60\n{ruled_out}", () => {
+    expect run_command("rank site --share") == CommandResult {
+      stdout: """
+        For sharing: this report has no names or locations.
+
+        How many of the same 2 fires reach each shelter within 25 hours 1 minute, with up to 2 workdays of clearing:
+
+        Rank  Days  shelter-1  shelter-2  Total  Clear
+           -     0   2 (100%)   0   (0%)      2  (nothing)
+
+        Every allowed plan was tried (2 in all).
+        None keeps a single fire from a shelter.
+        Later arrivals aren't counted, so a break may only have delayed a fire.
+        These are a simple model's fires. Weigh them with what you know of the country.
+        No fire reaches shelter-2 at all. Check that the map has fuel next to it.
+
+        """,
+    }
+  })
+}
+
+test "a private report warns of each such shelter once, by name" with scenarios {
+  with_site("{with_cave}\nspells 1\nspell-minutes 1", () => {
+    expect run_command("compare site track") == CommandResult {
+      stdout: """
+        PRIVATE: for the rangers only. Use --share for a report to pass on.
+
+        How many of the same 2 fires reach each shelter within 1 minute, with up to 2 workdays of clearing:
+
+        Rank  Days  overhang  deep-cave  Total  Clear
+           -     0  0   (0%)   0   (0%)      0  (nothing)
+           1     2  0   (0%)   0   (0%)      0  track
+
+        Later arrivals aren't counted, so a break may only have delayed a fire.
+        These are a simple model's fires. Weigh them with what you know of the country.
+        No fire reaches overhang at all. Check that the map has fuel next to it.
+        No fire reaches deep-cave at all. Check that the map has fuel next to it.
+
+        In a report for sharing:
+          shelter-1 is overhang
+          shelter-2 is deep-cave
+          patch-1 is track
+
+        """,
+    }
+  })
+}
+
+// The first shelter is always reached. Each of the others is on the grass, or in the rock's middle
+// or far column.
+test "a shared report warns of just the shelters in rock, in order, wherever they are" (
+  are_in_rock: List<Bool>,
+  place: u8,
+) with scenarios {
+  var site = "{overhang}\n", warnings = ""
+  for at, is_in_rock in are_in_rock {
+    column = (if is_in_rock { 10 } else { 7 }) + (at + place) % 2
+    site.add("shelter cave-{at} {column},{1 + (at + place) % 3}\n")
+    if is_in_rock {
+      warnings.add(
+        "No fire reaches shelter-{at + 2} at all. Check that the map has fuel next to it.\n"
+      )
+    }
+  }
+
+  with_site(site, () => {
+    expect run_command("rank site --share").stdout.ends_with("of the country.\n{warnings}")
+  })
+}

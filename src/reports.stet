@@ -79,12 +79,6 @@ pub proof fn only_counts_are_shared(
 fn private_report(findings: Findings, country: Country) -> Text {
   var text = "{private_heading} Use --share for a report to pass on.\n\n"
   text.add(findings.describe(index => country.shelters[index].name, id => country.patches[id].name))
-  for index, shelter in country.shelters {
-    if findings.no_clearing[index] == 0 {
-      text.add("No fire reaches {shelter.name} at all. Check that the map has fuel next to it.\n")
-    }
-  }
-
   for patch in country.patches {
     if not may_clear(country, patch) {
       text.add("{patch.name} is in no plan, as it touches a shelter or a protected cell.\n")
