@@ -31,7 +31,7 @@ reports, the maps and the site file to yourselves.**
 
     # Rank plans of your own.
     tmp/firebreaks compare examples/escarpment.site plains-track overhang-front+creek-front
-    # Draw fire number 2, after some clearing.
+    # Draw fire number 2, after some clearing. Give --plan once, and join its patches with +.
     tmp/firebreaks map examples/escarpment.site 2 --plan plains-track
     # Compare every arrival tick and each shelter's count with the plain version's, on this computer.
     tmp/firebreaks check examples/escarpment.site

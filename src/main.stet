@@ -52,6 +52,16 @@ claim before print(output) {
 claim never uses Stdout except [cli.read, cli.report, print]
 claim never uses Log except [cli.report, complain]
 
+// A second --plan would silently replace the first. It's the only option of map and check, so
+// theirs are read again without repeats. The other commands' options can be repeated.
+fn read_command() -> Command {
+  command = cli.read<Command>("firebreaks")
+  if command is :rank(_, _) | :compare(_, _, _) { return command }
+  cli.read<Command>("firebreaks", reject_repeats: true) catch cli.Error { reason: :repeated, .. } {
+    fail cli.invalid("firebreaks", "--plan was given twice: join patches with +, as PATCH+PATCH")
+  }
+}
+
 fn print(output: Str) {
   claim if succeeds { io.printed() == output }
 
@@ -82,7 +92,7 @@ fn complain(exit_code: u8, message: Str) -> u8 {
 }
 
 fn main() -> u8 {
-  command = cli.read<Command>("firebreaks") catch e { return cli.report(e) }
+  command = read_command() catch e { return cli.report(e) }
   output = run(command) catch e {
     // The name of a patch or a file can say where a place is.
     is_shared = readers(command) == :anyone

@@ -457,3 +457,30 @@ test "a shared report warns of just the shelters in rock, in order, wherever the
     expect run_command("rank site --share").stdout.ends_with("of the country.\n{warnings}")
   })
 }
+
+test "a second --plan is a wrong option, even if it's the same plan" with scenarios {
+  command = each("map site 1", "check site")
+  options = each(
+    "--plan track --plan front",
+    "--plan front --plan=front",
+    "--plan= --plan front",
+    "--plan track --plan front --plan track",
+  )
+
+  with_site(overhang, () => {
+    expect run_command("{command} {options}") == CommandResult {
+      exit_code: 2,
+      stderr: "firebreaks: --plan was given twice: join patches with +, as PATCH+PATCH (see --help)\n",
+    }
+  })
+}
+
+test "one --plan can join patches, and other options can still be repeated" with scenarios {
+  with_site(strip, () => {
+    expect run_command("map site 3 --plan west+east").stdout.contains("\nS.#63*01#.S\n")
+    expect run_command("rank site --top 3 --top 1 --tries 1 --tries 9 --share --share")
+      == run_command("rank site --top 1 --tries 9 --share")
+    expect run_command("compare site west --share --share")
+      == run_command("compare site west --share")
+  })
+}
