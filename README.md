@@ -36,10 +36,10 @@ reports, the maps and the site file to yourselves.**
     # Compare every arrival tick and each shelter's count with the plain version's, on this computer.
     tmp/firebreaks check examples/escarpment.site
 
-`rank` tries every allowed plan, unless there are more than about 1,000 with the same number of
+`rank` tries every allowed plan, unless there are more than about 10,000 with the same number of
 patches. Then it builds on the best smaller plans for each number of days, and says so. That can
 miss the best plan, above all where patches only help together, so **before you settle on a plan,
-look wider,** as with `--tries 30000`.
+look wider,** as with `--tries 100000`.
 
 It exits with 1 for a mistake in the site file or a plan, 2 for a wrong option or a file that can't
 be read, 3 if output was lost, and 4 if `check` finds a difference.
@@ -126,7 +126,9 @@ six shelters and 27 patches, and `awk -f test/season.awk` prints it.
 |-|-|-|-|
 | the example | 76 | 6 ms | 5 MB |
 | the season's site, with `--tries 100` | 1,226 | 33 ms | 27 MB |
-| the season's site | 10,403 | 38 ms, or 61 ms with AVX2 | 27 MB |
+| the season's site | 92,992 | 100 ms, or 124 ms with AVX2 | 31 MB |
+| the season's site, with `--tries 100000` | 781,674 | 1.4 s | 112 MB |
 
-Memory grows with the fires that reach shelters, and with the patches in their way. 30,000 fires on
-96 by 96 cells took 115 MB, and 40 shelters among 150 overlapping patches took 130 MB.
+Memory grows with the fires that reach shelters, with the patches in their way, and with `--tries`.
+30,000 fires on 96 by 96 cells took 4 s and 150 MB. 20 shelters with 160 one-day patches, and the
+workdays to clear them all, took 10 s and 115 MB.

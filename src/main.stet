@@ -16,9 +16,9 @@ type Command =
   | check(site: cli.File, Clearing)                 // test the fast version against the plain
 
 data Rank {
-  top: Positive = 10,      // how many plans to list
-  tries: Positive = 1000,  // about how many plans of each size to try
-  share: Bool,             // leave out all names, for a report that can be passed on
+  top: Positive = 10,        // how many plans to list
+  tries: Positive = 10_000,  // about how many plans of each size to try
+  share: Bool,               // leave out all names, for a report that can be passed on
 }
 
 type Plans = List<Text> where it.size > 0

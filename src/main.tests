@@ -484,3 +484,32 @@ test "one --plan can join patches, and other options can still be repeated" with
       == run_command("compare site west --share")
   })
 }
+
+// Of these 14 patches, 3,432 plans have seven.
+test "rank tries 10,000 plans of each size, unless --tries says otherwise" with scenarios {
+  var site = "cell-metres 30\nworkdays 14\nfuel g 3 0\nfuel-map\n{"g".repeat(18)}\nend\n"
+  site.add("shelter overhang 18,1\nfire 1,1 0\n")
+  for number in 1..=14 { site.add("patch p{number} 1 {number + 1},1\n") }
+  with_site(site, () => {
+    expect run_command("rank site --top 2 --share") == CommandResult {
+      stdout: """
+        For sharing: this report has no names or locations.
+
+        How many of the same 1 fire reach each shelter within 6 hours, with up to 14 workdays of clearing:
+
+        Rank  Days  shelter-1  Total  Clear
+           -     0   1 (100%)      1  (nothing)
+           1     1   0   (0%)      0  patch-1
+           2     1   0   (0%)      0  patch-2
+
+        Every allowed plan was tried (16383 in all).
+        Later arrivals aren't counted, so a break may only have delayed a fire.
+        These are a simple model's fires. Weigh them with what you know of the country.
+
+        """,
+    }
+
+    expect run_command("rank site --tries 1000").stdout.contains("Only some allowed plans")
+    expect run_command("rank --help").stdout.contains("(10000 by default)")
+  })
+}
