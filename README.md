@@ -4,7 +4,8 @@ A command for rangers who have a few days to clear fuel around rock shelters. It
 fire under hundreds of wind histories, and ranks work plans by how often fire reaches each shelter.
 The model is simple and hasn't been checked against real fires, so use it to compare plans, and
 weigh its answers with what you know of the country. Fires are followed for six hours unless you
-raise `spells`, so a break that only delays a fire past then counts as stopping it.
+raise `spells`, so a break that only delays a fire past then counts as stopping it. Each report
+says how long they were followed.
 
     stet build -o tmp/firebreaks
     tmp/firebreaks rank examples/escarpment.site --top 3 --share
@@ -85,9 +86,11 @@ The numbers in `fires`, `seed` and the last three rows are the defaults. NOTES.m
 - Every plan faces the same fires. Each count in `rank` and `compare` is the number of the site's
   fires that reach that shelter by those rules, under that row's plan. That covers all the shortcuts
   below, whichever plans were tried first.
+- The number of minutes behind a report's heading is exactly the time for which its fires were
+  followed. Writing it as hours and minutes is only tested.
 - With `--share`, the only report that's printed is the one for sharing. It depends only on the counts
-  of fires, days and plans, and on the patches' numbers. Sites that agree on those get the same text,
-  whatever their names and locations.
+  of fires, days and plans, on the patches' numbers, and on that time. Sites that agree on those get
+  the same text, whatever their names and locations.
 
 **Where the proofs stop, and what's only tested**
 - The rules take one crossing's still time and a wind's pace from the program's own formulas. It's
@@ -100,8 +103,9 @@ The numbers in `fires`, `seed` and the last three rows are the defaults. NOTES.m
   as the program runs.
 - Splitting the site file into lines. Reading the maps, the fuels, the winds and the other settings,
   and drawing the fires.
-- Reading the command line, including the word `--share` and the names in a plan.
-- Laying out `map`'s picture and a report's table, with its totals, percentages and names.
+- Reading the command line, including the word `--share`, the names in a plan and a second `--plan`.
+- Laying out `map`'s picture and a report's table, with its totals, percentages and names, and the
+  notes and warnings below it.
 - That a message about the site file has no name or place, and that with `--share`, nor has one about
   a plan or a file that can't be read. An unknown command or option is repeated as you typed it.
 - The order of the ranking, which plans it leaves out, what it says of how many were tried, and that

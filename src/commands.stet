@@ -7,7 +7,7 @@ import ./plain
 import ./plans { Plan }
 import ./reports { Readers, findings_of, report }
 import ./search
-import ./site { Site }
+import ./site { Site, is_followed_for }
 import ./spread { Crossings }
 import ./terrain { Terrain }
 import ./trial { Outcome, Trial, surroundings }
@@ -25,8 +25,8 @@ spec fn are_true_of(site: Site, fire_count: Size, no_clearing: Outcome, ranked: 
 }
 
 pub fn rank(site: Site, top: Size, tries: Size, readers: Readers) -> Text {
-  claim before findings_of(count, _, nothing, ranked, _) {
-    are_true_of(site, count, nothing, ranked)
+  claim before findings_of(count, minutes, nothing, ranked, _) {
+    are_true_of(site, count, nothing, ranked) and is_followed_for(site.model, minutes)
   }
 
   claim if succeeds {
@@ -42,8 +42,8 @@ pub fn rank(site: Site, top: Size, tries: Size, readers: Readers) -> Text {
 }
 
 pub fn compare(site: Site, written_plans: [Text], readers: Readers) -> Text {
-  claim before findings_of(count, _, nothing, ranked, _) {
-    are_true_of(site, count, nothing, ranked)
+  claim before findings_of(count, minutes, nothing, ranked, _) {
+    are_true_of(site, count, nothing, ranked) and is_followed_for(site.model, minutes)
   }
 
   claim if succeeds {

@@ -4,6 +4,7 @@ import ./country { Country, Patch, Shelter }
 import ./grid { Cell, Grid }
 import ./land { Degrees, Fuel, Land, Rate, Slope, parse_rate }
 import ./plans { is_left_alone }
+import ./scenes { end_of }
 import ./spread { Fire, Model, Tick, Wind }
 import ./statements {
   Keyword, Line, Mistake, Row, Statement, Statements, area_has, bearing, content_of, lines_of,
@@ -12,6 +13,12 @@ import ./statements {
 import ./weather { Season, UsualWind }
 
 pub data Site { country: Frozen<Country>, model: Model, fires: List<Fire> }
+  where Int(model.end()) * model.tick_seconds % 60 == 0
+
+// Whether the rules of spread stop following a fire after exactly this many minutes.
+pub spec fn is_followed_for(model: Model, minutes: Int) -> Bool {
+  minutes * 60 == end_of(model) * model.tick_seconds
+}
 
 spec fn is_in_areas(areas: [[u8]], grid: Grid, cell: Cell) -> Bool {
   any area in areas { area_has(area, grid, cell) }
@@ -136,6 +143,9 @@ fn cells_named(file: Statements, keyword: Keyword, grid: Grid) -> Set<Cell> {
 }
 
 fn read_model(file: Statements) -> Model {
+  // No part of a minute is left over, for a report to round off.
+  claim if succeeds { is_followed_for(result, result.minutes()) }
+
   tick_seconds = file.number(:tick_seconds, 1, default: 1)
   spells = Int(file.number(:spells, 1, default: 12))
   spell_seconds = Int(file.number(:spell_minutes, 1, default: 30)) * 60
