@@ -10,15 +10,15 @@ fuel-map
 ggggggg
 end
 shelter Emu 1,1
-patch break 1 3,1
+patch gully 1 3,1
 starts 4,1:7,1
 wind 20E 1
 END
 
 "$PROGRAM" rank site > private
 grep -q '512 (100%)    512  (nothing)' private
-grep -q '0   (0%)      0  break' private
+grep -q '0   (0%)      0  gully' private
 
 "$PROGRAM" rank site --share > shared
 grep -q '0  patch-1' shared
-if grep -E 'Emu|break|[0-9],[0-9]' shared; then exit 1; fi
+if grep -E 'Emu|gully|[0-9],[0-9]' shared; then exit 1; fi
