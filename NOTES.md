@@ -8,12 +8,16 @@ None. The owner's answers are under "Decided by the owner", below.
 2. No plan needs more workdays than we have.
 3. Every plan faces the same fires.
 4. The fast version says that fire arrives on exactly the tick that the plain version does.
-5. A report meant for sharing never says where a shelter is. It depends only on the counts of fires,
-   days and plans, on the patches' numbers, and on how long the fires were followed.
+5. A report meant for sharing, from any command, never says where a shelter is. It depends only on
+   the counts of fires, days and plans, on the patches' numbers, on the shelters' limits, and on how
+   long the fires were followed.
 6. Clearing fuel never makes a fire arrive sooner.
 7. A plan clears all of its own patches and nothing else, and its counts are those of every fire,
    each spread alone over the land that it leaves.
 8. The time that a report gives is the time for which its fires were followed.
+9. If a report says that the limits can be kept in some number of workdays, an allowed plan keeps
+   them in that many. If it says that no allowed plan does, none does.
+10. Limits change no plan's counts, and never allow a plan that wasn't allowed.
 
 ## Other rules
 Decided by the owner
@@ -65,9 +69,16 @@ Weather
 - With no `wind` line, none are drawn.
 
 Plans and reports
-- The best plan has the lowest total, so every shelter counts the same. Ties go to the plan whose
-  most exposed shelter fares best, then to fewer days, and then to earlier patches.
-- `rank` doesn't list a plan if it tried the same one without a patch, and got the same counts.
+- The best plan has the lowest Over, and then the lowest total, in which every shelter counts the
+  same. Ties go to the plan whose most exposed shelter fares best, then to fewer days, and then to
+  earlier patches. A partial search builds on the best plans in that order.
+- `rank` and `days` don't list a plan if they tried the same one without a patch, and got the same
+  counts. Plans that are over a limit are still listed.
+- `days` can list a plan of 0 days, below the row for nothing cleared.
+- If the site has any limit, a report gives each one, in the shelters' order, directly above its line
+  about later arrivals. It then says what Over is, and the first of these that's true: that the limits
+  are kept with nothing cleared, the fewest workdays of any plan that was tried and keeps them, that
+  no allowed plan keeps them (only after a complete search), or that none that was tried does.
 - Every report's heading says how long its fires were followed, which is `spells` times
   `spell-minutes`. That's in hours and then minutes, without a part that's 0, as in `45 minutes`,
   `1 hour` or `25 hours 1 minute`. Hours never become days, and take commas, as in `1,000 hours`.
@@ -81,6 +92,7 @@ Plans and reports
   patches were ruled out. Someone who also has the maps and sees the work done may infer more.
 - A line of the site file ends with LF or CR LF. Any other line break inside one is refused, even in
   a comment.
+- `map` and `check` don't use the limits, but a mistake in a `limit` line stops them, as any other does.
 - A message about the site file gives a line's number, and never quotes it.
 - With `--share`, a refused plan or a file that can't be read isn't named, and no reason is given.
 - A name is one word, with no plus sign, comma or control character.
