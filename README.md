@@ -59,6 +59,7 @@ Directions are the eight compass points.
 | `fuel-map`, rows, `end` | A fuel's letter for each cell, with north at the top |
 | `slope-map`, rows, `end` | For each cell, `0` or its degrees and the way **uphill**, such as `12NE`. Flat if left out |
 | `shelter NAME AREA...` | A shelter. It's never cleared |
+| `limit SHELTER PERCENT` | The share of the fires that may reach a shelter, from `0%` to `100%`. One at most for each shelter |
 | `protect AREA...` | Places that must be left alone |
 | `patch NAME DAYS AREA...` | Ground that could be cleared |
 | `wind WIND WEIGHT` | A usual wind, and how often it blows compared with the others |

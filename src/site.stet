@@ -3,6 +3,7 @@ import parallel
 import ./country { Country, Patch, Shelter }
 import ./grid { Cell, Grid }
 import ./land { Degrees, Fuel, Land, Rate, Slope, parse_rate }
+import ./limits { Limit, parse_percent }
 import ./plans { is_left_alone }
 import ./scenes { end_of }
 import ./spread { Fire, Model, Tick, Wind }
@@ -12,7 +13,7 @@ import ./statements {
 }
 import ./weather { Season, UsualWind }
 
-pub data Site { country: Frozen<Country>, model: Model, fires: List<Fire> }
+pub data Site { country: Frozen<Country>, model: Model, fires: List<Fire>, limits: List<Limit> }
   where Int(model.end()) * model.tick_seconds % 60 == 0
 
 // Whether the rules of spread stop following a fire after exactly this many minutes.
@@ -56,7 +57,7 @@ spec fn has_distinct_names(patches: [Patch]) -> Bool {
 }
 
 // None of those lines is taken for a row of a map, as it might be if an `end` were out of place.
-spec fn has_no_limit(rows: [Row]) -> Bool {
+spec fn has_no_statement(rows: [Row]) -> Bool {
   every row in rows {
     words = row.text.word_list()
     words.size < 2
@@ -114,7 +115,8 @@ pub fn Site.read(text: Str) -> Site {
     land,
   }
 
-  Site { country: Frozen.of(country), model, fires }
+  limits = read_limits(file, country.shelters, fires.size)
+  Site { country: Frozen.of(country), model, fires, limits }
 }
 
 // The cells in the areas of all the statements that have this keyword.
@@ -173,7 +175,7 @@ fn read_model(file: Statements) -> Model {
 fn read_land(file: Statements) -> Land {
   claim if succeeds {
     every statement in file.list {
-      if statement.keyword is :fuel_map | :slope_map { has_no_limit(statement.rows) }
+      if statement.keyword is :fuel_map | :slope_map { has_no_statement(statement.rows) }
     }
   }
 
@@ -229,7 +231,7 @@ fn read_rate(line: Line, word: Str) -> Rate {
 fn read_slopes(file: Statements, grid: Grid) -> List<Slope> {
   claim if succeeds {
     every statement in file.list {
-      if statement.keyword is :slope_map { has_no_limit(statement.rows) }
+      if statement.keyword is :slope_map { has_no_statement(statement.rows) }
     }
   }
 
@@ -242,7 +244,7 @@ fn read_slopes(file: Statements, grid: Grid) -> List<Slope> {
 }
 
 fn slopes_in(row: Row, grid: Grid) -> List<Slope> {
-  claim if succeeds { has_no_limit([row]) }
+  claim if succeeds { has_no_statement([row]) }
 
   words = row.text.words().list()
   if words.size != grid.width { fail row.mistake("expected a slope for each column") }
@@ -288,6 +290,26 @@ fn read_shelters(file: Statements, grid: Grid) -> List<Shelter> {
 
   if shelters.is_empty() { fail missing(:shelter) }
   shelters
+}
+
+// They're returned in the shelters' order.
+fn read_limits(file: Statements, shelters: [Shelter], fire_count: Size) -> List<Limit> {
+  var limits = List<Limit>()
+  for statement in file.every(:limit) {
+    line = statement.line
+    [name, word] = line.words else fail statement.misused()
+    shelter = shelters.find_where(shelter => shelter.name == name)
+      else fail line.mistake("no shelter has that name")
+    percent = parse_percent(word)
+      else fail line.mistake("expected a whole percent from 0% to 100%, with its % sign")
+    if limits.any(limit => limit.shelter == shelter) {
+      fail line.mistake("the shelter already has a limit")
+    }
+
+    limits.push(Limit(shelter, percent, fire_count))
+  }
+
+  limits.sorted_by(limit => limit.shelter)
 }
 
 spec fn has_patches_of(patches: [Patch], statements: [Statement], grid: Grid) -> Bool {

@@ -51,6 +51,47 @@ test "the fires don't depend on the shelters, the patches or the workdays" {
   expect Site.read(other).fires == Site.read(small).fires
 }
 
+test "limits are read in the shelters' order, as shares of the written and drawn fires together" {
+  site = Site.read("limit Emu 100%\n{small}\nshelter bare 2,1\nshelter Emu 1,1\nlimit Ŋalyod 10%")
+  expect site.limits == [
+    Limit { shelter: 0, percent: 10, fires: 51 },
+    Limit { shelter: 2, percent: 100, fires: 513 },
+  ]
+}
+
+test "a limit changes nothing else in a site" {
+  site = Site.read("{small}\nlimit Ŋalyod {each(0, 33, 100)}%")
+  expect Site { ..site, limits: [] } == Site.read(small)
+}
+
+fn mistake_in(text: Str) -> Text {
+  _ = Site.read(text) catch mistake { return mistake.describe() }
+  panic("the file was accepted")
+}
+
+test "a limit needs a shelter's name and a whole percent, and nothing more" {
+  words = each("", "Ŋalyod", "10%", "Ŋalyod 10 %", "Ŋalyod 10% 20%")
+  expect mistake_in("{small}\nlimit {words}") == "line 20: expected limit SHELTER PERCENT"
+}
+
+test "a percent is from 0 to 100, with its sign" {
+  word = each("10", "%", "%10", "10%%", "101%", "256%", "-1%", "+1%", "1.0%", "{"9".repeat(30)}%")
+  expect mistake_in("{small}\nlimit Ŋalyod {word}")
+    == "line 20: expected a whole percent from 0% to 100%, with its % sign"
+}
+
+test "a limit is refused for an unknown shelter, or one that has a limit, without naming it" {
+  expect mistake_in("{small}\nlimit {each("west", "ŋalyod", "shelter-1", "3,1")} 10%")
+    == "line 20: no shelter has that name"
+  expect mistake_in("limit Ŋalyod 10%\n{small}\nlimit Ŋalyod {each(10, 20)}%")
+    == "line 21: the shelter already has a limit"
+}
+
+test "a limit inside a map isn't taken for a row" {
+  expect Site.read(small.replace("ggg\n", "limit Ŋalyod 10%\n")) fails Mistake { line: 7, .. }
+  expect Site.read(small.replace("0 0 90W", "limit Ŋalyod 10%")) fails Mistake { line: 11, .. }
+}
+
 table Slip            | right: Str           | wrong: Str         | line: Int? {
   ragged_map          | "ggg"                | "gggg"             | 7
   unknown_fuel        | "ggg"                | "gxg"              | 7

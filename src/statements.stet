@@ -15,6 +15,7 @@ pub table Keyword  | word: Str          | usage: Str {
   fuel_map         | "fuel-map"         | "on a line of its own"
   slope_map        | "slope-map"        | "on a line of its own"
   shelter          | "shelter"          | "NAME AREA..."
+  limit            | "limit"            | "SHELTER PERCENT"
   protect          | "protect"          | "AREA..."
   patch            | "patch"            | "NAME DAYS AREA..."
   wind             | "wind"             | "WIND WEIGHT"

@@ -1,0 +1,20 @@
+// The rangers' limits on how many fires may reach each shelter.
+//
+// Limits only judge counts. They're kept out of the country, so neither a plan nor a trial can see
+// them, and a report for sharing can have them without having a place.
+
+pub type Percent = Int where 0 <= it <= 100
+
+// `shelter` is a position in the country's list, and `fires` is how many may reach it.
+pub data Limit { shelter: Size, percent: Percent, fires: Size }
+
+pub fn Limit.new(shelter: Size, percent: Percent, fire_count: Size) -> Limit {
+  Limit { shelter, percent, fires: fire_count * percent / 100 }
+}
+
+pub fn parse_percent(word: Str) -> Percent? {
+  digits = try word.strip_suffix("%")
+  Percent.of(try digits.parse_digits(10))
+}
+
+expect [0, 8, 9, 33, 34, 100].map(percent => Limit(0, percent, 12).fires) == [0, 0, 1, 3, 4, 12]
