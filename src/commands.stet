@@ -34,7 +34,7 @@ pub fn rank(site: Site, top: Size, tries: Size, readers: Readers) -> Text {
   }
 
   var trial = Trial(site.country, site.model, site.fires)
-  found = search.search(site.country, edit trial, tries, top)
+  found = search.search(site.country, edit trial, site.limits, tries, top)
   coverage: Coverage = if found.is_complete { :all(found.tried) } else { :part(found.tried) }
   findings =
     findings_of(trial.fire_count, site.model.minutes(), found.no_clearing, found.ranked, coverage)
@@ -54,7 +54,7 @@ pub fn compare(site: Site, written_plans: [Text], readers: Readers) -> Text {
   var trial = Trial(site.country, site.model, site.fires)
   no_clearing = trial.outcomes([Plan.no_clearing(site.country)])[0]
   var outcomes = trial.outcomes(plans)
-  search.rank(edit outcomes)
+  search.rank(edit outcomes, site.limits)
   findings = findings_of(trial.fire_count, site.model.minutes(), no_clearing, outcomes, :chosen)
   report(findings, site.country, readers)
 }

@@ -1,5 +1,6 @@
 // Looks for the best plans, and ranks them.
 import ./country { Country }
+import ./limits { Limit, over }
 import ./plans { PatchId, Plan }
 import ./spread { Fire, Model }
 import ./trial { Outcome, Trial }
@@ -8,23 +9,27 @@ pub spec fn are_of(outcomes: [Outcome], country: Country, model: Model, fires: [
   every outcome in outcomes { outcome.is_of(country, model, fires) }
 }
 
-pub fn rank(edit outcomes: List<Outcome>) {
+pub fn rank(edit outcomes: List<Outcome>, limits: [Limit]) {
   claim every outcome in outcomes {
     any given in old outcomes { identical(outcome, given) }
   }
 
-  outcomes = best_first(outcomes).map(at => outcomes[at])
+  outcomes = best_first(outcomes, limits).map(at => outcomes[at])
 }
 
-// Best is the fewest arrivals at shelters in all. Ties go to the plan whose most exposed shelter
-// fares best, then to the one that takes fewer days, and then to earlier patches.
-fn best_first(outcomes: [Outcome]) -> List<Size> {
-  scores = outcomes.map(
-    outcome => (outcome.reached.sum(), outcome.reached.max() else 0, outcome.plan.days)
-  )
+// Best is the fewest fires over the limits, and then the fewest arrivals at shelters in all. Ties
+// go to the plan whose most exposed shelter fares best, then to the one that takes fewer days, and
+// then to earlier patches.
+fn best_first(outcomes: [Outcome], limits: [Limit]) -> List<Size> {
+  scores = outcomes.map(outcome => {
+    reached = outcome.reached
+    (over(limits, reached), reached.sum(), reached.max() else 0, outcome.plan.days)
+  })
+
   var order = List.filled_by(outcomes.size, at => Size(at))
 
-  // This is quick, and leaves little for the full sort to do.
+  // These are quick, and leave little for the full sort to do.
+  order.sort_by_int(at => scores[at].1)
   order.sort_by_int(at => scores[at].0)
   order.sort_with((a, b) => {
     if scores[a] != scores[b] { return scores[a] < scores[b] }
@@ -43,7 +48,13 @@ pub data Search {
 
 // Tries plans of one patch, then of two, and so on. Where there are more than about `tries` of one
 // size, it tries those that add a patch to the best of the size before. It keeps the `top` best.
-pub fn search(country: Frozen<Country>, edit trial: Trial, tries: Size, top: Size) -> Search {
+pub fn search(
+  country: Frozen<Country>,
+  edit trial: Trial,
+  limits: [Limit],
+  tries: Size,
+  top: Size,
+) -> Search {
   proved require identical(trial.country, country)
   spec model = (old trial).model
   spec fires = (old trial).fires
@@ -63,7 +74,7 @@ pub fn search(country: Frozen<Country>, edit trial: Trial, tries: Size, top: Siz
     found.tried += plans.size
 
     larger = trial.outcomes(plans)
-    order = best_first(larger)
+    order = best_first(larger, limits)
     listed = found.ranked.size
     for at in order {
       if found.ranked.size - listed == top { break }
@@ -73,7 +84,7 @@ pub fn search(country: Frozen<Country>, edit trial: Trial, tries: Size, top: Siz
     (round, positions) = (larger, larger_positions)
   }
 
-  rank(edit found.ranked)
+  rank(edit found.ranked, limits)
   found.ranked.truncate(top)
   found
 }
