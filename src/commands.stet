@@ -25,7 +25,7 @@ spec fn are_true_of(site: Site, fire_count: Size, no_clearing: Outcome, ranked: 
 }
 
 pub fn rank(site: Site, top: Size, tries: Size, readers: Readers) -> Text {
-  claim before findings_of(count, minutes, nothing, ranked, _) {
+  claim before findings_of(count, minutes, nothing, ranked, _, _) {
     are_true_of(site, count, nothing, ranked) and is_followed_for(site.model, minutes)
   }
 
@@ -36,13 +36,19 @@ pub fn rank(site: Site, top: Size, tries: Size, readers: Readers) -> Text {
   var trial = Trial(site.country, site.model, site.fires)
   found = search.search(site.country, edit trial, site.limits, tries, top)
   coverage: Coverage = if found.is_complete { :all(found.tried) } else { :part(found.tried) }
-  findings =
-    findings_of(trial.fire_count, site.model.minutes(), found.no_clearing, found.ranked, coverage)
+  findings = findings_of(
+    trial.fire_count,
+    site.model.minutes(),
+    found.no_clearing,
+    found.ranked,
+    coverage,
+    site.limits,
+  )
   report(findings, site.country, readers)
 }
 
 pub fn compare(site: Site, written_plans: [Text], readers: Readers) -> Text {
-  claim before findings_of(count, minutes, nothing, ranked, _) {
+  claim before findings_of(count, minutes, nothing, ranked, _, _) {
     are_true_of(site, count, nothing, ranked) and is_followed_for(site.model, minutes)
   }
 
@@ -55,7 +61,8 @@ pub fn compare(site: Site, written_plans: [Text], readers: Readers) -> Text {
   no_clearing = trial.outcomes([Plan.no_clearing(site.country)])[0]
   var outcomes = trial.outcomes(plans)
   search.rank(edit outcomes, site.limits)
-  findings = findings_of(trial.fire_count, site.model.minutes(), no_clearing, outcomes, :chosen)
+  findings =
+    findings_of(trial.fire_count, site.model.minutes(), no_clearing, outcomes, :chosen, site.limits)
   report(findings, site.country, readers)
 }
 

@@ -1,9 +1,10 @@
 // What a comparison found, and the report of it that's meant for sharing.
 //
-// Findings hold only counts, positions in lists and how long the fires were followed. Keep cells,
-// names and arrival times out of them, and the country out of this module: then the shared report
-// has no location to give away.
+// Findings hold only counts, limits on them, positions in lists and how long the fires were
+// followed. Keep cells, names and arrival times out of them, and the country out of this module:
+// then the shared report has no location to give away.
 import unicode
+import ./limits { Limit, over }
 
 pub data Row { patches: List<Size>, days: Size, reached: List<Size> }
 
@@ -17,6 +18,7 @@ pub data Findings {
   no_clearing: List<Size>,  // The number of fires that reach each shelter.
   ranked: List<Row>,
   coverage: Coverage,
+  limits: List<Limit>,
 }
 
 // Even a name can say where a place is, so shelters and patches go by their order in the file.
@@ -34,21 +36,22 @@ pub fn Findings.describe(
 ) -> Text {
   var rows = List<List<Text>>()
   shelters = List.filled_by(@no_clearing.size, index => shelter_name(index))
-  rows.push(cells("Rank", "Days", shelters, "Total", "Clear"))
+  rows.push(@cells("Rank", "Days", shelters, "Over", "Total", "Clear"))
   rows.push(@counts("-", 0, @no_clearing, "(nothing)"))
   for index, row in @ranked {
     patches = row.patches.map(id => patch_name(id)).join("+")
     rows.push(@counts("{index + 1}", row.days, row.reached, patches))
   }
 
+  notes = @coverage_note() + @limit_notes(shelters)
   fires = @fire_count.with_noun("fire", "fires")
   time = hours_and_minutes(@minutes)
   workdays = @workdays.with_noun("workday", "workdays")
   """
     How many of the same {fires} reach each shelter within {time}, with up to {workdays} of clearing:
 
-    {unicode.format_table(rows, List.filled(shelters.size + 3, :right))}
-    {@coverage_note()}Later arrivals aren't counted, so a break may only have delayed a fire.
+    {unicode.format_table(rows, List.filled(rows[0].size - 1, :right))}
+    {notes}Later arrivals aren't counted, so a break may only have delayed a fire.
     These are a simple model's fires. Weigh them with what you know of the country.
     {@warnings(shelters)}
     """
@@ -74,13 +77,26 @@ fn hours_and_minutes(total_minutes: Size) -> Text {
 }
 
 fn Findings.counts(self, rank: Str, days: Size, reached: [Size], patches: Str) -> List<Text> {
-  shares = reached.map(count => "{count} {percent(count, @fire_count).pad_start(6)}")
-  cells(rank, "{days}", shares, "{reached.sum()}", patches)
+  var shares = reached.map(count => "{count} {percent(count, @fire_count).pad_start(6)}")
+  for limit in @limits {
+    if limit.excess(reached) > 0 { shares[limit.shelter].insert(0, "*") }
+  }
+
+  @cells(rank, "{days}", shares, "{over(@limits, reached)}", "{reached.sum()}", patches)
 }
 
-fn cells(rank: Str, days: Str, shelters: [Text], total: Str, patches: Str) -> List<Text> {
+fn Findings.cells(
+  self,
+  rank: Str,
+  days: Str,
+  shelters: [Text],
+  excess: Str,
+  total: Str,
+  patches: Str,
+) -> List<Text> {
   var row: List<Text> = [rank, days]
   row.extend(shelters)
+  if not @limits.is_empty() { row.push(excess) }
   row.push(total)
   row.push(patches)
   row
@@ -102,6 +118,18 @@ fn Findings.coverage_note(self) -> Text {
     :part(tried) => "Only some allowed plans were tried ({tried}). Raise --tries to look for a better one.\n{verdict}"
     :chosen => ""
   }
+}
+
+fn Findings.limit_notes(self, shelters: [Text]) -> Text {
+  if @limits.is_empty() { return "" }
+  var text = ""
+  for limit in @limits {
+    fires = limit.fires.with_noun("fire", "fires")
+    text.add("The limit for {shelters[limit.shelter]} is {limit.percent}%, or {fires}.\n")
+  }
+
+  text.add("Over adds up the fires above each limit (*), and counts before Total.\n")
+  text
 }
 
 expect [0, 1, 2, 399, 400].map(count => percent(count, 400))

@@ -513,3 +513,67 @@ test "rank tries 10,000 plans of each size, unless --tries says otherwise" with 
     expect run_command("rank --help").stdout.contains("(10000 by default)")
   })
 }
+
+// Three shelters, each on its own stretch of grass. Four, six and two of the fires reach them.
+const three_shelters = """
+  cell-metres 10
+  workdays 4
+  fuel g 6 0
+  fuel ^ 0 0
+  fuel-map
+  gggggggg^gggggggg^ggggg
+  end
+  shelter gallery 1,1
+  shelter lookout 10,1
+  shelter creek 19,1
+  patch gallery-near 3 3,1
+  patch gallery-far 1 7,1
+  patch lookout-near 3 12,1
+  patch lookout-far 2 15,1
+  patch creek-front 1 21,1
+  fire 4,1 0
+  fire 5,1 0
+  fire 6,1 0
+  fire 8,1 0
+  fire 13,1 0
+  fire 14,1 0
+  fire 14,1 0
+  fire 16,1 0
+  fire 17,1 0
+  fire 17,1 0
+  fire 22,1 0
+  fire 23,1 0
+  """
+
+test "limits change neither map nor check" with scenarios {
+  command = each("map site 4", "map site 1 --plan gallery-near", "check site --plan lookout-far")
+  with_site(three_shelters, () => {
+    before = run_command(command)
+    write_file("site", "{three_shelters}\nlimit gallery 0%\nlimit lookout 10%")
+    expect before.exit_code == 0 and run_command(command) == before
+  })
+}
+
+test "a limit on a patch is a mistake in the site file" with scenarios {
+  command = each("rank site", "rank site --share", "map site 1")
+  with_site("{three_shelters}\nlimit gallery 10%\nlimit gallery-near 10%", () => {
+    expect run_command(command)
+      == CommandResult { exit_code: 1, stderr: "firebreaks: line 29: no shelter has that name\n" }
+  })
+}
+
+test "a count is marked if it's over its limit, though it may be shown as the same percent"
+    with scenarios {
+  with_site("limit lookout 25%\n{three_shelters}\nlimit gallery 33%", () => {
+    expect run_command("compare site lookout-near gallery-far").stdout.contains("""
+      Rank  Days    gallery    lookout     creek  Over  Total  Clear
+         -     0  *4  (33%)  *6  (50%)  2  (17%)     4     12  (nothing)
+         1     3  *4  (33%)   0   (0%)  2  (17%)     1      6  lookout-near
+         2     1   3  (25%)  *6  (50%)  2  (17%)     3     11  gallery-far
+
+      The limit for gallery is 33%, or 3 fires.
+      The limit for lookout is 25%, or 3 fires.
+      Over adds up the fires above each limit (*), and counts before Total.
+      """)
+  })
+}

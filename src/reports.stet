@@ -1,6 +1,7 @@
 // Turns outcomes into a report, either for sharing or for the rangers alone.
 import ./country { Country }
 import ./findings { Coverage, Findings, Row, patch_label, shelter_label }
+import ./limits { Limit }
 import ./plans { may_clear }
 import ./trial { Outcome }
 
@@ -14,6 +15,7 @@ pub fn findings_of(
   no_clearing: Outcome,
   ranked: [Outcome],
   coverage: Coverage,
+  limits: [Limit],
 ) -> Findings {
   // Each row has its own plan's patches, days and counts.
   claim result.fire_count == fire_count and result.no_clearing == no_clearing.reached
@@ -38,6 +40,7 @@ pub fn findings_of(
       }
     }),
     coverage,
+    limits,
   }
 }
 
@@ -55,12 +58,13 @@ spec fn has_same_counts(a: Outcome, b: Outcome) -> Bool {
   a.reached == b.reached and a.plan.patches == b.plan.patches and a.plan.days == b.plan.days
 }
 
-// Two countries whose plans come to the same counts in the same time get the same report for
-// sharing, wherever their shelters are and whatever they're called.
+// Two countries whose plans come to the same counts in the same time, under the same limits, get
+// the same report for sharing, wherever their shelters are and whatever they're called.
 pub proof fn only_counts_are_shared(
   fire_count: Size,
   minutes: Size,
   coverage: Coverage,
+  limits: [Limit],
   ours: Outcome,
   our_ranked: [Outcome],
   theirs: Outcome,
@@ -70,8 +74,8 @@ pub proof fn only_counts_are_shared(
   require has_same_counts(ours, theirs), our_ranked.size == their_ranked.size
   require every at in 0..our_ranked.size { has_same_counts(our_ranked[at], their_ranked[at]) }
 
-  spec our_findings = findings_of(fire_count, minutes, ours, our_ranked, coverage)
-  spec their_findings = findings_of(fire_count, minutes, theirs, their_ranked, coverage)
+  spec our_findings = findings_of(fire_count, minutes, ours, our_ranked, coverage, limits)
+  spec their_findings = findings_of(fire_count, minutes, theirs, their_ranked, coverage, limits)
   claim report(our_findings, ours.plan.country, :anyone)
     == report(their_findings, theirs.plan.country, :anyone)
 }
