@@ -25,7 +25,7 @@ spec fn are_true_of(site: Site, fire_count: Size, no_clearing: Outcome, ranked: 
 }
 
 pub fn rank(site: Site, top: Size, tries: Size, readers: Readers) -> Text {
-  claim before findings_of(count, minutes, nothing, ranked, _, _) {
+  claim before findings_of(count, minutes, nothing, ranked, _, _, _) {
     are_true_of(site, count, nothing, ranked) and is_followed_for(site.model, minutes)
   }
 
@@ -43,12 +43,13 @@ pub fn rank(site: Site, top: Size, tries: Size, readers: Readers) -> Text {
     found.ranked,
     coverage,
     site.limits,
+    found.fewest_days,
   )
   report(findings, site.country, readers)
 }
 
 pub fn compare(site: Site, written_plans: [Text], readers: Readers) -> Text {
-  claim before findings_of(count, minutes, nothing, ranked, _, _) {
+  claim before findings_of(count, minutes, nothing, ranked, _, _, _) {
     are_true_of(site, count, nothing, ranked) and is_followed_for(site.model, minutes)
   }
 
@@ -61,8 +62,16 @@ pub fn compare(site: Site, written_plans: [Text], readers: Readers) -> Text {
   no_clearing = trial.outcomes([Plan.no_clearing(site.country)])[0]
   var outcomes = trial.outcomes(plans)
   search.rank(edit outcomes, site.limits)
-  findings =
-    findings_of(trial.fire_count, site.model.minutes(), no_clearing, outcomes, :chosen, site.limits)
+  fewest_days = search.fewest_days_to_keep(site.limits, outcomes)
+  findings = findings_of(
+    trial.fire_count,
+    site.model.minutes(),
+    no_clearing,
+    outcomes,
+    :chosen,
+    site.limits,
+    fewest_days,
+  )
   report(findings, site.country, readers)
 }
 

@@ -11,6 +11,9 @@ pub data Row { patches: List<Size>, days: Size, reached: List<Size> }
 // Which plans were tried: all that the rules allow, some of those, or ones that the rangers chose.
 pub type Coverage = all(Size) | part(Size) | chosen
 
+// What a report says of keeping the limits.
+pub type Prospect = kept_already | kept_in(days: Size) | impossible | not_found
+
 pub data Findings {
   fire_count: Size where it >= 1,
   minutes: Size,  // How long the fires were followed.
@@ -19,6 +22,7 @@ pub data Findings {
   ranked: List<Row>,
   coverage: Coverage,
   limits: List<Limit>,
+  fewest_days: Size?,  // Of any plan that was tried and keeps the limits, even if it isn't listed.
 }
 
 // Even a name can say where a place is, so shelters and patches go by their order in the file.
@@ -129,7 +133,18 @@ fn Findings.limit_notes(self, shelters: [Text]) -> Text {
   }
 
   text.add("Over adds up the fires above each limit (*), and counts before Total.\n")
-  text
+  text + match @prospect() {
+    :kept_already => "The limits are kept with nothing cleared.\n"
+    :kept_in(days) => "The limits can be kept in {days.with_noun("workday", "workdays")}.\n"
+    :impossible => "No allowed plan keeps the limits.\n"
+    :not_found => "No plan that was tried keeps the limits.\n"
+  }
+}
+
+pub fn Findings.prospect(self) -> Prospect {
+  if over(@limits, @no_clearing) == 0 { return :kept_already }
+  if @fewest_days is some(days) { return :kept_in(days) }
+  if @coverage is :all(_) { :impossible } else { :not_found }
 }
 
 expect [0, 1, 2, 399, 400].map(count => percent(count, 400))

@@ -16,6 +16,7 @@ pub fn findings_of(
   ranked: [Outcome],
   coverage: Coverage,
   limits: [Limit],
+  fewest_days: Size?,
 ) -> Findings {
   // Each row has its own plan's patches, days and counts.
   claim result.fire_count == fire_count and result.no_clearing == no_clearing.reached
@@ -41,6 +42,7 @@ pub fn findings_of(
     }),
     coverage,
     limits,
+    fewest_days,
   }
 }
 
@@ -65,6 +67,7 @@ pub proof fn only_counts_are_shared(
   minutes: Size,
   coverage: Coverage,
   limits: [Limit],
+  fewest_days: Size?,
   ours: Outcome,
   our_ranked: [Outcome],
   theirs: Outcome,
@@ -74,8 +77,10 @@ pub proof fn only_counts_are_shared(
   require has_same_counts(ours, theirs), our_ranked.size == their_ranked.size
   require every at in 0..our_ranked.size { has_same_counts(our_ranked[at], their_ranked[at]) }
 
-  spec our_findings = findings_of(fire_count, minutes, ours, our_ranked, coverage, limits)
-  spec their_findings = findings_of(fire_count, minutes, theirs, their_ranked, coverage, limits)
+  spec our_findings =
+    findings_of(fire_count, minutes, ours, our_ranked, coverage, limits, fewest_days)
+  spec their_findings =
+    findings_of(fire_count, minutes, theirs, their_ranked, coverage, limits, fewest_days)
   claim report(our_findings, ours.plan.country, :anyone)
     == report(their_findings, theirs.plan.country, :anyone)
 }

@@ -39,11 +39,23 @@ fn best_first(outcomes: [Outcome], limits: [Limit]) -> List<Size> {
   order
 }
 
+// The fewest days in which the limits are kept, by one of these plans or by an `earlier` one.
+pub fn fewest_days_to_keep(limits: [Limit], outcomes: [Outcome], earlier: Size? = none) -> Size? {
+  var fewest = earlier
+  for outcome in outcomes {
+    if fewest is some(days) and days <= outcome.plan.days { continue }
+    if over(limits, outcome.reached) == 0 { fewest = outcome.plan.days }
+  }
+
+  fewest
+}
+
 pub data Search {
   no_clearing: Outcome,
   ranked: List<Outcome>,  // These leave out any plan that does just as well without one patch.
   tried: Size,
-  is_complete: Bool,  // Whether every plan that the rules allow was tried.
+  is_complete: Bool,          // Whether every plan that the rules allow was tried.
+  fewest_days: Size? = none,  // Of any plan that was tried and keeps the limits.
 }
 
 // Tries plans of one patch, then of two, and so on. Where there are more than about `tries` of one
@@ -69,6 +81,7 @@ pub fn search(
   while not round.is_empty() {
     invariant are_of(round, country, model, fires) and are_of(found.ranked, country, model, fires)
 
+    found.fewest_days = fewest_days_to_keep(limits, round, found.fewest_days)
     Larger { plans, positions: larger_positions, is_complete } = larger_plans(round, order, tries)
     found.is_complete &= is_complete
     found.tried += plans.size
