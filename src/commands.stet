@@ -1,6 +1,6 @@
 // What each command does, from a site to the text that it prints.
 import parallel
-import ./findings { Coverage, shelter_label }
+import ./findings { Coverage, Listing, shelter_label }
 import ./lanes { Pack }
 import ./picture
 import ./plain
@@ -24,8 +24,9 @@ spec fn are_true_of(site: Site, fire_count: Size, no_clearing: Outcome, ranked: 
     and search.are_of(ranked, site.country, site.model, site.fires)
 }
 
-pub fn rank(site: Site, top: Size, tries: Size, readers: Readers) -> Text {
-  claim before findings_of(count, minutes, nothing, ranked, _, _, _) {
+// This serves `days` too, which only lists other plans from the same ranking.
+pub fn rank(site: Site, listing: Listing, tries: Size, readers: Readers) -> Text {
+  claim before findings_of(count, minutes, nothing, ranked, _, _, _, _) {
     are_true_of(site, count, nothing, ranked) and is_followed_for(site.model, minutes)
   }
 
@@ -34,13 +35,14 @@ pub fn rank(site: Site, top: Size, tries: Size, readers: Readers) -> Text {
   }
 
   var trial = Trial(site.country, site.model, site.fires)
-  found = search.search(site.country, edit trial, site.limits, tries, top)
+  found = search.search(site.country, edit trial, site.limits, tries, listing)
   coverage: Coverage = if found.is_complete { :all(found.tried) } else { :part(found.tried) }
   findings = findings_of(
     trial.fire_count,
     site.model.minutes(),
     found.no_clearing,
     found.ranked,
+    listing,
     coverage,
     site.limits,
     found.fewest_days,
@@ -49,7 +51,7 @@ pub fn rank(site: Site, top: Size, tries: Size, readers: Readers) -> Text {
 }
 
 pub fn compare(site: Site, written_plans: [Text], readers: Readers) -> Text {
-  claim before findings_of(count, minutes, nothing, ranked, _, _, _) {
+  claim before findings_of(count, minutes, nothing, ranked, _, _, _, _) {
     are_true_of(site, count, nothing, ranked) and is_followed_for(site.model, minutes)
   }
 
@@ -68,6 +70,7 @@ pub fn compare(site: Site, written_plans: [Text], readers: Readers) -> Text {
     site.model.minutes(),
     no_clearing,
     outcomes,
+    :top(outcomes.size),
     :chosen,
     site.limits,
     fewest_days,

@@ -11,6 +11,9 @@ pub data Row { patches: List<Size>, days: Size, reached: List<Size> }
 // Which plans were tried: all that the rules allow, some of those, or ones that the rangers chose.
 pub type Coverage = all(Size) | part(Size) | chosen
 
+// Which plans of the ranking are listed: the first few, or the highest for each number of days.
+pub type Listing = top(Size) | by_days
+
 // What a report says of keeping the limits.
 pub type Prospect = kept_already | kept_in(days: Size) | impossible | not_found
 
@@ -20,6 +23,7 @@ pub data Findings {
   workdays: Size,
   no_clearing: List<Size>,  // The number of fires that reach each shelter.
   ranked: List<Row>,
+  listing: Listing,
   coverage: Coverage,
   limits: List<Limit>,
   fewest_days: Size?,  // Of any plan that was tried and keeps the limits, even if it isn't listed.
@@ -45,6 +49,12 @@ pub fn Findings.describe(
   for index, row in @ranked {
     patches = row.patches.map(id => patch_name(id)).join("+")
     rows.push(@counts("{index + 1}", row.days, row.reached, patches))
+  }
+
+  // A plan is only listed by days if it's quicker than all above it, so the last is the quickest.
+  if @listing is :by_days {
+    rows[2..].reverse()
+    for edit row in rows { _ = row.remove(0) }
   }
 
   notes = @coverage_note() + @limit_notes(shelters)

@@ -11,14 +11,22 @@ import ./statements { Mistake }
 // Spreads grass fires over a site, and ranks the fuel clearing that best protects its shelters.
 type Command =
   | rank(site: cli.File, Rank)                      // find the best work plans
+  | days(site: cli.File, Days)                      // show what each workday buys
   | compare(site: cli.File, plans: Plans, Compare)  // rank your own plans, as PATCH+PATCH
   | map(site: cli.File, fire: Positive, Clearing)   // draw one fire, by its number (private)
   | check(site: cli.File, Clearing)                 // test the fast version against the plain
 
+const default_tries = 10_000
+
 data Rank {
-  top: Positive = 10,        // how many plans to list
-  tries: Positive = 10_000,  // about how many plans of each size to try
-  share: Bool,               // leave out all names, for a report that can be passed on
+  top: Positive = 10,               // how many plans to list
+  tries: Positive = default_tries,  // about how many plans of each size to try
+  share: Bool,                      // leave out all names, for a report that can be passed on
+}
+
+data Days {
+  tries: Positive = default_tries,  // about how many plans of each size to try
+  share: Bool,                      // leave out all names, for a report that can be passed on
 }
 
 type Plans = List<Text> where it.size > 0
@@ -36,6 +44,7 @@ Command is cli.Cli
 spec fn is_for_sharing(command: Command) -> Bool {
   match command {
     :rank(_, options) => options.share
+    :days(_, options) => options.share
     :compare(_, _, options) => options.share
     :map(_, _, _) | :check(_, _) => false
   }
@@ -56,7 +65,7 @@ claim never uses Log except [cli.report, complain]
 // theirs are read again without repeats. The other commands' options can be repeated.
 fn read_command() -> Command {
   command = cli.read<Command>("firebreaks")
-  if command is :rank(_, _) | :compare(_, _, _) { return command }
+  if command is :rank(_, _) | :days(_, _) | :compare(_, _, _) { return command }
   cli.read<Command>("firebreaks", reject_repeats: true) catch cli.Error { reason: :repeated, .. } {
     fail cli.invalid("firebreaks", "--plan was given twice: join patches with +, as PATCH+PATCH")
   }
@@ -70,7 +79,9 @@ fn print(output: Str) {
 
 fn readers(command: Command) -> Readers {
   match command {
-    :rank(_, Rank { share: true, .. }) | :compare(_, _, Compare { share: true }) => :anyone
+    :rank(_, Rank { share: true, .. })
+      | :days(_, Days { share: true, .. })
+      | :compare(_, _, Compare { share: true }) => :anyone
     else => :rangers
   }
 }
@@ -80,7 +91,9 @@ fn read_site(file: cli.File) -> Site { Site.read(io.read_text(file.path())) }
 fn run(command: Command) -> Text {
   match command {
     :rank(file, options) =>
-      commands.rank(read_site(file), options.top, options.tries, readers(command))
+      commands.rank(read_site(file), :top(options.top), options.tries, readers(command))
+    :days(file, options) =>
+      commands.rank(read_site(file), :by_days, options.tries, readers(command))
     :compare(file, plans, _) => commands.compare(read_site(file), plans, readers(command))
     :map(file, fire, options) => commands.map(read_site(file), fire, options.plan)
     :check(file, options) => commands.check(read_site(file), options.plan)

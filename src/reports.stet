@@ -1,6 +1,6 @@
 // Turns outcomes into a report, either for sharing or for the rangers alone.
 import ./country { Country }
-import ./findings { Coverage, Findings, Row, patch_label, shelter_label }
+import ./findings { Coverage, Findings, Listing, Row, patch_label, shelter_label }
 import ./limits { Limit }
 import ./plans { may_clear }
 import ./trial { Outcome }
@@ -14,6 +14,7 @@ pub fn findings_of(
   minutes: Size,
   no_clearing: Outcome,
   ranked: [Outcome],
+  listing: Listing,
   coverage: Coverage,
   limits: [Limit],
   fewest_days: Size?,
@@ -40,6 +41,7 @@ pub fn findings_of(
         reached: outcome.reached,
       }
     }),
+    listing,
     coverage,
     limits,
     fewest_days,
@@ -65,6 +67,7 @@ spec fn has_same_counts(a: Outcome, b: Outcome) -> Bool {
 pub proof fn only_counts_are_shared(
   fire_count: Size,
   minutes: Size,
+  listing: Listing,
   coverage: Coverage,
   limits: [Limit],
   fewest_days: Size?,
@@ -78,9 +81,9 @@ pub proof fn only_counts_are_shared(
   require every at in 0..our_ranked.size { has_same_counts(our_ranked[at], their_ranked[at]) }
 
   spec our_findings =
-    findings_of(fire_count, minutes, ours, our_ranked, coverage, limits, fewest_days)
+    findings_of(fire_count, minutes, ours, our_ranked, listing, coverage, limits, fewest_days)
   spec their_findings =
-    findings_of(fire_count, minutes, theirs, their_ranked, coverage, limits, fewest_days)
+    findings_of(fire_count, minutes, theirs, their_ranked, listing, coverage, limits, fewest_days)
   claim report(our_findings, ours.plan.country, :anyone)
     == report(their_findings, theirs.plan.country, :anyone)
 }

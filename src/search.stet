@@ -1,5 +1,6 @@
 // Looks for the best plans, and ranks them.
 import ./country { Country }
+import ./findings { Listing }
 import ./limits { Limit, over }
 import ./plans { PatchId, Plan }
 import ./spread { Fire, Model }
@@ -59,13 +60,14 @@ pub data Search {
 }
 
 // Tries plans of one patch, then of two, and so on. Where there are more than about `tries` of one
-// size, it tries those that add a patch to the best of the size before. It keeps the `top` best.
+// size, it tries those that add a patch to the best of the size before. It keeps only the plans
+// that `listing` asks for, best first.
 pub fn search(
   country: Frozen<Country>,
   edit trial: Trial,
   limits: [Limit],
   tries: Size,
-  top: Size,
+  listing: Listing,
 ) -> Search {
   proved require identical(trial.country, country)
   spec model = (old trial).model
@@ -88,9 +90,11 @@ pub fn search(
 
     larger = trial.outcomes(plans)
     order = best_first(larger, limits)
+
+    // A plan that isn't listed among those of its own size can't be listed among them all.
     listed = found.ranked.size
     for at in order {
-      if found.ranked.size - listed == top { break }
+      if not is_listed(listing, larger[at], above: found.ranked[listed..]) { continue }
       if not has_idle_patch(larger[at], round, positions) { found.ranked.push(larger[at]) }
     }
 
@@ -98,8 +102,20 @@ pub fn search(
   }
 
   rank(edit found.ranked, limits)
-  found.ranked.truncate(top)
+  for outcome in replace(edit found.ranked, []) {
+    if is_listed(listing, outcome, above: found.ranked) { found.ranked.push(outcome) }
+  }
+
   found
+}
+
+// `above` has the listed plans that rank higher, best first. A plan is the highest for some number
+// of days just if it needs fewer than any of those.
+fn is_listed(listing: Listing, outcome: Outcome, above: [Outcome]) -> Bool {
+  match listing {
+    :top(count) => above.size < count
+    :by_days => above.is_empty() or outcome.plan.days < above[above.size - 1].plan.days
+  }
 }
 
 // Where each plan is in its round, by its patches in order.

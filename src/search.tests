@@ -27,13 +27,13 @@ test "a search lists only allowed plans, and a complete one finds the best" (see
   world = any_world(seed, 7, 8, [4, 15, 300])
   country = Frozen.of(any_country(seed, world.land, 5))
   var trial = Trial(country, world.model, world.fires)
-  found = search(country, edit trial, [], 1 + tries % 12, top: 32)
+  found = search(country, edit trial, [], 1 + tries % 12, :top(32))
 
   allowed = allowed_sets(country)
   expect found.is_complete == (found.tried == allowed.size - 1)
   expect found.ranked.all(outcome => allowed.has(outcome.plan.patches.sorted()))
   expect found.ranked.map(outcome => outcome.reached.sum()).is_sorted()
-  expect search(country, edit trial, [], 1 + tries % 12, top: 2).ranked
+  expect search(country, edit trial, [], 1 + tries % 12, :top(2)).ranked
       .map(outcome => outcome.plan.patches)
     == found.ranked.first_items(2).map(outcome => outcome.plan.patches)
   if found.is_complete {
@@ -72,7 +72,7 @@ test "cheaper plans win ties, and plans with an idle patch aren't listed" {
   )
 
   var trial = Trial(country, model, [Fire { start: 4, winds: [Wind { from: :west, kmh: 0 }] }])
-  found = search(country, edit trial, [], 10, top: 10)
+  found = search(country, edit trial, [], 10, :top(10))
   expect (found.no_clearing.reached, found.tried, found.is_complete) == ([1, 1], 6, true)
   expect found.ranked.map(outcome => outcome.plan.patches.sorted())
     == [[1, 2], [0, 2], [1], [2], [0]]
@@ -115,7 +115,7 @@ fn site_for(jobs: [Job], workdays: Size) -> Site {
 // How many fires the first plan in the ranking stops.
 fn most_stopped(site: Site, tries: Size) -> Int {
   var trial = Trial(site.country, site.model, site.fires)
-  found = search(site.country, edit trial, site.limits, tries, top: 1)
+  found = search(site.country, edit trial, site.limits, tries, :top(1))
   found.no_clearing.reached.sum() - found.ranked[0].reached.sum()
 }
 
@@ -129,7 +129,7 @@ test "a partial search builds on the plans that are least over the limits" {
   site = site_for(jobs, workdays: 3)
   limits = [6, 7, 8].map(shelter => Limit(shelter, 0, site.fires.size))
   var trial = Trial(site.country, site.model, site.fires)
-  found = search(site.country, edit trial, limits, tries: 1, top: 1)
+  found = search(site.country, edit trial, limits, 1, :top(1))
   expect not found.is_complete and found.ranked[0].plan.patches.sorted() == [6, 7, 8]
 }
 
