@@ -93,15 +93,27 @@ fn moved(columns: Size, rows: Size, name: Str) -> Text {
   text
 }
 
+fn limit_line(name: Str, percent: u8?) -> Text {
+  if percent is some(number) { "limit {name} {number % 101}%\n" } else { "" }
+}
+
 test "moving and renaming the shelters changes nothing in a report for sharing" (
   columns: u8,
   rows: u8,
+  percent: u8?,
 ) with scenarios {
-  with_site(moved(0, 0, "Emu"), () => {
-    write_file("moved", moved(columns % 20, rows % 20, "creek-mouth"))
+  with_site(moved(0, 0, "Emu") + limit_line("Emu", percent), () => {
+    write_file(
+      "moved",
+      moved(columns % 20, rows % 20, "creek-mouth") + limit_line("creek-mouth", percent),
+    )
     shared = run_command("rank site --share")
     expect shared.stdout.contains("patch-1")
     expect run_command("rank moved --share") == shared
+
+    by_days = run_command("days site --share")
+    expect by_days.stdout.contains("patch-1")
+    expect run_command("days moved --share") == by_days
 
     compared = run_command("compare site near-Emu --share")
     expect compared.stdout.contains("patch-1")

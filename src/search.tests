@@ -45,6 +45,114 @@ test "a search lists only allowed plans, and a complete one finds the best" (see
   }
 }
 
+// The tests below work from every allowed plan's counts, by the words of README.md and NOTES.md.
+data Choice { patches: List<PatchId>, days: Int, over: Int, reached: List<Size> }
+
+data Drawn { site: Site, choices: List<Choice> }
+
+// Six patches over three to five strips of grass, where some shelters have limits. Patches may take
+// no days, repeat each other's work or touch a shelter.
+fn drawn_site(seed: Int) -> Drawn {
+  var rng = random.new(seed), percents = List<Int?>()
+  strips = rng.between(3, 5)
+  var text = "cell-metres 1\nspells 1\nworkdays {rng.below(9)}\nfuel g 60 0\nfuel . 0 0\n"
+  text.add("fuel-map\n" + "gggggg\n......\n".repeat(strips) + "end\n")
+  for at in 0..strips {
+    text.add("shelter s{at} 1,{2 * at + 1}\n")
+    for _ in 0..rng.between(1, 4) { text.add("fire {rng.between(3, 6)},{2 * at + 1} 0\n") }
+    percents.push(if rng.below(2) == 0 { rng.below(30) } else { none })
+    if percents[at] is some(percent) { text.add("limit s{at} {percent}%\n") }
+  }
+
+  for at in 0..6 {
+    text.add("patch p{at} {rng.below(4)} {rng.between(1, 4)},{2 * rng.below(strips) + 1}\n")
+  }
+
+  site = Site.read(text)
+  var trial = Trial(site.country, site.model, site.fires)
+  plans = allowed_sets(site.country).map(ids => plan_of(site.country, ids))
+  choices = trial.outcomes(plans).map(outcome => {
+    var excess = 0
+    for at, count in outcome.reached {
+      percent = percents[at] else continue
+      for nth in 1..=count {
+        if 100 * nth > percent * site.fires.size { excess += 1 }
+      }
+    }
+
+    Choice {
+      patches: outcome.plan.patches,
+      days: outcome.plan.days,
+      over: excess,
+      reached: outcome.reached,
+    }
+  })
+
+  Drawn { site, choices }
+}
+
+fn Drawn.search(self, tries: Size, listing: Listing) -> Search {
+  var trial = Trial(@site.country, @site.model, @site.fires)
+  search(@site.country, edit trial, @site.limits, tries, listing)
+}
+
+fn Search.patches(self) -> List<List<PatchId>> {
+  @ranked.map(outcome => outcome.plan.patches.sorted())
+}
+
+test "a complete search ranks every allowed plan that has no idle patch" (seed: Int) {
+  drawn = drawn_site(seed)
+  useful = drawn.choices[1..].filter(choice => {
+    not drawn.choices.any(other => {
+      other.patches.size == choice.patches.size - 1
+        and other.patches.all(id => choice.patches.has(id))
+        and other.reached == choice.reached
+    })
+  })
+
+  ranking = useful.sorted_by(choice => {
+    (
+      choice.over,
+      choice.reached.sum(),
+      choice.reached.max() else 0,
+      choice.days,
+      copy choice.patches,
+    )
+  })
+
+  found = drawn.search(64, :top(64))
+  expect found.is_complete and found.patches() == ranking.map(choice => choice.patches)
+}
+
+test "the days that a search gives are enough for an allowed plan, and a complete one's are the fewest" (
+  seed: Int,
+  tries: u8,
+) {
+  drawn = drawn_site(seed)
+  enough = drawn.choices.filter(choice => choice.over == 0).map(choice => choice.days)
+  found = drawn.search(1 + tries % 20, :top(1))
+  if found.fewest_days is some(days) { expect enough.has(days) }
+  if found.is_complete { expect found.fewest_days == enough.min() }
+}
+
+test "days lists the highest plan in the whole ranking for each number of days" (
+  seed: Int,
+  tries: u8,
+) {
+  drawn = drawn_site(seed)
+  whole = drawn.search(1 + tries % 20, :top(64))
+  var highest = List<List<PatchId>>()
+  for days in 0..=drawn.site.country.workdays {
+    outcome = whole.ranked.first_where(outcome => outcome.plan.days <= days) else continue
+    highest.push_unique(outcome.plan.patches.sorted())
+  }
+
+  found = drawn.search(1 + tries % 20, :by_days)
+  expect found.patches().reversed() == highest
+  expect (found.tried, found.is_complete, found.fewest_days)
+    == (whole.tried, whole.is_complete, whole.fewest_days)
+}
+
 // A strip of nine cells with a shelter at each end. Clearing stops a fire dead.
 fn strip(patches: List<Patch>, workdays: Size) -> Frozen<Country> {
   Frozen.of(Country {
