@@ -21,22 +21,26 @@ pub fn rank(edit outcomes: List<Outcome>, limits: [Limit]) {
 // Best is the fewest fires over the limits, and then the fewest arrivals at shelters in all. Ties
 // go to the plan whose most exposed shelter fares best, then to the one that takes fewer days, and
 // then to earlier patches.
-fn best_first(outcomes: [Outcome], limits: [Limit]) -> List<Size> {
-  scores = outcomes.map(outcome => {
-    reached = outcome.reached
-    (over(limits, reached), reached.sum(), reached.max() else 0, outcome.plan.days)
-  })
+fn is_better(a: Outcome, a_score: Score, b: Outcome, b_score: Score) -> Bool {
+  if a_score != b_score { return a_score < b_score }
+  a.plan.patches.sorted() < b.plan.patches.sorted()
+}
 
+type Score = (Int, Int, Size, Size)
+
+fn score(outcome: Outcome, limits: [Limit]) -> Score {
+  reached = outcome.reached
+  (over(limits, reached), reached.sum(), reached.max() else 0, outcome.plan.days)
+}
+
+fn best_first(outcomes: [Outcome], limits: [Limit]) -> List<Size> {
+  scores = outcomes.map(outcome => score(outcome, limits))
   var order = List.filled_by(outcomes.size, at => Size(at))
 
   // These are quick, and leave little for the full sort to do.
   order.sort_by_int(at => scores[at].1)
   order.sort_by_int(at => scores[at].0)
-  order.sort_with((a, b) => {
-    if scores[a] != scores[b] { return scores[a] < scores[b] }
-    outcomes[a].plan.patches.sorted() < outcomes[b].plan.patches.sorted()
-  })
-
+  order.sort_with((a, b) => is_better(outcomes[a], scores[a], outcomes[b], scores[b]))
   order
 }
 
@@ -90,23 +94,47 @@ pub fn search(
 
     larger = trial.outcomes(plans)
     order = best_first(larger, limits)
-
-    // A plan that isn't listed among those of its own size can't be listed among them all.
-    listed = found.ranked.size
-    for at in order {
-      if not is_listed(listing, larger[at], above: found.ranked[listed..]) { continue }
-      if not has_idle_patch(larger[at], round, positions) { found.ranked.push(larger[at]) }
-    }
-
+    merge(
+      edit found.ranked,
+      larger,
+      order,
+      limits,
+      listing,
+      outcome => has_idle_patch(outcome, round, positions),
+    )
     (round, positions) = (larger, larger_positions)
   }
 
-  rank(edit found.ranked, limits)
-  for outcome in replace(edit found.ranked, []) {
-    if is_listed(listing, outcome, above: found.ranked) { found.ranked.push(outcome) }
+  found
+}
+
+// Merges a round's plans into those that are listed so far. Both `listed` and `order` are best
+// first. `is_idle` is slow, so it's only asked about a plan that has won a place.
+fn merge(
+  edit listed: List<Outcome>,
+  round: [Outcome],
+  order: [Size],
+  limits: [Limit],
+  listing: Listing,
+  is_idle: fn(Outcome) -> Bool,
+) {
+  var earlier = replace(edit listed, [])
+  earlier.reverse()
+  for at in order {
+    outcome = round[at]
+    own_score = score(outcome, limits)
+    while earlier.last() is some(best)
+        and is_better(best, score(best, limits), outcome, own_score) {
+      higher = earlier.remove(earlier.size - 1)
+      if is_listed(listing, higher, above: listed) { listed.push(higher) }
+    }
+
+    if is_listed(listing, outcome, above: listed) and not is_idle(outcome) { listed.push(outcome) }
   }
 
-  found
+  while earlier.pop() is some(lower) {
+    if is_listed(listing, lower, above: listed) { listed.push(lower) }
+  }
 }
 
 // `above` has the listed plans that rank higher, best first. A plan is the highest for some number
