@@ -118,6 +118,11 @@ fn merge(
   listing: Listing,
   is_idle: fn(Outcome) -> Bool,
 ) {
+  claim every outcome in listed {
+    (any given in old listed { identical(outcome, given) })
+      or any given in round { identical(outcome, given) }
+  }
+
   var earlier = replace(edit listed, [])
   earlier.reverse()
   for at in order {
