@@ -8,7 +8,14 @@ pub type Percent = Int where 0 <= it <= 100
 // `shelter` is a position in the country's list, and `fires` is how many may reach it.
 pub data Limit { shelter: Size, percent: Percent, fires: Size }
 
+// Whether a limit allows all the fires that fit in its percent, and not one more.
+pub spec fn Limit.is_share_of(self, fire_count: Int) -> Bool {
+  100 * @fires <= @percent * fire_count < 100 * (@fires + 1)
+}
+
 pub fn Limit.new(shelter: Size, percent: Percent, fire_count: Size) -> Limit {
+  claim result.shelter == shelter and result.percent == percent and result.is_share_of(fire_count)
+
   Limit { shelter, percent, fires: fire_count * percent / 100 }
 }
 
@@ -18,7 +25,13 @@ pub fn Limit.excess(self, reached: [Size]) -> Size { max(reached[@shelter] - @fi
 // A plan keeps the limits if this is 0.
 pub fn over(limits: [Limit], reached: [Size]) -> Int { limits.sum(limit => limit.excess(reached)) }
 
+pub spec fn is_written_percent(word: [u8], percent: Int) -> Bool {
+  word.size > 0 and word[word.size - 1] == '%' and word[..word.size - 1].parse_digits(10) == percent
+}
+
 pub fn parse_percent(word: Str) -> Percent? {
+  claim if result is some(percent) { is_written_percent(word, percent) }
+
   digits = try word.strip_suffix("%")
   Percent.of(try digits.parse_digits(10))
 }

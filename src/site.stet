@@ -3,7 +3,7 @@ import parallel
 import ./country { Country, Patch, Shelter }
 import ./grid { Cell, Grid }
 import ./land { Degrees, Fuel, Land, Rate, Slope, parse_rate }
-import ./limits { Limit, parse_percent }
+import ./limits { Limit, is_written_percent, parse_percent }
 import ./plans { is_left_alone }
 import ./scenes { end_of }
 import ./spread { Fire, Model, Tick, Wind }
@@ -50,6 +50,18 @@ spec fn has_the_work(country: Country, words: [[u8]]) -> Bool {
         or any patch in country.patches { is_written_as(patch, words[1..], country.land.grid) }))
 }
 
+// Whether a limit is the one that these words after `limit` give.
+spec fn gives_limit(words: [[u8]], limit: Limit, shelters: [Shelter]) -> Bool {
+  opaque
+
+  words.size == 2
+    and limit.shelter < shelters.size
+    and shelters[limit.shelter].name == words[0]
+    and is_written_percent(words[1], limit.percent)
+}
+
+spec fn is_limit_line(words: [[u8]]) -> Bool { words.size >= 2 and words[0] == "limit" }
+
 spec fn has_distinct_names(patches: [Patch]) -> Bool {
   every b in 0..patches.size {
     every a in 0..b { patches[a].name != patches[b].name }
@@ -64,7 +76,8 @@ spec fn has_no_statement(rows: [Row]) -> Bool {
       or (words[0] != "protect"
         and words[0] != "shelter"
         and words[0] != "patch"
-        and words[0] != "workdays")
+        and words[0] != "workdays"
+        and words[0] != "limit")
   }
 }
 
@@ -95,6 +108,26 @@ pub fn Site.read(text: Str) -> Site {
   claim if succeeds {
     has_distinct_names(result.country.patches) and every line in lines_of(text) {
       has_the_work(result.country, content_of(line).word_list())
+    }
+  }
+
+  // Every `limit` line gives a limit.
+  claim if succeeds {
+    every line in lines_of(text) {
+      words = content_of(line).word_list()
+      if is_limit_line(words) {
+        any limit in result.limits { gives_limit(words[1..], limit, result.country.shelters) }
+      }
+    }
+  }
+
+  // There are no other limits, and each allows its percent of all the fires.
+  claim if succeeds {
+    every limit in result.limits {
+      limit.is_share_of(result.fires.size) and any line in lines_of(text) {
+        words = content_of(line).word_list()
+        is_limit_line(words) and gives_limit(words[1..], limit, result.country.shelters)
+      }
     }
   }
 
@@ -294,8 +327,41 @@ fn read_shelters(file: Statements, grid: Grid) -> List<Shelter> {
 
 // They're returned in the shelters' order.
 fn read_limits(file: Statements, shelters: [Shelter], fire_count: Size) -> List<Limit> {
+  claim if succeeds {
+    every statement in file.list {
+      if statement.keyword is :limit {
+        any limit in result { gives_limit(statement.line.words, limit, shelters) }
+      }
+    }
+  }
+
+  claim if succeeds {
+    every limit in result {
+      limit.is_share_of(fire_count) and any statement in file.list {
+        statement.keyword is :limit
+          and statement.line.words.size == 2
+          and gives_limit(statement.line.words, limit, shelters)
+      }
+    }
+  }
+
   var limits = List<Limit>()
-  for statement in file.every(:limit) {
+  for done, statement in file.list {
+    invariant every earlier in file.list[..done] {
+      if earlier.keyword is :limit {
+        any limit in limits { gives_limit(earlier.line.words, limit, shelters) }
+      }
+    }
+
+    invariant every limit in limits {
+      limit.is_share_of(fire_count) and any earlier in file.list {
+        earlier.keyword is :limit
+          and earlier.line.words.size == 2
+          and gives_limit(earlier.line.words, limit, shelters)
+      }
+    }
+
+    if statement.keyword is not :limit { continue }
     line = statement.line
     [name, word] = line.words else fail statement.misused()
     shelter = shelters.find_where(shelter => shelter.name == name)
@@ -306,7 +372,9 @@ fn read_limits(file: Statements, shelters: [Shelter], fire_count: Size) -> List<
       fail line.mistake("the shelter already has a limit")
     }
 
-    limits.push(Limit(shelter, percent, fire_count))
+    limit = Limit(shelter, percent, fire_count)
+    prove gives_limit(line.words, limit, shelters)
+    limits.push(limit)
   }
 
   limits.sorted_by(limit => limit.shelter)
