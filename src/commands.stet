@@ -1,12 +1,12 @@
 // What each command does, from a site to the text that it prints.
 import parallel
-import ./findings { Coverage, Listing, shelter_label }
+import ./findings { Coverage, Listing, Prospect, shelter_label }
 import ./lanes { Pack }
 import ./picture
 import ./plain
 import ./plans { Plan }
 import ./reports { Readers, findings_of, report }
-import ./search
+import ./search { Question }
 import ./site { Site, is_followed_for }
 import ./spread { Crossings }
 import ./terrain { Terrain }
@@ -24,10 +24,29 @@ spec fn are_true_of(site: Site, fire_count: Size, no_clearing: Outcome, ranked: 
     and search.are_of(ranked, site.country, site.model, site.fires)
 }
 
+spec fn question_of(site: Site) -> Question {
+  Question { country: site.country, model: site.model, fires: site.fires, limits: site.limits }
+}
+
+// Whether what a report says about keeping the limits is true.
+spec fn is_true_of(site: Site, prospect: Prospect) -> Bool {
+  question = question_of(site)
+  match prospect {
+    :kept_already => question.is_met_by([])
+    :kept_in(days) => question.can_be_met_in(days)
+    :impossible | :not_found => true
+  }
+}
+
 // This serves `days` too, which only lists other plans from the same ranking.
 pub fn rank(site: Site, listing: Listing, tries: Size, readers: Readers) -> Text {
   claim before findings_of(count, minutes, nothing, ranked, _, _, _, _) {
     are_true_of(site, count, nothing, ranked) and is_followed_for(site.model, minutes)
+  }
+
+  claim every findings_of returned findings {
+    findings.limits == site.limits
+      and if findings.prospect() returns prospect { is_true_of(site, prospect) }
   }
 
   claim if succeeds {
@@ -36,6 +55,7 @@ pub fn rank(site: Site, listing: Listing, tries: Size, readers: Readers) -> Text
 
   var trial = Trial(site.country, site.model, site.fires)
   found = search.search(site.country, edit trial, site.limits, tries, listing)
+  proof search.counts_settle_the_question(question_of(site), [found.no_clearing])
   coverage: Coverage = if found.is_complete { :all(found.tried) } else { :part(found.tried) }
   findings = findings_of(
     trial.fire_count,
@@ -55,6 +75,11 @@ pub fn compare(site: Site, written_plans: [Text], readers: Readers) -> Text {
     are_true_of(site, count, nothing, ranked) and is_followed_for(site.model, minutes)
   }
 
+  claim every findings_of returned findings {
+    findings.limits == site.limits
+      and if findings.prospect() returns prospect { is_true_of(site, prospect) }
+  }
+
   claim if succeeds {
     any findings_of returned findings { result == report(findings, site.country, readers) }
   }
@@ -64,6 +89,8 @@ pub fn compare(site: Site, written_plans: [Text], readers: Readers) -> Text {
   no_clearing = trial.outcomes([Plan.no_clearing(site.country)])[0]
   var outcomes = trial.outcomes(plans)
   search.rank(edit outcomes, site.limits)
+  proof search.counts_settle_the_question(question_of(site), [no_clearing])
+  proof search.counts_settle_the_question(question_of(site), outcomes)
   fewest_days = search.fewest_days_to_keep(site.limits, outcomes)
   findings = findings_of(
     trial.fire_count,

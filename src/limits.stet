@@ -22,8 +22,17 @@ pub fn Limit.new(shelter: Size, percent: Percent, fire_count: Size) -> Limit {
 // How many fires are above this limit. `reached` has a count for each shelter.
 pub fn Limit.excess(self, reached: [Size]) -> Size { max(reached[@shelter] - @fires, 0) }
 
-// A plan keeps the limits if this is 0.
-pub fn over(limits: [Limit], reached: [Size]) -> Int { limits.sum(limit => limit.excess(reached)) }
+pub spec fn are_kept(limits: [Limit], reached: [Int]) -> Bool {
+  every limit in limits {
+    limit.shelter < reached.size and reached[limit.shelter] <= limit.fires
+  }
+}
+
+pub fn over(limits: [Limit], reached: [Size]) -> Int {
+  claim (result == 0) == are_kept(limits, reached)
+
+  limits.sum(limit => limit.excess(reached))
+}
 
 pub spec fn is_written_percent(word: [u8], percent: Int) -> Bool {
   word.size > 0 and word[word.size - 1] == '%' and word[..word.size - 1].parse_digits(10) == percent

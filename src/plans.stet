@@ -81,6 +81,8 @@ pub type Plan {
 
   claim every id in @patches { id < @country.patches.size }
 
+  claim @patches.all_distinct(id => id)
+
   // No plan touches a protected cell or a shelter.
   claim every id in @patches {
     every cell in @country.patches[id].cells { not is_left_alone(@country, cell) }
@@ -92,6 +94,17 @@ pub type Plan {
 
 spec fn days_for(country: Country, id: PatchId) -> Int {
   if id < country.patches.size { country.patches[id].days } else { 0 }
+}
+
+pub spec fn days_for_all(country: Country, patches: [PatchId]) -> Int {
+  patches.sum(id => days_for(country, id))
+}
+
+// Whether the rangers' rules allow these patches to be cleared together.
+pub spec fn is_allowed_plan(country: Country, patches: [PatchId]) -> Bool {
+  patches.all_distinct(id => id)
+    and (every id in patches { is_allowed(country, id) })
+    and days_for_all(country, patches) <= country.workdays
 }
 
 pub fn Plan.no_clearing(country: Frozen<Country>) -> Plan {

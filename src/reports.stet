@@ -22,6 +22,9 @@ pub fn findings_of(
   // Each row has its own plan's patches, days and counts.
   claim result.fire_count == fire_count and result.no_clearing == no_clearing.reached
   claim result.minutes == minutes
+  claim result.coverage == coverage
+    and result.limits == limits
+    and result.fewest_days == fewest_days
   claim result.ranked.size == ranked.size
   claim every at, row in result.ranked {
     is_permutation(row.patches, ranked[at].plan.patches)

@@ -1,13 +1,36 @@
 // Looks for the best plans, and ranks them.
+part proofs/search
+
 import ./country { Country }
 import ./findings { Listing }
-import ./limits { Limit, over }
-import ./plans { PatchId, Plan }
+import ./limits { Limit, are_kept, over }
+import ./plans { PatchId, Plan, days_for_all, is_allowed_plan, scene_after }
 import ./spread { Fire, Model }
-import ./trial { Outcome, Trial }
+import ./trial { Outcome, Trial, count_at }
 
 pub spec fn are_of(outcomes: [Outcome], country: Country, model: Model, fires: [Fire]) -> Bool {
   every outcome in outcomes { outcome.is_of(country, model, fires) }
+}
+
+// What the rangers ask: which clearing keeps these fires within these limits?
+pub spec data Question { country: Country, model: Model, fires: List<Fire>, limits: List<Limit> }
+
+// Whether these patches are an allowed plan, under which no shelter is reached by more fires than
+// its limit allows. This is by the rules of spread, and not by anything that a search worked out.
+pub spec fn Question.is_met_by(self, patches: [PatchId]) -> Bool {
+  opaque
+
+  scene = scene_after(@country, @model, patches)
+  is_allowed_plan(@country, patches) and every limit in @limits {
+    limit.shelter < @country.shelters.size
+      and count_at(scene, @fires, @country.shelters[limit.shelter]) <= limit.fires
+  }
+}
+
+pub spec fn Question.can_be_met_in(self, days: Int) -> Bool {
+  any patches: List<PatchId> {
+    @is_met_by(patches) and days_for_all(@country, patches) == days
+  }
 }
 
 pub fn rank(edit outcomes: List<Outcome>, limits: [Limit]) {
@@ -44,8 +67,19 @@ fn best_first(outcomes: [Outcome], limits: [Limit]) -> List<Size> {
   order
 }
 
+pub spec fn is_within(fewest: Size?, days: Int) -> Bool { fewest is some(least) and least <= days }
+
 // The fewest days in which the limits are kept, by one of these plans or by an `earlier` one.
 pub fn fewest_days_to_keep(limits: [Limit], outcomes: [Outcome], earlier: Size? = none) -> Size? {
+  claim result == earlier or any outcome in outcomes {
+    are_kept(limits, outcome.reached) and result == outcome.plan.days
+  }
+
+  claim if earlier is some(days) { is_within(result, days) }
+  claim every outcome in outcomes {
+    if are_kept(limits, outcome.reached) { is_within(result, outcome.plan.days) }
+  }
+
   var fewest = earlier
   for outcome in outcomes {
     if fewest is some(days) and days <= outcome.plan.days { continue }
@@ -76,17 +110,21 @@ pub fn search(
   proved require identical(trial.country, country)
   spec model = (old trial).model
   spec fires = (old trial).fires
+  spec question = Question { country, model, fires, limits }
   claim trial.model == model and trial.fires == fires
   claim result.no_clearing.plan.patches.is_empty()
     and result.no_clearing.is_of(country, model, fires)
   claim are_of(result.ranked, country, model, fires)
+  claim if result.fewest_days is some(days) { question.can_be_met_in(days) }
 
   var round = trial.outcomes([Plan.no_clearing(country)])
   var found = Search { no_clearing: round[0], ranked: [], tried: 0, is_complete: true }
   var order: List<Size> = [0], positions: Positions = Map.of_pairs([([], 0)])
   while not round.is_empty() {
     invariant are_of(round, country, model, fires) and are_of(found.ranked, country, model, fires)
+    invariant if found.fewest_days is some(days) { question.can_be_met_in(days) }
 
+    proof counts_settle_the_question(question, round)
     found.fewest_days = fewest_days_to_keep(limits, round, found.fewest_days)
     Larger { plans, positions: larger_positions, is_complete } = larger_plans(round, order, tries)
     found.is_complete &= is_complete

@@ -35,7 +35,7 @@ spec fn reaches(scene: Scene, fire: Fire, shelter: Shelter) -> Bool {
   }
 }
 
-spec fn count_at(scene: Scene, fires: [Fire], shelter: Shelter) -> Int {
+pub spec fn count_at(scene: Scene, fires: [Fire], shelter: Shelter) -> Int {
   fires.count(fire => reaches(scene, fire, shelter))
 }
 
