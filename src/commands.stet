@@ -4,7 +4,7 @@ import ./findings { Coverage, Listing, Prospect, shelter_label }
 import ./lanes { Pack }
 import ./picture
 import ./plain
-import ./plans { Plan }
+import ./plans { PatchId, Plan }
 import ./reports { Readers, findings_of, report }
 import ./search { Question }
 import ./site { Site, is_followed_for }
@@ -34,7 +34,8 @@ spec fn is_true_of(site: Site, prospect: Prospect) -> Bool {
   match prospect {
     :kept_already => question.is_met_by([])
     :kept_in(days) => question.can_be_met_in(days)
-    :impossible | :not_found => true
+    :impossible => every patches: List<PatchId> { not question.is_met_by(patches) }
+    :not_found => true
   }
 }
 

@@ -4,7 +4,7 @@ part proofs/search
 import ./country { Country }
 import ./findings { Listing }
 import ./limits { Limit, are_kept, over }
-import ./plans { PatchId, Plan, days_for_all, is_allowed_plan, scene_after }
+import ./plans { PatchId, Plan, days_for_all, is_allowed, is_allowed_plan, rate_after, scene_after }
 import ./spread { Fire, Model }
 import ./trial { Outcome, Trial, count_at }
 
@@ -57,6 +57,8 @@ fn score(outcome: Outcome, limits: [Limit]) -> Score {
 }
 
 fn best_first(outcomes: [Outcome], limits: [Limit]) -> List<Size> {
+  claim has_every_position(result, outcomes.size)
+
   scores = outcomes.map(outcome => score(outcome, limits))
   var order = List.filled_by(outcomes.size, at => Size(at))
 
@@ -117,20 +119,45 @@ pub fn search(
   claim are_of(result.ranked, country, model, fires)
   claim if result.fewest_days is some(days) { question.can_be_met_in(days) }
 
+  // A complete search misses no plan that keeps the limits.
+  claim if result.is_complete {
+    every patches: List<PatchId> {
+      if question.is_met_by(patches) {
+        is_within(result.fewest_days, days_for_all(country, patches))
+      }
+    }
+  }
+
   var round = trial.outcomes([Plan.no_clearing(country)])
   var found = Search { no_clearing: round[0], ranked: [], tried: 0, is_complete: true }
   var order: List<Size> = [0], positions: Positions = Map.of_pairs([([], 0)])
+  spec var size = 0
+  proof first_round_has_every_plan(round, country)
   while not round.is_empty() {
     invariant are_of(round, country, model, fires) and are_of(found.ranked, country, model, fires)
     invariant if found.fewest_days is some(days) { question.can_be_met_in(days) }
+    invariant size >= 0 and has_every_position(order, round.size)
+    invariant if found.is_complete {
+      has_every_plan(round, country, size) and covers_plans_below(found.fewest_days, question, size)
+    }
 
     proof counts_settle_the_question(question, round)
+    spec earlier = found.fewest_days
     found.fewest_days = fewest_days_to_keep(limits, round, found.fewest_days)
+    prove if found.is_complete { covers_plans_below(found.fewest_days, question, size + 1) } by {
+      round_covers_its_size(question, round, size, earlier, found.fewest_days)
+    }
+
     Larger { plans, positions: larger_positions, is_complete } = larger_plans(round, order, tries)
     found.is_complete &= is_complete
     found.tried += plans.size
 
+    spec tried = plans
     larger = trial.outcomes(plans)
+    prove if found.is_complete { has_every_plan(larger, country, size + 1) } by {
+      next_round_has_every_plan(round, order, tried, larger, country, size)
+    }
+
     order = best_first(larger, limits)
     merge(
       edit found.ranked,
@@ -141,6 +168,15 @@ pub fn search(
       outcome => has_idle_patch(outcome, round, positions),
     )
     (round, positions) = (larger, larger_positions)
+    spec size += 1
+  }
+
+  prove if found.is_complete {
+    every patches: List<PatchId> {
+      if is_allowed_plan(country, patches) { patches.size < size }
+    }
+  } by {
+    no_plan_is_larger(country, size)
   }
 
   found
@@ -201,16 +237,46 @@ fn larger_plans(round: [Outcome], order: [Size], tries: Size) -> Larger {
     any outcome in round { identical(plan.country, outcome.plan.country) }
   }
 
+  claim if result.is_complete {
+    every at in order {
+      at < round.size
+        and has_extensions(result.plans, round[at].plan, round[at].plan.country.patches.size)
+    }
+  }
+
   var larger = Larger {}, key = List<PatchId>()
-  for at in in_turns_by_days(round, order) {
+  turns = in_turns_by_days(round, order)
+  for done, at in turns {
+    invariant not larger.is_complete and larger.has_true_positions()
+    invariant every earlier in turns[..done] {
+      earlier < round.size
+        and has_extensions(
+          larger.plans,
+          round[earlier].plan,
+          round[earlier].plan.country.patches.size,
+        )
+    }
+
     plan = round[at].plan
     has_room = larger.plans.size < tries
     patches = plan.patches.sorted()
     for id in 0..plan.country.patches.size {
+      invariant not larger.is_complete and larger.has_true_positions()
+      invariant has_extensions(larger.plans, plan, id)
+      invariant every earlier in turns[..done] {
+        earlier < round.size
+          and has_extensions(
+            larger.plans,
+            round[earlier].plan,
+            round[earlier].plan.country.patches.size,
+          )
+      }
+
       if plan.refusal(id) is not none { continue }
       key.clear()
       key.extend(patches)
       key.insert(patches.count(other => other < id), id)
+      prove is_permutation(key, plan.patches + [id])
       if larger.positions.has(key) { continue }
       if not has_room { return larger }
       larger.positions[key] = larger.plans.size
@@ -225,6 +291,8 @@ fn larger_plans(round: [Outcome], order: [Size], tries: Size) -> Larger {
 // The best plan for each number of days, then the second best for each, and so on. A plan that has
 // used more days usually does better, but has fewer left, so it mustn't crowd out the others.
 fn in_turns_by_days(round: [Outcome], order: [Size]) -> List<Size> {
+  claim is_permutation(result, order)
+
   var seen = Map<Size, Int>(), turns = List.filled(round.size, 0)
   for at in order {
     edit count = seen.get_or_insert(round[at].plan.days, 0)

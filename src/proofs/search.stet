@@ -1,4 +1,8 @@
 // Why what a search says about keeping the limits is true.
+//
+// While a search is complete, each round has every allowed plan of its size. An allowed plan
+// without its last patch is still allowed, so that carries over to the next round, and after an
+// empty round there's no larger plan left.
 part of search
 
 pub proof fn counts_settle_the_question(question: Question, outcomes: [Outcome]) {
@@ -7,5 +11,155 @@ pub proof fn counts_settle_the_question(question: Question, outcomes: [Outcome])
   claim every outcome in outcomes {
     are_kept(question.limits, outcome.reached) == question.is_met_by(outcome.plan.patches)
       and outcome.plan.days == days_for_all(question.country, outcome.plan.patches)
+  }
+}
+
+spec fn has_every_position(order: [Size], size: Int) -> Bool {
+  every at in 0..size {
+    any listed in order { listed == at }
+  }
+}
+
+// Whether a round has every allowed plan with this many patches, in some order of the patches.
+spec fn has_every_plan(round: [Outcome], country: Country, size: Int) -> Bool {
+  opaque
+
+  every patches: List<PatchId> {
+    if patches.size == size and is_allowed_plan(country, patches) {
+      any outcome in round { is_permutation(outcome.plan.patches, patches) }
+    }
+  }
+}
+
+// Whether no plan of fewer patches than `size` keeps the limits in fewer days than `fewest`.
+spec fn covers_plans_below(fewest: Size?, question: Question, size: Int) -> Bool {
+  every patches: List<PatchId> {
+    if patches.size < size and question.is_met_by(patches) {
+      is_within(fewest, days_for_all(question.country, patches))
+    }
+  }
+}
+
+spec fn can_add(plan: Plan, id: Int) -> Bool {
+  is_allowed(plan.country, id)
+    and not plan.patches.has(id)
+    and plan.days + plan.country.patches[id].days <= plan.country.workdays
+}
+
+// Whether `plans` has each way of adding a patch to this plan, of those numbered below `end`.
+spec fn has_extensions(plans: [Plan], plan: Plan, end: Int) -> Bool {
+  every id: PatchId {
+    if id < end and can_add(plan, id) {
+      any larger in plans { is_permutation(larger.patches, plan.patches + [id]) }
+    }
+  }
+}
+
+spec fn Larger.has_true_positions(self) -> Bool {
+  every key, at in @positions { at < @plans.size and is_permutation(@plans[at].patches, key) }
+}
+
+proof fn first_round_has_every_plan(round: [Outcome], country: Country) {
+  require round.size == 1 and round[0].plan.patches.is_empty()
+  claim has_every_plan(round, country, 0)
+}
+
+proof fn order_of_patches_is_ignored(question: Question, a: [PatchId], b: [PatchId]) {
+  require is_permutation(a, b)
+  claim question.is_met_by(a) == question.is_met_by(b)
+  claim days_for_all(question.country, a) == days_for_all(question.country, b)
+
+  country = question.country
+  permutation_distinct(a, b, id => id)
+  permutation_has_same_items(a, b)
+  map_same(
+    range_list(0, country.land.fuels.size),
+    cell => rate_after(country, a, cell),
+    cell => rate_after(country, b, cell),
+  )
+  prove scene_after(country, question.model, a) == scene_after(country, question.model, b)
+}
+
+proof fn round_covers_its_size(
+  question: Question,
+  round: [Outcome],
+  size: Int,
+  earlier: Size?,
+  fewest: Size?,
+) {
+  require has_every_plan(round, question.country, size), covers_plans_below(earlier, question, size)
+  require if earlier is some(days) { is_within(fewest, days) }
+  require every outcome in round {
+    if question.is_met_by(outcome.plan.patches) {
+      is_within(fewest, days_for_all(question.country, outcome.plan.patches))
+    }
+  }
+
+  claim covers_plans_below(fewest, question, size + 1)
+
+  prove every patches: List<PatchId> {
+    if patches.size == size and question.is_met_by(patches) {
+      is_within(fewest, days_for_all(question.country, patches))
+    }
+  } by {
+    prove is_allowed_plan(question.country, patches)
+    if round.first_where(outcome => is_permutation(outcome.plan.patches, patches)) is some(same) {
+      order_of_patches_is_ignored(question, same.plan.patches, patches)
+    }
+  }
+}
+
+proof fn part_of_a_plan_is_allowed(country: Country, patches: [PatchId], size: Int) {
+  require is_allowed_plan(country, patches), 0 <= size <= patches.size
+  claim is_allowed_plan(country, patches[..size])
+
+  prove patches == patches[..size] + patches[size..]
+  prove days_for_all(country, patches[size..]) >= 0
+}
+
+proof fn next_round_has_every_plan(
+  round: [Outcome],
+  order: [Size],
+  plans: [Plan],
+  larger: [Outcome],
+  country: Country,
+  size: Int,
+) {
+  require size >= 0, has_every_plan(round, country, size), has_every_position(order, round.size)
+  require every outcome in round { identical(outcome.plan.country, country) }
+  require every at in order {
+    at < round.size and has_extensions(plans, round[at].plan, country.patches.size)
+  }
+
+  require identical(larger.map(outcome => outcome.plan), plans)
+
+  claim has_every_plan(larger, country, size + 1)
+
+  prove every patches: List<PatchId> {
+    if patches.size == size + 1 and is_allowed_plan(country, patches) {
+      any outcome in larger { is_permutation(outcome.plan.patches, patches) }
+    }
+  } by {
+    (fewer, last) = (patches[..size], patches[size])
+    part_of_a_plan_is_allowed(country, patches, size)
+    prove patches == fewer + [last]
+    prove any outcome in round { is_permutation(outcome.plan.patches, fewer) }
+    if round.find_where(outcome => is_permutation(outcome.plan.patches, fewer)) is some(at) {
+      plan = round[at].plan
+      prove plan.days == days_for_all(country, fewer)
+      prove can_add(plan, last)
+      prove has_extensions(plans, plan, country.patches.size)
+      prove is_permutation(plan.patches + [last], patches)
+      prove any other in plans { is_permutation(other.patches, patches) }
+    }
+  }
+}
+
+proof fn no_plan_is_larger(country: Country, size: Int) {
+  require size >= 0, has_every_plan([], country, size)
+  claim every patches: List<PatchId> {
+    if is_allowed_plan(country, patches) { patches.size < size }
+  } by {
+    if patches.size >= size { part_of_a_plan_is_allowed(country, patches, size) }
   }
 }
