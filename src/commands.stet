@@ -90,7 +90,6 @@ pub fn compare(site: Site, written_plans: [Text], readers: Readers) -> Text {
   no_clearing = trial.outcomes([Plan.no_clearing(site.country)])[0]
   var outcomes = trial.outcomes(plans)
   search.rank(edit outcomes, site.limits)
-  proof search.counts_settle_the_question(question_of(site), [no_clearing])
   proof search.counts_settle_the_question(question_of(site), outcomes)
   fewest_days = search.fewest_days_to_keep(site.limits, outcomes)
   findings = findings_of(

@@ -132,11 +132,13 @@ pub fn search(
   var found = Search { no_clearing: round[0], ranked: [], tried: 0, is_complete: true }
   var order: List<Size> = [0], positions: Positions = Map.of_pairs([([], 0)])
   spec var size = 0
-  proof first_round_has_every_plan(round, country)
   while not round.is_empty() {
-    invariant are_of(round, country, model, fires) and are_of(found.ranked, country, model, fires)
-    invariant if found.fewest_days is some(days) { question.can_be_met_in(days) }
-    invariant size >= 0 and has_every_position(order, round.size)
+    // Every count is true, and so the days that keep the limits are those of a real plan.
+    invariant are_of(round, country, model, fires)
+      and are_of(found.ranked, country, model, fires)
+      and if found.fewest_days is some(days) { question.can_be_met_in(days) }
+
+    // Until a round is cut short, it has every plan of its size, and all smaller ones have counted.
     invariant if found.is_complete {
       has_every_plan(round, country, size) and covers_plans_below(found.fewest_days, question, size)
     }
@@ -237,40 +239,18 @@ fn larger_plans(round: [Outcome], order: [Size], tries: Size) -> Larger {
     any outcome in round { identical(plan.country, outcome.plan.country) }
   }
 
-  claim if result.is_complete {
-    every at in order {
-      at < round.size
-        and has_extensions(result.plans, round[at].plan, round[at].plan.country.patches.size)
-    }
-  }
+  claim if result.is_complete { extends_all(result.plans, round, order) }
 
   var larger = Larger {}, key = List<PatchId>()
   turns = in_turns_by_days(round, order)
   for done, at in turns {
-    invariant not larger.is_complete and larger.has_true_positions()
-    invariant every earlier in turns[..done] {
-      earlier < round.size
-        and has_extensions(
-          larger.plans,
-          round[earlier].plan,
-          round[earlier].plan.country.patches.size,
-        )
-    }
-
     plan = round[at].plan
     has_room = larger.plans.size < tries
     patches = plan.patches.sorted()
     for id in 0..plan.country.patches.size {
       invariant not larger.is_complete and larger.has_true_positions()
       invariant has_extensions(larger.plans, plan, id)
-      invariant every earlier in turns[..done] {
-        earlier < round.size
-          and has_extensions(
-            larger.plans,
-            round[earlier].plan,
-            round[earlier].plan.country.patches.size,
-          )
-      }
+      invariant extends_all(larger.plans, round, turns[..done])
 
       if plan.refusal(id) is not none { continue }
       key.clear()

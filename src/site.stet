@@ -353,14 +353,6 @@ fn read_limits(file: Statements, shelters: [Shelter], fire_count: Size) -> List<
       }
     }
 
-    invariant every limit in limits {
-      limit.is_share_of(fire_count) and any earlier in file.list {
-        earlier.keyword is :limit
-          and earlier.line.words.size == 2
-          and gives_limit(earlier.line.words, limit, shelters)
-      }
-    }
-
     if statement.keyword is not :limit { continue }
     line = statement.line
     [name, word] = line.words else fail statement.misused()
@@ -372,9 +364,7 @@ fn read_limits(file: Statements, shelters: [Shelter], fire_count: Size) -> List<
       fail line.mistake("the shelter already has a limit")
     }
 
-    limit = Limit(shelter, percent, fire_count)
-    prove gives_limit(line.words, limit, shelters)
-    limits.push(limit)
+    limits.push(Limit(shelter, percent, fire_count))
   }
 
   limits.sorted_by(limit => limit.shelter)

@@ -55,13 +55,15 @@ spec fn has_extensions(plans: [Plan], plan: Plan, end: Int) -> Bool {
   }
 }
 
-spec fn Larger.has_true_positions(self) -> Bool {
-  every key, at in @positions { at < @plans.size and is_permutation(@plans[at].patches, key) }
+// Whether `plans` has every way of adding a patch to the round's plans at these positions.
+spec fn extends_all(plans: [Plan], round: [Outcome], positions: [Size]) -> Bool {
+  every at in positions {
+    at < round.size and has_extensions(plans, round[at].plan, round[at].plan.country.patches.size)
+  }
 }
 
-proof fn first_round_has_every_plan(round: [Outcome], country: Country) {
-  require round.size == 1 and round[0].plan.patches.is_empty()
-  claim has_every_plan(round, country, 0)
+spec fn Larger.has_true_positions(self) -> Bool {
+  every key, at in @positions { at < @plans.size and is_permutation(@plans[at].patches, key) }
 }
 
 proof fn order_of_patches_is_ignored(question: Question, a: [PatchId], b: [PatchId]) {
@@ -71,13 +73,11 @@ proof fn order_of_patches_is_ignored(question: Question, a: [PatchId], b: [Patch
 
   country = question.country
   permutation_distinct(a, b, id => id)
-  permutation_has_same_items(a, b)
   map_same(
     range_list(0, country.land.fuels.size),
     cell => rate_after(country, a, cell),
     cell => rate_after(country, b, cell),
   )
-  prove scene_after(country, question.model, a) == scene_after(country, question.model, b)
 }
 
 proof fn round_covers_its_size(
@@ -102,7 +102,6 @@ proof fn round_covers_its_size(
       is_within(fewest, days_for_all(question.country, patches))
     }
   } by {
-    prove is_allowed_plan(question.country, patches)
     if round.first_where(outcome => is_permutation(outcome.plan.patches, patches)) is some(same) {
       order_of_patches_is_ignored(question, same.plan.patches, patches)
     }
@@ -112,9 +111,6 @@ proof fn round_covers_its_size(
 proof fn part_of_a_plan_is_allowed(country: Country, patches: [PatchId], size: Int) {
   require is_allowed_plan(country, patches), 0 <= size <= patches.size
   claim is_allowed_plan(country, patches[..size])
-
-  prove patches == patches[..size] + patches[size..]
-  prove days_for_all(country, patches[size..]) >= 0
 }
 
 proof fn next_round_has_every_plan(
@@ -127,11 +123,7 @@ proof fn next_round_has_every_plan(
 ) {
   require size >= 0, has_every_plan(round, country, size), has_every_position(order, round.size)
   require every outcome in round { identical(outcome.plan.country, country) }
-  require every at in order {
-    at < round.size and has_extensions(plans, round[at].plan, country.patches.size)
-  }
-
-  require identical(larger.map(outcome => outcome.plan), plans)
+  require extends_all(plans, round, order), identical(larger.map(outcome => outcome.plan), plans)
 
   claim has_every_plan(larger, country, size + 1)
 
@@ -141,7 +133,6 @@ proof fn next_round_has_every_plan(
     }
   } by {
     (fewer, last) = (patches[..size], patches[size])
-    part_of_a_plan_is_allowed(country, patches, size)
     prove patches == fewer + [last]
     prove any outcome in round { is_permutation(outcome.plan.patches, fewer) }
     if round.find_where(outcome => is_permutation(outcome.plan.patches, fewer)) is some(at) {
@@ -150,7 +141,6 @@ proof fn next_round_has_every_plan(
       prove can_add(plan, last)
       prove has_extensions(plans, plan, country.patches.size)
       prove is_permutation(plan.patches + [last], patches)
-      prove any other in plans { is_permutation(other.patches, patches) }
     }
   }
 }
