@@ -45,6 +45,53 @@ look wider,** as with `--tries 100000`.
 It exits with 1 for a mistake in the site file or a plan, 2 for a wrong option or a file that can't
 be read, 3 if output was lost, and 4 if `check` finds a difference.
 
+## Limits, and what each workday buys
+The lowest total can abandon a shelter. To guard against that, give it a limit in the site file:
+
+    limit overhang 10%
+    limit creek 10%
+
+A limit allows that percent of all the fires, rounded down. So 33% of 12 allows 3, and 4 is over,
+though it's shown as 33%. A plan's **Over** adds up the fires above each limit, and a plan keeps the
+limits if that's 0. The lowest Over ranks first, and then the lowest total. Plans that are over are
+still listed, with `*` before each count that's too high. Limits change no plan's counts, and don't
+affect `map` or `check`.
+
+`days` tries the same plans as `rank`, with or without limits, and takes `--tries` and `--share`. It
+lists the best plan for each number of workdays, and skips a number that buys nothing more. With
+those two lines added to a copy of the example:
+
+    tmp/firebreaks days tmp/limited.site --share
+
+```text
+For sharing: this report has no names or locations.
+
+How many of the same 512 fires reach each shelter within 6 hours, with up to 9 workdays of clearing:
+
+Days    shelter-1   shelter-2    shelter-3  Over  Total  Clear
+   0  *358  (70%)  304  (59%)  *231  (45%)   487    893  (nothing)
+   1  *358  (70%)  304  (59%)  *229  (45%)   485    891  patch-3
+   2    37   (7%)  304  (59%)  *231  (45%)   180    572  patch-1
+   3    37   (7%)  304  (59%)  *229  (45%)   178    570  patch-1+patch-3
+   4    37   (7%)   54  (11%)  *229  (45%)   178    320  patch-1+patch-4
+   5    37   (7%)  304  (59%)    43   (8%)     0    384  patch-1+patch-5
+   6    37   (7%)  304  (59%)    33   (6%)     0    374  patch-1+patch-6
+   7    37   (7%)   54  (11%)    43   (8%)     0    134  patch-1+patch-4+patch-5
+   8    37   (7%)   54  (11%)    33   (6%)     0    124  patch-1+patch-4+patch-6
+
+Every allowed plan was tried (76 in all).
+The limit for shelter-1 is 10%, or 51 fires.
+The limit for shelter-3 is 10%, or 51 fires.
+Over adds up the fires above each limit (*), and counts before Total.
+The limits can be kept in 5 workdays.
+Later arrivals aren't counted, so a break may only have delayed a fire.
+These are a simple model's fires. Weigh them with what you know of the country.
+```
+
+The workdays that keep the limits are the fewest of any plan that was tried, even one that isn't
+listed. Only a complete search says `No allowed plan keeps the limits.` A partial one and `compare`
+say `No plan that was tried keeps the limits.`, and may have missed one that does, or a quicker one.
+
 ## The site file
 Start from [the example](examples/escarpment.site). Lines can come in any order, and `#` starts a
 comment. A CELL is `COLUMN,ROW`, counting from `1,1` in the north-west. An AREA is a cell, or a
@@ -80,18 +127,23 @@ The numbers in `fires`, `seed` and the last three rows are the defaults. NOTES.m
 - That starts from the site file's text. Just the cells of the `protect` and `shelter` lines are
   left alone, and the workdays and each patch's days and cells are as they're written.
 - A plan clears all of its own patches and nothing else. So protected cells and shelters keep their
-  fuel in `rank`, `compare` and `map`.
+  fuel in `rank`, `days`, `compare` and `map`.
 - The fast version's arrival ticks are exactly the plain version's. Both are those of the rules in
   [src/scenes.stet](src/scenes.stet), and they're the ticks that `map` draws from.
 - Clearing more patches never makes a fire arrive sooner, anywhere, even after rounding.
-- Every plan faces the same fires. Each count in `rank` and `compare` is the number of the site's
-  fires that reach that shelter by those rules, under that row's plan. That covers all the shortcuts
-  below, whichever plans were tried first.
+- Every plan faces the same fires. Each count in `rank`, `days` and `compare` is the number of the
+  site's fires that reach that shelter by those rules, under that row's plan. That covers all the
+  shortcuts below, whichever plans were tried first, and whatever the limits are.
+- The limits are just those of the `limit` lines, and each allows its percent of all the fires,
+  rounded down.
+- If a report finds that the limits are kept with nothing cleared, they are. If it finds that they
+  can be kept in some number of workdays, an allowed plan keeps them in that many. If it finds that
+  no allowed plan does, none does. Putting each finding into words is only tested.
 - The number of minutes behind a report's heading is exactly the time for which its fires were
   followed. Writing it as hours and minutes is only tested.
 - With `--share`, the only report that's printed is the one for sharing. It depends only on the counts
-  of fires, days and plans, on the patches' numbers, and on that time. Sites that agree on those get
-  the same text, whatever their names and locations.
+  of fires, days and plans, on the patches' numbers, on the limits, and on that time. Sites that
+  agree on those get the same text from the same command, whatever their names and locations.
 
 **Where the proofs stop, and what's only tested**
 - The rules take one crossing's still time and a wind's pace from the program's own formulas. It's
@@ -105,12 +157,14 @@ The numbers in `fires`, `seed` and the last three rows are the defaults. NOTES.m
 - Splitting the site file into lines. Reading the maps, the fuels, the winds and the other settings,
   and drawing the fires.
 - Reading the command line, including the word `--share`, the names in a plan and a second `--plan`.
-- Laying out `map`'s picture and a report's table, with its totals, percentages and names, and the
-  notes and warnings below it.
+- Laying out `map`'s picture and a report's table, with its totals, Over, stars, percentages and
+  names, and the notes and warnings below it.
 - That a message about the site file has no name or place, and that with `--share`, nor has one about
   a plan or a file that can't be read. An unknown command or option is repeated as you typed it.
 - The order of the ranking, which plans it leaves out, what it says of how many were tried, and that
-  a complete search finds the best.
+  a complete search finds the best. Which plans `days` lists, and that a report's workdays for
+  keeping the limits are the fewest of the plans that were tried.
+- That a `limit` line is refused if it's a shelter's second, and accepted if it's right.
 
 Claims are beside the code that they're about, and the longer arguments are in
 [src/proofs/](src/proofs). `stet doc FILE --code` prints a file without them.
@@ -133,6 +187,9 @@ six shelters and 27 patches, and `awk -f test/season.awk` prints it.
 | the season's site, with `--tries 100` | 1,226 | 33 ms | 27 MB |
 | the season's site | 92,992 | 100 ms, or 124 ms with AVX2 | 31 MB |
 | the season's site, with `--tries 100000` | 781,674 | 1.4 s | 112 MB |
+
+With a limit of 20% on each of the season's shelters, `rank` takes no longer, and finds a plan that
+keeps them all. `days` takes about as long as `rank`, however many workdays there are.
 
 Memory grows with the fires that reach shelters, with the patches in their way, and with `--tries`.
 30,000 fires on 96 by 96 cells took 4 s and 150 MB. 20 shelters with 160 one-day patches, and the
