@@ -1,7 +1,12 @@
 # Notes
 
 ## Open questions about the spec
-None. The owner's answers are under "Decided by the owner", below.
+- What should a complete search with `--include` say if none of its plans keeps the limits? The
+  ticket leaves the rest of the report as it was, which would be `No allowed plan keeps the limits.`
+  But a plan without the included patches may keep them, and the search tries none of those. So by
+  rule 9 it says `No plan that was tried keeps the limits.`
+
+The owner's earlier answers are under "Decided by the owner", below.
 
 ## Rules that must always hold
 1. No plan clears a cell that we said must be left alone, or a shelter itself.
@@ -18,6 +23,8 @@ None. The owner's answers are under "Decided by the owner", below.
 9. If a report says that the limits can be kept in some number of workdays, an allowed plan keeps
    them in that many. If it says that no allowed plan does, none does.
 10. Limits change no plan's counts, and never allow a plan that wasn't allowed.
+11. With `--include`, every plan that's listed below the row for nothing cleared has every included
+    patch, and has the days and counts that `compare` gives it.
 
 ## Other rules
 Decided by the owner
@@ -73,20 +80,28 @@ Plans and reports
   same. Ties go to the plan whose most exposed shelter fares best, then to fewer days, and then to
   earlier patches. A partial search builds on the best plans in that order.
 - `rank` and `days` don't list a plan if they tried the same one without a patch, and got the same
-  counts. Plans that are over a limit are still listed.
+  counts. That's never an included patch. Plans that are over a limit are still listed.
+- With `--include`, the search starts from those patches alone, and is complete if it tried every
+  allowed plan that has them. Their own plan counts as tried, and is always in the ranking, though
+  `--top` or `days` may list only better ones. The line about what was tried names them, in the
+  file's order.
+- `--include` refuses whatever `compare` would, so also a protected patch or too many days.
+- `None keeps a single fire from a shelter.` is only said of an empty ranking, so never with
+  `--include`.
 - `days` can list a plan of 0 days, below the row for nothing cleared.
 - If the site has any limit, a report gives each one, in the shelters' order, directly above its line
   about later arrivals. It then says what Over is, and the first of these that's true: that the limits
   are kept with nothing cleared, the fewest workdays of any plan that was tried and keeps them, that
-  no allowed plan keeps them (only after a complete search), or that none that was tried does.
+  no allowed plan keeps them (only after a complete search without `--include`), or that none that
+  was tried does.
 - Every report's heading says how long its fires were followed, which is `spells` times
   `spell-minutes`. That's in hours and then minutes, without a part that's 0, as in `45 minutes`,
   `1 hour` or `25 hours 1 minute`. Hours never become days, and take commas, as in `1,000 hours`.
 - Every report says that later arrivals aren't counted, directly above its line about the simple model.
 - A report warns once of each shelter that no fire reaches with nothing cleared, in the file's order,
   in case the map is wrong. A private report names it. One for sharing gives its number, at the end.
-- In `map` and `check`, a second `--plan` is a wrong option, even if it's the same plan. The message
-  says to join patches with `+`. If another option is given twice, the last one counts.
+- A second `--plan` or `--include` is a wrong option, even if it's the same plan. The message says to
+  join patches with `+`. If another option is given twice, the last one counts.
 - Patches may overlap, and each still costs all its days.
 - A report for sharing numbers shelters and patches by their order in the file, and doesn't say which
   patches were ruled out. Someone who also has the maps and sees the work done may infer more.
