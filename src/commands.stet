@@ -55,7 +55,7 @@ pub fn rank(site: Site, listing: Listing, tries: Size, readers: Readers) -> Text
   }
 
   var trial = Trial(site.country, site.model, site.fires)
-  found = search.search(site.country, edit trial, site.limits, tries, listing)
+  found = search.search(Plan.no_clearing(site.country), edit trial, site.limits, tries, listing)
   proof search.counts_settle_the_question(question_of(site), [found.no_clearing])
   coverage: Coverage = if found.is_complete { :all(found.tried) } else { :part(found.tried) }
   findings = findings_of(

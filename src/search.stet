@@ -93,23 +93,24 @@ pub fn fewest_days_to_keep(limits: [Limit], outcomes: [Outcome], earlier: Size? 
 
 pub data Search {
   no_clearing: Outcome,
-  ranked: List<Outcome>,  // These leave out any plan that does just as well without one patch.
+  ranked: List<Outcome>,  // These leave out any plan that does as well without one added patch.
   tried: Size,
-  is_complete: Bool,          // Whether every plan that the rules allow was tried.
+  is_complete: Bool,          // Whether every allowed plan that has the included patches was tried.
   fewest_days: Size? = none,  // Of any plan that was tried and keeps the limits.
 }
 
-// Tries plans of one patch, then of two, and so on. Where there are more than about `tries` of one
-// size, it tries those that add a patch to the best of the size before. It keeps only the plans
-// that `listing` asks for, best first.
+// Tries plans that add one patch to `included`, then two, and so on. Where there are more than
+// about `tries` of one size, it tries those that add a patch to the best of the size before. It
+// keeps only the plans that `listing` asks for, best first.
 pub fn search(
-  country: Frozen<Country>,
+  included: Plan,
   edit trial: Trial,
   limits: [Limit],
   tries: Size,
   listing: Listing,
 ) -> Search {
-  proved require identical(trial.country, country)
+  proved require identical(trial.country, included.country)
+  spec country = included.country
   spec model = (old trial).model
   spec fires = (old trial).fires
   spec question = Question { country, model, fires, limits }
@@ -128,9 +129,17 @@ pub fn search(
     }
   }
 
-  var round = trial.outcomes([Plan.no_clearing(country)])
-  var found = Search { no_clearing: round[0], ranked: [], tried: 0, is_complete: true }
-  var order: List<Size> = [0], positions: Positions = Map.of_pairs([([], 0)])
+  no_clearing = trial.outcomes([Plan.no_clearing(included.country)])[0]
+  var round = trial.outcomes([included])
+  var found = Search { no_clearing, ranked: [], tried: 0, is_complete: true }
+
+  // The included patches are a plan of their own, even if they change no count.
+  if not included.patches.is_empty() {
+    found.ranked = round
+    found.tried = 1
+  }
+
+  var order: List<Size> = [0], positions: Positions = Map.of_pairs([(included.patches.sorted(), 0)])
   spec var size = 0
   while not round.is_empty() {
     // Every count is true, and so the days that keep the limits are those of a real plan.
@@ -283,7 +292,8 @@ fn in_turns_by_days(round: [Outcome], order: [Size]) -> List<Size> {
   order.sorted_by(at => turns[at])
 }
 
-// `smaller` has the plans that were tried with one patch fewer.
+// `smaller` has the plans that were tried with one patch fewer. They all have the included patches,
+// so none of those is ever idle.
 fn has_idle_patch(outcome: Outcome, smaller: [Outcome], positions: Positions) -> Bool {
   patches = outcome.plan.patches.sorted()
   patches.any(id => {

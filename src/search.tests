@@ -27,13 +27,13 @@ test "a search lists only allowed plans, and a complete one finds the best" (see
   world = any_world(seed, 7, 8, [4, 15, 300])
   country = Frozen.of(any_country(seed, world.land, 5))
   var trial = Trial(country, world.model, world.fires)
-  found = search(country, edit trial, [], 1 + tries % 12, :top(32))
+  found = search(Plan.no_clearing(country), edit trial, [], 1 + tries % 12, :top(32))
 
   allowed = allowed_sets(country)
   expect found.is_complete == (found.tried == allowed.size - 1)
   expect found.ranked.all(outcome => allowed.has(outcome.plan.patches.sorted()))
   expect found.ranked.map(outcome => outcome.reached.sum()).is_sorted()
-  expect search(country, edit trial, [], 1 + tries % 12, :top(2)).ranked
+  expect search(Plan.no_clearing(country), edit trial, [], 1 + tries % 12, :top(2)).ranked
       .map(outcome => outcome.plan.patches)
     == found.ranked.first_items(2).map(outcome => outcome.plan.patches)
   if found.is_complete {
@@ -91,22 +91,34 @@ fn drawn_site(seed: Int) -> Drawn {
   Drawn { site, choices }
 }
 
-fn Drawn.search(self, tries: Size, listing: Listing) -> Search {
+fn Drawn.search(self, included: [PatchId], tries: Size, listing: Listing) -> Search {
   var trial = Trial(@site.country, @site.model, @site.fires)
-  search(@site.country, edit trial, @site.limits, tries, listing)
+  search(plan_of(@site.country, included), edit trial, @site.limits, tries, listing)
+}
+
+// Each test runs with no patches included, and with those of an allowed plan, last patch first.
+fn Drawn.each_included(self, pick: u8) -> List<PatchId> {
+  @choices[each(0, pick % @choices.size)].patches.reversed()
+}
+
+// The allowed plans that have all of these patches. The first has no others.
+fn Drawn.choices_with(self, included: [PatchId]) -> List<Choice> {
+  @choices.filter(choice => included.all(id => choice.patches.has(id)))
 }
 
 fn Search.patches(self) -> List<List<PatchId>> {
   @ranked.map(outcome => outcome.plan.patches.sorted())
 }
 
-test "a complete search ranks every allowed plan that has no idle patch" (seed: Int) {
+test "a complete search ranks every allowed plan that has no idle patch" (seed: Int, pick: u8) {
   drawn = drawn_site(seed)
-  useful = drawn.choices[1..].filter(choice => {
-    not drawn.choices.any(other => {
-      other.patches.size == choice.patches.size - 1
-        and other.patches.all(id => choice.patches.has(id))
-        and other.reached == choice.reached
+  included = drawn.each_included(pick)
+  plans = drawn.choices_with(included).filter(choice => not choice.patches.is_empty())
+  useful = plans.filter(choice => {
+    not choice.patches.any(idle => {
+      not included.has(idle) and drawn.choices.any(other => {
+        other.patches == choice.patches.filter(id => id != idle) and other.reached == choice.reached
+      })
     })
   })
 
@@ -120,34 +132,61 @@ test "a complete search ranks every allowed plan that has no idle patch" (seed: 
     )
   })
 
-  found = drawn.search(64, :top(64))
+  found = drawn.search(included, 64, :top(64))
   expect found.is_complete and found.patches() == ranking.map(choice => choice.patches)
+  expect found.tried == plans.size
+}
+
+test "even a partial search ranks the included patches alone, and no plan without them" (
+  seed: Int,
+  pick: u8,
+  tries: u8,
+) {
+  drawn = drawn_site(seed)
+  included = drawn.each_included(pick)
+  choices = drawn.choices_with(included)
+  found = drawn.search(included, 1 + tries % 8, :top(64))
+  expect found.no_clearing.reached == drawn.choices[0].reached
+  expect found.patches().has(included.sorted()) == not included.is_empty()
+  expect found.is_complete
+    == (found.tried == choices.count(choice => not choice.patches.is_empty()))
+  for outcome in found.ranked {
+    expect choices.any(choice => {
+      (choice.patches, choice.days, choice.reached)
+        == (outcome.plan.patches.sorted(), outcome.plan.days, outcome.reached)
+    })
+  }
 }
 
 test "the days that a search gives are enough for an allowed plan, and a complete one's are the fewest" (
   seed: Int,
+  pick: u8,
   tries: u8,
 ) {
   drawn = drawn_site(seed)
-  enough = drawn.choices.filter(choice => choice.over == 0).map(choice => choice.days)
-  found = drawn.search(1 + tries % 20, :top(1))
+  included = drawn.each_included(pick)
+  enough =
+    drawn.choices_with(included).filter(choice => choice.over == 0).map(choice => choice.days)
+  found = drawn.search(included, 1 + tries % 20, :top(1))
   if found.fewest_days is some(days) { expect enough.has(days) }
   if found.is_complete { expect found.fewest_days == enough.min() }
 }
 
 test "days lists the highest plan in the whole ranking for each number of days" (
   seed: Int,
+  pick: u8,
   tries: u8,
 ) {
   drawn = drawn_site(seed)
-  whole = drawn.search(1 + tries % 20, :top(64))
+  included = drawn.each_included(pick)
+  whole = drawn.search(included, 1 + tries % 20, :top(64))
   var highest = List<List<PatchId>>()
   for days in 0..=drawn.site.country.workdays {
     outcome = whole.ranked.first_where(outcome => outcome.plan.days <= days) else continue
     highest.push_unique(outcome.plan.patches.sorted())
   }
 
-  found = drawn.search(1 + tries % 20, :by_days)
+  found = drawn.search(included, 1 + tries % 20, :by_days)
   expect found.patches().reversed() == highest
   expect (found.tried, found.is_complete, found.fewest_days)
     == (whole.tried, whole.is_complete, whole.fewest_days)
@@ -180,7 +219,7 @@ test "cheaper plans win ties, and plans with an idle patch aren't listed" {
   )
 
   var trial = Trial(country, model, [Fire { start: 4, winds: [Wind { from: :west, kmh: 0 }] }])
-  found = search(country, edit trial, [], 10, :top(10))
+  found = search(Plan.no_clearing(country), edit trial, [], 10, :top(10))
   expect (found.no_clearing.reached, found.tried, found.is_complete) == ([1, 1], 6, true)
   expect found.ranked.map(outcome => outcome.plan.patches.sorted())
     == [[1, 2], [0, 2], [1], [2], [0]]
@@ -223,7 +262,7 @@ fn site_for(jobs: [Job], workdays: Size) -> Site {
 // How many fires the first plan in the ranking stops.
 fn most_stopped(site: Site, tries: Size) -> Int {
   var trial = Trial(site.country, site.model, site.fires)
-  found = search(site.country, edit trial, site.limits, tries, :top(1))
+  found = search(Plan.no_clearing(site.country), edit trial, site.limits, tries, :top(1))
   found.no_clearing.reached.sum() - found.ranked[0].reached.sum()
 }
 
@@ -237,7 +276,7 @@ test "a partial search builds on the plans that are least over the limits" {
   site = site_for(jobs, workdays: 3)
   limits = [6, 7, 8].map(shelter => Limit(shelter, 0, site.fires.size))
   var trial = Trial(site.country, site.model, site.fires)
-  found = search(site.country, edit trial, limits, 1, :top(1))
+  found = search(Plan.no_clearing(site.country), edit trial, limits, 1, :top(1))
   expect not found.is_complete and found.ranked[0].plan.patches.sorted() == [6, 7, 8]
 }
 
