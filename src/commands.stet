@@ -40,8 +40,14 @@ spec fn is_true_of(site: Site, prospect: Prospect) -> Bool {
 }
 
 // This serves `days` too, which only lists other plans from the same ranking.
-pub fn rank(site: Site, listing: Listing, tries: Size, readers: Readers) -> Text {
-  claim before findings_of(count, minutes, nothing, ranked, _, _, _, _) {
+pub fn rank(
+  site: Site,
+  written_plan: Text?,
+  listing: Listing,
+  tries: Size,
+  readers: Readers,
+) -> Text {
+  claim before findings_of(count, minutes, nothing, ranked, _, _, _, _, _) {
     are_true_of(site, count, nothing, ranked) and is_followed_for(site.model, minutes)
   }
 
@@ -54,8 +60,9 @@ pub fn rank(site: Site, listing: Listing, tries: Size, readers: Readers) -> Text
     any findings_of returned findings { result == report(findings, site.country, readers) }
   }
 
+  included = optional_plan(site, written_plan)
   var trial = Trial(site.country, site.model, site.fires)
-  found = search.search(Plan.no_clearing(site.country), edit trial, site.limits, tries, listing)
+  found = search.search(included, edit trial, site.limits, tries, listing)
   proof search.counts_settle_the_question(question_of(site), [found.no_clearing])
   coverage: Coverage = if found.is_complete { :all(found.tried) } else { :part(found.tried) }
   findings = findings_of(
@@ -65,6 +72,7 @@ pub fn rank(site: Site, listing: Listing, tries: Size, readers: Readers) -> Text
     found.ranked,
     listing,
     coverage,
+    included.patches,
     site.limits,
     found.fewest_days,
   )
@@ -72,7 +80,7 @@ pub fn rank(site: Site, listing: Listing, tries: Size, readers: Readers) -> Text
 }
 
 pub fn compare(site: Site, written_plans: [Text], readers: Readers) -> Text {
-  claim before findings_of(count, minutes, nothing, ranked, _, _, _, _) {
+  claim before findings_of(count, minutes, nothing, ranked, _, _, _, _, _) {
     are_true_of(site, count, nothing, ranked) and is_followed_for(site.model, minutes)
   }
 
@@ -99,6 +107,7 @@ pub fn compare(site: Site, written_plans: [Text], readers: Readers) -> Text {
     outcomes,
     :top(outcomes.size),
     :chosen,
+    [],
     site.limits,
     fewest_days,
   )

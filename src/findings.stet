@@ -25,6 +25,7 @@ pub data Findings {
   ranked: List<Row>,
   listing: Listing,
   coverage: Coverage,
+  included: List<Size>,  // Only plans with all of these patches were tried.
   limits: List<Limit>,
   fewest_days: Size?,  // Of any plan that was tried and keeps the limits, even if it isn't listed.
 }
@@ -47,8 +48,7 @@ pub fn Findings.describe(
   rows.push(@cells("Rank", "Days", shelters, "Over", "Total", "Clear"))
   rows.push(@counts("-", 0, @no_clearing, "(nothing)"))
   for index, row in @ranked {
-    patches = row.patches.map(id => patch_name(id)).join("+")
-    rows.push(@counts("{index + 1}", row.days, row.reached, patches))
+    rows.push(@counts("{index + 1}", row.days, row.reached, plan_name(row.patches, patch_name)))
   }
 
   // A plan is only listed by days if it's quicker than all above it, so the last is the quickest.
@@ -57,7 +57,7 @@ pub fn Findings.describe(
     for edit row in rows { _ = row.remove(0) }
   }
 
-  notes = @coverage_note() + @limit_notes(shelters)
+  notes = @coverage_note(patch_name) + @limit_notes(shelters)
   fires = @fire_count.with_noun("fire", "fires")
   time = hours_and_minutes(@minutes)
   workdays = @workdays.with_noun("workday", "workdays")
@@ -69,6 +69,10 @@ pub fn Findings.describe(
     These are a simple model's fires. Weigh them with what you know of the country.
     {@warnings(shelters)}
     """
+}
+
+fn plan_name(patches: [Size], patch_name: fn(Size) -> Text) -> Text {
+  patches.map(id => patch_name(id)).join("+")
 }
 
 // A count of 0 reads as safe, though the shelter may only have been mapped too deep in rock.
@@ -124,12 +128,13 @@ fn percent(count: Size, total: Size) -> Text {
   "({rounded}%)"
 }
 
-fn Findings.coverage_note(self) -> Text {
+fn Findings.coverage_note(self, patch_name: fn(Size) -> Text) -> Text {
+  scope = if @included.is_empty() { "" } else { " with {plan_name(@included, patch_name)}" }
   verdict = if @ranked.is_empty() { "None keeps a single fire from a shelter.\n" } else { "" }
   match @coverage {
     :all(0) => "No patch is both allowed and within the workdays.\n"
-    :all(tried) => "Every allowed plan was tried ({tried} in all).\n{verdict}"
-    :part(tried) => "Only some allowed plans were tried ({tried}). Raise --tries to look for a better one.\n{verdict}"
+    :all(tried) => "Every allowed plan{scope} was tried ({tried} in all).\n{verdict}"
+    :part(tried) => "Only some allowed plans{scope} were tried ({tried}). Raise --tries to look for a better one.\n{verdict}"
     :chosen => ""
   }
 }
@@ -154,7 +159,9 @@ fn Findings.limit_notes(self, shelters: [Text]) -> Text {
 pub fn Findings.prospect(self) -> Prospect {
   if over(@limits, @no_clearing) == 0 { return :kept_already }
   if @fewest_days is some(days) { return :kept_in(days) }
-  if @coverage is :all(_) { :impossible } else { :not_found }
+
+  // A plan that lacks an included patch wasn't tried, and may keep the limits.
+  if @coverage is :all(_) and @included.is_empty() { :impossible } else { :not_found }
 }
 
 expect [0, 1, 2, 399, 400].map(count => percent(count, 400))

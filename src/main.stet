@@ -9,6 +9,7 @@ import ./spread { Positive }
 import ./statements { Mistake }
 
 // Spreads grass fires over a site, and ranks the fuel clearing that best protects its shelters.
+// To plan around work that's already promised, give rank or days --include PLAN.
 type Command =
   | rank(site: cli.File, Rank)                      // find the best work plans
   | days(site: cli.File, Days)                      // show what each workday buys
@@ -21,11 +22,13 @@ const default_tries = 10_000
 data Rank {
   top: Positive = 10,               // how many plans to list
   tries: Positive = default_tries,  // about how many plans of each size to try
+  include: Text?,                   // keep these patches in every plan, written as PATCH+PATCH
   share: Bool,                      // leave out all names, for a report that can be passed on
 }
 
 data Days {
   tries: Positive = default_tries,  // about how many plans of each size to try
+  include: Text?,                   // keep these patches in every plan, written as PATCH+PATCH
   share: Bool,                      // leave out all names, for a report that can be passed on
 }
 
@@ -40,6 +43,8 @@ data Clearing {
 }
 
 Command is cli.Cli
+Rank is cli.Cli { include as "--include PLAN" }
+Days is cli.Cli { include as "--include PLAN" }
 
 spec fn is_for_sharing(command: Command) -> Bool {
   match command {
@@ -61,14 +66,30 @@ claim before print(output) {
 claim never uses Stdout except [cli.read, cli.report, print]
 claim never uses Log except [cli.report, complain]
 
-// A second --plan would silently replace the first. It's the only option of map and check, so
-// theirs are read again without repeats. The other commands' options can be repeated.
+// A second --plan or --include would silently replace the first. Other options can be repeated.
 fn read_command() -> Command {
   command = cli.read<Command>("firebreaks")
-  if command is :rank(_, _) | :days(_, _) | :compare(_, _, _) { return command }
-  cli.read<Command>("firebreaks", reject_repeats: true) catch cli.Error { reason: :repeated, .. } {
+  if times_given("--plan") > 1 {
     fail cli.invalid("firebreaks", "--plan was given twice: join patches with +, as PATCH+PATCH")
   }
+
+  if times_given("--include") > 1 {
+    fail cli.invalid("firebreaks", "--include was given twice: join patches with +, as PATCH+PATCH")
+  }
+
+  command
+}
+
+// In a command line that cli has accepted, a value that looks like an option is always joined to
+// its name, and an operand that looks like one always follows `--`.
+fn times_given(option: Str) -> Size {
+  var count = 0
+  for word in Env.args() {
+    if word == "--" { break }
+    if word.cut('=').0 == option { count += 1 }
+  }
+
+  count
 }
 
 fn print(output: Str) {
@@ -90,10 +111,15 @@ fn read_site(file: cli.File) -> Site { Site.read(io.read_text(file.path())) }
 
 fn run(command: Command) -> Text {
   match command {
-    :rank(file, options) =>
-      commands.rank(read_site(file), :top(options.top), options.tries, readers(command))
+    :rank(file, options) => commands.rank(
+      read_site(file),
+      options.include,
+      :top(options.top),
+      options.tries,
+      readers(command),
+    )
     :days(file, options) =>
-      commands.rank(read_site(file), :by_days, options.tries, readers(command))
+      commands.rank(read_site(file), options.include, :by_days, options.tries, readers(command))
     :compare(file, plans, _) => commands.compare(read_site(file), plans, readers(command))
     :map(file, fire, options) => commands.map(read_site(file), fire, options.plan)
     :check(file, options) => commands.check(read_site(file), options.plan)

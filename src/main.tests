@@ -115,6 +115,12 @@ test "moving and renaming the shelters changes nothing in a report for sharing" 
     expect by_days.stdout.contains("patch-1")
     expect run_command("days moved --share") == by_days
 
+    for command in ["rank", "days"] {
+      included = run_command("{command} site --include near-Emu --share")
+      expect included.stdout.contains("plan with patch-1 was tried")
+      expect run_command("{command} moved --include near-creek-mouth --share") == included
+    }
+
     compared = run_command("compare site near-Emu --share")
     expect compared.stdout.contains("patch-1")
     expect run_command("compare moved near-creek-mouth --share") == compared
@@ -875,5 +881,262 @@ test "days has rank's options but for --top, and is in the help" with scenarios 
     expect run_command("days site {each("--top 1", "--tries 0")}").exit_code == 2
     expect run_command("--help").stdout.contains("\n  days SITE ")
     expect run_command("days --help").stdout.contains("(10000 by default)")
+  })
+}
+
+// The car park is on rock, so clearing it changes no count.
+const with_car_park = three_shelters + "\npatch car-park 1 9,1"
+
+test "rank --include lists only the plans that have the patch" with scenarios {
+  with_site(with_car_park, () => {
+    expect run_command("rank site --include lookout-far") == CommandResult {
+      stdout: """
+        PRIVATE: for the rangers only. Use --share for a report to pass on.
+
+        How many of the same 12 fires reach each shelter within 6 hours, with up to 4 workdays of clearing:
+
+        Rank  Days   gallery   lookout     creek  Total  Clear
+           -     0  4  (33%)  6  (50%)  2  (17%)     12  (nothing)
+           1     4  3  (25%)  3  (25%)  0   (0%)      6  gallery-far+lookout-far+creek-front
+           2     3  4  (33%)  3  (25%)  0   (0%)      7  lookout-far+creek-front
+           3     3  3  (25%)  3  (25%)  2  (17%)      8  gallery-far+lookout-far
+           4     2  4  (33%)  3  (25%)  2  (17%)      9  lookout-far
+
+        Every allowed plan with lookout-far was tried (7 in all).
+        Later arrivals aren't counted, so a break may only have delayed a fire.
+        These are a simple model's fires. Weigh them with what you know of the country.
+
+        In a report for sharing:
+          shelter-1 is gallery
+          shelter-2 is lookout
+          shelter-3 is creek
+          patch-2 is gallery-far
+          patch-4 is lookout-far
+          patch-5 is creek-front
+
+        """,
+    }
+  })
+}
+
+test "an included patch that changes no count is in every plan, and costs its days" with scenarios {
+  with_site(with_car_park, () => {
+    expect run_command("rank site --include car-park --top 3") == CommandResult {
+      stdout: """
+        PRIVATE: for the rangers only. Use --share for a report to pass on.
+
+        How many of the same 12 fires reach each shelter within 6 hours, with up to 4 workdays of clearing:
+
+        Rank  Days   gallery   lookout     creek  Total  Clear
+           -     0  4  (33%)  6  (50%)  2  (17%)     12  (nothing)
+           1     4  4  (33%)  0   (0%)  2  (17%)      6  lookout-near+car-park
+           2     4  4  (33%)  3  (25%)  0   (0%)      7  lookout-far+creek-front+car-park
+           3     4  3  (25%)  3  (25%)  2  (17%)      8  gallery-far+lookout-far+car-park
+
+        Every allowed plan with car-park was tried (9 in all).
+        Later arrivals aren't counted, so a break may only have delayed a fire.
+        These are a simple model's fires. Weigh them with what you know of the country.
+
+        In a report for sharing:
+          shelter-1 is gallery
+          shelter-2 is lookout
+          shelter-3 is creek
+          patch-2 is gallery-far
+          patch-3 is lookout-near
+          patch-4 is lookout-far
+          patch-5 is creek-front
+          patch-6 is car-park
+
+        """,
+    }
+  })
+}
+
+test "days lists the included patches alone, even if they change no count" with scenarios {
+  with_site(with_car_park, () => {
+    expect run_command("days site --include car-park") == CommandResult {
+      stdout: """
+        PRIVATE: for the rangers only. Use --share for a report to pass on.
+
+        How many of the same 12 fires reach each shelter within 6 hours, with up to 4 workdays of clearing:
+
+        Days   gallery   lookout     creek  Total  Clear
+           0  4  (33%)  6  (50%)  2  (17%)     12  (nothing)
+           1  4  (33%)  6  (50%)  2  (17%)     12  car-park
+           2  4  (33%)  6  (50%)  0   (0%)     10  creek-front+car-park
+           3  4  (33%)  3  (25%)  2  (17%)      9  lookout-far+car-park
+           4  4  (33%)  0   (0%)  2  (17%)      6  lookout-near+car-park
+
+        Every allowed plan with car-park was tried (9 in all).
+        Later arrivals aren't counted, so a break may only have delayed a fire.
+        These are a simple model's fires. Weigh them with what you know of the country.
+
+        In a report for sharing:
+          shelter-1 is gallery
+          shelter-2 is lookout
+          shelter-3 is creek
+          patch-3 is lookout-near
+          patch-4 is lookout-far
+          patch-5 is creek-front
+          patch-6 is car-park
+
+        """,
+    }
+  })
+}
+
+test "a report for sharing numbers the included patches, in the file's order" with scenarios {
+  with_site(with_car_park, () => {
+    expect run_command("rank site --include creek-front+gallery-far --share") == CommandResult {
+      stdout: """
+        For sharing: this report has no names or locations.
+
+        How many of the same 12 fires reach each shelter within 6 hours, with up to 4 workdays of clearing:
+
+        Rank  Days  shelter-1  shelter-2  shelter-3  Total  Clear
+           -     0   4  (33%)   6  (50%)   2  (17%)     12  (nothing)
+           1     4   3  (25%)   3  (25%)   0   (0%)      6  patch-2+patch-4+patch-5
+           2     2   3  (25%)   6  (50%)   0   (0%)      9  patch-2+patch-5
+
+        Every allowed plan with patch-2+patch-5 was tried (3 in all).
+        Later arrivals aren't counted, so a break may only have delayed a fire.
+        These are a simple model's fires. Weigh them with what you know of the country.
+
+        """,
+    }
+  })
+}
+
+test "the days that keep the limits take in those of the included patches" with scenarios {
+  with_site("{with_car_park}\nlimit gallery 25%", () => {
+    expect run_command("days site --include lookout-far") == CommandResult {
+      stdout: """
+        PRIVATE: for the rangers only. Use --share for a report to pass on.
+
+        How many of the same 12 fires reach each shelter within 6 hours, with up to 4 workdays of clearing:
+
+        Days    gallery   lookout     creek  Over  Total  Clear
+           0  *4  (33%)  6  (50%)  2  (17%)     1     12  (nothing)
+           2  *4  (33%)  3  (25%)  2  (17%)     1      9  lookout-far
+           3   3  (25%)  3  (25%)  2  (17%)     0      8  gallery-far+lookout-far
+           4   3  (25%)  3  (25%)  0   (0%)     0      6  gallery-far+lookout-far+creek-front
+
+        Every allowed plan with lookout-far was tried (7 in all).
+        The limit for gallery is 25%, or 3 fires.
+        Over adds up the fires above each limit (*), and counts before Total.
+        The limits can be kept in 3 workdays.
+        Later arrivals aren't counted, so a break may only have delayed a fire.
+        These are a simple model's fires. Weigh them with what you know of the country.
+
+        In a report for sharing:
+          shelter-1 is gallery
+          shelter-2 is lookout
+          shelter-3 is creek
+          patch-2 is gallery-far
+          patch-4 is lookout-far
+          patch-5 is creek-front
+
+        """,
+    }
+  })
+}
+
+test "included patches that take all the workdays are the only plan" with scenarios {
+  with_site(with_car_park, () => {
+    expect run_command("rank site --include creek-front+gallery-near") == CommandResult {
+      stdout: """
+        PRIVATE: for the rangers only. Use --share for a report to pass on.
+
+        How many of the same 12 fires reach each shelter within 6 hours, with up to 4 workdays of clearing:
+
+        Rank  Days   gallery   lookout     creek  Total  Clear
+           -     0  4  (33%)  6  (50%)  2  (17%)     12  (nothing)
+           1     4  0   (0%)  6  (50%)  0   (0%)      6  gallery-near+creek-front
+
+        Every allowed plan with gallery-near+creek-front was tried (1 in all).
+        Later arrivals aren't counted, so a break may only have delayed a fire.
+        These are a simple model's fires. Weigh them with what you know of the country.
+
+        In a report for sharing:
+          shelter-1 is gallery
+          shelter-2 is lookout
+          shelter-3 is creek
+          patch-1 is gallery-near
+          patch-5 is creek-front
+
+        """,
+    }
+  })
+}
+
+test "a partial search names the included patches too" with scenarios {
+  command = each("rank", "days")
+  (share, name) = each(("", "car-park"), ("--share", "patch-6"))
+  with_site(with_car_park, () => {
+    expect run_command("{command} site --include car-park --tries 1 {share}").stdout.contains(
+      "\nOnly some allowed plans with {name} were tried (8). Raise --tries to look for a better one.\n"
+    )
+  })
+}
+
+// Only gallery-near keeps this limit, and lookout-far leaves too few days for it.
+test "included patches that rule out keeping the limits don't make it impossible" with scenarios {
+  command = each("rank site", "rank site --share", "days site", "days site --share")
+  with_site("{with_car_park}\nlimit gallery 0%", () => {
+    expect run_command(command).stdout.contains("\nThe limits can be kept in 3 workdays.\n")
+    report = run_command("{command} --include lookout-far").stdout
+    expect report.contains("was tried (7 in all).")
+    expect report.contains("Total.\nNo plan that was tried keeps the limits.\nLater arrivals")
+  })
+}
+
+test "--include refuses a plan just as compare does" with scenarios {
+  command = each("rank", "days")
+  written = each(each(BadPlan.all).written, "west+river", "west+", "")
+  share = each("", "--share")
+  with_site(strip, () => {
+    refused = run_command("compare site '{written}' {share}")
+    expect refused.exit_code == 1
+    expect run_command("{command} site --include='{written}' {share}") == refused
+  })
+}
+
+test "a second --include is a wrong option, even if it's the same plan" with scenarios {
+  command = each("rank site", "days site", "rank site --share", "days missing")
+  options = each(
+    "--include creek-front --include car-park",
+    "--include car-park --include=car-park",
+    "--include= --tries 1 --tries 2 --include car-park",
+  )
+
+  with_site(with_car_park, () => {
+    expect run_command("{command} {options}") == CommandResult {
+      exit_code: 2,
+      stderr: "firebreaks: --include was given twice: join patches with +, as PATCH+PATCH (see --help)\n",
+    }
+  })
+}
+
+test "a value or a file that's named --include isn't a second one" with scenarios {
+  with_site(strip.replace("patch west", "patch --include"), () => {
+    write_file("./--include", strip)
+    expect run_command("rank site --include=--include").stdout.contains("with --include was tried")
+    expect run_command("rank --include west -- --include").stdout.contains("with west was tried")
+  })
+}
+
+test "only rank and days take --include, and their help shows it" with scenarios {
+  with_site(strip, () => {
+    for command in ["compare site east", "map site 1", "check site"] {
+      expect run_command("{command} --include west").exit_code == 2
+    }
+
+    expect run_command("--help").stdout.contains("--include PLAN")
+    for command in ["rank", "days"] {
+      expect run_command("{command} --help").stdout
+        .contains("--include PLAN  keep these patches in every plan, written as PATCH+PATCH\n")
+      expect run_command("{command} site --tries 1 --include west --tries 9 --share --share")
+        == run_command("{command} site --include west --tries 9 --share")
+    }
   })
 }

@@ -2,7 +2,7 @@
 import ./country { Country }
 import ./findings { Coverage, Findings, Listing, Row, patch_label, shelter_label }
 import ./limits { Limit }
-import ./plans { may_clear }
+import ./plans { PatchId, may_clear }
 import ./trial { Outcome }
 
 pub type Readers = rangers | anyone
@@ -16,6 +16,7 @@ pub fn findings_of(
   ranked: [Outcome],
   listing: Listing,
   coverage: Coverage,
+  included: [PatchId],
   limits: [Limit],
   fewest_days: Size?,
 ) -> Findings {
@@ -23,6 +24,7 @@ pub fn findings_of(
   claim result.fire_count == fire_count and result.no_clearing == no_clearing.reached
   claim result.minutes == minutes
   claim result.coverage == coverage
+    and is_permutation(result.included, included)
     and result.limits == limits
     and result.fewest_days == fewest_days
   claim result.ranked.size == ranked.size
@@ -46,6 +48,7 @@ pub fn findings_of(
     }),
     listing,
     coverage,
+    included: included.sorted(),
     limits,
     fewest_days,
   }
@@ -72,6 +75,7 @@ pub proof fn only_counts_are_shared(
   minutes: Size,
   listing: Listing,
   coverage: Coverage,
+  included: [PatchId],
   limits: [Limit],
   fewest_days: Size?,
   ours: Outcome,
@@ -83,10 +87,12 @@ pub proof fn only_counts_are_shared(
   require has_same_counts(ours, theirs), our_ranked.size == their_ranked.size
   require every at in 0..our_ranked.size { has_same_counts(our_ranked[at], their_ranked[at]) }
 
-  spec our_findings =
-    findings_of(fire_count, minutes, ours, our_ranked, listing, coverage, limits, fewest_days)
-  spec their_findings =
-    findings_of(fire_count, minutes, theirs, their_ranked, listing, coverage, limits, fewest_days)
+  spec our_findings = findings_of(
+    fire_count, minutes, ours, our_ranked, listing, coverage, included, limits, fewest_days,
+  )
+  spec their_findings = findings_of(
+    fire_count, minutes, theirs, their_ranked, listing, coverage, included, limits, fewest_days,
+  )
   claim report(our_findings, ours.plan.country, :anyone)
     == report(their_findings, theirs.plan.country, :anyone)
 }
