@@ -107,6 +107,10 @@ pub spec fn is_allowed_plan(country: Country, patches: [PatchId]) -> Bool {
     and days_for_all(country, patches) <= country.workdays
 }
 
+pub spec fn Plan.includes(self, patches: [PatchId]) -> Bool {
+  every id in patches { @patches.has(id) }
+}
+
 pub fn Plan.no_clearing(country: Frozen<Country>) -> Plan {
   claim result.patches.is_empty() and identical(result.country, country)
 

@@ -12,6 +12,10 @@ pub spec fn are_of(outcomes: [Outcome], country: Country, model: Model, fires: [
   every outcome in outcomes { outcome.is_of(country, model, fires) }
 }
 
+pub spec fn all_include(outcomes: [Outcome], included: [PatchId]) -> Bool {
+  every outcome in outcomes { outcome.plan.includes(included) }
+}
+
 // What the rangers ask: which clearing keeps these fires within these limits?
 pub spec data Question { country: Country, model: Model, fires: List<Fire>, limits: List<Limit> }
 
@@ -111,6 +115,7 @@ pub fn search(
 ) -> Search {
   proved require identical(trial.country, included.country)
   spec country = included.country
+  spec promised = included.patches
   spec model = (old trial).model
   spec fires = (old trial).fires
   spec question = Question { country, model, fires, limits }
@@ -118,13 +123,14 @@ pub fn search(
   claim result.no_clearing.plan.patches.is_empty()
     and result.no_clearing.is_of(country, model, fires)
   claim are_of(result.ranked, country, model, fires)
+  claim all_include(result.ranked, promised)
   claim if result.fewest_days is some(days) { question.can_be_met_in(days) }
 
-  // A complete search misses no plan that keeps the limits.
+  // A complete search misses no plan that has the included patches and keeps the limits.
   claim if result.is_complete {
-    every patches: List<PatchId> {
-      if question.is_met_by(patches) {
-        is_within(result.fewest_days, days_for_all(country, patches))
+    every added: List<PatchId> {
+      if question.is_met_by(promised + added) {
+        is_within(result.fewest_days, days_for_all(country, promised + added))
       }
     }
   }
@@ -147,16 +153,21 @@ pub fn search(
       and are_of(found.ranked, country, model, fires)
       and if found.fewest_days is some(days) { question.can_be_met_in(days) }
 
+    invariant all_include(round, promised) and all_include(found.ranked, promised)
+
     // Until a round is cut short, it has every plan of its size, and all smaller ones have counted.
     invariant if found.is_complete {
-      has_every_plan(round, country, size) and covers_plans_below(found.fewest_days, question, size)
+      has_every_plan(round, country, promised, size)
+        and covers_plans_below(found.fewest_days, question, promised, size)
     }
 
     proof counts_settle_the_question(question, round)
     spec earlier = found.fewest_days
     found.fewest_days = fewest_days_to_keep(limits, round, found.fewest_days)
-    prove if found.is_complete { covers_plans_below(found.fewest_days, question, size + 1) } by {
-      round_covers_its_size(question, round, size, earlier, found.fewest_days)
+    prove if found.is_complete {
+      covers_plans_below(found.fewest_days, question, promised, size + 1)
+    } by {
+      round_covers_its_size(question, round, promised, size, earlier, found.fewest_days)
     }
 
     Larger { plans, positions: larger_positions, is_complete } = larger_plans(round, order, tries)
@@ -165,8 +176,8 @@ pub fn search(
 
     spec tried = plans
     larger = trial.outcomes(plans)
-    prove if found.is_complete { has_every_plan(larger, country, size + 1) } by {
-      next_round_has_every_plan(round, order, tried, larger, country, size)
+    prove if found.is_complete { has_every_plan(larger, country, promised, size + 1) } by {
+      next_round_has_every_plan(round, order, tried, larger, country, promised, size)
     }
 
     order = best_first(larger, limits)
@@ -183,11 +194,11 @@ pub fn search(
   }
 
   prove if found.is_complete {
-    every patches: List<PatchId> {
-      if is_allowed_plan(country, patches) { patches.size < size }
+    every added: List<PatchId> {
+      if is_allowed_plan(country, promised + added) { added.size < size }
     }
   } by {
-    no_plan_is_larger(country, size)
+    no_plan_is_larger(country, promised, size)
   }
 
   found
@@ -245,7 +256,9 @@ data Larger { plans: List<Plan> = [], positions: Positions = Map(), is_complete:
 // whether that's all of them. `order` has the round's plans, best first.
 fn larger_plans(round: [Outcome], order: [Size], tries: Size) -> Larger {
   claim every plan in result.plans {
-    any outcome in round { identical(plan.country, outcome.plan.country) }
+    any outcome in round {
+      identical(plan.country, outcome.plan.country) and plan.includes(outcome.plan.patches)
+    }
   }
 
   claim if result.is_complete { extends_all(result.plans, round, order) }

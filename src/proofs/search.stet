@@ -1,8 +1,9 @@
 // Why what a search says about keeping the limits is true.
 //
-// While a search is complete, each round has every allowed plan of its size. An allowed plan
-// without its last patch is still allowed, so that carries over to the next round, and after an
-// empty round there's no larger plan left.
+// A plan's size here is the number of patches that it adds to the promised ones. While a search is
+// complete, each round has every allowed plan of its size. An allowed plan without its last patch
+// is still allowed, so that carries over to the next round, and after an empty round there's no
+// larger plan left.
 part of search
 
 pub proof fn counts_settle_the_question(question: Question, outcomes: [Outcome]) {
@@ -20,22 +21,27 @@ spec fn has_every_position(order: [Size], size: Int) -> Bool {
   }
 }
 
-// Whether a round has every allowed plan with this many patches, in some order of the patches.
-spec fn has_every_plan(round: [Outcome], country: Country, size: Int) -> Bool {
+// Whether a round has every allowed plan that adds this many patches, in some order of the patches.
+spec fn has_every_plan(round: [Outcome], country: Country, promised: [PatchId], size: Int) -> Bool {
   opaque
 
-  every patches: List<PatchId> {
-    if patches.size == size and is_allowed_plan(country, patches) {
-      any outcome in round { is_permutation(outcome.plan.patches, patches) }
+  every added: List<PatchId> {
+    if added.size == size and is_allowed_plan(country, promised + added) {
+      any outcome in round { is_permutation(outcome.plan.patches, promised + added) }
     }
   }
 }
 
-// Whether no plan of fewer patches than `size` keeps the limits in fewer days than `fewest`.
-spec fn covers_plans_below(fewest: Size?, question: Question, size: Int) -> Bool {
-  every patches: List<PatchId> {
-    if patches.size < size and question.is_met_by(patches) {
-      is_within(fewest, days_for_all(question.country, patches))
+// Whether no plan that adds fewer patches than `size` keeps the limits in fewer days than `fewest`.
+spec fn covers_plans_below(
+  fewest: Size?,
+  question: Question,
+  promised: [PatchId],
+  size: Int,
+) -> Bool {
+  every added: List<PatchId> {
+    if added.size < size and question.is_met_by(promised + added) {
+      is_within(fewest, days_for_all(question.country, promised + added))
     }
   }
 }
@@ -83,11 +89,13 @@ proof fn order_of_patches_is_ignored(question: Question, a: [PatchId], b: [Patch
 proof fn round_covers_its_size(
   question: Question,
   round: [Outcome],
+  promised: [PatchId],
   size: Int,
   earlier: Size?,
   fewest: Size?,
 ) {
-  require has_every_plan(round, question.country, size), covers_plans_below(earlier, question, size)
+  require has_every_plan(round, question.country, promised, size)
+  require covers_plans_below(earlier, question, promised, size)
   require if earlier is some(days) { is_within(fewest, days) }
   require every outcome in round {
     if question.is_met_by(outcome.plan.patches) {
@@ -95,22 +103,30 @@ proof fn round_covers_its_size(
     }
   }
 
-  claim covers_plans_below(fewest, question, size + 1)
+  claim covers_plans_below(fewest, question, promised, size + 1)
 
-  prove every patches: List<PatchId> {
-    if patches.size == size and question.is_met_by(patches) {
-      is_within(fewest, days_for_all(question.country, patches))
+  prove every added: List<PatchId> {
+    if added.size == size and question.is_met_by(promised + added) {
+      is_within(fewest, days_for_all(question.country, promised + added))
     }
   } by {
+    patches = promised + added
     if round.first_where(outcome => is_permutation(outcome.plan.patches, patches)) is some(same) {
       order_of_patches_is_ignored(question, same.plan.patches, patches)
     }
   }
 }
 
-proof fn part_of_a_plan_is_allowed(country: Country, patches: [PatchId], size: Int) {
-  require is_allowed_plan(country, patches), 0 <= size <= patches.size
-  claim is_allowed_plan(country, patches[..size])
+proof fn part_of_a_plan_is_allowed(
+  country: Country,
+  promised: [PatchId],
+  added: [PatchId],
+  size: Int,
+) {
+  require is_allowed_plan(country, promised + added), 0 <= size <= added.size
+  claim is_allowed_plan(country, promised + added[..size])
+
+  prove promised + added[..size] == (promised + added)[..promised.size + size]
 }
 
 proof fn next_round_has_every_plan(
@@ -119,20 +135,23 @@ proof fn next_round_has_every_plan(
   plans: [Plan],
   larger: [Outcome],
   country: Country,
+  promised: [PatchId],
   size: Int,
 ) {
-  require size >= 0, has_every_plan(round, country, size), has_every_position(order, round.size)
+  require size >= 0, has_every_plan(round, country, promised, size)
+  require has_every_position(order, round.size)
   require every outcome in round { identical(outcome.plan.country, country) }
   require extends_all(plans, round, order), identical(larger.map(outcome => outcome.plan), plans)
 
-  claim has_every_plan(larger, country, size + 1)
+  claim has_every_plan(larger, country, promised, size + 1)
 
-  prove every patches: List<PatchId> {
-    if patches.size == size + 1 and is_allowed_plan(country, patches) {
-      any outcome in larger { is_permutation(outcome.plan.patches, patches) }
+  prove every added: List<PatchId> {
+    if added.size == size + 1 and is_allowed_plan(country, promised + added) {
+      any outcome in larger { is_permutation(outcome.plan.patches, promised + added) }
     }
   } by {
-    (fewer, last) = (patches[..size], patches[size])
+    (patches, fewer, last) = (promised + added, promised + added[..size], added[size])
+    part_of_a_plan_is_allowed(country, promised, added, size)
     prove patches == fewer + [last]
     prove any outcome in round { is_permutation(outcome.plan.patches, fewer) }
     if round.find_where(outcome => is_permutation(outcome.plan.patches, fewer)) is some(at) {
@@ -145,11 +164,11 @@ proof fn next_round_has_every_plan(
   }
 }
 
-proof fn no_plan_is_larger(country: Country, size: Int) {
-  require size >= 0, has_every_plan([], country, size)
-  claim every patches: List<PatchId> {
-    if is_allowed_plan(country, patches) { patches.size < size }
+proof fn no_plan_is_larger(country: Country, promised: [PatchId], size: Int) {
+  require size >= 0, has_every_plan([], country, promised, size)
+  claim every added: List<PatchId> {
+    if is_allowed_plan(country, promised + added) { added.size < size }
   } by {
-    if patches.size >= size { part_of_a_plan_is_allowed(country, patches, size) }
+    if added.size >= size { part_of_a_plan_is_allowed(country, promised, added, size) }
   }
 }
