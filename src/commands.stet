@@ -39,6 +39,22 @@ spec fn is_true_of(site: Site, prospect: Prospect) -> Bool {
   }
 }
 
+// Whether these patches take in all those that a plan names.
+spec fn has_all_named(site: Site, patches: [PatchId], written: Str) -> Bool {
+  opaque
+
+  every name in written.split('+').remaining() {
+    any id in patches {
+      id < site.country.patches.size and site.country.patches[id].name == name
+    }
+  }
+}
+
+proof fn larger_plan_has_all_named(site: Site, plan: Plan, patches: [PatchId], written: Str) {
+  require has_all_named(site, plan.patches, written), every id in plan.patches { patches.has(id) }
+  claim has_all_named(site, patches, written)
+}
+
 // This serves `days` too, which only lists other plans from the same ranking.
 pub fn rank(
   site: Site,
@@ -54,6 +70,13 @@ pub fn rank(
   claim every findings_of returned findings {
     findings.limits == site.limits
       and if findings.prospect() returns prospect { is_true_of(site, prospect) }
+  }
+
+  // No listed plan drops work that's promised.
+  claim every findings_of returned findings {
+    if written_plan is some(written) {
+      every row in findings.ranked { has_all_named(site, row.patches, written) }
+    }
   }
 
   claim if succeeds {
@@ -76,6 +99,15 @@ pub fn rank(
     site.limits,
     found.fewest_days,
   )
+  prove every at, row in findings.ranked {
+    if written_plan is some(written) { has_all_named(site, row.patches, written) }
+  } by {
+    prove found.ranked[at].plan.includes(included.patches)
+    if written_plan is some(written) {
+      larger_plan_has_all_named(site, included, row.patches, written)
+    }
+  }
+
   report(findings, site.country, readers)
 }
 
@@ -170,6 +202,7 @@ pub fn check(site: Site, written_plan: Text?) -> Text {
 
 fn optional_plan(site: Site, written: Text?) -> Plan {
   claim if succeeds { identical(result.country, site.country) }
+  claim if succeeds and written is some(names) { has_all_named(site, result.patches, names) }
 
   if written is some(names) { named_plan(site, names) } else { Plan.no_clearing(site.country) }
 }
@@ -177,6 +210,7 @@ fn optional_plan(site: Site, written: Text?) -> Plan {
 // Reads the names of patches, with plus signs between them.
 fn named_plan(site: Site, written: Str) -> Plan {
   claim if succeeds { identical(result.country, site.country) }
+  claim if succeeds { has_all_named(site, result.patches, written) }
 
   var plan = Plan.no_clearing(site.country)
   for name in written.split('+') {
