@@ -153,6 +153,7 @@ pub fn search(
       and are_of(found.ranked, country, model, fires)
       and if found.fewest_days is some(days) { question.can_be_met_in(days) }
 
+    // Patches are only ever added.
     invariant all_include(round, promised) and all_include(found.ranked, promised)
 
     // Until a round is cut short, it has every plan of its size, and all smaller ones have counted.
@@ -161,6 +162,7 @@ pub fn search(
         and covers_plans_below(found.fewest_days, question, promised, size)
     }
 
+    // The round's counts say just which of its plans keep the limits.
     proof counts_settle_the_question(question, round)
     spec earlier = found.fewest_days
     found.fewest_days = fewest_days_to_keep(limits, round, found.fewest_days)

@@ -125,8 +125,6 @@ proof fn part_of_a_plan_is_allowed(
 ) {
   require is_allowed_plan(country, promised + added), 0 <= size <= added.size
   claim is_allowed_plan(country, promised + added[..size])
-
-  prove promised + added[..size] == (promised + added)[..promised.size + size]
 }
 
 proof fn next_round_has_every_plan(
@@ -151,7 +149,6 @@ proof fn next_round_has_every_plan(
     }
   } by {
     (patches, fewer, last) = (promised + added, promised + added[..size], added[size])
-    part_of_a_plan_is_allowed(country, promised, added, size)
     prove patches == fewer + [last]
     prove any outcome in round { is_permutation(outcome.plan.patches, fewer) }
     if round.find_where(outcome => is_permutation(outcome.plan.patches, fewer)) is some(at) {
