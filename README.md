@@ -57,9 +57,9 @@ limits if that's 0. The lowest Over ranks first, and then the lowest total. Plan
 still listed, with `*` before each count that's too high. Limits change no plan's counts, and don't
 affect `map` or `check`.
 
-`days` tries the same plans as `rank`, with or without limits, and takes `--tries` and `--share`. It
-lists the best plan for each number of workdays, and skips a number that buys nothing more. With
-those two lines added to a copy of the example:
+`days` tries the same plans as `rank`, with or without limits, and takes its options but for
+`--top`. It lists the best plan for each number of workdays, and skips a number that buys nothing
+more. With those two lines added to a copy of the example:
 
     tmp/firebreaks days tmp/limited.site --share
 
@@ -89,8 +89,37 @@ These are a simple model's fires. Weigh them with what you know of the country.
 ```
 
 The workdays that keep the limits are the fewest of any plan that was tried, even one that isn't
-listed. Only a complete search says `No allowed plan keeps the limits.` A partial one and `compare`
-say `No plan that was tried keeps the limits.`, and may have missed one that does, or a quicker one.
+listed. Only a complete search without `--include` says `No allowed plan keeps the limits.` Any other
+search and `compare` say `No plan that was tried keeps the limits.`, and may have missed one that
+does, or a quicker one.
+
+## Work that's already promised
+Give `rank` or `days` the promised patches with `--include`. Give it once, and join its patches with
+`+`, as in `--include creek-front+lookout-east`.
+
+    tmp/firebreaks rank examples/escarpment.site --include creek-front --top 2 --share
+
+```text
+For sharing: this report has no names or locations.
+
+How many of the same 512 fires reach each shelter within 6 hours, with up to 9 workdays of clearing:
+
+Rank  Days   shelter-1   shelter-2   shelter-3  Total  Clear
+   -     0  358  (70%)  304  (59%)  231  (45%)    893  (nothing)
+   1     7   37   (7%)   54  (11%)   43   (8%)    134  patch-1+patch-4+patch-5
+   2     9   72  (14%)   54  (11%)   43   (8%)    169  patch-2+patch-4+patch-5
+
+Every allowed plan with patch-5 was tried (24 in all).
+Later arrivals aren't counted, so a break may only have delayed a fire.
+These are a simple model's fires. Weigh them with what you know of the country.
+```
+
+The search starts from those patches and adds others, so every plan has them all, and its Days
+include theirs. Those patches alone are always in the ranking, even if they change no count. They're
+refused if `compare` would refuse them, as when they touch a protected cell or need too many days.
+
+A plan without them may keep the limits in fewer days, or when no plan with them does. So the report
+never says that no allowed plan keeps the limits. Run it without `--include` to find that out.
 
 ## The site file
 Start from [the example](examples/escarpment.site). Lines can come in any order, and `#` starts a
@@ -133,7 +162,8 @@ The numbers in `fires`, `seed` and the last three rows are the defaults. NOTES.m
 - Clearing more patches never makes a fire arrive sooner, anywhere, even after rounding.
 - Every plan faces the same fires. Each count in `rank`, `days` and `compare` is the number of the
   site's fires that reach that shelter by those rules, under that row's plan. That covers all the
-  shortcuts below, whichever plans were tried first, and whatever the limits are.
+  shortcuts below, whichever plans were tried first, and whatever the limits or `--include` are.
+- With `--include`, every plan in the ranking has a patch of each name that was given.
 - The limits are just those of the `limit` lines, and each allows its percent of all the fires,
   rounded down.
 - If a report finds that the limits are kept with nothing cleared, they are. If it finds that they
@@ -156,14 +186,16 @@ The numbers in `fires`, `seed` and the last three rows are the defaults. NOTES.m
   as the program runs.
 - Splitting the site file into lines. Reading the maps, the fuels, the winds and the other settings,
   and drawing the fires.
-- Reading the command line, including the word `--share`, the names in a plan and a second `--plan`.
+- Reading the command line, including the word `--share`, the names in a plan, and a second `--plan`
+  or `--include`.
 - Laying out `map`'s picture and a report's table, with its totals, Over, stars, percentages and
   names, and the notes and warnings below it.
 - That a message about the site file has no name or place, and that with `--share`, nor has one about
   a plan or a file that can't be read. An unknown command or option is repeated as you typed it.
 - The order of the ranking, which plans it leaves out, what it says of how many were tried, and that
   a complete search finds the best. Which plans `days` lists, and that a report's workdays for
-  keeping the limits are the fewest of the plans that were tried.
+  keeping the limits are the fewest of the plans that were tried. That the included patches alone
+  are in the ranking.
 - That a `limit` line is refused if it's a shelter's second, and accepted if it's right.
 
 Claims are beside the code that they're about, and the longer arguments are in
@@ -189,7 +221,8 @@ six shelters and 27 patches, and `awk -f test/season.awk` prints it.
 | the season's site, with `--tries 100000` | 781,674 | 1.4 s | 112 MB |
 
 With a limit of 20% on each of the season's shelters, `rank` takes no longer, and finds a plan that
-keeps them all. `days` takes about as long as `rank`, however many workdays there are.
+keeps them all. `days` takes about as long as `rank`, however many workdays there are. With
+`--include cross-track`, `rank` tries 42,643 plans in about 60 ms.
 
 Memory grows with the fires that reach shelters, with the patches in their way, and with `--tries`.
 30,000 fires on 96 by 96 cells took 4 s and 150 MB. 20 shelters with 160 one-day patches, and the
