@@ -153,50 +153,51 @@ The numbers in `fires`, `seed` and the last three rows are the defaults. NOTES.m
 - No plan can be made that clears a protected cell or a shelter, or whose patches need more workdays
   than are available. A patch is refused only for one of those reasons, or because it's already in
   the plan.
-- That starts from the site file's text. Just the cells of the `protect` and `shelter` lines are
-  left alone, and the workdays and each patch's days and cells are as they're written.
+- The cells that must be left alone are just those of your `protect` and `shelter` lines. The
+  workdays, and each patch's days and cells, are as you wrote them.
 - A plan clears all of its own patches and nothing else. So protected cells and shelters keep their
   fuel in `rank`, `days`, `compare` and `map`.
-- The fast version's arrival ticks are exactly the plain version's. Both are those of the rules in
-  [src/scenes.stet](src/scenes.stet), and they're the ticks that `map` draws from.
+- The fast version's arrival ticks are exactly the plain version's. Both are those of the rules of
+  spread in [src/scenes.stet](src/scenes.stet), and they're the ticks that `map` draws from.
 - Clearing more patches never makes a fire arrive sooner, anywhere, even after rounding.
-- Every plan faces the same fires. Each count in `rank`, `days` and `compare` is the number of the
-  site's fires that reach that shelter by those rules, under that row's plan. That covers all the
-  shortcuts below, whichever plans were tried first, and whatever the limits or `--include` are.
-- With `--include`, every plan in the ranking has a patch of each name that was given.
-- The limits are just those of the `limit` lines, and each allows its percent of all the fires,
+- Every plan faces the same fires. Each count in `rank`, `days` and `compare` is the number of those
+  fires that reach that shelter under that row's plan, by the rules of spread. The shortcuts under
+  "Speed", the limits and `--include` never change a plan's counts.
+- With `--include`, every listed plan has all the patches that you named, apart from the row for
+  nothing cleared.
+- The limits are just those of your `limit` lines, and each allows its percent of all the fires,
   rounded down.
-- If a report finds that the limits are kept with nothing cleared, they are. If it finds that they
-  can be kept in some number of workdays, an allowed plan keeps them in that many. If it finds that
-  no allowed plan does, none does. Putting each finding into words is only tested.
-- The number of minutes behind a report's heading is exactly the time for which its fires were
-  followed. Writing it as hours and minutes is only tested.
-- With `--share`, the only report that's printed is the one for sharing. It depends only on the counts
-  of fires, days and plans, on the patches' numbers, on the limits, and on that time. Sites that
-  agree on those get the same text from the same command, whatever their names and locations.
+- If a report says that the limits are kept with nothing cleared, they are. If it says that they can
+  be kept in some number of workdays, an allowed plan keeps them in that many. If it says that no
+  allowed plan does, none does.
+- The time in a report's heading is exactly the time for which its fires were followed.
+- With `--share`, the only report that's printed is the one for sharing. It's made only from counts
+  of fires, days and plans, the patches' numbers, the limits and that time, and from no name or map.
 
 **Where the proofs stop, and what's only tested**
-- The rules take one crossing's still time and a wind's pace from the program's own formulas. It's
-  proved that a lower rate never takes less time, and that a rate of 0 is never crossed. That they're
-  the formulas in NOTES.md is tested, against a separate version that's written from that page.
-- The proofs are about the source. That the vector instructions give the same answers is tested by
-  `test/vectors.sh`, which runs `check` on optimized builds with and without AVX-512. A processor
-  that has no AVX-512 only tests the other kind.
-- That a run ends, and doesn't panic. Indexes and sums that the compiler can't prove safe are checked
-  as the program runs.
-- Splitting the site file into lines. Reading the maps, the fuels, the winds and the other settings,
-  and drawing the fires.
-- Reading the command line, including the word `--share`, the names in a plan, and a second `--plan`
-  or `--include`.
-- Laying out `map`'s picture and a report's table, with its totals, Over, stars, percentages and
-  names, and the notes and warnings below it.
+- Wording and layout. The proofs cover the numbers and verdicts behind a report, but not writing them
+  out: its table, totals, Over, stars, percentages, names, hours and minutes, notes and warnings, or
+  `map`'s picture.
+- Which plans are listed, and in what order. That includes that a complete search finds the best,
+  that the included patches alone are ranked, the number of plans tried, and that the workdays given
+  for keeping the limits are the fewest of any plan tried.
+- That renaming or moving the shelters changes nothing in a report for sharing, so long as every
+  plan's counts stay the same.
 - That a message about the site file has no name or place, and that with `--share`, nor has one about
   a plan or a file that can't be read. An unknown command or option is repeated as you typed it.
-- The order of the ranking, which plans it leaves out, what it says of how many were tried, and that
-  a complete search finds the best. Which plans `days` lists, and that a report's workdays for
-  keeping the limits are the fewest of the plans that were tried. That the included patches alone
-  are in the ranking.
-- That a `limit` line is refused if it's a shelter's second, and accepted if it's right.
+- The rest of reading the site file: splitting it into lines, the maps, fuels, winds and other
+  settings, and drawing the fires. Also that each shelter's name and number go with its own cells,
+  and that a `limit` line is accepted if it's right, and refused if it's a shelter's second.
+- Reading the command line and passing it on: the word `--share`, the plans that you give to
+  `compare`, `--plan` and `--include`, and refusing a second `--plan` or `--include`.
+- The formulas for how rate, slope and wind set the time from one cell to the next. It's proved that
+  a lower rate never takes less time, and that a rate of 0 is never crossed. That they're the
+  formulas in NOTES.md is tested, against a separate version that's written from that page.
+- That the processor's vector instructions give the answers that are proved of the source.
+  `test/vectors.sh` runs `check` on optimized builds with and without AVX-512. A processor that has
+  no AVX-512 only tests the other kind.
+- That a run ends, and doesn't panic. Indexes and sums that the compiler can't prove safe are checked
+  as the program runs.
 
 Claims are beside the code that they're about, and the longer arguments are in
 [src/proofs/](src/proofs). `stet doc FILE --code` prints a file without them.
