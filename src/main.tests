@@ -1140,3 +1140,56 @@ test "only rank and days take --include, and their help shows it" with scenarios
     }
   })
 }
+
+// Each cell takes 100 seconds to cross, so both fires reach the shelter within half an hour. Ticks
+// of a minute round that up to 120 seconds.
+const long_strip = """
+  cell-metres 10
+  workdays 2
+  fuel g 6 0
+  fuel-map
+  gggggggggggggggggggg
+  end
+  shelter gallery 1,1
+  limit gallery 50%
+  patch track 2 10,1
+  fire 5,1 0
+  fire 18,1 0
+  """
+
+test "a report warns of a long tick, which can make it seem that no work is needed" with scenarios {
+  with_site("{long_strip}\nspells 1", () => {
+    expect run_command("rank site --share").stdout.contains("can be kept in 2 workdays.")
+    write_file("site", "{long_strip}\nspells 1\ntick-seconds 60")
+    expect run_command("rank site --share") == CommandResult {
+      stdout: """
+        For sharing: this report has no names or locations.
+
+        How many of the same 2 fires reach each shelter within 30 minutes, with up to 2 workdays of clearing:
+
+        Rank  Days  shelter-1  Over  Total  Clear
+           -     0   1  (50%)     0      1  (nothing)
+
+        Every allowed plan was tried (1 in all).
+        None keeps a single fire from a shelter.
+        The limit for shelter-1 is 50%, or 1 fire.
+        Over adds up the fires above each limit (*), and counts before Total.
+        The limits are kept with nothing cleared.
+        Later arrivals aren't counted, so a break may only have delayed a fire.
+        These are a simple model's fires. Weigh them with what you know of the country.
+        Ticks of 60 seconds slow the fires, so counts may be too low. The shortest tick that fits is 1 second.
+
+        """,
+    }
+  })
+}
+
+test "the refusal of too many ticks gives the shortest tick that fits" with scenarios {
+  command = each("rank site", "days site --share", "map site 1", "check site")
+  with_site("{long_strip}\nspells 240", () => {
+    expect run_command(command) == CommandResult {
+      exit_code: 1,
+      stderr: "firebreaks: a fire can last 65,535 ticks at most: raise `tick-seconds` to the shortest tick that fits, which is 8 seconds\n",
+    }
+  })
+}
