@@ -1,4 +1,5 @@
 // These tests run the real main on a simulated machine.
+import random
 import server/scenarios { CommandResult, run_command, write_file }
 
 // A shelter at each end of a strip of grass. Clearing stops a fire dead. In still air a fire gets
@@ -1191,5 +1192,35 @@ test "the refusal of too many ticks gives the shortest tick that fits" with scen
       exit_code: 1,
       stderr: "firebreaks: a fire can last 65,535 ticks at most: raise `tick-seconds` to the shortest tick that fits, which is 8 seconds\n",
     }
+  })
+}
+
+fn in_seconds(tick: Int) -> Text { tick.with_noun("second", "seconds") }
+
+// This finds the ticks that fit by trying each in turn, and runs the shortest one too.
+test "any tick above 1 is warned of, and the tick that's advised is the shortest that fits" (
+  seed: Int,
+) with scenarios {
+  var rng = random.new(seed)
+  (spells, minutes) = (rng.between(1, 60), rng.between(1, 200))
+  dividing = List.filled_by(60 * minutes, at => at + 1).filter(tick => 60 * minutes % tick == 0)
+  fitting = dividing.filter(tick => spells * 60 * minutes <= 65_535 * tick)
+  shortest = fitting[0]
+  (tick, command) = (each(1, shortest, dividing[rng.below(dividing.size)]), each_report())
+  with_site("{overhang}\nspells {spells}\nspell-minutes {minutes}\ntick-seconds {tick}", () => {
+    answer = run_command(command)
+    if not fitting.has(tick) {
+      expect answer.exit_code == 1 and answer.stderr.ends_with("is {in_seconds(shortest)}\n")
+      return
+    }
+
+    (_, some(below)) = answer.stdout.cut_text("of the country.\n") else panic("there's no report")
+    var warning = "Ticks of {in_seconds(tick)} slow the fires, so counts may be too low."
+    if shortest < tick {
+      warning.add(" The shortest tick that fits is {in_seconds(shortest)}.")
+    }
+
+    expect below.starts_with("{warning}\n") == (tick > 1)
+    expect answer.stdout.count("Ticks") == if tick > 1 { 1 } else { 0 }
   })
 }
