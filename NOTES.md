@@ -14,8 +14,8 @@ The owner's earlier answers are under "Decided by the owner", below.
 3. Every plan faces the same fires.
 4. The fast version says that fire arrives on exactly the tick that the plain version does.
 5. A report meant for sharing, from any command, never says where a shelter is. It depends only on
-   the counts of fires, days and plans, on the patches' numbers, on the shelters' limits, and on how
-   long the fires were followed.
+   the counts of fires, days and plans, on the patches' numbers, on the shelters' limits, on how
+   long the fires were followed, and on the tick and the shortest one that fits.
 6. Clearing fuel never makes a fire arrive sooner.
 7. A plan clears all of its own patches and nothing else, and its counts are those of every fire,
    each spread alone over the land that it leaves.
@@ -98,6 +98,11 @@ Plans and reports
   `spell-minutes`. That's in hours and then minutes, without a part that's 0, as in `45 minutes`,
   `1 hour` or `25 hours 1 minute`. Hours never become days, and take commas, as in `1,000 hours`.
 - Every report says that later arrivals aren't counted, directly above its line about the simple model.
+- With a tick above 1 second, every report has `Ticks of 60 seconds slow the fires, so counts may be
+  too low.` directly below its line about the simple model. If a shorter tick fits, that line goes on
+  with `The shortest tick that fits is 1 second.` Its numbers take commas.
+- The refusal of too many ticks gives the shortest tick that fits. If none does, or it's too long for
+  a `tick-seconds` line, the refusal says to lower `spells`.
 - A report warns once of each shelter that no fire reaches with nothing cleared, in the file's order,
   in case the map is wrong. A private report names it. One for sharing gives its number, at the end.
 - A second `--plan` or `--include` is a wrong option, even if it's the same plan. The message says to

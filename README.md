@@ -144,9 +144,18 @@ Directions are the eight compass points.
 | `fire CELL WIND...` | A fire of your own, with its wind in each spell. The last wind holds |
 | `spells 12`, `spell-minutes 30` | A fire is followed for this many spells of steady wind |
 | `wind-doubles-kmh 5` | Each wind of this speed adds the still rate to the fire's head |
-| `tick-seconds 1` | The step of time. A fire can last 65,535 ticks, so raise it to go past 18 hours |
+| `tick-seconds 1` | The step of time. Use the shortest that fits, as below |
 
 The numbers in `fires`, `seed` and the last three rows are the defaults. NOTES.md has the rules of spread.
+
+### Choosing a tick
+Each crossing from one cell to the next is rounded up to whole ticks, so a longer tick slows every
+fire, and can make it seem that no work is needed. **Use the shortest tick that fits.** A tick fits if
+it divides a spell exactly and keeps a fire within 65,535 ticks, so 1 second fits for up to 18 hours.
+If there are too many ticks, the refusal gives the shortest that fits. With a tick above 1, every
+report has this warning, whose second sentence is left out if no shorter tick fits:
+
+    Ticks of 60 seconds slow the fires, so counts may be too low. The shortest tick that fits is 1 second.
 
 ## What's proved, and what's tested
 **Proved,** for every run that gives an answer
@@ -171,8 +180,11 @@ The numbers in `fires`, `seed` and the last three rows are the defaults. NOTES.m
   be kept in some number of workdays, an allowed plan keeps them in that many. If it says that no
   allowed plan does, none does.
 - The time in a report's heading is exactly the time for which its fires were followed.
+- The ticks that a report gives are the one that its fires were followed in, and the shortest that
+  fits.
 - With `--share`, the only report that's printed is the one for sharing. It's made only from counts
-  of fires, days and plans, the patches' numbers, the limits and that time, and from no name or map.
+  of fires, days and plans, the patches' numbers, the limits, that time and those two ticks, and from
+  no name or map.
 
 **Where the proofs stop, and what's only tested**
 - Wording and layout. The proofs cover the numbers and verdicts behind a report, but not writing them

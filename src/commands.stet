@@ -10,6 +10,7 @@ import ./search { Question }
 import ./site { Site, is_followed_for }
 import ./spread { Crossings }
 import ./terrain { Terrain }
+import ./ticks { Ticks }
 import ./trial { Outcome, Trial, surroundings }
 import ./vectors { lane_count }
 
@@ -63,8 +64,10 @@ pub fn rank(
   tries: Size,
   readers: Readers,
 ) -> Text {
-  claim before findings_of(count, minutes, nothing, ranked, _, _, _, _, _) {
-    are_true_of(site, count, nothing, ranked) and is_followed_for(site.model, minutes)
+  claim before findings_of(count, minutes, ticks, nothing, ranked, _, _, _, _, _) {
+    are_true_of(site, count, nothing, ranked)
+      and is_followed_for(site.model, minutes)
+      and ticks.are_of(site.model)
   }
 
   claim every findings_of returned findings {
@@ -91,6 +94,7 @@ pub fn rank(
   findings = findings_of(
     trial.fire_count,
     site.model.minutes(),
+    Ticks(site.model),
     found.no_clearing,
     found.ranked,
     listing,
@@ -112,8 +116,10 @@ pub fn rank(
 }
 
 pub fn compare(site: Site, written_plans: [Text], readers: Readers) -> Text {
-  claim before findings_of(count, minutes, nothing, ranked, _, _, _, _, _) {
-    are_true_of(site, count, nothing, ranked) and is_followed_for(site.model, minutes)
+  claim before findings_of(count, minutes, ticks, nothing, ranked, _, _, _, _, _) {
+    are_true_of(site, count, nothing, ranked)
+      and is_followed_for(site.model, minutes)
+      and ticks.are_of(site.model)
   }
 
   claim every findings_of returned findings {
@@ -135,6 +141,7 @@ pub fn compare(site: Site, written_plans: [Text], readers: Readers) -> Text {
   findings = findings_of(
     trial.fire_count,
     site.model.minutes(),
+    Ticks(site.model),
     no_clearing,
     outcomes,
     :top(outcomes.size),

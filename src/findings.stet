@@ -1,10 +1,11 @@
 // What a comparison found, and the report of it that's meant for sharing.
 //
-// Findings hold only counts, limits on them, positions in lists and how long the fires were
-// followed. Keep cells, names and arrival times out of them, and the country out of this module:
-// then the shared report has no location to give away.
+// Findings hold only counts, limits on them, positions in lists, how long the fires were followed
+// and the lengths of two ticks. Keep cells, names and arrival times out of them, and the country
+// out of this module: then the shared report has no location to give away.
 import unicode
 import ./limits { Limit, over }
+import ./ticks { Ticks }
 
 pub data Row { patches: List<Size>, days: Size, reached: List<Size> }
 
@@ -20,6 +21,7 @@ pub type Prospect = kept_already | kept_in(days: Size) | impossible | not_found
 pub data Findings {
   fire_count: Size where it >= 1,
   minutes: Size,  // How long the fires were followed.
+  ticks: Ticks,
   workdays: Size,
   no_clearing: List<Size>,  // The number of fires that reach each shelter.
   ranked: List<Row>,
@@ -67,12 +69,22 @@ pub fn Findings.describe(
     {unicode.format_table(rows, List.filled(rows[0].size - 1, :right))}
     {notes}Later arrivals aren't counted, so a break may only have delayed a fire.
     These are a simple model's fires. Weigh them with what you know of the country.
-    {@warnings(shelters)}
+    {tick_warning(@ticks)}{@warnings(shelters)}
     """
 }
 
 fn plan_name(patches: [Size], patch_name: fn(Size) -> Text) -> Text {
   patches.map(id => patch_name(id)).join("+")
+}
+
+fn tick_warning(ticks: Ticks) -> Text {
+  if ticks.used == 1 { return "" }
+  var text = "Ticks of {ticks.used.with_commas()} seconds slow the fires, so counts may be too low."
+  if ticks.shortest < ticks.used {
+    text.add(" The shortest tick that fits is {ticks.shortest.with_noun("second", "seconds")}.")
+  }
+
+  text + "\n"
 }
 
 // A count of 0 reads as safe, though the shelter may only have been mapped too deep in rock.

@@ -325,10 +325,10 @@ test "a fire is counted just if it arrives within the time that the report gives
   })
 }
 
-test "a report for sharing doesn't tell how its time was split into spells or ticks"
-    with scenarios {
-  with_site(overhang, () => {
-    write_file("other", "{overhang}\nspells 5\nspell-minutes 72\ntick-seconds 16")
+test "a report for sharing doesn't tell how its time was split into spells" with scenarios {
+  site = "{overhang}\ntick-seconds {each(1, 8)}"
+  with_site(site, () => {
+    write_file("other", "{site}\nspells 5\nspell-minutes 72")
     expect run_command("rank other --share") == run_command("rank site --share")
   })
 }
@@ -428,6 +428,7 @@ test "rank's shared report warns too, but not of patches that were ruled out" wi
         None keeps a single fire from a shelter.
         Later arrivals aren't counted, so a break may only have delayed a fire.
         These are a simple model's fires. Weigh them with what you know of the country.
+        Ticks of 60 seconds slow the fires, so counts may be too low. The shortest tick that fits is 2 seconds.
         No fire reaches shelter-2 at all. Check that the map has fuel next to it.
 
         """,

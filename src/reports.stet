@@ -3,6 +3,7 @@ import ./country { Country }
 import ./findings { Coverage, Findings, Listing, Row, patch_label, shelter_label }
 import ./limits { Limit }
 import ./plans { PatchId, may_clear }
+import ./ticks { Ticks }
 import ./trial { Outcome }
 
 pub type Readers = rangers | anyone
@@ -12,6 +13,7 @@ pub const private_heading = "PRIVATE: for the rangers only."
 pub fn findings_of(
   fire_count: Size,
   minutes: Size,
+  ticks: Ticks,
   no_clearing: Outcome,
   ranked: [Outcome],
   listing: Listing,
@@ -22,7 +24,7 @@ pub fn findings_of(
 ) -> Findings {
   // Each row has its own plan's patches, days and counts.
   claim result.fire_count == fire_count and result.no_clearing == no_clearing.reached
-  claim result.minutes == minutes
+  claim result.minutes == minutes and result.ticks == ticks
   claim result.coverage == coverage
     and is_permutation(result.included, included)
     and result.limits == limits
@@ -37,6 +39,7 @@ pub fn findings_of(
   Findings {
     fire_count,
     minutes,
+    ticks,
     workdays: no_clearing.plan.country.workdays,
     no_clearing: no_clearing.reached,
     ranked: ranked.map(outcome => {
@@ -68,11 +71,12 @@ spec fn has_same_counts(a: Outcome, b: Outcome) -> Bool {
   a.reached == b.reached and a.plan.patches == b.plan.patches and a.plan.days == b.plan.days
 }
 
-// Two countries whose plans come to the same counts in the same time, under the same limits, get
-// the same report for sharing, wherever their shelters are and whatever they're called.
+// Two countries whose plans come to the same counts in the same time and ticks, under the same
+// limits, get the same report for sharing, wherever their shelters are and whatever they're called.
 pub proof fn only_counts_are_shared(
   fire_count: Size,
   minutes: Size,
+  ticks: Ticks,
   listing: Listing,
   coverage: Coverage,
   included: [PatchId],
@@ -88,10 +92,11 @@ pub proof fn only_counts_are_shared(
   require every at in 0..our_ranked.size { has_same_counts(our_ranked[at], their_ranked[at]) }
 
   spec our_findings = findings_of(
-    fire_count, minutes, ours, our_ranked, listing, coverage, included, limits, fewest_days,
+    fire_count, minutes, ticks, ours, our_ranked, listing, coverage, included, limits, fewest_days,
   )
   spec their_findings = findings_of(
-    fire_count, minutes, theirs, their_ranked, listing, coverage, included, limits, fewest_days,
+    fire_count, minutes, ticks, theirs, their_ranked, listing, coverage, included, limits,
+    fewest_days,
   )
   claim report(our_findings, ours.plan.country, :anyone)
     == report(their_findings, theirs.plan.country, :anyone)

@@ -11,6 +11,7 @@ import ./statements {
   Keyword, Line, Mistake, Row, Statement, Statements, area_has, bearing, content_of, lines_of,
   missing,
 }
+import ./ticks { shortest_tick }
 import ./weather { Season, UsualWind }
 
 pub data Site { country: Frozen<Country>, model: Model, fires: List<Fire>, limits: List<Limit> }
@@ -189,12 +190,7 @@ fn read_model(file: Statements) -> Model {
   }
 
   spell_ticks = spell_seconds / tick_seconds
-  if spell_ticks > Int(Tick.max_value()) / spells {
-    fail Mistake {
-      line: none,
-      message: "a fire can last 65,535 ticks at most: raise `tick-seconds`",
-    }
-  }
+  if spell_ticks > Int(Tick.max_value()) / spells { fail too_many_ticks(spell_seconds, spells) }
 
   Model {
     cell_metres: file.number(:cell_metres, 1),
@@ -203,6 +199,17 @@ fn read_model(file: Statements) -> Model {
     spells: u16(spells),
     wind_doubles_kmh: file.number(:wind_doubles_kmh, 1, default: 5),
   }
+}
+
+fn too_many_ticks(spell_seconds: Size, spells: Size) -> Mistake {
+  // A tick that's too long for a `tick-seconds` line would be no help.
+  advice = if shortest_tick(spell_seconds, spells) is some(tick) and tick <= u32.max_value() {
+    "raise `tick-seconds` to the shortest tick that fits, which is {tick.with_noun("second", "seconds")}"
+  } else {
+    "no `tick-seconds` is long enough, so lower `spells`"
+  }
+
+  Mistake { line: none, message: "a fire can last 65,535 ticks at most: {advice}" }
 }
 
 fn read_land(file: Statements) -> Land {

@@ -69,6 +69,12 @@ fn mistake_in(text: Str) -> Text {
   panic("the file was accepted")
 }
 
+test "where no tick that can be written fits, the advice is to have fewer spells" {
+  settings = each("spells 65536", "spells 65535\nspell-minutes 71582789")
+  expect mistake_in(small.replace("spells 3", settings))
+    == "a fire can last 65,535 ticks at most: no `tick-seconds` is long enough, so lower `spells`"
+}
+
 test "a limit needs a shelter's name and a whole percent, and nothing more" {
   words = each("", "Ŋalyod", "10%", "Ŋalyod 10 %", "Ŋalyod 10% 20%")
   expect mistake_in("{small}\nlimit {words}") == "line 20: expected limit SHELTER PERCENT"
