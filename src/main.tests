@@ -1225,3 +1225,37 @@ test "any tick above 1 is warned of, and the tick that's advised is the shortest
     expect answer.stdout.count("Ticks") == if tick > 1 { 1 } else { 0 }
   })
 }
+
+// These fires are drawn, and those that start east of the rock never reach the gallery.
+const divided = """
+  cell-metres 10
+  workdays 2
+  fuel g 6 0
+  fuel ^ 0 0
+  fuel-map
+  gggggg^gggg
+  gggggg^gggg
+  end
+  shelter gallery 1,1
+  limit gallery 25%
+  patch front 1 3,1:3,2
+  patch gap 1 5,1:5,2
+  wind 20E 1
+  fires 8
+  """
+
+const whole_map_warning = "Fires are drawn from the whole map, so its size affects the limits. Use a starts line to choose where.\n"
+
+test "a private report warns of a larger map, which can make it seem that no work is needed"
+    with scenarios {
+  wide = divided.replace("^gggg", "^{"g".repeat(30)}")
+  with_site(wide, () => {
+    report = run_command("rank site").stdout
+    expect report.contains("The limits are kept with nothing cleared.")
+    expect report.contains("of the country.\n{whole_map_warning}")
+
+    write_file("site", "{wide}\nstarts 1,1:11,2")
+    chosen = run_command("rank site").stdout
+    expect chosen.contains("can be kept in 1 workday.") and not chosen.contains("whole map")
+  })
+}
