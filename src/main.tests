@@ -1259,3 +1259,24 @@ test "a private report warns of a larger map, which can make it seem that no wor
     expect chosen.contains("can be kept in 1 workday.") and not chosen.contains("whole map")
   })
 }
+
+// These lines are added to a site that has two fires of its own.
+table Draw    | lines: Str           | draws_any: Bool {
+  no_wind     | ""                   | false
+  none_wanted | "wind 9W 1\nfires 0" | false
+  one         | "wind 9W 1\nfires 1" | true
+  by_default  | "wind 9W 1"          | true
+}
+
+test "only a private report warns of the map's size, and just if it can move a limit"
+    with scenarios {
+  (command, draw) = (each_report(), each(Draw.all))
+  limit = each("", "limit overhang 50%")
+  starts = each("", "starts 1,1", "starts 1,1:11,3")
+  with_site("{overhang}\n{draw.lines}\n{limit}\n{starts}", () => {
+    answer = run_command(command)
+    is_due = limit != "" and draw.draws_any and starts == "" and not command.contains("--share")
+    expect answer.exit_code == 0
+    expect answer.stdout.count(whole_map_warning) == if is_due { 1 } else { 0 }
+  })
+}
