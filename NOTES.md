@@ -105,6 +105,9 @@ Plans and reports
   a `tick-seconds` line, the refusal says to lower `spells`.
 - A report warns once of each shelter that no fire reaches with nothing cleared, in the file's order,
   in case the map is wrong. A private report names it. One for sharing gives its number, at the end.
+- If a site has a limit, draws at least one fire and has no `starts` line, a private report says that
+  the map's size affects the limits. That's after any `No fire reaches` warning, and before any line
+  about a patch that's in no plan.
 - A second `--plan` or `--include` is a wrong option, even if it's the same plan. The message says to
   join patches with `+`. If another option is given twice, the last one counts.
 - Patches may overlap, and each still costs all its days.

@@ -55,7 +55,7 @@ A limit allows that percent of all the fires, rounded down. So 33% of 12 allows 
 though it's shown as 33%. A plan's **Over** adds up the fires above each limit, and a plan keeps the
 limits if that's 0. The lowest Over ranks first, and then the lowest total. Plans that are over are
 still listed, with `*` before each count that's too high. Limits change no plan's counts, and don't
-affect `map` or `check`.
+affect `map` or `check`. Before you set one, [choose where fires start](#choosing-starts-and-the-maps-edges).
 
 `days` tries the same plans as `rank`, with or without limits, and takes its options but for
 `--top`. It lists the best plan for each number of workdays, and skips a number that buys nothing
@@ -139,7 +139,7 @@ Directions are the eight compass points.
 | `protect AREA...` | Places that must be left alone |
 | `patch NAME DAYS AREA...` | Ground that could be cleared |
 | `wind WIND WEIGHT` | A usual wind, and how often it blows compared with the others |
-| `starts AREA...` | Where drawn fires start. Anywhere with fuel if left out |
+| `starts AREA...` | Where drawn fires start. Anywhere with fuel if left out. Every percent depends on it, as below |
 | `fires 512`, `seed 1` | How many fires to draw from the usual winds, and which ones |
 | `fire CELL WIND...` | A fire of your own, with its wind in each spell. The last wind holds |
 | `spells 12`, `spell-minutes 30` | A fire is followed for this many spells of steady wind |
@@ -147,6 +147,23 @@ Directions are the eight compass points.
 | `tick-seconds 1` | The step of time. Use the shortest that fits, as below |
 
 The numbers in `fires`, `seed` and the last three rows are the defaults. NOTES.md has the rules of spread.
+
+### Choosing `starts` and the map's edges
+**Every percent depends on `starts` and the map's edges,** and so does whether a limit is kept. A
+percent is a share of all the fires, even those that start too far off to arrive, and isn't the chance
+of a fire this season. With the two limits above, the example needs 5 workdays. Add flat grass to the
+east and south, up to 200 by 200 cells, and it needs none. Adding `starts 1,1:64,32` brings back the 5.
+
+- Give `starts` the ground where you expect the fires that threaten the shelters to start, such as
+  roadsides, camps and the country upwind. Each of its cells with fuel is as likely as any other, so
+  distant ground lowers the percents, and ground beside a shelter raises them.
+- Make the map wide enough for all of that ground, and for the ways that a fire could go around a
+  break. No fire comes from beyond the map, so an edge near a shelter acts as a perfect break.
+- Keep both the same between reports that you compare, and look at your limits again if you change them.
+
+If a site has a limit, draws at least one fire and has no `starts` line, a private report says:
+
+    Fires are drawn from the whole map, so its size affects the limits. Use a starts line to choose where.
 
 ### Choosing a tick
 Each crossing from one cell to the next is rounded up to whole ticks, so a longer tick slows every

@@ -83,7 +83,7 @@ pub fn rank(
   }
 
   claim if succeeds {
-    any findings_of returned findings { result == report(findings, site.country, readers) }
+    any findings_of returned findings { result == report(findings, site, readers) }
   }
 
   included = optional_plan(site, written_plan)
@@ -112,7 +112,7 @@ pub fn rank(
     }
   }
 
-  report(findings, site.country, readers)
+  report(findings, site, readers)
 }
 
 pub fn compare(site: Site, written_plans: [Text], readers: Readers) -> Text {
@@ -128,7 +128,7 @@ pub fn compare(site: Site, written_plans: [Text], readers: Readers) -> Text {
   }
 
   claim if succeeds {
-    any findings_of returned findings { result == report(findings, site.country, readers) }
+    any findings_of returned findings { result == report(findings, site, readers) }
   }
 
   plans = written_plans.map(written => named_plan(site, written))
@@ -150,7 +150,7 @@ pub fn compare(site: Site, written_plans: [Text], readers: Readers) -> Text {
     site.limits,
     fewest_days,
   )
-  report(findings, site.country, readers)
+  report(findings, site, readers)
 }
 
 // Fires count from 1, in the order of the `fire` lines and then as they were drawn.

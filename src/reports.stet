@@ -1,8 +1,8 @@
 // Turns outcomes into a report, either for sharing or for the rangers alone.
-import ./country { Country }
 import ./findings { Coverage, Findings, Listing, Row, patch_label, shelter_label }
 import ./limits { Limit }
 import ./plans { PatchId, may_clear }
+import ./site { Site }
 import ./ticks { Ticks }
 import ./trial { Outcome }
 
@@ -57,13 +57,13 @@ pub fn findings_of(
   }
 }
 
-pub fn report(findings: Findings, country: Country, readers: Readers) -> Text {
-  // A report for sharing is made from the findings alone, whatever the country is.
+pub fn report(findings: Findings, site: Site, readers: Readers) -> Text {
+  // A report for sharing is made from the findings alone, whatever the site is.
   claim if readers == :anyone { result == findings.shared_report() }
 
   match readers {
     :anyone => findings.shared_report()
-    :rangers => private_report(findings, country)
+    :rangers => private_report(findings, site)
   }
 }
 
@@ -71,7 +71,7 @@ spec fn has_same_counts(a: Outcome, b: Outcome) -> Bool {
   a.reached == b.reached and a.plan.patches == b.plan.patches and a.plan.days == b.plan.days
 }
 
-// Two countries whose plans come to the same counts in the same time and ticks, under the same
+// Two sites whose plans come to the same counts in the same time and ticks, under the same
 // limits, get the same report for sharing, wherever their shelters are and whatever they're called.
 pub proof fn only_counts_are_shared(
   fire_count: Size,
@@ -82,8 +82,10 @@ pub proof fn only_counts_are_shared(
   included: [PatchId],
   limits: [Limit],
   fewest_days: Size?,
+  our_site: Site,
   ours: Outcome,
   our_ranked: [Outcome],
+  their_site: Site,
   theirs: Outcome,
   their_ranked: [Outcome],
 ) {
@@ -98,13 +100,18 @@ pub proof fn only_counts_are_shared(
     fire_count, minutes, ticks, theirs, their_ranked, listing, coverage, included, limits,
     fewest_days,
   )
-  claim report(our_findings, ours.plan.country, :anyone)
-    == report(their_findings, theirs.plan.country, :anyone)
+  claim report(our_findings, our_site, :anyone) == report(their_findings, their_site, :anyone)
 }
 
-fn private_report(findings: Findings, country: Country) -> Text {
+fn private_report(findings: Findings, site: Site) -> Text {
+  country = site.country
   var text = "{private_heading} Use --share for a report to pass on.\n\n"
   text.add(findings.describe(index => country.shelters[index].name, id => country.patches[id].name))
+  if site.draws_from_whole_map and not site.limits.is_empty() {
+    text.add("Fires are drawn from the whole map, so its size affects the limits. ")
+    text.add("Use a starts line to choose where.\n")
+  }
+
   for patch in country.patches {
     if not may_clear(country, patch) {
       text.add("{patch.name} is in no plan, as it touches a shelter or a protected cell.\n")

@@ -14,8 +14,13 @@ import ./statements {
 import ./ticks { shortest_tick }
 import ./weather { Season, UsualWind }
 
-pub data Site { country: Frozen<Country>, model: Model, fires: List<Fire>, limits: List<Limit> }
-  where Int(model.end()) * model.tick_seconds % 60 == 0
+pub data Site {
+  country: Frozen<Country>,
+  model: Model,
+  fires: List<Fire>,
+  limits: List<Limit>,
+  draws_from_whole_map: Bool,  // Some fires are drawn, and there's no `starts` line.
+} where Int(model.end()) * model.tick_seconds % 60 == 0
 
 // Whether the rules of spread stop following a fire after exactly this many minutes.
 pub spec fn is_followed_for(model: Model, minutes: Int) -> Bool {
@@ -135,7 +140,10 @@ pub fn Site.read(text: Str) -> Site {
   file = Statements.read(text)
   model = read_model(file)
   land = read_land(file)
-  fires = written_fires(file, model, land) + drawn_fires(file, model, land)
+  written = written_fires(file, model, land)
+  drawn = drawn_fires(file, model, land)
+  draws_from_whole_map = not drawn.is_empty() and file.every(:starts).is_empty()
+  fires = written + drawn
   if fires.is_empty() {
     fail Mistake { line: none, message: "there are no fires: add a `wind` line or a `fire` line" }
   }
@@ -150,7 +158,7 @@ pub fn Site.read(text: Str) -> Site {
   }
 
   limits = read_limits(file, country.shelters, fires.size)
-  Site { country: Frozen.of(country), model, fires, limits }
+  Site { country: Frozen.of(country), model, fires, limits, draws_from_whole_map }
 }
 
 // The cells in the areas of all the statements that have this keyword.
