@@ -1280,3 +1280,132 @@ test "only a private report warns of the map's size, and just if it can move a l
     expect answer.stdout.count(whole_map_warning) == if is_due { 1 } else { 0 }
   })
 }
+
+test "a private report says what was read, between its warnings and the patches in no plan"
+    with scenarios {
+  rest = """
+    shelter far-cave 11,2
+    protect 5,1:6,2
+    protect 6,2:8,2
+    slope-map
+    0 0 0 5W 5W 0 0 0 0 0 0
+    0 0 0 5W 5W 0 0 0 0 0 0
+    end
+    starts 1,1:6,2
+    """
+  with_site("{divided}\n{rest}", () => {
+    expect run_command("rank site") == CommandResult {
+      stdout: """
+        PRIVATE: for the rangers only. Use --share for a report to pass on.
+
+        How many of the same 8 fires reach each shelter within 6 hours, with up to 2 workdays of clearing:
+
+        Rank  Days    gallery  far-cave  Over  Total  Clear
+           -     0  *8 (100%)  0   (0%)     6      8  (nothing)
+           1     1   2  (25%)  0   (0%)     0      2  front
+
+        Every allowed plan was tried (1 in all).
+        The limit for gallery is 25%, or 2 fires.
+        Over adds up the fires above each limit (*), and counts before Total.
+        The limits can be kept in 1 workday.
+        Later arrivals aren't counted, so a break may only have delayed a fire.
+        These are a simple model's fires. Weigh them with what you know of the country.
+        No fire reaches far-cave at all. Check that the map has fuel next to it.
+        The site has 6 protected cells and a slope map.
+        gap is in no plan, as it touches a shelter or a protected cell.
+
+        In a report for sharing:
+          shelter-1 is gallery
+          shelter-2 is far-cave
+          patch-1 is front
+
+        """,
+    }
+  })
+}
+
+test "a private report says that the land is taken as flat, after its warning of the map's size"
+    with scenarios {
+  with_site("{divided}\nprotect 5,2", () => {
+    expect run_command("compare site front") == CommandResult {
+      stdout: """
+        PRIVATE: for the rangers only. Use --share for a report to pass on.
+
+        How many of the same 8 fires reach each shelter within 6 hours, with up to 2 workdays of clearing:
+
+        Rank  Days    gallery  Over  Total  Clear
+           -     0  *4  (50%)     2      4  (nothing)
+           1     1   1  (13%)     0      1  front
+
+        The limit for gallery is 25%, or 2 fires.
+        Over adds up the fires above each limit (*), and counts before Total.
+        The limits can be kept in 1 workday.
+        Later arrivals aren't counted, so a break may only have delayed a fire.
+        These are a simple model's fires. Weigh them with what you know of the country.
+        Fires are drawn from the whole map, so its size affects the limits. Use a starts line to choose where.
+        The site has 1 protected cell and no slope map, so it's taken as flat.
+        gap is in no plan, as it touches a shelter or a protected cell.
+
+        In a report for sharing:
+          shelter-1 is gallery
+          patch-1 is front
+
+        """,
+    }
+  })
+}
+
+test "a report for sharing warns of its tick, and says nothing of the map" with scenarios {
+  with_site("{divided}\nprotect 5,2\nspells 240\ntick-seconds 1800", () => {
+    expect run_command("compare site front --share") == CommandResult {
+      stdout: """
+        For sharing: this report has no names or locations.
+
+        How many of the same 8 fires reach each shelter within 120 hours, with up to 2 workdays of clearing:
+
+        Rank  Days  shelter-1  Over  Total  Clear
+           -     0  *4  (50%)     2      4  (nothing)
+           1     1   1  (13%)     0      1  patch-1
+
+        The limit for shelter-1 is 25%, or 2 fires.
+        Over adds up the fires above each limit (*), and counts before Total.
+        The limits can be kept in 1 workday.
+        Later arrivals aren't counted, so a break may only have delayed a fire.
+        These are a simple model's fires. Weigh them with what you know of the country.
+        Ticks of 1,800 seconds slow the fires, so counts may be too low. The shortest tick that fits is 8 seconds.
+
+        """,
+    }
+  })
+}
+
+test "a private report says that no cell is protected, after its warning of the tick"
+    with scenarios {
+  with_site("{long_strip}\nspells 240\ntick-seconds 8", () => {
+    expect run_command("days site") == CommandResult {
+      stdout: """
+        PRIVATE: for the rangers only. Use --share for a report to pass on.
+
+        How many of the same 2 fires reach each shelter within 120 hours, with up to 2 workdays of clearing:
+
+        Days    gallery  Over  Total  Clear
+           0  *2 (100%)     1      2  (nothing)
+           2   1  (50%)     0      1  track
+
+        Every allowed plan was tried (1 in all).
+        The limit for gallery is 50%, or 1 fire.
+        Over adds up the fires above each limit (*), and counts before Total.
+        The limits can be kept in 2 workdays.
+        Later arrivals aren't counted, so a break may only have delayed a fire.
+        These are a simple model's fires. Weigh them with what you know of the country.
+        Ticks of 8 seconds slow the fires, so counts may be too low.
+        The site has 0 protected cells and no slope map, so it's taken as flat.
+
+        In a report for sharing:
+          shelter-1 is gallery
+          patch-1 is track
+
+        """,
+    }
+  })
+}
