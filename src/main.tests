@@ -1409,3 +1409,38 @@ test "a private report says that no cell is protected, after its warning of the 
     }
   })
 }
+
+// Areas here may overlap each other, a shelter, a patch or rock. A slope map may be all zeros.
+test "a private report counts each protected cell once, and a shared one says nothing of them" (
+  seed: Int,
+) with scenarios {
+  var rng = random.new(seed), site = "{overhang}\n", cells = Set<(Int, Int)>()
+  for _ in 0..rng.below(4) {
+    site.add("protect")
+    for _ in 0..rng.between(1, 2) {
+      (left, top) = (rng.between(1, 11), rng.between(1, 3))
+      (right, bottom) = (rng.between(left, 11), rng.between(top, 3))
+      site.add(" {left},{top}:{right},{bottom}")
+      for column in left..=right {
+        for row in top..=bottom { cells.add((column, row)) }
+      }
+    }
+
+    site.add("\n")
+  }
+
+  slope: Str? = each(none, "0 ", "9W ")
+  if slope is some(word) {
+    site.add("slope-map\n" + "{word.repeat(11)}\n".repeat(3) + "end\n")
+  }
+
+  protected = "{cells.size} protected {if cells.size == 1 { "cell" } else { "cells" }}"
+  slopes = if slope is none { "no slope map, so it's taken as flat" } else { "a slope map" }
+  with_site(site, () => {
+    for command in ["rank", "days"] {
+      expect run_command("{command} site").stdout
+        .contains("of the country.\nThe site has {protected} and {slopes}.\n")
+      expect run_command("{command} site --share").stdout.ends_with("of the country.\n")
+    }
+  })
+}
