@@ -15,7 +15,8 @@ The owner's earlier answers are under "Decided by the owner", below.
 4. The fast version says that fire arrives on exactly the tick that the plain version does.
 5. A report meant for sharing, from any command, never says where a shelter is. It depends only on
    the counts of fires, days and plans, on the patches' numbers, on the shelters' limits, on how
-   long the fires were followed, and on the tick and the shortest one that fits.
+   long the fires were followed, and on the tick and the shortest one that fits. So it never
+   says that fires are drawn from the whole map, or anything of protected cells or the slope map.
 6. Clearing fuel never makes a fire arrive sooner.
 7. A plan clears all of its own patches and nothing else, and its counts are those of every fire,
    each spread alone over the land that it leaves.
@@ -106,8 +107,11 @@ Plans and reports
 - A report warns once of each shelter that no fire reaches with nothing cleared, in the file's order,
   in case the map is wrong. A private report names it. One for sharing gives its number, at the end.
 - If a site has a limit, draws at least one fire and has no `starts` line, a private report says that
-  the map's size affects the limits. That's after any `No fire reaches` warning, and before any line
-  about a patch that's in no plan.
+  the map's size affects the limits.
+- Every private report says how many cells the `protect` lines have, and whether there's a slope map,
+  even one that's all zeros. Each cell counts once, and a shelter's only if a `protect` line has it.
+- Those two lines come in that order, after any `No fire reaches` warning, and before any line about a
+  patch that's in no plan.
 - A second `--plan` or `--include` is a wrong option, even if it's the same plan. The message says to
   join patches with `+`. If another option is given twice, the last one counts.
 - Patches may overlap, and each still costs all its days.

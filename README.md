@@ -30,6 +30,16 @@ A report warns of any shelter that no fire reaches with nothing cleared, in case
 Without `--share`, a report uses your own names, and says which number is which. **Keep those
 reports, the maps and the site file to yourselves.**
 
+A site file that has lost its `protect` lines or its slope map can still be read. So every private
+report says what was read, in one of these forms. Check that it's what you meant.
+
+    The site has 18 protected cells and a slope map.
+    The site has 1 protected cell and no slope map, so it's taken as flat.
+
+The count is of the cells in your `protect` lines, each once.
+
+The other commands try your own plans, draw a fire and check the program.
+
     # Rank plans of your own.
     tmp/firebreaks compare examples/escarpment.site plains-track overhang-front+creek-front
     # Draw fire number 2, after some clearing. Give --plan once, and join its patches with +.
@@ -217,6 +227,8 @@ report has this warning, whose second sentence is left out if no shorter tick fi
 - The rest of reading the site file: splitting it into lines, the maps, fuels, winds and other
   settings, and drawing the fires. Also that each shelter's name and number go with its own cells,
   and that a `limit` line is accepted if it's right, and refused if it's a shelter's second.
+- What a private report says of the site: the number of protected cells, whether there's a slope map,
+  and whether fires are drawn from the whole map.
 - Reading the command line and passing it on: the word `--share`, the plans that you give to
   `compare`, `--plan` and `--include`, and refusing a second `--plan` or `--include`.
 - The formulas for how rate, slope and wind set the time from one cell to the next. It's proved that

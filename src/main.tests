@@ -48,6 +48,7 @@ test "rank lists the plans for the rangers" with scenarios {
         Every allowed plan was tried (3 in all).
         Later arrivals aren't counted, so a break may only have delayed a fire.
         These are a simple model's fires. Weigh them with what you know of the country.
+        The site has 1 protected cell and no slope map, so it's taken as flat.
         by-the-spring is in no plan, as it touches a shelter or a protected cell.
         everything is in no plan, as it needs more workdays than are available.
 
@@ -357,6 +358,7 @@ test "a break that holds a fire up for eight hours helps within six" with scenar
         Every allowed plan was tried (2 in all).
         Later arrivals aren't counted, so a break may only have delayed a fire.
         These are a simple model's fires. Weigh them with what you know of the country.
+        The site has 0 protected cells and no slope map, so it's taken as flat.
 
         In a report for sharing:
           shelter-1 is overhang
@@ -452,6 +454,7 @@ test "a private report warns of each such shelter once, by name" with scenarios 
         These are a simple model's fires. Weigh them with what you know of the country.
         No fire reaches overhang at all. Check that the map has fuel next to it.
         No fire reaches deep-cave at all. Check that the map has fuel next to it.
+        The site has 0 protected cells and no slope map, so it's taken as flat.
 
         In a report for sharing:
           shelter-1 is overhang
@@ -630,6 +633,7 @@ test "rank lists the plans that keep the limits first, and then those that are o
         The limits can be kept in 3 workdays.
         Later arrivals aren't counted, so a break may only have delayed a fire.
         These are a simple model's fires. Weigh them with what you know of the country.
+        The site has 0 protected cells and no slope map, so it's taken as flat.
 
         In a report for sharing:
           shelter-1 is gallery
@@ -691,6 +695,7 @@ test "a limit doesn't allow a protected patch, even if no other can keep it" wit
         No allowed plan keeps the limits.
         Later arrivals aren't counted, so a break may only have delayed a fire.
         These are a simple model's fires. Weigh them with what you know of the country.
+        The site has 1 protected cell and no slope map, so it's taken as flat.
         gallery-near is in no plan, as it touches a shelter or a protected cell.
 
         In a report for sharing:
@@ -785,6 +790,7 @@ test "days lists the best plan for each number of days, once" with scenarios {
         The limits can be kept in 4 workdays.
         Later arrivals aren't counted, so a break may only have delayed a fire.
         These are a simple model's fires. Weigh them with what you know of the country.
+        The site has 0 protected cells and no slope map, so it's taken as flat.
 
         In a report for sharing:
           shelter-1 is gallery
@@ -844,6 +850,7 @@ test "with no workdays, days has only the row for nothing cleared" with scenario
         The limits are kept with nothing cleared.
         Later arrivals aren't counted, so a break may only have delayed a fire.
         These are a simple model's fires. Weigh them with what you know of the country.
+        The site has 0 protected cells and no slope map, so it's taken as flat.
         gallery-near is in no plan, as it needs more workdays than are available.
         gallery-far is in no plan, as it needs more workdays than are available.
         lookout-near is in no plan, as it needs more workdays than are available.
@@ -907,6 +914,7 @@ test "rank --include lists only the plans that have the patch" with scenarios {
         Every allowed plan with lookout-far was tried (7 in all).
         Later arrivals aren't counted, so a break may only have delayed a fire.
         These are a simple model's fires. Weigh them with what you know of the country.
+        The site has 0 protected cells and no slope map, so it's taken as flat.
 
         In a report for sharing:
           shelter-1 is gallery
@@ -938,6 +946,7 @@ test "an included patch that changes no count is in every plan, and costs its da
         Every allowed plan with car-park was tried (9 in all).
         Later arrivals aren't counted, so a break may only have delayed a fire.
         These are a simple model's fires. Weigh them with what you know of the country.
+        The site has 0 protected cells and no slope map, so it's taken as flat.
 
         In a report for sharing:
           shelter-1 is gallery
@@ -972,6 +981,7 @@ test "days lists the included patches alone, even if they change no count" with 
         Every allowed plan with car-park was tried (9 in all).
         Later arrivals aren't counted, so a break may only have delayed a fire.
         These are a simple model's fires. Weigh them with what you know of the country.
+        The site has 0 protected cells and no slope map, so it's taken as flat.
 
         In a report for sharing:
           shelter-1 is gallery
@@ -1029,6 +1039,7 @@ test "the days that keep the limits take in those of the included patches" with 
         The limits can be kept in 3 workdays.
         Later arrivals aren't counted, so a break may only have delayed a fire.
         These are a simple model's fires. Weigh them with what you know of the country.
+        The site has 0 protected cells and no slope map, so it's taken as flat.
 
         In a report for sharing:
           shelter-1 is gallery
@@ -1058,6 +1069,7 @@ test "included patches that take all the workdays are the only plan" with scenar
         Every allowed plan with gallery-near+creek-front was tried (1 in all).
         Later arrivals aren't counted, so a break may only have delayed a fire.
         These are a simple model's fires. Weigh them with what you know of the country.
+        The site has 0 protected cells and no slope map, so it's taken as flat.
 
         In a report for sharing:
           shelter-1 is gallery

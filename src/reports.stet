@@ -112,6 +112,11 @@ fn private_report(findings: Findings, site: Site) -> Text {
     text.add("Use a starts line to choose where.\n")
   }
 
+  // A site file that has lost its `protect` lines or its slope map is still a valid one.
+  protected = country.protected.size.with_noun("protected cell", "protected cells")
+  slopes = if site.has_slope_map { "a slope map" } else { "no slope map, so it's taken as flat" }
+  text.add("The site has {protected} and {slopes}.\n")
+
   for patch in country.patches {
     if not may_clear(country, patch) {
       text.add("{patch.name} is in no plan, as it touches a shelter or a protected cell.\n")

@@ -20,6 +20,7 @@ pub data Site {
   fires: List<Fire>,
   limits: List<Limit>,
   draws_from_whole_map: Bool,  // Some fires are drawn, and there's no `starts` line.
+  has_slope_map: Bool,
 } where Int(model.end()) * model.tick_seconds % 60 == 0
 
 // Whether the rules of spread stop following a fire after exactly this many minutes.
@@ -142,7 +143,7 @@ pub fn Site.read(text: Str) -> Site {
   land = read_land(file)
   written = written_fires(file, model, land)
   drawn = drawn_fires(file, model, land)
-  draws_from_whole_map = not drawn.is_empty() and file.every(:starts).is_empty()
+  draws_from_whole_map = not drawn.is_empty() and not file.has(:starts)
   fires = written + drawn
   if fires.is_empty() {
     fail Mistake { line: none, message: "there are no fires: add a `wind` line or a `fire` line" }
@@ -158,7 +159,14 @@ pub fn Site.read(text: Str) -> Site {
   }
 
   limits = read_limits(file, country.shelters, fires.size)
-  Site { country: Frozen.of(country), model, fires, limits, draws_from_whole_map }
+  Site {
+    country: Frozen.of(country),
+    model,
+    fires,
+    limits,
+    draws_from_whole_map,
+    has_slope_map: file.has(:slope_map),
+  }
 }
 
 // The cells in the areas of all the statements that have this keyword.

@@ -142,6 +142,10 @@ pub fn Statements.every(self, keyword: Keyword) -> List<Statement> {
   @list.filter(statement => statement.keyword == keyword)
 }
 
+pub fn Statements.has(self, keyword: Keyword) -> Bool {
+  @list.any(statement => statement.keyword == keyword)
+}
+
 pub fn Statements.only(self, keyword: Keyword) -> Statement? {
   claim if succeeds {
     every statement in @list {
