@@ -37,6 +37,7 @@ Decided by the owner
 - A name can give a location away, so a report for sharing has none. But an unknown command or option
   is repeated as it was typed, even with `--share`.
 - Fire spreads by the simple formulas below, which haven't been checked against real fires.
+- A try keeps its spell's pace even after the wind has dropped or turned, since that errs toward danger.
 - A fire is followed for six hours, unless the site file says otherwise.
 - A partial search may miss the best plan, so long as the report says that it was partial. `--tries`
   is 10,000 by default.

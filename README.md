@@ -5,7 +5,8 @@ fire under hundreds of wind histories, and ranks work plans by how often fire re
 The model is simple and hasn't been checked against real fires, so use it to compare plans, and
 weigh its answers with what you know of the country. Fires are followed for six hours unless you
 raise `spells`, so a break that only delays a fire past then counts as stopping it. Each report
-says how long they were followed.
+says how long they were followed. In changing winds,
+[a break can look much worse than it is](#a-wind-that-has-dropped).
 
     stet build -o tmp/firebreaks
     tmp/firebreaks rank examples/escarpment.site --top 3 --share
@@ -183,6 +184,28 @@ If there are too many ticks, the refusal gives the shortest that fits. With a ti
 report has this warning, whose second sentence is left out if no shorter tick fits:
 
     Ticks of 60 seconds slow the fires, so counts may be too low. The shortest tick that fits is 1 second.
+
+## A wind that has dropped
+**In changing winds, a break can look much worse than it is.** Once a wind has started a fire across a
+cell, the model keeps that pace to the far side, even if the wind drops or turns. That matters most on
+cleared ground, where one cell takes hours. The rule is kept because it errs toward danger.
+
+    cell-metres 30
+    workdays 1
+    fuel g 3 0.03
+    fuel-map
+    ggggg
+    end
+    shelter gallery 5,1
+    patch track 1 2,1
+    fire 1,1 20W 0
+    fire 1,1 20W 40E
+    fire 1,1 0
+
+With `track` cleared, the first two fires still reach `gallery`, in under four hours. Each has only
+half an hour of west wind, which would take it 4.5 metres into the 30-metre break, and the rest would
+take 14 hours in still air. But the model takes them across as if that wind had held, the first in a
+calm and the second against a strong east wind. Only the third fire, which never has a wind, is held back.
 
 ## What's proved, and what's tested
 **Proved,** for every run that gives an answer

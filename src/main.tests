@@ -1456,3 +1456,42 @@ test "a private report counts each protected cell once, and a shared one says no
     }
   })
 }
+
+// A try keeps its spell's pace to the end. README.md gives this example as a limit of the model.
+test "a wind that has dropped or turned still carries a fire over a break" with scenarios {
+  site = """
+    cell-metres 30
+    workdays 1
+    fuel g 3 0.03
+    fuel-map
+    ggggg
+    end
+    shelter gallery 5,1
+    patch track 1 2,1
+    fire 1,1 20W 0
+    fire 1,1 20W 40E
+    fire 1,1 0
+    """
+  with_site(site, () => {
+    expect run_command("compare site track") == CommandResult {
+      stdout: """
+        PRIVATE: for the rangers only. Use --share for a report to pass on.
+
+        How many of the same 3 fires reach each shelter within 6 hours, with up to 1 workday of clearing:
+
+        Rank  Days   gallery  Total  Clear
+           -     0  3 (100%)      3  (nothing)
+           1     1  2  (67%)      2  track
+
+        Later arrivals aren't counted, so a break may only have delayed a fire.
+        These are a simple model's fires. Weigh them with what you know of the country.
+        The site has 0 protected cells and no slope map, so it's taken as flat.
+
+        In a report for sharing:
+          shelter-1 is gallery
+          patch-1 is track
+
+        """,
+    }
+  })
+}
