@@ -1495,3 +1495,70 @@ test "a wind that has dropped or turned still carries a fire over a break" with 
     }
   })
 }
+
+// Only gallery-near keeps this limit, in 3 workdays.
+test "the days that keep the limits name the included patches that they pay for" with scenarios {
+  with_site("{with_car_park}\nlimit gallery 0%", () => {
+    expect run_command("rank site --include car-park").stdout
+      .contains("\nThe limits can be kept in 4 workdays with car-park.\n")
+  })
+}
+
+test "a complete search rules out only the plans with the included patches" with scenarios {
+  with_site("{with_car_park}\nlimit gallery 0%", () => {
+    expect run_command("rank site --include lookout-far --top 1") == CommandResult {
+      stdout: """
+        PRIVATE: for the rangers only. Use --share for a report to pass on.
+
+        How many of the same 12 fires reach each shelter within 6 hours, with up to 4 workdays of clearing:
+
+        Rank  Days    gallery   lookout     creek  Over  Total  Clear
+           -     0  *4  (33%)  6  (50%)  2  (17%)     4     12  (nothing)
+           1     4  *3  (25%)  3  (25%)  0   (0%)     3      6  gallery-far+lookout-far+creek-front
+
+        Every allowed plan with lookout-far was tried (7 in all).
+        The limit for gallery is 0%, or 0 fires.
+        Over adds up the fires above each limit (*), and counts before Total.
+        No allowed plan with lookout-far keeps the limits.
+        Later arrivals aren't counted, so a break may only have delayed a fire.
+        These are a simple model's fires. Weigh them with what you know of the country.
+        The site has 0 protected cells and no slope map, so it's taken as flat.
+
+        In a report for sharing:
+          shelter-1 is gallery
+          shelter-2 is lookout
+          shelter-3 is creek
+          patch-2 is gallery-far
+          patch-4 is lookout-far
+          patch-5 is creek-front
+
+        """,
+    }
+  })
+}
+
+test "a partial search speaks only for the plans with the included patches that it tried"
+    with scenarios {
+  with_site("{with_car_park}\nlimit gallery 0%\nlimit lookout 0%", () => {
+    expect run_command("rank site --include car-park --tries 1 --top 1 --share") == CommandResult {
+      stdout: """
+        For sharing: this report has no names or locations.
+
+        How many of the same 12 fires reach each shelter within 6 hours, with up to 4 workdays of clearing:
+
+        Rank  Days  shelter-1  shelter-2  shelter-3  Over  Total  Clear
+           -     0  *4  (33%)  *6  (50%)   2  (17%)    10     12  (nothing)
+           1     4  *4  (33%)   0   (0%)   2  (17%)     4      6  patch-3+patch-6
+
+        Only some allowed plans with patch-6 were tried (8). Raise --tries to look for a better one.
+        The limit for shelter-1 is 0%, or 0 fires.
+        The limit for shelter-2 is 0%, or 0 fires.
+        Over adds up the fires above each limit (*), and counts before Total.
+        No plan with patch-6 that was tried keeps the limits.
+        Later arrivals aren't counted, so a break may only have delayed a fire.
+        These are a simple model's fires. Weigh them with what you know of the country.
+
+        """,
+    }
+  })
+}
