@@ -1,4 +1,5 @@
 import random
+import ./commands
 import ./country { Patch, Shelter }
 import ./grid { Grid }
 import ./land { Fuel, Land, Slope }
@@ -170,6 +171,32 @@ test "the days that a search gives are enough for an allowed plan, and a complet
   found = drawn.search(included, 1 + tries % 20, :top(1))
   if found.fewest_days is some(days) { expect enough.has(days) }
   if found.is_complete { expect found.fewest_days == enough.min() }
+}
+
+// A reader takes a verdict to be about every plan that has the patches that it names.
+test "a report's verdict on the limits is true as it's worded" (seed: Int, pick: u8, tries: u8) {
+  drawn = drawn_site(seed)
+  if drawn.site.limits.is_empty() { return }
+  included = drawn.each_included(pick)
+  written: Text? = if included.is_empty() { none } else { included.map(id => "p{id}").join("+") }
+  report = commands.rank(drawn.site, written, :top(1), each(1 + tries % 4, 64), :rangers)
+  verdict = report.cut_text("Total.\n").1?.lines().first() else panic("there's no verdict")
+
+  names = included.sorted().map(id => "p{id}").join("+")
+  scope = if included.is_empty() { "" } else { " with {names}" }
+  enough =
+    drawn.choices_with(included).filter(choice => choice.over == 0).map(choice => choice.days)
+  kept_in = enough.sorted().map(days => {
+    "The limits can be kept in {days.with_noun("workday", "workdays")}{scope}."
+  })
+
+  if drawn.choices[0].over == 0 {
+    expect verdict == "The limits are kept with nothing cleared."
+  } else if report.contains("Only some allowed plans") {
+    expect kept_in.has(verdict) or verdict == "No plan{scope} that was tried keeps the limits."
+  } else {
+    expect verdict == (kept_in.first() else "No allowed plan{scope} keeps the limits.")
+  }
 }
 
 test "days lists the highest plan in the whole ranking for each number of days" (
