@@ -1,12 +1,7 @@
 # Notes
 
 ## Open questions about the spec
-- What should a complete search with `--include` say if none of its plans keeps the limits? The
-  ticket leaves the rest of the report as it was, which would be `No allowed plan keeps the limits.`
-  But a plan without the included patches may keep them, and the search tries none of those. So by
-  rule 9 it says `No plan that was tried keeps the limits.`
-
-The owner's earlier answers are under "Decided by the owner", below.
+None. The owner's earlier answers are under "Decided by the owner", below.
 
 ## Rules that must always hold
 1. No plan clears a cell that we said must be left alone, or a shelter itself.
@@ -22,7 +17,8 @@ The owner's earlier answers are under "Decided by the owner", below.
    each spread alone over the land that it leaves.
 8. The time that a report gives is the time for which its fires were followed.
 9. If a report says that the limits can be kept in some number of workdays, an allowed plan keeps
-   them in that many. If it says that no allowed plan does, none does.
+   them in that many. If it says that no allowed plan does, none does. Where it names patches, both
+   are about the plans that have those. A verdict never rules out plans that weren't tried.
 10. Limits change no plan's counts, and never allow a plan that wasn't allowed.
 11. With `--include`, every plan that's listed below the row for nothing cleared has every included
     patch, and has the days and counts that `compare` gives it.
@@ -94,8 +90,8 @@ Plans and reports
 - If the site has any limit, a report gives each one, in the shelters' order, directly above its line
   about later arrivals. It then says what Over is, and the first of these that's true: that the limits
   are kept with nothing cleared, the fewest workdays of any plan that was tried and keeps them, that
-  no allowed plan keeps them (only after a complete search without `--include`), or that none that
-  was tried does.
+  no allowed plan keeps them (only after a complete search), or that none that was tried does. With
+  `--include`, the last three name those patches, just as the line about what was tried does.
 - Every report's heading says how long its fires were followed, which is `spells` times
   `spell-minutes`. That's in hours and then minutes, without a part that's 0, as in `45 minutes`,
   `1 hour` or `25 hours 1 minute`. Hours never become days, and take commas, as in `1,000 hours`.

@@ -100,9 +100,9 @@ These are a simple model's fires. Weigh them with what you know of the country.
 ```
 
 The workdays that keep the limits are the fewest of any plan that was tried, even one that isn't
-listed. Only a complete search without `--include` says `No allowed plan keeps the limits.` Any other
-search and `compare` say `No plan that was tried keeps the limits.`, and may have missed one that
-does, or a quicker one.
+listed. Only a complete search says `No allowed plan keeps the limits.` A partial search and
+`compare` say `No plan that was tried keeps the limits.`, and may have missed one that does, or a
+quicker one.
 
 ## Work that's already promised
 Give `rank` or `days` the promised patches with `--include`. Give it once, and join its patches with
@@ -129,8 +129,15 @@ The search starts from those patches and adds others, so every plan has them all
 include theirs. Those patches alone are always in the ranking, even if they change no count. They're
 refused if `compare` would refuse them, as when they touch a protected cell or need too many days.
 
-A plan without them may keep the limits in fewer days, or when no plan with them does. So the report
-never says that no allowed plan keeps the limits. Run it without `--include` to find that out.
+A plan without them may keep the limits in fewer days, or when no plan with them does. So unless the
+limits are kept with nothing cleared, the verdict names those patches, in one of these forms:
+
+    The limits can be kept in 8 workdays with east-track.
+    No allowed plan with plains-track keeps the limits.
+    No plan with plains-track that was tried keeps the limits.
+
+The second follows only a complete search, and the third a partial one. Run it without `--include` to
+see what other plans can do. With the two limits above, the example then needs 5 workdays.
 
 ## The site file
 Start from [the example](examples/escarpment.site). Lines can come in any order, and `#` starts a
@@ -227,8 +234,9 @@ calm and the second against a strong east wind. Only the third fire, which never
 - The limits are just those of your `limit` lines, and each allows its percent of all the fires,
   rounded down.
 - If a report says that the limits are kept with nothing cleared, they are. If it says that they can
-  be kept in some number of workdays, an allowed plan keeps them in that many. If it says that no
-  allowed plan does, none does.
+  be kept in some number of workdays, an allowed plan keeps them in that many, and after a complete
+  search none is quicker. If it says that no allowed plan does, none does. With `--include`, those
+  two verdicts are true of the plans that have the patches that they name.
 - The time in a report's heading is exactly the time for which its fires were followed.
 - The ticks that a report gives are the one that its fires were followed in, and the shortest that
   fits.
@@ -241,8 +249,8 @@ calm and the second against a strong east wind. Only the third fire, which never
   out: its table, totals, Over, stars, percentages, names, hours and minutes, notes and warnings, or
   `map`'s picture.
 - Which plans are listed, and in what order. That includes that a complete search finds the best,
-  that the included patches alone are ranked, the number of plans tried, and that the workdays given
-  for keeping the limits are the fewest of any plan tried.
+  that the included patches alone are ranked, the number of plans tried, and that the workdays that
+  a partial search or `compare` gives for keeping the limits are the fewest of any plan tried.
 - That renaming or moving the shelters changes nothing in a report for sharing, so long as every
   plan's counts stay the same.
 - That a message about the site file has no name or place, and that with `--share`, nor has one about

@@ -1,10 +1,10 @@
 // What each command does, from a site to the text that it prints.
 import parallel
-import ./findings { Coverage, Listing, Prospect, shelter_label }
+import ./findings { Coverage, Findings, Listing, Prospect, shelter_label }
 import ./lanes { Pack }
 import ./picture
 import ./plain
-import ./plans { PatchId, Plan }
+import ./plans { PatchId, Plan, days_for_all }
 import ./reports { Readers, findings_of, report }
 import ./search { Question }
 import ./site { Site, is_followed_for }
@@ -29,13 +29,18 @@ spec fn question_of(site: Site) -> Question {
   Question { country: site.country, model: site.model, fires: site.fires, limits: site.limits }
 }
 
-// Whether what a report says about keeping the limits is true.
-spec fn is_true_of(site: Site, prospect: Prospect) -> Bool {
-  question = question_of(site)
+// Whether what a report says about keeping the limits is true of the patches that it names.
+spec fn is_true_of(site: Site, findings: Findings, prospect: Prospect) -> Bool {
+  (question, included) = (question_of(site), findings.included)
   match prospect {
     :kept_already => question.is_met_by([])
-    :kept_in(days) => question.can_be_met_in(days)
-    :impossible => every patches: List<PatchId> { not question.is_met_by(patches) }
+    :kept_in(days) => question.can_be_met_in(days, included)
+      and if findings.coverage is :all(_) {
+        every patches: List<PatchId> {
+          if question.is_met_with(patches, included) { days <= days_for_all(site.country, patches) }
+        }
+      }
+    :impossible => every patches: List<PatchId> { not question.is_met_with(patches, included) }
     :not_found => true
   }
 }
@@ -72,7 +77,7 @@ pub fn rank(
 
   claim every findings_of returned findings {
     findings.limits == site.limits
-      and if findings.prospect() returns prospect { is_true_of(site, prospect) }
+      and if findings.prospect() returns prospect { is_true_of(site, findings, prospect) }
   }
 
   // No listed plan drops work that's promised.
@@ -124,7 +129,7 @@ pub fn compare(site: Site, written_plans: [Text], readers: Readers) -> Text {
 
   claim every findings_of returned findings {
     findings.limits == site.limits
-      and if findings.prospect() returns prospect { is_true_of(site, prospect) }
+      and if findings.prospect() returns prospect { is_true_of(site, findings, prospect) }
   }
 
   claim if succeeds {

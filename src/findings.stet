@@ -15,7 +15,8 @@ pub type Coverage = all(Size) | part(Size) | chosen
 // Which plans of the ranking are listed: the first few, or the highest for each number of days.
 pub type Listing = top(Size) | by_days
 
-// What a report says of keeping the limits.
+// What a report says of keeping the limits. Apart from `kept_already`, it speaks only for the plans
+// that have the included patches, so its wording has to name those.
 pub type Prospect = kept_already | kept_in(days: Size) | impossible | not_found
 
 pub data Findings {
@@ -59,7 +60,8 @@ pub fn Findings.describe(
     for edit row in rows { _ = row.remove(0) }
   }
 
-  notes = @coverage_note(patch_name) + @limit_notes(shelters)
+  scope = if @included.is_empty() { "" } else { " with {plan_name(@included, patch_name)}" }
+  notes = @coverage_note(scope) + @limit_notes(shelters, scope)
   fires = @fire_count.with_noun("fire", "fires")
   time = hours_and_minutes(@minutes)
   workdays = @workdays.with_noun("workday", "workdays")
@@ -140,8 +142,7 @@ fn percent(count: Size, total: Size) -> Text {
   "({rounded}%)"
 }
 
-fn Findings.coverage_note(self, patch_name: fn(Size) -> Text) -> Text {
-  scope = if @included.is_empty() { "" } else { " with {plan_name(@included, patch_name)}" }
+fn Findings.coverage_note(self, scope: Str) -> Text {
   verdict = if @ranked.is_empty() { "None keeps a single fire from a shelter.\n" } else { "" }
   match @coverage {
     :all(0) => "No patch is both allowed and within the workdays.\n"
@@ -151,7 +152,7 @@ fn Findings.coverage_note(self, patch_name: fn(Size) -> Text) -> Text {
   }
 }
 
-fn Findings.limit_notes(self, shelters: [Text]) -> Text {
+fn Findings.limit_notes(self, shelters: [Text], scope: Str) -> Text {
   if @limits.is_empty() { return "" }
   var text = ""
   for limit in @limits {
@@ -162,18 +163,16 @@ fn Findings.limit_notes(self, shelters: [Text]) -> Text {
   text.add("Over adds up the fires above each limit (*), and counts before Total.\n")
   text + match @prospect() {
     :kept_already => "The limits are kept with nothing cleared.\n"
-    :kept_in(days) => "The limits can be kept in {days.with_noun("workday", "workdays")}.\n"
-    :impossible => "No allowed plan keeps the limits.\n"
-    :not_found => "No plan that was tried keeps the limits.\n"
+    :kept_in(days) => "The limits can be kept in {days.with_noun("workday", "workdays")}{scope}.\n"
+    :impossible => "No allowed plan{scope} keeps the limits.\n"
+    :not_found => "No plan{scope} that was tried keeps the limits.\n"
   }
 }
 
 pub fn Findings.prospect(self) -> Prospect {
   if over(@limits, @no_clearing) == 0 { return :kept_already }
   if @fewest_days is some(days) { return :kept_in(days) }
-
-  // A plan that lacks an included patch wasn't tried, and may keep the limits.
-  if @coverage is :all(_) and @included.is_empty() { :impossible } else { :not_found }
+  if @coverage is :all(_) { :impossible } else { :not_found }
 }
 
 expect [0, 1, 2, 399, 400].map(count => percent(count, 400))

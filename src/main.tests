@@ -1036,7 +1036,7 @@ test "the days that keep the limits take in those of the included patches" with 
         Every allowed plan with lookout-far was tried (7 in all).
         The limit for gallery is 25%, or 3 fires.
         Over adds up the fires above each limit (*), and counts before Total.
-        The limits can be kept in 3 workdays.
+        The limits can be kept in 3 workdays with lookout-far.
         Later arrivals aren't counted, so a break may only have delayed a fire.
         These are a simple model's fires. Weigh them with what you know of the country.
         The site has 0 protected cells and no slope map, so it's taken as flat.
@@ -1095,12 +1095,13 @@ test "a partial search names the included patches too" with scenarios {
 
 // Only gallery-near keeps this limit, and lookout-far leaves too few days for it.
 test "included patches that rule out keeping the limits don't make it impossible" with scenarios {
-  command = each("rank site", "rank site --share", "days site", "days site --share")
+  (share, name) = each(("", "lookout-far"), ("--share", "patch-4"))
+  command = "{each("rank", "days")} site {share}"
   with_site("{with_car_park}\nlimit gallery 0%", () => {
     expect run_command(command).stdout.contains("\nThe limits can be kept in 3 workdays.\n")
     report = run_command("{command} --include lookout-far").stdout
     expect report.contains("was tried (7 in all).")
-    expect report.contains("Total.\nNo plan that was tried keeps the limits.\nLater arrivals")
+    expect report.contains("Total.\nNo allowed plan with {name} keeps the limits.\nLater arrivals")
   })
 }
 

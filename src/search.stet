@@ -31,9 +31,13 @@ pub spec fn Question.is_met_by(self, patches: [PatchId]) -> Bool {
   }
 }
 
-pub spec fn Question.can_be_met_in(self, days: Int) -> Bool {
+pub spec fn Question.is_met_with(self, patches: [PatchId], included: [PatchId]) -> Bool {
+  @is_met_by(patches) and every id in included { patches.has(id) }
+}
+
+pub spec fn Question.can_be_met_in(self, days: Int, included: [PatchId]) -> Bool {
   any patches: List<PatchId> {
-    @is_met_by(patches) and days_for_all(@country, patches) == days
+    @is_met_with(patches, included) and days_for_all(@country, patches) == days
   }
 }
 
@@ -124,13 +128,13 @@ pub fn search(
     and result.no_clearing.is_of(country, model, fires)
   claim are_of(result.ranked, country, model, fires)
   claim all_include(result.ranked, promised)
-  claim if result.fewest_days is some(days) { question.can_be_met_in(days) }
+  claim if result.fewest_days is some(days) { question.can_be_met_in(days, promised) }
 
   // A complete search misses no plan that has the included patches and keeps the limits.
   claim if result.is_complete {
-    every added: List<PatchId> {
-      if question.is_met_by(promised + added) {
-        is_within(result.fewest_days, days_for_all(country, promised + added))
+    every patches: List<PatchId> {
+      if question.is_met_with(patches, promised) {
+        is_within(result.fewest_days, days_for_all(country, patches))
       }
     }
   }
@@ -151,7 +155,7 @@ pub fn search(
     // Every count is true, and so the days that keep the limits are those of a real plan.
     invariant are_of(round, country, model, fires)
       and are_of(found.ranked, country, model, fires)
-      and if found.fewest_days is some(days) { question.can_be_met_in(days) }
+      and if found.fewest_days is some(days) { question.can_be_met_in(days, promised) }
 
     // Patches are only ever added.
     invariant all_include(round, promised) and all_include(found.ranked, promised)
@@ -201,6 +205,16 @@ pub fn search(
     }
   } by {
     no_plan_is_larger(country, promised, size)
+  }
+
+  prove if found.is_complete {
+    every patches: List<PatchId> {
+      if question.is_met_with(patches, promised) {
+        is_within(found.fewest_days, days_for_all(country, patches))
+      }
+    }
+  } by {
+    promised_patches_can_come_first(question, promised, found.fewest_days)
   }
 
   found

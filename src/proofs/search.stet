@@ -169,3 +169,26 @@ proof fn no_plan_is_larger(country: Country, promised: [PatchId], size: Int) {
     if added.size >= size { part_of_a_plan_is_allowed(country, promised, added, size) }
   }
 }
+
+// A plan that has the promised patches, in any places, is those patches and then some added ones.
+proof fn promised_patches_can_come_first(question: Question, promised: [PatchId], fewest: Size?) {
+  require promised.all_distinct(id => id)
+  require every added: List<PatchId> {
+    if question.is_met_by(promised + added) {
+      is_within(fewest, days_for_all(question.country, promised + added))
+    }
+  }
+
+  claim every patches: List<PatchId> {
+    if question.is_met_with(patches, promised) {
+      is_within(fewest, days_for_all(question.country, patches))
+    }
+  } by {
+    if question.is_met_with(patches, promised) {
+      added = patches.filter(id => not promised.has(id))
+      prove patches.all_distinct(id => id)
+      prove is_permutation(patches, promised + added)
+      order_of_patches_is_ignored(question, patches, promised + added)
+    }
+  }
+}
