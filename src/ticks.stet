@@ -41,8 +41,6 @@ proof fn most_ticks_are_shortest(spell_seconds: Int, spells: Int, spell_ticks: I
   } by {
     if fits(shorter, spell_seconds, spells) {
       more = spell_seconds / shorter
-      prove spell_seconds == more * shorter
-      prove spell_ticks < more <= 65_535 / spells
       prove spell_seconds % more == 0
     }
   }
