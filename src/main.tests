@@ -1,28 +1,9 @@
 // These tests run the real main on a simulated machine.
 import random
 import server/scenarios { CommandResult, run_command, write_file }
-
-// A shelter at each end of a strip of grass. Clearing stops a fire dead. In still air a fire gets
-// three cells from its start, so only the windy one in the middle reaches the east shelter.
-const strip = """
-  cell-metres 30
-  workdays 3
-  spells 1
-  fuel g 3.1 0
-  fuel-map
-  ggggggggggg
-  end
-  shelter Emu 1,1
-  shelter Turtle 11,1
-  protect 8,1
-  patch west 2 3,1
-  patch east 1 9,1
-  patch by-the-spring 1 7,1:8,1
-  patch everything 4 3,1:7,1
-  fire 4,1 0
-  fire 5,1 0
-  fire 6,1 20W
-  """
+import ./end_to_end/sites {
+  divided, long_strip, overhang, three_shelters, two_shelters, with_car_park,
+}
 
 fn with_site(text: Str, scene: fn()) {
   scenarios.run(main, autostart: false, () => {
@@ -32,7 +13,7 @@ fn with_site(text: Str, scene: fn()) {
 }
 
 test "rank lists the plans for the rangers" with scenarios {
-  with_site(strip, () => {
+  with_site(two_shelters, () => {
     expect run_command("rank site") == CommandResult {
       stdout: """
         PRIVATE: for the rangers only. Use --share for a report to pass on.
@@ -64,7 +45,7 @@ test "rank lists the plans for the rangers" with scenarios {
 }
 
 test "a report for sharing has only numbers" with scenarios {
-  with_site(strip, () => {
+  with_site(two_shelters, () => {
     expect run_command("rank site --share --top 1") == CommandResult {
       stdout: """
         For sharing: this report has no names or locations.
@@ -130,18 +111,18 @@ test "moving and renaming the shelters changes nothing in a report for sharing" 
 }
 
 test "the report says when no plan is allowed, none helps, or some weren't tried" with scenarios {
-  with_site(strip.replace("workdays 3", "workdays 0"), () => {
+  with_site(two_shelters.replace("workdays 3", "workdays 0"), () => {
     expect run_command("rank site").stdout.contains("No patch is both allowed and within")
-    write_file("site", strip.replace("3.1 0", "3.1 3.1"))
+    write_file("site", two_shelters.replace("3.1 0", "3.1 3.1"))
     expect run_command("rank site").stdout.contains("(3 in all).\nNone keeps a single fire")
-    write_file("site", strip.replace("workdays 3", "workdays 9"))
+    write_file("site", two_shelters.replace("workdays 3", "workdays 9"))
     expect run_command("rank site --tries 1").stdout
       .contains("Only some allowed plans were tried (6)")
   })
 }
 
 test "each failure has its exit code" with scenarios {
-  with_site(strip.replace("shelter Emu 1,1", "shelter Emu 12,1"), () => {
+  with_site(two_shelters.replace("shelter Emu 1,1", "shelter Emu 12,1"), () => {
     expect run_command("rank site")
       == CommandResult { exit_code: 1, stderr: "firebreaks: line 8: a cell is off the map\n" }
     expect run_command("rank x")
@@ -152,7 +133,7 @@ test "each failure has its exit code" with scenarios {
 }
 
 test "compare ranks the rangers' own plans" with scenarios {
-  with_site(strip, () => {
+  with_site(two_shelters, () => {
     rows = """
          -     0   2  (67%)   1  (33%)      3  (nothing)
          1     3   0   (0%)   0   (0%)      0  patch-1+patch-2
@@ -172,14 +153,14 @@ table BadPlan | written: Str         | message: Str {
 
 test "the rangers' own plans have to keep the rules too" with scenarios {
   plan = each(BadPlan.all)
-  with_site(strip, () => {
+  with_site(two_shelters, () => {
     expect run_command("compare site west {plan.written}")
       == CommandResult { exit_code: 1, stderr: "firebreaks: {plan.message}\n" }
   })
 }
 
 test "map draws one fire, and can't be asked for a copy to share" with scenarios {
-  with_site(strip, () => {
+  with_site(two_shelters, () => {
     expect run_command("map site 1 --plan west") == CommandResult {
       stdout: """
         PRIVATE: for the rangers only. This map shows where the shelters are.
@@ -202,21 +183,21 @@ test "map draws one fire, and can't be asked for a copy to share" with scenarios
 
 // With the west patch cleared, the three fires burn 4, 5 and 8 cells.
 test "check counts the ticks that it compared" with scenarios {
-  with_site(strip, () => {
+  with_site(two_shelters, () => {
     expect run_command("check site --plan west").stdout
       == "The fast and plain versions agree on all 17 arrival ticks of 3 fires.\n"
   })
 }
 
 test "a shelter that's mapped deep in rock isn't just shown as safe" with scenarios {
-  with_site(strip.replace("ggggggggggg", "^^ggggggggg") + "\nfuel ^ 0 0", () => {
+  with_site(two_shelters.replace("ggggggggggg", "^^ggggggggg") + "\nfuel ^ 0 0", () => {
     report = run_command("rank site").stdout
     expect report.contains("No fire reaches Emu at all.") and not report.contains("reaches Turtle")
   })
 }
 
 test "with --share, a refused plan doesn't say where its patch is" with scenarios {
-  with_site("{strip}\npatch Emu-at-the-creek-mouth 1 1,1", () => {
+  with_site("{two_shelters}\npatch Emu-at-the-creek-mouth 1 1,1", () => {
     expect run_command("compare site Emu-at-the-creek-mouth --share") == CommandResult {
       exit_code: 1,
       stderr: "firebreaks: a plan is refused: run without --share to see why\n",
@@ -252,24 +233,6 @@ test "with --share, no message depends on a name or a place either" (
     expect run_shared(file, plans, 0, "Emu") == run_shared(file, plans, columns % 20, "creek-mouth")
   })
 }
-
-// Clearing the track holds one fire up for eight hours. The other starts beyond it.
-const overhang = """
-  cell-metres 30
-  workdays 2
-  fuel g 3 0.06
-  fuel ^ 0 0
-  fuel-map
-  gggggggg^^^
-  gggggggg^^^
-  gggggggg^^^
-  end
-  shelter overhang 7,2
-  patch track 2 3,1:3,3
-  patch front 1 5,1:5,2
-  fire 1,2 0
-  fire 4,2 0
-  """
 
 fn each_report() -> Str {
   each(
@@ -506,7 +469,7 @@ test "a second --plan is a wrong option, even if it's the same plan" with scenar
 }
 
 test "one --plan can join patches, and other options can still be repeated" with scenarios {
-  with_site(strip, () => {
+  with_site(two_shelters, () => {
     expect run_command("map site 3 --plan west+east").stdout.contains("\nS.#63*01#.S\n")
     expect run_command("rank site --top 3 --top 1 --tries 1 --tries 9 --share --share")
       == run_command("rank site --top 1 --tries 9 --share")
@@ -543,37 +506,6 @@ test "rank tries 10,000 plans of each size, unless --tries says otherwise" with 
     expect run_command("rank --help").stdout.contains("(10000 by default)")
   })
 }
-
-// Three shelters, each on its own stretch of grass. Four, six and two of the fires reach them.
-const three_shelters = """
-  cell-metres 10
-  workdays 4
-  fuel g 6 0
-  fuel ^ 0 0
-  fuel-map
-  gggggggg^gggggggg^ggggg
-  end
-  shelter gallery 1,1
-  shelter lookout 10,1
-  shelter creek 19,1
-  patch gallery-near 3 3,1
-  patch gallery-far 1 7,1
-  patch lookout-near 3 12,1
-  patch lookout-far 2 15,1
-  patch creek-front 1 21,1
-  fire 4,1 0
-  fire 5,1 0
-  fire 6,1 0
-  fire 8,1 0
-  fire 13,1 0
-  fire 14,1 0
-  fire 14,1 0
-  fire 16,1 0
-  fire 17,1 0
-  fire 17,1 0
-  fire 22,1 0
-  fire 23,1 0
-  """
 
 test "limits change neither map nor check" with scenarios {
   command = each("map site 4", "map site 1 --plan gallery-near", "check site --plan lookout-far")
@@ -755,7 +687,7 @@ test "a report says no more about keeping the limits than its search found out" 
 }
 
 test "a limit's fires and workdays take commas, as in the heading" with scenarios {
-  site = strip.replace("workdays 3", "workdays 2000").replace("west 2", "west 1200")
+  site = two_shelters.replace("workdays 3", "workdays 2000").replace("west 2", "west 1200")
   with_site("{site}\n{"fire 4,1 0\n".repeat(1997)}limit Emu 50%", () => {
     report = run_command("compare site west").stdout
     expect report.contains("The limit for Emu is 50%, or 1,000 fires.\n")
@@ -892,9 +824,6 @@ test "days has rank's options but for --top, and is in the help" with scenarios 
     expect run_command("days --help").stdout.contains("(10000 by default)")
   })
 }
-
-// The car park is on rock, so clearing it changes no count.
-const with_car_park = three_shelters + "\npatch car-park 1 9,1"
 
 test "rank --include lists only the plans that have the patch" with scenarios {
   with_site(with_car_park, () => {
@@ -1109,7 +1038,7 @@ test "--include refuses a plan just as compare does" with scenarios {
   command = each("rank", "days")
   written = each(each(BadPlan.all).written, "west+river", "west+", "")
   share = each("", "--share")
-  with_site(strip, () => {
+  with_site(two_shelters, () => {
     refused = run_command("compare site '{written}' {share}")
     expect refused.exit_code == 1
     expect run_command("{command} site --include='{written}' {share}") == refused
@@ -1133,15 +1062,15 @@ test "a second --include is a wrong option, even if it's the same plan" with sce
 }
 
 test "a value or a file that's named --include isn't a second one" with scenarios {
-  with_site(strip.replace("patch west", "patch --include"), () => {
-    write_file("./--include", strip)
+  with_site(two_shelters.replace("patch west", "patch --include"), () => {
+    write_file("./--include", two_shelters)
     expect run_command("rank site --include=--include").stdout.contains("with --include was tried")
     expect run_command("rank --include west -- --include").stdout.contains("with west was tried")
   })
 }
 
 test "only rank and days take --include, and their help shows it" with scenarios {
-  with_site(strip, () => {
+  with_site(two_shelters, () => {
     for command in ["compare site east", "map site 1", "check site"] {
       expect run_command("{command} --include west").exit_code == 2
     }
@@ -1155,22 +1084,6 @@ test "only rank and days take --include, and their help shows it" with scenarios
     }
   })
 }
-
-// Each cell takes 100 seconds to cross, so both fires reach the shelter within half an hour. Ticks
-// of a minute round that up to 120 seconds.
-const long_strip = """
-  cell-metres 10
-  workdays 2
-  fuel g 6 0
-  fuel-map
-  gggggggggggggggggggg
-  end
-  shelter gallery 1,1
-  limit gallery 50%
-  patch track 2 10,1
-  fire 5,1 0
-  fire 18,1 0
-  """
 
 test "a report warns of a long tick, which can make it seem that no work is needed" with scenarios {
   with_site("{long_strip}\nspells 1", () => {
@@ -1238,24 +1151,6 @@ test "any tick above 1 is warned of, and the tick that's advised is the shortest
     expect answer.stdout.count("Ticks") == if tick > 1 { 1 } else { 0 }
   })
 }
-
-// These fires are drawn, and those that start east of the rock never reach the gallery.
-const divided = """
-  cell-metres 10
-  workdays 2
-  fuel g 6 0
-  fuel ^ 0 0
-  fuel-map
-  gggggg^gggg
-  gggggg^gggg
-  end
-  shelter gallery 1,1
-  limit gallery 25%
-  patch front 1 3,1:3,2
-  patch gap 1 5,1:5,2
-  wind 20E 1
-  fires 8
-  """
 
 const whole_map_warning = "Fires are drawn from the whole map, so its size affects the limits. Use a starts line to choose where.\n"
 
