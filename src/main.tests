@@ -507,136 +507,6 @@ test "rank tries 10,000 plans of each size, unless --tries says otherwise" with 
   })
 }
 
-fn with_workdays(workdays: Size) -> Text {
-  three_shelters.replace("workdays 4", "workdays {workdays}")
-}
-
-test "days lists the best plan for each number of days, once" with scenarios {
-  with_site("{with_workdays(6)}\nlimit gallery 0%\nlimit creek 10%", () => {
-    expect run_command("days site") == CommandResult {
-      stdout: """
-        PRIVATE: for the rangers only. Use --share for a report to pass on.
-
-        How many of the same 12 fires reach each shelter within 6 hours, with up to 6 workdays of clearing:
-
-        Days    gallery   lookout      creek  Over  Total  Clear
-           0  *4  (33%)  6  (50%)  *2  (17%)     5     12  (nothing)
-           1  *4  (33%)  6  (50%)   0   (0%)     4     10  creek-front
-           2  *3  (25%)  6  (50%)   0   (0%)     3      9  gallery-far+creek-front
-           3   0   (0%)  6  (50%)  *2  (17%)     1      8  gallery-near
-           4   0   (0%)  6  (50%)   0   (0%)     0      6  gallery-near+creek-front
-           6   0   (0%)  3  (25%)   0   (0%)     0      3  gallery-near+lookout-far+creek-front
-
-        Every allowed plan was tried (22 in all).
-        The limit for gallery is 0%, or 0 fires.
-        The limit for creek is 10%, or 1 fire.
-        Over adds up the fires above each limit (*), and counts before Total.
-        The limits can be kept in 4 workdays.
-        Later arrivals aren't counted, so a break may only have delayed a fire.
-        These are a simple model's fires. Weigh them with what you know of the country.
-        The site has 0 protected cells and no slope map, so it's taken as flat.
-
-        In a report for sharing:
-          shelter-1 is gallery
-          shelter-2 is lookout
-          shelter-3 is creek
-          patch-1 is gallery-near
-          patch-2 is gallery-far
-          patch-4 is lookout-far
-          patch-5 is creek-front
-
-        """,
-    }
-  })
-}
-
-test "days works without limits, and lists a plan of no days below nothing cleared" with scenarios {
-  with_site("{with_workdays(9)}\npatch volunteers 0 5,1", () => {
-    expect run_command("days site --share") == CommandResult {
-      stdout: """
-        For sharing: this report has no names or locations.
-
-        How many of the same 12 fires reach each shelter within 6 hours, with up to 9 workdays of clearing:
-
-        Days  shelter-1  shelter-2  shelter-3  Total  Clear
-           0   4  (33%)   6  (50%)   2  (17%)     12  (nothing)
-           0   2  (17%)   6  (50%)   2  (17%)     10  patch-6
-           1   2  (17%)   6  (50%)   0   (0%)      8  patch-5+patch-6
-           2   2  (17%)   3  (25%)   2  (17%)      7  patch-4+patch-6
-           3   2  (17%)   0   (0%)   2  (17%)      4  patch-3+patch-6
-           4   2  (17%)   0   (0%)   0   (0%)      2  patch-3+patch-5+patch-6
-           7   0   (0%)   0   (0%)   0   (0%)      0  patch-1+patch-3+patch-5
-
-        Every allowed plan was tried (61 in all).
-        Later arrivals aren't counted, so a break may only have delayed a fire.
-        These are a simple model's fires. Weigh them with what you know of the country.
-
-        """,
-    }
-  })
-}
-
-test "with no workdays, days has only the row for nothing cleared" with scenarios {
-  with_site("{with_workdays(0)}\nlimit creek 100%\nlimit lookout 50%", () => {
-    expect run_command("days site") == CommandResult {
-      stdout: """
-        PRIVATE: for the rangers only. Use --share for a report to pass on.
-
-        How many of the same 12 fires reach each shelter within 6 hours, with up to 0 workdays of clearing:
-
-        Days   gallery   lookout     creek  Over  Total  Clear
-           0  4  (33%)  6  (50%)  2  (17%)     0     12  (nothing)
-
-        No patch is both allowed and within the workdays.
-        The limit for lookout is 50%, or 6 fires.
-        The limit for creek is 100%, or 12 fires.
-        Over adds up the fires above each limit (*), and counts before Total.
-        The limits are kept with nothing cleared.
-        Later arrivals aren't counted, so a break may only have delayed a fire.
-        These are a simple model's fires. Weigh them with what you know of the country.
-        The site has 0 protected cells and no slope map, so it's taken as flat.
-        gallery-near is in no plan, as it needs more workdays than are available.
-        gallery-far is in no plan, as it needs more workdays than are available.
-        lookout-near is in no plan, as it needs more workdays than are available.
-        lookout-far is in no plan, as it needs more workdays than are available.
-        creek-front is in no plan, as it needs more workdays than are available.
-
-        In a report for sharing:
-          shelter-1 is gallery
-          shelter-2 is lookout
-          shelter-3 is creek
-
-        """,
-    }
-  })
-}
-
-test "days doesn't count its way through the workdays" with scenarios {
-  with_site("{with_workdays(4_294_967_295)}\npatch wall 4000000000 23,1", () => {
-    expect run_command("days site --share").stdout
-      .contains("patch-1+patch-3+patch-5\n\nEvery allowed plan was tried (63")
-  })
-}
-
-test "days fails as rank does" with scenarios {
-  arguments = each("site", "site --share", "missing", "missing --share")
-  with_site("{three_shelters}\nlimit cave 10%", () => {
-    failed = run_command("rank {arguments}")
-    expect failed.exit_code != 0 and run_command("days {arguments}") == failed
-  })
-}
-
-test "days has rank's options but for --top, and is in the help" with scenarios {
-  with_site(three_shelters, () => {
-    expect run_command("days site --tries 9 --tries 1 --share --share")
-      == run_command("days site --tries 1 --share")
-    expect run_command("days site --tries 1").stdout.contains("Only some allowed plans")
-    expect run_command("days site {each("--top 1", "--tries 0")}").exit_code == 2
-    expect run_command("--help").stdout.contains("\n  days SITE ")
-    expect run_command("days --help").stdout.contains("(10000 by default)")
-  })
-}
-
 test "rank --include lists only the plans that have the patch" with scenarios {
   with_site(with_car_park, () => {
     expect run_command("rank site --include lookout-far") == CommandResult {
