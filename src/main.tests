@@ -1,9 +1,7 @@
 // These tests run the real main on a simulated machine.
 import random
 import server/scenarios { CommandResult, run_command, write_file }
-import ./end_to_end/sites {
-  divided, long_strip, overhang, three_shelters, two_shelters, with_car_park,
-}
+import ./end_to_end/sites { BadPlan, divided, long_strip, overhang, two_shelters }
 
 pub fn with_site(text: Str, scene: fn()) {
   scenarios.run(main, autostart: false, () => {
@@ -142,13 +140,6 @@ test "compare ranks the rangers' own plans" with scenarios {
     expect run_command("compare site east east+west --share").stdout.contains(rows)
     expect run_command("compare site east").stdout.contains("(0%)      2  east\n")
   })
-}
-
-table BadPlan | written: Str         | message: Str {
-  protected   | "west+by-the-spring" | "by-the-spring touches a shelter or a protected cell"
-  too_long    | "everything"         | "everything takes the plan over the workdays that are available"
-  repeated    | "east+east"          | "east is in the plan twice"
-  unknown     | "north"              | "no patch is named 'north'"
 }
 
 test "the rangers' own plans have to keep the rules too" with scenarios {
@@ -507,266 +498,6 @@ test "rank tries 10,000 plans of each size, unless --tries says otherwise" with 
   })
 }
 
-test "rank --include lists only the plans that have the patch" with scenarios {
-  with_site(with_car_park, () => {
-    expect run_command("rank site --include lookout-far") == CommandResult {
-      stdout: """
-        PRIVATE: for the rangers only. Use --share for a report to pass on.
-
-        How many of the same 12 fires reach each shelter within 6 hours, with up to 4 workdays of clearing:
-
-        Rank  Days   gallery   lookout     creek  Total  Clear
-           -     0  4  (33%)  6  (50%)  2  (17%)     12  (nothing)
-           1     4  3  (25%)  3  (25%)  0   (0%)      6  gallery-far+lookout-far+creek-front
-           2     3  4  (33%)  3  (25%)  0   (0%)      7  lookout-far+creek-front
-           3     3  3  (25%)  3  (25%)  2  (17%)      8  gallery-far+lookout-far
-           4     2  4  (33%)  3  (25%)  2  (17%)      9  lookout-far
-
-        Every allowed plan with lookout-far was tried (7 in all).
-        Later arrivals aren't counted, so a break may only have delayed a fire.
-        These are a simple model's fires. Weigh them with what you know of the country.
-        The site has 0 protected cells and no slope map, so it's taken as flat.
-
-        In a report for sharing:
-          shelter-1 is gallery
-          shelter-2 is lookout
-          shelter-3 is creek
-          patch-2 is gallery-far
-          patch-4 is lookout-far
-          patch-5 is creek-front
-
-        """,
-    }
-  })
-}
-
-test "an included patch that changes no count is in every plan, and costs its days" with scenarios {
-  with_site(with_car_park, () => {
-    expect run_command("rank site --include car-park --top 3") == CommandResult {
-      stdout: """
-        PRIVATE: for the rangers only. Use --share for a report to pass on.
-
-        How many of the same 12 fires reach each shelter within 6 hours, with up to 4 workdays of clearing:
-
-        Rank  Days   gallery   lookout     creek  Total  Clear
-           -     0  4  (33%)  6  (50%)  2  (17%)     12  (nothing)
-           1     4  4  (33%)  0   (0%)  2  (17%)      6  lookout-near+car-park
-           2     4  4  (33%)  3  (25%)  0   (0%)      7  lookout-far+creek-front+car-park
-           3     4  3  (25%)  3  (25%)  2  (17%)      8  gallery-far+lookout-far+car-park
-
-        Every allowed plan with car-park was tried (9 in all).
-        Later arrivals aren't counted, so a break may only have delayed a fire.
-        These are a simple model's fires. Weigh them with what you know of the country.
-        The site has 0 protected cells and no slope map, so it's taken as flat.
-
-        In a report for sharing:
-          shelter-1 is gallery
-          shelter-2 is lookout
-          shelter-3 is creek
-          patch-2 is gallery-far
-          patch-3 is lookout-near
-          patch-4 is lookout-far
-          patch-5 is creek-front
-          patch-6 is car-park
-
-        """,
-    }
-  })
-}
-
-test "days lists the included patches alone, even if they change no count" with scenarios {
-  with_site(with_car_park, () => {
-    expect run_command("days site --include car-park") == CommandResult {
-      stdout: """
-        PRIVATE: for the rangers only. Use --share for a report to pass on.
-
-        How many of the same 12 fires reach each shelter within 6 hours, with up to 4 workdays of clearing:
-
-        Days   gallery   lookout     creek  Total  Clear
-           0  4  (33%)  6  (50%)  2  (17%)     12  (nothing)
-           1  4  (33%)  6  (50%)  2  (17%)     12  car-park
-           2  4  (33%)  6  (50%)  0   (0%)     10  creek-front+car-park
-           3  4  (33%)  3  (25%)  2  (17%)      9  lookout-far+car-park
-           4  4  (33%)  0   (0%)  2  (17%)      6  lookout-near+car-park
-
-        Every allowed plan with car-park was tried (9 in all).
-        Later arrivals aren't counted, so a break may only have delayed a fire.
-        These are a simple model's fires. Weigh them with what you know of the country.
-        The site has 0 protected cells and no slope map, so it's taken as flat.
-
-        In a report for sharing:
-          shelter-1 is gallery
-          shelter-2 is lookout
-          shelter-3 is creek
-          patch-3 is lookout-near
-          patch-4 is lookout-far
-          patch-5 is creek-front
-          patch-6 is car-park
-
-        """,
-    }
-  })
-}
-
-test "a report for sharing numbers the included patches, in the file's order" with scenarios {
-  with_site(with_car_park, () => {
-    expect run_command("rank site --include creek-front+gallery-far --share") == CommandResult {
-      stdout: """
-        For sharing: this report has no names or locations.
-
-        How many of the same 12 fires reach each shelter within 6 hours, with up to 4 workdays of clearing:
-
-        Rank  Days  shelter-1  shelter-2  shelter-3  Total  Clear
-           -     0   4  (33%)   6  (50%)   2  (17%)     12  (nothing)
-           1     4   3  (25%)   3  (25%)   0   (0%)      6  patch-2+patch-4+patch-5
-           2     2   3  (25%)   6  (50%)   0   (0%)      9  patch-2+patch-5
-
-        Every allowed plan with patch-2+patch-5 was tried (3 in all).
-        Later arrivals aren't counted, so a break may only have delayed a fire.
-        These are a simple model's fires. Weigh them with what you know of the country.
-
-        """,
-    }
-  })
-}
-
-test "the days that keep the limits take in those of the included patches" with scenarios {
-  with_site("{with_car_park}\nlimit gallery 25%", () => {
-    expect run_command("days site --include lookout-far") == CommandResult {
-      stdout: """
-        PRIVATE: for the rangers only. Use --share for a report to pass on.
-
-        How many of the same 12 fires reach each shelter within 6 hours, with up to 4 workdays of clearing:
-
-        Days    gallery   lookout     creek  Over  Total  Clear
-           0  *4  (33%)  6  (50%)  2  (17%)     1     12  (nothing)
-           2  *4  (33%)  3  (25%)  2  (17%)     1      9  lookout-far
-           3   3  (25%)  3  (25%)  2  (17%)     0      8  gallery-far+lookout-far
-           4   3  (25%)  3  (25%)  0   (0%)     0      6  gallery-far+lookout-far+creek-front
-
-        Every allowed plan with lookout-far was tried (7 in all).
-        The limit for gallery is 25%, or 3 fires.
-        Over adds up the fires above each limit (*), and counts before Total.
-        The limits can be kept in 3 workdays with lookout-far.
-        Later arrivals aren't counted, so a break may only have delayed a fire.
-        These are a simple model's fires. Weigh them with what you know of the country.
-        The site has 0 protected cells and no slope map, so it's taken as flat.
-
-        In a report for sharing:
-          shelter-1 is gallery
-          shelter-2 is lookout
-          shelter-3 is creek
-          patch-2 is gallery-far
-          patch-4 is lookout-far
-          patch-5 is creek-front
-
-        """,
-    }
-  })
-}
-
-test "included patches that take all the workdays are the only plan" with scenarios {
-  with_site(with_car_park, () => {
-    expect run_command("rank site --include creek-front+gallery-near") == CommandResult {
-      stdout: """
-        PRIVATE: for the rangers only. Use --share for a report to pass on.
-
-        How many of the same 12 fires reach each shelter within 6 hours, with up to 4 workdays of clearing:
-
-        Rank  Days   gallery   lookout     creek  Total  Clear
-           -     0  4  (33%)  6  (50%)  2  (17%)     12  (nothing)
-           1     4  0   (0%)  6  (50%)  0   (0%)      6  gallery-near+creek-front
-
-        Every allowed plan with gallery-near+creek-front was tried (1 in all).
-        Later arrivals aren't counted, so a break may only have delayed a fire.
-        These are a simple model's fires. Weigh them with what you know of the country.
-        The site has 0 protected cells and no slope map, so it's taken as flat.
-
-        In a report for sharing:
-          shelter-1 is gallery
-          shelter-2 is lookout
-          shelter-3 is creek
-          patch-1 is gallery-near
-          patch-5 is creek-front
-
-        """,
-    }
-  })
-}
-
-test "a partial search names the included patches too" with scenarios {
-  command = each("rank", "days")
-  (share, name) = each(("", "car-park"), ("--share", "patch-6"))
-  with_site(with_car_park, () => {
-    expect run_command("{command} site --include car-park --tries 1 {share}").stdout.contains(
-      "\nOnly some allowed plans with {name} were tried (8). Raise --tries to look for a better one.\n"
-    )
-  })
-}
-
-// Only gallery-near keeps this limit, and lookout-far leaves too few days for it.
-test "included patches that rule out keeping the limits don't make it impossible" with scenarios {
-  (share, name) = each(("", "lookout-far"), ("--share", "patch-4"))
-  command = "{each("rank", "days")} site {share}"
-  with_site("{with_car_park}\nlimit gallery 0%", () => {
-    expect run_command(command).stdout.contains("\nThe limits can be kept in 3 workdays.\n")
-    report = run_command("{command} --include lookout-far").stdout
-    expect report.contains("was tried (7 in all).")
-    expect report.contains("Total.\nNo allowed plan with {name} keeps the limits.\nLater arrivals")
-  })
-}
-
-test "--include refuses a plan just as compare does" with scenarios {
-  command = each("rank", "days")
-  written = each(each(BadPlan.all).written, "west+river", "west+", "")
-  share = each("", "--share")
-  with_site(two_shelters, () => {
-    refused = run_command("compare site '{written}' {share}")
-    expect refused.exit_code == 1
-    expect run_command("{command} site --include='{written}' {share}") == refused
-  })
-}
-
-test "a second --include is a wrong option, even if it's the same plan" with scenarios {
-  command = each("rank site", "days site", "rank site --share", "days missing")
-  options = each(
-    "--include creek-front --include car-park",
-    "--include car-park --include=car-park",
-    "--include= --tries 1 --tries 2 --include car-park",
-  )
-
-  with_site(with_car_park, () => {
-    expect run_command("{command} {options}") == CommandResult {
-      exit_code: 2,
-      stderr: "firebreaks: --include was given twice: join patches with +, as PATCH+PATCH (see --help)\n",
-    }
-  })
-}
-
-test "a value or a file that's named --include isn't a second one" with scenarios {
-  with_site(two_shelters.replace("patch west", "patch --include"), () => {
-    write_file("./--include", two_shelters)
-    expect run_command("rank site --include=--include").stdout.contains("with --include was tried")
-    expect run_command("rank --include west -- --include").stdout.contains("with west was tried")
-  })
-}
-
-test "only rank and days take --include, and their help shows it" with scenarios {
-  with_site(two_shelters, () => {
-    for command in ["compare site east", "map site 1", "check site"] {
-      expect run_command("{command} --include west").exit_code == 2
-    }
-
-    expect run_command("--help").stdout.contains("--include PLAN")
-    for command in ["rank", "days"] {
-      expect run_command("{command} --help").stdout
-        .contains("--include PLAN  keep these patches in every plan, written as PATCH+PATCH\n")
-      expect run_command("{command} site --tries 1 --include west --tries 9 --share --share")
-        == run_command("{command} site --include west --tries 9 --share")
-    }
-  })
-}
-
 test "a report warns of a long tick, which can make it seem that no work is needed" with scenarios {
   with_site("{long_strip}\nspells 1", () => {
     expect run_command("rank site --share").stdout.contains("can be kept in 2 workdays.")
@@ -1068,73 +799,6 @@ test "a wind that has dropped or turned still carries a fire over a break" with 
         In a report for sharing:
           shelter-1 is gallery
           patch-1 is track
-
-        """,
-    }
-  })
-}
-
-// Only gallery-near keeps this limit, in 3 workdays.
-test "the days that keep the limits name the included patches that they pay for" with scenarios {
-  with_site("{with_car_park}\nlimit gallery 0%", () => {
-    expect run_command("rank site --include car-park").stdout
-      .contains("\nThe limits can be kept in 4 workdays with car-park.\n")
-  })
-}
-
-test "a complete search rules out only the plans with the included patches" with scenarios {
-  with_site("{with_car_park}\nlimit gallery 0%", () => {
-    expect run_command("rank site --include lookout-far --top 1") == CommandResult {
-      stdout: """
-        PRIVATE: for the rangers only. Use --share for a report to pass on.
-
-        How many of the same 12 fires reach each shelter within 6 hours, with up to 4 workdays of clearing:
-
-        Rank  Days    gallery   lookout     creek  Over  Total  Clear
-           -     0  *4  (33%)  6  (50%)  2  (17%)     4     12  (nothing)
-           1     4  *3  (25%)  3  (25%)  0   (0%)     3      6  gallery-far+lookout-far+creek-front
-
-        Every allowed plan with lookout-far was tried (7 in all).
-        The limit for gallery is 0%, or 0 fires.
-        Over adds up the fires above each limit (*), and counts before Total.
-        No allowed plan with lookout-far keeps the limits.
-        Later arrivals aren't counted, so a break may only have delayed a fire.
-        These are a simple model's fires. Weigh them with what you know of the country.
-        The site has 0 protected cells and no slope map, so it's taken as flat.
-
-        In a report for sharing:
-          shelter-1 is gallery
-          shelter-2 is lookout
-          shelter-3 is creek
-          patch-2 is gallery-far
-          patch-4 is lookout-far
-          patch-5 is creek-front
-
-        """,
-    }
-  })
-}
-
-test "a partial search speaks only for the plans with the included patches that it tried"
-    with scenarios {
-  with_site("{with_car_park}\nlimit gallery 0%\nlimit lookout 0%", () => {
-    expect run_command("rank site --include car-park --tries 1 --top 1 --share") == CommandResult {
-      stdout: """
-        For sharing: this report has no names or locations.
-
-        How many of the same 12 fires reach each shelter within 6 hours, with up to 4 workdays of clearing:
-
-        Rank  Days  shelter-1  shelter-2  shelter-3  Over  Total  Clear
-           -     0  *4  (33%)  *6  (50%)   2  (17%)    10     12  (nothing)
-           1     4  *4  (33%)   0   (0%)   2  (17%)     4      6  patch-3+patch-6
-
-        Only some allowed plans with patch-6 were tried (8). Raise --tries to look for a better one.
-        The limit for shelter-1 is 0%, or 0 fires.
-        The limit for shelter-2 is 0%, or 0 fires.
-        Over adds up the fires above each limit (*), and counts before Total.
-        No plan with patch-6 that was tried keeps the limits.
-        Later arrivals aren't counted, so a break may only have delayed a fire.
-        These are a simple model's fires. Weigh them with what you know of the country.
 
         """,
     }

@@ -22,6 +22,14 @@ pub const two_shelters = """
   fire 6,1 20W
   """
 
+// Plans that are refused on `two_shelters`, and why.
+pub table BadPlan | written: Str         | message: Str {
+  protected       | "west+by-the-spring" | "by-the-spring touches a shelter or a protected cell"
+  too_long        | "everything"         | "everything takes the plan over the workdays that are available"
+  repeated        | "east+east"          | "east is in the plan twice"
+  unknown         | "north"              | "no patch is named 'north'"
+}
+
 // Three shelters, each on its own stretch of grass. Four, six and two of the fires reach them.
 pub const three_shelters = """
   cell-metres 10
@@ -52,9 +60,6 @@ pub const three_shelters = """
   fire 22,1 0
   fire 23,1 0
   """
-
-// The car park is on rock, so clearing it changes no count.
-pub const with_car_park = three_shelters + "\npatch car-park 1 9,1"
 
 // Clearing the track holds one fire up for eight hours. The other starts beyond it.
 pub const overhang = """
