@@ -1,7 +1,7 @@
 // These tests run the real main on a simulated machine.
 import random
 import server/scenarios { CommandResult, run_command, write_file }
-import ./end_to_end/sites { BadPlan, divided, long_strip, overhang, two_shelters }
+import ./end_to_end/sites { BadPlan, divided, each_report, long_strip, overhang, two_shelters }
 
 pub fn with_site(text: Str, scene: fn()) {
   scenarios.run(main, autostart: false, () => {
@@ -225,122 +225,11 @@ test "with --share, no message depends on a name or a place either" (
   })
 }
 
-fn each_report() -> Str {
-  each(
-    "rank site",
-    "rank site --share",
-    "days site",
-    "days site --share",
-    "compare site track",
-    "compare site track --share",
-  )
-}
-
-test "every report says how long its fires were followed" with scenarios {
-  command = each_report()
-  (settings, time) = each(
-    ("", "6 hours"),
-    ("spells 1\nspell-minutes 1", "1 minute"),
-    ("spells 3\ntick-seconds 8", "1 hour 30 minutes"),
-    ("spells 19\nspell-minutes 79\ntick-seconds 60", "25 hours 1 minute"),
-    ("spells 1\nspell-minutes 4294967295\ntick-seconds 4294967295", "71,582,788 hours 15 minutes"),
-  )
-
-  with_site("{overhang}\n{settings}", () => {
-    expect run_command(command).stdout.lines()[2]
-      == "How many of the same 2 fires reach each shelter within {time}, with up to 2 workdays of clearing:"
-  })
-}
-
-// The fire has one cell to cross, which takes an hour and a half, less a few seconds.
-test "a fire is counted just if it arrives within the time that the report gives" with scenarios {
-  (spells, spell_minutes, time, count) = each(
-    (1, 89, "1 hour 29 minutes", "0 (0%)"),
-    (89, 1, "1 hour 29 minutes", "0 (0%)"),
-    (1, 90, "1 hour 30 minutes", "1 (100%)"),
-    (6, 15, "1 hour 30 minutes", "1 (100%)"),
-  )
-
-  site = """
-    cell-metres 899
-    workdays 0
-    spells {spells}
-    spell-minutes {spell_minutes}
-    tick-seconds {each(1, 2, 3)}
-    fuel g 10 0
-    fuel-map
-    ggg
-    end
-    shelter Emu 3,1
-    fire 1,1 0
-    """
-  with_site(site, () => {
-    report = run_command("rank site --share").stdout.words().list().join(" ")
-    expect report.contains("within {time},") and report.contains("Clear - 0 {count}")
-  })
-}
-
 test "a report for sharing doesn't tell how its time was split into spells" with scenarios {
   site = "{overhang}\ntick-seconds {each(1, 8)}"
   with_site(site, () => {
     write_file("other", "{site}\nspells 5\nspell-minutes 72")
     expect run_command("rank other --share") == run_command("rank site --share")
-  })
-}
-
-test "every report says that later arrivals aren't counted" with scenarios {
-  command = each_report()
-  with_site(overhang, () => {
-    expect run_command(command).stdout.contains(
-      "\nLater arrivals aren't counted, so a break may only have delayed a fire.\nThese are a simple"
-    )
-  })
-}
-
-test "a break that holds a fire up for eight hours helps within six" with scenarios {
-  with_site(overhang, () => {
-    expect run_command("rank site") == CommandResult {
-      stdout: """
-        PRIVATE: for the rangers only. Use --share for a report to pass on.
-
-        How many of the same 2 fires reach each shelter within 6 hours, with up to 2 workdays of clearing:
-
-        Rank  Days  overhang  Total  Clear
-           -     0  2 (100%)      2  (nothing)
-           1     2  1  (50%)      1  track
-
-        Every allowed plan was tried (2 in all).
-        Later arrivals aren't counted, so a break may only have delayed a fire.
-        These are a simple model's fires. Weigh them with what you know of the country.
-        The site has 0 protected cells and no slope map, so it's taken as flat.
-
-        In a report for sharing:
-          shelter-1 is overhang
-          patch-1 is track
-
-        """,
-    }
-  })
-}
-
-test "the same break doesn't help within twelve hours" with scenarios {
-  with_site("{overhang}\nspells 24", () => {
-    expect run_command("rank site --share") == CommandResult {
-      stdout: """
-        For sharing: this report has no names or locations.
-
-        How many of the same 2 fires reach each shelter within 12 hours, with up to 2 workdays of clearing:
-
-        Rank  Days  shelter-1  Total  Clear
-           -     0   2 (100%)      2  (nothing)
-
-        Every allowed plan was tried (2 in all).
-        None keeps a single fire from a shelter.
-        Later arrivals aren't counted, so a break may only have delayed a fire.
-        These are a simple model's fires. Weigh them with what you know of the country.
-
-        """,
-    }
   })
 }
 
@@ -495,73 +384,6 @@ test "rank tries 10,000 plans of each size, unless --tries says otherwise" with 
 
     expect run_command("rank site --tries 1000").stdout.contains("Only some allowed plans")
     expect run_command("rank --help").stdout.contains("(10000 by default)")
-  })
-}
-
-test "a report warns of a long tick, which can make it seem that no work is needed" with scenarios {
-  with_site("{long_strip}\nspells 1", () => {
-    expect run_command("rank site --share").stdout.contains("can be kept in 2 workdays.")
-    write_file("site", "{long_strip}\nspells 1\ntick-seconds 60")
-    expect run_command("rank site --share") == CommandResult {
-      stdout: """
-        For sharing: this report has no names or locations.
-
-        How many of the same 2 fires reach each shelter within 30 minutes, with up to 2 workdays of clearing:
-
-        Rank  Days  shelter-1  Over  Total  Clear
-           -     0   1  (50%)     0      1  (nothing)
-
-        Every allowed plan was tried (1 in all).
-        None keeps a single fire from a shelter.
-        The limit for shelter-1 is 50%, or 1 fire.
-        Over adds up the fires above each limit (*), and counts before Total.
-        The limits are kept with nothing cleared.
-        Later arrivals aren't counted, so a break may only have delayed a fire.
-        These are a simple model's fires. Weigh them with what you know of the country.
-        Ticks of 60 seconds slow the fires, so counts may be too low. The shortest tick that fits is 1 second.
-
-        """,
-    }
-  })
-}
-
-test "the refusal of too many ticks gives the shortest tick that fits" with scenarios {
-  command = each("rank site", "days site --share", "map site 1", "check site")
-  with_site("{long_strip}\nspells 240", () => {
-    expect run_command(command) == CommandResult {
-      exit_code: 1,
-      stderr: "firebreaks: a fire can last 65,535 ticks at most: raise `tick-seconds` to the shortest tick that fits, which is 8 seconds\n",
-    }
-  })
-}
-
-fn in_seconds(tick: Int) -> Text { tick.with_noun("second", "seconds") }
-
-// This finds the ticks that fit by trying each in turn, and runs the shortest one too.
-test "any tick above 1 is warned of, and the tick that's advised is the shortest that fits" (
-  seed: Int,
-) with scenarios {
-  var rng = random.new(seed)
-  (spells, minutes) = (rng.between(1, 60), rng.between(1, 200))
-  dividing = List.filled_by(60 * minutes, at => at + 1).filter(tick => 60 * minutes % tick == 0)
-  fitting = dividing.filter(tick => spells * 60 * minutes <= 65_535 * tick)
-  shortest = fitting[0]
-  (tick, command) = (each(1, shortest, dividing[rng.below(dividing.size)]), each_report())
-  with_site("{overhang}\nspells {spells}\nspell-minutes {minutes}\ntick-seconds {tick}", () => {
-    answer = run_command(command)
-    if not fitting.has(tick) {
-      expect answer.exit_code == 1 and answer.stderr.ends_with("is {in_seconds(shortest)}\n")
-      return
-    }
-
-    (_, some(below)) = answer.stdout.cut_text("of the country.\n") else panic("there's no report")
-    var warning = "Ticks of {in_seconds(tick)} slow the fires, so counts may be too low."
-    if shortest < tick {
-      warning.add(" The shortest tick that fits is {in_seconds(shortest)}.")
-    }
-
-    expect below.starts_with("{warning}\n") == (tick > 1)
-    expect answer.stdout.count("Ticks") == if tick > 1 { 1 } else { 0 }
   })
 }
 
@@ -762,45 +584,6 @@ test "a private report counts each protected cell once, and a shared one says no
       expect run_command("{command} site").stdout
         .contains("of the country.\nThe site has {protected} and {slopes}.\n")
       expect run_command("{command} site --share").stdout.ends_with("of the country.\n")
-    }
-  })
-}
-
-// A try keeps its spell's pace to the end. README.md gives this example as a limit of the model.
-test "a wind that has dropped or turned still carries a fire over a break" with scenarios {
-  site = """
-    cell-metres 30
-    workdays 1
-    fuel g 3 0.03
-    fuel-map
-    ggggg
-    end
-    shelter gallery 5,1
-    patch track 1 2,1
-    fire 1,1 20W 0
-    fire 1,1 20W 40E
-    fire 1,1 0
-    """
-  with_site(site, () => {
-    expect run_command("compare site track") == CommandResult {
-      stdout: """
-        PRIVATE: for the rangers only. Use --share for a report to pass on.
-
-        How many of the same 3 fires reach each shelter within 6 hours, with up to 1 workday of clearing:
-
-        Rank  Days   gallery  Total  Clear
-           -     0  3 (100%)      3  (nothing)
-           1     1  2  (67%)      2  track
-
-        Later arrivals aren't counted, so a break may only have delayed a fire.
-        These are a simple model's fires. Weigh them with what you know of the country.
-        The site has 0 protected cells and no slope map, so it's taken as flat.
-
-        In a report for sharing:
-          shelter-1 is gallery
-          patch-1 is track
-
-        """,
     }
   })
 }

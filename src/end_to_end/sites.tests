@@ -79,6 +79,18 @@ pub const overhang = """
   fire 4,2 0
   """
 
+// Runs a test once for each kind of report on `overhang`.
+pub fn each_report() -> Str {
+  each(
+    "rank site",
+    "rank site --share",
+    "days site",
+    "days site --share",
+    "compare site track",
+    "compare site track --share",
+  )
+}
+
 // Each cell takes 100 seconds to cross, so both fires reach the shelter within half an hour. Ticks
 // of a minute round that up to 120 seconds.
 pub const long_strip = """
