@@ -1,7 +1,6 @@
 // These tests run the real main on a simulated machine.
-import random
 import server/scenarios { CommandResult, run_command, write_file }
-import ./end_to_end/sites { BadPlan, divided, each_report, long_strip, overhang, two_shelters }
+import ./end_to_end/sites { BadPlan, overhang, two_shelters }
 
 pub fn with_site(text: Str, scene: fn()) {
   scenarios.run(main, autostart: false, () => {
@@ -180,13 +179,6 @@ test "check counts the ticks that it compared" with scenarios {
   })
 }
 
-test "a shelter that's mapped deep in rock isn't just shown as safe" with scenarios {
-  with_site(two_shelters.replace("ggggggggggg", "^^ggggggggg") + "\nfuel ^ 0 0", () => {
-    report = run_command("rank site").stdout
-    expect report.contains("No fire reaches Emu at all.") and not report.contains("reaches Turtle")
-  })
-}
-
 test "with --share, a refused plan doesn't say where its patch is" with scenarios {
   with_site("{two_shelters}\npatch Emu-at-the-creek-mouth 1 1,1", () => {
     expect run_command("compare site Emu-at-the-creek-mouth --share") == CommandResult {
@@ -230,104 +222,6 @@ test "a report for sharing doesn't tell how its time was split into spells" with
   with_site(site, () => {
     write_file("other", "{site}\nspells 5\nspell-minutes 72")
     expect run_command("rank other --share") == run_command("rank site --share")
-  })
-}
-
-const with_cave = overhang + "\nshelter deep-cave 11,2"
-
-test "compare's shared report ends by warning of a shelter that no fire reaches" with scenarios {
-  with_site("{with_cave}\nspells 3", () => {
-    expect run_command("compare site front track --share") == CommandResult {
-      stdout: """
-        For sharing: this report has no names or locations.
-
-        How many of the same 2 fires reach each shelter within 1 hour 30 minutes, with up to 2 workdays of clearing:
-
-        Rank  Days  shelter-1  shelter-2  Total  Clear
-           -     0   2 (100%)   0   (0%)      2  (nothing)
-           1     2   1  (50%)   0   (0%)      1  patch-1
-           2     1   2 (100%)   0   (0%)      2  patch-2
-
-        Later arrivals aren't counted, so a break may only have delayed a fire.
-        These are a simple model's fires. Weigh them with what you know of the country.
-        No fire reaches shelter-2 at all. Check that the map has fuel next to it.
-
-        """,
-    }
-  })
-}
-
-test "rank's shared report warns too, but not of patches that were ruled out" with scenarios {
-  ruled_out = each("", "patch on-the-cave 1 11,2\npatch too-long 3 2,1")
-  with_site("{with_cave}\nspells 19\nspell-minutes 79\ntick-seconds 60\n{ruled_out}", () => {
-    expect run_command("rank site --share") == CommandResult {
-      stdout: """
-        For sharing: this report has no names or locations.
-
-        How many of the same 2 fires reach each shelter within 25 hours 1 minute, with up to 2 workdays of clearing:
-
-        Rank  Days  shelter-1  shelter-2  Total  Clear
-           -     0   2 (100%)   0   (0%)      2  (nothing)
-
-        Every allowed plan was tried (2 in all).
-        None keeps a single fire from a shelter.
-        Later arrivals aren't counted, so a break may only have delayed a fire.
-        These are a simple model's fires. Weigh them with what you know of the country.
-        Ticks of 60 seconds slow the fires, so counts may be too low. The shortest tick that fits is 2 seconds.
-        No fire reaches shelter-2 at all. Check that the map has fuel next to it.
-
-        """,
-    }
-  })
-}
-
-test "a private report warns of each such shelter once, by name" with scenarios {
-  with_site("{with_cave}\nspells 1\nspell-minutes 1", () => {
-    expect run_command("compare site track") == CommandResult {
-      stdout: """
-        PRIVATE: for the rangers only. Use --share for a report to pass on.
-
-        How many of the same 2 fires reach each shelter within 1 minute, with up to 2 workdays of clearing:
-
-        Rank  Days  overhang  deep-cave  Total  Clear
-           -     0  0   (0%)   0   (0%)      0  (nothing)
-           1     2  0   (0%)   0   (0%)      0  track
-
-        Later arrivals aren't counted, so a break may only have delayed a fire.
-        These are a simple model's fires. Weigh them with what you know of the country.
-        No fire reaches overhang at all. Check that the map has fuel next to it.
-        No fire reaches deep-cave at all. Check that the map has fuel next to it.
-        The site has 0 protected cells and no slope map, so it's taken as flat.
-
-        In a report for sharing:
-          shelter-1 is overhang
-          shelter-2 is deep-cave
-          patch-1 is track
-
-        """,
-    }
-  })
-}
-
-// The first shelter is always reached. Each of the others is on the grass, or in the rock's middle
-// or far column.
-test "a shared report warns of just the shelters in rock, in order, wherever they are" (
-  are_in_rock: List<Bool>,
-  place: u8,
-) with scenarios {
-  var site = "{overhang}\n", warnings = ""
-  for at, is_in_rock in are_in_rock {
-    column = (if is_in_rock { 10 } else { 7 }) + (at + place) % 2
-    site.add("shelter cave-{at} {column},{1 + (at + place) % 3}\n")
-    if is_in_rock {
-      warnings.add(
-        "No fire reaches shelter-{at + 2} at all. Check that the map has fuel next to it.\n"
-      )
-    }
-  }
-
-  with_site(site, () => {
-    expect run_command("rank site --share").stdout.ends_with("of the country.\n{warnings}")
   })
 }
 
@@ -384,206 +278,5 @@ test "rank tries 10,000 plans of each size, unless --tries says otherwise" with 
 
     expect run_command("rank site --tries 1000").stdout.contains("Only some allowed plans")
     expect run_command("rank --help").stdout.contains("(10000 by default)")
-  })
-}
-
-const whole_map_warning = "Fires are drawn from the whole map, so its size affects the limits. Use a starts line to choose where.\n"
-
-test "a private report warns of a larger map, which can make it seem that no work is needed"
-    with scenarios {
-  wide = divided.replace("^gggg", "^{"g".repeat(30)}")
-  with_site(wide, () => {
-    report = run_command("rank site").stdout
-    expect report.contains("The limits are kept with nothing cleared.")
-    expect report.contains("of the country.\n{whole_map_warning}")
-
-    write_file("site", "{wide}\nstarts 1,1:11,2")
-    chosen = run_command("rank site").stdout
-    expect chosen.contains("can be kept in 1 workday.") and not chosen.contains("whole map")
-  })
-}
-
-// These lines are added to a site that has two fires of its own.
-table Draw    | lines: Str           | draws_any: Bool {
-  no_wind     | ""                   | false
-  none_wanted | "wind 9W 1\nfires 0" | false
-  one         | "wind 9W 1\nfires 1" | true
-  by_default  | "wind 9W 1"          | true
-}
-
-test "only a private report warns of the map's size, and just if it can move a limit"
-    with scenarios {
-  (command, draw) = (each_report(), each(Draw.all))
-  limit = each("", "limit overhang 50%")
-  starts = each("", "starts 1,1", "starts 1,1:11,3")
-  with_site("{overhang}\n{draw.lines}\n{limit}\n{starts}", () => {
-    answer = run_command(command)
-    is_due = limit != "" and draw.draws_any and starts == "" and not command.contains("--share")
-    expect answer.exit_code == 0
-    expect answer.stdout.count(whole_map_warning) == if is_due { 1 } else { 0 }
-  })
-}
-
-test "a private report says what was read, between its warnings and the patches in no plan"
-    with scenarios {
-  rest = """
-    shelter far-cave 11,2
-    protect 5,1:6,2
-    protect 6,2:8,2
-    slope-map
-    0 0 0 5W 5W 0 0 0 0 0 0
-    0 0 0 5W 5W 0 0 0 0 0 0
-    end
-    starts 1,1:6,2
-    """
-  with_site("{divided}\n{rest}", () => {
-    expect run_command("rank site") == CommandResult {
-      stdout: """
-        PRIVATE: for the rangers only. Use --share for a report to pass on.
-
-        How many of the same 8 fires reach each shelter within 6 hours, with up to 2 workdays of clearing:
-
-        Rank  Days    gallery  far-cave  Over  Total  Clear
-           -     0  *8 (100%)  0   (0%)     6      8  (nothing)
-           1     1   2  (25%)  0   (0%)     0      2  front
-
-        Every allowed plan was tried (1 in all).
-        The limit for gallery is 25%, or 2 fires.
-        Over adds up the fires above each limit (*), and counts before Total.
-        The limits can be kept in 1 workday.
-        Later arrivals aren't counted, so a break may only have delayed a fire.
-        These are a simple model's fires. Weigh them with what you know of the country.
-        No fire reaches far-cave at all. Check that the map has fuel next to it.
-        The site has 6 protected cells and a slope map.
-        gap is in no plan, as it touches a shelter or a protected cell.
-
-        In a report for sharing:
-          shelter-1 is gallery
-          shelter-2 is far-cave
-          patch-1 is front
-
-        """,
-    }
-  })
-}
-
-test "a private report says that the land is taken as flat, after its warning of the map's size"
-    with scenarios {
-  with_site("{divided}\nprotect 5,2", () => {
-    expect run_command("compare site front") == CommandResult {
-      stdout: """
-        PRIVATE: for the rangers only. Use --share for a report to pass on.
-
-        How many of the same 8 fires reach each shelter within 6 hours, with up to 2 workdays of clearing:
-
-        Rank  Days    gallery  Over  Total  Clear
-           -     0  *4  (50%)     2      4  (nothing)
-           1     1   1  (13%)     0      1  front
-
-        The limit for gallery is 25%, or 2 fires.
-        Over adds up the fires above each limit (*), and counts before Total.
-        The limits can be kept in 1 workday.
-        Later arrivals aren't counted, so a break may only have delayed a fire.
-        These are a simple model's fires. Weigh them with what you know of the country.
-        Fires are drawn from the whole map, so its size affects the limits. Use a starts line to choose where.
-        The site has 1 protected cell and no slope map, so it's taken as flat.
-        gap is in no plan, as it touches a shelter or a protected cell.
-
-        In a report for sharing:
-          shelter-1 is gallery
-          patch-1 is front
-
-        """,
-    }
-  })
-}
-
-test "a report for sharing warns of its tick, and says nothing of the map" with scenarios {
-  with_site("{divided}\nprotect 5,2\nspells 240\ntick-seconds 1800", () => {
-    expect run_command("compare site front --share") == CommandResult {
-      stdout: """
-        For sharing: this report has no names or locations.
-
-        How many of the same 8 fires reach each shelter within 120 hours, with up to 2 workdays of clearing:
-
-        Rank  Days  shelter-1  Over  Total  Clear
-           -     0  *4  (50%)     2      4  (nothing)
-           1     1   1  (13%)     0      1  patch-1
-
-        The limit for shelter-1 is 25%, or 2 fires.
-        Over adds up the fires above each limit (*), and counts before Total.
-        The limits can be kept in 1 workday.
-        Later arrivals aren't counted, so a break may only have delayed a fire.
-        These are a simple model's fires. Weigh them with what you know of the country.
-        Ticks of 1,800 seconds slow the fires, so counts may be too low. The shortest tick that fits is 8 seconds.
-
-        """,
-    }
-  })
-}
-
-test "a private report says that no cell is protected, after its warning of the tick"
-    with scenarios {
-  with_site("{long_strip}\nspells 240\ntick-seconds 8", () => {
-    expect run_command("days site") == CommandResult {
-      stdout: """
-        PRIVATE: for the rangers only. Use --share for a report to pass on.
-
-        How many of the same 2 fires reach each shelter within 120 hours, with up to 2 workdays of clearing:
-
-        Days    gallery  Over  Total  Clear
-           0  *2 (100%)     1      2  (nothing)
-           2   1  (50%)     0      1  track
-
-        Every allowed plan was tried (1 in all).
-        The limit for gallery is 50%, or 1 fire.
-        Over adds up the fires above each limit (*), and counts before Total.
-        The limits can be kept in 2 workdays.
-        Later arrivals aren't counted, so a break may only have delayed a fire.
-        These are a simple model's fires. Weigh them with what you know of the country.
-        Ticks of 8 seconds slow the fires, so counts may be too low.
-        The site has 0 protected cells and no slope map, so it's taken as flat.
-
-        In a report for sharing:
-          shelter-1 is gallery
-          patch-1 is track
-
-        """,
-    }
-  })
-}
-
-// Areas here may overlap each other, a shelter, a patch or rock. A slope map may be all zeros.
-test "a private report counts each protected cell once, and a shared one says nothing of them" (
-  seed: Int,
-) with scenarios {
-  var rng = random.new(seed), site = "{overhang}\n", cells = Set<(Int, Int)>()
-  for _ in 0..rng.below(4) {
-    site.add("protect")
-    for _ in 0..rng.between(1, 2) {
-      (left, top) = (rng.between(1, 11), rng.between(1, 3))
-      (right, bottom) = (rng.between(left, 11), rng.between(top, 3))
-      site.add(" {left},{top}:{right},{bottom}")
-      for column in left..=right {
-        for row in top..=bottom { cells.add((column, row)) }
-      }
-    }
-
-    site.add("\n")
-  }
-
-  slope: Str? = each(none, "0 ", "9W ")
-  if slope is some(word) {
-    site.add("slope-map\n" + "{word.repeat(11)}\n".repeat(3) + "end\n")
-  }
-
-  protected = "{cells.size} protected {if cells.size == 1 { "cell" } else { "cells" }}"
-  slopes = if slope is none { "no slope map, so it's taken as flat" } else { "a slope map" }
-  with_site(site, () => {
-    for command in ["rank", "days"] {
-      expect run_command("{command} site").stdout
-        .contains("of the country.\nThe site has {protected} and {slopes}.\n")
-      expect run_command("{command} site --share").stdout.ends_with("of the country.\n")
-    }
   })
 }

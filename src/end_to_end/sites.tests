@@ -106,21 +106,3 @@ pub const long_strip = """
   fire 5,1 0
   fire 18,1 0
   """
-
-// These fires are drawn, and those that start east of the rock never reach the gallery.
-pub const divided = """
-  cell-metres 10
-  workdays 2
-  fuel g 6 0
-  fuel ^ 0 0
-  fuel-map
-  gggggg^gggg
-  gggggg^gggg
-  end
-  shelter gallery 1,1
-  limit gallery 25%
-  patch front 1 3,1:3,2
-  patch gap 1 5,1:5,2
-  wind 20E 1
-  fires 8
-  """

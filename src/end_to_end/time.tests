@@ -1,6 +1,6 @@
 // How long fires are followed, the length of a tick, and what a report says of both.
 import random
-import server/scenarios { CommandResult, run_command, write_file }
+import server/scenarios { CommandResult, run_command }
 import ../main { with_site }
 import ./expected { Report, all_tried, expect_report, limit, long_tick, none_helps }
 import ./sites { each_report, long_strip, overhang }
