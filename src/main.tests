@@ -1,7 +1,7 @@
 // These tests run the real main on a simulated machine, and try its options and exit codes. Those
 // of each command and report are in end_to_end/.
 import server/scenarios { CommandResult, run_command, write_file }
-import ./end_to_end/sites { overhang, two_shelters }
+import ./end_to_end/sites { hillside, overhang, two_shelters }
 
 pub fn with_machine(scene: fn()) { scenarios.run(main, autostart: false, scene) }
 
@@ -21,6 +21,16 @@ test "each failure has its exit code" with scenarios {
       == CommandResult { exit_code: 2, stderr: "firebreaks: \"x\": no such file or folder\n" }
     expect run_command("rank x --share").exit_code == 2
     expect run_command("rank site --top 0").exit_code == 2
+  })
+}
+
+test "a misspelled keyword is refused by its line's number, where lines end in CR LF"
+    with scenarios {
+  with_site("{hillside}\n".replace("protect", "protcet").replace("\n", "\r\n"), () => {
+    expect run_command("rank site") == CommandResult {
+      exit_code: 1,
+      stderr: "firebreaks: line 18: the first word isn't a keyword\n",
+    }
   })
 }
 

@@ -1,7 +1,7 @@
 // `days`, which lists the best plan for each number of workdays.
 import server/scenarios { run_command }
 import ../main { with_site }
-import ./expected { Report, all_tried, expect_report, limit, too_long }
+import ./expected { Report, all_tried, expect_report, limit, some_tried, too_long }
 import ./sites { three_shelters }
 
 fn with_workdays(workdays: Size) -> Text {
@@ -66,6 +66,40 @@ test "with no workdays, days has only the row for nothing cleared" with scenario
       too_long("lookout-far"),
       too_long("creek-front"),
     ],
+  })
+}
+
+// The best plan, of lookout-front and creek-front, is one that this search doesn't try.
+test "after a partial search, days lists the best of the plans that were tried" with scenarios {
+  site = """
+    cell-metres 10
+    workdays 4
+    fuel g 6 0
+    fuel ^ 0 0
+    fuel-map
+    ggg^ggg^ggg
+    end
+    shelter gallery 1,1
+    shelter lookout 5,1
+    shelter creek 9,1
+    patch gallery-front 3 2,1
+    patch lookout-front 2 6,1
+    patch creek-front 2 10,1
+    patch car-park 1 4,1
+    {"fire 3,1 0\n".repeat(3)}
+    {"fire 7,1 0\n".repeat(2)}
+    {"fire 11,1 0\n".repeat(2)}
+    """
+  expect_report(site, "days site --tries 1", Report {
+    fires: 7,
+    workdays: 4,
+    table: """
+      Days   gallery   lookout     creek  Total  Clear
+         0  3  (43%)  2  (29%)  2  (29%)      7  (nothing)
+         2  3  (43%)  0   (0%)  2  (29%)      5  lookout-front
+         3  0   (0%)  2  (29%)  2  (29%)      4  gallery-front
+      """,
+    tried: [some_tried(5)],
   })
 }
 

@@ -83,6 +83,34 @@ test "compare ranks the rangers' own plans" with scenarios {
   })
 }
 
+test "compare lists a plan as often as it's given, and rounds no share to 0% or 100%"
+    with scenarios {
+  site = """
+    cell-metres 10
+    workdays 1
+    fuel g 6 0
+    fuel ^ 0 0
+    fuel-map
+    gggg^gggg
+    end
+    shelter gallery 1,1
+    shelter creek 9,1
+    patch front 1 3,1
+    fire 6,1 0
+    {"fire 4,1 0\n".repeat(200)}
+    """
+  expect_report(site, "compare site front front --share", Report {
+    fires: 201,
+    workdays: 1,
+    table: """
+      Rank  Days   shelter-1  shelter-2  Total  Clear
+         -     0  200 (>99%)   1  (<1%)    201  (nothing)
+         1     1    0   (0%)   1  (<1%)      1  patch-1
+         2     1    0   (0%)   1  (<1%)      1  patch-1
+      """,
+  })
+}
+
 test "the rangers' own plans have to keep the rules too" with scenarios {
   plan = each(BadPlan.all)
   with_site(two_shelters, () => {

@@ -1,7 +1,7 @@
 // `--share`: neither a report nor a message gives away a name or a place.
 import server/scenarios { CommandResult, run_command, write_file }
 import ../main { with_machine, with_site }
-import ./sites { overhang, two_shelters }
+import ./sites { hillside, overhang, two_shelters }
 
 // This report is spelled out, to show one whole.
 test "a report for sharing has only numbers" with scenarios {
@@ -83,6 +83,24 @@ test "with --share, a refused plan doesn't say where its patch is" with scenario
     expect run_command("compare site Emu-at-the-creek-mouth --share") == CommandResult {
       exit_code: 1,
       stderr: "firebreaks: a plan is refused: run without --share to see why\n",
+    }
+  })
+}
+
+test "with --share, it isn't said which patch of a plan is refused" with scenarios {
+  with_site(hillside, () => {
+    expect run_command("compare site gully+spring --share") == CommandResult {
+      exit_code: 1,
+      stderr: "firebreaks: a plan is refused: run without --share to see why\n",
+    }
+  })
+}
+
+test "with --share, a file that can't be read isn't named" with scenarios {
+  with_machine(() => {
+    expect run_command("rank missing.site --share") == CommandResult {
+      exit_code: 2,
+      stderr: "firebreaks: the site file can't be read: run without --share to see why\n",
     }
   })
 }

@@ -106,3 +106,30 @@ pub const long_strip = """
   fire 5,1 0
   fire 18,1 0
   """
+
+// This has two fuels, rock, slopes and a wind that turns. The spring is on protected ground.
+pub const hillside = """
+  cell-metres 30
+  workdays 3
+  spells 3
+  fuel g 1.5 0
+  fuel t 3 0.5
+  fuel ^ 0 0
+  fuel-map
+  ggttggg^gg
+  ggttgg^^gg
+  ggttgggggg
+  end
+  slope-map
+  0 0 0 0 10E 10E 0 0 0 0
+  0 0 0 0 10E 10E 0 0 0 0
+  0 0 0 0 20W 20W 0 0 0 0
+  end
+  shelter gallery 10,1
+  protect 9,3:10,3
+  patch gully 1 3,1:3,3
+  patch front 2 7,3
+  patch spring 1 9,2:9,3
+  fire 1,2 10W 20NW 5SW
+  fire 5,1 0
+  """

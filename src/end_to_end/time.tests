@@ -3,7 +3,7 @@ import random
 import server/scenarios { CommandResult, run_command }
 import ../main { with_site }
 import ./expected { Report, all_tried, expect_report, limit, long_tick, none_helps }
-import ./sites { each_report, long_strip, overhang }
+import ./sites { each_report, hillside, long_strip, overhang }
 
 test "every report says how long its fires were followed" with scenarios {
   command = each_report()
@@ -133,11 +133,13 @@ test "a report warns of a long tick, which can make it seem that no work is need
 }
 
 test "the refusal of too many ticks gives the shortest tick that fits" with scenarios {
-  command = each("rank site", "days site --share", "map site 1", "check site")
-  with_site("{long_strip}\nspells 240", () => {
+  command = each("rank site", "days site", "days site --share", "map site 1", "check site")
+  (site, shortest) =
+    each(("{long_strip}\nspells 240", 8), (hillside.replace("spells 3", "spells 100"), 3))
+  with_site(site, () => {
     expect run_command(command) == CommandResult {
       exit_code: 1,
-      stderr: "firebreaks: a fire can last 65,535 ticks at most: raise `tick-seconds` to the shortest tick that fits, which is 8 seconds\n",
+      stderr: "firebreaks: a fire can last 65,535 ticks at most: raise `tick-seconds` to the shortest tick that fits, which is {shortest} seconds\n",
     }
   })
 }
