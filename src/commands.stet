@@ -1,6 +1,6 @@
 // What each command does, from a site to the text that it prints.
 import parallel
-import ./findings { Coverage, Findings, Listing, Prospect, shelter_label }
+import ./findings { Findings, Listing, Prospect, shelter_label }
 import ./lanes { Pack }
 import ./picture
 import ./plain
@@ -95,7 +95,6 @@ pub fn rank(
   var trial = Trial(site.country, site.model, site.fires)
   found = search.search(included, edit trial, site.limits, tries, listing)
   proof search.counts_settle_the_question(question_of(site), [found.no_clearing])
-  coverage: Coverage = if found.is_complete { :all(found.tried) } else { :part(found.tried) }
   findings = findings_of(
     trial.fire_count,
     site.model.minutes(),
@@ -103,7 +102,7 @@ pub fn rank(
     found.no_clearing,
     found.ranked,
     listing,
-    coverage,
+    found.coverage,
     included.patches,
     site.limits,
     found.fewest_days,

@@ -12,6 +12,15 @@ pub data Row { patches: List<Size>, days: Size, reached: List<Size> }
 // Which plans were tried: all that the rules allow, some of those, or ones that the rangers chose.
 pub type Coverage = all(Size) | part(Size) | chosen
 
+// The coverage after some more plans, which may not be all those of their size.
+pub fn Coverage.adding(self, more: Size, is_complete: Bool) -> Coverage {
+  match self {
+    :all(tried) if is_complete => :all(tried + more)
+    :all(tried) | :part(tried) => :part(tried + more)
+    :chosen => :chosen
+  }
+}
+
 // Which plans of the ranking are listed: the first few, or the highest for each number of days.
 pub type Listing = top(Size) | by_days
 

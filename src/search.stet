@@ -2,7 +2,7 @@
 part proofs/search
 
 import ./country { Country }
-import ./findings { Listing }
+import ./findings { Coverage, Listing }
 import ./limits { Limit, are_kept, over }
 import ./plans { PatchId, Plan, days_for_all, is_allowed, is_allowed_plan, rate_after, scene_after }
 import ./spread { Fire, Model }
@@ -101,9 +101,8 @@ pub fn fewest_days_to_keep(limits: [Limit], outcomes: [Outcome], earlier: Size? 
 
 pub data Search {
   no_clearing: Outcome,
-  ranked: List<Outcome>,  // These leave out any plan that does as well without one added patch.
-  tried: Size,
-  is_complete: Bool,          // Whether every allowed plan that has the included patches was tried.
+  ranked: List<Outcome>,      // These leave out any plan that does as well without one added patch.
+  coverage: Coverage,         // Of the allowed plans that have the included patches.
   fewest_days: Size? = none,  // Of any plan that was tried and keeps the limits.
 }
 
@@ -131,7 +130,7 @@ pub fn search(
   claim if result.fewest_days is some(days) { question.can_be_met_in(days, promised) }
 
   // A complete search misses no plan that has the included patches and keeps the limits.
-  claim if result.is_complete {
+  claim if result.coverage is :all(_) {
     every patches: List<PatchId> {
       if question.is_met_with(patches, promised) {
         is_within(result.fewest_days, days_for_all(country, patches))
@@ -141,12 +140,12 @@ pub fn search(
 
   no_clearing = trial.outcomes([Plan.no_clearing(included.country)])[0]
   var round = trial.outcomes([included])
-  var found = Search { no_clearing, ranked: [], tried: 0, is_complete: true }
+  var found = Search { no_clearing, ranked: [], coverage: :all(0) }
 
   // The included patches are a plan of their own, even if they change no count.
   if not included.patches.is_empty() {
     found.ranked = round
-    found.tried = 1
+    found.coverage = :all(1)
   }
 
   var order: List<Size> = [0], positions: Positions = Map.of_pairs([(included.patches.sorted(), 0)])
@@ -161,7 +160,7 @@ pub fn search(
     invariant all_include(round, promised) and all_include(found.ranked, promised)
 
     // Until a round is cut short, it has every plan of its size, and all smaller ones have counted.
-    invariant if found.is_complete {
+    invariant if found.coverage is :all(_) {
       has_every_plan(round, country, promised, size)
         and covers_plans_below(found.fewest_days, question, promised, size)
     }
@@ -170,19 +169,18 @@ pub fn search(
     proof counts_settle_the_question(question, round)
     spec earlier = found.fewest_days
     found.fewest_days = fewest_days_to_keep(limits, round, found.fewest_days)
-    prove if found.is_complete {
+    prove if found.coverage is :all(_) {
       covers_plans_below(found.fewest_days, question, promised, size + 1)
     } by {
       round_covers_its_size(question, round, promised, size, earlier, found.fewest_days)
     }
 
     Larger { plans, positions: larger_positions, is_complete } = larger_plans(round, order, tries)
-    found.is_complete &= is_complete
-    found.tried += plans.size
+    found.coverage = found.coverage.adding(plans.size, is_complete)
 
     spec tried = plans
     larger = trial.outcomes(plans)
-    prove if found.is_complete { has_every_plan(larger, country, promised, size + 1) } by {
+    prove if found.coverage is :all(_) { has_every_plan(larger, country, promised, size + 1) } by {
       next_round_has_every_plan(round, order, tried, larger, country, promised, size)
     }
 
@@ -199,7 +197,7 @@ pub fn search(
     spec size += 1
   }
 
-  prove if found.is_complete {
+  prove if found.coverage is :all(_) {
     every added: List<PatchId> {
       if is_allowed_plan(country, promised + added) { added.size < size }
     }
@@ -207,7 +205,7 @@ pub fn search(
     no_plan_is_larger(country, promised, size)
   }
 
-  prove if found.is_complete {
+  prove if found.coverage is :all(_) {
     every patches: List<PatchId> {
       if question.is_met_with(patches, promised) {
         is_within(found.fewest_days, days_for_all(country, patches))

@@ -24,6 +24,11 @@ fn plan_of(country: Frozen<Country>, ids: [PatchId]) -> Plan {
   plan
 }
 
+// A search calls itself complete just if it has tried as many plans as there are.
+fn expect_true_coverage(coverage: Coverage, plans: Int) {
+  expect coverage == :all(plans) or (coverage is :part(tried) and tried < plans)
+}
+
 test "a search lists only allowed plans, and a complete one finds the best" (seed: Int, tries: u8) {
   world = any_world(seed, 7, 8, [4, 15, 300])
   country = Frozen.of(any_country(seed, world.land, 5))
@@ -31,13 +36,13 @@ test "a search lists only allowed plans, and a complete one finds the best" (see
   found = search(Plan.no_clearing(country), edit trial, [], 1 + tries % 12, :top(32))
 
   allowed = allowed_sets(country)
-  expect found.is_complete == (found.tried == allowed.size - 1)
+  expect_true_coverage(found.coverage, allowed.size - 1)
   expect found.ranked.all(outcome => allowed.has(outcome.plan.patches.sorted()))
   expect found.ranked.map(outcome => outcome.reached.sum()).is_sorted()
   expect search(Plan.no_clearing(country), edit trial, [], 1 + tries % 12, :top(2)).ranked
       .map(outcome => outcome.plan.patches)
     == found.ranked.first_items(2).map(outcome => outcome.plan.patches)
-  if found.is_complete {
+  if found.coverage is :all(_) {
     best = found.ranked.first() else found.no_clearing
     expect best.reached.sum()
       == trial.outcomes(allowed.map(ids => plan_of(country, ids)))
@@ -134,8 +139,8 @@ test "a complete search ranks every allowed plan that has no idle patch" (seed: 
   })
 
   found = drawn.search(included, 64, :top(64))
-  expect found.is_complete and found.patches() == ranking.map(choice => choice.patches)
-  expect found.tried == plans.size
+  expect found.patches() == ranking.map(choice => choice.patches)
+  expect found.coverage == :all(plans.size)
 }
 
 test "even a partial search ranks the included patches alone, and no plan without them" (
@@ -149,8 +154,7 @@ test "even a partial search ranks the included patches alone, and no plan withou
   found = drawn.search(included, 1 + tries % 8, :top(64))
   expect found.no_clearing.reached == drawn.choices[0].reached
   expect found.patches().has(included.sorted()) == not included.is_empty()
-  expect found.is_complete
-    == (found.tried == choices.count(choice => not choice.patches.is_empty()))
+  expect_true_coverage(found.coverage, choices.count(choice => not choice.patches.is_empty()))
   for outcome in found.ranked {
     expect choices.any(choice => {
       (choice.patches, choice.days, choice.reached)
@@ -170,7 +174,7 @@ test "the days that a search gives are enough for an allowed plan, and a complet
     drawn.choices_with(included).filter(choice => choice.over == 0).map(choice => choice.days)
   found = drawn.search(included, 1 + tries % 20, :top(1))
   if found.fewest_days is some(days) { expect enough.has(days) }
-  if found.is_complete { expect found.fewest_days == enough.min() }
+  if found.coverage is :all(_) { expect found.fewest_days == enough.min() }
 }
 
 // A reader takes a verdict to be about every plan that has the patches that it names.
@@ -215,8 +219,7 @@ test "days lists the highest plan in the whole ranking for each number of days" 
 
   found = drawn.search(included, 1 + tries % 20, :by_days)
   expect found.patches().reversed() == highest
-  expect (found.tried, found.is_complete, found.fewest_days)
-    == (whole.tried, whole.is_complete, whole.fewest_days)
+  expect (found.coverage, found.fewest_days) == (whole.coverage, whole.fewest_days)
 }
 
 // A strip of nine cells with a shelter at each end. Clearing stops a fire dead.
@@ -247,7 +250,7 @@ test "cheaper plans win ties, and plans with an idle patch aren't listed" {
 
   var trial = Trial(country, model, [Fire { start: 4, winds: [Wind { from: :west, kmh: 0 }] }])
   found = search(Plan.no_clearing(country), edit trial, [], 10, :top(10))
-  expect (found.no_clearing.reached, found.tried, found.is_complete) == ([1, 1], 6, true)
+  expect (found.no_clearing.reached, found.coverage) == ([1, 1], :all(6))
   expect found.ranked.map(outcome => outcome.plan.patches.sorted())
     == [[1, 2], [0, 2], [1], [2], [0]]
 }
@@ -304,7 +307,7 @@ test "a partial search builds on the plans that are least over the limits" {
   limits = [6, 7, 8].map(shelter => Limit(shelter, 0, site.fires.size))
   var trial = Trial(site.country, site.model, site.fires)
   found = search(Plan.no_clearing(site.country), edit trial, limits, 1, :top(1))
-  expect not found.is_complete and found.ranked[0].plan.patches.sorted() == [6, 7, 8]
+  expect found.coverage is :part(_) and found.ranked[0].plan.patches.sorted() == [6, 7, 8]
 }
 
 // With two lengths of job, the best plan has some number of the best long ones, and as many of the
