@@ -6,24 +6,15 @@ import ./picture
 import ./plain
 import ./plans { PatchId, Plan, days_for_all }
 import ./reports { Readers, findings_of, report }
-import ./search { Question }
-import ./site { Site, is_followed_for }
+import ./search { Question, Ranking }
+import ./site { Site }
 import ./spread { Crossings }
 import ./terrain { Terrain }
-import ./ticks { Ticks }
-import ./trial { Outcome, Trial, surroundings }
+import ./trial { Trial, surroundings }
 import ./vectors { lane_count }
 
 // The command line asks for something that the site doesn't have or doesn't allow.
 pub data Refused { message: Text }
-
-// Whether each row of a report has the counts of all the site's fires, under that row's plan.
-spec fn are_true_of(site: Site, fire_count: Size, no_clearing: Outcome, ranked: [Outcome]) -> Bool {
-  fire_count == site.fires.size
-    and no_clearing.plan.patches.is_empty()
-    and no_clearing.is_of(site.country, site.model, site.fires)
-    and search.are_of(ranked, site.country, site.model, site.fires)
-}
 
 spec fn question_of(site: Site) -> Question {
   Question { country: site.country, model: site.model, fires: site.fires, limits: site.limits }
@@ -56,33 +47,29 @@ spec fn has_all_named(site: Site, patches: [PatchId], written: Str) -> Bool {
   }
 }
 
-proof fn larger_plan_has_all_named(site: Site, plan: Plan, patches: [PatchId], written: Str) {
-  require has_all_named(site, plan.patches, written), every id in plan.patches { patches.has(id) }
-  claim has_all_named(site, patches, written)
+proof fn larger_plan_has_all_named(site: Site, fewer: [PatchId], more: [PatchId], written: Str) {
+  require has_all_named(site, fewer, written), every id in fewer { more.has(id) }
+  claim has_all_named(site, more, written)
 }
 
-// This serves `days` too, which only lists other plans from the same ranking.
-pub fn rank(
-  site: Site,
-  written_plan: Text?,
-  listing: Listing,
-  tries: Size,
-  readers: Readers,
-) -> Text {
-  claim before findings_of(count, minutes, ticks, nothing, ranked, _, _, _, _, _) {
-    are_true_of(site, count, nothing, ranked)
-      and is_followed_for(site.model, minutes)
-      and ticks.are_of(site.model)
+// Which plans a report is about. `rank` and `days` both search, and differ only in their listing.
+pub type Request =
+  | search(included: Text?, tries: Size, listing: Listing)
+  | compare(plans: List<Text>)
+
+pub fn report_on(site: Site, request: Request, readers: Readers) -> Text {
+  // The report is made from this site, and the counts of all its fires under each row's plan.
+  claim before findings_of(given, ranking) {
+    identical(given, site) and ranking.is_sound(question_of(site))
   }
 
   claim every findings_of returned findings {
-    findings.limits == site.limits
-      and if findings.prospect() returns prospect { is_true_of(site, findings, prospect) }
+    if findings.prospect() returns prospect { is_true_of(site, findings, prospect) }
   }
 
-  // No listed plan drops work that's promised.
+  // No listed plan drops a patch that was to be included.
   claim every findings_of returned findings {
-    if written_plan is some(written) {
+    if request is :search(some(written), _, _) {
       every row in findings.ranked { has_all_named(site, row.patches, written) }
     }
   }
@@ -91,70 +78,43 @@ pub fn rank(
     any findings_of returned findings { result == report(findings, site, readers) }
   }
 
-  included = optional_plan(site, written_plan)
-  var trial = Trial(site.country, site.model, site.fires)
-  found = search.search(included, edit trial, site.limits, tries, listing)
-  proof search.counts_settle_the_question(question_of(site), [found.no_clearing])
-  findings = findings_of(
-    trial.fire_count,
-    site.model.minutes(),
-    Ticks(site.model),
-    found.no_clearing,
-    found.ranked,
-    listing,
-    found.coverage,
-    included.patches,
-    site.limits,
-    found.fewest_days,
-  )
+  ranking = ranking_for(site, request)
+  proof search.counts_settle_the_question(question_of(site), [ranking.no_clearing])
+  findings = findings_of(site, ranking)
   prove every at, row in findings.ranked {
-    if written_plan is some(written) { has_all_named(site, row.patches, written) }
+    if request is :search(some(written), _, _) { has_all_named(site, row.patches, written) }
   } by {
-    prove found.ranked[at].plan.includes(included.patches)
-    if written_plan is some(written) {
-      larger_plan_has_all_named(site, included, row.patches, written)
+    prove ranking.ranked[at].plan.includes(ranking.included)
+    if request is :search(some(written), _, _) {
+      larger_plan_has_all_named(site, ranking.included, row.patches, written)
     }
   }
 
   report(findings, site, readers)
 }
 
-pub fn compare(site: Site, written_plans: [Text], readers: Readers) -> Text {
-  claim before findings_of(count, minutes, ticks, nothing, ranked, _, _, _, _, _) {
-    are_true_of(site, count, nothing, ranked)
-      and is_followed_for(site.model, minutes)
-      and ticks.are_of(site.model)
-  }
-
-  claim every findings_of returned findings {
-    findings.limits == site.limits
-      and if findings.prospect() returns prospect { is_true_of(site, findings, prospect) }
-  }
-
+// The plans are read first, so that a wrong one is refused before any fire is spread.
+fn ranking_for(site: Site, request: Request) -> Ranking {
   claim if succeeds {
-    any findings_of returned findings { result == report(findings, site, readers) }
+    result.is_sound(question_of(site))
+      and (if result.coverage is :all(_) { result.misses_nothing(question_of(site)) })
+      and if request is :search(some(written), _, _) {
+        has_all_named(site, result.included, written)
+      }
   }
 
-  plans = written_plans.map(written => named_plan(site, written))
-  var trial = Trial(site.country, site.model, site.fires)
-  no_clearing = trial.outcomes([Plan.no_clearing(site.country)])[0]
-  var outcomes = trial.outcomes(plans)
-  search.rank(edit outcomes, site.limits)
-  proof search.counts_settle_the_question(question_of(site), outcomes)
-  fewest_days = search.fewest_days_to_keep(site.limits, outcomes)
-  findings = findings_of(
-    trial.fire_count,
-    site.model.minutes(),
-    Ticks(site.model),
-    no_clearing,
-    outcomes,
-    :top(outcomes.size),
-    :chosen,
-    [],
-    site.limits,
-    fewest_days,
-  )
-  report(findings, site, readers)
+  match request {
+    :search(written, tries, listing) => {
+      included = optional_plan(site, written)
+      var trial = Trial(site.country, site.model, site.fires)
+      search.search(included, edit trial, site.limits, tries, listing)
+    }
+    :compare(written) => {
+      plans = written.map(names => named_plan(site, names))
+      var trial = Trial(site.country, site.model, site.fires)
+      search.compare(site.country, plans, edit trial, site.limits)
+    }
+  }
 }
 
 // Fires count from 1, in the order of the `fire` lines and then as they were drawn.

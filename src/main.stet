@@ -2,7 +2,7 @@
 import cli
 import io
 import system
-import ./commands
+import ./commands { Request }
 import ./reports { Readers }
 import ./site { Site }
 import ./spread { Positive }
@@ -109,18 +109,17 @@ fn readers(command: Command) -> Readers {
 
 fn read_site(file: cli.File) -> Site { Site.read(io.read_text(file.path())) }
 
+fn report_on(file: cli.File, request: Request, command: Command) -> Text {
+  commands.report_on(read_site(file), request, readers(command))
+}
+
 fn run(command: Command) -> Text {
   match command {
-    :rank(file, options) => commands.rank(
-      read_site(file),
-      options.include,
-      :top(options.top),
-      options.tries,
-      readers(command),
-    )
+    :rank(file, options) =>
+      report_on(file, :search(options.include, options.tries, :top(options.top)), command)
     :days(file, options) =>
-      commands.rank(read_site(file), options.include, :by_days, options.tries, readers(command))
-    :compare(file, plans, _) => commands.compare(read_site(file), plans, readers(command))
+      report_on(file, :search(options.include, options.tries, :by_days), command)
+    :compare(file, plans, _) => report_on(file, :compare(plans), command)
     :map(file, fire, options) => commands.map(read_site(file), fire, options.plan)
     :check(file, options) => commands.check(read_site(file), options.plan)
   }

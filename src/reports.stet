@@ -1,8 +1,8 @@
-// Turns outcomes into a report, either for sharing or for the rangers alone.
-import ./findings { Coverage, Findings, Listing, Row, patch_label, shelter_label }
-import ./limits { Limit }
-import ./plans { PatchId, may_clear }
-import ./site { Site }
+// Turns a ranking into a report, either for sharing or for the rangers alone.
+import ./findings { Findings, Row, patch_label, shelter_label }
+import ./plans { may_clear }
+import ./search { Ranking }
+import ./site { Site, is_followed_for }
 import ./ticks { Ticks }
 import ./trial { Outcome }
 
@@ -10,50 +10,41 @@ pub type Readers = rangers | anyone
 
 pub const private_heading = "PRIVATE: for the rangers only."
 
-pub fn findings_of(
-  fire_count: Size,
-  minutes: Size,
-  ticks: Ticks,
-  no_clearing: Outcome,
-  ranked: [Outcome],
-  listing: Listing,
-  coverage: Coverage,
-  included: [PatchId],
-  limits: [Limit],
-  fewest_days: Size?,
-) -> Findings {
+// All that goes from a site to a report for sharing goes through here.
+pub fn findings_of(site: Site, ranking: Ranking) -> Findings {
+  claim result.fire_count == site.fires.size and result.limits == site.limits
+  claim is_followed_for(site.model, result.minutes) and result.ticks.are_of(site.model)
+  claim result.coverage == ranking.coverage
+    and is_permutation(result.included, ranking.included)
+    and result.fewest_days == ranking.fewest_days
+
   // Each row has its own plan's patches, days and counts.
-  claim result.fire_count == fire_count and result.no_clearing == no_clearing.reached
-  claim result.minutes == minutes and result.ticks == ticks
-  claim result.coverage == coverage
-    and is_permutation(result.included, included)
-    and result.limits == limits
-    and result.fewest_days == fewest_days
-  claim result.ranked.size == ranked.size
+  claim result.no_clearing == ranking.no_clearing.reached
+  claim result.ranked.size == ranking.ranked.size
   claim every at, row in result.ranked {
-    is_permutation(row.patches, ranked[at].plan.patches)
-      and row.days == ranked[at].plan.days
-      and row.reached == ranked[at].reached
+    is_permutation(row.patches, ranking.ranked[at].plan.patches)
+      and row.days == ranking.ranked[at].plan.days
+      and row.reached == ranking.ranked[at].reached
   }
 
   Findings {
-    fire_count,
-    minutes,
-    ticks,
-    workdays: no_clearing.plan.country.workdays,
-    no_clearing: no_clearing.reached,
-    ranked: ranked.map(outcome => {
+    fire_count: site.fires.size,
+    minutes: site.model.minutes(),
+    ticks: Ticks(site.model),
+    workdays: site.country.workdays,
+    no_clearing: ranking.no_clearing.reached,
+    ranked: ranking.ranked.map(outcome => {
       Row {
         patches: outcome.plan.patches.sorted(),
         days: outcome.plan.days,
         reached: outcome.reached,
       }
     }),
-    listing,
-    coverage,
-    included: included.sorted(),
-    limits,
-    fewest_days,
+    listing: ranking.listing,
+    coverage: ranking.coverage,
+    included: ranking.included.sorted(),
+    limits: site.limits,
+    fewest_days: ranking.fewest_days,
   }
 }
 
@@ -71,36 +62,25 @@ spec fn has_same_counts(a: Outcome, b: Outcome) -> Bool {
   a.reached == b.reached and a.plan.patches == b.plan.patches and a.plan.days == b.plan.days
 }
 
+spec fn are_ranked_alike(a: Ranking, b: Ranking) -> Bool {
+  has_same_counts(a.no_clearing, b.no_clearing)
+    and a.ranked.size == b.ranked.size
+    and (every at in 0..a.ranked.size { has_same_counts(a.ranked[at], b.ranked[at]) })
+    and a.listing == b.listing
+    and a.coverage == b.coverage
+    and a.included == b.included
+    and a.fewest_days == b.fewest_days
+}
+
 // Two sites whose plans come to the same counts in the same time and ticks, under the same
 // limits, get the same report for sharing, wherever their shelters are and whatever they're called.
-pub proof fn only_counts_are_shared(
-  fire_count: Size,
-  minutes: Size,
-  ticks: Ticks,
-  listing: Listing,
-  coverage: Coverage,
-  included: [PatchId],
-  limits: [Limit],
-  fewest_days: Size?,
-  our_site: Site,
-  ours: Outcome,
-  our_ranked: [Outcome],
-  their_site: Site,
-  theirs: Outcome,
-  their_ranked: [Outcome],
-) {
-  require fire_count >= 1, ours.plan.country.workdays == theirs.plan.country.workdays
-  require has_same_counts(ours, theirs), our_ranked.size == their_ranked.size
-  require every at in 0..our_ranked.size { has_same_counts(our_ranked[at], their_ranked[at]) }
+pub proof fn only_counts_are_shared(our: Site, ours: Ranking, their: Site, theirs: Ranking) {
+  require our.fires.size == their.fires.size >= 1, our.country.workdays == their.country.workdays
+  require our.model.minutes() == their.model.minutes(), Ticks(our.model) == Ticks(their.model)
+  require our.limits == their.limits, are_ranked_alike(ours, theirs)
 
-  spec our_findings = findings_of(
-    fire_count, minutes, ticks, ours, our_ranked, listing, coverage, included, limits, fewest_days,
-  )
-  spec their_findings = findings_of(
-    fire_count, minutes, ticks, theirs, their_ranked, listing, coverage, included, limits,
-    fewest_days,
-  )
-  claim report(our_findings, our_site, :anyone) == report(their_findings, their_site, :anyone)
+  claim report(findings_of(our, ours), our, :anyone)
+    == report(findings_of(their, theirs), their, :anyone)
 }
 
 fn private_report(findings: Findings, site: Site) -> Text {

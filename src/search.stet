@@ -41,7 +41,7 @@ pub spec fn Question.can_be_met_in(self, days: Int, included: [PatchId]) -> Bool
   }
 }
 
-pub fn rank(edit outcomes: List<Outcome>, limits: [Limit]) {
+fn rank(edit outcomes: List<Outcome>, limits: [Limit]) {
   claim every outcome in outcomes {
     any given in old outcomes { identical(outcome, given) }
   }
@@ -80,7 +80,7 @@ fn best_first(outcomes: [Outcome], limits: [Limit]) -> List<Size> {
 pub spec fn is_within(fewest: Size?, days: Int) -> Bool { fewest is some(least) and least <= days }
 
 // The fewest days in which the limits are kept, by one of these plans or by an `earlier` one.
-pub fn fewest_days_to_keep(limits: [Limit], outcomes: [Outcome], earlier: Size? = none) -> Size? {
+fn fewest_days_to_keep(limits: [Limit], outcomes: [Outcome], earlier: Size? = none) -> Size? {
   claim result == earlier or any outcome in outcomes {
     are_kept(limits, outcome.reached) and result == outcome.plan.days
   }
@@ -99,23 +99,65 @@ pub fn fewest_days_to_keep(limits: [Limit], outcomes: [Outcome], earlier: Size? 
   fewest
 }
 
-pub data Search {
+// What came of trying some plans, whether a search found them or the rangers gave them.
+pub data Ranking {
   no_clearing: Outcome,
-  ranked: List<Outcome>,      // These leave out any plan that does as well without one added patch.
-  coverage: Coverage,         // Of the allowed plans that have the included patches.
-  fewest_days: Size? = none,  // Of any plan that was tried and keeps the limits.
+  ranked: List<Outcome>,  // The plans that `listing` asks for, best first.
+  listing: Listing,
+  coverage: Coverage,
+  included: List<PatchId> = [],  // Only plans with all of these patches were tried.
+  fewest_days: Size? = none,     // Of any plan that was tried and keeps the limits.
+}
+
+// Whether each plan has the counts of all the fires, and the included patches. The days that keep
+// the limits are those of a real plan.
+pub spec fn Ranking.is_sound(self, question: Question) -> Bool {
+  @no_clearing.plan.patches.is_empty()
+    and @no_clearing.is_of(question.country, question.model, question.fires)
+    and are_of(@ranked, question.country, question.model, question.fires)
+    and all_include(@ranked, @included)
+    and if @fewest_days is some(days) { question.can_be_met_in(days, @included) }
+}
+
+// Whether no plan that has the included patches keeps the limits in fewer days than it gives.
+pub spec fn Ranking.misses_nothing(self, question: Question) -> Bool {
+  every patches: List<PatchId> {
+    if question.is_met_with(patches, @included) {
+      is_within(@fewest_days, days_for_all(question.country, patches))
+    }
+  }
+}
+
+// Ranks the rangers' own plans, and lists them all.
+pub fn compare(
+  country: Frozen<Country>,
+  take plans: List<Plan>,
+  edit trial: Trial,
+  limits: [Limit],
+) -> Ranking {
+  proved require identical(trial.country, country)
+  proved require every plan in plans { identical(plan.country, country) }
+  spec question = Question { country, model: (old trial).model, fires: (old trial).fires, limits }
+  claim result.is_sound(question) and result.coverage == :chosen
+
+  no_clearing = trial.outcomes([Plan.no_clearing(country)])[0]
+  var ranked = trial.outcomes(plans)
+  rank(edit ranked, limits)
+  proof counts_settle_the_question(question, ranked)
+  fewest_days = fewest_days_to_keep(limits, ranked)
+  Ranking { no_clearing, listing: :top(ranked.size), ranked, coverage: :chosen, fewest_days }
 }
 
 // Tries plans that add one patch to `included`, then two, and so on. Where there are more than
 // about `tries` of one size, it tries those that add a patch to the best of the size before. It
-// keeps only the plans that `listing` asks for, best first.
+// lists no plan that does as well without one of its added patches.
 pub fn search(
   included: Plan,
   edit trial: Trial,
   limits: [Limit],
   tries: Size,
   listing: Listing,
-) -> Search {
+) -> Ranking {
   proved require identical(trial.country, included.country)
   spec country = included.country
   spec promised = included.patches
@@ -123,24 +165,18 @@ pub fn search(
   spec fires = (old trial).fires
   spec question = Question { country, model, fires, limits }
   claim trial.model == model and trial.fires == fires
-  claim result.no_clearing.plan.patches.is_empty()
-    and result.no_clearing.is_of(country, model, fires)
-  claim are_of(result.ranked, country, model, fires)
-  claim all_include(result.ranked, promised)
-  claim if result.fewest_days is some(days) { question.can_be_met_in(days, promised) }
-
-  // A complete search misses no plan that has the included patches and keeps the limits.
-  claim if result.coverage is :all(_) {
-    every patches: List<PatchId> {
-      if question.is_met_with(patches, promised) {
-        is_within(result.fewest_days, days_for_all(country, patches))
-      }
-    }
-  }
+  claim result.is_sound(question) and result.included == promised
+  claim if result.coverage is :all(_) { result.misses_nothing(question) }
 
   no_clearing = trial.outcomes([Plan.no_clearing(included.country)])[0]
   var round = trial.outcomes([included])
-  var found = Search { no_clearing, ranked: [], coverage: :all(0) }
+  var found = Ranking {
+    no_clearing,
+    ranked: [],
+    listing,
+    coverage: :all(0),
+    included: included.patches,
+  }
 
   // The included patches are a plan of their own, even if they change no count.
   if not included.patches.is_empty() {

@@ -97,7 +97,7 @@ fn drawn_site(seed: Int) -> Drawn {
   Drawn { site, choices }
 }
 
-fn Drawn.search(self, included: [PatchId], tries: Size, listing: Listing) -> Search {
+fn Drawn.search(self, included: [PatchId], tries: Size, listing: Listing) -> Ranking {
   var trial = Trial(@site.country, @site.model, @site.fires)
   search(plan_of(@site.country, included), edit trial, @site.limits, tries, listing)
 }
@@ -112,7 +112,7 @@ fn Drawn.choices_with(self, included: [PatchId]) -> List<Choice> {
   @choices.filter(choice => included.all(id => choice.patches.has(id)))
 }
 
-fn Search.patches(self) -> List<List<PatchId>> {
+fn Ranking.patches(self) -> List<List<PatchId>> {
   @ranked.map(outcome => outcome.plan.patches.sorted())
 }
 
@@ -183,7 +183,8 @@ test "a report's verdict on the limits is true as it's worded" (seed: Int, pick:
   if drawn.site.limits.is_empty() { return }
   included = drawn.each_included(pick)
   written: Text? = if included.is_empty() { none } else { included.map(id => "p{id}").join("+") }
-  report = commands.rank(drawn.site, written, :top(1), each(1 + tries % 4, 64), :rangers)
+  report =
+    commands.report_on(drawn.site, :search(written, each(1 + tries % 4, 64), :top(1)), :rangers)
   verdict = report.cut_text("Total.\n").1?.lines().first() else panic("there's no verdict")
 
   names = included.sorted().map(id => "p{id}").join("+")

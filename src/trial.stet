@@ -53,7 +53,6 @@ pub spec fn Outcome.is_of(self, country: Country, model: Model, fires: [Fire]) -
 
 // Trying a plan only adds to what's known about the fires.
 pub type Trial {
-  pub readonly fire_count: Size,
   shelter_count: Size,
   breaks: Breaks,
   footprints: List<Footprint>,  // For each fire. It's empty if the fire reaches no shelter.
@@ -62,7 +61,7 @@ pub type Trial {
   pub readonly model: ProofOnly<Model>,
   pub readonly fires: ProofOnly<List<Fire>>,
 }
-  claim @fire_count == @fires.size and @shelter_count == @country.shelters.size
+  claim @shelter_count == @country.shelters.size
   claim identical(@breaks.country, @country) and @breaks.model() == @model
   claim are_laid(@sieges, @breaks, @footprints) and count_all(@sieges, @breaks, @fires)
 
@@ -90,7 +89,6 @@ pub fn Trial.new(country: Country, model: Model, given_fires: [Fire]) -> Trial {
   }
 
   Trial {
-    fire_count: fires.size,
     shelter_count: goals.size,
     breaks,
     footprints,
