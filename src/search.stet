@@ -19,6 +19,10 @@ pub spec fn all_include(outcomes: [Outcome], included: [PatchId]) -> Bool {
 // What the rangers ask: which clearing keeps these fires within these limits?
 pub spec data Question { country: Country, model: Model, fires: List<Fire>, limits: List<Limit> }
 
+pub spec fn question_for(trial: Trial, limits: [Limit]) -> Question {
+  Question { country: trial.country, model: trial.model, fires: trial.fires, limits }
+}
+
 // Whether these patches are an allowed plan, under which no shelter is reached by more fires than
 // its limit allows. This is by the rules of spread, and not by anything that a search worked out.
 pub spec fn Question.is_met_by(self, patches: [PatchId]) -> Bool {
@@ -137,7 +141,7 @@ pub fn compare(
 ) -> Ranking {
   proved require identical(trial.country, country)
   proved require every plan in plans { identical(plan.country, country) }
-  spec question = Question { country, model: (old trial).model, fires: (old trial).fires, limits }
+  spec question = question_for(old trial, limits)
   claim result.is_sound(question) and result.coverage == :chosen
 
   no_clearing = trial.outcomes([Plan.no_clearing(country)])[0]
@@ -148,131 +152,150 @@ pub fn compare(
   Ranking { no_clearing, listing: :top(ranked.size), ranked, coverage: :chosen, fewest_days }
 }
 
-// Tries plans that add one patch to `included`, then two, and so on. Where there are more than
-// about `tries` of one size, it tries those that add a patch to the best of the size before. It
-// lists no plan that does as well without one of its added patches.
+// Tries plans that add one patch to `start`, then two, and so on. Where there are more than about
+// `tries` of one size, it tries those that add a patch to the best of the size before. It lists no
+// plan that does as well without one of its added patches.
 pub fn search(
-  included: Plan,
+  start: Plan,
   edit trial: Trial,
   limits: [Limit],
   tries: Size,
   listing: Listing,
 ) -> Ranking {
-  proved require identical(trial.country, included.country)
-  spec country = included.country
-  spec promised = included.patches
-  spec model = (old trial).model
-  spec fires = (old trial).fires
-  spec question = Question { country, model, fires, limits }
-  claim trial.model == model and trial.fires == fires
-  claim result.is_sound(question) and result.included == promised
+  proved require identical(trial.country, start.country)
+  spec question = question_for(old trial, limits)
+  claim trial.model == (old trial).model and trial.fires == (old trial).fires
+  claim result.is_sound(question) and result.included == start.patches
   claim if result.coverage is :all(_) { result.misses_nothing(question) }
 
-  no_clearing = trial.outcomes([Plan.no_clearing(included.country)])[0]
-  var round = trial.outcomes([included])
+  no_clearing = trial.outcomes([Plan.no_clearing(start.country)])[0]
   var found = Ranking {
     no_clearing,
     ranked: [],
     listing,
     coverage: :all(0),
-    included: included.patches,
+    included: start.patches,
   }
 
+  var round = Round.first(start, edit trial, limits)
+
   // The included patches are a plan of their own, even if they change no count.
-  if not included.patches.is_empty() {
-    found.ranked = round
+  if not start.patches.is_empty() {
+    found.ranked = round.outcomes
     found.coverage = :all(1)
   }
 
-  var order: List<Size> = [0], positions: Positions = Map.of_pairs([(included.patches.sorted(), 0)])
-  spec var size = 0
-  while not round.is_empty() {
-    // Every count is true, and so the days that keep the limits are those of a real plan.
-    invariant are_of(round, country, model, fires)
-      and are_of(found.ranked, country, model, fires)
-      and if found.fewest_days is some(days) { question.can_be_met_in(days, promised) }
+  while not round.outcomes.is_empty() {
+    invariant found.has_reached(round, question) and found.included == start.patches
 
-    // Patches are only ever added.
-    invariant all_include(round, promised) and all_include(found.ranked, promised)
-
-    // Until a round is cut short, it has every plan of its size, and all smaller ones have counted.
-    invariant if found.coverage is :all(_) {
-      has_every_plan(round, country, promised, size)
-        and covers_plans_below(found.fewest_days, question, promised, size)
-    }
-
-    // The round's counts say just which of its plans keep the limits.
-    proof counts_settle_the_question(question, round)
-    spec earlier = found.fewest_days
-    found.fewest_days = fewest_days_to_keep(limits, round, found.fewest_days)
-    prove if found.coverage is :all(_) {
-      covers_plans_below(found.fewest_days, question, promised, size + 1)
-    } by {
-      round_covers_its_size(question, round, promised, size, earlier, found.fewest_days)
-    }
-
-    Larger { plans, positions: larger_positions, is_complete } = larger_plans(round, order, tries)
-    found.coverage = found.coverage.adding(plans.size, is_complete)
-
-    spec tried = plans
-    larger = trial.outcomes(plans)
-    prove if found.coverage is :all(_) { has_every_plan(larger, country, promised, size + 1) } by {
-      next_round_has_every_plan(round, order, tried, larger, country, promised, size)
-    }
-
-    order = best_first(larger, limits)
-    merge(
-      edit found.ranked,
-      larger,
-      order,
-      limits,
-      listing,
-      outcome => has_idle_patch(outcome, round, positions),
-    )
-    (round, positions) = (larger, larger_positions)
-    spec size += 1
+    found.fewest_days = round.fewest_days(limits, found.fewest_days)
+    larger = round.next(edit trial, limits, tries)
+    found.coverage = found.coverage.adding(larger.outcomes.size, larger.is_complete)
+    merge(edit found.ranked, larger, limits, listing, outcome => has_idle_patch(outcome, round))
+    round = larger
   }
 
-  prove if found.coverage is :all(_) {
-    every added: List<PatchId> {
-      if is_allowed_plan(country, promised + added) { added.size < size }
-    }
-  } by {
-    no_plan_is_larger(country, promised, size)
-  }
-
-  prove if found.coverage is :all(_) {
-    every patches: List<PatchId> {
-      if question.is_met_with(patches, promised) {
-        is_within(found.fewest_days, days_for_all(country, patches))
-      }
-    }
-  } by {
-    promised_patches_can_come_first(question, promised, found.fewest_days)
-  }
-
+  proof if found.coverage is :all(_) { empty_round_ends_the_search(found, round, question) }
   found
 }
 
-// Merges a round's plans into those that are listed so far. Both `listed` and `order` are best
-// first. `is_idle` is slow, so it's only asked about a plan that has won a place.
+// Where each plan is in its round, by its patches in order.
+type Positions = Map<List<PatchId>, Size>
+
+// Plans that each add `size` patches to the included ones.
+type Round {
+  size: Size,
+  outcomes: List<Outcome>,
+  order: List<Size>,  // The outcomes' positions, best first.
+  positions: Positions,
+  is_complete: Bool,  // Whether no allowed plan was left out of this round or an earlier one.
+  question: ProofOnly<Question>,
+  included: ProofOnly<List<PatchId>>,
+}
+  claim are_of(@outcomes, @question.country, @question.model, @question.fires)
+  claim all_include(@outcomes, @included) and has_every_position(@order, @outcomes.size)
+  claim if @is_complete {
+    has_every_plan(@outcomes, @question.country, @included, @size)
+  }
+
+fn Round.first(start: Plan, edit trial: Trial, limits: [Limit]) -> Round {
+  proved require identical(trial.country, start.country)
+  claim identical(result.question, question_for(old trial, limits))
+    and identical(result.question, question_for(trial, limits))
+  claim result.included == start.patches and result.size == 0 and result.is_complete
+
+  Round {
+    size: 0,
+    outcomes: trial.outcomes([start]),
+    order: [0],
+    positions: Map.of_pairs([(start.patches.sorted(), 0)]),
+    is_complete: true,
+    question: proof_only(question_for(trial, limits)),
+    included: proof_only(start.patches),
+  }
+}
+
+// Tries the plans that have one more patch.
+fn Round.next(self, edit trial: Trial, limits: [Limit], tries: Size) -> Round {
+  proved require identical(@question, question_for(trial, limits))
+  claim identical(result.question, @question) and identical(@question, question_for(trial, limits))
+  claim result.included == @included and result.size == @size + 1
+
+  Larger { plans, positions, is_complete } = larger_plans(@outcomes, @order, tries)
+  spec tried = plans
+  outcomes = trial.outcomes(plans)
+  proof if @is_complete and is_complete {
+    next_round_has_every_plan(
+      @outcomes, @order, tried, outcomes, @question.country, @included, @size,
+    )
+  }
+
+  Round {
+    size: @size + 1,
+    order: best_first(outcomes, limits),
+    outcomes,
+    positions,
+    is_complete: @is_complete and is_complete,
+    question: @question,
+    included: @included,
+  }
+}
+
+// The fewest days in which the limits are kept, in this round or an `earlier` one.
+fn Round.fewest_days(self, limits: [Limit], earlier: Size?) -> Size? {
+  proved require limits == @question.limits
+  claim result == earlier or (result is some(days) and @question.can_be_met_in(days, @included))
+  claim if @is_complete and covers_plans_below(earlier, @question, @included, @size) {
+    covers_plans_below(result, @question, @included, @size + 1)
+  }
+
+  proof counts_settle_the_question(@question, @outcomes)
+  fewest = fewest_days_to_keep(limits, @outcomes, earlier)
+  proof if @is_complete and covers_plans_below(earlier, @question, @included, @size) {
+    round_covers_its_size(@question, @outcomes, @included, @size, earlier, fewest)
+  }
+
+  fewest
+}
+
+// Merges a round's plans into those that are listed so far. `listed` is best first. `is_idle` is
+// slow, so it's only asked about a plan that has won a place.
 fn merge(
   edit listed: List<Outcome>,
-  round: [Outcome],
-  order: [Size],
+  round: Round,
   limits: [Limit],
   listing: Listing,
   is_idle: fn(Outcome) -> Bool,
 ) {
   claim every outcome in listed {
     (any given in old listed { identical(outcome, given) })
-      or any given in round { identical(outcome, given) }
+      or any given in round.outcomes { identical(outcome, given) }
   }
 
   var earlier = replace(edit listed, [])
   earlier.reverse()
-  for at in order {
-    outcome = round[at]
+  for at in round.order {
+    outcome = round.outcomes[at]
     own_score = score(outcome, limits)
     while earlier.last() is some(best)
         and is_better(best, score(best, limits), outcome, own_score) {
@@ -296,9 +319,6 @@ fn is_listed(listing: Listing, outcome: Outcome, above: [Outcome]) -> Bool {
     :by_days => above.is_empty() or outcome.plan.days < above[above.size - 1].plan.days
   }
 }
-
-// Where each plan is in its round, by its patches in order.
-type Positions = Map<List<PatchId>, Size>
 
 data Larger { plans: List<Plan> = [], positions: Positions = Map(), is_complete: Bool = false }
 
@@ -357,10 +377,10 @@ fn in_turns_by_days(round: [Outcome], order: [Size]) -> List<Size> {
 
 // `smaller` has the plans that were tried with one patch fewer. They all have the included patches,
 // so none of those is ever idle.
-fn has_idle_patch(outcome: Outcome, smaller: [Outcome], positions: Positions) -> Bool {
+fn has_idle_patch(outcome: Outcome, smaller: Round) -> Bool {
   patches = outcome.plan.patches.sorted()
   patches.any(id => {
-    positions.get(patches.filter(other => other != id)) is some(at)
-      and smaller[at].reached == outcome.reached
+    smaller.positions.get(patches.filter(other => other != id)) is some(at)
+      and smaller.outcomes[at].reached == outcome.reached
   })
 }

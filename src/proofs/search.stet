@@ -46,6 +46,16 @@ spec fn covers_plans_below(
   }
 }
 
+// Whether a ranking is right so far, as a search comes to this round.
+spec fn Ranking.has_reached(self, round: Round, question: Question) -> Bool {
+  @is_sound(question)
+    and identical(round.question, question)
+    and round.included == @included
+    and if @coverage is :all(_) {
+      round.is_complete and covers_plans_below(@fewest_days, question, @included, round.size)
+    }
+}
+
 spec fn can_add(plan: Plan, id: Int) -> Bool {
   is_allowed(plan.country, id)
     and not plan.patches.has(id)
@@ -191,4 +201,13 @@ proof fn promised_patches_can_come_first(question: Question, promised: [PatchId]
       order_of_patches_is_ignored(question, patches, promised + added)
     }
   }
+}
+
+proof fn empty_round_ends_the_search(found: Ranking, round: Round, question: Question) {
+  require found.has_reached(round, question), found.coverage is :all(_), round.outcomes.is_empty()
+  require found.included.all_distinct(id => id)
+  claim found.misses_nothing(question)
+
+  no_plan_is_larger(question.country, found.included, round.size)
+  promised_patches_can_come_first(question, found.included, found.fewest_days)
 }
