@@ -69,12 +69,11 @@ claim never uses Log except [cli.report, complain]
 // A second --plan or --include would silently replace the first. Other options can be repeated.
 fn read_command() -> Command {
   command = cli.read<Command>("firebreaks")
-  if times_given("--plan") > 1 {
-    fail cli.invalid("firebreaks", "--plan was given twice: join patches with +, as PATCH+PATCH")
-  }
-
-  if times_given("--include") > 1 {
-    fail cli.invalid("firebreaks", "--include was given twice: join patches with +, as PATCH+PATCH")
+  for option in ["--plan", "--include"] {
+    if times_given(option) > 1 {
+      message = "{option} was given twice: join patches with +, as PATCH+PATCH"
+      fail cli.invalid("firebreaks", system.unquoted_line(message))
+    }
   }
 
   command
