@@ -1,12 +1,13 @@
 // What each command does, from a site to the text that it prints.
 import parallel
-import ./findings { Findings, Listing, Prospect, shelter_label }
+import ./findings { Findings, Listing, Prospect }
 import ./lanes { Pack }
 import ./picture
 import ./plain
 import ./plans { PatchId, Plan, days_for_all }
 import ./reports { Readers, findings_of, report }
 import ./search { Question, Ranking }
+import ./sharing { shelter_label }
 import ./site { Site }
 import ./spread { Crossings }
 import ./terrain { Terrain }

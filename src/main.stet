@@ -4,6 +4,7 @@ import io
 import system
 import ./commands { Request }
 import ./reports { Readers }
+import ./sharing { shared_report }
 import ./site { Site }
 import ./spread { Positive }
 import ./statements { Mistake }
@@ -59,7 +60,7 @@ spec fn is_for_sharing(command: Command) -> Bool {
 claim before print(output) {
   last cli.read<Command>(_, _, _, _, _) returned command
     and if is_for_sharing(command) {
-      any reports.findings_of returned findings { output == findings.shared_report() }
+      any reports.findings_of returned findings { output == shared_report(findings) }
     }
 }
 

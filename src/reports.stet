@@ -1,8 +1,10 @@
 // Turns a ranking into a report, either for sharing or for the rangers alone.
-import ./findings { Findings, Row, patch_label, shelter_label }
+import ./findings { Findings, Row }
 import ./plans { may_clear }
 import ./search { Ranking }
+import ./sharing { patch_label, shared_report, shelter_label }
 import ./site { Site, is_followed_for }
+import ./summary { summary }
 import ./ticks { Ticks }
 import ./trial { Outcome }
 
@@ -50,10 +52,10 @@ pub fn findings_of(site: Site, ranking: Ranking) -> Findings {
 
 pub fn report(findings: Findings, site: Site, readers: Readers) -> Text {
   // A report for sharing is made from the findings alone, whatever the site is.
-  claim if readers == :anyone { result == findings.shared_report() }
+  claim if readers == :anyone { result == shared_report(findings) }
 
   match readers {
-    :anyone => findings.shared_report()
+    :anyone => shared_report(findings)
     :rangers => private_report(findings, site)
   }
 }
@@ -86,7 +88,7 @@ pub proof fn only_counts_are_shared(our: Site, ours: Ranking, their: Site, their
 fn private_report(findings: Findings, site: Site) -> Text {
   country = site.country
   var text = "{private_heading} Use --share for a report to pass on.\n\n"
-  text.add(findings.describe(index => country.shelters[index].name, id => country.patches[id].name))
+  text.add(summary(findings, index => country.shelters[index].name, id => country.patches[id].name))
   if site.draws_from_whole_map and not site.limits.is_empty() {
     text.add("Fires are drawn from the whole map, so its size affects the limits. ")
     text.add("Use a starts line to choose where.\n")
