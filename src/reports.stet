@@ -1,6 +1,7 @@
 // Turns a ranking into a report, either for sharing or for the rangers alone.
+import ./country { Country }
 import ./findings { Findings, Row }
-import ./plans { may_clear }
+import ./plans { Plan }
 import ./search { Ranking }
 import ./sharing { patch_label, shared_report, shelter_label }
 import ./site { Site, is_followed_for }
@@ -87,27 +88,45 @@ pub proof fn only_counts_are_shared(our: Site, ours: Ranking, their: Site, their
 
 fn private_report(findings: Findings, site: Site) -> Text {
   country = site.country
-  var text = "{private_heading} Use --share for a report to pass on.\n\n"
-  text.add(summary(findings, index => country.shelters[index].name, id => country.patches[id].name))
+  "{private_heading} Use --share for a report to pass on.\n\n"
+    + summary(findings, index => country.shelters[index].name, id => country.patches[id].name)
+    + site_notes(site)
+    + patches_in_no_plan(country)
+    + key_to_labels(findings, country)
+}
+
+fn site_notes(site: Site) -> Text {
+  var text = ""
   if site.draws_from_whole_map and not site.limits.is_empty() {
     text.add("Fires are drawn from the whole map, so its size affects the limits. ")
     text.add("Use a starts line to choose where.\n")
   }
 
   // A site file that has lost its `protect` lines or its slope map is still a valid one.
-  protected = country.protected.size.with_noun("protected cell", "protected cells")
+  protected = site.country.protected.size.with_noun("protected cell", "protected cells")
   slopes = if site.has_slope_map { "a slope map" } else { "no slope map, so it's taken as flat" }
-  text.add("The site has {protected} and {slopes}.\n")
+  text + "The site has {protected} and {slopes}.\n"
+}
 
-  for patch in country.patches {
-    if not may_clear(country, patch) {
-      text.add("{patch.name} is in no plan, as it touches a shelter or a protected cell.\n")
-    } else if patch.days > country.workdays {
-      text.add("{patch.name} is in no plan, as it needs more workdays than are available.\n")
+// A patch is in no plan if it's refused even on its own.
+fn patches_in_no_plan(country: Frozen<Country>) -> Text {
+  var text = ""
+  nothing = Plan.no_clearing(country)
+  for id, patch in country.patches {
+    reason = match nothing.refusal(id) {
+      none => continue
+      some(:too_many_days) => "needs more workdays than are available"
+      some(refusal) => refusal.message
     }
+
+    text.add("{patch.name} is in no plan, as it {reason}.\n")
   }
 
-  text.add("\nIn a report for sharing:\n")
+  text
+}
+
+fn key_to_labels(findings: Findings, country: Country) -> Text {
+  var text = "\nIn a report for sharing:\n"
   for index, shelter in country.shelters {
     text.add("  {shelter_label(index)} is {shelter.name}\n")
   }
