@@ -322,13 +322,13 @@ fn Spell.favours(self, direction: Direction) -> Bool {
 pub type Extras = [[Lanes; 8]; segment_size]
 
 // Spreads every lane's fire along a segment, and into the 14 cells around it. `extra` gives each
-// of its Extras. Only ticks that are under `limits` spread.
+// of its Extras. Only ticks that are under `cutoffs` spread.
 pub inline fn Field.cross(
   edit self,
   segment: Size,
   spell: Spell,
   time: Time,
-  limits: Lanes,
+  cutoffs: Lanes,
   least_ticks: [u16; segment_size],
   pass: ProofOnly<Pass>,
   extra: fn(Int, Direction) -> Lanes,
@@ -338,7 +338,7 @@ pub inline fn Field.cross(
   proved require pass.terrain.ground.get(segment) is some(ground)
     and least_ticks == ground.least_ticks
   proved require every lane in 0..lane_count {
-    limits[lane] == pass.limit(segment * segment_size, lane)
+    cutoffs[lane] == pass.cutoff(segment * segment_size, lane)
   }
 
   claim if pass.has_extras(segment, extra) { pass.is_under_way(self) }
@@ -354,7 +354,7 @@ pub inline fn Field.cross(
     every lane in 0..lane_count { own[at][lane] == @at(segment * segment_size + at, lane) }
   }
 
-  (leaves, along, first) = run_along(own, spell, time, limits, least_ticks, extra)
+  (leaves, along, first) = run_along(own, spell, time, cutoffs, least_ticks, extra)
   north = fan(leaves, :north_west, :north, :north_east, extra)
   last_along = @arrive(segment, spell, time, along, is_visited: true)
   spec visit = Visit { pass, segment, along: self }
@@ -393,19 +393,19 @@ inline fn run_along(
   ticks: Segment,
   spell: Spell,
   time: Time,
-  limits: Lanes,
+  cutoffs: Lanes,
   least_ticks: [u16; segment_size],
   extra: fn(Int, Direction) -> Lanes,
 ) -> (Segment, Arrivals, Lanes) {
   proved require every least in least_ticks { least >= 1 }
-  proved require spell.start < spell.end and every limit in limits { limit <= spell.end }
+  proved require spell.start < spell.end and every cutoff in cutoffs { cutoff <= spell.end }
   claim is_fan(result.1, result.0, :west, :west, :east, extra)
   claim every at in 0..segment_size {
     every k in 0..lane_count {
       caught = min(ticks[at][k], spell.landing(time, result.1[at + 1][k]))
-      result.0[at][k] == min(spell.leaving(time, caught, limits[k]) + least_ticks[at], unburnt)
+      result.0[at][k] == min(spell.leaving(time, caught, cutoffs[k]) + least_ticks[at], unburnt)
         and (result.2[k] != unburnt
-          or spell.leaving_later(time, caught, limits[k]) + least_ticks[at] >= unburnt)
+          or spell.leaving_later(time, caught, cutoffs[k]) + least_ticks[at] >= unburnt)
     }
   }
 
@@ -431,7 +431,7 @@ inline fn run_along(
   for at in 0..segment_size {
     invariant every done in 0..at {
       every k in 0..lane_count {
-        spreads = if caught[done][k] < limits[k] { caught[done][k] } else { unburnt }
+        spreads = if caught[done][k] < cutoffs[k] { caught[done][k] } else { unburnt }
         leaves[done][k] == min(spreads + least_ticks[done], unburnt)
           and (first[k] != unburnt
             or (if time is :forward { caught[done][k] } else { spreads }) + least_ticks[done]
@@ -448,7 +448,7 @@ inline fn run_along(
       }
     }
 
-    spreads = only_before(caught[at], limits)
+    spreads = only_before(caught[at], cutoffs)
     may_spread_later = if time is :forward { caught[at] } else { spreads }
     first = sooner(first, plus(may_spread_later, [least_ticks[at]; lane_count]))
     along[at] = sooner(along[at], plus(spreads, west[at]))
@@ -459,15 +459,15 @@ inline fn run_along(
   prove every at in 0..segment_size {
     every k in 0..lane_count {
       kept = min(ticks[at][k], spell.landing(time, along[at + 1][k]))
-      spell.leaving(time, kept, limits[k])
-          == (if caught[at][k] < limits[k] { caught[at][k] } else { unburnt })
+      spell.leaving(time, kept, cutoffs[k])
+          == (if caught[at][k] < cutoffs[k] { caught[at][k] } else { unburnt })
         and (time is :backward or caught[at][k] <= max(kept, spell.start))
     }
   } by {
     weeding_later_changes_nothing(
       spell,
       time,
-      limits[k],
+      cutoffs[k],
       ticks[at][k],
       if at > 0 { caught[at - 1][k] } else { unburnt },
       if at > 0 { east[at - 1][k] } else { 1 },

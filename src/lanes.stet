@@ -232,20 +232,20 @@ simd fn spread_on(edit field: Field, terrain: Terrain, spell: Spell) {
   proved require pass.can_begin()
   claim pass.is_over(field)
 
-  limits = [spell.end; lane_count]
+  cutoffs = [spell.end; lane_count]
   var sweep = field.first_sweep(spell, proof_only(pass))
   while field.next_due(terrain, edit sweep, proof_only(pass)) is some(segment) {
     ground = terrain.ground[segment]
     least_ticks = ground.least_ticks
     if ground.is_slow {
       extras = slow_extras(terrain, segment, spell, proof_only(pass))
-      field.cross(segment, spell, :forward, limits, least_ticks, proof_only(pass), (at, way) => {
+      field.cross(segment, spell, :forward, cutoffs, least_ticks, proof_only(pass), (at, way) => {
         extras[at][Int(way)]
       })
     } else {
       low = terrain.low[segment]
       proof quick_extras_are_right(pass, segment)
-      field.cross(segment, spell, :forward, limits, least_ticks, proof_only(pass), (at, way) => {
+      field.cross(segment, spell, :forward, cutoffs, least_ticks, proof_only(pass), (at, way) => {
         extra_ticks(low[at][Int(way)], spell.paces[Int(way)])
       })
     }

@@ -103,16 +103,16 @@ inline fn mask_of(lanes: u32) -> WideLanes {
   mask
 }
 
-// `spell` is a reversed one. A lane's leads only spread if they're under its `limits`, and under
+// `spell` is a reversed one. A lane's leads only spread if they're under its `cutoffs`, and under
 // its `ticks_left` for the block that they're in.
 pub simd fn spread_back(
   edit leads: Field,
   clearing: Clearing,
   spell: Spell,
-  limits: Lanes,
+  cutoffs: Lanes,
   ticks_left: [Lanes],
 ) {
-  spec pass = clearing.pass(old leads, spell, limits, ticks_left)
+  spec pass = clearing.pass(old leads, spell, cutoffs, ticks_left)
   proved require pass.can_begin()
   claim pass.is_over(leads)
 
@@ -121,14 +121,14 @@ pub simd fn spread_back(
   var sweep = leads.first_sweep(spell, proof_only(pass))
   while leads.next_due(terrain, edit sweep, proof_only(pass)) is some(segment) {
     ground = terrain.ground[segment]
-    (local_limits, least_ticks) = (sooner(limits, ticks_left[ground.block]), ground.least_ticks)
+    (local_cutoffs, least_ticks) = (sooner(cutoffs, ticks_left[ground.block]), ground.least_ticks)
     if ground.is_slow_to_enter | clearing.is_changed[segment] {
       clearing.fill_extras(segment, spell, edit extras, proof_only(pass))
       leads.cross(
         segment,
         spell,
         :backward,
-        local_limits,
+        local_cutoffs,
         least_ticks,
         proof_only(pass),
         (at, way) => { extras[at][Int(way)] },
@@ -151,7 +151,7 @@ pub simd fn spread_back(
         segment,
         spell,
         :backward,
-        local_limits,
+        local_cutoffs,
         least_ticks,
         proof_only(pass),
         (at, way) => {

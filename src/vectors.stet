@@ -35,12 +35,12 @@ pub inline fn plus(a: Lanes, b: Lanes) -> Lanes {
   each_lane(k => a[k].saturating_add(b[k]))
 }
 
-pub inline fn only_before(ticks: Lanes, limits: Lanes) -> Lanes {
+pub inline fn only_before(ticks: Lanes, cutoffs: Lanes) -> Lanes {
   claim every k in 0..lane_count {
-    result[k] == if ticks[k] < limits[k] { ticks[k] } else { unburnt }
+    result[k] == if ticks[k] < cutoffs[k] { ticks[k] } else { unburnt }
   }
 
-  each_lane(k => if ticks[k] < limits[k] { ticks[k] } else { unburnt })
+  each_lane(k => if ticks[k] < cutoffs[k] { ticks[k] } else { unburnt })
 }
 
 // With both sides in lanes, this is a single instruction.

@@ -101,12 +101,12 @@ pub fn Approach.verdicts(
     invariant @are_waiting(breaks, questions, verdicts, leads, number)
 
     spell = @pack.spells[number].reversed(@pack.model.end())
-    limits = limits_for(questions, verdicts, spell.end)
-    if limits.all(limit => limit == 0) { break }
+    cutoffs = cutoffs_for(questions, verdicts, spell.end)
+    if cutoffs.all(cutoff => cutoff == 0) { break }
 
-    spec pass = clearing.pass(leads, spell, limits, @ticks_left)
+    spec pass = clearing.pass(leads, spell, cutoffs, @ticks_left)
     proof pass_can_begin(self, clearing, pass, questions, verdicts, number)
-    spread_back(edit leads, clearing, spell, limits, @ticks_left)
+    spread_back(edit leads, clearing, spell, cutoffs, @ticks_left)
     proof runs_go_back(self, clearing, pass, questions, verdicts, leads, number)
     @add_routes(breaks, questions, leads, edit verdicts)
   }
@@ -158,18 +158,18 @@ fn Approach.light(self, breaks: Breaks, questions: [Question?], edit leads: Fiel
 }
 
 // Leads only spread in the lanes that are waiting for a verdict.
-inline fn limits_for(questions: [Question?], verdicts: [Verdict?], end: Tick) -> Lanes {
+inline fn cutoffs_for(questions: [Question?], verdicts: [Verdict?], end: Tick) -> Lanes {
   proved require verdicts.size == questions.size
   claim every lane in 0..lane_count {
     result[lane] == if is_waiting(questions, verdicts, lane) { end } else { 0 }
   }
 
-  var limits = [u16(0); lane_count]
+  var cutoffs = [u16(0); lane_count]
   for lane, question in questions {
-    if question is not none and verdicts[lane] is none { limits[lane] = end }
+    if question is not none and verdicts[lane] is none { cutoffs[lane] = end }
   }
 
-  limits
+  cutoffs
 }
 
 // Gives a verdict to each waiting lane whose leads have met one of its routes.

@@ -132,14 +132,14 @@ spec fn is_fan(
 }
 
 // When a fire that's in a cell at this tick sets out from it.
-pub spec fn Spell.leaving(self, time: Time, tick: Int, limit: Int) -> Int {
+pub spec fn Spell.leaving(self, time: Time, tick: Int, cutoff: Int) -> Int {
   leaves = if time is :forward { max(tick, @start) } else { tick }
-  if leaves < limit { leaves } else { unburnt }
+  if leaves < cutoff { leaves } else { unburnt }
 }
 
 // The same, in this spell or any after it.
-spec fn Spell.leaving_later(self, time: Time, tick: Int, limit: Int) -> Int {
-  if time is :forward { max(tick, @start) } else { @leaving(time, tick, limit) }
+spec fn Spell.leaving_later(self, time: Time, tick: Int, cutoff: Int) -> Int {
+  if time is :forward { max(tick, @start) } else { @leaving(time, tick, cutoff) }
 }
 
 // The tick that's kept for a crossing that would end at this one.

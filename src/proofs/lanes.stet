@@ -2,7 +2,7 @@
 part of lanes
 
 spec fn forward_pass(before: Field, terrain: Terrain, spell: Spell) -> Pass {
-  Pass { before, terrain, spell, time: :forward, limits: [spell.end; lane_count] }
+  Pass { before, terrain, spell, time: :forward, cutoffs: [spell.end; lane_count] }
 }
 
 proof fn quick_extras_are_right(pass: Pass, segment: Size) {

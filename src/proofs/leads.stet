@@ -23,13 +23,19 @@ spec fn marks_zones(is_changed: [Bool], breaks: Breaks, cleared: [[PatchId]], co
   }
 }
 
-pub spec fn Clearing.pass(self, before: Field, spell: Spell, limits: Lanes, caps: [Lanes]) -> Pass {
+pub spec fn Clearing.pass(
+  self,
+  before: Field,
+  spell: Spell,
+  cutoffs: Lanes,
+  caps: [Lanes],
+) -> Pass {
   scenes = range_list(0, lane_count).map(lane => @breaks.scene(patches_in(@cleared, lane)))
-  Pass { before, terrain: @breaks.terrain, spell, time: :backward, limits, caps, scenes }
+  Pass { before, terrain: @breaks.terrain, spell, time: :backward, cutoffs, caps, scenes }
 }
 
 pub spec fn Clearing.is_used_in(self, pass: Pass) -> Bool {
-  identical(pass, @pass(pass.before, pass.spell, pass.limits, pass.caps))
+  identical(pass, @pass(pass.before, pass.spell, pass.cutoffs, pass.caps))
 }
 
 pub proof fn extra_is_the_way_in(

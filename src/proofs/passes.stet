@@ -3,13 +3,13 @@
 part of field
 
 // One spell's work on a field. A lane with no scene has the terrain's, and a block with no caps has
-// only the limits.
+// only the cutoffs.
 pub spec data Pass {
   before: Field,
   terrain: Terrain,
   spell: Spell,
   time: Time,
-  limits: Lanes,
+  cutoffs: Lanes,
   caps: List<Lanes> = [],
   scenes: List<Scene> = [],
 }
@@ -17,14 +17,14 @@ pub spec data Pass {
 pub spec fn Pass.is_valid(self) -> Bool {
   @before.layout == @terrain.layout
     and @spell.start < @spell.end
-    and every limit in @limits { limit <= @spell.end }
+    and every cutoff in @cutoffs { cutoff <= @spell.end }
 }
 
 // Only ticks that are under this spread from a place.
-pub spec fn Pass.limit(self, place: Int, lane: Int) -> Int {
+pub spec fn Pass.cutoff(self, place: Int, lane: Int) -> Int {
   require 0 <= lane < lane_count
 
-  min(@limits[lane], in_block(@caps, @terrain, place, lane))
+  min(@cutoffs[lane], in_block(@caps, @terrain, place, lane))
 }
 
 // Going backward, a step is the fire's crossing the other way.
@@ -47,7 +47,7 @@ pub spec fn Pass.extra(self, from: Int, way: Direction, lane: Int) -> Int {
 pub spec fn Pass.offer(self, field: Field, from: Int, way: Direction, lane: Int) -> Int {
   require 0 <= lane < lane_count
 
-  leaves = @spell.leaving(@time, field.at(from, lane), @limit(from, lane))
+  leaves = @spell.leaving(@time, field.at(from, lane), @cutoff(from, lane))
   @spell.landing(@time, min(leaves + 1 + @extra(from, way, lane), unburnt))
 }
 
@@ -80,7 +80,7 @@ pub spec fn Pass.is_spent(self, field: Field, place: Int, lane: Int, now: Int) -
 
   tick = field.at(place, lane)
   tick >= unburnt - 1
-    or (if @time is :forward { now >= unburnt - 1 } else { tick >= @limit(place, lane) })
+    or (if @time is :forward { now >= unburnt - 1 } else { tick >= @cutoff(place, lane) })
     or every way: Direction {
       to = place + @terrain.layout.offset(way)
       if @terrain.burns(to) { field.at(to, lane) <= now }
@@ -178,7 +178,7 @@ proof fn pass_ends(pass: Pass, a: Field, b: Field) {
 proof fn weeding_later_changes_nothing(
   spell: Spell,
   time: Time,
-  limit: Int,
+  cutoff: Int,
   tick: Int,
   left: Int,
   east: Int,
@@ -191,7 +191,7 @@ proof fn weeding_later_changes_nothing(
   spec kept = min(tick, spell.landing(time, arrival))
 
   require spell.start < spell.end,
-    limit <= spell.end,
+    cutoff <= spell.end,
     0 <= tick <= unburnt,
     east >= 1,
     west >= 1,
@@ -207,13 +207,13 @@ proof fn weeding_later_changes_nothing(
   require time is :backward or (left >= spell.start and right >= spell.start)
   require arrival == min(
     min(
-      if left < limit { left + east } else { unburnt },
-      if right < limit { right + west } else { unburnt },
+      if left < cutoff { left + east } else { unburnt },
+      if right < cutoff { right + west } else { unburnt },
     ),
     unburnt,
   )
 
-  claim spell.leaving(time, kept, limit) == if caught < limit { caught } else { unburnt }
+  claim spell.leaving(time, kept, cutoff) == if caught < cutoff { caught } else { unburnt }
   claim time is :backward or caught <= max(kept, spell.start)
 }
 
@@ -278,7 +278,7 @@ spec fn Visit.sets_out(self, leaves: Segment) -> Bool {
       leaves[at][lane]
         == if @pass.terrain.burns(from) {
           min(
-            @pass.spell.leaving(@pass.time, @along.at(from, lane), @pass.limit(from, lane)) + 1,
+            @pass.spell.leaving(@pass.time, @along.at(from, lane), @pass.cutoff(from, lane)) + 1,
             unburnt,
           )
         } else {
@@ -294,7 +294,7 @@ spec fn Visit.may_stop(self, first: Lanes) -> Bool {
     every lane in 0..lane_count {
       from = @segment * segment_size + at
       if @pass.terrain.burns(from) and first[lane] == unburnt {
-        @pass.spell.leaving_later(@pass.time, @along.at(from, lane), @pass.limit(from, lane))
+        @pass.spell.leaving_later(@pass.time, @along.at(from, lane), @pass.cutoff(from, lane))
           >= unburnt - 1
       }
     }

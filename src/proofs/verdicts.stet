@@ -135,7 +135,7 @@ spec fn Run.is_part_of(self, pack: Pack, clearing: Clearing, pass: Pass, spell: 
     and pack.fires[@lane] == @fire
     and patches_in(clearing.cleared, @lane) == @cleared
     and pass.caps == @caps
-    and pass.limits[@lane] == pass.spell.end
+    and pass.cutoffs[@lane] == pass.spell.end
     and 0 <= spell < pack.spells.size
     and pass.spell.start == ticks_from(pack.model, spell + 1)
     and pass.spell.end == ticks_from(pack.model, spell)
@@ -278,7 +278,7 @@ spec fn Approach.is_next(
         @run(clearing.breaks, questions[lane]?.cleared else [], lane)
           .is_part_of(@pack, clearing, pass, spell)
       } else {
-        pass.limits[lane] == 0
+        pass.cutoffs[lane] == 0
       }
     }
 }
