@@ -281,7 +281,7 @@ Clearing never speeds a fire up, so most plans can be settled without spreading 
 2. Under a plan, the fire still reaches the shelter if a known route is still quick enough. It
    doesn't if the plan has patches that are known to stop it ([src/threats.stet](src/threats.stet)).
 3. Otherwise the lanes run backward from the shelter, each with its own fire and plan. They find a
-   new route, or the patches that stop the fire ([src/verdicts.stet](src/verdicts.stet)).
+   new route, or the patches that stop the fire ([src/answers.stet](src/answers.stet)).
 
 These times are for four cores with AVX-512. The season's site has 512 fires on 256 by 256 cells,
 six shelters and 27 patches, and `awk -f test/season.awk` prints it.

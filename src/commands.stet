@@ -1,6 +1,6 @@
 // What each command does, from a site to the text that it prints.
 import parallel
-import ./findings { Findings, Listing, Prospect }
+import ./findings { Findings, Listing, Verdict }
 import ./lanes { Pack }
 import ./picture
 import ./plain
@@ -22,9 +22,9 @@ spec fn question_of(site: Site) -> Question {
 }
 
 // Whether what a report says about keeping the limits is true of the patches that it names.
-spec fn is_true_of(site: Site, findings: Findings, prospect: Prospect) -> Bool {
+spec fn is_true_of(site: Site, findings: Findings, verdict: Verdict) -> Bool {
   (question, included) = (question_of(site), findings.included)
-  match prospect {
+  match verdict {
     :kept_already => question.is_met_by([])
     :kept_in(days) => question.can_be_met_in(days, included)
       and if findings.coverage is :all(_) {
@@ -65,7 +65,7 @@ pub fn report_on(site: Site, request: Request, readers: Readers) -> Text {
   }
 
   claim every findings_of returned findings {
-    if findings.prospect() returns prospect { is_true_of(site, findings, prospect) }
+    if findings.verdict() returns verdict { is_true_of(site, findings, verdict) }
   }
 
   // No listed plan drops a patch that was to be included.

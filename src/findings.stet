@@ -25,7 +25,7 @@ pub type Listing = top(Size) | by_days
 
 // What a report says of keeping the limits. Apart from `kept_already`, it speaks only for the plans
 // that have the included patches, so its wording has to name those.
-pub type Prospect = kept_already | kept_in(days: Size) | impossible | not_found
+pub type Verdict = kept_already | kept_in(days: Size) | impossible | not_found
 
 pub data Findings {
   fire_count: Size where it >= 1,
@@ -41,7 +41,7 @@ pub data Findings {
   fewest_days: Size?,  // Of any plan that was tried and keeps the limits, even if it isn't listed.
 }
 
-pub fn Findings.prospect(self) -> Prospect {
+pub fn Findings.verdict(self) -> Verdict {
   if over(@limits, @no_clearing) == 0 { return :kept_already }
   if @fewest_days is some(days) { return :kept_in(days) }
   if @coverage is :all(_) { :impossible } else { :not_found }

@@ -2,6 +2,7 @@
 // already known, and most of the rest by following a known route. Only then are the lanes run.
 part proofs/sieges
 
+import ./answers { Approach, Question }
 import ./breaks { Breaks }
 import ./field { Field }
 import ./lanes { Pack, covers }
@@ -11,7 +12,6 @@ import ./spread { Fire, Model }
 import ./terrain { Place, Terrain }
 import ./threats { Slate, Target, Threat, count_reaching, reaching }
 import ./vectors { Lanes, lane_count }
-import ./verdicts { Approach, Question }
 
 // Each threat's fire is in the pack's lane of the same number.
 pub type Siege {
@@ -161,10 +161,10 @@ fn Siege.settle(edit self, slate: Slate, breaks: Breaks, footprints: [Footprint]
     invariant are_next(questions, @threats, slate)
 
     approach = Approach { pack: @pack, goal: @goal, ticks_left: in_lanes }
-    verdicts = approach.verdicts(breaks, questions, edit leads)
-    for lane, verdict in take verdicts {
+    answers = approach.answers(breaks, questions, edit leads)
+    for lane, answer in take answers {
       question = questions[lane] else continue
-      match take verdict else panic("each question has a verdict") {
+      match take answer else panic("each question has an answer") {
         :reaches(route) => @threats[lane].add_route(route, question.cleared, breaks)
         :stopped_by(patches) => @threats[lane].add_barrier(patches)
       }

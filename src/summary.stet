@@ -120,7 +120,7 @@ fn limit_notes(findings: Findings, shelters: [Text], scope: Str) -> Text {
   }
 
   text.add("Over adds up the fires above each limit (*), and counts before Total.\n")
-  text + match findings.prospect() {
+  text + match findings.verdict() {
     :kept_already => "The limits are kept with nothing cleared.\n"
     :kept_in(days) => "The limits can be kept in {days.with_noun("workday", "workdays")}{scope}.\n"
     :impossible => "No allowed plan{scope} keeps the limits.\n"

@@ -4,12 +4,12 @@
 // has them all, and a route stays open in every plan that clears no more of it.
 part proofs/threats
 
+import ./answers { is_barrier }
 import ./breaks { Breaks }
 import ./plans { PatchId, Plan }
 import ./routes { Route, route_stays_open }
 import ./spread { Fire }
 import ./terrain { Place }
-import ./verdicts { is_barrier }
 
 const slate_words = 16
 pub const slate_size = 64 * slate_words

@@ -1,5 +1,5 @@
 // Settles whether fires reach a shelter, when clearing has closed all their known routes to it.
-part proofs/verdicts
+part proofs/answers
 
 import ./blazes { Blaze, blaze_has_a_source, blaze_is_no_sooner }
 import ./breaks { Breaks, only_some_patches_count, scene_has_the_rates }
@@ -20,7 +20,7 @@ import ./vectors { Lanes, lane_count, unburnt }
 pub data Question { cleared: [PatchId], attempts: List<Progress> } where attempts.size >= 1
 
 // Either answer holds for many plans, and not just the one that was asked about.
-pub type Verdict =
+pub type Answer =
   | reaches(Route)
   | stopped_by(List<PatchId>)  // These are enough to stop it, whatever else is cleared.
 
@@ -33,7 +33,7 @@ pub spec fn is_barrier(patches: [PatchId], breaks: Breaks, fire: Fire, goal: [Pl
   }
 }
 
-pub spec fn Verdict.is_right(
+pub spec fn Answer.is_right(
   self,
   breaks: Breaks,
   fire: Fire,
@@ -73,58 +73,58 @@ pub spec fn Approach.is_answered(
   self,
   breaks: Breaks,
   questions: [Question?],
-  verdicts: [Verdict?],
+  answers: [Answer?],
 ) -> Bool {
-  verdicts.size == questions.size and every lane in 0..min(questions.size, @pack.fires.size) {
-    if questions[lane] is some(question) and verdicts[lane] is some(verdict) {
-      verdict.is_right(breaks, @pack.fires[lane], @goal, question.cleared)
+  answers.size == questions.size and every lane in 0..min(questions.size, @pack.fires.size) {
+    if questions[lane] is some(question) and answers[lane] is some(answer) {
+      answer.is_right(breaks, @pack.fires[lane], @goal, question.cleared)
     }
   }
 }
 
-// There's a question or none for each lane, and then a verdict for each question. `leads` is only
+// There's a question or none for each lane, and then an answer for each question. `leads` is only
 // scratch space.
-pub fn Approach.verdicts(
+pub fn Approach.answers(
   self,
   breaks: Breaks,
   questions: [Question?],
   edit leads: Field,
-) -> List<Verdict?> {
+) -> List<Answer?> {
   proved require @can_answer(breaks, questions) and leads.layout == breaks.terrain.layout
   claim @is_answered(breaks, questions, result) and leads.layout == old leads.layout
 
   clearing = Clearing(breaks, questions.map(question => question?.cleared else []))
-  var verdicts = List<Verdict?>.filled(questions.size, none)
+  var answers = List<Answer?>.filled(questions.size, none)
   @light(breaks, questions, edit leads)
   for number in reverse 0..@pack.spells.size {
-    invariant leads.layout == breaks.terrain.layout and @is_answered(breaks, questions, verdicts)
-    invariant @are_waiting(breaks, questions, verdicts, leads, number)
+    invariant leads.layout == breaks.terrain.layout and @is_answered(breaks, questions, answers)
+    invariant @are_waiting(breaks, questions, answers, leads, number)
 
     spell = @pack.spells[number].reversed(@pack.model.end())
-    cutoffs = cutoffs_for(questions, verdicts, spell.end)
+    cutoffs = cutoffs_for(questions, answers, spell.end)
     if cutoffs.all(cutoff => cutoff == 0) { break }
 
     spec pass = clearing.pass(leads, spell, cutoffs, @ticks_left)
-    proof pass_can_begin(self, clearing, pass, questions, verdicts, number)
+    proof pass_can_begin(self, clearing, pass, questions, answers, number)
     spread_back(edit leads, clearing, spell, cutoffs, @ticks_left)
-    proof runs_go_back(self, clearing, pass, questions, verdicts, leads, number)
-    @add_routes(breaks, questions, leads, edit verdicts)
+    proof runs_go_back(self, clearing, pass, questions, answers, leads, number)
+    @add_routes(breaks, questions, leads, edit answers)
   }
 
-  prove @are_waiting(breaks, questions, verdicts, leads, 0)
-  spec unfinished = verdicts
+  prove @are_waiting(breaks, questions, answers, leads, 0)
+  spec unfinished = answers
   for lane, asked in questions {
-    invariant @is_answered(breaks, questions, verdicts)
-    invariant every rest in lane..verdicts.size { verdicts[rest] == unfinished[rest] }
+    invariant @is_answered(breaks, questions, answers)
+    invariant every rest in lane..answers.size { answers[rest] == unfinished[rest] }
 
-    if asked is some(question) and verdicts[lane] is none {
+    if asked is some(question) and answers[lane] is none {
       patches = question.cleared.filter(id => @is_in_the_way(breaks, id, leads, lane))
       proof patches_stop_the_fire(@run(breaks, question.cleared, lane), leads, patches)
-      verdicts[lane] = :stopped_by(patches)
+      answers[lane] = :stopped_by(patches)
     }
   }
 
-  verdicts
+  answers
 }
 
 // Starts again from the goal, in each lane that has a question.
@@ -157,46 +157,46 @@ fn Approach.light(self, breaks: Breaks, questions: [Question?], edit leads: Fiel
   }
 }
 
-// Leads only spread in the lanes that are waiting for a verdict.
-inline fn cutoffs_for(questions: [Question?], verdicts: [Verdict?], end: Tick) -> Lanes {
-  proved require verdicts.size == questions.size
+// Leads only spread in the lanes that are waiting for an answer.
+inline fn cutoffs_for(questions: [Question?], answers: [Answer?], end: Tick) -> Lanes {
+  proved require answers.size == questions.size
   claim every lane in 0..lane_count {
-    result[lane] == if is_waiting(questions, verdicts, lane) { end } else { 0 }
+    result[lane] == if is_waiting(questions, answers, lane) { end } else { 0 }
   }
 
   var cutoffs = [u16(0); lane_count]
   for lane, question in questions {
-    if question is not none and verdicts[lane] is none { cutoffs[lane] = end }
+    if question is not none and answers[lane] is none { cutoffs[lane] = end }
   }
 
   cutoffs
 }
 
-// Gives a verdict to each waiting lane whose leads have met one of its routes.
+// Gives an answer to each waiting lane whose leads have met one of its routes.
 fn Approach.add_routes(
   self,
   breaks: Breaks,
   questions: [Question?],
   leads: Field,
-  edit verdicts: List<Verdict?>,
+  edit answers: List<Answer?>,
 ) {
-  proved require @can_answer(breaks, questions) and @is_answered(breaks, questions, verdicts)
+  proved require @can_answer(breaks, questions) and @is_answered(breaks, questions, answers)
   proved require every lane in 0..questions.size {
-    if is_waiting(questions, verdicts, lane) { @run(breaks, [], lane).starts_at_the_goal(leads) }
+    if is_waiting(questions, answers, lane) { @run(breaks, [], lane).starts_at_the_goal(leads) }
   }
 
-  claim @is_answered(breaks, questions, verdicts)
+  claim @is_answered(breaks, questions, answers)
   claim every lane in 0..questions.size {
-    if is_waiting(questions, verdicts, lane) {
-      is_waiting(questions, old verdicts, lane) and @has_no_lead(breaks, leads, lane)
+    if is_waiting(questions, answers, lane) {
+      is_waiting(questions, old answers, lane) and @has_no_lead(breaks, leads, lane)
     }
   }
 
   for lane, asked in questions {
     if asked is some(question)
-        and verdicts[lane] is none
+        and answers[lane] is none
         and @way_through(breaks, question, leads, lane) is some(route) {
-      verdicts[lane] = :reaches(route)
+      answers[lane] = :reaches(route)
     }
   }
 }

@@ -1,6 +1,6 @@
 // Why a fire that has no lead at its start can't reach the shelter, under any plan that has the
 // patches that were in its way.
-part of verdicts
+part of answers
 
 // One lane of a backward run.
 spec data Run {
@@ -216,10 +216,10 @@ proof fn run_goes_back(
   prove run.is_ready(leads, pass.spell.end)
 }
 
-spec fn is_waiting(questions: [Question?], verdicts: [Verdict?], lane: Int) -> Bool {
-  0 <= lane < min(questions.size, verdicts.size)
+spec fn is_waiting(questions: [Question?], answers: [Answer?], lane: Int) -> Bool {
+  0 <= lane < min(questions.size, answers.size)
     and questions[lane] is not none
-    and verdicts[lane] is none
+    and answers[lane] is none
 }
 
 // Whether a fire at its start would be too late for the shelter, by the leads so far.
@@ -233,12 +233,12 @@ spec fn Approach.have_gone_back(
   self,
   breaks: Breaks,
   questions: [Question?],
-  verdicts: [Verdict?],
+  answers: [Answer?],
   leads: Field,
   spell: Int,
 ) -> Bool {
   every lane in 0..@pack.fires.size {
-    if is_waiting(questions, verdicts, lane) {
+    if is_waiting(questions, answers, lane) {
       @run(breaks, questions[lane]?.cleared else [], lane).is_at(leads, spell)
     }
   }
@@ -248,12 +248,12 @@ spec fn Approach.are_waiting(
   self,
   breaks: Breaks,
   questions: [Question?],
-  verdicts: [Verdict?],
+  answers: [Answer?],
   leads: Field,
   spell: Int,
 ) -> Bool {
-  @have_gone_back(breaks, questions, verdicts, leads, spell) and every lane in 0..@pack.fires.size {
-    if is_waiting(questions, verdicts, lane) {
+  @have_gone_back(breaks, questions, answers, leads, spell) and every lane in 0..@pack.fires.size {
+    if is_waiting(questions, answers, lane) {
       spell == @pack.spells.size or @has_no_lead(breaks, leads, lane)
     }
   }
@@ -265,16 +265,16 @@ spec fn Approach.is_next(
   clearing: Clearing,
   pass: Pass,
   questions: [Question?],
-  verdicts: [Verdict?],
+  answers: [Answer?],
   spell: Int,
 ) -> Bool {
   questions.size == @pack.fires.size
     and pass.before.layout == clearing.breaks.terrain.layout
     and clearing.is_used_in(pass)
     and pass.spell.start < pass.spell.end
-    and @have_gone_back(clearing.breaks, questions, verdicts, pass.before, spell + 1)
+    and @have_gone_back(clearing.breaks, questions, answers, pass.before, spell + 1)
     and every lane in 0..lane_count {
-      if is_waiting(questions, verdicts, lane) {
+      if is_waiting(questions, answers, lane) {
         @run(clearing.breaks, questions[lane]?.cleared else [], lane)
           .is_part_of(@pack, clearing, pass, spell)
       } else {
@@ -288,10 +288,10 @@ proof fn pass_can_begin(
   clearing: Clearing,
   pass: Pass,
   questions: [Question?],
-  verdicts: [Verdict?],
+  answers: [Answer?],
   spell: Int,
 ) {
-  require approach.is_next(clearing, pass, questions, verdicts, spell)
+  require approach.is_next(clearing, pass, questions, answers, spell)
   claim pass.can_begin()
 
   prove every place: Place {
@@ -302,7 +302,7 @@ proof fn pass_can_begin(
       }
     }
   } by {
-    if is_waiting(questions, verdicts, lane) {
+    if is_waiting(questions, answers, lane) {
       run = approach.run(clearing.breaks, questions[lane]?.cleared else [], lane)
       unfold run.is_ready(pass.before, pass.spell.start)
     }
@@ -314,13 +314,13 @@ proof fn runs_go_back(
   clearing: Clearing,
   pass: Pass,
   questions: [Question?],
-  verdicts: [Verdict?],
+  answers: [Answer?],
   leads: Field,
   spell: Int,
 ) {
-  require approach.is_next(clearing, pass, questions, verdicts, spell), pass.is_over(leads)
+  require approach.is_next(clearing, pass, questions, answers, spell), pass.is_over(leads)
   claim every lane in 0..questions.size {
-    if is_waiting(questions, verdicts, lane) {
+    if is_waiting(questions, answers, lane) {
       run = approach.run(clearing.breaks, questions[lane]?.cleared else [], lane)
       run.is_at(leads, spell) and run.starts_at_the_goal(leads)
     }

@@ -2,7 +2,7 @@ import ./plain
 import ./plans { Plan }
 import ./worlds { any_plan, any_world, walled_country }
 
-test "each lane's verdict is the plain one for its own fire and plan" (seed: Int, at: u8) {
+test "each lane's answer is the plain one for its own fire and plan" (seed: Int, at: u8) {
   world = any_world(seed, 12, 6, [4, 15, 300, 13_107])
   country = Frozen.of(walled_country(seed, world.land, 6))
   breaks = world.breaks(country)
@@ -24,9 +24,9 @@ test "each lane's verdict is the plain one for its own fire and plan" (seed: Int
     })
   }
 
-  for lane, verdict in approach.verdicts(breaks, questions, edit leads) {
+  for lane, answer in approach.answers(breaks, questions, edit leads) {
     (fire, plan) = (world.fires[lane], plans[lane])
-    match verdict else panic("every lane was asked") {
+    match answer else panic("every lane was asked") {
       :reaches(route) => {
         expect plain.arrivals(world.model, world.crossings_after(plan), fire)[cell] is not none
         progress = route.follow(breaks, plan.patches, pack, lane)
