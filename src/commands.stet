@@ -6,7 +6,7 @@ import ./picture
 import ./plain
 import ./plans { PatchId, Plan, days_for_all }
 import ./reports { Readers, findings_of, report }
-import ./search { Question, Ranking }
+import ./search { Objective, Ranking }
 import ./sharing { shelter_label }
 import ./site { Site }
 import ./spread { Crossings }
@@ -17,22 +17,24 @@ import ./vectors { lane_count }
 // The command line asks for something that the site doesn't have or doesn't allow.
 pub data Refused { message: Text }
 
-spec fn question_of(site: Site) -> Question {
-  Question { country: site.country, model: site.model, fires: site.fires, limits: site.limits }
+spec fn objective_of(site: Site) -> Objective {
+  Objective { country: site.country, model: site.model, fires: site.fires, limits: site.limits }
 }
 
 // Whether what a report says about keeping the limits is true of the patches that it names.
 spec fn is_true_of(site: Site, findings: Findings, verdict: Verdict) -> Bool {
-  (question, included) = (question_of(site), findings.included)
+  (objective, included) = (objective_of(site), findings.included)
   match verdict {
-    :kept_already => question.is_met_by([])
-    :kept_in(days) => question.can_be_met_in(days, included)
+    :kept_already => objective.is_met_by([])
+    :kept_in(days) => objective.can_be_met_in(days, included)
       and if findings.coverage is :all(_) {
         every patches: List<PatchId> {
-          if question.is_met_with(patches, included) { days <= days_for_all(site.country, patches) }
+          if objective.is_met_with(patches, included) {
+            days <= days_for_all(site.country, patches)
+          }
         }
       }
-    :impossible => every patches: List<PatchId> { not question.is_met_with(patches, included) }
+    :impossible => every patches: List<PatchId> { not objective.is_met_with(patches, included) }
     :not_found => true
   }
 }
@@ -61,7 +63,7 @@ pub type Request =
 pub fn report_on(site: Site, request: Request, readers: Readers) -> Text {
   // The report is made from this site, and the counts of all its fires under each row's plan.
   claim before findings_of(given, ranking) {
-    identical(given, site) and ranking.is_sound(question_of(site))
+    identical(given, site) and ranking.is_sound(objective_of(site))
   }
 
   claim every findings_of returned findings {
@@ -80,7 +82,7 @@ pub fn report_on(site: Site, request: Request, readers: Readers) -> Text {
   }
 
   ranking = ranking_for(site, request)
-  proof search.counts_settle_the_question(question_of(site), [ranking.no_clearing])
+  proof search.counts_decide_the_objective(objective_of(site), [ranking.no_clearing])
   findings = findings_of(site, ranking)
   prove every at, row in findings.ranked {
     if request is :search(some(written), _, _) { has_all_named(site, row.patches, written) }
@@ -97,8 +99,8 @@ pub fn report_on(site: Site, request: Request, readers: Readers) -> Text {
 // The plans are read first, so that a wrong one is refused before any fire is spread.
 fn ranking_for(site: Site, request: Request) -> Ranking {
   claim if succeeds {
-    result.is_sound(question_of(site))
-      and (if result.coverage is :all(_) { result.misses_nothing(question_of(site)) })
+    result.is_sound(objective_of(site))
+      and (if result.coverage is :all(_) { result.misses_nothing(objective_of(site)) })
       and if request is :search(some(written), _, _) {
         has_all_named(site, result.included, written)
       }

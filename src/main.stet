@@ -12,11 +12,11 @@ import ./statements { Mistake }
 // Spreads grass fires over a site, and ranks the fuel clearing that best protects its shelters.
 // To plan around work that's already promised, give rank or days --include PLAN.
 type Command =
-  | rank(site: cli.File, Rank)                      // find the best work plans
-  | days(site: cli.File, Days)                      // show what each workday buys
-  | compare(site: cli.File, plans: Plans, Compare)  // rank your own plans, as PATCH+PATCH
-  | map(site: cli.File, fire: Positive, Clearing)   // draw one fire, by its number (private)
-  | check(site: cli.File, Clearing)                 // test the fast version against the plain
+  | rank(site: cli.File, Rank)                       // find the best work plans
+  | days(site: cli.File, Days)                       // show what each workday buys
+  | compare(site: cli.File, plans: Plans, Compare)   // rank your own plans, as PATCH+PATCH
+  | map(site: cli.File, fire: Positive, PlanOption)  // draw one fire, by its number (private)
+  | check(site: cli.File, PlanOption)                // test the fast version against the plain
 
 const default_tries = 10_000
 
@@ -39,7 +39,7 @@ data Compare {
   share: Bool,  // leave out all names, for a report that can be passed on
 }
 
-data Clearing {
+data PlanOption {
   plan: Text?,  // clear these patches first, written as PATCH+PATCH
 }
 

@@ -16,16 +16,16 @@ pub spec fn all_include(outcomes: [Outcome], included: [PatchId]) -> Bool {
   every outcome in outcomes { outcome.plan.includes(included) }
 }
 
-// What the rangers ask: which clearing keeps these fires within these limits?
-pub spec data Question { country: Country, model: Model, fires: List<Fire>, limits: List<Limit> }
+// What the rangers are after: some clearing that keeps these fires within these limits.
+pub spec data Objective { country: Country, model: Model, fires: List<Fire>, limits: List<Limit> }
 
-pub spec fn question_for(trial: Trial, limits: [Limit]) -> Question {
-  Question { country: trial.country, model: trial.model, fires: trial.fires, limits }
+pub spec fn objective_for(trial: Trial, limits: [Limit]) -> Objective {
+  Objective { country: trial.country, model: trial.model, fires: trial.fires, limits }
 }
 
 // Whether these patches are an allowed plan, under which no shelter is reached by more fires than
 // its limit allows. This is by the rules of spread, and not by anything that a search worked out.
-pub spec fn Question.is_met_by(self, patches: [PatchId]) -> Bool {
+pub spec fn Objective.is_met_by(self, patches: [PatchId]) -> Bool {
   opaque
 
   scene = scene_after(@country, @model, patches)
@@ -35,17 +35,17 @@ pub spec fn Question.is_met_by(self, patches: [PatchId]) -> Bool {
   }
 }
 
-pub spec fn Question.is_met_with(self, patches: [PatchId], included: [PatchId]) -> Bool {
+pub spec fn Objective.is_met_with(self, patches: [PatchId], included: [PatchId]) -> Bool {
   @is_met_by(patches) and every id in included { patches.has(id) }
 }
 
-pub spec fn Question.can_be_met_in(self, days: Int, included: [PatchId]) -> Bool {
+pub spec fn Objective.can_be_met_in(self, days: Int, included: [PatchId]) -> Bool {
   any patches: List<PatchId> {
     @is_met_with(patches, included) and days_for_all(@country, patches) == days
   }
 }
 
-fn rank(edit outcomes: List<Outcome>, limits: [Limit]) {
+fn sort_best_first(edit outcomes: List<Outcome>, limits: [Limit]) {
   claim every outcome in outcomes {
     any given in old outcomes { identical(outcome, given) }
   }
@@ -115,19 +115,19 @@ pub data Ranking {
 
 // Whether each plan has the counts of all the fires, and the included patches. The days that keep
 // the limits are those of a real plan.
-pub spec fn Ranking.is_sound(self, question: Question) -> Bool {
+pub spec fn Ranking.is_sound(self, objective: Objective) -> Bool {
   @no_clearing.plan.patches.is_empty()
-    and @no_clearing.is_of(question.country, question.model, question.fires)
-    and are_of(@ranked, question.country, question.model, question.fires)
+    and @no_clearing.is_of(objective.country, objective.model, objective.fires)
+    and are_of(@ranked, objective.country, objective.model, objective.fires)
     and all_include(@ranked, @included)
-    and if @fewest_days is some(days) { question.can_be_met_in(days, @included) }
+    and if @fewest_days is some(days) { objective.can_be_met_in(days, @included) }
 }
 
 // Whether no plan that has the included patches keeps the limits in fewer days than it gives.
-pub spec fn Ranking.misses_nothing(self, question: Question) -> Bool {
+pub spec fn Ranking.misses_nothing(self, objective: Objective) -> Bool {
   every patches: List<PatchId> {
-    if question.is_met_with(patches, @included) {
-      is_within(@fewest_days, days_for_all(question.country, patches))
+    if objective.is_met_with(patches, @included) {
+      is_within(@fewest_days, days_for_all(objective.country, patches))
     }
   }
 }
@@ -141,13 +141,13 @@ pub fn compare(
 ) -> Ranking {
   proved require identical(trial.country, country)
   proved require every plan in plans { identical(plan.country, country) }
-  spec question = question_for(old trial, limits)
-  claim result.is_sound(question) and result.coverage == :chosen
+  spec objective = objective_for(old trial, limits)
+  claim result.is_sound(objective) and result.coverage == :chosen
 
   no_clearing = trial.outcomes([Plan.no_clearing(country)])[0]
   var ranked = trial.outcomes(plans)
-  rank(edit ranked, limits)
-  proof counts_settle_the_question(question, ranked)
+  sort_best_first(edit ranked, limits)
+  proof counts_decide_the_objective(objective, ranked)
   fewest_days = fewest_days_to_keep(limits, ranked)
   Ranking { no_clearing, listing: :top(ranked.size), ranked, coverage: :chosen, fewest_days }
 }
@@ -163,10 +163,10 @@ pub fn search(
   listing: Listing,
 ) -> Ranking {
   proved require identical(trial.country, start.country)
-  spec question = question_for(old trial, limits)
+  spec objective = objective_for(old trial, limits)
   claim trial.model == (old trial).model and trial.fires == (old trial).fires
-  claim result.is_sound(question) and result.included == start.patches
-  claim if result.coverage is :all(_) { result.misses_nothing(question) }
+  claim result.is_sound(objective) and result.included == start.patches
+  claim if result.coverage is :all(_) { result.misses_nothing(objective) }
 
   no_clearing = trial.outcomes([Plan.no_clearing(start.country)])[0]
   var found = Ranking {
@@ -186,7 +186,7 @@ pub fn search(
   }
 
   while not round.outcomes.is_empty() {
-    invariant found.has_reached(round, question) and found.included == start.patches
+    invariant found.has_reached(round, objective) and found.included == start.patches
 
     found.fewest_days = round.fewest_days(limits, found.fewest_days)
     larger = round.next(edit trial, limits, tries)
@@ -195,7 +195,7 @@ pub fn search(
     round = larger
   }
 
-  proof if found.coverage is :all(_) { empty_round_ends_the_search(found, round, question) }
+  proof if found.coverage is :all(_) { empty_round_ends_the_search(found, round, objective) }
   found
 }
 
@@ -209,19 +209,19 @@ type Round {
   order: List<Size>,  // The outcomes' positions, best first.
   positions: Positions,
   is_complete: Bool,  // Whether no allowed plan was left out of this round or an earlier one.
-  question: ProofOnly<Question>,
+  objective: ProofOnly<Objective>,
   included: ProofOnly<List<PatchId>>,
 }
-  claim are_of(@outcomes, @question.country, @question.model, @question.fires)
+  claim are_of(@outcomes, @objective.country, @objective.model, @objective.fires)
   claim all_include(@outcomes, @included) and has_every_position(@order, @outcomes.size)
   claim if @is_complete {
-    has_every_plan(@outcomes, @question.country, @included, @size)
+    has_every_plan(@outcomes, @objective.country, @included, @size)
   }
 
 fn Round.first(start: Plan, edit trial: Trial, limits: [Limit]) -> Round {
   proved require identical(trial.country, start.country)
-  claim identical(result.question, question_for(old trial, limits))
-    and identical(result.question, question_for(trial, limits))
+  claim identical(result.objective, objective_for(old trial, limits))
+    and identical(result.objective, objective_for(trial, limits))
   claim result.included == start.patches and result.size == 0 and result.is_complete
 
   Round {
@@ -230,15 +230,16 @@ fn Round.first(start: Plan, edit trial: Trial, limits: [Limit]) -> Round {
     order: [0],
     positions: Map.of_pairs([(start.patches.sorted(), 0)]),
     is_complete: true,
-    question: proof_only(question_for(trial, limits)),
+    objective: proof_only(objective_for(trial, limits)),
     included: proof_only(start.patches),
   }
 }
 
 // Tries the plans that have one more patch.
 fn Round.next(self, edit trial: Trial, limits: [Limit], tries: Size) -> Round {
-  proved require identical(@question, question_for(trial, limits))
-  claim identical(result.question, @question) and identical(@question, question_for(trial, limits))
+  proved require identical(@objective, objective_for(trial, limits))
+  claim identical(result.objective, @objective)
+    and identical(@objective, objective_for(trial, limits))
   claim result.included == @included and result.size == @size + 1
 
   Larger { plans, positions, is_complete } = larger_plans(@outcomes, @order, tries)
@@ -246,7 +247,7 @@ fn Round.next(self, edit trial: Trial, limits: [Limit], tries: Size) -> Round {
   outcomes = trial.outcomes(plans)
   proof if @is_complete and is_complete {
     next_round_has_every_plan(
-      @outcomes, @order, tried, outcomes, @question.country, @included, @size,
+      @outcomes, @order, tried, outcomes, @objective.country, @included, @size,
     )
   }
 
@@ -256,23 +257,23 @@ fn Round.next(self, edit trial: Trial, limits: [Limit], tries: Size) -> Round {
     outcomes,
     positions,
     is_complete: @is_complete and is_complete,
-    question: @question,
+    objective: @objective,
     included: @included,
   }
 }
 
 // The fewest days in which the limits are kept, in this round or an `earlier` one.
 fn Round.fewest_days(self, limits: [Limit], earlier: Size?) -> Size? {
-  proved require limits == @question.limits
-  claim result == earlier or (result is some(days) and @question.can_be_met_in(days, @included))
-  claim if @is_complete and covers_plans_below(earlier, @question, @included, @size) {
-    covers_plans_below(result, @question, @included, @size + 1)
+  proved require limits == @objective.limits
+  claim result == earlier or (result is some(days) and @objective.can_be_met_in(days, @included))
+  claim if @is_complete and covers_plans_below(earlier, @objective, @included, @size) {
+    covers_plans_below(result, @objective, @included, @size + 1)
   }
 
-  proof counts_settle_the_question(@question, @outcomes)
+  proof counts_decide_the_objective(@objective, @outcomes)
   fewest = fewest_days_to_keep(limits, @outcomes, earlier)
-  proof if @is_complete and covers_plans_below(earlier, @question, @included, @size) {
-    round_covers_its_size(@question, @outcomes, @included, @size, earlier, fewest)
+  proof if @is_complete and covers_plans_below(earlier, @objective, @included, @size) {
+    round_covers_its_size(@objective, @outcomes, @included, @size, earlier, fewest)
   }
 
   fewest

@@ -262,7 +262,7 @@ test "of two plans with the same total, the one that leaves no shelter far behin
     Outcome { plan, reached: [0, 10] },
     Outcome { plan, reached: [5, 5] },
   ]
-  rank(edit outcomes, [])
+  sort_best_first(edit outcomes, [])
   expect outcomes[0].reached == [5, 5]
 }
 
@@ -270,7 +270,7 @@ test "the fewest fires over the limits come first, and the total breaks ties" {
   plan = Plan.no_clearing(strip([], 0))
   counts: List<List<Size>> = [[5, 0], [3, 9], [4, 1], [0, 11], [4, 0]]
   var outcomes = counts.map(reached => Outcome { plan, reached })
-  rank(edit outcomes, [Limit(0, 33, 12)])
+  sort_best_first(edit outcomes, [Limit(0, 33, 12)])
   expect outcomes.map(outcome => outcome.reached) == [[0, 11], [3, 9], [4, 0], [4, 1], [5, 0]]
 }
 

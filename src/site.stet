@@ -8,7 +8,7 @@ import ./plans { is_left_alone }
 import ./scenes { end_of }
 import ./spread { Fire, Model, Tick, Wind }
 import ./statements {
-  Keyword, Line, Mistake, Row, Statement, Statements, area_has, bearing, content_of, lines_of,
+  Keyword, Line, Mistake, MapRow, Statement, Statements, area_has, bearing, content_of, lines_of,
   missing,
 }
 import ./ticks { shortest_tick }
@@ -76,7 +76,7 @@ spec fn has_distinct_names(patches: [Patch]) -> Bool {
 }
 
 // None of those lines is taken for a row of a map, as it might be if an `end` were out of place.
-spec fn has_no_statement(rows: [Row]) -> Bool {
+spec fn has_no_statement(rows: [MapRow]) -> Bool {
   every row in rows {
     words = row.text.word_list()
     words.size < 2
@@ -299,7 +299,7 @@ fn read_slopes(file: Statements, grid: Grid) -> List<Slope> {
   parallel.map(map.rows, row => slopes_in(row, grid)).join([])
 }
 
-fn slopes_in(row: Row, grid: Grid) -> List<Slope> {
+fn slopes_in(row: MapRow, grid: Grid) -> List<Slope> {
   claim if succeeds { has_no_statement([row]) }
 
   words = row.text.words().list()

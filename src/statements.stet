@@ -32,12 +32,12 @@ pub table Keyword  | word: Str          | usage: Str {
 pub data Line { number: Int, words: List<Text> }
 
 // A line of a map. It isn't split into words, since maps are nearly all of a file.
-pub data Row { number: Int, text: Str }
+pub data MapRow { number: Int, text: Str }
 
-pub fn Row.mistake(self, message: Str) -> Mistake { Mistake { line: @number, message } }
+pub fn MapRow.mistake(self, message: Str) -> Mistake { Mistake { line: @number, message } }
 
 // `line` has the words after the keyword. Only a map has rows.
-pub data Statement { keyword: Keyword, line: Line, rows: List<Row> = [] }
+pub data Statement { keyword: Keyword, line: Line, rows: List<MapRow> = [] }
 
 pub type Statements { pub readonly list: List<Statement> }
 
@@ -94,7 +94,7 @@ pub fn Statements.read(text: Str) -> Statements {
       list.size > 0 and list[list.size - 1].keyword is :fuel_map | :slope_map
     }
 
-    row = Row { number: index + 1, text: whole.cut('#').0.trim() }
+    row = MapRow { number: index + 1, text: whole.cut('#').0.trim() }
     if has_line_break(whole.trim()) {
       fail row.mistake("there's an unusual line break: take it out, and press Enter instead")
     }
@@ -122,7 +122,7 @@ pub fn Statements.read(text: Str) -> Statements {
 }
 
 // Adds a row to the map that's last in the list.
-fn add_row(edit list: List<Statement>, row: Row) {
+fn add_row(edit list: List<Statement>, row: MapRow) {
   from row
 
   proved require list.size > 0 and list[list.size - 1].keyword is :fuel_map | :slope_map

@@ -1,7 +1,7 @@
 test "comments and blank lines are skipped, and a map keeps its rows" {
   file = Statements.read("\u{feff}# Ours\r\n\r\nfuel-map\r\n gg # top\r\n g.\r\nend\r\nseed  7\r\n")
   expect file.only(:fuel_map)?.rows
-    == [Row { number: 4, text: "gg" }, Row { number: 5, text: "g." }]
+    == [MapRow { number: 4, text: "gg" }, MapRow { number: 5, text: "g." }]
   expect file.number(:seed, 0) == 7
   expect file.number(:fires, 0, default: 512) == 512
 }

@@ -161,7 +161,7 @@ pub fn Terrain.new(model: Model, land: Land, rates: [Rate], starts: [Cell]) -> T
   spec source = Source { scene: Scene { model, land, rates }, starts, layout }
   size = layout.segments()
   burns = burning_places(layout, rates, starts, proof_only(source))
-  sources = Sources { model, land, rates, layout, burns, source: proof_only(source) }
+  builder = Builder { model, land, rates, layout, burns, source: proof_only(source) }
   var ground = List.filled(size, Ground {})
   var low = List<Halves>.filled(size, [[0; 8]; segment_size])
   var high = List<Halves>.filled(size, [[0; 8]; segment_size])
@@ -172,7 +172,7 @@ pub fn Terrain.new(model: Model, land: Land, rates: [Rate], starts: [Cell]) -> T
   parallel.each_index(land.grid.height, row => {
     invariant every at in row * count..ground_rows.size { is_bare(ground_rows[at], high_rows[at]) }
 
-    sources.lay_row(
+    builder.lay_row(
       row,
       edit ground_rows.chunk(row, count),
       edit low_rows.chunk(row, count),
@@ -190,7 +190,8 @@ pub fn Terrain.new(model: Model, land: Land, rates: [Rate], starts: [Cell]) -> T
   Terrain { layout, ground, low, high, source: proof_only(source) }
 }
 
-type Sources {
+// All that it takes to lay out any one row.
+type Builder {
   model: Model,
   land: read Land,
   rates: [Rate],
@@ -202,7 +203,7 @@ type Sources {
   claim @source.scene == Scene { model: @model, land: @land, rates: @rates }
   claim every place in 0..@burns.size { @burns[place] == @source.burns(place) }
 
-simd fn Sources.lay_row(
+simd fn Builder.lay_row(
   self,
   row: Size,
   edit ground: [Ground],
@@ -251,7 +252,7 @@ simd fn Sources.lay_row(
 }
 
 // The still time of each way out of a cell. It's 0 for a way into a sink.
-inline fn Sources.ways_out(self, cell: Cell, place: Place) -> [u32; 8] {
+inline fn Builder.ways_out(self, cell: Cell, place: Place) -> [u32; 8] {
   proved require @layout.cell_at(place) == cell
   claim every way: Direction {
     if @source.burns(place + @layout.offset(way)) {

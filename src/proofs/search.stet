@@ -1,17 +1,17 @@
 // Why what a search says about keeping the limits is true.
 //
-// A plan's size here is the number of patches that it adds to the promised ones. While a search is
+// A plan's size here is the number of patches that it adds to the included ones. While a search is
 // complete, each round has every allowed plan of its size. An allowed plan without its last patch
 // is still allowed, so that carries over to the next round, and after an empty round there's no
 // larger plan left.
 part of search
 
-pub proof fn counts_settle_the_question(question: Question, outcomes: [Outcome]) {
-  require are_of(outcomes, question.country, question.model, question.fires)
+pub proof fn counts_decide_the_objective(objective: Objective, outcomes: [Outcome]) {
+  require are_of(outcomes, objective.country, objective.model, objective.fires)
 
   claim every outcome in outcomes {
-    are_kept(question.limits, outcome.reached) == question.is_met_by(outcome.plan.patches)
-      and outcome.plan.days == days_for_all(question.country, outcome.plan.patches)
+    are_kept(objective.limits, outcome.reached) == objective.is_met_by(outcome.plan.patches)
+      and outcome.plan.days == days_for_all(objective.country, outcome.plan.patches)
   }
 }
 
@@ -22,12 +22,12 @@ spec fn has_every_position(order: [Size], size: Int) -> Bool {
 }
 
 // Whether a round has every allowed plan that adds this many patches, in some order of the patches.
-spec fn has_every_plan(round: [Outcome], country: Country, promised: [PatchId], size: Int) -> Bool {
+spec fn has_every_plan(round: [Outcome], country: Country, included: [PatchId], size: Int) -> Bool {
   opaque
 
   every added: List<PatchId> {
-    if added.size == size and is_allowed_plan(country, promised + added) {
-      any outcome in round { is_permutation(outcome.plan.patches, promised + added) }
+    if added.size == size and is_allowed_plan(country, included + added) {
+      any outcome in round { is_permutation(outcome.plan.patches, included + added) }
     }
   }
 }
@@ -35,24 +35,24 @@ spec fn has_every_plan(round: [Outcome], country: Country, promised: [PatchId], 
 // Whether no plan that adds fewer patches than `size` keeps the limits in fewer days than `fewest`.
 spec fn covers_plans_below(
   fewest: Size?,
-  question: Question,
-  promised: [PatchId],
+  objective: Objective,
+  included: [PatchId],
   size: Int,
 ) -> Bool {
   every added: List<PatchId> {
-    if added.size < size and question.is_met_by(promised + added) {
-      is_within(fewest, days_for_all(question.country, promised + added))
+    if added.size < size and objective.is_met_by(included + added) {
+      is_within(fewest, days_for_all(objective.country, included + added))
     }
   }
 }
 
 // Whether a ranking is right so far, as a search comes to this round.
-spec fn Ranking.has_reached(self, round: Round, question: Question) -> Bool {
-  @is_sound(question)
-    and identical(round.question, question)
+spec fn Ranking.has_reached(self, round: Round, objective: Objective) -> Bool {
+  @is_sound(objective)
+    and identical(round.objective, objective)
     and round.included == @included
     and if @coverage is :all(_) {
-      round.is_complete and covers_plans_below(@fewest_days, question, @included, round.size)
+      round.is_complete and covers_plans_below(@fewest_days, objective, @included, round.size)
     }
 }
 
@@ -82,12 +82,12 @@ spec fn Larger.has_true_positions(self) -> Bool {
   every key, at in @positions { at < @plans.size and is_permutation(@plans[at].patches, key) }
 }
 
-proof fn order_of_patches_is_ignored(question: Question, a: [PatchId], b: [PatchId]) {
+proof fn order_of_patches_is_ignored(objective: Objective, a: [PatchId], b: [PatchId]) {
   require is_permutation(a, b)
-  claim question.is_met_by(a) == question.is_met_by(b)
-  claim days_for_all(question.country, a) == days_for_all(question.country, b)
+  claim objective.is_met_by(a) == objective.is_met_by(b)
+  claim days_for_all(objective.country, a) == days_for_all(objective.country, b)
 
-  country = question.country
+  country = objective.country
   permutation_distinct(a, b, id => id)
   map_same(
     range_list(0, country.land.fuels.size),
@@ -97,44 +97,44 @@ proof fn order_of_patches_is_ignored(question: Question, a: [PatchId], b: [Patch
 }
 
 proof fn round_covers_its_size(
-  question: Question,
+  objective: Objective,
   round: [Outcome],
-  promised: [PatchId],
+  included: [PatchId],
   size: Int,
   earlier: Size?,
   fewest: Size?,
 ) {
-  require has_every_plan(round, question.country, promised, size)
-  require covers_plans_below(earlier, question, promised, size)
+  require has_every_plan(round, objective.country, included, size)
+  require covers_plans_below(earlier, objective, included, size)
   require if earlier is some(days) { is_within(fewest, days) }
   require every outcome in round {
-    if question.is_met_by(outcome.plan.patches) {
-      is_within(fewest, days_for_all(question.country, outcome.plan.patches))
+    if objective.is_met_by(outcome.plan.patches) {
+      is_within(fewest, days_for_all(objective.country, outcome.plan.patches))
     }
   }
 
-  claim covers_plans_below(fewest, question, promised, size + 1)
+  claim covers_plans_below(fewest, objective, included, size + 1)
 
   prove every added: List<PatchId> {
-    if added.size == size and question.is_met_by(promised + added) {
-      is_within(fewest, days_for_all(question.country, promised + added))
+    if added.size == size and objective.is_met_by(included + added) {
+      is_within(fewest, days_for_all(objective.country, included + added))
     }
   } by {
-    patches = promised + added
+    patches = included + added
     if round.first_where(outcome => is_permutation(outcome.plan.patches, patches)) is some(same) {
-      order_of_patches_is_ignored(question, same.plan.patches, patches)
+      order_of_patches_is_ignored(objective, same.plan.patches, patches)
     }
   }
 }
 
 proof fn part_of_a_plan_is_allowed(
   country: Country,
-  promised: [PatchId],
+  included: [PatchId],
   added: [PatchId],
   size: Int,
 ) {
-  require is_allowed_plan(country, promised + added), 0 <= size <= added.size
-  claim is_allowed_plan(country, promised + added[..size])
+  require is_allowed_plan(country, included + added), 0 <= size <= added.size
+  claim is_allowed_plan(country, included + added[..size])
 }
 
 proof fn next_round_has_every_plan(
@@ -143,22 +143,22 @@ proof fn next_round_has_every_plan(
   plans: [Plan],
   larger: [Outcome],
   country: Country,
-  promised: [PatchId],
+  included: [PatchId],
   size: Int,
 ) {
-  require size >= 0, has_every_plan(round, country, promised, size)
+  require size >= 0, has_every_plan(round, country, included, size)
   require has_every_position(order, round.size)
   require every outcome in round { identical(outcome.plan.country, country) }
   require extends_all(plans, round, order), identical(larger.map(outcome => outcome.plan), plans)
 
-  claim has_every_plan(larger, country, promised, size + 1)
+  claim has_every_plan(larger, country, included, size + 1)
 
   prove every added: List<PatchId> {
-    if added.size == size + 1 and is_allowed_plan(country, promised + added) {
-      any outcome in larger { is_permutation(outcome.plan.patches, promised + added) }
+    if added.size == size + 1 and is_allowed_plan(country, included + added) {
+      any outcome in larger { is_permutation(outcome.plan.patches, included + added) }
     }
   } by {
-    (patches, fewer, last) = (promised + added, promised + added[..size], added[size])
+    (patches, fewer, last) = (included + added, included + added[..size], added[size])
     prove patches == fewer + [last]
     prove any outcome in round { is_permutation(outcome.plan.patches, fewer) }
     if round.find_where(outcome => is_permutation(outcome.plan.patches, fewer)) is some(at) {
@@ -171,43 +171,43 @@ proof fn next_round_has_every_plan(
   }
 }
 
-proof fn no_plan_is_larger(country: Country, promised: [PatchId], size: Int) {
-  require size >= 0, has_every_plan([], country, promised, size)
+proof fn no_plan_is_larger(country: Country, included: [PatchId], size: Int) {
+  require size >= 0, has_every_plan([], country, included, size)
   claim every added: List<PatchId> {
-    if is_allowed_plan(country, promised + added) { added.size < size }
+    if is_allowed_plan(country, included + added) { added.size < size }
   } by {
-    if added.size >= size { part_of_a_plan_is_allowed(country, promised, added, size) }
+    if added.size >= size { part_of_a_plan_is_allowed(country, included, added, size) }
   }
 }
 
-// A plan that has the promised patches, in any places, is those patches and then some added ones.
-proof fn promised_patches_can_come_first(question: Question, promised: [PatchId], fewest: Size?) {
-  require promised.all_distinct(id => id)
+// A plan that has the included patches, in any places, is those patches and then some added ones.
+proof fn included_patches_can_come_first(objective: Objective, included: [PatchId], fewest: Size?) {
+  require included.all_distinct(id => id)
   require every added: List<PatchId> {
-    if question.is_met_by(promised + added) {
-      is_within(fewest, days_for_all(question.country, promised + added))
+    if objective.is_met_by(included + added) {
+      is_within(fewest, days_for_all(objective.country, included + added))
     }
   }
 
   claim every patches: List<PatchId> {
-    if question.is_met_with(patches, promised) {
-      is_within(fewest, days_for_all(question.country, patches))
+    if objective.is_met_with(patches, included) {
+      is_within(fewest, days_for_all(objective.country, patches))
     }
   } by {
-    if question.is_met_with(patches, promised) {
-      added = patches.filter(id => not promised.has(id))
+    if objective.is_met_with(patches, included) {
+      added = patches.filter(id => not included.has(id))
       prove patches.all_distinct(id => id)
-      prove is_permutation(patches, promised + added)
-      order_of_patches_is_ignored(question, patches, promised + added)
+      prove is_permutation(patches, included + added)
+      order_of_patches_is_ignored(objective, patches, included + added)
     }
   }
 }
 
-proof fn empty_round_ends_the_search(found: Ranking, round: Round, question: Question) {
-  require found.has_reached(round, question), found.coverage is :all(_), round.outcomes.is_empty()
+proof fn empty_round_ends_the_search(found: Ranking, round: Round, objective: Objective) {
+  require found.has_reached(round, objective), found.coverage is :all(_), round.outcomes.is_empty()
   require found.included.all_distinct(id => id)
-  claim found.misses_nothing(question)
+  claim found.misses_nothing(objective)
 
-  no_plan_is_larger(question.country, found.included, round.size)
-  promised_patches_can_come_first(question, found.included, found.fewest_days)
+  no_plan_is_larger(objective.country, found.included, round.size)
+  included_patches_can_come_first(objective, found.included, found.fewest_days)
 }
