@@ -1,36 +1,21 @@
-import ./grid { Grid }
-import ./land { Fuel, Land, Rate, Slope }
+import ./land { Rate, Slope }
 import ./spread { Wind }
-import ./worlds { World, any_world }
+import ./worlds { World, any_world, calm, land_of, model_of }
 
 // Burns a strip from its western end, through two spells of 1,000 seconds.
 fn burn_strip(rates: [Rate], winds: [Wind]) -> List<Tick?> {
-  model = Model {
-    cell_metres: 30,
-    tick_seconds: 1,
-    spell_ticks: 1000,
-    spells: 2,
-    wind_doubles_kmh: 5,
-  }
-
-  land = Land {
-    grid: Grid { width: rates.size, height: 1 },
-    fuels: rates.map(rate => Fuel { rate, cleared_rate: 0 }),
-    slopes: List.filled(rates.size, Slope {}),
-  }
-
-  arrivals(model, Crossings(model, land, rates), Fire { start: 0, winds })
+  model = model_of(cell_metres: 30, spell_ticks: 1000, spells: 2)
+  arrivals(model, Crossings(model, land_of(rates), rates), Fire { start: 0, winds })
 }
 
-const still = Wind { from: :west, kmh: 0 }
 const strong = Wind { from: :west, kmh: 45 }
 
 // Rock stops a fire, and so does the end of the last spell.
-expect burn_strip([3, 3, 0, 3], [still, still]) == [0, 600, none, none]
-expect burn_strip([3, 1.8, 1.8], [still, still]) == [0, 1000, none]
+expect burn_strip([3, 3, 0, 3], [calm, calm]) == [0, 600, none, none]
+expect burn_strip([3, 1.8, 1.8], [calm, calm]) == [0, 1000, none]
 
 // A wind that gets up hurries a crossing that's under way.
-expect burn_strip([3, 3, 3, 3], [still, strong]) == [0, 600, 1060, 1120]
+expect burn_strip([3, 3, 3, 3], [calm, strong]) == [0, 600, 1060, 1120]
 
 // Follows the rule a tick at a time, with no queue.
 fn tick_by_tick(model: Model, crossings: Crossings, fire: Fire) -> List<Tick?> {
@@ -142,14 +127,7 @@ test "any one crossing takes its written time" (
 }
 
 test "the worked example in NOTES.md" {
-  model = Model {
-    cell_metres: 30,
-    tick_seconds: 1,
-    spell_ticks: 1800,
-    spells: 1,
-    wind_doubles_kmh: 5,
-  }
-
+  model = model_of(cell_metres: 30, spell_ticks: 1800)
   still_ticks = model.still_ticks(3, Slope { degrees: 10, uphill: :east }, :north_east)
   pace = model.paces(Wind { from: :west, kmh: 20 })[Int(Direction.north_east)]
   expect (still_ticks, pace, crossing_ticks(still_ticks, pace)) == (520, 20_785, 165)

@@ -1,15 +1,10 @@
 import ./country { Shelter }
-import ./grid { Grid }
-import ./land { Fuel, Land, Slope }
+import ./worlds { land_of }
 
 // A strip of six cells, with a shelter in the first and a protected place in the last.
-fn strip() -> Country {
+fn six_cells() -> Country {
   Country {
-    land: Land {
-      grid: Grid { width: 6, height: 1 },
-      fuels: List.filled(6, Fuel { rate: 3, cleared_rate: 0.5 }),
-      slopes: List.filled(6, Slope {}),
-    },
+    land: land_of([3; 6], cleared_rate: 0.5),
     shelters: [Shelter { name: "Emu", cells: Set.of([0]) }],
     protected: Set.of([5]),
     patches: [
@@ -24,7 +19,7 @@ fn strip() -> Country {
 }
 
 test "a plan can use the last workday, and clears just its own patches" {
-  country = Frozen.of(strip())
+  country = Frozen.of(six_cells())
   plan = Plan.no_clearing(country).adding(0).adding(1)
   expect plan.days == 5
   expect plan.rates() == [3, 0.5, 0.5, 0.5, 3, 3]
@@ -32,7 +27,7 @@ test "a plan can use the last workday, and clears just its own patches" {
 }
 
 test "a patch is refused for one cell that must be left alone, or if it's already in the plan" {
-  country = Frozen.of(strip())
+  country = Frozen.of(six_cells())
   plan = Plan.no_clearing(country).adding(0)
   expect plan.adding(each(3, 4)) fails :protected
   expect plan.adding(0) fails :repeated

@@ -1,10 +1,6 @@
 import random
 import ./commands
-import ./country { Patch, Shelter }
-import ./grid { Grid }
-import ./land { Fuel, Land, Slope }
 import ./site { Site }
-import ./spread { Fire, Model, Wind }
 import ./worlds { any_country, any_world }
 
 // Every set of patches that the rules allow, by its bits. It doesn't ask a Plan what's allowed.
@@ -24,11 +20,17 @@ fn plan_of(country: Frozen<Country>, ids: [PatchId]) -> Plan {
   plan
 }
 
+fn search_site(site: Site, tries: Size, listing: Listing, included: [PatchId] = []) -> Ranking {
+  var trial = Trial(site.country, site.model, site.fires)
+  search(plan_of(site.country, included), edit trial, site.limits, tries, listing)
+}
+
 // A search calls itself complete just if it has tried as many plans as there are.
 fn expect_true_coverage(coverage: Coverage, plans: Int) {
   expect coverage == :all(plans) or (coverage is :part(tried) and tried < plans)
 }
 
+// These searches share a trial, so the second starts with all that the first has learnt.
 test "a search lists only allowed plans, and a complete one finds the best" (seed: Int, tries: u8) {
   world = any_world(seed, 7, 8, [4, 15, 300])
   country = Frozen.of(any_country(seed, world.land, 5))
@@ -97,11 +99,6 @@ fn drawn_site(seed: Int) -> Drawn {
   Drawn { site, choices }
 }
 
-fn Drawn.search(self, included: [PatchId], tries: Size, listing: Listing) -> Ranking {
-  var trial = Trial(@site.country, @site.model, @site.fires)
-  search(plan_of(@site.country, included), edit trial, @site.limits, tries, listing)
-}
-
 // Each test runs with no patches included, and with those of an allowed plan, last patch first.
 fn Drawn.each_included(self, pick: u8) -> List<PatchId> {
   @choices[each(0, pick % @choices.size)].patches.reversed()
@@ -138,7 +135,7 @@ test "a complete search ranks every allowed plan that has no idle patch" (seed: 
     )
   })
 
-  found = drawn.search(included, 64, :top(64))
+  found = search_site(drawn.site, 64, :top(64), included)
   expect found.patches() == ranking.map(choice => choice.patches)
   expect found.coverage == :all(plans.size)
 }
@@ -151,7 +148,7 @@ test "even a partial search ranks the included patches alone, and no plan withou
   drawn = drawn_site(seed)
   included = drawn.each_included(pick)
   choices = drawn.choices_with(included)
-  found = drawn.search(included, 1 + tries % 8, :top(64))
+  found = search_site(drawn.site, 1 + tries % 8, :top(64), included)
   expect found.no_clearing.reached == drawn.choices[0].reached
   expect found.patches().has(included.sorted()) == not included.is_empty()
   expect_true_coverage(found.coverage, choices.count(choice => not choice.patches.is_empty()))
@@ -172,7 +169,7 @@ test "the days that a search gives are enough for an allowed plan, and a complet
   included = drawn.each_included(pick)
   enough =
     drawn.choices_with(included).filter(choice => choice.over == 0).map(choice => choice.days)
-  found = drawn.search(included, 1 + tries % 20, :top(1))
+  found = search_site(drawn.site, 1 + tries % 20, :top(1), included)
   if found.fewest_days is some(days) { expect enough.has(days) }
   if found.coverage is :all(_) { expect found.fewest_days == enough.min() }
 }
@@ -211,53 +208,43 @@ test "days lists the highest plan in the whole ranking for each number of days" 
 ) {
   drawn = drawn_site(seed)
   included = drawn.each_included(pick)
-  whole = drawn.search(included, 1 + tries % 20, :top(64))
+  whole = search_site(drawn.site, 1 + tries % 20, :top(64), included)
   var highest = List<List<PatchId>>()
   for days in 0..=drawn.site.country.workdays {
     outcome = whole.ranked.first_where(outcome => outcome.plan.days <= days) else continue
     highest.push_unique(outcome.plan.patches.sorted())
   }
 
-  found = drawn.search(included, 1 + tries % 20, :by_days)
+  found = search_site(drawn.site, 1 + tries % 20, :by_days, included)
   expect found.patches().reversed() == highest
   expect (found.coverage, found.fewest_days) == (whole.coverage, whole.fewest_days)
 }
 
-// A strip of nine cells with a shelter at each end. Clearing stops a fire dead.
-fn strip(patches: List<Patch>, workdays: Size) -> Frozen<Country> {
-  Frozen.of(Country {
-    land: Land {
-      grid: Grid { width: 9, height: 1 },
-      fuels: List.filled(9, Fuel { rate: 60, cleared_rate: 0 }),
-      slopes: List.filled(9, Slope {}),
-    },
-    shelters: [0, 8].map(cell => Shelter { name: "end-{cell}", cells: Set.of([Size(cell)]) }),
-    protected: Set(),
-    patches,
-    workdays,
-  })
-}
+// A shelter at each end of nine cells, and a fire in the middle. Clearing stops it dead.
+const nine_cells = """
+  cell-metres 1
+  spells 1
+  workdays 5
+  fuel g 60 0
+  fuel-map
+  ggggggggg
+  end
+  shelter west-end 1,1
+  shelter east-end 9,1
+  patch west-slow 3 3,1
+  patch west-quick 1 4,1
+  patch east 2 7,1
+  fire 5,1 0
+  """
 
 test "cheaper plans win ties, and plans with an idle patch aren't listed" {
-  model = Model { cell_metres: 1, tick_seconds: 1, spell_ticks: 99, spells: 1, wind_doubles_kmh: 5 }
-  country = strip(
-    [
-      Patch { name: "west-slow", days: 3, cells: [2] },
-      Patch { name: "west-quick", days: 1, cells: [3] },
-      Patch { name: "east", days: 2, cells: [6] },
-    ],
-    workdays: 5,
-  )
-
-  var trial = Trial(country, model, [Fire { start: 4, winds: [Wind { from: :west, kmh: 0 }] }])
-  found = search(Plan.no_clearing(country), edit trial, [], 10, :top(10))
+  found = search_site(Site.read(nine_cells), 10, :top(10))
   expect (found.no_clearing.reached, found.coverage) == ([1, 1], :all(6))
-  expect found.ranked.map(outcome => outcome.plan.patches.sorted())
-    == [[1, 2], [0, 2], [1], [2], [0]]
+  expect found.patches() == [[1, 2], [0, 2], [1], [2], [0]]
 }
 
 test "of two plans with the same total, the one that leaves no shelter far behind is first" {
-  plan = Plan.no_clearing(strip([], 0))
+  plan = Plan.no_clearing(Site.read(nine_cells).country)
   var outcomes: List<Outcome> = [
     Outcome { plan, reached: [0, 10] },
     Outcome { plan, reached: [5, 5] },
@@ -267,7 +254,7 @@ test "of two plans with the same total, the one that leaves no shelter far behin
 }
 
 test "the fewest fires over the limits come first, and the total breaks ties" {
-  plan = Plan.no_clearing(strip([], 0))
+  plan = Plan.no_clearing(Site.read(nine_cells).country)
   counts: List<List<Size>> = [[5, 0], [3, 9], [4, 1], [0, 11], [4, 0]]
   var outcomes = counts.map(reached => Outcome { plan, reached })
   sort_best_first(edit outcomes, [Limit(0, 33, 12)])
@@ -292,8 +279,7 @@ fn site_for(jobs: [Job], workdays: Size) -> Site {
 
 // How many fires the first plan in the ranking stops.
 fn most_stopped(site: Site, tries: Size) -> Int {
-  var trial = Trial(site.country, site.model, site.fires)
-  found = search(Plan.no_clearing(site.country), edit trial, site.limits, tries, :top(1))
+  found = search_site(site, tries, :top(1))
   found.no_clearing.reached.sum() - found.ranked[0].reached.sum()
 }
 
@@ -306,8 +292,7 @@ test "a partial search builds on the plans that are least over the limits" {
   jobs = List.filled(6, Job { days: 1, fires: 5 }) + List.filled(3, Job { days: 1, fires: 1 })
   site = site_for(jobs, workdays: 3)
   limits = [6, 7, 8].map(shelter => Limit(shelter, 0, site.fires.size))
-  var trial = Trial(site.country, site.model, site.fires)
-  found = search(Plan.no_clearing(site.country), edit trial, limits, 1, :top(1))
+  found = search_site(Site { ..site, limits }, 1, :top(1))
   expect found.coverage is :part(_) and found.ranked[0].plan.patches.sorted() == [6, 7, 8]
 }
 

@@ -8,7 +8,7 @@ import ./plans { is_left_alone }
 import ./scenes { end_of }
 import ./spread { Fire, Model, Tick, Wind }
 import ./statements {
-  Keyword, Line, Mistake, MapRow, Statement, Statements, area_has, bearing, content_of, lines_of,
+  Keyword, Line, MapRow, Mistake, Statement, Statements, area_has, bearing, content_of, lines_of,
   missing,
 }
 import ./ticks { shortest_tick }

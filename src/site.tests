@@ -64,32 +64,33 @@ test "a limit changes nothing else in a site" {
   expect Site { ..site, limits: [] } == Site.read(small)
 }
 
-fn mistake_in(text: Str) -> Text {
-  _ = Site.read(text) catch mistake { return mistake.describe() }
+fn mistake_in(text: Str) -> Mistake {
+  _ = Site.read(text) catch mistake { return mistake }
   panic("the file was accepted")
 }
 
 test "where no tick that can be written fits, the advice is to have fewer spells" {
   settings = each("spells 65536", "spells 65535\nspell-minutes 71582789")
-  expect mistake_in(small.replace("spells 3", settings))
+  expect mistake_in(small.replace("spells 3", settings)).describe()
     == "a fire can last 65,535 ticks at most: no `tick-seconds` is long enough, so lower `spells`"
 }
 
 test "a limit needs a shelter's name and a whole percent, and nothing more" {
   words = each("", "Ŋalyod", "10%", "Ŋalyod 10 %", "Ŋalyod 10% 20%")
-  expect mistake_in("{small}\nlimit {words}") == "line 20: expected limit SHELTER PERCENT"
+  expect mistake_in("{small}\nlimit {words}").describe()
+    == "line 20: expected limit SHELTER PERCENT"
 }
 
 test "a percent is from 0 to 100, with its sign" {
   word = each("10", "%", "%10", "10%%", "101%", "256%", "-1%", "+1%", "1.0%", "{"9".repeat(30)}%")
-  expect mistake_in("{small}\nlimit Ŋalyod {word}")
+  expect mistake_in("{small}\nlimit Ŋalyod {word}").describe()
     == "line 20: expected a whole percent from 0% to 100%, with its % sign"
 }
 
 test "a limit is refused for an unknown shelter, or one that has a limit, without naming it" {
-  expect mistake_in("{small}\nlimit {each("west", "ŋalyod", "shelter-1", "3,1")} 10%")
+  expect mistake_in("{small}\nlimit {each("west", "ŋalyod", "shelter-1", "3,1")} 10%").describe()
     == "line 20: no shelter has that name"
-  expect mistake_in("limit Ŋalyod 10%\n{small}\nlimit Ŋalyod {each(10, 20)}%")
+  expect mistake_in("limit Ŋalyod 10%\n{small}\nlimit Ŋalyod {each(10, 20)}%").describe()
     == "line 21: the shelter already has a limit"
 }
 
@@ -123,25 +124,12 @@ table Slip            | right: Str           | wrong: Str         | line: Int? {
 
 test "each slip is refused, with its line" {
   slip = each(Slip.all)
-  line = {
-    _ = Site.read(small.replace(slip.right, slip.wrong))
-    panic("the file was accepted")
-  } catch mistake {
-    mistake.line
-  }
-
-  expect line == slip.line
+  expect mistake_in(small.replace(slip.right, slip.wrong)).line == slip.line
 }
 
 test "a refusal says nothing of a shelter's name or place" {
   slip = each(Slip.all)
-  message = {
-    _ = Site.read(small.replace(slip.right, slip.wrong))
-    panic("the file was accepted")
-  } catch mistake {
-    mistake.describe()
-  }
-
+  message = mistake_in(small.replace(slip.right, slip.wrong)).describe()
   expect not message.contains("alyod") and not message.contains("3,1")
 }
 

@@ -1,22 +1,10 @@
-import ./land { Fuel }
+import ./worlds { land_of, model_of }
 
-const model = Model {
-  cell_metres: 30,
-  tick_seconds: 1,
-  spell_ticks: 1800,
-  spells: 4,
-  wind_doubles_kmh: 5,
-}
+const model = model_of(cell_metres: 30, spell_ticks: 1800, spells: 4)
 
 // The ways out of the middle of nine cells, clockwise from north.
 fn ways_out(rates: [Rate], slope: Slope = Slope {}) -> [u32; 8] {
-  land = Land {
-    grid: Grid { width: 3, height: 3 },
-    fuels: rates.map(rate => Fuel { rate, cleared_rate: 0 }),
-    slopes: List.filled(9, slope),
-  }
-
-  Crossings(model, land, rates).still_ticks[4]
+  Crossings(model, land_of(rates, rows: 3, slope: slope), rates).still_ticks[4]
 }
 
 test "30 metres at 3 metres a minute takes 600 seconds, and longer on a diagonal" {

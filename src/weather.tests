@@ -1,10 +1,6 @@
-const model = Model {
-  cell_metres: 30,
-  tick_seconds: 1,
-  spell_ticks: 60,
-  spells: 6,
-  wind_doubles_kmh: 5,
-}
+import ./worlds { model_of }
+
+const model = model_of(cell_metres: 30, spell_ticks: 60, spells: 6)
 
 fn season(seed: Int) -> Season {
   Season {

@@ -1,12 +1,33 @@
-// Makes up land and fires for tests.
+// Makes up models, land and fires for tests.
 import random { Rng }
 import ./breaks { Breaks }
 import ./country { Country, Patch, Shelter }
 import ./grid { Cell, Direction, Grid }
 import ./land { Fuel, Land, Rate, Slope }
 import ./plans { Plan }
-import ./spread { Crossings, Fire, Model, Wind }
+import ./spread { Crossings, Fire, Model, Positive, Tick, Wind }
 import ./terrain { Terrain }
+
+// Its tick is a second, and its `wind_doubles_kmh` is a site file's default.
+pub fn model_of(cell_metres: Positive, spell_ticks: Tick, spells: u16 = 1) -> Model {
+  Model { cell_metres, tick_seconds: 1, spell_ticks, spells, wind_doubles_kmh: 5 }
+}
+
+// `cell_rates` goes row by row. Every cell has the same cleared rate, and the same slope.
+pub fn land_of(
+  cell_rates: [Rate],
+  rows: Size = 1,
+  cleared_rate: Rate = 0,
+  slope: Slope = Slope {},
+) -> Land {
+  Land {
+    grid: Grid { width: cell_rates.size / rows, height: rows },
+    fuels: cell_rates.map(rate => Fuel { rate, cleared_rate }),
+    slopes: List.filled(cell_rates.size, slope),
+  }
+}
+
+pub const calm = Wind { from: :west, kmh: 0 }
 
 pub data World { model: Model, land: Land, fires: List<Fire> }
 
