@@ -218,7 +218,7 @@ fn entry_to(cell: Cell, land: Land, model: Model, cover_of: [Cover]) -> Entry {
       Int(done) >= way or has_way_in(entry, land, model, cover_of, cell, done)
     }
 
-    from = land.grid.neighbour(cell, direction.turned(4)) else continue
+    from = land.grid.neighbour(cell, direction.reversed()) else continue
     entry.own[way] = via_of(cell, cell, direction, land, model, cover_of)
     if direction.is_diagonal() {
       entry.sides[way / 2] = [

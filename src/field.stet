@@ -29,7 +29,7 @@ pub fn Spell.reversed(self, end: Tick) -> Spell {
   claim every way: Direction { result.paces[Int(way)] == @paces[Int(way.opposite())] }
 
   var paces = copy @paces
-  for way, direction in Direction.all { paces[way] = @paces[Int(direction.turned(4))] }
+  for way, direction in Direction.all { paces[way] = @paces[Int(direction.reversed())] }
   Spell { start: end - @end, end: end - @start, paces }
 }
 
@@ -315,7 +315,7 @@ inline fn Spell.wait(self, ticks: Lanes) -> Lanes { later(ticks, [@start; lane_c
 
 fn Spell.favours(self, direction: Direction) -> Bool {
   @paces[Int(direction)].sum(pace => Int(pace))
-    < @paces[Int(direction.turned(4))].sum(pace => Int(pace))
+    < @paces[Int(direction.reversed())].sum(pace => Int(pace))
 }
 
 // The ticks that each way out of each of a segment's cells takes, beyond its `least_ticks`.

@@ -22,10 +22,18 @@ pub fn Direction.turned(self, eighths: Int) -> Direction {
   Direction.all[(Int(self) + eighths).floor_mod(8)]
 }
 
+// This is for claims, and `reversed` is for code.
 pub spec fn Direction.opposite(self) -> Direction {
   claim result.columns == -@columns and result.rows == -@rows
 
   Direction.all[(Int(self) + 4) % 8]
+}
+
+// Opposite directions are four apart in the table, so their positions differ only in that bit.
+pub inline fn Direction.reversed(self) -> Direction {
+  claim result == @opposite()
+
+  Direction.all[Int(self) ^ 4]
 }
 
 // The first direction that passes a test, trying this one and then those ever further from it.

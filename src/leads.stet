@@ -170,7 +170,7 @@ inline fn low_half_in(terrain: Terrain, segment: Size, at: Int, way: Direction) 
 
   column = at + way.columns
   from = segment + way.rows * terrain.layout.row_segments + column.floor_div(segment_size)
-  terrain.low[from][column.floor_mod(segment_size)][Int(way.turned(4))]
+  terrain.low[from][column.floor_mod(segment_size)][Int(way.reversed())]
 }
 
 // A lead goes out of a cell by the way that fire would come in.
@@ -191,11 +191,11 @@ simd fn Clearing.fill_extras(
     place = segment * segment_size + at
     edit ways = extras[at]
     if @breaks.entry(place) is some(entry) {
-      for way in 0..8 {
+      for way, direction in Direction.all {
         invariant pass.has_extras_from(place, ways, way)
 
-        proof entry_gives_the_extra(self, pass, place, Direction.all[way])
-        ways[way] = long_extra_ticks(@entry_ticks(entry, way ^ 4), spell.paces[way])
+        proof entry_gives_the_extra(self, pass, place, direction)
+        ways[way] = long_extra_ticks(@entry_ticks(entry, direction.reversed()), spell.paces[way])
       }
     } else {
       for way, direction in Direction.all {
@@ -203,21 +203,21 @@ simd fn Clearing.fill_extras(
 
         proof entry_gives_the_extra(self, pass, place, direction)
         from = place + terrain.layout.step(direction)
-        still_ticks = terrain.still_ticks(from, direction.turned(4))
+        still_ticks = terrain.still_ticks(from, direction.reversed())
         ways[way] = any_extra_ticks(still_ticks, spell.paces[way])
       }
     }
   }
 }
 
-inline fn Clearing.entry_ticks(self, entry: Entry, way: Int) -> WideLanes {
-  require 0 <= way < 8
+inline fn Clearing.entry_ticks(self, entry: Entry, direction: Direction) -> WideLanes {
   claim every k in 0..lane_count {
-    result[k] == @breaks.entry_ticks(patches_in(@cleared, k), entry, Direction.all[way])
+    result[k] == @breaks.entry_ticks(patches_in(@cleared, k), entry, direction)
   }
 
+  way = Int(direction)
   var ticks = @via_ticks(entry.own[way])
-  if Direction.all[way].is_diagonal() {
+  if direction.is_diagonal() {
     (one, other) = (@via_ticks(entry.sides[way / 2][0]), @via_ticks(entry.sides[way / 2][1]))
     for k in 0..lane_count { ticks[k] = max(ticks[k], min(one[k], other[k])) }
   }
