@@ -77,20 +77,24 @@ fn PatchLists.add(edit self, patches: [PatchId]) {
   @starts = proof_only(@starts + [@numbers.size])
 }
 
-inline fn Slate.matching(self, lists: PatchLists, has: Bool) -> PlanBits {
-  claim every at, plan in @plans { has_plan(result, at) == matches(plan, lists.lists, has) }
+// How much of a list of patches a plan must have, to match it.
+type Wanted = has_all | has_none
+
+// The plans that match any one of the lists.
+inline fn Slate.matching(self, lists: PatchLists, wanted: Wanted) -> PlanBits {
+  claim every at, plan in @plans { has_plan(result, at) == matches(plan, lists.lists, wanted) }
 
   var found = [u64(0); slate_words], next = 0
   spec var done = 0
   while next < lists.numbers.size {
     invariant 0 <= done <= lists.lists.size and next == lists.starts[done]
     invariant every at, plan in @plans {
-      has_plan(found, at) == matches(plan, lists.lists[..done], has)
+      has_plan(found, at) == matches(plan, lists.lists[..done], wanted)
     }
 
     patches = lists.numbers[next + 1..][..lists.numbers[next]]
     next += 1 + patches.size
-    bits = @matching_all(patches, has)
+    bits = @matching_list(patches, wanted)
     found = each_word(k => found[k] | bits[k])
     spec done += 1
   }
@@ -98,19 +102,19 @@ inline fn Slate.matching(self, lists: PatchLists, has: Bool) -> PlanBits {
   found
 }
 
-inline fn Slate.matching_all(self, patches: [u32], has: Bool) -> PlanBits {
+inline fn Slate.matching_list(self, patches: [u32], wanted: Wanted) -> PlanBits {
   claim every at, plan in @plans {
-    has_plan(result, at) == every id in patches { plan.patches.has(id) == has }
+    has_plan(result, at) == every id in patches { is_as_wanted(plan, id, wanted) }
   }
 
   var bits = [u64.max_value(); slate_words]
   for done, id in patches {
     invariant every at, plan in @plans {
-      has_plan(bits, at) == every earlier in patches[..done] { plan.patches.has(earlier) == has }
+      has_plan(bits, at) == every earlier in patches[..done] { is_as_wanted(plan, earlier, wanted) }
     }
 
     having = @by_patch[id]
-    bits = each_word(k => bits[k] & if has { having[k] } else { ~having[k] })
+    bits = each_word(k => bits[k] & if wanted is :has_all { having[k] } else { ~having[k] })
   }
 
   bits
@@ -213,7 +217,7 @@ pub fn Threat.add_barrier(edit self, patches: [PatchId]) {
 
 pub spec fn Threat.settles(self, slate: Slate) -> Bool {
   every plan in slate.plans {
-    matches(plan, @openings.lists, false) or matches(plan, @barriers.lists, true)
+    matches(plan, @openings.lists, :has_none) or matches(plan, @barriers.lists, :has_all)
   }
 }
 
@@ -221,7 +225,8 @@ pub spec fn Threat.settles(self, slate: Slate) -> Bool {
 pub simd fn Threat.first_unsettled(self, slate: Slate) -> Size? {
   claim if result is none { @settles(slate) }
 
-  (reached, stopped) = (slate.matching(@openings, false), slate.matching(@barriers, true))
+  reached = slate.matching(@openings, :has_none)
+  stopped = slate.matching(@barriers, :has_all)
   for word in 0..slate_words {
     invariant every done in 0..min(word * 64, slate.plans.size) {
       has_plan(reached, done) or has_plan(stopped, done)
@@ -254,7 +259,7 @@ pub simd fn count_reaching(threats: [Threat], slate: Slate) -> List<u8> {
       sum_for(sums, at) == reaching(threats[..done], plan.patches)
     }
 
-    reached = slate.matching(threat.openings, false)
+    reached = slate.matching(threat.openings, :has_none)
     prove every at, plan in slate.plans {
       has_plan(reached, at) == threat.target.is_reached(plan.patches)
     } by {

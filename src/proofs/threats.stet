@@ -5,17 +5,21 @@ spec fn has_plan(bits: PlanBits, at: Int) -> Bool {
   0 <= at < slate_size and has_bit(bits[at / 64], at % 64)
 }
 
-// Whether a plan has all of the patches in any one list, or with `has` false, none of them.
-spec fn matches(plan: Plan, lists: [List<PatchId>], has: Bool) -> Bool {
+spec fn is_as_wanted(plan: Plan, id: Int, wanted: Wanted) -> Bool {
+  plan.patches.has(id) == (wanted is :has_all)
+}
+
+// Whether a plan has all of the patches in any one list, or none of them, as is wanted.
+spec fn matches(plan: Plan, lists: [List<PatchId>], wanted: Wanted) -> Bool {
   any list in lists {
-    every id in list { plan.patches.has(id) == has }
+    every id in list { is_as_wanted(plan, id, wanted) }
   }
 }
 
 // Where a plan is settled, its openings say just whether the fire reaches the shelter.
 proof fn openings_decide(threat: Threat, slate: Slate, at: Int) {
   require threat.settles(slate), 0 <= at < slate.plans.size
-  claim matches(slate.plans[at], threat.openings.lists, false)
+  claim matches(slate.plans[at], threat.openings.lists, :has_none)
     == threat.target.is_reached(slate.plans[at].patches)
 
   (target, cleared) = (threat.target, slate.plans[at].patches)
