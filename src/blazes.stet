@@ -1,8 +1,8 @@
 // The rules of spread in terms of a terrain's places, for proofs. None of this runs.
 import ./grid { Direction }
 import ./scenes { Scene, Step, end_of }
-import ./spread { Fire, closed }
-import ./terrain { Place, Terrain, cells_have_places, ground_says_what_burns, steps_match }
+import ./spread { Fire }
+import ./terrain { Place, Terrain, cells_have_places, steps_match }
 
 // One fire on a terrain, where the scene may have more clearing than the terrain has.
 pub spec data Blaze { terrain: Terrain, scene: Scene, fire: Fire }

@@ -10,9 +10,7 @@ import ./land { Land, Rate, Slope }
 import ./plans { PatchId, Plan, clears, is_allowed, is_left_alone, may_clear, scene_after }
 import ./scenes { Scene, still_time }
 import ./spread { Fire, Model }
-import ./terrain {
-  Layout, Place, Terrain, burning_neighbours_are_cells, cells_have_places, steps_match,
-}
+import ./terrain { Layout, Place, Terrain, cells_have_places, steps_match }
 
 // Stands for the patches that a cell is in. Cells in no patch have cover 0.
 pub type Cover = u32

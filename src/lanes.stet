@@ -2,7 +2,7 @@
 part proofs/lanes
 
 import ./blazes { Blaze, blaze_has_a_source, blaze_needs_fuel, blaze_spreads, blaze_starts }
-import ./field { Extras, Field, Pass, Spell, in_block }
+import ./field { Extras, Field, Pass, Spell }
 import ./grid { Cell, Direction }
 import ./land { Land, Rate }
 import ./plain

@@ -2,7 +2,7 @@
 part proofs/plain
 
 import ./grid { Cell, Direction }
-import ./scenes { Scene, Step, end_of, in_time, pace_in, start_of }
+import ./scenes { Scene, Step, end_of, in_time, pace_in }
 import ./spread { Crossings, Fire, Model, Pace, Tick, crossing_ticks }
 
 data Front { tick: Tick, cell: Cell }

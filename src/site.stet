@@ -240,6 +240,8 @@ fn read_land(file: Statements) -> Land {
   top = map.rows.first() else fail map.line.mistake("the map has no rows")
   grid = Grid { width: top.text.char_count(), height: map.rows.size }
 
+  // A map can have millions of letters, and nearly all are ASCII. Those are looked up in a list,
+  // which is quicker than hashing each one.
   by_byte = List.filled_by(128, byte => by_letter.get(Char(u8(byte))).map(fuel => copy fuel))
   var fuels = List<Fuel>()
   fuels.reserve(map.rows.sum(row => row.text.size))

@@ -6,9 +6,9 @@ part proofs/terrain
 
 import parallel
 import ./blazes { Blaze }
-import ./grid { Cell, Direction, Grid, steps_can_be_retraced }
+import ./grid { Cell, Direction, Grid }
 import ./land { Land, Rate }
-import ./scenes { Scene, Step, end_of }
+import ./scenes { Scene }
 import ./spread { Fire, Model, closed, crossing_rate, speed }
 
 pub const segment_size = 4

@@ -9,7 +9,7 @@ import ./blazes { blaze_is_no_sooner, blaze_needs_fuel }
 import ./breaks { Breaks, breaks_match_the_plan, scene_has_the_rates, terrain_has_no_clearing }
 import ./country { Country, Shelter }
 import ./grid { Cell, Direction, Grid }
-import ./lanes { Burn, Pack, covers }
+import ./lanes { Burn, Pack }
 import ./plans { PatchId, Plan, scene_after }
 import ./routes { Route }
 import ./scenes { Scene, end_of }
@@ -17,7 +17,7 @@ import ./sieges { Footprint, Siege, fires_reaching, footprint, is_aimed, is_trac
 import ./spread { Fire, Model }
 import ./terrain { Place, Terrain, cells_have_places }
 import ./threats { Slate, Target, Threat, reaching, slate_size }
-import ./vectors { Lanes, lane_count }
+import ./vectors { lane_count }
 
 // Fire reaches a shelter when it's in one of its cells or next to one. Otherwise a shelter that's
 // mapped as bare rock would always look safe.
