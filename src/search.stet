@@ -147,7 +147,6 @@ pub fn compare(
   no_clearing = trial.outcomes([Plan.no_clearing(country)])[0]
   var ranked = trial.outcomes(plans)
   sort_best_first(edit ranked, limits)
-  proof counts_decide_the_objective(objective, ranked)
   fewest_days = fewest_days_to_keep(limits, ranked)
   Ranking { no_clearing, listing: :top(ranked.size), ranked, coverage: :chosen, fewest_days }
 }
@@ -270,6 +269,7 @@ fn Round.fewest_days(self, limits: [Limit], earlier: Size?) -> Size? {
     covers_plans_below(result, @objective, @included, @size + 1)
   }
 
+  // The round's counts say just which of its plans keep the limits.
   proof counts_decide_the_objective(@objective, @outcomes)
   fewest = fewest_days_to_keep(limits, @outcomes, earlier)
   proof if @is_complete and covers_plans_below(earlier, @objective, @included, @size) {

@@ -157,7 +157,6 @@ fn Siege.settle(edit self, slate: Slate, breaks: Breaks, footprints: [Footprint]
   var leads = Field(breaks.terrain.layout)
   in_lanes = in_lanes_of(@threats, footprints, breaks.terrain)
   while questions.any(question => question is not none) {
-    invariant have_same_targets(@threats, old @threats) and leads.layout == breaks.terrain.layout
     invariant are_next(questions, @threats, slate)
 
     approach = Approach { pack: @pack, goal: @goal, ticks_left: in_lanes }

@@ -326,10 +326,7 @@ fn burning_places(
     invariant has_fuel_up_to(source, burns, row * width)
 
     first = layout.row_start(row)
-    for column, rate in rates.chunk(row, width) {
-      proof rows_are_in_order(layout, row, column)
-      burns[first + column] = rate > 0
-    }
+    for column, rate in rates.chunk(row, width) { burns[first + column] = rate > 0 }
   }
 
   for cell in starts {

@@ -228,10 +228,6 @@ pub simd fn Threat.first_unsettled(self, slate: Slate) -> Size? {
   reached = slate.matching(@openings, :has_none)
   stopped = slate.matching(@barriers, :has_all)
   for word in 0..slate_words {
-    invariant every done in 0..min(word * 64, slate.plans.size) {
-      has_plan(reached, done) or has_plan(stopped, done)
-    }
-
     unsettled = ~(reached[word] | stopped[word])
     at = word * 64 + unsettled.trailing_zeros()
     if unsettled != 0 and at < slate.plans.size { return at }

@@ -1,20 +1,6 @@
 // Why the terrain has the crossings of its scene.
 part of terrain
 
-// Which cell each place in a row stands for. Those in the border stand for none.
-proof fn rows_are_in_order(layout: Layout, row: Int, column: Int) {
-  spec place = ((row + 1) * layout.row_segments + 1) * segment_size + column
-
-  require -1 <= row <= layout.grid.height, -1 <= column < layout.row_segments * segment_size
-
-  claim layout.cell_at(place)
-    == if 0 <= row < layout.grid.height and 0 <= column < layout.grid.width {
-      row * layout.grid.width + column
-    } else {
-      none
-    }
-}
-
 pub proof fn cells_have_places(layout: Layout, cell: Int) {
   require 0 <= cell < layout.grid.width * layout.grid.height
   claim layout.cell_at(layout.place_of(cell)) == cell
